@@ -1,0 +1,64 @@
+// The pits and stores, and the seeds in them. Only this module can change a count, and all that it
+// offers is to move seeds from one hole to another.
+
+pub table Player | other: Player {
+  south          | :north
+  north          | :south
+}
+
+// A hole's count is one byte, and any hole might come to hold every seed.
+pub const max_seeds = 255
+
+// Side-by-side playouts number a board's holes, which include two stores, with one byte.
+pub const max_pits_per_side = 126
+
+pub type PitCount = Int where 1 <= it <= max_pits_per_side
+
+// Each player numbers their own pits from 0, starting at their left hand.
+pub type Hole = pit(Player, Int) | store(Player)
+
+// `counts` has South's pits, North's pits, South's store and North's store, in that order.
+pub type Board { pub readonly pits_per_side: PitCount, pub readonly total: u8, counts: List<u8> }
+  where counts.size == 2 * pits_per_side + 2
+  claim @counts.sum() == @total
+
+// Returns none if a count is negative, or if there are too many seeds in all.
+pub fn Board.of(south: [Int], north: [Int], south_store: Int, north_store: Int) -> Board? {
+  require 1 <= south.size <= max_pits_per_side, north.size == south.size
+
+  wanted = south + north + [south_store, north_store]
+  var counts = List<u8>(), total: u8 = 0
+  for count in wanted {
+    if count < 0 or count > max_seeds - total { return none }
+    counts.push(u8(count))
+    total += u8(count)
+  }
+
+  Board { pits_per_side: south.size, total, counts }
+}
+
+pub fn Board.row(self, player: Player) -> [u8] {
+  start = @index(:pit(player, 0))
+  @counts[start..start + @pits_per_side]
+}
+
+pub fn Board.seeds(self, hole: Hole) -> u8 { @counts[@index(hole)] }
+
+pub fn Board.move_seeds(edit self, from: Hole, to: Hole, count: u8) {
+  require count <= @seeds(from)
+
+  (source, destination) = (@index(from), @index(to))
+  @counts[source] -= count
+  @counts[destination] += count
+}
+
+pub fn Board.move_all(edit self, from: Hole, to: Hole) { @move_seeds(from, to, @seeds(from)) }
+
+fn Board.index(self, hole: Hole) -> Int {
+  require if hole is :pit(_, pit) { 0 <= pit < @pits_per_side }
+
+  match hole {
+    :pit(player, pit) => Int(player) * @pits_per_side + pit
+    :store(player) => 2 * @pits_per_side + Int(player)
+  }
+}

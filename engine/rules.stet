@@ -1,0 +1,34 @@
+// The rules that an inventor can choose among.
+import ./board { Board, max_pits_per_side, max_seeds }
+
+// The defaults are the rules of Kalah.
+pub data Rules { pits_per_side: Int = 6, seeds: Seeds = :each(4) }
+
+// The seeds that a game starts with. `rows` has South's pits and then North's, each from its
+// owner's left.
+pub type Seeds = each(Int) | rows(List<Int>, List<Int>)
+
+pub type RulesError = pits_out_of_range | wrong_row_size | negative_seeds | too_many_seeds
+
+pub RulesError is Shown {
+  fn text(self) -> Text {
+    match self {
+      :pits_out_of_range => "each side needs from 1 to {max_pits_per_side} pits"
+      :wrong_row_size => "each row of seeds needs one count for each of its pits"
+      :negative_seeds => "a pit can't start with fewer than 0 seeds"
+      :too_many_seeds => "a game can have at most {max_seeds} seeds"
+    }
+  }
+}
+
+pub fn Rules.starting_board(self) -> Board fails RulesError {
+  if not (1 <= @pits_per_side <= max_pits_per_side) { fail :pits_out_of_range }
+  (south, north) = match @seeds {
+    :each(count) => (List.filled(@pits_per_side, count), List.filled(@pits_per_side, count))
+    :rows(south_row, north_row) => (copy south_row, copy north_row)
+  }
+
+  if south.size != @pits_per_side or north.size != @pits_per_side { fail :wrong_row_size }
+  if south.any(count => count < 0) or north.any(count => count < 0) { fail :negative_seeds }
+  Board.of(south, north, 0, 0) else fail :too_many_seeds
+}
