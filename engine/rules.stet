@@ -1,12 +1,36 @@
 // The rules that an inventor can choose among.
-import ./board { Board, max_pits_per_side, max_seeds }
+import ./board { Board, Player, max_pits_per_side, max_seeds }
 
 // The defaults are the rules of Kalah.
-pub data Rules { pits_per_side: Int = 6, seeds: Seeds = :each(4) }
+pub data Rules {
+  pits_per_side: Int = 6,
+  seeds: Seeds = :each(4),
+
+  direction: Direction = :counterclockwise,
+  sown_stores: SownStores = :own,
+  // Whether a sowing that goes all the way round leaves out the pit that it came from.
+  skips_origin: Bool = false,
+  // Whether a player moves again after their last seed falls in their own store.
+  extra_turn_in_store: Bool = true,
+}
 
 // The seeds that a game starts with. `rows` has South's pits and then North's, each from its
 // owner's left.
 pub type Seeds = each(Int) | rows(List<Int>, List<Int>)
+
+// Counterclockwise is from a player's left to their right. With `opposed`, South sows
+// counterclockwise and North clockwise.
+pub type Direction = counterclockwise | clockwise | opposed
+
+// The stores that get a seed as a sowing passes them. Whichever way it goes, a player's store comes
+// after that player's row.
+pub type SownStores = neither | own | both
+
+pub table Direction.is_clockwise_for(self, player: Player) -> Bool {
+  :clockwise | _      => true
+  :opposed   | :north => true
+  _          | _      => false
+}
 
 pub type RulesError = pits_out_of_range | wrong_row_size | negative_seeds | too_many_seeds
 
