@@ -1,11 +1,12 @@
 // What one move does to one board. This is the plain version, which goes a seed at a time.
 import ./board { Board, Hole, Player }
-import ./rules { Rules }
+import ./rules { Capture, Rules }
 
 // Plays the seeds in one of the mover's pits, and returns whether that earns another turn.
 pub fn make(rules: Rules, edit board: Board, mover: Player, pit: Int) -> Bool {
   route = Route { rules, mover, pits: board.pits_per_side }
   last = sow(route, edit board, :pit(mover, pit))
+  if try_capture(route, edit board, last) { return rules.extra_turn_on_capture }
   rules.extra_turn_in_store and last == :store(mover)
 }
 
@@ -19,6 +20,45 @@ fn sow(route: Route, edit board: Board, origin: Hole) -> Hole {
   }
 
   hole
+}
+
+// Captures whatever a last seed in this hole wins, and returns whether it won any seeds.
+fn try_capture(route: Route, edit board: Board, last: Hole) -> Bool {
+  capture = route.rules.capture else return false
+  :pit(owner, last_pit) = last else return false
+  if capture.row == (if owner == route.mover { :other } else { :own }) { return false }
+
+  var prizes = List<Hole>(), pit = last_pit
+  while 0 <= pit < route.pits {
+    landing = Hole.pit(owner, pit)
+    facing = Hole.pit(owner.other, route.pits - 1 - pit)
+    if not qualifies(capture, board.seeds(landing), board.seeds(facing)) { break }
+    if capture.takes != :facing { prizes.push(landing) }
+    if capture.takes != :landing and board.seeds(facing) > 0 { prizes.push(facing) }
+    if not capture.chains { break }
+    pit -= route.step()
+  }
+
+  if capture.spares_last_seeds and leaves_nothing(board, route.mover.other, prizes) { return false }
+  for prize in prizes { board.move_all(prize, :store(route.mover)) }
+  not prizes.is_empty()
+}
+
+fn qualifies(capture: Capture, count: u8, facing_count: u8) -> Bool {
+  if count == 0 or (capture.needs_facing_seeds and facing_count == 0) { return false }
+  match capture.counts {
+    :between(low, high) => low <= count <= high
+    :even => count % 2 == 0
+    :odd => count % 2 == 1
+  }
+}
+
+fn leaves_nothing(board: Board, player: Player, taken: [Hole]) -> Bool {
+  for pit, count in board.row(player) {
+    if count > 0 and not taken.has(:pit(player, pit)) { return false }
+  }
+
+  true
 }
 
 // The order in which one player's seeds visit the holes.

@@ -40,3 +40,65 @@ test "ending in your own store earns a turn, if the rules say so" {
   no_extra = Rules { extra_turn_in_store: false }
   expect after(no_extra, [2, 0], [1, 1], :south, 0) == "[0, 1] 1, [1, 1] 0"
 }
+
+test "a last seed in an empty pit of your own takes the seeds across from it" {
+  expect after(Rules {}, [1, 0, 0], [2, 5, 3], :south, 0) == "[0, 0, 0] 6, [2, 0, 3] 0"
+  expect after(Rules {}, [7, 5, 3], [0, 1, 0], :north, 1) == "[0, 5, 3] 0, [0, 0, 0] 8"
+  expect after(Rules {}, [5, 0], [1, 1], :south, 0) == "[0, 1] 4, [2, 0] 0"
+}
+
+test "it takes nothing from a pit that had seeds, from the other row, or across from no seeds" {
+  expect after(Rules {}, [1, 1, 0], [2, 5, 3], :south, 0) == "[0, 2, 0] 0, [2, 5, 3] 0"
+  expect after(Rules {}, [4, 3], [0, 0], :south, 1) == "[4, 0] 1, [1, 1] 0"
+  expect after(Rules {}, [1, 0, 0], [2, 0, 3], :south, 0) == "[0, 1, 0] 0, [2, 0, 3] 0"
+  expect after(Rules { capture: none }, [1, 0], [2, 5], :south, 0) == "[0, 1] 0, [2, 5] 0"
+}
+
+fn capturing(capture: Capture) -> Rules {
+  Rules { sown_stores: :neither, capture, extra_turn_on_capture: true }
+}
+
+test "the rules say which pits are taken" {
+  expect after(capturing(Capture { takes: :facing }), [1, 0], [2, 5], :south, 0)
+    == "[0, 1] 2, [0, 5] 0, again"
+  expect after(capturing(Capture { takes: :landing }), [1, 0], [2, 5], :south, 0)
+    == "[0, 0] 1, [2, 5] 0, again"
+  expect after(capturing(Capture { needs_facing_seeds: false }), [1, 0], [0, 5], :south, 0)
+    == "[0, 0] 1, [0, 5] 0, again"
+}
+
+test "taking no seeds isn't a capture" {
+  rules = capturing(Capture { takes: :facing, needs_facing_seeds: false })
+  expect after(rules, [1, 0], [0, 5], :south, 0) == "[0, 1] 0, [0, 5] 0"
+}
+
+const twos_and_threes = Capture {
+  row: :other,
+  counts: :between(2, 3),
+  takes: :landing,
+  needs_facing_seeds: false,
+  chains: true,
+}
+
+test "a chain goes backward until a pit doesn't qualify, or the row ends" {
+  rules = capturing(twos_and_threes)
+  expect after(rules, [0, 0, 0, 4], [1, 3, 2, 1], :south, 3)
+    == "[0, 0, 0, 0] 5, [2, 4, 0, 0] 0, again"
+  expect after(rules, [3, 1], [1, 2], :south, 0) == "[0, 2] 5, [0, 0] 0, again"
+  expect after(Rules { ..rules, direction: :clockwise }, [2, 0, 0], [2, 1, 2], :south, 0)
+    == "[0, 0, 0] 5, [2, 0, 0] 0, again"
+}
+
+test "even and odd counts capture in either row, and an empty pit ends a chain" {
+  even = Capture { ..twos_and_threes, row: :either, counts: :even }
+  expect after(capturing(even), [4, 1, 5], [1, 1, 1], :south, 1)
+    == "[4, 0, 0] 6, [1, 1, 1] 0, again"
+  odd = Capture { ..even, counts: :odd }
+  expect after(capturing(odd), [0, 2], [1, 4], :south, 1) == "[0, 0] 5, [2, 0] 0, again"
+}
+
+test "a capture of the other player's last seeds can be forfeited" {
+  rules = capturing(Capture { ..twos_and_threes, spares_last_seeds: true })
+  expect after(rules, [0, 0, 2], [1, 2, 0], :south, 2) == "[0, 0, 0] 0, [2, 3, 0] 0"
+  expect after(rules, [0, 0, 2], [1, 2, 1], :south, 2) == "[0, 0, 0] 5, [0, 0, 1] 0, again"
+}

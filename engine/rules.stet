@@ -10,8 +10,12 @@ pub data Rules {
   sown_stores: SownStores = :own,
   // Whether a sowing that goes all the way round leaves out the pit that it came from.
   skips_origin: Bool = false,
+
+  capture: Capture? = Capture {},
+
   // Whether a player moves again after their last seed falls in their own store.
   extra_turn_in_store: Bool = true,
+  extra_turn_on_capture: Bool = false,
 }
 
 // The seeds that a game starts with. `rows` has South's pits and then North's, each from its
@@ -25,6 +29,28 @@ pub type Direction = counterclockwise | clockwise | opposed
 // The stores that get a seed as a sowing passes them. Whichever way it goes, a player's store comes
 // after that player's row.
 pub type SownStores = neither | own | both
+
+// A move captures if its last seed falls in the right row, and leaves the right count in that pit.
+// Captured seeds go to the mover's store.
+pub data Capture {
+  row: CaptureRow = :own,
+  counts: Counts = :between(1, 1),
+  takes: Prize = :both,
+  // Whether the pit across the board has to hold seeds.
+  needs_facing_seeds: Bool = true,
+  // Whether the capture goes on backward along that row, for as long as each pit qualifies too.
+  chains: Bool = false,
+  // Whether a capture is forfeited if it would leave no seeds in the other player's row.
+  spares_last_seeds: Bool = false,
+}
+
+pub type CaptureRow = own | other | either
+
+// `between` includes both of its ends. An empty pit never qualifies.
+pub type Counts = between(u8, u8) | even | odd
+
+// The pit that qualified, the one across the board from it, or both.
+pub type Prize = landing | facing | both
 
 pub table Direction.is_clockwise_for(self, player: Player) -> Bool {
   :clockwise | _      => true
