@@ -42,6 +42,8 @@ pub fn Board.row(self, player: Player) -> [u8] {
   @counts[start..start + @pits_per_side]
 }
 
+pub fn Board.is_row_empty(self, player: Player) -> Bool { @row(player).all(count => count == 0) }
+
 pub fn Board.seeds(self, hole: Hole) -> u8 { @counts[@index(hole)] }
 
 pub fn Board.move_seeds(edit self, from: Hole, to: Hole, count: u8) {

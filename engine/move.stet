@@ -2,12 +2,33 @@
 import ./board { Board, Hole, Player }
 import ./rules { Capture, Rules }
 
+// Whether the rules let a player sow this pit, if it's their turn.
+pub fn is_playable(rules: Rules, board: Board, mover: Player, pit: Int) -> Bool {
+  if not (0 <= pit < board.pits_per_side) { return false }
+  seeds = board.seeds(:pit(mover, pit))
+  if not (rules.must_feed and board.is_row_empty(mover.other)) { return seeds > 0 }
+
+  pits_ahead = if rules.direction.is_clockwise_for(mover) {
+    pit
+  } else {
+    board.pits_per_side - 1 - pit
+  }
+
+  seeds > pits_ahead + Int(rules.sown_stores != :neither)
+}
+
 // Plays the seeds in one of the mover's pits, and returns whether that earns another turn.
 pub fn make(rules: Rules, edit board: Board, mover: Player, pit: Int) -> Bool {
   route = Route { rules, mover, pits: board.pits_per_side }
-  last = sow(route, edit board, :pit(mover, pit))
-  if try_capture(route, edit board, last) { return rules.extra_turn_on_capture }
-  rules.extra_turn_in_store and last == :store(mover)
+  var hole = Hole.pit(mover, pit)
+  for _ in 0..=rules.max_relays {
+    hole = sow(route, edit board, hole)
+    if hole is :store(owner) { return rules.extra_turn_in_store and owner == mover }
+    if try_capture(route, edit board, hole) { return rules.extra_turn_on_capture }
+    if board.seeds(hole) == 1 { break }
+  }
+
+  false
 }
 
 // Empties a pit, one seed into each hole that follows it, and returns where the last seed fell.

@@ -102,3 +102,30 @@ test "a capture of the other player's last seeds can be forfeited" {
   expect after(rules, [0, 0, 2], [1, 2, 0], :south, 2) == "[0, 0, 0] 0, [2, 3, 0] 0"
   expect after(rules, [0, 0, 2], [1, 2, 1], :south, 2) == "[0, 0, 0] 5, [0, 0, 1] 0, again"
 }
+
+test "a relay goes on until a seed falls in an empty pit or a store, or captures" {
+  rules = Rules { max_relays: 9 }
+  expect after(rules, [1, 3, 0], [1, 0, 0], :south, 0) == "[0, 0, 1] 1, [2, 1, 0] 0"
+  expect after(rules, [1, 1, 0], [1, 0, 0], :south, 0) == "[0, 0, 1] 1, [1, 0, 0] 0, again"
+  expect after(rules, [0, 2], [1, 4], :south, 1) == "[0, 0] 7, [0, 0] 0"
+}
+
+test "a relay is cut off at its limit" {
+  rules = Rules { sown_stores: :neither, capture: none, max_relays: 1 }
+  expect after(rules, [1, 1], [1, 1], :south, 0) == "[0, 0] 0, [2, 2] 0"
+  expect after(Rules { ..rules, max_relays: 2 }, [1, 1], [1, 1], :south, 0) == "[1, 1] 0, [2, 0] 0"
+}
+
+fn playable(rules: Rules, south: [Int], north: [Int]) -> List<Int> {
+  board = Board.of(south, north, 0, 0) else panic("the test has too many seeds")
+  [-1, 0, 1, 2, 3].filter(pit => is_playable(rules, board, :south, pit))
+}
+
+test "any pit with seeds can be played, unless the other player has to be fed" {
+  feeding = Rules { must_feed: true }
+  expect playable(Rules {}, [3, 0, 2], [0, 0, 0]) == [0, 2]
+  expect playable(feeding, [3, 0, 2], [0, 1, 0]) == [0, 2]
+  expect playable(feeding, [3, 0, 2], [0, 0, 0]) == [2]
+  expect playable(Rules { ..feeding, direction: :clockwise }, [3, 0, 2], [0, 0, 0]) == [0]
+  expect playable(Rules { ..feeding, sown_stores: :neither }, [3, 1, 1], [0, 0, 0]) == [0, 2]
+}

@@ -10,6 +10,11 @@ pub data Rules {
   sown_stores: SownStores = :own,
   // Whether a sowing that goes all the way round leaves out the pit that it came from.
   skips_origin: Bool = false,
+  // In a relay, a last seed that falls among others and captures nothing is picked up with them,
+  // and they're sown onward. Some relays would go on forever, so a move has at most this many.
+  max_relays: u8 = 0,
+  // Whether a player has to sow into the other's row when that row is empty.
+  must_feed: Bool = false,
 
   capture: Capture? = Capture {},
 
