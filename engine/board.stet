@@ -46,6 +46,9 @@ pub fn Board.is_row_empty(self, player: Player) -> Bool { @row(player).all(count
 
 pub fn Board.seeds(self, hole: Hole) -> u8 { @counts[@index(hole)] }
 
+// The seeds in both stores.
+pub fn Board.stored(self) -> Int { Int(@seeds(:store(:south))) + @seeds(:store(:north)) }
+
 pub fn Board.move_seeds(edit self, from: Hole, to: Hole, count: u8) {
   require count <= @seeds(from)
 

@@ -21,7 +21,17 @@ pub data Rules {
   // Whether a player moves again after their last seed falls in their own store.
   extra_turn_in_store: Bool = true,
   extra_turn_on_capture: Bool = false,
+
+  ending: Ending = :either_row_empty,
+  // The game stops as soon as a store has this many seeds, and those in the pits don't count.
+  target: Limit? = none,
+  // Some games would go on forever, so one ends after this many moves in a row that store no seed.
+  max_quiet_moves: Limit = 100,
+  leftovers: Leftovers = :to_owner,
+  goal: Goal = :most_seeds,
 }
+
+pub type Limit = u8 where it >= 1
 
 // The seeds that a game starts with. `rows` has South's pits and then North's, each from its
 // owner's left.
@@ -56,6 +66,15 @@ pub type Counts = between(u8, u8) | even | odd
 
 // The pit that qualified, the one across the board from it, or both.
 pub type Prize = landing | facing | both
+
+// A player is stuck if they have no pit that they may play. With `both_stuck`, one who is stuck
+// passes. With `either_row_empty`, a stuck mover ends the game too.
+pub type Ending = either_row_empty | mover_stuck | both_stuck
+
+// Who gets the seeds that are still in a row when the game ends.
+pub type Leftovers = to_owner | to_other | to_last_mover | uncounted
+
+pub type Goal = most_seeds | fewest_seeds
 
 pub table Direction.is_clockwise_for(self, player: Player) -> Bool {
   :clockwise | _      => true

@@ -1,0 +1,137 @@
+// One game: whose turn it is, when it ends, and who has won.
+import ./board { Board, Player }
+import ./move
+import ./rules { Goal, Rules, RulesError }
+
+// A position, with the rules that it's played by. A copy is a separate game.
+pub type Game {
+  rules: Frozen<Rules>,
+  board: Board,
+  state: State,
+  // How many moves in a row have put no seed in a store.
+  pub readonly quiet_moves: u8,
+}
+
+type State = to_move(Player) | over(EndReason)
+
+pub type EndReason = target_reached | row_empty | stuck | cut_off
+
+// `south` and `north` are the seeds in each store. A draw has no winner.
+pub data Outcome { winner: Player?, south: Int, north: Int, reason: EndReason }
+
+pub type MoveError = game_over | illegal_pit
+
+pub MoveError is Shown {
+  fn text(self) -> Text {
+    match self {
+      :game_over => "the game is over"
+      :illegal_pit => "that pit can't be played"
+    }
+  }
+}
+
+// Starts a game, with South to move.
+pub fn Game.new(take rules: Rules) -> Game fails RulesError {
+  var board = rules.starting_board()
+  state = settle(rules, edit board, :north, :south, 0)
+  Game { rules: Frozen.of(rules), board, state, quiet_moves: 0 }
+}
+
+// The seeds in a player's pits, from that player's left.
+pub fn Game.row(self, player: Player) -> [u8] { @board.row(player) }
+
+pub fn Game.store(self, player: Player) -> u8 { @board.seeds(:store(player)) }
+
+// Whose turn it is, or none if the game is over.
+pub fn Game.turn(self) -> Player? {
+  if @state is :to_move(player) { player } else { none }
+}
+
+pub fn Game.is_legal(self, pit: Int) -> Bool {
+  @state is :to_move(mover) and move.is_playable(@rules, @board, mover, pit)
+}
+
+// The pits that can be played now, in order.
+pub fn Game.legal_moves(self) -> List<Int> {
+  var pits = List<Int>()
+  for pit in 0..@board.pits_per_side {
+    if @is_legal(pit) { pits.push(pit) }
+  }
+
+  pits
+}
+
+// Plays a pit in the row of the player whose turn it is.
+pub fn Game.play(edit self, pit: Int) fails MoveError {
+  :to_move(mover) = @state else fail :game_over
+  if not @is_legal(pit) { fail :illegal_pit }
+
+  stored = @board.stored()
+  next = if move.make(@rules, edit @board, mover, pit) { mover } else { mover.other }
+  @quiet_moves = if @board.stored() > stored { 0 } else { @quiet_moves + 1 }
+  @state = settle(@rules, edit @board, mover, next, @quiet_moves)
+}
+
+// How the game ended, or none if it hasn't.
+pub fn Game.outcome(self) -> Outcome? {
+  :over(reason) = @state else return none
+  (south, north) = (@store(:south), @store(:north))
+  Outcome { winner: winner(@rules.goal, south, north), south, north, reason }
+}
+
+fn winner(goal: Goal, south: u8, north: u8) -> Player? {
+  if south == north { return none }
+  if (south > north) == (goal == :most_seeds) { :south } else { :north }
+}
+
+// Decides what follows a move, and shares out the leftovers if the game has ended.
+fn settle(
+  rules: Rules,
+  edit board: Board,
+  last_mover: Player,
+  next: Player,
+  quiet_moves: u8,
+) -> State {
+  state = next_state(rules, board, next, quiet_moves)
+  if state is :over(reason) and reason != :target_reached {
+    share_leftovers(rules, edit board, last_mover)
+  }
+
+  state
+}
+
+fn next_state(rules: Rules, board: Board, next: Player, quiet_moves: u8) -> State {
+  fullest_store = max(board.seeds(:store(:south)), board.seeds(:store(:north)))
+  if rules.target is some(target) and fullest_store >= target { return :over(:target_reached) }
+  if rules.ending == :either_row_empty
+      and (board.is_row_empty(:south) or board.is_row_empty(:north)) {
+    return :over(:row_empty)
+  }
+
+  passes = rules.ending == :both_stuck and is_stuck(rules, board, next)
+  mover = if passes { next.other } else { next }
+  if is_stuck(rules, board, mover) { return :over(:stuck) }
+  if quiet_moves >= rules.max_quiet_moves { return :over(:cut_off) }
+  :to_move(mover)
+}
+
+fn is_stuck(rules: Rules, board: Board, player: Player) -> Bool {
+  for pit in 0..board.pits_per_side {
+    if move.is_playable(rules, board, player, pit) { return false }
+  }
+
+  true
+}
+
+fn share_leftovers(rules: Rules, edit board: Board, last_mover: Player) {
+  for owner in Player.all {
+    taker = match rules.leftovers {
+      :to_owner => owner
+      :to_other => owner.other
+      :to_last_mover => last_mover
+      :uncounted => return
+    }
+
+    for pit in 0..board.pits_per_side { board.move_all(:pit(owner, pit), :store(taker)) }
+  }
+}

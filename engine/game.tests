@@ -1,0 +1,80 @@
+import ./rules { Ending }
+
+fn played(rules: Rules, south: [Int], north: [Int], pits: [Int]) -> Game {
+  var game = Game(Rules { ..rules, pits_per_side: south.size, seeds: :rows(south, north) })
+  for pit in pits { game.play(pit) }
+  game
+}
+
+test "South starts, and the turn passes unless another is earned" {
+  var game = Game(Rules {})
+  expect game.turn() == :south and game.legal_moves() == [0, 1, 2, 3, 4, 5]
+  game.play(2)
+  expect game.turn() == :south and game.legal_moves() == [0, 1, 3, 4, 5]
+  game.play(0)
+  expect game.turn() == :north and game.outcome() is none
+}
+
+test "a refused move changes nothing" {
+  before = played(Rules {}, [1, 0, 2], [1, 1, 1], [])
+  var game = copy before
+  expect game.play(each(-1, 1, 3, Int.max_value(), Int.min_value())) fails :illegal_pit
+  expect game == before
+}
+
+test "a finished game has no moves" {
+  var game = played(Rules {}, [0, 1], [2, 3], [1])
+  expect game.outcome() == Outcome { winner: :north, south: 1, north: 5, reason: :row_empty }
+  expect game.turn() is none and game.legal_moves().is_empty()
+  expect game.play(0) fails :game_over
+}
+
+test "a game with no seeds is drawn before it starts" {
+  expect played(Rules {}, [0], [0], []).outcome()
+    == Outcome { winner: none, south: 0, north: 0, reason: :row_empty }
+}
+
+test "an empty row can leave the game going, or make its owner pass" {
+  expect played(Rules { ending: :mover_stuck }, [0, 2], [2, 3], [1]).turn() == :north
+  expect played(Rules { ending: :mover_stuck }, [1, 1], [0, 0], [0]).outcome()?.reason == :stuck
+  expect played(Rules { ending: :both_stuck }, [1, 1], [0, 0], [0]).turn() == :south
+  expect played(Rules { ending: :both_stuck }, [0, 1], [0, 0], [1]).outcome()?.reason == :stuck
+}
+
+test "a player who can't feed the other is stuck" {
+  rules = Rules { must_feed: true, ending: each(Ending.mover_stuck, Ending.both_stuck) }
+  expect played(rules, [1, 1], [0, 0], []).outcome()
+    == Outcome { winner: :south, south: 2, north: 0, reason: :stuck }
+}
+
+fn stores(game: Game) -> (u8, u8) { (game.store(:south), game.store(:north)) }
+
+test "the rules say who gets the leftovers" {
+  expect stores(played(Rules { leftovers: :to_owner }, [0, 1], [2, 3], [1])) == (1, 5)
+  expect stores(played(Rules { leftovers: :to_other }, [0, 1], [2, 3], [1])) == (6, 0)
+  expect stores(played(Rules { leftovers: :uncounted }, [0, 1], [2, 3], [1])) == (1, 0)
+  expect stores(played(Rules { leftovers: :to_last_mover }, [1, 3], [0, 1], [0, 1])) == (0, 5)
+}
+
+test "the fewest seeds can win" {
+  expect played(Rules { goal: :fewest_seeds }, [0, 1], [2, 3], [1]).outcome()?.winner == :south
+}
+
+test "reaching the target ends the game with the seeds where they are" {
+  expect played(Rules { target: 2 }, [1, 1], [2, 3], [1]).outcome() is none
+  expect played(Rules { target: 1 }, [1, 1], [2, 3], [1]).outcome()
+    == Outcome { winner: :south, south: 1, north: 0, reason: :target_reached }
+}
+
+test "a game that goes round in circles is cut off" {
+  rules = Rules { sown_stores: :neither, capture: none, ending: :both_stuck, max_quiet_moves: 255 }
+  var game = played(rules, [1], [1], List.filled(254, 0))
+  expect game.outcome() is none
+  game.play(0)
+  expect game.outcome()?.reason == :cut_off
+}
+
+test "storing a seed restarts the count of quiet moves" {
+  expect played(Rules {}, [1, 1, 1], [1, 1, 1], [0, 0]).quiet_moves == 2
+  expect played(Rules {}, [1, 1, 1], [1, 1, 1], [0, 0, 2]).quiet_moves == 0
+}
