@@ -37,6 +37,41 @@ pub fn Game.new(take rules: Rules) -> Game fails RulesError {
   Game { rules: Frozen.of(rules), board, state, quiet_moves: 0 }
 }
 
+// A position to set up. Each row is given from its owner's left.
+pub data Position {
+  south: List<Int>,
+  north: List<Int>,
+  south_store: Int = 0,
+  north_store: Int = 0,
+  turn: Player = :south,
+  quiet_moves: u8 = 0,
+}
+
+pub type PositionError = wrong_row_size | wrong_seeds
+
+pub PositionError is Shown {
+  fn text(self) -> Text {
+    match self {
+      :wrong_row_size => "each row needs one count for each of its pits"
+      :wrong_seeds => "the pits and stores have to hold exactly the seeds that the game starts with"
+    }
+  }
+}
+
+// Sets up a game as if the other player had just moved, so it may be over already.
+pub fn Game.at(take rules: Rules, position: Position) -> Game fails RulesError | PositionError {
+  start = rules.starting_board()
+  Position { south, north, south_store, north_store, turn, quiet_moves } = position
+  if south.size != start.pits_per_side or north.size != start.pits_per_side {
+    fail PositionError.wrong_row_size
+  }
+
+  var board = Board.of(south, north, south_store, north_store) else fail PositionError.wrong_seeds
+  if board.total != start.total { fail PositionError.wrong_seeds }
+  state = settle(rules, edit board, turn.other, turn, quiet_moves)
+  Game { rules: Frozen.of(rules), board, state, quiet_moves }
+}
+
 // The seeds in a player's pits, from that player's left.
 pub fn Game.row(self, player: Player) -> [u8] { @board.row(player) }
 

@@ -78,3 +78,41 @@ test "storing a seed restarts the count of quiet moves" {
   expect played(Rules {}, [1, 1, 1], [1, 1, 1], [0, 0]).quiet_moves == 2
   expect played(Rules {}, [1, 1, 1], [1, 1, 1], [0, 0, 2]).quiet_moves == 0
 }
+
+const eight_seeds = Rules { pits_per_side: 2, seeds: :each(2) }
+
+test "a game can be set up in any position" {
+  game =
+    Game.at(eight_seeds, Position { south: [1, 0], north: [0, 2], north_store: 5, turn: :north })
+  expect game.turn() == :north and game.legal_moves() == [1] and stores(game) == (0, 5)
+
+  stale = Position { south: [1, 0], north: [0, 7], quiet_moves: 255 }
+  expect Game.at(eight_seeds, stale).outcome()
+    == Outcome { winner: :north, south: 1, north: 7, reason: :cut_off }
+}
+
+test "a position can't create or lose seeds" {
+  position = Position {
+    south: [1, 0],
+    north: [0, 2],
+    south_store: each(4, 6, 261, Int.max_value()),
+  }
+
+  expect Game.at(eight_seeds, position) fails PositionError.wrong_seeds
+  expect Game.at(eight_seeds, Position {
+    south: [9, -1],
+    north: [0, 0],
+  }) fails PositionError.wrong_seeds
+}
+
+test "a position has to fit the board" {
+  expect Game.at(eight_seeds, Position {
+    south: [8],
+    north: [0, 0],
+  }) fails PositionError.wrong_row_size
+
+  expect Game.at(eight_seeds, Position {
+    south: [8, 0],
+    north: [],
+  }) fails PositionError.wrong_row_size
+}
