@@ -95,7 +95,7 @@ pub RulesError is Shown {
   }
 }
 
-pub fn Rules.starting_board(self) -> Board fails RulesError {
+internal fn Rules.starting_board(self) -> Board fails RulesError {
   if not (1 <= @pits_per_side <= max_pits_per_side) { fail :pits_out_of_range }
   (south, north) = match @seeds {
     :each(count) => (List.filled(@pits_per_side, count), List.filled(@pits_per_side, count))

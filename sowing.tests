@@ -1,0 +1,21 @@
+// The number of different ways to play the next `depth` moves.
+fn count_lines(position: Game, depth: Int) -> Int {
+  if depth == 1 { return position.legal_moves().size }
+  var lines = 0
+  for pit in position.legal_moves() {
+    var next = copy position
+    next.play(pit)
+    lines += count_lines(next, depth - 1)
+  }
+
+  lines
+}
+
+// These are the "perft" counts by which programs for the two games are commonly checked.
+test "Kalah and Oware have their known numbers of openings" {
+  depths = [1, 2, 3, 4, 5, 6, 7]
+  expect depths.map(depth => count_lines(Game(oware), depth))
+    == [6, 36, 190, 1014, 5219, 27_332, 139_157]
+  expect depths.map(depth => count_lines(Game(kalah), depth))
+    == [6, 35, 185, 942, 4690, 23_233, 114_430]
+}
