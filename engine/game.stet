@@ -1,5 +1,6 @@
 // One game: whose turn it is, when it ends, and who has won.
 import ./board { Board, Player }
+import ./dice
 import ./move
 import ./rules { Goal, Rules, RulesError }
 
@@ -105,6 +106,18 @@ pub fn Game.play(edit self, pit: Int) fails MoveError {
   next = if move.make(@rules, edit @board, mover, pit) { mover } else { mover.other }
   @quiet_moves = if @board.stored() > stored { 0 } else { @quiet_moves + 1 }
   @state = settle(@rules, edit @board, mover, next, @quiet_moves)
+}
+
+// Plays random moves to the end of the game, and returns how it ended. The seed decides the moves.
+// This is the plain version of a playout, which the side-by-side ones have to match.
+pub fn Game.play_out(edit self, seed: u32) -> Outcome {
+  var counter = seed
+  loop {
+    if @outcome() is some(outcome) { return outcome }
+    pits = @legal_moves()
+    counter = counter +% dice.stride
+    @play(pits[dice.roll(counter, u8(pits.size))]) catch _ { panic("a listed move is legal") }
+  }
 }
 
 // How the game ended, or none if it hasn't.

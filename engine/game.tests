@@ -1,3 +1,4 @@
+import ./invented
 import ./rules { Ending }
 
 fn played(rules: Rules, south: [Int], north: [Int], pits: [Int]) -> Game {
@@ -115,4 +116,15 @@ test "a position has to fit the board" {
     south: [8, 0],
     north: [],
   }) fails PositionError.wrong_row_size
+}
+
+fn all_seeds(game: Game) -> Int {
+  Player.all.sum(player => game.row(player).sum(count => Int(count)) + game.store(player))
+}
+
+test "an invented game ends with the seeds that it began with" (design: u64, seed: u32) {
+  var game = invented.any_game(design)
+  before = all_seeds(game)
+  outcome = game.play_out(seed)
+  expect game.outcome() == outcome and all_seeds(game) == before
 }

@@ -1,0 +1,84 @@
+// Makes up valid games for the other tests, drawing on every rule.
+import random
+
+import ./board { Player }
+import ./game { Game, Position }
+import ./rules {
+  Capture, CaptureRow, Counts, Direction, Ending, Goal, Leftovers, Prize, Rules, SownStores,
+}
+
+// Most boards are of an ordinary size, and a few are as wide or as full as the limits allow.
+pub fn any_game(design: u64) -> Game {
+  var rng = random.new(design)
+  pits = if rng.below(16) == 0 { pick(edit rng, [31, 63, 64, 125, 126]) } else { rng.between(1, 9) }
+  total = if rng.below(6) == 0 { 255 } else { min(rng.between(0, 10 * pits), 255) }
+  (south, north) = scatter(edit rng, pits, total)
+  rules = any_rules(edit rng, Rules { pits_per_side: pits, seeds: :rows(south, north) }, total)
+  if rng.chance(0.5) { return Game(rules) }
+
+  south_store = rng.between(0, total / 2)
+  north_store = rng.between(0, total / 2)
+  (south_now, north_now) = scatter(edit rng, pits, total - south_store - north_store)
+  Game.at(rules, Position {
+    south: south_now,
+    north: north_now,
+    south_store,
+    north_store,
+    turn: pick(edit rng, Player.all),
+    quiet_moves: pick(edit rng, [u8(0), 0, 0, 1, 2, 29, 254, 255]),
+  })
+}
+
+// Sometimes the seeds go one at a time, and sometimes in heaps.
+fn scatter(edit rng: random.Rng, pits: Int, total: Int) -> (List<Int>, List<Int>) {
+  var counts = List.filled(2 * pits, 0), left = total
+  heap = pick(edit rng, [1, 1, 1, 4, 255])
+  while left > 0 {
+    seeds = min(left, heap)
+    pit = rng.below(2 * pits)
+    counts[pit] += seeds
+    left -= seeds
+  }
+
+  (copy counts[..pits], copy counts[pits..])
+}
+
+fn any_rules(edit rng: random.Rng, board: Rules, total: Int) -> Rules {
+  Rules {
+    ..board,
+    direction: pick(edit rng, Direction.all),
+    sown_stores: pick(edit rng, SownStores.all),
+    skips_origin: rng.chance(0.5),
+    max_relays: pick(edit rng, [u8(0), 0, 0, 0, 1, 2, 9, 255]),
+    must_feed: rng.chance(0.5),
+    capture: if rng.chance(0.9) { any_capture(edit rng) } else { none },
+    extra_turn_in_store: rng.chance(0.5),
+    extra_turn_on_capture: rng.chance(0.5),
+    ending: pick(edit rng, Ending.all),
+    target: if rng.chance(0.25) { u8(rng.between(1, max(total, 1))) } else { none },
+    max_quiet_moves: pick(edit rng, [u8(1), 3, 10, 30, 30, 30, 255]),
+    leftovers: pick(edit rng, Leftovers.all),
+    goal: pick(edit rng, Goal.all),
+  }
+}
+
+fn any_capture(edit rng: random.Rng) -> Capture {
+  low = u8(rng.below(5))
+  high = u8(rng.below(7))
+  Capture {
+    row: pick(edit rng, CaptureRow.all),
+    counts: pick(edit rng, [
+      Counts.even,
+      :odd,
+      :between(1, 1),
+      :between(low, high),
+      :between(low, 255),
+    ]),
+    takes: pick(edit rng, Prize.all),
+    needs_facing_seeds: rng.chance(0.5),
+    chains: rng.chance(0.5),
+    spares_last_seeds: rng.chance(0.5),
+  }
+}
+
+fn pick<T: Copy>(edit rng: random.Rng, choices: [T]) -> T { choices[rng.below(choices.size)] }
