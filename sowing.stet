@@ -2,6 +2,7 @@
 
 pub module
 
+import ./engine/batch
 import ./engine/board
 import ./engine/game
 import ./engine/rules
@@ -27,6 +28,10 @@ pub type PositionError = game.PositionError
 pub type MoveError = game.MoveError
 pub type Outcome = game.Outcome
 pub type EndReason = game.EndReason
+
+// Plays a random game from this position for each seed, side by side, and returns how each ended.
+// That's just what `Game.play_out` would return for its seed.
+pub fn playouts(position: Game, seeds: [u32]) -> List<Outcome> { batch.playouts(position, seeds) }
 
 // Three known games, to start an invention from.
 

@@ -19,3 +19,12 @@ test "Kalah and Oware have their known numbers of openings" {
   expect depths.map(depth => count_lines(Game(kalah), depth))
     == [6, 35, 185, 942, 4690, 23_233, 114_430]
 }
+
+test "the known games end the same way side by side as alone" {
+  position = Game(each(kalah, oware, congkak))
+  seeds = [u32(0), 1, 0xffff_ffff]
+  for lane, outcome in playouts(position, seeds) {
+    var alone = copy position
+    expect alone.play_out(seeds[lane]) == outcome
+  }
+}

@@ -6,8 +6,8 @@ import ./rules { Goal, Rules, RulesError }
 
 // A position, with the rules that it's played by. A copy is a separate game.
 pub type Game {
-  rules: Frozen<Rules>,
-  board: Board,
+  pub readonly rules: Frozen<Rules>,
+  internal readonly board: Board,
   state: State,
   // How many moves in a row have put no seed in a store.
   pub readonly quiet_moves: u8,
@@ -123,8 +123,11 @@ pub fn Game.play_out(edit self, seed: u32) -> Outcome {
 // How the game ended, or none if it hasn't.
 pub fn Game.outcome(self) -> Outcome? {
   :over(reason) = @state else return none
-  (south, north) = (@store(:south), @store(:north))
-  Outcome { winner: winner(@rules.goal, south, north), south, north, reason }
+  score(@rules.goal, @store(:south), @store(:north), reason)
+}
+
+pub fn score(goal: Goal, south: u8, north: u8, reason: EndReason) -> Outcome {
+  Outcome { winner: winner(goal, south, north), south, north, reason }
 }
 
 fn winner(goal: Goal, south: u8, north: u8) -> Player? {

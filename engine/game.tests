@@ -1,4 +1,4 @@
-import ./invented
+import ../checks/invented
 import ./rules { Ending }
 
 fn played(rules: Rules, south: [Int], north: [Int], pits: [Int]) -> Game {
@@ -123,7 +123,7 @@ fn all_seeds(game: Game) -> Int {
 }
 
 test "an invented game ends with the seeds that it began with" (design: u64, seed: u32) {
-  var game = invented.any_game(design)
+  var game = invented.any_game(design, :unbounded)
   before = all_seeds(game)
   outcome = game.play_out(seed)
   expect game.outcome() == outcome and all_seeds(game) == before

@@ -23,6 +23,9 @@ pub type Ring {
   pub readonly other_store: u8,
   size: u8,
   skips_origin: Bool,
+  // The seeds that it takes to go round once.
+  lap: u8,
+  lap_reciprocal: u16,
   // Whether the players sow opposite ways, and so see each row in opposite orders.
   is_opposed: Bool,
 }
@@ -35,14 +38,18 @@ pub fn Ring.new(rules: Rules) -> Ring {
     :both => 2
   }
 
+  size = 2 * pits + sown_stores
+  lap = size - u8(rules.skips_origin)
   Ring {
     holes: List.filled(2 * Int(pits) + 2, splat(0)),
     pits,
     own_store: if sown_stores > 0 { pits } else { 2 * pits },
     other_row: if sown_stores > 0 { pits + 1 } else { pits },
     other_store: 2 * pits + 1,
-    size: 2 * pits + sown_stores,
+    size,
     skips_origin: rules.skips_origin,
+    lap,
+    lap_reciprocal: 0xffff / u16(lap),
     is_opposed: rules.direction == :opposed,
   }
 }
@@ -72,10 +79,8 @@ pub data Spot { place: Row, seeds: Row }
 pub inline fn Ring.sow(edit self, origin: Spot) -> Spot {
   // Every hole gets a seed for each whole lap. The rest, which is from one seed to a lap's worth,
   // goes to the holes after the origin.
-  lap = @size - u8(@skips_origin)
-  reciprocal = 0xffff / u16(lap)
-  laps = by_lane(lane => whole_laps(origin.seeds[lane], reciprocal))
-  rest = by_lane(lane => origin.seeds[lane] -% laps[lane] *% lap)
+  laps = by_lane(lane => whole_laps(origin.seeds[lane], @lap_reciprocal))
+  rest = by_lane(lane => origin.seeds[lane] -% laps[lane] *% @lap)
   wraps = at_most(subtract(splat(@size), origin.place), rest)
   last = subtract(add(origin.place, rest), only(splat(@size), wraps))
   refill = without(subtract(laps, equal(last, origin.place)), everywhere_if(@skips_origin))

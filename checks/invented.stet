@@ -1,19 +1,22 @@
-// Makes up valid games for the other tests, drawing on every rule.
+// Makes up valid games for the tests, drawing on every rule.
 import random
 
-import ./board { Player }
-import ./game { Game, Position }
-import ./rules {
+import ../engine/board { Player }
+import ../engine/game { Game, Position }
+import ../engine/rules {
   Capture, CaptureRow, Counts, Direction, Ending, Goal, Leftovers, Prize, Rules, SownStores,
 }
 
-// Most boards are of an ordinary size, and a few are as wide or as full as the limits allow.
-pub fn any_game(design: u64) -> Game {
+// A `small` game is quick enough for vector code that hasn't been optimized. With `unbounded`, most
+// boards are of an ordinary size, and a few are as wide, as full or as slow as the limits allow.
+pub type Scale = small | unbounded
+
+pub fn any_game(design: u64, scale: Scale) -> Game {
   var rng = random.new(design)
-  pits = if rng.below(16) == 0 { pick(edit rng, [31, 63, 64, 125, 126]) } else { rng.between(1, 9) }
-  total = if rng.below(6) == 0 { 255 } else { min(rng.between(0, 10 * pits), 255) }
+  (pits, total) = any_size(edit rng, scale)
   (south, north) = scatter(edit rng, pits, total)
-  rules = any_rules(edit rng, Rules { pits_per_side: pits, seeds: :rows(south, north) }, total)
+  rules =
+    any_rules(edit rng, Rules { pits_per_side: pits, seeds: :rows(south, north) }, total, scale)
   if rng.chance(0.5) { return Game(rules) }
 
   south_store = rng.between(0, total / 2)
@@ -27,6 +30,18 @@ pub fn any_game(design: u64) -> Game {
     turn: pick(edit rng, Player.all),
     quiet_moves: pick(edit rng, [u8(0), 0, 0, 1, 2, 29, 254, 255]),
   })
+}
+
+// Returns the pits on each side, and the seeds in all.
+fn any_size(edit rng: random.Rng, scale: Scale) -> (Int, Int) {
+  if scale == :small { return (rng.between(1, 4), rng.between(0, 24)) }
+  pits = if rng.below(16) == 0 {
+    pick(edit rng, [31, 63, 64, 125, 126])
+  } else {
+    rng.between(1, 12)
+  }
+
+  (pits, if rng.below(6) == 0 { 255 } else { min(rng.between(0, 10 * pits), 255) })
 }
 
 // Sometimes the seeds go one at a time, and sometimes in heaps.
@@ -43,20 +58,21 @@ fn scatter(edit rng: random.Rng, pits: Int, total: Int) -> (List<Int>, List<Int>
   (copy counts[..pits], copy counts[pits..])
 }
 
-fn any_rules(edit rng: random.Rng, board: Rules, total: Int) -> Rules {
+fn any_rules(edit rng: random.Rng, board: Rules, total: Int, scale: Scale) -> Rules {
+  longest: u8 = if scale == :small { 6 } else { 255 }
   Rules {
     ..board,
     direction: pick(edit rng, Direction.all),
     sown_stores: pick(edit rng, SownStores.all),
     skips_origin: rng.chance(0.5),
-    max_relays: pick(edit rng, [u8(0), 0, 0, 0, 1, 2, 9, 255]),
+    max_relays: pick(edit rng, [u8(0), 0, 0, 0, 1, 2, 4, longest]),
     must_feed: rng.chance(0.5),
     capture: if rng.chance(0.9) { any_capture(edit rng) } else { none },
     extra_turn_in_store: rng.chance(0.5),
     extra_turn_on_capture: rng.chance(0.5),
     ending: pick(edit rng, Ending.all),
     target: if rng.chance(0.25) { u8(rng.between(1, max(total, 1))) } else { none },
-    max_quiet_moves: pick(edit rng, [u8(1), 3, 10, 30, 30, 30, 255]),
+    max_quiet_moves: pick(edit rng, [u8(1), 3, 8, 12, 12, 12, longest]),
     leftovers: pick(edit rng, Leftovers.all),
     goal: pick(edit rng, Goal.all),
   }

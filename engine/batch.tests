@@ -1,0 +1,58 @@
+import random
+
+import ../checks/invented
+
+// Fills a batch with different positions of one invented game, and compares every hole of every
+// lane with the plain version. The batch is used twice, so that the second run meets what the first
+// left behind.
+fn check_against_plain(design: u64) {
+  start = invented.any_game(design, :small)
+  if start.turn() is none { return }
+
+  var rng = random.stream(design, 1), batch = Batch(start.rules)
+  for size in [lane_count, rng.between(1, 9)] {
+    var game = copy start, expected = List<Game>()
+    batch.clear()
+    while batch.size < size {
+      seeds = List.filled_by(min(rng.between(1, 5), size - batch.size), _ => u32.wrap(rng.next()))
+      batch.add(game, seeds)
+      for seed in seeds {
+        expected.push(game)
+        _ = expected[expected.size - 1].play_out(seed)
+      }
+
+      game.play(rng.choice(game.legal_moves()) else panic("the game isn't over"))
+      if game.turn() is none { game = start }
+    }
+
+    batch.play_out()
+    for lane, plain in expected { check_lane(batch, lane, plain) }
+  }
+}
+
+fn check_lane(batch: Batch, lane: Int, plain: Game) {
+  expect plain.outcome() == batch.outcome(lane)
+  expect plain.quiet_moves == batch.quiet_moves[lane]
+  mover: Player = if batch.north_to_move[lane] == 0 { :south } else { :north }
+  is_clockwise = plain.rules.direction.is_clockwise_for(mover)
+  for owner in Player.all {
+    for pit, count in plain.row(owner) {
+      expect batch.ring.holes[batch.ring.place_of(:pit(owner, pit), mover, is_clockwise)][lane]
+        == count
+    }
+  }
+}
+
+test "lanes end as the plain version does, in a fixed set of invented games" {
+  check_against_plain(u64(each(0..60)))
+}
+
+test "lanes end as the plain version does, in any invented game" (design: u64) {
+  check_against_plain(design)
+}
+
+test "there's an outcome for each seed, however many there are" {
+  seeds = List.filled_by(each(0, 1, lane_count, lane_count + 1), i => u32(i))
+  game = Game(Rules { pits_per_side: 4, seeds: :each(each(0, 3)) })
+  expect playouts(game, seeds) == plain_playouts(game, seeds)
+}
