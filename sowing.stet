@@ -5,6 +5,7 @@ pub module
 import ./engine/batch
 import ./engine/board
 import ./engine/game
+import ./engine/opponent
 import ./engine/rules
 
 pub type Rules = rules.Rules
@@ -28,6 +29,14 @@ pub type PositionError = game.PositionError
 pub type MoveError = game.MoveError
 pub type Outcome = game.Outcome
 pub type EndReason = game.EndReason
+
+pub type Opponent = opponent.Opponent
+pub type Strength = opponent.Strength
+pub type Advice = opponent.Advice
+
+pub const beginner: Strength = Strength { playouts: 30 }
+pub const casual: Strength = Strength { playouts: 1000 }
+pub const strong: Strength = Strength {}
 
 // Plays a random game from this position for each seed, side by side, and returns how each ended.
 // That's just what `Game.play_out` would return for its seed.

@@ -1,0 +1,94 @@
+// The computer opponent, which grows a search tree with batches of playouts.
+import random
+
+import ./batch { Batch }
+import ./game { Game }
+import ./lanes { lane_count }
+import ./tree { Node, Tree, points_for, root }
+
+pub data Strength {
+  // How many playouts a move may draw on. Time goes up in proportion.
+  playouts: Int = 100_000,
+  // A higher number spreads the playouts over more moves, and a lower one looks deeper at the best.
+  exploration: F64 = 0.5,
+  // The tree stops growing at about this many positions, and further playouts go to its leaves.
+  max_positions: Size = 1_000_000,
+} where playouts >= 1 and exploration >= 0.0
+
+// What a search found out about one move. `score` is the mover's average, from 0 if they lost every
+// playout to 1 if they won them all, and it's none if the move wasn't tried.
+pub data Advice { pit: Int, playouts: Int, score: F64? }
+
+pub type Opponent { strength: Strength, rng: random.Rng }
+
+// Two opponents with the same strength and seed play alike.
+pub fn Opponent.new(strength: Strength = Strength {}, seed: i128 = 0) -> Opponent {
+  Opponent { strength, rng: random.new(seed) }
+}
+
+// Picks a pit for the player whose turn it is, or returns none if the game is over.
+pub fn Opponent.choose(edit self, game: Game) -> Int? {
+  if game.legal_moves() is [only_pit] { return only_pit }
+  @advise(game).first()?.pit
+}
+
+// Rates each legal move, and lists the best first.
+pub fn Opponent.advise(edit self, game: Game) -> List<Advice> {
+  if game.turn() is none { return [] }
+
+  tree = search(game, @strength, edit @rng)
+  var moves = List<(Int, Node)>()
+  for index, pit in game.legal_moves() { moves.push((pit, tree.children(root)[index])) }
+
+  // Total points favor a move that's both good and well tried, even in a very short search.
+  moves.sort_by(((_, node)) => (-node.points, -node.visits))
+  moves.map(((pit, node)) => Advice { pit, playouts: node.visits, score: average(node) })
+}
+
+fn average(node: Node) -> F64? {
+  if node.visits == 0 { none } else { 0.5 * F64(node.points) / F64(node.visits) }
+}
+
+// Finding a leaf costs about as much as a few playouts. In matches of Kalah and Oware at equal
+// time, 4 a leaf did best overall. A short search takes fewer, so that it still tries every move.
+fn playouts_per_leaf(strength: Strength) -> Int { (strength.playouts / 500).clamp(1, 4) }
+
+// A leaf whose playouts are in the batch, in the lanes from `from` up to `to`.
+type Booking { leaf: Int, from: Int, to: Int }
+
+fn search(game: Game, strength: Strength, edit rng: random.Rng) -> Tree {
+  var tree = Tree(game, strength.exploration, strength.max_positions)
+  var batch = Batch(game.rules), bookings = List<Booking>(), seeds = [u32(0); lane_count]
+  var left = strength.playouts
+  per_leaf = playouts_per_leaf(strength)
+  while left > 0 {
+    batch.clear()
+    bookings.clear()
+    for edit seed in seeds { seed = u32.wrap(rng.next()) }
+    while left > 0 and batch.size < lane_count {
+      playouts = min(min(per_leaf, left), lane_count - batch.size)
+      left -= playouts
+      leaf = tree.descend(playouts, edit rng)
+      if tree.game(leaf).outcome() is some(outcome) {
+        tree.record(leaf, playouts, playouts * points_for(:south, outcome.winner))
+        continue
+      }
+
+      booking = Booking { leaf, from: batch.size, to: batch.size + playouts }
+      batch.add(tree.game(leaf), seeds[booking.from..booking.to])
+      bookings.push(booking)
+    }
+
+    batch.play_out()
+    for booking in bookings {
+      var points = 0
+      for lane in booking.from..booking.to {
+        points += points_for(:south, batch.outcome(lane).winner)
+      }
+
+      tree.record(booking.leaf, booking.to - booking.from, points)
+    }
+  }
+
+  tree
+}
