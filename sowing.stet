@@ -7,6 +7,7 @@ import ./engine/board
 import ./engine/game
 import ./engine/opponent
 import ./engine/rules
+import ./engine/tree
 
 pub type Rules = rules.Rules
 pub type Seeds = rules.Seeds
@@ -33,6 +34,7 @@ pub type EndReason = game.EndReason
 pub type Opponent = opponent.Opponent
 pub type Strength = opponent.Strength
 pub type Advice = opponent.Advice
+pub type Verdict = tree.Verdict
 
 pub const beginner: Strength = Strength { playouts: 30 }
 pub const casual: Strength = Strength { playouts: 1000 }

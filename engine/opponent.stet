@@ -4,7 +4,7 @@ import random
 import ./batch { Batch }
 import ./game { Game }
 import ./lanes { lane_count }
-import ./tree { Node, Tree, points_for, root }
+import ./tree { Node, Tree, Verdict, root, verdict_for }
 
 pub data Strength {
   // How many playouts a move may draw on. Time goes up in proportion.
@@ -15,9 +15,15 @@ pub data Strength {
   max_positions: Size = 1_000_000,
 } where playouts >= 1 and exploration >= 0.0
 
-// What a search found out about one move. `score` is the mover's average, from 0 if they lost every
-// playout to 1 if they won them all, and it's none if the move wasn't tried.
-pub data Advice { pit: Int, playouts: Int, score: F64? }
+// What a search found out about one move, from its mover's side.
+pub data Advice {
+  pit: Int,
+  playouts: Int,
+  // From 0 for a sure loss to 1 for a sure win, or none if the move wasn't tried.
+  score: F64?,
+  // The result with best play on both sides, if the search could see that far.
+  verdict: Verdict?,
+}
 
 pub type Opponent { strength: Strength, rng: random.Rng }
 
@@ -40,13 +46,27 @@ pub fn Opponent.advise(edit self, game: Game) -> List<Advice> {
   var moves = List<(Int, Node)>()
   for index, pit in game.legal_moves() { moves.push((pit, tree.children(root)[index])) }
 
-  // Total points favor a move that's both good and well tried, even in a very short search.
-  moves.sort_by(((_, node)) => (-node.points, -node.visits))
-  moves.map(((pit, node)) => Advice { pit, playouts: node.visits, score: average(node) })
+  has_draw = moves.any(((_, node)) => node.verdict == :draw)
+  moves.sort_by(((_, node)) => rank(node, has_draw))
+  moves.map(((pit, node)) => Advice {
+    pit,
+    playouts: node.visits,
+    score: node.score(),
+    verdict: node.verdict,
+  })
 }
 
-fn average(node: Node) -> F64? {
-  if node.visits == 0 { none } else { 0.5 * F64(node.points) / F64(node.visits) }
+// The best move has the lowest rank. Among moves in one tier, total points favor one that's both
+// good and well tried, even in a very short search.
+fn rank(node: Node, has_draw: Bool) -> (Int, Int, Int) {
+  tier = match node.verdict {
+    some(:win) => 0
+    none => if has_draw and not node.beats_a_draw() { 3 } else { 1 }
+    some(:draw) => 2
+    some(:loss) => 4
+  }
+
+  (tier, -node.points, -node.visits)
 }
 
 // Finding a leaf costs about as much as a few playouts. In matches of Kalah and Oware at equal
@@ -56,21 +76,22 @@ fn playouts_per_leaf(strength: Strength) -> Int { (strength.playouts / 500).clam
 // A leaf whose playouts are in the batch, in the lanes from `from` up to `to`.
 type Booking { leaf: Int, from: Int, to: Int }
 
+// Searches until the playouts are used up, or the position is solved.
 fn search(game: Game, strength: Strength, edit rng: random.Rng) -> Tree {
   var tree = Tree(game, strength.exploration, strength.max_positions)
   var batch = Batch(game.rules), bookings = List<Booking>(), seeds = [u32(0); lane_count]
   var left = strength.playouts
   per_leaf = playouts_per_leaf(strength)
-  while left > 0 {
+  while left > 0 and tree.south_verdict(root) is none {
     batch.clear()
     bookings.clear()
     for edit seed in seeds { seed = u32.wrap(rng.next()) }
-    while left > 0 and batch.size < lane_count {
+    while left > 0 and batch.size < lane_count and tree.south_verdict(root) is none {
       playouts = min(min(per_leaf, left), lane_count - batch.size)
       left -= playouts
       leaf = tree.descend(playouts, edit rng)
-      if tree.game(leaf).outcome() is some(outcome) {
-        tree.record(leaf, playouts, playouts * points_for(:south, outcome.winner))
+      if tree.south_verdict(leaf) is some(verdict) {
+        tree.record(leaf, playouts, playouts * verdict.points)
         continue
       }
 
@@ -83,7 +104,7 @@ fn search(game: Game, strength: Strength, edit rng: random.Rng) -> Tree {
     for booking in bookings {
       var points = 0
       for lane in booking.from..booking.to {
-        points += points_for(:south, batch.outcome(lane).winner)
+        points += verdict_for(:south, batch.outcome(lane).winner).points
       }
 
       tree.record(booking.leaf, booking.to - booking.from, points)

@@ -1,6 +1,6 @@
 import ../checks/invented
 import ./game { Position }
-import ./rules { Rules }
+import ./rules { Ending, Goal, Rules, Seeds }
 
 const brief = Strength { playouts: 200 }
 
@@ -73,4 +73,55 @@ test "a full tree stops growing, and the playouts go on" {
 test "an endless taste for exploring still gives a move" {
   var opponent = Opponent(Strength { playouts: 20, exploration: each(0.0, F64.infinity()) })
   expect opponent.choose(Game(Rules { pits_per_side: 3 })) is 0..=2
+}
+
+// South's result with best play, as 1, 0 or -1, found by trying every line.
+fn minimax(game: Game) -> Int {
+  if game.outcome() is some(outcome) {
+    return Int(outcome.winner == :south) - Int(outcome.winner == :north)
+  }
+
+  results = game.legal_moves().map(pit => minimax(after(game, pit)))
+  (if game.turn() == :south { results.max() } else { results.min() }) else panic("there's a move")
+}
+
+fn after(game: Game, pit: Int) -> Game {
+  var next = copy game
+  next.play(pit) catch _ { panic("the move is legal") }
+  next
+}
+
+test "it plays a tiny game perfectly, and its verdicts are true" {
+  game = Game(Rules {
+    pits_per_side: 3,
+    seeds: each(Seeds.each(1), Seeds.rows([2, 0, 1], [1, 2, 0]), Seeds.rows([1, 1, 3], [0, 1, 1])),
+    ending: each(Ending.all),
+    goal: each(Goal.all),
+  })
+
+  var opponent = Opponent(Strength { playouts: 20_000 })
+  for position in [game, after(game, 0)] {
+    sign = if position.turn() == :south { 1 } else { -1 }
+    advice = opponent.advise(position)
+    expect advice.sum(move => move.playouts) < 20_000
+    expect advice[0].verdict?.points == 1 + sign * minimax(position)
+    for move in advice {
+      if move.verdict is some(verdict) {
+        expect verdict.points == 1 + sign * minimax(after(position, move.pit))
+      }
+    }
+  }
+}
+
+test "a sure draw ranks between moves that look better and worse" {
+  tried = Node { parent: root, pit: 0, mover: :south, visits: 100 }
+  in_order = [
+    Node { ..tried, verdict: :win },
+    Node { ..tried, points: 101 },
+    Node { ..tried, verdict: :draw },
+    Node { ..tried, points: 99 },
+    Node { ..tried, points: 150, verdict: :loss },
+  ]
+
+  expect in_order.map(node => rank(node, true)).is_sorted()
 }
