@@ -1,0 +1,51 @@
+// Plays each strength against the one below it, and fails unless the stronger clearly wins. The
+// seeds are fixed, so the results never vary.
+import sowing { Game, Opponent, Player, Rules, Strength, beginner, casual, kalah, oware }
+
+const games = 20
+
+const inventions: List<(Text, Rules)> = [
+  ("Kalah", kalah),
+  ("Oware", oware),
+  ("losing Kalah, with opposed sowing", Rules { direction: :opposed, goal: :fewest_seeds }),
+  ("relays", Rules { max_relays: 20, extra_turn_in_store: false, ending: :both_stuck }),
+]
+
+const ladder: List<Strength> = [
+  Strength { playouts: 1 },
+  beginner,
+  casual,
+  Strength { playouts: 20_000 },
+]
+
+fn main() -> u8 {
+  var all_clear = true
+  for (name, rules) in inventions {
+    start = Game(copy rules)
+    for rung in 1..ladder.size {
+      (stronger, weaker) = (ladder[rung], ladder[rung - 1])
+      var score = 0.0
+      for number in 0..games { score += play(start, stronger, weaker, number) }
+      Console.print(
+        "{name}: {stronger.playouts} against {weaker.playouts} scores {score} of {games}"
+      )
+      all_clear = all_clear and score >= 0.7 * F64(games)
+    }
+  }
+
+  if all_clear { 0 } else { 1 }
+}
+
+// Returns the stronger player's score. They change sides from one game to the next.
+fn play(start: Game, stronger: Strength, weaker: Strength, number: Int) -> F64 {
+  side = Player.all[number % 2]
+  var game = copy start
+  var favorite = Opponent(stronger, number), underdog = Opponent(weaker, games + number)
+  while (if game.turn() == side { favorite.choose(game) } else { underdog.choose(game) })
+      is some(pit) {
+    game.play(pit)
+  }
+
+  outcome = game.outcome() else panic("an opponent had no move in an unfinished game")
+  if outcome.winner is none { 0.5 } else if outcome.winner == side { 1.0 } else { 0.0 }
+}
