@@ -157,7 +157,7 @@ fn Tree.most_promising_child(self, at: Int, edit rng: random.Rng) -> Int {
   children = @children(at)
   untried = children.count(child => child.visits == 0)
   var to_skip = if untried > 0 { rng.below(untried) } else { 0 }
-  curiosity = @exploration * F64(@nodes[at].visits).ln().sqrt()
+  curiosity = @exploration * rough_ln(@nodes[at].visits).sqrt()
   var best = 0, best_promise = -1.0
   for index, child in children {
     score = child.score() else {
@@ -173,3 +173,6 @@ fn Tree.most_promising_child(self, at: Int, edit rng: random.Rng) -> Int {
 
   @nodes[at].first_child + best
 }
+
+// This is within 0.35 of the natural logarithm. An exact one took a fifth of a whole search's time.
+fn rough_ln(visits: Int) -> F64 { 0.693 * (F64(visits.bit_width()) - 0.5) }
