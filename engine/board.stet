@@ -26,9 +26,19 @@ pub type Board { pub readonly pits_per_side: PitCount, pub readonly total: u8, c
 pub fn Board.of(south: [Int], north: [Int], south_store: Int, north_store: Int) -> Board? {
   require 1 <= south.size <= max_pits_per_side, north.size == south.size
 
+  spec asked = south + north + [south_store, north_store]
+
+  claim (result is not none) == ((every count in asked { count >= 0 }) and asked.sum() <= 255)
+  claim if result is some(board) {
+    board.pits_per_side == south.size
+      and board.total == south.sum() + north.sum() + south_store + north_store
+  }
+
   wanted = south + north + [south_store, north_store]
   var counts = List<u8>(), total: u8 = 0
-  for count in wanted {
+  for at, count in wanted {
+    invariant counts.size == at and total == counts.sum() and total == wanted[..at].sum()
+
     if count < 0 or count > max_seeds - total { return none }
     counts.push(u8(count))
     total += u8(count)
@@ -48,6 +58,13 @@ pub fn Board.seeds(self, hole: Hole) -> u8 { @counts[@index(hole)] }
 
 // The seeds in both stores.
 pub fn Board.stored(self) -> Int { Int(@seeds(:store(:south))) + @seeds(:store(:north)) }
+
+// The seeds that a player would find by counting both rows and both stores.
+pub spec fn Board.counted(self) -> Int {
+  claim result == @total
+
+  @row(:south).sum() + @row(:north).sum() + @seeds(:store(:south)) + @seeds(:store(:north))
+}
 
 pub fn Board.move_seeds(edit self, from: Hole, to: Hole, count: u8) {
   require count <= @seeds(from)

@@ -12,6 +12,9 @@ pub type Game {
   // How many moves in a row have put no seed in a store.
   pub readonly quiet_moves: u8,
 }
+  // Seeds are never created or lost.
+  claim @board.counted() == @rules.seed_count()
+  claim @board.pits_per_side == @rules.pits_per_side
 
 type State = to_move(Player) | over(EndReason)
 
@@ -33,6 +36,9 @@ pub MoveError is Shown {
 
 // Starts a game, with South to move.
 pub fn Game.new(take rules: Rules) -> Game fails RulesError {
+  claim succeeds == (rules.is_well_formed() and rules.seed_count() <= 255)
+  claim if succeeds { identical(result.rules.value, old rules) }
+
   var board = rules.starting_board()
   state = settle(rules, edit board, :north, :south, 0)
   Game { rules: Frozen.of(rules), board, state, quiet_moves: 0 }
@@ -61,6 +67,8 @@ pub PositionError is Shown {
 
 // Sets up a game as if the other player had just moved, so it may be over already.
 pub fn Game.at(take rules: Rules, position: Position) -> Game fails RulesError | PositionError {
+  claim if rules.seed_count() > 255 { fails }
+
   start = rules.starting_board()
   Position { south, north, south_store, north_store, turn, quiet_moves } = position
   if south.size != start.pits_per_side or north.size != start.pits_per_side {
@@ -99,6 +107,10 @@ pub fn Game.legal_moves(self) -> List<Int> {
 
 // Plays a pit in the row of the player whose turn it is.
 pub fn Game.play(edit self, pit: Int) fails MoveError {
+  claim succeeds == (old self).is_legal(pit)
+  claim if fails { identical(self, old self) }
+  claim @board.counted() == (old @board).counted()
+
   :to_move(mover) = @state else fail :game_over
   if not @is_legal(pit) { fail :illegal_pit }
 

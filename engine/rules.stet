@@ -96,6 +96,12 @@ pub RulesError is Shown {
 }
 
 internal fn Rules.starting_board(self) -> Board fails RulesError {
+  claim succeeds == (@is_well_formed() and @seed_count() <= 255)
+  claim if @is_well_formed() and @seed_count() > 255 { fails :too_many_seeds }
+  claim if succeeds {
+    result.total == @seed_count() and result.pits_per_side == @pits_per_side
+  }
+
   if not (1 <= @pits_per_side <= max_pits_per_side) { fail :pits_out_of_range }
   (south, north) = match @seeds {
     :each(count) => (List.filled(@pits_per_side, count), List.filled(@pits_per_side, count))
@@ -104,5 +110,26 @@ internal fn Rules.starting_board(self) -> Board fails RulesError {
 
   if south.size != @pits_per_side or north.size != @pits_per_side { fail :wrong_row_size }
   if south.any(count => count < 0) or north.any(count => count < 0) { fail :negative_seeds }
+  prove south.sum() + north.sum() == @seed_count() by { cases @seeds }
   Board.of(south, north, 0, 0) else fail :too_many_seeds
+}
+
+// The claims are written in terms of these definitions, which are never compiled.
+
+pub spec fn Rules.seed_count(self) -> Int {
+  match @seeds {
+    :each(count) => 2 * @pits_per_side * count
+    :rows(south, north) => south.sum() + north.sum()
+  }
+}
+
+// Whether the rules give a count of 0 or more for each pit of a board that's on offer.
+pub spec fn Rules.is_well_formed(self) -> Bool {
+  1 <= @pits_per_side <= 126 and match @seeds {
+    :each(count) => count >= 0
+    :rows(south, north) => south.size == @pits_per_side
+      and north.size == @pits_per_side
+      and (every count in south { count >= 0 })
+      and every count in north { count >= 0 }
+  }
 }
