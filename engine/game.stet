@@ -15,6 +15,8 @@ pub type Game {
   // Seeds are never created or lost.
   claim @board.counted() == @rules.seed_count()
   claim @board.pits_per_side == @rules.pits_per_side
+  // A game that isn't over always has a move.
+  claim if @state is :to_move(mover) { can_move(@rules, @board, mover) }
 
 type State = to_move(Player) | over(EndReason)
 
@@ -92,11 +94,28 @@ pub fn Game.turn(self) -> Player? {
 }
 
 pub fn Game.is_legal(self, pit: Int) -> Bool {
+  // Nobody plays out of turn, off the board or from an empty pit. Only the duty to feed can rule
+  // out any other move.
+  claim match @turn() {
+    none => not result
+    some(mover) => {
+      has_seeds = 0 <= pit < @rules.pits_per_side and @row(mover)[pit] > 0
+      if @rules.must_feed and @board.is_row_empty(mover.other) {
+        has_seeds or not result
+      } else {
+        result == has_seeds
+      }
+    }
+  }
+
   @state is :to_move(mover) and move.is_playable(@rules, @board, mover, pit)
 }
 
 // The pits that can be played now, in order.
 pub fn Game.legal_moves(self) -> List<Int> {
+  claim every pit: Int { result.has(pit) == @is_legal(pit) }
+  claim result.is_empty() == (@outcome() is not none)
+
   var pits = List<Int>()
   for pit in 0..@board.pits_per_side {
     if @is_legal(pit) { pits.push(pit) }
@@ -179,6 +198,8 @@ fn next_state(rules: Rules, board: Board, next: Player, quiet_moves: u8) -> Stat
 }
 
 fn is_stuck(rules: Rules, board: Board, player: Player) -> Bool {
+  claim result == not can_move(rules, board, player)
+
   for pit in 0..board.pits_per_side {
     if move.is_playable(rules, board, player, pit) { return false }
   }
@@ -197,4 +218,10 @@ fn share_leftovers(rules: Rules, edit board: Board, last_mover: Player) {
 
     for pit in 0..board.pits_per_side { board.move_all(:pit(owner, pit), :store(taker)) }
   }
+}
+
+// The claims are written in terms of these definitions, which are never compiled.
+
+spec fn can_move(rules: Rules, board: Board, player: Player) -> Bool {
+  any pit in 0..board.pits_per_side { move.is_playable(rules, board, player, pit) }
 }

@@ -34,12 +34,17 @@ pub fn Opponent.new(strength: Strength = Strength {}, seed: i128 = 0) -> Opponen
 
 // Picks a pit for the player whose turn it is, or returns none if the game is over.
 pub fn Opponent.choose(edit self, game: Game) -> Int? {
+  claim if result is some(pit) { game.is_legal(pit) } else { game.outcome() is not none }
+
   if game.legal_moves() is [only_pit] { return only_pit }
   @advise(game).first()?.pit
 }
 
 // Rates each legal move, and lists the best first.
 pub fn Opponent.advise(edit self, game: Game) -> List<Advice> {
+  claim result.size == game.legal_moves().size
+  claim every advice in result { game.is_legal(advice.pit) }
+
   if game.turn() is none { return [] }
 
   tree = search(game, @strength, edit @rng)
