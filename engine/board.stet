@@ -57,7 +57,11 @@ pub fn Board.is_row_empty(self, player: Player) -> Bool { @row(player).all(count
 pub fn Board.seeds(self, hole: Hole) -> u8 { @counts[@index(hole)] }
 
 // The seeds in both stores.
-pub fn Board.stored(self) -> Int { Int(@seeds(:store(:south))) + @seeds(:store(:north)) }
+pub fn Board.stored(self) -> Int {
+  claim 0 <= result <= @total
+
+  Int(@seeds(:store(:south))) + @seeds(:store(:north))
+}
 
 // The seeds that a player would find by counting both rows and both stores.
 pub spec fn Board.counted(self) -> Int {
@@ -68,6 +72,8 @@ pub spec fn Board.counted(self) -> Int {
 
 pub fn Board.move_seeds(edit self, from: Hole, to: Hole, count: u8) {
   require count <= @seeds(from)
+
+  claim if from is :pit(_, _) { @stored() >= (old self).stored() }
 
   (source, destination) = (@index(from), @index(to))
   @counts[source] -= count

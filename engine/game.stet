@@ -17,6 +17,7 @@ pub type Game {
   claim @board.pits_per_side == @rules.pits_per_side
   // A game that isn't over always has a move.
   claim if @state is :to_move(mover) { can_move(@rules, @board, mover) }
+  claim @state is :over(_) or @quiet_moves < @rules.max_quiet_moves
 
 type State = to_move(Player) | over(EndReason)
 
@@ -130,6 +131,10 @@ pub fn Game.play(edit self, pit: Int) fails MoveError {
   claim if fails { identical(self, old self) }
   claim @board.counted() == (old @board).counted()
 
+  // Every move ends, and brings the end of the game nearer.
+  claim terminates
+  claim if succeeds { 0 <= @most_moves_left() < (old self).most_moves_left() }
+
   :to_move(mover) = @state else fail :game_over
   if not @is_legal(pit) { fail :illegal_pit }
 
@@ -142,8 +147,12 @@ pub fn Game.play(edit self, pit: Int) fails MoveError {
 // Plays random moves to the end of the game, and returns how it ended. The seed decides the moves.
 // This is the plain version of a playout, which the side-by-side ones have to match.
 pub fn Game.play_out(edit self, seed: u32) -> Outcome {
+  claim terminates
+
   var counter = seed
   loop {
+    decreases @most_moves_left()
+
     if @outcome() is some(outcome) { return outcome }
     pits = @legal_moves()
     counter = counter +% dice.stride
@@ -221,6 +230,11 @@ fn share_leftovers(rules: Rules, edit board: Board, last_mover: Player) {
 }
 
 // The claims are written in terms of these definitions, which are never compiled.
+
+// Seeds never leave a store, and each that's still in a pit can put off the cut-off only once.
+pub spec fn Game.most_moves_left(self) -> Int {
+  (@board.total - @board.stored()) * 256 + (255 - @quiet_moves)
+}
 
 spec fn can_move(rules: Rules, board: Board, player: Player) -> Bool {
   any pit in 0..board.pits_per_side { move.is_playable(rules, board, player, pit) }

@@ -19,6 +19,8 @@ pub fn is_playable(rules: Rules, board: Board, mover: Player, pit: Int) -> Bool 
 
 // Plays the seeds in one of the mover's pits, and returns whether that earns another turn.
 pub fn make(rules: Rules, edit board: Board, mover: Player, pit: Int) -> Bool {
+  claim board.stored() >= (old board).stored()
+
   route = Route { rules, mover, pits: board.pits_per_side }
   var hole = Hole.pit(mover, pit)
   for _ in 0..=rules.max_relays {
@@ -33,6 +35,10 @@ pub fn make(rules: Rules, edit board: Board, mover: Player, pit: Int) -> Bool {
 
 // Empties a pit, one seed into each hole that follows it, and returns where the last seed fell.
 fn sow(route: Route, edit board: Board, origin: Hole) -> Hole {
+  require origin is :pit(_, _)
+
+  claim board.stored() >= (old board).stored()
+
   var hole = origin
   for _ in 0..board.seeds(origin) {
     hole = route.after(hole)
@@ -45,12 +51,16 @@ fn sow(route: Route, edit board: Board, origin: Hole) -> Hole {
 
 // Captures whatever a last seed in this hole wins, and returns whether it won any seeds.
 fn try_capture(route: Route, edit board: Board, last: Hole) -> Bool {
+  claim board.stored() >= (old board).stored()
+
   capture = route.rules.capture else return false
   :pit(owner, last_pit) = last else return false
   if capture.row == (if owner == route.mover { :other } else { :own }) { return false }
 
   var prizes = List<Hole>(), pit = last_pit
   while 0 <= pit < route.pits {
+    decreases if route.step() > 0 { pit } else { route.pits - pit }
+
     landing = Hole.pit(owner, pit)
     facing = Hole.pit(owner.other, route.pits - 1 - pit)
     if not qualifies(capture, board.seeds(landing), board.seeds(facing)) { break }
