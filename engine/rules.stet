@@ -110,7 +110,7 @@ internal fn Rules.starting_board(self) -> Board fails RulesError {
 
   if south.size != @pits_per_side or north.size != @pits_per_side { fail :wrong_row_size }
   if south.any(count => count < 0) or north.any(count => count < 0) { fail :negative_seeds }
-  prove south.sum() + north.sum() == @seed_count() by { cases @seeds }
+  prove south.sum() + north.sum() == @seed_count()
   Board.of(south, north, 0, 0) else fail :too_many_seeds
 }
 
