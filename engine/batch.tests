@@ -56,3 +56,8 @@ test "there's an outcome for each seed, however many there are" {
   game = Game(Rules { pits_per_side: 4, seeds: :each(each(0, 3)) })
   expect playouts(game, seeds) == plain_playouts(game, seeds)
 }
+
+test "playouts match the plain ones under every kind of rule" {
+  game = invented.any_game(u64(each(100..160)), :small)
+  expect playouts(game, [1, 2, 3]) == plain_playouts(game, [1, 2, 3])
+}
