@@ -1,7 +1,7 @@
 # Notes
 
 ## Open questions
-None.
+None. SPEC.md leaves the range of rules, the interface, the strengths and the cut-off to the builder.
 
 ## What must always hold
 1. The opponent only ever picks a legal move, and it has one for every game that isn't over.
@@ -11,3 +11,22 @@ None.
    in the plain one-game version.
 5. Every move ends, and so does every game, whatever the rules.
 6. A move that's refused changes nothing.
+
+## Other rules
+- A player's store comes after their row, whichever way the seeds are going.
+- Captured seeds go to the mover's store. A capture that would take no seeds isn't one.
+- A chain of captures stops at the end of the row that it began in, and at an empty pit.
+- With `spares_last_seeds`, the move is still legal. Nothing is captured while the other row is empty.
+- A capture or a store ends a relay. At `max_relays`, the last seed stays where it fell.
+- With `must_feed`, it's the move's first sowing that has to reach the empty row. A player who can't
+  reach it is stuck.
+- A pass isn't a move, so it doesn't count toward `max_quiet_moves`, and a whole relay counts once.
+- A game that's cut off is scored like any other, leftovers included.
+- When a store reaches `target`, the seeds in the pits don't count. `goal` still decides who has won.
+- If a game ends for several reasons at once, its outcome gives the first of: the target, an empty
+  row, being stuck, the cut-off.
+- Equal stores are a draw.
+- A position has to hold exactly the seeds that its rules start with.
+- A new or set-up game is treated as if the other player had just moved, so it may be over already,
+  or begin with a pass.
+- The opponent plays to win, and not for the widest margin. With one legal move, it doesn't search.

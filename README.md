@@ -1,3 +1,120 @@
 # sowing
 
-A computer opponent for seed-sowing games that you invent. SPEC.md says what it's to do.
+A computer opponent for seed-sowing games that you invent. Describe the rules, and ask for a move in
+any position. Monte Carlo tree search chooses it, from random playouts that run 64 at a time in
+SIMD lanes, with one byte for each pit of each game.
+
+## Using it
+Add this folder to your program with `stet add FOLDER games/sowing`. This one plays itself:
+
+```stet
+import games/sowing { Capture, Game, Opponent, Position, Rules }
+
+fn main() {
+  // Anything that you leave out is as in Kalah.
+  rules = Rules {
+    pits_per_side: 4,
+    seeds: :each(5),
+    direction: :opposed,
+    capture: Capture { row: :other, counts: :between(2, 3), chains: true },
+  }
+
+  var game = Game(rules)  // This fails if the rules have more than 255 seeds.
+  var opponent = Opponent(sowing.strong)
+  while opponent.choose(game) is some(pit) { game.play(pit) }
+  if game.outcome() is some(outcome) { Console.print("{outcome.south} to {outcome.north}") }
+
+  // It can also rate the moves in a position of your own.
+  position = Position { south: [1, 0, 2, 1], north: [3, 0, 1, 2], south_store: 14, north_store: 16 }
+  for advice in opponent.advise(Game.at(rules, position)) {
+    Console.print("pit {advice.pit}: {advice.verdict?.name else "unclear"}")
+  }
+}
+```
+
+To play against it yourself, run `stet build demo/main.stet -o tmp/demo && tmp/demo` in this folder.
+
+| Call | What it does |
+|-|-|
+| `Game(rules)`, `Game.at(rules, position)` | Starts a game with South to move, or sets one up. |
+| `game.row(player)`, `store(player)`, `turn()`, `outcome()` | Show how it stands. |
+| `game.legal_moves()`, `is_legal(pit)`, `play(pit)` | A move is a pit in the mover's own row, counted from 0 at their left. |
+| `Opponent(strength, seed)` | Makes an opponent. The same strength and seed give the same play. |
+| `opponent.choose(game)` | Returns a pit, or none if the game is over. |
+| `opponent.advise(game)` | Rates each legal move, best first, with its exact result if that was found. |
+| `sowing.playouts(game, seeds)` | Plays a random game for each random seed, as a quick test of balance. |
+| `game.play_out(seed)` | Plays one of those the plain way, leaving the game at its end. |
+
+## The rules on offer
+Two players, `:south` and `:north`, each have a row of pits and a store. A move empties one of the
+mover's pits, and drops its seeds one by one into the holes that follow. `sowing.kalah`,
+`sowing.oware` and `sowing.congkak` are there to start from, as in
+`Rules { ..sowing.oware, direction: :opposed }`. The default comes first in each line.
+
+| Field of `Rules` | Choices |
+|-|-|
+| `pits_per_side` | 6, or any number from 1 to 126 |
+| `seeds` | `:each(4)`, or `:rows(south, north)` with a count for each pit. At most 255 in all |
+| `direction` | `:counterclockwise` (to the mover's right), `:clockwise`, or `:opposed`, where only North sows clockwise |
+| `sown_stores` | `:own`, `:neither` or `:both` |
+| `skips_origin` | `false`, or `true` to leave out the emptied pit when a sowing goes all the way round |
+| `max_relays` | 0, or up to 255 times in a move that a last seed which falls among others is sown on with them |
+| `must_feed` | `false`, or `true` if a player has to sow into the other's row when it's empty |
+| `capture` | A `Capture`, or `none` |
+| `extra_turn_in_store` | `true`, for another turn after ending in your own store, or `false` |
+| `extra_turn_on_capture` | `false` or `true` |
+| `ending` | `:either_row_empty`, `:mover_stuck`, or `:both_stuck`, where a player with no move passes |
+| `target` | `none`, or the count in a store that ends the game at once |
+| `max_quiet_moves` | 100, or from 1 to 255. A game is cut off after this many moves in a row that store no seed |
+| `leftovers` | Seeds left in a row go `:to_owner`, `:to_other` or `:to_last_mover`, or are `:uncounted` |
+| `goal` | `:most_seeds` or `:fewest_seeds` in your store |
+
+| Field of `Capture` | Choices |
+|-|-|
+| `row` | The last seed has to fall in the mover's `:own` row, the `:other` or `:either` |
+| `counts` | It has to leave that pit with `:between(1, 1)` seeds, or another range, or an `:even` or `:odd` number |
+| `takes` | `:both`, the `:landing` pit, or the one `:facing` it |
+| `needs_facing_seeds` | `true`, if the facing pit has to hold seeds, or `false` |
+| `chains` | `false`, or `true` to go on backward along the row while each pit qualifies |
+| `spares_last_seeds` | `false`, or `true` to forfeit a capture that would leave the other player's row empty |
+
+NOTES.md has the finer points.
+
+## Strength and speed
+`sowing.beginner`, `sowing.casual` and `sowing.strong` draw on 30, 1,000 and 100,000 playouts a
+move. `Strength { playouts: n }` sets any number, and 1 plays at random. Its `exploration` (0.5)
+trades depth for breadth, and its `max_positions` (a million, or about 100 MB) limits the tree. A
+search stops early once it has solved the position.
+
+checks/speed.stet measured these for 100,000 playouts from the opening, on one 2 GHz core with
+AVX-512. With only AVX2, the first two columns are up to half as long again.
+
+| Board | A whole move | The playouts, side by side | One game at a time |
+|-|-:|-:|-:|
+| Kalah, 12 pits | 40 ms | 19 ms | 0.5 s |
+| Congkak, 14 pits | 60 ms | 43 ms | 0.8 s |
+| Oware, 12 pits | 100 ms | 72 ms | 1.3 s |
+| Kalah, 24 pits of 10 seeds | 135 ms | 117 ms | 4 s |
+| Kalah, 252 pits of 1 seed | 3 s | 2.9 s | 34 s |
+
+Rules whose games are longer take longer, so try a new game at a low strength first.
+
+## What's proved
+These hold for all rules and positions. They're about calls that return, since it isn't proved that
+nothing panics.
+- The opponent only picks a legal move, and has one whenever the game isn't over. A legal move is a
+  pit with seeds in the mover's row, and only `must_feed` ever rules one of those out.
+- A `Game`'s pits and stores always hold just as many seeds as its rules start with.
+- Rules with more than 255 seeds are refused. Any others are accepted, if they give a count of 0 or
+  more for each of 1 to 126 pits a side.
+- `play` accepts exactly the legal moves, and one that it refuses changes nothing.
+- Every move ends, and no `Game` can go on forever.
+
+## What's only tested
+- Side-by-side playouts end as the plain version does, which is also the only check that they keep
+  their seeds and come to an end. Outcomes are compared in 10,000 invented games of every size, on
+  builds with and without AVX-512, and every pit is compared in smaller games.
+- Sowing, captures, feeding, turns and scoring do what the tables above say. Those have worked
+  examples, and Kalah and Oware have their known numbers of openings, up to seven moves deep.
+- The opponent plays well. More playouts beat fewer in matches of four different games, and its
+  verdicts on tiny games agree with a search of every line.
