@@ -25,7 +25,7 @@ fn main() {
   if game.outcome() is some(outcome) { Console.print("{outcome.south} to {outcome.north}") }
 
   // It can also rate the moves in a position of your own.
-  position = Position { south: [1, 0, 2, 1], north: [3, 0, 1, 2], south_store: 14, north_store: 16 }
+  position = Position { south: [1, 0, 2, 1], north: [3, 0, 1, 2], south_store: 16, north_store: 14 }
   for advice in opponent.advise(Game.at(rules, position)) {
     Console.print("pit {advice.pit}: {advice.verdict?.name else "unclear"}")
   }

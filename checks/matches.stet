@@ -21,7 +21,7 @@ const ladder: List<Strength> = [
 fn main() -> u8 {
   var all_clear = true
   for (name, rules) in inventions {
-    start = Game(copy rules)
+    start = Game(rules)
     for rung in 1..ladder.size {
       (stronger, weaker) = (ladder[rung], ladder[rung - 1])
       var score = 0.0

@@ -17,7 +17,7 @@ const boards: List<(Text, Rules)> = [
 fn main() {
   seeds = List.filled_by(playouts, seed => u32(seed))
   for (name, rules) in boards {
-    game = Game(copy rules)
+    game = Game(rules)
     var opponent = Opponent(sowing.strong), start = Clock.monotonic()
     pit = opponent.choose(game) else panic("the game has just begun")
     if not game.is_legal(pit) { panic("the opponent chose an illegal move") }

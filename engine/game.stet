@@ -38,9 +38,9 @@ pub MoveError is Shown {
 }
 
 // Starts a game, with South to move.
-pub fn Game.new(take rules: Rules) -> Game fails RulesError {
+pub fn Game.new(rules: Rules) -> Game fails RulesError {
   claim succeeds == (rules.is_well_formed() and rules.seed_count() <= 255)
-  claim if succeeds { identical(result.rules.value, old rules) }
+  claim if succeeds { identical(result.rules.value, rules) }
 
   var board = rules.starting_board()
   state = settle(rules, edit board, :north, :south, 0)
@@ -69,7 +69,7 @@ pub PositionError is Shown {
 }
 
 // Sets up a game as if the other player had just moved, so it may be over already.
-pub fn Game.at(take rules: Rules, position: Position) -> Game fails RulesError | PositionError {
+pub fn Game.at(rules: Rules, position: Position) -> Game fails RulesError | PositionError {
   claim if rules.seed_count() > 255 { fails }
 
   start = rules.starting_board()
