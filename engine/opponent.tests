@@ -1,4 +1,5 @@
 import ../checks/invented
+import ../checks/plain_search
 import ./game { Position }
 import ./rules { Ending, Goal, Rules, Seeds }
 
@@ -12,6 +13,34 @@ test "it picks a legal move in any game that isn't over" (design: u64, playouts:
   } else {
     expect game.outcome() is not none
   }
+}
+
+// Asks for two moves running, since the first search decides the second one's random choices.
+fn check_against_plain(take game: Game, strength: Strength, seed: Int) {
+  var opponent = Opponent(strength, seed), rng = random.new(seed)
+  for _ in 0..2 {
+    advice = opponent.advise(game)
+    expect advice == plain_search.advise(game, strength, edit rng)
+    if advice.first() is some(best) {
+      game.play(best.pit) catch _ { panic("the move is legal") }
+    }
+  }
+}
+
+test "its advice is the plain search's, in any invented game" (design: u64, playouts: u8) {
+  check_against_plain(invented.any_game(design, :small), Strength { playouts: 1 + playouts }, 0)
+}
+
+test "its advice is the plain search's, at every kind of strength" {
+  strength = each(
+    Strength { playouts: 1001 },
+    Strength { playouts: 1502, exploration: 0.0 },
+    Strength { playouts: 2003, max_positions: 300 },
+    Strength { playouts: 200, exploration: F64.infinity() },
+    Strength { playouts: 200, max_positions: 0 },
+  )
+
+  check_against_plain(Game(Rules { pits_per_side: 3, seeds: :each(3) }), strength, 5)
 }
 
 test "it has nothing to say about a finished game" {
