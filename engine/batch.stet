@@ -18,6 +18,8 @@ pub type Batch {
   rules: Frozen<Rules>,
   capturer: Capturer?,
   ring: Ring,
+  // A lane stops, as it would at a target, once one of its stores holds more than this.
+  most_stored: u8,
   // How many lanes have been given a game.
   pub readonly size: Size = 0,
   counters: [u32; lane_count] = [0; lane_count],
@@ -30,7 +32,20 @@ pub type Batch {
 }
 
 pub fn Batch.new(take rules: Frozen<Rules>) -> Batch {
-  Batch { capturer: rules.capture.map(rule => Capturer(rule)), ring: Ring(rules), rules }
+  Batch {
+    capturer: rules.capture.map(rule => Capturer(rule)),
+    ring: Ring(rules),
+    most_stored: if rules.target is some(target) { target - 1 } else { 255 },
+    rules,
+  }
+}
+
+// A batch whose outcomes have only the right winner. Seeds never leave a store, so a lane can stop
+// as soon as one holds more than half of them.
+pub fn Batch.for_winners(game: Game) -> Batch {
+  var batch = Batch(game.rules)
+  batch.most_stored = min(batch.most_stored, game.board.total / 2)
+  batch
 }
 
 pub fn Batch.clear(edit self) { @size = 0 }
@@ -149,11 +164,11 @@ inline fn Batch.end_games(edit self, lanes: Mask, survey: Survey, just_passed: M
   stuck = only(is_stuck, merge(just_passed, everywhere_if(@rules.ending != :both_stuck)))
   row_empty =
     only(merge(is_stuck, survey.other_is_empty), everywhere_if(@rules.ending == :either_row_empty))
-  var target_reached = splat(0)
-  if @rules.target is some(target) {
-    (own, other) = (@ring.holes[@ring.own_store], @ring.holes[@ring.other_store])
-    target_reached = merge(at_most(splat(target), own), at_most(splat(target), other))
-  }
+  (own, other) = (@ring.holes[@ring.own_store], @ring.holes[@ring.other_store])
+  target_reached = without(
+    splat(255),
+    only(at_most(own, splat(@most_stored)), at_most(other, splat(@most_stored))),
+  )
 
   var reason = select(stuck, numbered(:stuck), numbered(:cut_off))
   reason = select(row_empty, numbered(:row_empty), reason)

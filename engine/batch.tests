@@ -61,3 +61,16 @@ test "playouts match the plain ones under every kind of rule" {
   game = invented.any_game(u64(each(100..160)), :small)
   expect playouts(game, [1, 2, 3]) == plain_playouts(game, [1, 2, 3])
 }
+
+test "a lane that stops early has the plain version's winner" (design: u64) {
+  game = invented.any_game(design, :small)
+  if game.turn() is none { return }
+
+  seeds = List.filled_by(8, i => u32(i))
+  var batch = Batch.for_winners(game)
+  batch.add(game, seeds)
+  batch.play_out()
+  for lane, plain in plain_playouts(game, seeds) {
+    expect batch.outcome(lane).winner == plain.winner
+  }
+}

@@ -84,7 +84,7 @@ type Booking { leaf: Int, from: Int, to: Int }
 // Searches until the playouts are used up, or the position is solved.
 fn search(game: Game, strength: Strength, edit rng: random.Rng) -> Tree {
   var tree = Tree(game, strength.exploration, strength.max_positions)
-  var batch = Batch(game.rules), bookings = List<Booking>(), seeds = [u32(0); lane_count]
+  var batch = Batch.for_winners(game), bookings = List<Booking>(), seeds = [u32(0); lane_count]
   var left = strength.playouts
   per_leaf = playouts_per_leaf(strength)
   while left > 0 and tree.south_verdict(root) is none {
