@@ -1,23 +1,26 @@
 // Random playouts that run side by side, one in each lane.
 //
 // A step is one sowing in every lane. So a lane that's in a relay takes several steps for its move
-// while its neighbors get on with theirs, and a pass takes a step too. A lane whose game has ended
-// sits idle until they all have.
-import ./board { Player }
+// while its neighbors get on with theirs. A lane whose game has ended sits idle until they all
+// have.
 import ./capturer { Capturer }
 import ./dice
 import ./game { EndReason, Game, Outcome, score }
 import ./lanes {
-  Mask, Row, add, any_lane, at_most, by_lane, equal, everywhere_if, is_zero, lane_count, merge,
-  only, select, splat, subtract, toggle, without,
+  Mask, Row, add, any_lane, by_lane, equal, everywhere_if, excess, greatest, is_zero, lane_count,
+  lanes_where, least, merge, only, select, splat, subtract, toggle, without,
 }
-import ./ring { Ring, Spot, nowhere }
+import ./pits { Run, any_width }
+import ./ring { Boards, Ring, Spot }
 import ./rules { Rules }
 
 pub type Batch {
-  rules: Frozen<Rules>,
-  capturer: Capturer?,
+  rules: Rules,
+  capturer: Capturer,
   ring: Ring,
+  pits: Int,
+  // The boards, in the order that `Boards.load` takes.
+  holes: List<Row>,
   // A lane stops, as it would at a target, once one of its stores holds more than this.
   most_stored: u8,
   // How many lanes have been given a game.
@@ -25,16 +28,16 @@ pub type Batch {
   counters: [u32; lane_count] = [0; lane_count],
   north_to_move: Mask = splat(0),
   quiet_moves: Row = splat(0),
-  // Whether the player who is now to move also made the last move.
-  moved_last: Mask = splat(0),
   // An EndReason's number, once the lane's game has ended.
   reasons: Row = splat(0),
 }
 
-pub fn Batch.new(take rules: Frozen<Rules>) -> Batch {
+pub fn Batch.new(rules: Rules) -> Batch {
   Batch {
-    capturer: rules.capture.map(rule => Capturer(rule)),
+    capturer: Capturer(rules.capture),
     ring: Ring(rules),
+    pits: rules.pits_per_side,
+    holes: List.filled(2 * rules.pits_per_side + 2, splat(0)),
     most_stored: if rules.target is some(target) { target - 1 } else { 255 },
     rules,
   }
@@ -57,14 +60,14 @@ pub fn Batch.add(edit self, game: Game, seeds: [u32]) {
   mover = game.turn() else panic("a game that's over has no playouts")
   is_clockwise = @rules.direction.is_clockwise_for(mover)
   (from, to) = (@size, @size + seeds.size)
-  for owner in Player.all {
+  for side, owner in [mover, mover.other] {
     for pit, count in game.row(owner) {
-      @ring.holes[@ring.place_of(:pit(owner, pit), mover, is_clockwise)][from..to].fill(count)
+      @holes[side * @pits + (if is_clockwise { @pits - 1 - pit } else { pit })][from..to].fill(
+        count
+      )
     }
 
-    @ring.holes[@ring.place_of(:store(owner), mover, is_clockwise)][from..to].fill(
-      game.store(owner)
-    )
+    @holes[2 * @pits + side][from..to].fill(game.store(owner))
   }
 
   @counters[from..to].copy_from(seeds)
@@ -77,160 +80,222 @@ pub fn Batch.add(edit self, game: Game, seeds: [u32]) {
 pub fn Batch.outcome(self, lane: Int) -> Outcome {
   require 0 <= lane < @size
 
-  (own, other) = (@ring.holes[@ring.own_store][lane], @ring.holes[@ring.other_store][lane])
+  (own, other) = (@holes[2 * @pits][lane], @holes[2 * @pits + 1][lane])
   (south, north) = if @north_to_move[lane] == 0 { (own, other) } else { (other, own) }
   score(@rules.goal, south, north, EndReason.all[@reasons[lane]])
 }
 
-// Plays every lane's game to its end.
-pub simd fn Batch.play_out(edit self) {
+// Plays every lane's game to its end. Boards of a dozen or two pits get code of their own size.
+pub fn Batch.play_out(edit self) {
+  match @pits {
+    6 => @play_out_in<6>()
+    7 => @play_out_in<7>()
+    8 => @play_out_in<8>()
+    9 => @play_out_in<9>()
+    10 => @play_out_in<10>()
+    11 => @play_out_in<11>()
+    12 => @play_out_in<12>()
+    else => @play_out_in<any_width>()
+  }
+}
+
+simd fn Batch.play_out_in<room>(edit self) {
   size = u8(@size)
-  var playing = by_lane(lane => if u8.wrap(lane) < size { 255 } else { 0 })
-  var relay = Spot { place: splat(nowhere), seeds: splat(0) }
-  var relays_left = splat(0), passing = splat(0), stored_before = @stored()
+  var games = Games<room> {
+    boards: Boards<room>.load(@holes),
+    idle: lanes_where(lane => u8.wrap(lane) >= size),
+    counters: @counters,
+    north_to_move: @north_to_move,
+    quiet_moves: @quiet_moves,
+    playable_before: [splat(0); room],
+  }
+
+  for lane in 0..lane_count { games.counters[lane] = games.counters[lane] +% dice.stride }
   loop {
-    // Lanes that are between moves either end, pass or choose a pit.
-    survey = @survey()
-    var between_moves = only(playing, is_zero(relay.seeds))
-    ended = @end_games(between_moves, survey, passing)
-    playing = without(playing, ended)
-    if not any_lane(playing) { break }
-
-    between_moves = without(between_moves, ended)
-    passing = only(between_moves, is_zero(survey.choices))
-    choosing = without(between_moves, passing)
-    chosen = @choose_pits(choosing, survey)
-    relays_left = select(choosing, splat(@rules.max_relays), subtract(relays_left, splat(1)))
-
-    last = @ring.sow(Spot {
-      place: only(chosen.place, relay.place),
-      seeds: merge(chosen.seeds, relay.seeds),
-    })
-
-    captured = if @capturer is some(capturer) { capturer.apply(edit @ring, last) } else { splat(0) }
-
-    in_own_store = equal(last.place, splat(@ring.own_store))
-    in_store = merge(in_own_store, equal(last.place, splat(@ring.other_store)))
-    stops =
-      merge(merge(in_store, captured), merge(at_most(last.seeds, splat(1)), is_zero(relays_left)))
-    relay = Spot { place: merge(last.place, stops), seeds: without(last.seeds, stops) }
-
-    moved = without(only(playing, stops), passing)
-    stored = @stored()
-    @quiet_moves =
-      select(moved, only(add(@quiet_moves, splat(1)), equal(stored, stored_before)), @quiet_moves)
-    stored_before = select(moved, stored, stored_before)
-    @moved_last = merge(@moved_last, moved)
-
-    again = merge(
-      only(in_own_store, everywhere_if(@rules.extra_turn_in_store)),
-      only(captured, everywhere_if(@rules.extra_turn_on_capture)),
-    )
-
-    @hand_over(merge(without(moved, again), passing))
+    games.survey(self)
+    if not any_lane(lane => games.idle[lane] == 0) { break }
+    games.step(self)
   }
 
-  @share_leftovers()
+  @reasons = games.end_reasons(self)
+  games.share_leftovers(@rules, equal(@reasons, numbered(:target_reached)))
+  games.boards.save(edit @holes)
+  (@north_to_move, @quiet_moves) = (games.north_to_move, games.quiet_moves)
 }
 
-inline fn Batch.stored(self) -> Row {
-  add(@ring.holes[@ring.own_store], @ring.holes[@ring.other_store])
+// A batch's games while they're being played. It's a local, so that its rows can be in registers.
+type Games<room> {
+  boards: Boards<room>,
+  idle: Mask,
+  // The counter for each lane's next roll.
+  counters: [u32; lane_count],
+  north_to_move: Mask,
+  north_moved_last: Mask = splat(0),
+  quiet_moves: Row,
+  // Where a relay goes on from. It has no seeds in the lanes that are between moves.
+  relay: Spot = Spot { place: splat(0), seeds: splat(0) },
+  relays_left: Row = splat(0),
+  // How many pits the mover may play, and how many of those come before each pit.
+  choices: Row = splat(0),
+  playable_before: [Row; room],
 }
 
-// What each lane's mover has to choose from.
-type Survey { choices: Row, other_is_empty: Mask, must_feed: Mask }
-
-inline fn Batch.survey(self) -> Survey {
-  other_is_empty = is_zero(@ring.row_total(@ring.other_row))
-  must_feed = only(other_is_empty, everywhere_if(@rules.must_feed))
-  var choices = splat(@ring.pits)
-  for pit, seeds in @ring.holes[..@ring.pits] {
-    choices = add(choices, @is_unplayable(pit, seeds, must_feed))
+// Counts each mover's choices, and idles the lanes whose games are over.
+inline fn Games.survey(edit self, batch: Batch) {
+  rules = batch.rules
+  needs_other_seeds = rules.must_feed or rules.ending == :either_row_empty
+  other_seeds = if needs_other_seeds { @boards.other.any_seeds() } else { splat(255) }
+  @choices = splat(0)
+  if rules.must_feed {
+    // An empty row has to be fed, and these are the most seeds that would stop short of it.
+    var too_few =
+      by_lane(lane => if other_seeds[lane] == 0 { batch.ring.other_row -% 1 } else { 0 })
+    for pit in 0..@boards.own.count() {
+      @count_choice(pit, excess(@boards.own.rows[pit], too_few))
+      too_few = excess(too_few, splat(1))
+    }
+  } else {
+    for pit in 0..@boards.own.count() { @count_choice(pit, @boards.own.rows[pit]) }
   }
 
-  Survey { choices, other_is_empty, must_feed }
+  // This is 0 if anything that the game needs has run out.
+  var scarcest = least(@choices, excess(splat(rules.max_quiet_moves), @quiet_moves))
+  if rules.ending == :either_row_empty { scarcest = least(scarcest, other_seeds) }
+  fullest = @fullest_store()
+  scarcest = by_lane(lane => if fullest[lane] > batch.most_stored { 0 } else { scarcest[lane] })
+  @idle = merge(@idle, is_zero(merge(scarcest, @relay.seeds)))
 }
 
-inline fn Batch.is_unplayable(self, pit: Int, seeds: Row, must_feed: Mask) -> Mask {
-  holes_before_other_row = u8.wrap(@ring.other_row - 1 - pit)
-  at_most(seeds, only(splat(holes_before_other_row), must_feed))
+inline fn Games.count_choice(edit self, pit: Int, playable_seeds: Row) {
+  @playable_before[pit] = @choices
+  @choices = add(@choices, least(playable_seeds, splat(1)))
 }
 
-// Returns those of the given lanes whose games are over, and notes why. Where there are several
-// reasons, the later ones here take priority.
-inline fn Batch.end_games(edit self, lanes: Mask, survey: Survey, just_passed: Mask) -> Mask {
-  is_stuck = is_zero(survey.choices)
-  cut_off = without(at_most(splat(@rules.max_quiet_moves), @quiet_moves), is_stuck)
-  stuck = only(is_stuck, merge(just_passed, everywhere_if(@rules.ending != :both_stuck)))
-  row_empty =
-    only(merge(is_stuck, survey.other_is_empty), everywhere_if(@rules.ending == :either_row_empty))
-  (own, other) = (@ring.holes[@ring.own_store], @ring.holes[@ring.other_store])
-  target_reached = without(
-    splat(255),
-    only(at_most(own, splat(@most_stored)), at_most(other, splat(@most_stored))),
-  )
+inline fn Games.fullest_store(self) -> Row { greatest(@boards.own_store, @boards.other_store) }
 
-  var reason = select(stuck, numbered(:stuck), numbered(:cut_off))
-  reason = select(row_empty, numbered(:row_empty), reason)
-  reason = select(target_reached, numbered(:target_reached), reason)
-  ended = only(lanes, merge(merge(cut_off, stuck), merge(row_empty, target_reached)))
-  @reasons = select(ended, reason, @reasons)
-  ended
+inline fn Games.stored(self) -> Row { add(@boards.own_store, @boards.other_store) }
+
+// Makes one sowing in each lane that isn't idle.
+inline fn Games.step(edit self, batch: Batch) {
+  origin = @choose_origins(batch.rules)
+  stored_before = @stored()
+  last = batch.ring.sow(edit @boards, origin, @idle)
+  (won, landed) = batch.capturer.apply(batch.ring, edit @boards, last)
+
+  var unmoved = @idle
+  if batch.ring.has_relays {
+    @relay = Spot {
+      place: last,
+      seeds: by_lane(lane => if (landed[lane] > 1) & (won[lane] == 0) & (@relays_left[lane] != 0) {
+        landed[lane]
+      } else {
+        0
+      }),
+    }
+
+    unmoved = merge(unmoved, lanes_where(lane => @relay.seeds[lane] != 0))
+  }
+
+  // Storing a seed sets the count to 255, so that it wraps to 0 when the move ends.
+  stored = @stored()
+  @quiet_moves =
+    by_lane(lane => if stored[lane] != stored_before[lane] { 255 } else { @quiet_moves[lane] })
+  @quiet_moves = add(@quiet_moves, without(splat(1), unmoved))
+  @north_moved_last = select(@idle, @north_moved_last, @north_to_move)
+  @hand_over(batch, unmoved, last, won)
+}
+
+// Finds the playable pit that each lane's roll stands for, unless the lane is in a relay.
+inline fn Games.choose_origins(edit self, rules: Rules) -> Spot {
+  var roll = dice.roll_in_lanes(@counters, @choices)
+
+  // A roll counts pits from the mover's left, which is the far end for one who sows clockwise.
+  if rules.direction != :counterclockwise {
+    is_clockwise = merge(@north_to_move, everywhere_if(rules.direction == :clockwise))
+    roll = add(toggle(roll, is_clockwise), only(@choices, is_clockwise))
+  }
+
+  own = @boards.own
+  chosen = Spot {
+    place: own.last_reached(
+      (pit, lane) => @playable_before[pit][lane] <= roll[lane],
+      pit => splat(u8.wrap(pit)),
+    ),
+    seeds: own.last_reached(
+      (pit, lane) => @playable_before[pit][lane] <= roll[lane],
+      pit => own.rows[pit],
+    ),
+  }
+
+  if rules.max_relays == 0 {
+    for lane in 0..lane_count { @counters[lane] = @counters[lane] +% dice.stride }
+    return chosen
+  }
+
+  for lane in 0..lane_count {
+    @counters[lane] = @counters[lane] +% if @relay.seeds[lane] == 0 { dice.stride } else { 0 }
+  }
+
+  choosing = is_zero(@relay.seeds)
+  @relays_left = select(choosing, splat(rules.max_relays), subtract(@relays_left, splat(1)))
+  Spot {
+    place: select(choosing, chosen.place, @relay.place),
+    seeds: select(choosing, chosen.seeds, @relay.seeds),
+  }
+}
+
+// Gives the turn to the other player in the lanes that have finished a move and not earned another.
+inline fn Games.hand_over(edit self, batch: Batch, unmoved: Mask, last: Row, won: Row) {
+  rules = batch.rules
+  var stays = unmoved
+  if rules.extra_turn_in_store and batch.ring.sown_stores > 0 {
+    stays = merge(stays, equal(last, splat(u8.wrap(@boards.own.count()))))
+  }
+
+  if rules.extra_turn_on_capture { stays = merge(stays, lanes_where(lane => won[lane] != 0)) }
+
+  // Only a player with no seeds needs to pass. One who's stuck for want of a move that feeds has an
+  // opponent with no seeds, so the game ends whichever of them is to move.
+  if rules.ending == :both_stuck {
+    next_seeds = select(stays, @boards.own.any_seeds(), @boards.other.any_seeds())
+    stays = toggle(stays, without(is_zero(next_seeds), unmoved))
+  }
+
+  turning = toggle(stays, splat(255))
+  @boards.turn_round(turning, rules.direction == :opposed)
+  @north_to_move = toggle(@north_to_move, turning)
+}
+
+// An idle lane stays as it ended, so its reason can be worked out afterward. Where there are
+// several, the later ones here take priority.
+inline fn Games.end_reasons(self, batch: Batch) -> Row {
+  var reasons = select(is_zero(@choices), numbered(:stuck), numbered(:cut_off))
+  if batch.rules.ending == :either_row_empty {
+    row_empty = is_zero(least(@boards.own.any_seeds(), @boards.other.any_seeds()))
+    reasons = select(row_empty, numbered(:row_empty), reasons)
+  }
+
+  fullest = @fullest_store()
+  select(lanes_where(lane => fullest[lane] > batch.most_stored), numbered(:target_reached), reasons)
 }
 
 inline fn numbered(reason: EndReason) -> Row { splat(u8(Int(reason))) }
 
-// Rolls the dice in some lanes, and finds the playable pit that each roll stands for.
-inline fn Batch.choose_pits(edit self, choosing: Mask, survey: Survey) -> Spot {
-  for lane in 0..lane_count {
-    @counters[lane] = @counters[lane] +% if choosing[lane] != 0 { dice.stride } else { 0 }
-  }
-
-  // A roll counts pits from the mover's left, which is the far end for one who sows clockwise.
-  roll = by_lane(lane => dice.roll(@counters[lane], survey.choices[lane]))
-  from_far_end = subtract(subtract(survey.choices, splat(1)), roll)
-  is_clockwise = select(
-    @north_to_move,
-    everywhere_if(@rules.direction.is_clockwise_for(:north)),
-    everywhere_if(@rules.direction.is_clockwise_for(:south)),
-  )
-
-  // No row is long enough to count 255 down to 0.
-  var to_skip = select(choosing, select(is_clockwise, from_far_end, roll), splat(255))
-  var place = splat(nowhere), handful = splat(0)
-  for pit, seeds in @ring.holes[..@ring.pits] {
-    is_playable = without(splat(255), @is_unplayable(pit, seeds, survey.must_feed))
-    is_chosen = only(is_playable, is_zero(to_skip))
-    place = select(is_chosen, splat(u8.wrap(pit)), place)
-    handful = merge(handful, only(seeds, is_chosen))
-    to_skip = add(to_skip, is_playable)
-  }
-
-  Spot { place, seeds: handful }
-}
-
-inline fn Batch.hand_over(edit self, lanes: Mask) {
-  @ring.turn_round(lanes)
-  @north_to_move = toggle(@north_to_move, lanes)
-  @moved_last = toggle(@moved_last, lanes)
-}
-
-inline fn Batch.share_leftovers(edit self) {
+inline fn Games.share_leftovers(edit self, rules: Rules, left_alone: Mask) {
   // The lanes in which the player who would move next gets their own row, and the other row.
-  (gets_own, gets_other) = match @rules.leftovers {
+  moved_last = equal(@north_moved_last, @north_to_move)
+  (gets_own, gets_other) = match rules.leftovers {
     :to_owner => (splat(255), splat(0))
     :to_other => (splat(0), splat(255))
-    :to_last_mover => (@moved_last, @moved_last)
+    :to_last_mover => (moved_last, moved_last)
     :uncounted => return
   }
 
-  left_alone = equal(@reasons, numbered(:target_reached))
-  for (start, gets) in [(u8(0), gets_own), (@ring.other_row, gets_other)] {
-    seeds = without(@ring.row_total(start), left_alone)
-    for edit row in @ring.holes[start..start + @ring.pits] { row = only(row, left_alone) }
-    @ring.holes[@ring.own_store] = add(@ring.holes[@ring.own_store], only(seeds, gets))
-    @ring.holes[@ring.other_store] = add(@ring.holes[@ring.other_store], without(seeds, gets))
-  }
+  shared = Run { start: splat(0), length: without(splat(255), left_alone) }
+  (own, other) = (@boards.own.take_run(shared), @boards.other.take_run(shared))
+  gain = add(only(own, gets_own), only(other, gets_other))
+  @boards.own_store = add(@boards.own_store, gain)
+  @boards.other_store = add(@boards.other_store, subtract(add(own, other), gain))
 }
 
 // Plays a random game from this position for each seed, and returns how they ended.

@@ -1,6 +1,8 @@
 import random
 
 import ../checks/invented
+import ./board { Player }
+import ./layout { as_seen_by }
 
 // Fills a batch with different positions of one invented game, and compares every hole of every
 // lane with the plain version. The batch is used twice, so that the second run meets what the first
@@ -34,13 +36,7 @@ fn check_lane(batch: Batch, lane: Int, plain: Game) {
   expect plain.outcome() == batch.outcome(lane)
   expect plain.quiet_moves == batch.quiet_moves[lane]
   mover: Player = if batch.north_to_move[lane] == 0 { :south } else { :north }
-  is_clockwise = plain.rules.direction.is_clockwise_for(mover)
-  for owner in Player.all {
-    for pit, count in plain.row(owner) {
-      expect batch.ring.holes[batch.ring.place_of(:pit(owner, pit), mover, is_clockwise)][lane]
-        == count
-    }
-  }
+  expect batch.holes.map(row => row[lane]) == as_seen_by(plain.board, mover, plain.rules.direction)
 }
 
 test "lanes end as the plain version does, in a fixed set of invented games" {
@@ -59,6 +55,11 @@ test "there's an outcome for each seed, however many there are" {
 
 test "playouts match the plain ones under every kind of rule" {
   game = invented.any_game(u64(each(100..160)), :small)
+  expect playouts(game, [1, 2, 3]) == plain_playouts(game, [1, 2, 3])
+}
+
+test "playouts match the plain ones on each size of board that has its own code, and the next" {
+  game = Game(Rules { pits_per_side: each(5..=13), seeds: :each(2), max_relays: each(0, 2) })
   expect playouts(game, [1, 2, 3]) == plain_playouts(game, [1, 2, 3])
 }
 

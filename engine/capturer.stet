@@ -1,114 +1,164 @@
 // Captures on many boards side by side. move.stet has the plain version.
 import ./lanes {
-  Mask, Row, add, any_lane, at_most, equal, everywhere_if, is_zero, merge, only, splat, subtract,
+  Row, add, any_lane, by_lane, greatest, is_zero, lanes_where, only, select, splat, subtract,
   without,
 }
-import ./ring { Ring, Spot, nowhere }
+import ./pits { Pits, Run }
+import ./ring { Boards, Ring, Spot }
 import ./rules { Capture }
 
-// A capture rule, in a form that lanes can apply without branches.
-pub type Capturer {
-  rule: Capture,
-  // A count qualifies if it's from `low` to `high`, and has these bits under `parity_mask`.
-  low: u8,
-  high: u8,
-  parity_mask: u8,
-  parity: u8,
+// A capture rule, in a form that's quick to apply.
+pub data Capturer {
+  in_own_row: Bool = false,
+  in_other_row: Bool = false,
+  // A count qualifies if it's one of the `width` counts from `low` up, and has none of `odd_bit`
+  // once `low` is taken off it.
+  low: u8 = 0,
+  width: u8 = 0,
+  odd_bit: u8 = 0,
+  takes_landing: Bool = false,
+  takes_facing: Bool = false,
+  needs_facing_seeds: Bool = false,
+  chains: Bool = false,
+  spares_last_seeds: Bool = false,
 }
 
-pub fn Capturer.new(rule: Capture) -> Capturer {
-  match rule.counts {
-    :between(low, high) => Capturer { rule, low: max(low, 1), high, parity_mask: 0, parity: 0 }
-    :even => Capturer { rule, low: 1, high: 255, parity_mask: 1, parity: 0 }
-    :odd => Capturer { rule, low: 1, high: 255, parity_mask: 1, parity: 1 }
+pub fn Capturer.new(capture: Capture?) -> Capturer {
+  rule = capture else return Capturer {}
+  (low, high, odd_bit): (u8, u8, u8) = match rule.counts {
+    :between(from, to) => (max(from, 1), to, 0)
+    :even => (2, 254, 1)
+    :odd => (1, 255, 1)
+  }
+
+  Capturer {
+    in_own_row: rule.row != :other,
+    in_other_row: rule.row != :own,
+    low,
+    width: if low <= high { high - low + 1 } else { 0 },
+    odd_bit,
+    takes_landing: rule.takes != :facing,
+    takes_facing: rule.takes != :landing,
+    needs_facing_seeds: rule.needs_facing_seeds,
+    chains: rule.chains,
+    spares_last_seeds: rule.spares_last_seeds,
   }
 }
 
-// Moves what each lane's last seed wins to its mover's store, and returns the lanes that won any.
-pub inline fn Capturer.apply(self, edit ring: Ring, last: Spot) -> Mask {
-  qualifies = @qualifies(last.seeds)
-  var won = splat(0)
-  for is_own_row in [true, false] {
-    if @rule.row == (if is_own_row { :other } else { :own }) { continue }
-
-    (start, facing_start) = if is_own_row {
-      (u8(0), ring.other_row)
-    } else {
-      (ring.other_row, u8(0))
-    }
-
-    pit = subtract(last.place, splat(start))
-    var capturing = only(qualifies, at_most(pit, splat(ring.pits - 1)))
-    if not any_lane(capturing) { continue }
-
-    if @rule.spares_last_seeds {
-      left = @seeds_spared(ring, is_own_row, start, facing_start, pit)
-      capturing = without(capturing, is_zero(left))
-    }
-
-    won = add(
-      won,
-      @collect(edit ring, start, facing_start, merge(pit, without(splat(nowhere), capturing))),
-    )
-  }
-
-  ring.holes[ring.own_store] = add(ring.holes[ring.own_store], won)
-  without(splat(255), is_zero(won))
+pub inline fn Capturer.qualifies(self, seeds: u8) -> Bool {
+  above = seeds -% @low
+  (above < @width) & (above & @odd_bit == 0)
 }
 
-inline fn Capturer.qualifies(self, seeds: Row) -> Mask {
-  in_range = only(at_most(splat(@low), seeds), at_most(seeds, splat(@high)))
-  only(in_range, equal(only(seeds, splat(@parity_mask)), splat(@parity)))
-}
-
-// The lanes that capture at a pit, given those that captured at the pit after it.
-inline fn Capturer.captures_at(self, is_last: Mask, after: Mask, seeds: Row, facing: Row) -> Mask {
-  chained = if @rule.chains { only(after, @qualifies(seeds)) } else { splat(0) }
-  without(merge(is_last, chained), only(is_zero(facing), everywhere_if(@rule.needs_facing_seeds)))
-}
-
-// Empties the pits that a last seed in `last_pit` wins, and returns their seeds.
-inline fn Capturer.collect(
+// Moves what each lane's last seed wins to its mover's store, and returns that. If the ring has
+// relays, it also returns the seeds in the pit where that seed fell, or 0 if it fell in a store.
+pub inline fn Capturer.apply<room>(
   self,
-  edit ring: Ring,
-  start: u8,
-  facing_start: u8,
-  last_pit: Row,
+  ring: Ring,
+  edit boards: Boards<room>,
+  last: Row,
+) -> (Row, Row) {
+  pits = u8.wrap(boards.own.count())
+  var won = splat(0), landed = splat(0)
+  if @in_own_row or ring.has_relays {
+    spot = Spot { place: last, seeds: boards.own.seeds_at(last) }
+    landed = by_lane(lane => if last[lane] < pits { spot.seeds[lane] } else { 0 })
+    if @in_own_row {
+      won = @collect(edit boards.own, edit boards.other, true, spot)
+    }
+  }
+
+  if @in_other_row or ring.has_relays {
+    place = subtract(last, splat(ring.other_row))
+    spot = Spot { place, seeds: boards.other.seeds_at(place) }
+    landed = by_lane(lane => if place[lane] < pits { spot.seeds[lane] } else { landed[lane] })
+    if @in_other_row {
+      won = add(won, @collect(edit boards.other, edit boards.own, false, spot))
+    }
+  }
+
+  boards.own_store = add(boards.own_store, won)
+  (won, landed)
+}
+
+// Empties the pits that each lane's last seed wins, and returns their seeds. `last.place` counts
+// from the start of the row `here`, and is past its end in the lanes where the seed fell elsewhere.
+inline fn Capturer.collect<room>(
+  self,
+  edit here: Pits<room>,
+  edit across: Pits<room>,
+  is_own_row: Bool,
+  last: Spot,
 ) -> Row {
-  takes_landing = everywhere_if(@rule.takes != :facing)
-  takes_facing = everywhere_if(@rule.takes != :landing)
-  var won = splat(0), capturing = splat(0)
-  for pit in reverse 0..Int(ring.pits) {
-    (here, across) = (start + pit, facing_start + (ring.pits - 1 - pit))
-    (seeds, facing) = (ring.holes[here], ring.holes[across])
-    capturing = @captures_at(equal(last_pit, splat(u8(pit))), capturing, seeds, facing)
-    taken = only(seeds, only(capturing, takes_landing))
-    taken_across = only(facing, only(capturing, takes_facing))
-    ring.holes[here] = subtract(seeds, taken)
-    ring.holes[across] = subtract(facing, taken_across)
-    won = add(won, add(taken, taken_across))
+  pits = u8.wrap(here.count())
+  if not any_lane(lane => (last.place[lane] < pits) & @qualifies(last.seeds[lane])) {
+    return splat(0)
+  }
+
+  var capturing = lanes_where(lane => (last.place[lane] < pits) & @qualifies(last.seeds[lane]))
+  if @chains {
+    end = only(add(last.place, splat(1)), capturing)
+    return @collect_chain(edit here, edit across, is_own_row, end)
+  }
+
+  facing = across.seeds_facing(last.place)
+  if @needs_facing_seeds { capturing = without(capturing, is_zero(facing)) }
+  taken_here = if @takes_landing { last.seeds } else { splat(0) }
+  taken_across = if @takes_facing { facing } else { splat(0) }
+  if @spares_last_seeds {
+    left = if is_own_row {
+      subtract(across.total(), taken_across)
+    } else {
+      subtract(here.total(), taken_here)
+    }
+
+    capturing = without(capturing, is_zero(left))
+  }
+
+  emptied = select(capturing, last.place, splat(255))
+  if @takes_landing { here.empty(emptied) }
+  if @takes_facing { across.empty(subtract(splat(pits - 1), emptied)) }
+  only(add(taken_here, taken_across), capturing)
+}
+
+// The same for chains, which run back from the pit before `end`.
+inline fn Capturer.collect_chain<room>(
+  self,
+  edit here: Pits<room>,
+  edit across: Pits<room>,
+  is_own_row: Bool,
+  end: Row,
+) -> Row {
+  var start = if @odd_bit == 0 {
+    here.run_start(end, (pit, lane) => here.rows[pit][lane] -% @low >= @width)
+  } else {
+    here.run_start(end, (pit, lane) => not @qualifies(here.rows[pit][lane]))
+  }
+
+  if @needs_facing_seeds {
+    start =
+      greatest(start, here.run_start(end, (pit, lane) => across.rows[here.facing(pit)][lane] == 0))
+  }
+
+  var length = subtract(end, start), won = splat(0)
+  start_across = subtract(splat(u8.wrap(here.count())), end)
+  if @spares_last_seeds {
+    left = if is_own_row {
+      across.any_seeds_outside(Run {
+        start: start_across,
+        length: if @takes_facing { length } else { splat(0) },
+      })
+    } else {
+      here.any_seeds_outside(Run { start, length: if @takes_landing { length } else { splat(0) } })
+    }
+
+    length = without(length, is_zero(left))
+  }
+
+  if @takes_landing { won = here.take_run(Run { start, length }) }
+  if @takes_facing {
+    won = add(won, across.take_run(Run { start: start_across, length }))
   }
 
   won
-}
-
-// The seeds that `collect` would leave in the other player's row.
-inline fn Capturer.seeds_spared(
-  self,
-  ring: Ring,
-  is_own_row: Bool,
-  start: u8,
-  facing_start: u8,
-  last_pit: Row,
-) -> Row {
-  takes_theirs = everywhere_if(@rule.takes != (if is_own_row { :landing } else { :facing }))
-  var left = splat(0), capturing = splat(0)
-  for pit in reverse 0..Int(ring.pits) {
-    (seeds, facing) = (ring.holes[start + pit], ring.holes[facing_start + (ring.pits - 1 - pit)])
-    capturing = @captures_at(equal(last_pit, splat(u8(pit))), capturing, seeds, facing)
-    theirs = if is_own_row { facing } else { seeds }
-    left = add(left, without(theirs, only(capturing, takes_theirs)))
-  }
-
-  left
 }

@@ -1,9 +1,11 @@
-import ./board { Board, Hole, Player }
+import ./board { Board }
 import ./lanes { lane_count }
+import ./layout { as_seen_by }
 import ./move
+import ./ring { Boards, Ring }
 import ./rules { CaptureRow, Counts, Prize, Rules }
 
-const pits = 3
+const width = 3
 
 // Each lane has different counts, from 0 to 3, and South's first pit has from 1 to 8 seeds.
 fn board_for(lane: Int) -> Board {
@@ -23,30 +25,27 @@ test "every kind of capture takes what the plain version takes" {
   }
 
   rules = Rules {
-    pits_per_side: pits,
+    pits_per_side: width,
     capture,
     extra_turn_in_store: false,
     extra_turn_on_capture: true,
   }
 
-  holes = Player.all.flat_map(
-    owner => List.filled_by(pits, pit => Hole.pit(owner, pit)) + [:store(owner)]
-  )
-  var ring = Ring(rules)
+  var holes = List.filled(2 * width + 2, splat(0))
   for lane in 0..lane_count {
-    board = board_for(lane)
-    for hole in holes {
-      ring.holes[ring.place_of(hole, :south, false)][lane] = board.seeds(hole)
+    for hole, count in as_seen_by(board_for(lane), :south, rules.direction) {
+      holes[hole][lane] = count
     }
   }
 
-  last = ring.sow(Spot { place: splat(0), seeds: ring.holes[0] })
-  captured = Capturer(capture).apply(edit ring, last)
+  ring = Ring(rules)
+  var boards = Boards<width>.load(holes)
+  last = ring.sow(edit boards, Spot { place: splat(0), seeds: holes[0] }, splat(0))
+  (won, _) = Capturer(capture).apply(ring, edit boards, last)
+  boards.save(edit holes)
   for lane in 0..lane_count {
     var board = board_for(lane)
-    expect (captured[lane] != 0) == move.make(rules, edit board, :south, 0)
-    for hole in holes {
-      expect ring.holes[ring.place_of(hole, :south, false)][lane] == board.seeds(hole)
-    }
+    expect (won[lane] != 0) == move.make(rules, edit board, :south, 0)
+    expect holes.map(row => row[lane]) == as_seen_by(board, :south, rules.direction)
   }
 }

@@ -1,5 +1,6 @@
 // The random choices of one playout. The generator is a counter that's passed through a hash, which
 // takes only a few instructions on 32-bit lanes, and works from any seed.
+import ./lanes { Row, by_lane, lane_count }
 
 // This is odd, so the counter takes every value before it repeats.
 pub const stride: u32 = 0x9e37_79b9
@@ -9,7 +10,21 @@ pub const stride: u32 = 0x9e37_79b9
 pub inline fn roll(counter: u32, count: u8) -> u8 {
   claim count == 0 or result < count
 
+  u8((u32(bits(counter)) * u32(count)) >> 16)
+}
+
+// A roll for each lane. Each loop keeps to one width, so that it takes the fewest instructions.
+pub inline fn roll_in_lanes(counters: [u32; lane_count], counts: Row) -> Row {
+  var drawn = [u16(0); lane_count], scaled = [u16(0); lane_count]
+  for lane in 0..lane_count { drawn[lane] = bits(counters[lane]) }
+  for lane in 0..lane_count {
+    scaled[lane] = u16((u32(drawn[lane]) * u32(u16(counts[lane]))) >> 16)
+  }
+
+  by_lane(lane => u8.wrap(scaled[lane]))
+}
+
+inline fn bits(counter: u32) -> u16 {
   mixed = (counter ^ (counter >> 16)) *% 0x21f0_aaad
-  bits = u16(((mixed ^ (mixed >> 15)) *% 0x735a_2d97) >> 16)
-  u8((u32(bits) * u32(count)) >> 16)
+  u16(((mixed ^ (mixed >> 15)) *% 0x735a_2d97) >> 16)
 }

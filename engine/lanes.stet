@@ -1,5 +1,6 @@
 // Arithmetic on rows of bytes, with one byte for each game. Inside a `simd fn`, each of these is
-// one or two vector instructions.
+// a few vector instructions at most.
+import masks
 
 pub const lane_count = 64
 
@@ -24,12 +25,21 @@ pub inline fn lanes_where(holds: fn(Int) -> Bool) -> Mask {
   by_lane(lane => if holds(lane) { 255 } else { 0 })
 }
 
+pub inline fn any_lane(holds: fn(Int) -> Bool) -> Bool {
+  masks.bitmask_x64(lane => holds(lane)) != 0
+}
+
 // These wrap, so that a mask can be added as -1.
 pub inline fn add(a: Row, b: Row) -> Row { by_lane(lane => a[lane] +% b[lane]) }
 pub inline fn subtract(a: Row, b: Row) -> Row { by_lane(lane => a[lane] -% b[lane]) }
 
+// How far `a` is above `b`, or 0 if it isn't.
+pub inline fn excess(a: Row, b: Row) -> Row { by_lane(lane => a[lane].saturating_sub(b[lane])) }
+
+pub inline fn least(a: Row, b: Row) -> Row { by_lane(lane => min(a[lane], b[lane])) }
+pub inline fn greatest(a: Row, b: Row) -> Row { by_lane(lane => max(a[lane], b[lane])) }
+
 pub inline fn equal(a: Row, b: Row) -> Mask { lanes_where(lane => a[lane] == b[lane]) }
-pub inline fn at_most(a: Row, b: Row) -> Mask { lanes_where(lane => a[lane] <= b[lane]) }
 pub inline fn is_zero(a: Row) -> Mask { equal(a, splat(0)) }
 
 // `a` in the lanes of the mask, and 0 in the others.
@@ -41,12 +51,7 @@ pub inline fn without(a: Row, mask: Mask) -> Row { by_lane(lane => a[lane] & ~ma
 pub inline fn merge(a: Row, b: Row) -> Row { by_lane(lane => a[lane] | b[lane]) }
 pub inline fn toggle(a: Row, b: Row) -> Row { by_lane(lane => a[lane] ^ b[lane]) }
 
+// This goes bit by bit, which takes a third as long as a choice between whole bytes does.
 pub inline fn select(mask: Mask, if_true: Row, if_false: Row) -> Row {
-  by_lane(lane => if mask[lane] >= 128 { if_true[lane] } else { if_false[lane] })
-}
-
-pub inline fn any_lane(mask: Mask) -> Bool {
-  var bits: u8 = 0
-  for lane in 0..lane_count { bits |= mask[lane] }
-  bits != 0
+  by_lane(lane => (if_true[lane] & mask[lane]) | (if_false[lane] & ~mask[lane]))
 }

@@ -1,34 +1,75 @@
 // The boards of many games side by side, and what a sowing does to them all at once.
 //
-// Each lane's board is kept as its mover sees it, in the order that the mover sows: the mover's own
-// pits come first, and the holes that get seeds form a ring of consecutive rows. So one piece of
-// code with no branches serves both players and both directions.
-import ./board { Board, Hole, Player }
+// Each lane's board is kept as its mover sees it, with each row in the order that the mover sows.
+// The holes that get seeds form a ring, whose places are numbered from the mover's first pit. So
+// one piece of code serves both players and both directions.
+import hint
+
 import ./lanes {
-  Mask, Row, add, at_most, by_lane, equal, everywhere_if, is_zero, merge, only, select, splat,
-  subtract, toggle, without,
+  Mask, Row, add, any_lane, by_lane, everywhere_if, excess, least, merge, select, splat, subtract,
+  without,
 }
+import ./pits { Pits }
 import ./rules { Rules }
 
-// A place that no board has, for the lanes that sit out a step.
-pub const nowhere: u8 = 255
+pub data Boards<room> { own: Pits<room>, other: Pits<room>, own_store: Row, other_store: Row }
+
+// `holes` has the mover's pits, the other player's, the mover's store and the other store.
+pub inline fn Boards.load(holes: [Row]) -> Boards<room> {
+  pits = holes.size / 2 - 1
+  Boards {
+    own: Pits<room>.load(holes[..pits]),
+    other: Pits<room>.load(holes[pits..2 * pits]),
+    own_store: holes[2 * pits],
+    other_store: holes[2 * pits + 1],
+  }
+}
+
+pub inline fn Boards.save(self, edit holes: [Row]) {
+  pits = @own.count()
+  for pit in 0..pits {
+    (holes[pit], holes[pits + pit]) = (@own.rows[pit], @other.rows[pit])
+  }
+
+  (holes[2 * pits], holes[2 * pits + 1]) = (@own_store, @other_store)
+}
+
+// Turns the board round in some lanes, so that the other player is to move there. Players who sow
+// opposite ways see each row in opposite orders.
+pub inline fn Boards.turn_round(edit self, turning: Mask, is_opposed: Bool) {
+  if is_opposed {
+    for pit in 0..@own.count() {
+      exchange(edit @own.rows[pit], edit @other.rows[@other.facing(pit)], turning)
+    }
+  } else {
+    for pit in 0..@own.count() {
+      exchange(edit @own.rows[pit], edit @other.rows[pit], turning)
+    }
+  }
+
+  exchange(edit @own_store, edit @other_store, turning)
+}
+
+inline fn exchange(edit a: Row, edit b: Row, mask: Mask) {
+  (a, b) = (select(mask, b, a), select(mask, a, b))
+}
 
 pub type Ring {
-  pub holes: List<Row>,
-  pub readonly pits: u8,
-  // Where the mover's store, the other player's first pit and that player's store are. A store
-  // that isn't sown comes after the ring.
-  pub readonly own_store: u8,
+  pub readonly sown_stores: u8,
+  // The place of the other player's first pit.
   pub readonly other_row: u8,
-  pub readonly other_store: u8,
   size: u8,
   skips_origin: Bool,
+  pub readonly has_relays: Bool,
   // The seeds that it takes to go round once.
   lap: u8,
   lap_reciprocal: u16,
-  // Whether the players sow opposite ways, and so see each row in opposite orders.
-  is_opposed: Bool,
+  // How each handful below 64 divides, since looking that up is quicker than multiplying.
+  small_handfuls: Division,
 }
+
+// Every hole gets a seed for each whole lap, and the rest go to the holes after the origin.
+type Division { laps: Row, rest: Row }
 
 pub fn Ring.new(rules: Rules) -> Ring {
   pits = u8(rules.pits_per_side)
@@ -40,84 +81,105 @@ pub fn Ring.new(rules: Rules) -> Ring {
 
   size = 2 * pits + sown_stores
   lap = size - u8(rules.skips_origin)
-  Ring {
-    holes: List.filled(2 * Int(pits) + 2, splat(0)),
-    pits,
-    own_store: if sown_stores > 0 { pits } else { 2 * pits },
-    other_row: if sown_stores > 0 { pits + 1 } else { pits },
-    other_store: 2 * pits + 1,
+  var ring = Ring {
+    sown_stores,
+    other_row: pits + min(sown_stores, 1),
     size,
     skips_origin: rules.skips_origin,
+    has_relays: rules.max_relays > 0,
     lap,
     lap_reciprocal: 0xffff / u16(lap),
-    is_opposed: rules.direction == :opposed,
+    small_handfuls: Division { laps: splat(0), rest: splat(0) },
+  }
+
+  ring.small_handfuls = ring.divide_any(by_lane(lane => u8(lane)))
+  ring
+}
+
+// The whole laps in a handful, found without a division, which vectors don't have. A lap that skips
+// the origin only counts once a seed has gone past it, so the rest always leads to the last seed.
+inline fn Ring.laps_in(self, seeds: u8) -> u8 {
+  u8.wrap((u32(u16(seeds) + u16(not @skips_origin)) * u32(@lap_reciprocal)) >> 16)
+}
+
+inline fn Ring.divide_any(self, seeds: Row) -> Division {
+  laps = by_lane(lane => @laps_in(seeds[lane]))
+  Division { laps, rest: by_lane(lane => seeds[lane] -% laps[lane] *% @lap) }
+}
+
+inline fn Ring.divide(self, seeds: Row) -> Division {
+  if any_lane(lane => seeds[lane] >= 64) {
+    hint.cold_path()
+    return @divide_any(seeds)
+  }
+
+  Division {
+    laps: by_lane(lane => @small_handfuls.laps[seeds[lane] & 63]),
+    rest: by_lane(lane => @small_handfuls.rest[seeds[lane] & 63]),
   }
 }
 
-// The row that holds one of a board's holes, in a lane where `mover` is to move.
-pub inline fn Ring.place_of(self, hole: Hole, mover: Player, is_clockwise: Bool) -> Int {
-  match hole {
-    :store(owner) => if owner == mover { @own_store } else { @other_store }
-    :pit(owner, pit) => {
-      start = if owner == mover { 0 } else { Int(@other_row) }
-      start + if is_clockwise { @pits - 1 - pit } else { pit }
-    }
-  }
-}
-
-// The seeds in the row of pits that begins at `start`.
-pub inline fn Ring.row_total(self, start: u8) -> Row {
-  var total = splat(0)
-  for row in @holes[start..start + @pits] { total = add(total, row) }
-  total
-}
-
-// A pit in each lane, and the seeds in it. A lane with no pit has `nowhere` and 0.
+// A place in each lane, and the seeds there.
 pub data Spot { place: Row, seeds: Row }
 
-// Sows each lane's pit, and returns where its last seed fell.
-pub inline fn Ring.sow(edit self, origin: Spot) -> Spot {
-  // Every hole gets a seed for each whole lap. The rest, which is from one seed to a lap's worth,
-  // goes to the holes after the origin.
-  laps = by_lane(lane => whole_laps(origin.seeds[lane], @lap_reciprocal))
-  rest = by_lane(lane => origin.seeds[lane] -% laps[lane] *% @lap)
-  wraps = at_most(subtract(splat(@size), origin.place), rest)
-  last = subtract(add(origin.place, rest), only(splat(@size), wraps))
-  refill = without(subtract(laps, equal(last, origin.place)), everywhere_if(@skips_origin))
+// Sows a pit in each lane that isn't idle, and returns the place where its last seed fell. The idle
+// lanes get 255, which no ring has.
+pub inline fn Ring.sow<room>(self, edit boards: Boards<room>, origin: Spot, idle: Mask) -> Row {
+  pits = boards.own.count()
+  Division { laps, rest } = @divide(without(origin.seeds, idle))
 
-  // A hole's share goes up by one after the origin, and down by one after the last hole.
-  var share = subtract(laps, wraps), landed = splat(0), place = splat(0)
-  for edit row in @holes[..@size] {
-    at_origin = equal(origin.place, place)
-    at_last = equal(last, place)
-    seeds = select(at_origin, refill, add(row, share))
-    row = seeds
-    landed = merge(landed, only(seeds, at_last))
-    share = add(subtract(share, at_origin), at_last)
-    place = add(place, splat(1))
+  // The second of these is the smaller just if the seeds go past the end of the ring.
+  unwrapped = by_lane(lane => origin.place[lane].saturating_add(rest[lane]))
+  last = least(unwrapped, subtract(rest, subtract(splat(@size), origin.place)))
+  sowing = Sowing {
+    laps,
+    span: subtract(last, origin.place),
+    refill: without(laps, everywhere_if(@skips_origin)),
   }
 
-  Spot { place: last, seeds: landed }
-}
-
-// `(seeds - 1) / lap`, or 0 for no seeds, given `0xffff / lap`. Vectors have no division.
-inline fn whole_laps(seeds: u8, reciprocal: u16) -> u8 {
-  u8.wrap((u32(seeds) * u32(reciprocal)) >> 16)
-}
-
-// Turns the board round in some lanes, so that the other player is to move there.
-pub inline fn Ring.turn_round(edit self, turning: Mask) {
-  for pit in 0..Int(@pits) {
-    counterpart = if @is_opposed { @pits - 1 - pit } else { pit }
-    @exchange(pit, @other_row + counterpart, turning)
+  from = merge(origin.place, idle)
+  sowing.visit_row(edit boards.own, from)
+  if @has_relays {
+    sowing.visit_row(edit boards.other, subtract(from, splat(@other_row)))
+  } else {
+    // Only a relay can start in this row, or come round to it again with the rest.
+    reach = excess(unwrapped, splat(@other_row -% 1))
+    for pit in 0..pits {
+      boards.other.rows[pit] =
+        sowing.added_to(boards.other.rows[pit], lane => u8.wrap(pit) < reach[lane])
+    }
   }
 
-  @exchange(@own_store, @other_store, turning)
+  if @sown_stores >= 1 {
+    boards.own_store = sowing.visit(boards.own_store, pits, from)
+  }
+
+  if @sown_stores == 2 {
+    boards.other_store = sowing.visit(boards.other_store, 2 * pits + 1, from)
+  }
+
+  merge(last, idle)
 }
 
-inline fn Ring.exchange(edit self, a: Int, b: Int, mask: Mask) {
-  (first, second) = (@holes[a], @holes[b])
-  difference = only(toggle(first, second), mask)
-  @holes[a] = toggle(first, difference)
-  @holes[b] = toggle(second, difference)
+// `span` is the last seed's place less the origin's. Counting modulo 256, a hole is up to that far
+// past the origin just if it gets one of the rest, whether or not they go past the ring's end.
+type Sowing { laps: Row, span: Row, refill: Row }
+
+inline fn Sowing.added_to(self, seeds: Row, gets_extra: fn(Int) -> Bool) -> Row {
+  lapped = add(seeds, @laps)
+  by_lane(lane => if gets_extra(lane) { lapped[lane] +% 1 } else { lapped[lane] })
+}
+
+inline fn Sowing.visit(self, seeds: Row, place: Int, origin: Row) -> Row {
+  between = subtract(splat(u8.wrap(place - 1)), origin)
+  @added_to(seeds, lane => between[lane] < @span[lane])
+}
+
+// Here `origin` counts from the row's first pit.
+inline fn Sowing.visit_row<room>(self, edit row: Pits<room>, origin: Row) {
+  for pit in 0..row.count() {
+    sown = @visit(row.rows[pit], pit, origin)
+    row.rows[pit] =
+      by_lane(lane => if origin[lane] == u8.wrap(pit) { @refill[lane] } else { sown[lane] })
+  }
 }

@@ -1,19 +1,20 @@
+import ./board { Board, Player }
 import ./lanes { lane_count, lanes_where }
+import ./layout { as_seen_by }
 import ./move
+import ./pits { any_width }
 import ./rules { Direction, SownStores }
 
 test "laps are counted exactly, for every handful and every ring" {
-  for lap in 1..=254 {
-    for seeds in 0..=255 {
-      expect whole_laps(u8(seeds), u16(0xffff / lap)) == max(seeds - 1, 0) / lap
+  skips_origin = each(false, true)
+  for pits_per_side in 1..=126 {
+    for sown_stores in SownStores.all {
+      ring = Ring(Rules { pits_per_side, sown_stores, skips_origin })
+      for seeds in 0..=255 {
+        expect ring.laps_in(u8(seeds)) == max(seeds - Int(skips_origin), 0) / ring.lap
+      }
     }
   }
-}
-
-fn all_holes(pits: Int) -> List<Hole> {
-  Player.all.flat_map(
-    player => List.filled_by(pits, pit => Hole.pit(player, pit)) + [:store(player)]
-  )
 }
 
 test "each lane sows as the plain version does, and can be turned round" {
@@ -25,40 +26,32 @@ test "each lane sows as the plain version does, and can be turned round" {
     capture: none,
   }
 
+  // Handfuls are looked up if they're all small, and otherwise multiplied.
   pits = rules.pits_per_side
-  is_clockwise = rules.direction.is_clockwise_for(:south)
-  var ring = Ring(rules), origin = Spot { place: splat(nowhere), seeds: splat(0) }
+  most = each(63, 255 - 2 * pits)
+  var holes = List.filled(2 * pits + 2, splat(0))
+  var origin = Spot { place: splat(0), seeds: splat(0) }
   var boards = List<Board>()
   for lane in 0..lane_count {
     pit = lane % pits
-    south = List.filled_by(pits, each_pit => if each_pit == pit {
-      255 - 2 * pits - 4 * lane % 200
-    } else {
-      1
-    })
-
+    handful = most - (if most == 63 { lane % 63 } else { 4 * lane % 200 })
+    south = List.filled_by(pits, each_pit => if each_pit == pit { handful } else { 1 })
     var board = Board.of(south, List.filled(pits, 1), 1, 0) else panic("these seeds fit")
-    for hole in all_holes(pits) {
-      ring.holes[ring.place_of(hole, :south, is_clockwise)][lane] = board.seeds(hole)
-    }
+    for hole, count in as_seen_by(board, :south, rules.direction) { holes[hole][lane] = count }
+    origin.place[lane] =
+      u8(if rules.direction.is_clockwise_for(:south) { pits - 1 - pit } else { pit })
+    origin.seeds[lane] = u8(handful)
 
     // Every fifth lane sits idle.
-    if lane % 5 != 0 {
-      origin.place[lane] = u8(ring.place_of(:pit(:south, pit), :south, is_clockwise))
-      origin.seeds[lane] = u8(south[pit])
-      _ = move.make(rules, edit board, :south, pit)
-    }
-
+    if lane % 5 != 0 { _ = move.make(rules, edit board, :south, pit) }
     boards.push(board)
   }
 
-  _ = ring.sow(origin)
-  ring.turn_round(lanes_where(lane => lane % 2 == 1))
+  var side_by_side = Boards<any_width>.load(holes)
+  _ = Ring(rules).sow(edit side_by_side, origin, lanes_where(lane => lane % 5 == 0))
+  side_by_side.turn_round(lanes_where(lane => lane % 2 == 1), rules.direction == :opposed)
+  side_by_side.save(edit holes)
   for lane, board in boards {
-    mover = Player.all[lane % 2]
-    for hole in all_holes(pits) {
-      place = ring.place_of(hole, mover, rules.direction.is_clockwise_for(mover))
-      expect ring.holes[place][lane] == board.seeds(hole)
-    }
+    expect holes.map(row => row[lane]) == as_seen_by(board, Player.all[lane % 2], rules.direction)
   }
 }

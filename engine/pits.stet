@@ -1,0 +1,123 @@
+// One player's pits on many boards side by side, in the order that they're sown.
+import ./board { max_pits_per_side }
+import ./lanes { Row, add, by_lane, greatest, merge, splat, subtract }
+
+// A `room` of `any_width` holds any number of pits. Any other is the exact number, so that the
+// loops over the pits are unrolled, and the rows can stay in registers.
+pub const any_width = max_pits_per_side
+
+pub type Pits<room> { pub rows: [Row; room], width: Int }
+
+pub inline fn Pits.load(rows: [Row]) -> Pits<room> {
+  require rows.size == room or room == any_width
+
+  var pits = Pits<room> { rows: [splat(0); room], width: rows.size }
+  for pit in 0..pits.count() { pits.rows[pit] = rows[pit] }
+  pits
+}
+
+pub inline fn Pits.count(self) -> Int {
+  if room == any_width { @width } else { room }
+}
+
+// The pit across the board from this one.
+pub inline fn Pits.facing(self, pit: Int) -> Int { @count() - 1 - pit }
+
+pub inline fn Pits.total(self) -> Row {
+  var sum = @rows[0]
+  for pit in 1..@count() { sum = add(sum, @rows[pit]) }
+  sum
+}
+
+// This is 0 just in the lanes whose pits are all empty, and is quicker to find than the total.
+pub inline fn Pits.any_seeds(self) -> Row {
+  var bits = @rows[0]
+  for pit in 1..@count() { bits = merge(bits, @rows[pit]) }
+  bits
+}
+
+// Gives each lane the value of the last pit that it has reached. A lane has to reach the pits in
+// order, and has always reached the first. They're taken in threes, so that few of the choices have
+// to wait for each other.
+pub inline fn Pits.last_reached(
+  self,
+  has_reached: fn(Int, Int) -> Bool,
+  value: fn(Int) -> Row,
+) -> Row {
+  var found = splat(0)
+  for first in 0..@count() by 3 {
+    var in_group = value(first)
+    for pit in first + 1..min(first + 3, @count()) {
+      next = value(pit)
+      in_group = by_lane(lane => if has_reached(pit, lane) { next[lane] } else { in_group[lane] })
+    }
+
+    found = if first == 0 {
+      in_group
+    } else {
+      by_lane(lane => if has_reached(first, lane) { in_group[lane] } else { found[lane] })
+    }
+  }
+
+  found
+}
+
+// The seeds in each lane's chosen pit. One that's past the row counts as the last.
+pub inline fn Pits.seeds_at(self, chosen: Row) -> Row {
+  @last_reached((pit, lane) => chosen[lane] >= u8.wrap(pit), pit => @rows[pit])
+}
+
+// The seeds in the pit that faces the chosen one of the other row.
+pub inline fn Pits.seeds_facing(self, chosen: Row) -> Row {
+  @last_reached((pit, lane) => chosen[lane] >= u8.wrap(pit), pit => @rows[@facing(pit)])
+}
+
+// Empties one pit in each lane, unless the chosen pit is past the row.
+pub inline fn Pits.empty(edit self, chosen: Row) {
+  for pit in 0..@count() {
+    @rows[pit] = by_lane(lane => if chosen[lane] == u8.wrap(pit) { 0 } else { @rows[pit][lane] })
+  }
+}
+
+// In each lane, the `length` pits from `start`.
+pub data Run { start: Row, length: Row }
+
+inline fn Run.has(self, pit: Int, lane: Int) -> Bool {
+  u8.wrap(pit) -% @start[lane] < @length[lane]
+}
+
+// Where the longest run begins that stops just before `end`, and has no pit that `breaks` it.
+pub inline fn Pits.run_start(self, end: Row, breaks: fn(Int, Int) -> Bool) -> Row {
+  var start = splat(0)
+  for pit in 0..@count() {
+    start = greatest(start, by_lane(lane => if (u8.wrap(pit) < end[lane]) & breaks(pit, lane) {
+      u8.wrap(pit + 1)
+    } else {
+      0
+    }))
+  }
+
+  start
+}
+
+// This is 0 just in the lanes that have no seeds outside the run.
+pub inline fn Pits.any_seeds_outside(self, run: Run) -> Row {
+  var bits = splat(0)
+  for pit in 0..@count() {
+    bits = merge(bits, by_lane(lane => if run.has(pit, lane) { 0 } else { @rows[pit][lane] }))
+  }
+
+  bits
+}
+
+// Empties a run of pits, and returns their seeds.
+pub inline fn Pits.take_run(edit self, run: Run) -> Row {
+  var taken = splat(0)
+  for pit in 0..@count() {
+    seeds = by_lane(lane => if run.has(pit, lane) { @rows[pit][lane] } else { 0 })
+    @rows[pit] = subtract(@rows[pit], seeds)
+    taken = add(taken, seeds)
+  }
+
+  taken
+}
