@@ -4,7 +4,7 @@ import random
 import ./batch { Batch }
 import ./game { Game }
 import ./lanes { lane_count }
-import ./tree { Node, Tree, Verdict, root, verdict_for }
+import ./tree { Node, Walk, Tree, Verdict, verdict_for }
 
 pub data Strength {
   // How many playouts a move may draw on. Time goes up in proportion.
@@ -49,7 +49,7 @@ pub fn Opponent.advise(edit self, game: Game) -> List<Advice> {
 
   tree = search(game, @strength, edit @rng)
   var moves = List<(Int, Node)>()
-  for index, pit in game.legal_moves() { moves.push((pit, tree.children(root)[index])) }
+  for index, pit in game.legal_moves() { moves.push((pit, tree.first_moves()[index])) }
 
   has_draw = moves.any(((_, node)) => node.verdict == :draw)
   moves.sort_by(((_, node)) => rank(node, has_draw))
@@ -78,30 +78,32 @@ fn rank(node: Node, has_draw: Bool) -> (Int, Int, Int) {
 // time, 4 a leaf did best overall. A short search takes fewer, so that it still tries every move.
 fn playouts_per_leaf(strength: Strength) -> Int { (strength.playouts / 500).clamp(1, 4) }
 
-// A leaf whose playouts are in the batch, in the lanes from `from` up to `to`.
-type Booking { leaf: Int, from: Int, to: Int }
+// A walk whose playouts are in the batch, in the lanes from `from` up to `to`.
+type Booking { walk: Walk, from: Int, to: Int }
 
 // Searches until the playouts are used up, or the position is solved.
-fn search(game: Game, strength: Strength, edit rng: random.Rng) -> Tree {
+simd fn search(game: Game, strength: Strength, edit rng: random.Rng) -> Tree {
   var tree = Tree(game, strength.exploration, strength.max_positions)
   var batch = Batch.for_winners(game), bookings = List<Booking>(), seeds = [u32(0); lane_count]
   var left = strength.playouts
   per_leaf = playouts_per_leaf(strength)
-  while left > 0 and tree.south_verdict(root) is none {
+  while left > 0 and not tree.is_solved {
     batch.clear()
     bookings.clear()
+    tree.forget_walks()
     for edit seed in seeds { seed = u32.wrap(rng.next()) }
-    while left > 0 and batch.size < lane_count and tree.south_verdict(root) is none {
+    while left > 0 and batch.size < lane_count and not tree.is_solved {
       playouts = min(min(per_leaf, left), lane_count - batch.size)
       left -= playouts
-      leaf = tree.descend(playouts, edit rng)
-      if tree.south_verdict(leaf) is some(verdict) {
-        tree.record(leaf, playouts, playouts * verdict.points)
+      walk = tree.descend(playouts, edit rng)
+      if tree.leaf.outcome() is some(outcome) {
+        tree.record(walk, playouts, playouts * verdict_for(:south, outcome.winner).points)
+        tree.refresh()
         continue
       }
 
-      booking = Booking { leaf, from: batch.size, to: batch.size + playouts }
-      batch.add(tree.game(leaf), seeds[booking.from..booking.to])
+      booking = Booking { walk, from: batch.size, to: batch.size + playouts }
+      batch.add(tree.leaf, seeds[booking.from..booking.to])
       bookings.push(booking)
     }
 
@@ -112,8 +114,10 @@ fn search(game: Game, strength: Strength, edit rng: random.Rng) -> Tree {
         points += verdict_for(:south, batch.outcome(lane).winner).points
       }
 
-      tree.record(booking.leaf, booking.to - booking.from, points)
+      tree.record(booking.walk, booking.to - booking.from, points)
     }
+
+    tree.refresh()
   }
 
   tree

@@ -96,7 +96,7 @@ test "a full tree stops growing, and the playouts go on" {
   var rng = random.new(1)
   tree = search(Game(Rules { pits_per_side: 4 }), Strength { ..brief, max_positions: 20 }, edit rng)
   expect 20 <= tree.size() < 24
-  expect tree.children(root).sum(child => child.visits) == brief.playouts
+  expect tree.first_moves().sum(child => child.visits) == brief.playouts
 }
 
 test "an endless taste for exploring still gives a move" {
@@ -143,7 +143,7 @@ test "it plays a tiny game perfectly, and its verdicts are true" {
 }
 
 test "a sure draw ranks between moves that look better and worse" {
-  tried = Node { parent: root, pit: 0, mover: :south, visits: 100 }
+  tried = Node { pit: 0, visits: 100 }
   in_order = [
     Node { ..tried, verdict: :win },
     Node { ..tried, points: 101 },

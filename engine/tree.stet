@@ -1,8 +1,12 @@
 // The tree of a Monte Carlo search: the positions that it has tried, and how their playouts went.
+//
+// It keeps each move's promise, and each position's most promising move. So a walk down the tree
+// only has to follow links, and the arithmetic that prepares for the next walk doesn't hold it up.
 import random
 
 import ./board { Player }
 import ./game { Game }
+import ./promise { Change, best_of, curiosity, hopeless, promise_of, widest_scan }
 
 // How a game ends for one player.
 pub table Verdict | points: Int | for_other: Verdict {
@@ -15,125 +19,228 @@ pub fn verdict_for(player: Player, winner: Player?) -> Verdict {
   if winner is none { :draw } else if winner == player { :win } else { :loss }
 }
 
-// A position, and the move that leads to it.
+// A move, and how its playouts went.
 pub data Node {
-  parent: Int,
-  pit: u8,
-  mover: Player,
   // Playouts count as visits when they start. Until their points come in they look like losses,
   // which spreads the lanes of one batch over different leaves.
   visits: Int = 0,
   // The mover's points from those playouts.
   points: Int = 0,
+  // The position that it leads to. No move leads to the root, so that stands for none yet.
+  fork: Int = root,
+  pit: u8,
   // The mover's result with best play on both sides, once the tree has shown what that is.
   verdict: Verdict? = none,
-  // Whether one of the moves from here is known to draw.
-  has_draw: Bool = false,
-  first_child: Int = 0,
-  child_count: u8 = 0,
-  // Where its position is in `games`. That's only worked out when the node is first visited.
-  game: Int = 0,
+  // Whether it's in the tree's list of moves whose promise is out of date.
+  is_stale: Bool = false,
 }
 
-pub const root = 0
+// A position that has been reached more than once. It has a node for each legal move, in order.
+type Fork {
+  first: Int,
+  count: u8,
+  untried: u8,
+  // The node with the highest promise, and the scale that the promises were worked out for. Neither
+  // means anything until every move has been tried, and till then the scale is 0.
+  best: Int = 0,
+  scale: u8 = 0,
+  mover: Player,
+  // Whether one of the moves from here is known to draw.
+  has_draw: Bool = false,
+}
 
-pub type Tree { nodes: List<Node>, games: List<Game>, exploration: F64, max_nodes: Size }
+const root = 0
 
-pub fn Tree.new(take game: Game, exploration: F64, max_nodes: Size) -> Tree {
-  // No move leads to the root, so its pit and its points mean nothing.
-  var tree = Tree {
-    nodes: [Node { parent: root, pit: 0, mover: :south }],
-    games: [game],
-    exploration,
-    max_nodes,
-  }
+type Step { fork: Int, node: Int }
 
-  tree.expand(root)
+// The way from the root to a leaf, as a range of the tree's steps.
+pub data Walk { from: Int, to: Int }
+
+pub type Tree {
+  nodes: List<Node> = [],
+  // One for each node, and then some that `best_of` may read.
+  promises: List<F64> = List.filled(widest_scan, hopeless),
+  forks: List<Fork> = [],
+  // One for each fork.
+  games: List<Game> = [],
+  // The position where the last walk ended.
+  pub readonly leaf: Game,
+  steps: List<Step> = [],
+  stale: List<Step> = [],
+  visits: Int = 0,
+  pub readonly is_solved: Bool = false,
+  // One for each scale.
+  curiosities: [F64; 64],
+  pits: Int,
+  max_size: Size,
+}
+
+pub fn Tree.new(game: Game, exploration: F64, max_size: Size) -> Tree {
+  var curiosities = [0.0; 64]
+  for scale in 1..64 { curiosities[scale] = curiosity(exploration, scale) }
+  var tree = Tree { leaf: game, curiosities, pits: game.rules.pits_per_side, max_size }
+  _ = tree.add_fork()
   tree
 }
 
-pub fn Tree.size(self) -> Size { @nodes.size }
+// Its positions, which are the root and one for each node.
+pub fn Tree.size(self) -> Int { 1 + @nodes.size }
 
-// A node's children are in the order of its game's legal moves.
-pub fn Tree.children(self, at: Int) -> [Node] {
-  node = @nodes[at]
-  @nodes[node.first_child..node.first_child + node.child_count]
+pub fn Tree.first_moves(self) -> [Node] { @moves_from(@forks[root]) }
+
+inline fn Tree.moves_from(self, fork: Fork) -> [Node] {
+  @nodes[fork.first..fork.first + fork.count]
 }
 
-pub fn Tree.game(self, at: Int) -> read Game { @games[@nodes[at].game] }
+// Call this once every walk has been recorded.
+pub fn Tree.forget_walks(edit self) { @steps.clear() }
 
-// South's result with best play from this node, if it's known.
-pub fn Tree.south_verdict(self, at: Int) -> Verdict? {
-  verdict = try @nodes[at].verdict
-  if @nodes[at].mover == :south { verdict } else { verdict.for_other }
-}
-
-// Follows the most promising moves down to a leaf or a solved position, and books some playouts
-// there.
-pub fn Tree.descend(edit self, playouts: Int, edit rng: random.Rng) -> Int {
-  var at = root
+// Follows the most promising moves down to a leaf, and books some playouts there. It never takes a
+// move that's solved, and a position that isn't solved always has another.
+pub inline fn Tree.descend(edit self, playouts: Int, edit rng: random.Rng) -> Walk {
+  from = @steps.size
+  @visits += playouts
+  var at = root, visits = @visits
   loop {
-    is_new = @nodes[at].visits == 0
-    @nodes[at].visits += playouts
-    if @nodes[at].verdict is not none { return at }
-    if @nodes[at].child_count == 0 {
-      if is_new or @size() >= @max_nodes { return at }
-      @expand(at)
+    if @forks[at].scale != visits.bit_width() {
+      if @forks[at].untried > 0 { break }
+      @rescale(at, visits.bit_width())
     }
 
-    at = @most_promising_child(at, edit rng)
-    if @nodes[at].visits == 0 { @make_move(at) }
+    taken = @take_best(at, playouts)
+    visits = @nodes[taken].visits
+    if @nodes[taken].fork == root {
+      @make_move(at, taken)
+      if @size() >= @max_size { return Walk { from, to: @steps.size } }
+      at = @add_fork()
+      @nodes[taken].fork = at
+      break
+    }
+
+    at = @nodes[taken].fork
   }
+
+  @make_move(at, @take_untried(at, playouts, edit rng))
+  walk = Walk { from, to: @steps.size }
+  if @leaf.outcome() is some(ended) { @solve(walk, verdict_for(@forks[at].mover, ended.winner)) }
+  walk
 }
 
-// Credits the playouts that were booked at a leaf to each move on the way there.
-pub fn Tree.record(edit self, leaf: Int, playouts: Int, south_points: Int) {
-  var at = leaf, points = south_points
-  while at != root {
-    @nodes[at].points += if @nodes[at].mover == :south { points } else { 2 * playouts - points }
+// Books playouts on a fork's best move, and finds which is best after that.
+inline fn Tree.take_best(edit self, at: Int, playouts: Int) -> Int {
+  edit fork = @forks[at]
+  taken = fork.best
+  @steps.push(Step { fork: at, node: taken })
+  edit node = @nodes[taken]
+  node.visits += playouts
+  promise = promise_of(node.points, node.visits, @curiosities[fork.scale])
+  change = Change { index: taken - fork.first, promise }
+  fork.best = fork.first + best_of(@promises[fork.first..], fork.count, @pits, change)
+  @promises[taken] = promise
+  taken
+}
+
+// Each move is tried once, in a random order, before any is tried again.
+inline fn Tree.take_untried(edit self, at: Int, playouts: Int, edit rng: random.Rng) -> Int {
+  to_skip = rng.below(@forks[at].untried)
+  var taken = @forks[at].first, seen = 0
+  for node in @moves_from(@forks[at]) {
+    seen += Int(node.visits == 0)
+    taken += Int(seen <= to_skip)
+  }
+
+  @steps.push(Step { fork: at, node: taken })
+  @forks[at].untried -= 1
+  @nodes[taken].visits = playouts
+  taken
+}
+
+inline fn Tree.rescale(edit self, at: Int, scale: Int) {
+  edit fork = @forks[at]
+  fork.scale = u8(scale)
+  var best = 0, top = hopeless
+  for index in fork.first..fork.first + fork.count {
+    promise = @nodes[index].promise(@curiosities[scale])
+    @promises[index] = promise
+    (best, top) = if promise > top { (index, promise) } else { (best, top) }
+  }
+
+  fork.best = best
+}
+
+// Credits the playouts that a walk booked to each move on its way. `refresh` has to be called
+// before the next walk.
+pub inline fn Tree.record(edit self, walk: Walk, playouts: Int, south_points: Int) {
+  var points = south_points, stale_count = @stale.size
+  @stale.grow_by(walk.to - walk.from, Step { fork: 0, node: 0 })
+  for step in reverse @steps[walk.from..walk.to] {
+    fork = @forks[step.fork]
+    edit node = @nodes[step.node]
+    node.points += if fork.mover == :south { points } else { 2 * playouts - points }
+
+    // Walks share about half of their steps, so a branch here would be hard to predict.
+    @stale[stale_count] = step
+    stale_count += Int(not node.is_stale)
+    node.is_stale = true
 
     // A player who has a sure draw would take it over a worse move, so that's what earlier moves
     // are credited with.
-    parent = @nodes[at].parent
-    if @nodes[parent].has_draw and not @nodes[at].beats_a_draw() { points = playouts }
-    at = parent
-  }
-}
-
-fn Tree.expand(edit self, at: Int) {
-  game = @games[@nodes[at].game]
-  mover = game.turn() else panic("a finished game is solved, and so is never expanded")
-  first_child = @nodes.size
-  for pit in 0..game.rules.pits_per_side {
-    if game.is_legal(pit) { @nodes.push(Node { parent: at, pit: u8(pit), mover }) }
+    if fork.has_draw and not node.beats_a_draw() { points = playouts }
   }
 
-  @nodes[at].first_child = first_child
-  @nodes[at].child_count = u8(@nodes.size - first_child)
+  @stale.truncate(stale_count)
 }
 
-fn Tree.make_move(edit self, at: Int) {
-  var game = copy @game(@nodes[at].parent)
-  game.play(@nodes[at].pit) catch _ { panic("the tree only has legal moves") }
-  @nodes[at].game = @games.size
-  outcome = game.outcome()
-  @games.push(game)
-  if outcome is some(ended) { @solve(at, verdict_for(@nodes[at].mover, ended.winner)) }
+// Brings the promises and the best moves up to date with the points that have been recorded.
+pub inline fn Tree.refresh(edit self) {
+  for step in @stale {
+    edit node = @nodes[step.node]
+    node.is_stale = false
+    @promises[step.node] = node.promise(@curiosities[@forks[step.fork].scale])
+  }
+
+  for step in @stale {
+    edit fork = @forks[step.fork]
+    fork.best = fork.first + best_of(@promises[fork.first..], fork.count, @pits)
+  }
+
+  @stale.clear()
 }
 
-// Gives a node its verdict, and each of its ancestors one that follows from that.
-fn Tree.solve(edit self, leaf: Int, verdict: Verdict) {
-  @nodes[leaf].verdict = verdict
-  var at = leaf
-  while at != root {
-    (chooser, is_draw) = (@nodes[at].mover, @nodes[at].verdict == :draw)
-    at = @nodes[at].parent
-    if is_draw { @nodes[at].has_draw = true }
-    best = best_verdict(@children(at)) else return
+// Makes a fork of the leaf's position, and returns its number.
+fn Tree.add_fork(edit self) -> Int {
+  mover = @leaf.turn() else panic("a finished game is solved, and so is never expanded")
+  first = @nodes.size
+  for pit in 0..@pits {
+    if @leaf.is_legal(pit) { @nodes.push(Node { pit: u8(pit) }) }
+  }
 
+  count = u8(@nodes.size - first)
+  @promises.grow_by(count, hopeless)
+  @forks.push(Fork { first, count, untried: count, mover })
+  @games.push(@leaf)
+  @forks.size - 1
+}
+
+fn Tree.make_move(edit self, fork: Int, node: Int) {
+  @leaf = @games[fork]
+  @leaf.play(@nodes[node].pit) catch _ { panic("the tree only has legal moves") }
+}
+
+// Gives a walk's last move its verdict, and each earlier move one that follows from that.
+fn Tree.solve(edit self, walk: Walk, last_verdict: Verdict) {
+  var verdict = last_verdict, chooser = @forks[@steps[walk.to - 1].fork].mover
+  for step in reverse @steps[walk.from..walk.to] {
     // The two are the same player after an extra turn or a pass.
-    @nodes[at].verdict = if @nodes[at].mover == chooser { best } else { best.for_other }
+    mover = @forks[step.fork].mover
+    if mover != chooser { verdict = verdict.for_other }
+    @nodes[step.node].verdict = verdict
+    if verdict == :draw { @forks[step.fork].has_draw = true }
+    chooser = mover
+    verdict = best_verdict(@moves_from(@forks[step.fork])) else return
   }
+
+  @is_solved = true
 }
 
 // The result for a player who has these moves to choose from, if it's known yet.
@@ -149,30 +256,11 @@ pub fn Node.score(self) -> F64? {
   if @visits == 0 { none } else { 0.5 * F64(@points) / F64(@visits) }
 }
 
-pub fn Node.beats_a_draw(self) -> Bool { @score() is some(score) and score > 0.5 }
-
-// Tries each move once, in a random order, and from then on goes by the UCB1 formula. A move that's
-// solved has nothing more to show, and a node that isn't solved always has another.
-fn Tree.most_promising_child(self, at: Int, edit rng: random.Rng) -> Int {
-  children = @children(at)
-  untried = children.count(child => child.visits == 0)
-  var to_skip = if untried > 0 { rng.below(untried) } else { 0 }
-  curiosity = @exploration * rough_ln(@nodes[at].visits).sqrt()
-  var best = 0, best_promise = -1.0
-  for index, child in children {
-    score = child.score() else {
-      if to_skip == 0 { return @nodes[at].first_child + index }
-      to_skip -= 1
-      continue
-    }
-
-    if child.verdict is not none { continue }
-    promise = score + curiosity / F64(child.visits).sqrt()
-    if promise > best_promise { (best, best_promise) = (index, promise) }
-  }
-
-  @nodes[at].first_child + best
+pub inline fn Node.beats_a_draw(self) -> Bool {
+  if @verdict is none { @points > @visits } else { @verdict == :win }
 }
 
-// This is within 0.35 of the natural logarithm. An exact one took a fifth of a whole search's time.
-fn rough_ln(visits: Int) -> F64 { 0.693 * (F64(visits.bit_width()) - 0.5) }
+inline fn Node.promise(self, weight: F64) -> F64 {
+  unsolved = promise_of(@points, @visits, weight)
+  if @verdict is none { unsolved } else { hopeless }
+}
