@@ -13,21 +13,21 @@ import ./lanes {
 import ./pits { Run, any_width }
 import ./ring { Boards, Ring, Spot }
 import ./rules { Rules }
+import ./snapshot { Referee, Snapshot }
 
 pub type Batch {
   rules: Rules,
   capturer: Capturer,
   ring: Ring,
   pits: Int,
-  // The boards, in the order that `Boards.load` takes.
-  holes: List<Row>,
+  // A row for each byte of a snapshot. Until they're played, games that start alike are only held
+  // in the first of their lanes, and `sources` says which that is.
+  rows: List<Row>,
+  sources: Row = splat(0),
   // A lane stops, as it would at a target, once one of its stores holds more than this.
   most_stored: u8,
   // How many lanes have been given a game.
   pub readonly size: Size = 0,
-  counters: [u32; lane_count] = [0; lane_count],
-  north_to_move: Mask = splat(0),
-  quiet_moves: Row = splat(0),
   // An EndReason's number, once the lane's game has ended.
   reasons: Row = splat(0),
 }
@@ -37,7 +37,7 @@ pub fn Batch.new(rules: Rules) -> Batch {
     capturer: Capturer(rules.capture),
     ring: Ring(rules),
     pits: rules.pits_per_side,
-    holes: List.filled(2 * rules.pits_per_side + 2, splat(0)),
+    rows: List.filled(2 * rules.pits_per_side + 4, splat(0)),
     most_stored: if rules.target is some(target) { target - 1 } else { 255 },
     rules,
   }
@@ -53,63 +53,60 @@ pub fn Batch.for_winners(game: Game) -> Batch {
 
 pub fn Batch.clear(edit self) { @size = 0 }
 
-// Gives a game the next few lanes, one for each seed. It has to be played by the batch's rules.
-pub fn Batch.add(edit self, game: Game, seeds: [u32]) {
-  require @size + seeds.size <= lane_count
+// Gives the next few lanes a position by the batch's rules, in a game that isn't over.
+pub inline fn Batch.add(edit self, position: Snapshot, lanes: Int) {
+  require lanes >= 1, @size + lanes <= lane_count
 
-  mover = game.turn() else panic("a game that's over has no playouts")
-  is_clockwise = @rules.direction.is_clockwise_for(mover)
-  (from, to) = (@size, @size + seeds.size)
-  for side, owner in [mover, mover.other] {
-    for pit, count in game.row(owner) {
-      @holes[side * @pits + (if is_clockwise { @pits - 1 - pit } else { pit })][from..to].fill(
-        count
-      )
-    }
-
-    @holes[2 * @pits + side][from..to].fill(game.store(owner))
-  }
-
-  @counters[from..to].copy_from(seeds)
-  @north_to_move[from..to].fill(if mover == :north { 255 } else { 0 })
-  @quiet_moves[from..to].fill(game.quiet_moves)
-  @size = to
+  first = u8(@size)
+  for byte, edit row in @rows { row[first] = position[byte] }
+  @sources = by_lane(lane => if u8.wrap(lane) >= first { first } else { @sources[lane] })
+  @size += lanes
 }
 
 // How a lane's game ended, after `play_out`.
 pub fn Batch.outcome(self, lane: Int) -> Outcome {
   require 0 <= lane < @size
 
-  (own, other) = (@holes[2 * @pits][lane], @holes[2 * @pits + 1][lane])
-  (south, north) = if @north_to_move[lane] == 0 { (own, other) } else { (other, own) }
+  (south, north) = (@rows[2 * @pits][lane], @rows[2 * @pits + 1][lane])
   score(@rules.goal, south, north, EndReason.all[@reasons[lane]])
 }
 
-// Plays every lane's game to its end. Boards of a dozen or two pits get code of their own size.
-pub fn Batch.play_out(edit self) {
+// South's points in each lane after `play_out`, which are 2 for a win and 1 for a draw.
+pub inline fn Batch.south_points(self) -> Row {
+  (south, north) = (@rows[2 * @pits], @rows[2 * @pits + 1])
+  for_most = by_lane(lane => u8(south[lane] >= north[lane]) + u8(south[lane] > north[lane]))
+  if @rules.goal == :most_seeds { for_most } else { subtract(splat(2), for_most) }
+}
+
+// Plays each lane's game to its end, by that lane's seed. Boards of a dozen or two pits get code of
+// their own size.
+pub fn Batch.play_out(edit self, seeds: [u32; lane_count]) {
   match @pits {
-    6 => @play_out_in<6>()
-    7 => @play_out_in<7>()
-    8 => @play_out_in<8>()
-    9 => @play_out_in<9>()
-    10 => @play_out_in<10>()
-    11 => @play_out_in<11>()
-    12 => @play_out_in<12>()
-    else => @play_out_in<any_width>()
+    6 => @play_out_in<6>(seeds)
+    7 => @play_out_in<7>(seeds)
+    8 => @play_out_in<8>(seeds)
+    9 => @play_out_in<9>(seeds)
+    10 => @play_out_in<10>(seeds)
+    11 => @play_out_in<11>(seeds)
+    12 => @play_out_in<12>(seeds)
+    else => @play_out_in<any_width>(seeds)
   }
 }
 
-simd fn Batch.play_out_in<room>(edit self) {
-  size = u8(@size)
+simd fn Batch.play_out_in<room>(edit self, seeds: [u32; lane_count]) {
+  (size, sources, holes) = (u8(@size), @sources, 2 * @pits + 2)
+  for edit row in @rows { row = by_lane(lane => row[sources[lane] & 63]) }
   var games = Games<room> {
-    boards: Boards<room>.load(@holes),
+    boards: Boards<room>.load(@rows[..holes]),
     idle: lanes_where(lane => u8.wrap(lane) >= size),
-    counters: @counters,
-    north_to_move: @north_to_move,
-    quiet_moves: @quiet_moves,
+    counters: seeds,
+    north_to_move: @rows[holes + 1],
+    quiet_moves: @rows[holes],
     playable_before: [splat(0); room],
   }
 
+  is_opposed = @rules.direction == :opposed
+  games.boards.turn_round(games.north_to_move, is_opposed)
   for lane in 0..lane_count { games.counters[lane] = games.counters[lane] +% dice.stride }
   loop {
     games.survey(self)
@@ -119,8 +116,9 @@ simd fn Batch.play_out_in<room>(edit self) {
 
   @reasons = games.end_reasons(self)
   games.share_leftovers(@rules, equal(@reasons, numbered(:target_reached)))
-  games.boards.save(edit @holes)
-  (@north_to_move, @quiet_moves) = (games.north_to_move, games.quiet_moves)
+  games.boards.turn_round(games.north_to_move, is_opposed)
+  games.boards.save(edit @rows)
+  @rows[holes] = games.quiet_moves
 }
 
 // A batch's games while they're being played. It's a local, so that its rows can be in registers.
@@ -303,11 +301,14 @@ pub fn playouts(game: Game, seeds: [u32]) -> List<Outcome> {
   tested claim same as plain_playouts
 
   if game.outcome() is some(outcome) { return List.filled(seeds.size, outcome) }
-  var batch = Batch(game.rules), outcomes = List<Outcome>()
+  position = Referee(game.rules).snapshot(game)
+  var batch = Batch(game.rules), lane_seeds = [u32(0); lane_count], outcomes = List<Outcome>()
+  outcomes.reserve(seeds.size)
   for some_seeds in seeds.chunks(lane_count) {
+    lane_seeds[..some_seeds.size].copy_from(some_seeds)
     batch.clear()
-    batch.add(game, some_seeds)
-    batch.play_out()
+    batch.add(position, some_seeds.size)
+    batch.play_out(lane_seeds)
     for lane in 0..batch.size { outcomes.push(batch.outcome(lane)) }
   }
 

@@ -1,8 +1,6 @@
 import random
 
 import ../checks/invented
-import ./board { Player }
-import ./layout { as_seen_by }
 
 // Fills a batch with different positions of one invented game, and compares every hole of every
 // lane with the plain version. The batch is used twice, so that the second run meets what the first
@@ -12,31 +10,31 @@ fn check_against_plain(design: u64) {
   if start.turn() is none { return }
 
   var rng = random.stream(design, 1), batch = Batch(start.rules)
+  referee = Referee(start.rules)
   for size in [lane_count, rng.between(1, 9)] {
-    var game = copy start, expected = List<Game>()
+    var game = copy start, expected = List<Game>(), seeds = [u32(0); lane_count]
     batch.clear()
     while batch.size < size {
-      seeds = List.filled_by(min(rng.between(1, 5), size - batch.size), _ => u32.wrap(rng.next()))
-      batch.add(game, seeds)
-      for seed in seeds {
+      batch.add(referee.snapshot(game), min(rng.between(1, 5), size - batch.size))
+      for lane in expected.size..batch.size {
+        seeds[lane] = u32.wrap(rng.next())
         expected.push(game)
-        _ = expected[expected.size - 1].play_out(seed)
+        _ = expected[lane].play_out(seeds[lane])
       }
 
       game.play(rng.choice(game.legal_moves()) else panic("the game isn't over"))
       if game.turn() is none { game = start }
     }
 
-    batch.play_out()
-    for lane, plain in expected { check_lane(batch, lane, plain) }
-  }
-}
+    batch.play_out(seeds)
+    for lane, plain in expected {
+      expect plain.outcome() == batch.outcome(lane)
 
-fn check_lane(batch: Batch, lane: Int, plain: Game) {
-  expect plain.outcome() == batch.outcome(lane)
-  expect plain.quiet_moves == batch.quiet_moves[lane]
-  mover: Player = if batch.north_to_move[lane] == 0 { :south } else { :north }
-  expect batch.holes.map(row => row[lane]) == as_seen_by(plain.board, mover, plain.rules.direction)
+      // The last byte is whose turn it is, which a finished game doesn't have.
+      compared = referee.size - 1
+      expect batch.rows[..compared].map(row => row[lane]) == referee.snapshot(plain)[..compared]
+    }
+  }
 }
 
 test "lanes end as the plain version does, in a fixed set of invented games" {
@@ -67,11 +65,13 @@ test "a lane that stops early has the plain version's winner" (design: u64) {
   game = invented.any_game(design, :small)
   if game.turn() is none { return }
 
-  seeds = List.filled_by(8, i => u32(i))
-  var batch = Batch.for_winners(game)
-  batch.add(game, seeds)
-  batch.play_out()
-  for lane, plain in plain_playouts(game, seeds) {
+  var batch = Batch.for_winners(game), seeds = [u32(0); lane_count]
+  for lane in 0..8 { seeds[lane] = u32(lane) }
+  batch.add(Referee(game.rules).snapshot(game), 8)
+  batch.play_out(seeds)
+  for lane, plain in plain_playouts(game, seeds[..8]) {
     expect batch.outcome(lane).winner == plain.winner
+    expect batch.south_points()[lane]
+      == 1 + Int(plain.winner == :south) - Int(plain.winner == :north)
   }
 }

@@ -170,7 +170,7 @@ pub fn score(goal: Goal, south: u8, north: u8, reason: EndReason) -> Outcome {
   Outcome { winner: winner(goal, south, north), south, north, reason }
 }
 
-fn winner(goal: Goal, south: u8, north: u8) -> Player? {
+pub fn winner(goal: Goal, south: u8, north: u8) -> Player? {
   if south == north { return none }
   if (south > north) == (goal == :most_seeds) { :south } else { :north }
 }

@@ -4,7 +4,7 @@ import random
 import ./batch { Batch }
 import ./game { Game }
 import ./lanes { lane_count }
-import ./tree { Node, Walk, Tree, Verdict, verdict_for }
+import ./tree { Node, Walk, Tree, Verdict }
 
 pub data Strength {
   // How many playouts a move may draw on. Time goes up in proportion.
@@ -96,24 +96,21 @@ simd fn search(game: Game, strength: Strength, edit rng: random.Rng) -> Tree {
       playouts = min(min(per_leaf, left), lane_count - batch.size)
       left -= playouts
       walk = tree.descend(playouts, edit rng)
-      if tree.leaf.outcome() is some(outcome) {
-        tree.record(walk, playouts, playouts * verdict_for(:south, outcome.winner).points)
+      if tree.leaf_verdict is some(verdict) {
+        tree.record(walk, playouts, playouts * verdict.points)
         tree.refresh()
         continue
       }
 
-      booking = Booking { walk, from: batch.size, to: batch.size + playouts }
-      batch.add(tree.leaf, seeds[booking.from..booking.to])
-      bookings.push(booking)
+      bookings.push(Booking { walk, from: batch.size, to: batch.size + playouts })
+      batch.add(tree.leaf, playouts)
     }
 
-    batch.play_out()
+    batch.play_out(seeds)
+    south_points = batch.south_points()
     for booking in bookings {
       var points = 0
-      for lane in booking.from..booking.to {
-        points += verdict_for(:south, batch.outcome(lane).winner).points
-      }
-
+      for lane in booking.from..booking.to { points += south_points[lane] }
       tree.record(booking.walk, booking.to - booking.from, points)
     }
 

@@ -143,7 +143,7 @@ test "it plays a tiny game perfectly, and its verdicts are true" {
 }
 
 test "a sure draw ranks between moves that look better and worse" {
-  tried = Node { pit: 0, visits: 100 }
+  tried = Node { hole: 0, visits: 100 }
   in_order = [
     Node { ..tried, verdict: :win },
     Node { ..tried, points: 101 },

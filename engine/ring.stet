@@ -14,7 +14,8 @@ import ./rules { Rules }
 
 pub data Boards<room> { own: Pits<room>, other: Pits<room>, own_store: Row, other_store: Row }
 
-// `holes` has the mover's pits, the other player's, the mover's store and the other store.
+// `holes` has the mover's pits, the other player's, the mover's store and the other store, in that
+// order.
 pub inline fn Boards.load(holes: [Row]) -> Boards<room> {
   pits = holes.size / 2 - 1
   Boards {
@@ -73,12 +74,7 @@ type Division { laps: Row, rest: Row }
 
 pub fn Ring.new(rules: Rules) -> Ring {
   pits = u8(rules.pits_per_side)
-  sown_stores: u8 = match rules.sown_stores {
-    :neither => 0
-    :own => 1
-    :both => 2
-  }
-
+  sown_stores = rules.sown_stores.count()
   size = 2 * pits + sown_stores
   lap = size - u8(rules.skips_origin)
   var ring = Ring {

@@ -82,6 +82,12 @@ pub table Direction.is_clockwise_for(self, player: Player) -> Bool {
   _          | _      => false
 }
 
+internal table SownStores.count(self) -> u8 {
+  :neither => 0
+  :own     => 1
+  :both    => 2
+}
+
 pub type RulesError = pits_out_of_range | wrong_row_size | negative_seeds | too_many_seeds
 
 pub RulesError is Shown {

@@ -5,8 +5,10 @@
 import random
 
 import ./board { Player }
-import ./game { Game }
+import ./game { Game, winner }
 import ./promise { Change, best_of, curiosity, hopeless, promise_of, widest_scan }
+import ./rules { Goal }
+import ./snapshot { Referee, Snapshot }
 
 // How a game ends for one player.
 pub table Verdict | points: Int | for_other: Verdict {
@@ -15,7 +17,7 @@ pub table Verdict | points: Int | for_other: Verdict {
   win             | 2           | :loss
 }
 
-pub fn verdict_for(player: Player, winner: Player?) -> Verdict {
+fn verdict_for(player: Player, winner: Player?) -> Verdict {
   if winner is none { :draw } else if winner == player { :win } else { :loss }
 }
 
@@ -28,7 +30,7 @@ pub data Node {
   points: Int = 0,
   // The position that it leads to. No move leads to the root, so that stands for none yet.
   fork: Int = root,
-  pit: u8,
+  hole: u8,
   // The mover's result with best play on both sides, once the tree has shown what that is.
   verdict: Verdict? = none,
   // Whether it's in the tree's list of moves whose promise is out of date.
@@ -61,24 +63,35 @@ pub type Tree {
   // One for each node, and then some that `best_of` may read.
   promises: List<F64> = List.filled(widest_scan, hopeless),
   forks: List<Fork> = [],
-  // One for each fork.
-  games: List<Game> = [],
+  // The used bytes of a snapshot for each fork.
+  positions: List<u8> = [],
   // The position where the last walk ended.
-  pub readonly leaf: Game,
+  pub readonly leaf: Snapshot,
+  // South's result there, if the game is over.
+  pub readonly leaf_verdict: Verdict? = none,
   steps: List<Step> = [],
   stale: List<Step> = [],
   visits: Int = 0,
   pub readonly is_solved: Bool = false,
   // One for each scale.
   curiosities: [F64; 64],
-  pits: Int,
+  referee: Referee,
+  goal: Goal,
   max_size: Size,
 }
 
 pub fn Tree.new(game: Game, exploration: F64, max_size: Size) -> Tree {
   var curiosities = [0.0; 64]
   for scale in 1..64 { curiosities[scale] = curiosity(exploration, scale) }
-  var tree = Tree { leaf: game, curiosities, pits: game.rules.pits_per_side, max_size }
+  referee = Referee(game.rules)
+  var tree = Tree {
+    leaf: referee.snapshot(game),
+    curiosities,
+    referee,
+    goal: game.rules.goal,
+    max_size,
+  }
+
   _ = tree.add_fork()
   tree
 }
@@ -122,7 +135,7 @@ pub inline fn Tree.descend(edit self, playouts: Int, edit rng: random.Rng) -> Wa
 
   @make_move(at, @take_untried(at, playouts, edit rng))
   walk = Walk { from, to: @steps.size }
-  if @leaf.outcome() is some(ended) { @solve(walk, verdict_for(@forks[at].mover, ended.winner)) }
+  if @leaf_verdict is some(verdict) { @solve(walk, verdict) }
   walk
 }
 
@@ -135,7 +148,7 @@ inline fn Tree.take_best(edit self, at: Int, playouts: Int) -> Int {
   node.visits += playouts
   promise = promise_of(node.points, node.visits, @curiosities[fork.scale])
   change = Change { index: taken - fork.first, promise }
-  fork.best = fork.first + best_of(@promises[fork.first..], fork.count, @pits, change)
+  fork.best = fork.first + best_of(@promises[fork.first..], fork.count, @referee.pits, change)
   @promises[taken] = promise
   taken
 }
@@ -201,7 +214,7 @@ pub inline fn Tree.refresh(edit self) {
 
   for step in @stale {
     edit fork = @forks[step.fork]
-    fork.best = fork.first + best_of(@promises[fork.first..], fork.count, @pits)
+    fork.best = fork.first + best_of(@promises[fork.first..], fork.count, @referee.pits)
   }
 
   @stale.clear()
@@ -209,27 +222,33 @@ pub inline fn Tree.refresh(edit self) {
 
 // Makes a fork of the leaf's position, and returns its number.
 fn Tree.add_fork(edit self) -> Int {
-  mover = @leaf.turn() else panic("a finished game is solved, and so is never expanded")
   first = @nodes.size
-  for pit in 0..@pits {
-    if @leaf.is_legal(pit) { @nodes.push(Node { pit: u8(pit) }) }
-  }
+  var end = first
+  @nodes.grow_by(@referee.pits, Node { hole: 0 })
+  @referee.each_pit(@leaf, (hole, is_playable) => {
+    @nodes[end].hole = hole
+    end += Int(is_playable)
+  })
 
-  count = u8(@nodes.size - first)
+  @nodes.truncate(end)
+  count = u8(end - first)
   @promises.grow_by(count, hopeless)
-  @forks.push(Fork { first, count, untried: count, mover })
-  @games.push(@leaf)
+  @forks.push(Fork { first, count, untried: count, mover: @referee.turn(@leaf) })
+  @positions.extend(@leaf[..@referee.size])
   @forks.size - 1
 }
 
 fn Tree.make_move(edit self, fork: Int, node: Int) {
-  @leaf = @games[fork]
-  @leaf.play(@nodes[node].pit) catch _ { panic("the tree only has legal moves") }
+  size = @referee.size
+  @leaf[..size].copy_from(@positions[fork * size..(fork + 1) * size])
+  score = @referee.play(edit @leaf, @nodes[node].hole)
+  @leaf_verdict =
+    score.map(ended => verdict_for(:south, winner(@goal, u8(ended.south), u8(ended.north))))
 }
 
 // Gives a walk's last move its verdict, and each earlier move one that follows from that.
-fn Tree.solve(edit self, walk: Walk, last_verdict: Verdict) {
-  var verdict = last_verdict, chooser = @forks[@steps[walk.to - 1].fork].mover
+fn Tree.solve(edit self, walk: Walk, for_south: Verdict) {
+  var verdict = for_south, chooser = Player.south
   for step in reverse @steps[walk.from..walk.to] {
     // The two are the same player after an extra turn or a pass.
     mover = @forks[step.fork].mover
