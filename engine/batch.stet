@@ -4,7 +4,7 @@
 // while its neighbors get on with theirs. A lane whose game has ended sits idle until they all
 // have.
 import ./capturer { Capturer }
-import ./dice
+import ./dice { Dice }
 import ./game { EndReason, Game, Outcome, score }
 import ./lanes {
   Mask, Row, add, any_lane, by_lane, equal, everywhere_if, excess, greatest, is_zero, lane_count,
@@ -99,15 +99,14 @@ simd fn Batch.play_out_in<room>(edit self, seeds: [u32; lane_count]) {
   var games = Games<room> {
     boards: Boards<room>.load(@rows[..holes]),
     idle: lanes_where(lane => u8.wrap(lane) >= size),
-    counters: seeds,
+    dice: Dice(seeds),
     north_to_move: @rows[holes + 1],
     quiet_moves: @rows[holes],
     playable_before: [splat(0); room],
   }
 
   is_opposed = @rules.direction == :opposed
-  games.boards.turn_round(games.north_to_move, is_opposed)
-  for lane in 0..lane_count { games.counters[lane] = games.counters[lane] +% dice.stride }
+  games.boards.turn_round(lane => games.north_to_move[lane] != 0, is_opposed)
   loop {
     games.survey(self)
     if not any_lane(lane => games.idle[lane] == 0) { break }
@@ -116,7 +115,7 @@ simd fn Batch.play_out_in<room>(edit self, seeds: [u32; lane_count]) {
 
   @reasons = games.end_reasons(self)
   games.share_leftovers(@rules, equal(@reasons, numbered(:target_reached)))
-  games.boards.turn_round(games.north_to_move, is_opposed)
+  games.boards.turn_round(lane => games.north_to_move[lane] != 0, is_opposed)
   games.boards.save(edit @rows)
   @rows[holes] = games.quiet_moves
 }
@@ -125,8 +124,7 @@ simd fn Batch.play_out_in<room>(edit self, seeds: [u32; lane_count]) {
 type Games<room> {
   boards: Boards<room>,
   idle: Mask,
-  // The counter for each lane's next roll.
-  counters: [u32; lane_count],
+  dice: Dice,
   north_to_move: Mask,
   north_moved_last: Mask = splat(0),
   quiet_moves: Row,
@@ -143,9 +141,21 @@ inline fn Games.survey(edit self, batch: Batch) {
   rules = batch.rules
   needs_other_seeds = rules.must_feed or rules.ending == :either_row_empty
   other_seeds = if needs_other_seeds { @boards.other.any_seeds() } else { splat(255) }
+  @count_choices(batch, merge(other_seeds, @idle))
+
+  // This is 0 if anything that the game needs has run out.
+  var scarcest = least(@choices, excess(splat(rules.max_quiet_moves), @quiet_moves))
+  if rules.ending == :either_row_empty { scarcest = least(scarcest, other_seeds) }
+  fullest = @fullest_store()
+  scarcest = by_lane(lane => if fullest[lane] > batch.most_stored { 0 } else { scarcest[lane] })
+  @idle = merge(@idle, is_zero(merge(scarcest, @relay.seeds)))
+}
+
+// The duty to feed only counts in the lanes where `other_seeds` is 0.
+inline fn Games.count_choices(edit self, batch: Batch, other_seeds: Row) {
   @choices = splat(0)
-  if rules.must_feed {
-    // An empty row has to be fed, and these are the most seeds that would stop short of it.
+  if batch.rules.must_feed and any_lane(lane => other_seeds[lane] == 0) {
+    // These are the most seeds that would stop short of an empty row.
     var too_few =
       by_lane(lane => if other_seeds[lane] == 0 { batch.ring.other_row -% 1 } else { 0 })
     for pit in 0..@boards.own.count() {
@@ -155,13 +165,6 @@ inline fn Games.survey(edit self, batch: Batch) {
   } else {
     for pit in 0..@boards.own.count() { @count_choice(pit, @boards.own.rows[pit]) }
   }
-
-  // This is 0 if anything that the game needs has run out.
-  var scarcest = least(@choices, excess(splat(rules.max_quiet_moves), @quiet_moves))
-  if rules.ending == :either_row_empty { scarcest = least(scarcest, other_seeds) }
-  fullest = @fullest_store()
-  scarcest = by_lane(lane => if fullest[lane] > batch.most_stored { 0 } else { scarcest[lane] })
-  @idle = merge(@idle, is_zero(merge(scarcest, @relay.seeds)))
 }
 
 inline fn Games.count_choice(edit self, pit: Int, playable_seeds: Row) {
@@ -180,32 +183,31 @@ inline fn Games.step(edit self, batch: Batch) {
   last = batch.ring.sow(edit @boards, origin, @idle)
   (won, landed) = batch.capturer.apply(batch.ring, edit @boards, last)
 
+  // This is 0 in the lanes that have now finished a move.
   var unmoved = @idle
   if batch.ring.has_relays {
+    can_go_on = least(excess(landed, splat(1)), @relays_left)
+    goes_on = by_lane(lane => if won[lane] == 0 { can_go_on[lane] } else { 0 })
     @relay = Spot {
       place: last,
-      seeds: by_lane(lane => if (landed[lane] > 1) & (won[lane] == 0) & (@relays_left[lane] != 0) {
-        landed[lane]
-      } else {
-        0
-      }),
+      seeds: by_lane(lane => if goes_on[lane] != 0 { landed[lane] } else { 0 }),
     }
 
-    unmoved = merge(unmoved, lanes_where(lane => @relay.seeds[lane] != 0))
+    unmoved = merge(unmoved, goes_on)
   }
 
   // Storing a seed sets the count to 255, so that it wraps to 0 when the move ends.
   stored = @stored()
   @quiet_moves =
     by_lane(lane => if stored[lane] != stored_before[lane] { 255 } else { @quiet_moves[lane] })
-  @quiet_moves = add(@quiet_moves, without(splat(1), unmoved))
+  @quiet_moves = add(@quiet_moves, excess(splat(1), unmoved))
   @north_moved_last = select(@idle, @north_moved_last, @north_to_move)
   @hand_over(batch, unmoved, last, won)
 }
 
 // Finds the playable pit that each lane's roll stands for, unless the lane is in a relay.
 inline fn Games.choose_origins(edit self, rules: Rules) -> Spot {
-  var roll = dice.roll_in_lanes(@counters, @choices)
+  var roll = @dice.roll(@choices)
 
   // A roll counts pits from the mover's left, which is the far end for one who sows clockwise.
   if rules.direction != :counterclockwise {
@@ -226,14 +228,11 @@ inline fn Games.choose_origins(edit self, rules: Rules) -> Spot {
   }
 
   if rules.max_relays == 0 {
-    for lane in 0..lane_count { @counters[lane] = @counters[lane] +% dice.stride }
+    @dice.advance()
     return chosen
   }
 
-  for lane in 0..lane_count {
-    @counters[lane] = @counters[lane] +% if @relay.seeds[lane] == 0 { dice.stride } else { 0 }
-  }
-
+  @dice.advance_unless(@relay.seeds)
   choosing = is_zero(@relay.seeds)
   @relays_left = select(choosing, splat(rules.max_relays), subtract(@relays_left, splat(1)))
   Spot {
@@ -243,30 +242,40 @@ inline fn Games.choose_origins(edit self, rules: Rules) -> Spot {
 }
 
 // Gives the turn to the other player in the lanes that have finished a move and not earned another.
-inline fn Games.hand_over(edit self, batch: Batch, unmoved: Mask, last: Row, won: Row) {
+inline fn Games.hand_over(edit self, batch: Batch, unmoved: Row, last: Row, won: Row) {
   rules = batch.rules
+
+  // This is 0 in the lanes where the turn changes.
   var stays = unmoved
   if rules.extra_turn_in_store and batch.ring.sown_stores > 0 {
     stays = merge(stays, equal(last, splat(u8.wrap(@boards.own.count()))))
   }
 
-  if rules.extra_turn_on_capture { stays = merge(stays, lanes_where(lane => won[lane] != 0)) }
+  if rules.extra_turn_on_capture { stays = merge(stays, won) }
 
   // Only a player with no seeds needs to pass. One who's stuck for want of a move that feeds has an
   // opponent with no seeds, so the game ends whichever of them is to move.
   if rules.ending == :both_stuck {
-    next_seeds = select(stays, @boards.own.any_seeds(), @boards.other.any_seeds())
-    stays = toggle(stays, without(is_zero(next_seeds), unmoved))
+    (own, other) = (@boards.own.any_seeds(), @boards.other.any_seeds())
+    stays = merge(unmoved, by_lane(lane => if stays[lane] != 0 {
+      own[lane]
+    } else {
+      u8(1).saturating_sub(other[lane])
+    }))
   }
 
-  turning = toggle(stays, splat(255))
-  @boards.turn_round(turning, rules.direction == :opposed)
-  @north_to_move = toggle(@north_to_move, turning)
+  @boards.turn_round(lane => stays[lane] == 0, rules.direction == :opposed)
+  @north_to_move = by_lane(lane => if stays[lane] == 0 {
+    255 -% @north_to_move[lane]
+  } else {
+    @north_to_move[lane]
+  })
 }
 
 // An idle lane stays as it ended, so its reason can be worked out afterward. Where there are
 // several, the later ones here take priority.
-inline fn Games.end_reasons(self, batch: Batch) -> Row {
+inline fn Games.end_reasons(edit self, batch: Batch) -> Row {
+  @count_choices(batch, @boards.other.any_seeds())
   var reasons = select(is_zero(@choices), numbered(:stuck), numbered(:cut_off))
   if batch.rules.ending == :either_row_empty {
     row_empty = is_zero(least(@boards.own.any_seeds(), @boards.other.any_seeds()))

@@ -116,8 +116,18 @@ inline fn Capturer.collect<room>(
   }
 
   emptied = select(capturing, last.place, splat(255))
-  if @takes_landing { here.empty(emptied) }
-  if @takes_facing { across.empty(subtract(splat(pits - 1), emptied)) }
+  if @takes_landing and @takes_facing {
+    // One loop can use each comparison twice.
+    for pit in 0..here.count() {
+      here.empty_if_chosen(pit, pit, emptied)
+      across.empty_if_chosen(across.facing(pit), pit, emptied)
+    }
+  } else if @takes_landing {
+    for pit in 0..here.count() { here.empty_if_chosen(pit, pit, emptied) }
+  } else {
+    for pit in 0..here.count() { across.empty_if_chosen(across.facing(pit), pit, emptied) }
+  }
+
   only(add(taken_here, taken_across), capturing)
 }
 

@@ -72,11 +72,9 @@ pub inline fn Pits.seeds_facing(self, chosen: Row) -> Row {
   @last_reached((pit, lane) => chosen[lane] >= u8.wrap(pit), pit => @rows[@facing(pit)])
 }
 
-// Empties one pit in each lane, unless the chosen pit is past the row.
-pub inline fn Pits.empty(edit self, chosen: Row) {
-  for pit in 0..@count() {
-    @rows[pit] = by_lane(lane => if chosen[lane] == u8.wrap(pit) { 0 } else { @rows[pit][lane] })
-  }
+// Empties a pit in the lanes that have chosen `number`.
+pub inline fn Pits.empty_if_chosen(edit self, pit: Int, number: Int, chosen: Row) {
+  @rows[pit] = by_lane(lane => if chosen[lane] == u8.wrap(number) { 0 } else { @rows[pit][lane] })
 }
 
 // In each lane, the `length` pits from `start`.

@@ -6,8 +6,7 @@
 import hint
 
 import ./lanes {
-  Mask, Row, add, any_lane, by_lane, everywhere_if, excess, least, merge, select, splat, subtract,
-  without,
+  Mask, Row, add, any_lane, by_lane, everywhere_if, excess, least, merge, splat, subtract, without,
 }
 import ./pits { Pits }
 import ./rules { Rules }
@@ -37,7 +36,7 @@ pub inline fn Boards.save(self, edit holes: [Row]) {
 
 // Turns the board round in some lanes, so that the other player is to move there. Players who sow
 // opposite ways see each row in opposite orders.
-pub inline fn Boards.turn_round(edit self, turning: Mask, is_opposed: Bool) {
+pub inline fn Boards.turn_round(edit self, turning: fn(Int) -> Bool, is_opposed: Bool) {
   if is_opposed {
     for pit in 0..@own.count() {
       exchange(edit @own.rows[pit], edit @other.rows[@other.facing(pit)], turning)
@@ -51,8 +50,10 @@ pub inline fn Boards.turn_round(edit self, turning: Mask, is_opposed: Bool) {
   exchange(edit @own_store, edit @other_store, turning)
 }
 
-inline fn exchange(edit a: Row, edit b: Row, mask: Mask) {
-  (a, b) = (select(mask, b, a), select(mask, a, b))
+inline fn exchange(edit a: Row, edit b: Row, turning: fn(Int) -> Bool) {
+  new_a = by_lane(lane => if turning(lane) { b[lane] } else { a[lane] })
+  b = by_lane(lane => if turning(lane) { a[lane] } else { b[lane] })
+  a = new_a
 }
 
 pub type Ring {
@@ -122,17 +123,18 @@ pub data Spot { place: Row, seeds: Row }
 // lanes get 255, which no ring has.
 pub inline fn Ring.sow<room>(self, edit boards: Boards<room>, origin: Spot, idle: Mask) -> Row {
   pits = boards.own.count()
-  Division { laps, rest } = @divide(without(origin.seeds, idle))
+  var rest = without(origin.seeds, idle), refill = splat(0)
+  if any_lane(lane => rest[lane] >= @size) {
+    division = @divide(rest)
+    @add_laps(edit boards, division.laps)
+    rest = division.rest
+    refill = without(division.laps, everywhere_if(@skips_origin))
+  }
 
   // The second of these is the smaller just if the seeds go past the end of the ring.
   unwrapped = by_lane(lane => origin.place[lane].saturating_add(rest[lane]))
   last = least(unwrapped, subtract(rest, subtract(splat(@size), origin.place)))
-  sowing = Sowing {
-    laps,
-    span: subtract(last, origin.place),
-    refill: without(laps, everywhere_if(@skips_origin)),
-  }
-
+  sowing = Sowing { span: subtract(last, origin.place), refill }
   from = merge(origin.place, idle)
   sowing.visit_row(edit boards.own, from)
   if @has_relays {
@@ -142,7 +144,7 @@ pub inline fn Ring.sow<room>(self, edit boards: Boards<room>, origin: Spot, idle
     reach = excess(unwrapped, splat(@other_row -% 1))
     for pit in 0..pits {
       boards.other.rows[pit] =
-        sowing.added_to(boards.other.rows[pit], lane => u8.wrap(pit) < reach[lane])
+        plus_one_where(boards.other.rows[pit], lane => u8.wrap(pit) < reach[lane])
     }
   }
 
@@ -157,18 +159,28 @@ pub inline fn Ring.sow<room>(self, edit boards: Boards<room>, origin: Spot, idle
   merge(last, idle)
 }
 
+inline fn Ring.add_laps<room>(self, edit boards: Boards<room>, laps: Row) {
+  for pit in 0..boards.own.count() {
+    boards.own.rows[pit] = add(boards.own.rows[pit], laps)
+    boards.other.rows[pit] = add(boards.other.rows[pit], laps)
+  }
+
+  if @sown_stores >= 1 { boards.own_store = add(boards.own_store, laps) }
+  if @sown_stores == 2 { boards.other_store = add(boards.other_store, laps) }
+}
+
+inline fn plus_one_where(seeds: Row, gets_one: fn(Int) -> Bool) -> Row {
+  by_lane(lane => if gets_one(lane) { seeds[lane] +% 1 } else { seeds[lane] })
+}
+
 // `span` is the last seed's place less the origin's. Counting modulo 256, a hole is up to that far
 // past the origin just if it gets one of the rest, whether or not they go past the ring's end.
-type Sowing { laps: Row, span: Row, refill: Row }
-
-inline fn Sowing.added_to(self, seeds: Row, gets_extra: fn(Int) -> Bool) -> Row {
-  lapped = add(seeds, @laps)
-  by_lane(lane => if gets_extra(lane) { lapped[lane] +% 1 } else { lapped[lane] })
-}
+// `refill` is what the origin is left with.
+type Sowing { span: Row, refill: Row }
 
 inline fn Sowing.visit(self, seeds: Row, place: Int, origin: Row) -> Row {
   between = subtract(splat(u8.wrap(place - 1)), origin)
-  @added_to(seeds, lane => between[lane] < @span[lane])
+  plus_one_where(seeds, lane => between[lane] < @span[lane])
 }
 
 // Here `origin` counts from the row's first pit.

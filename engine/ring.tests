@@ -49,7 +49,7 @@ test "each lane sows as the plain version does, and can be turned round" {
 
   var side_by_side = Boards<any_width>.load(holes)
   _ = Ring(rules).sow(edit side_by_side, origin, lanes_where(lane => lane % 5 == 0))
-  side_by_side.turn_round(lanes_where(lane => lane % 2 == 1), rules.direction == :opposed)
+  side_by_side.turn_round(lane => lane % 2 == 1, rules.direction == :opposed)
   side_by_side.save(edit holes)
   for lane, board in boards {
     expect holes.map(row => row[lane]) == as_seen_by(board, Player.all[lane % 2], rules.direction)
