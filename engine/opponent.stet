@@ -4,7 +4,7 @@ import random
 import ./batch { Batch }
 import ./game { Game }
 import ./lanes { lane_count }
-import ./tree { Node, Walk, Tree, Verdict }
+import ./tree { Count, Node, Walk, Tree, Verdict }
 
 pub data Strength {
   // How many playouts a move may draw on. Time goes up in proportion.
@@ -40,6 +40,10 @@ pub fn Opponent.choose(edit self, game: Game) -> Int? {
   @advise(game).first()?.pit
 }
 
+// A playout adds at most 126 nodes to the tree, so up to here its counts and indexes fit in 32
+// bits.
+const most_narrow_playouts = 1 << 24
+
 // Rates each legal move, and lists the best first.
 pub fn Opponent.advise(edit self, game: Game) -> List<Advice> {
   claim result.size == game.legal_moves().size
@@ -47,9 +51,14 @@ pub fn Opponent.advise(edit self, game: Game) -> List<Advice> {
 
   if game.turn() is none { return [] }
 
-  tree = search(game, @strength, edit @rng)
-  var moves = List<(Int, Node)>()
-  for index, pit in game.legal_moves() { moves.push((pit, tree.first_moves()[index])) }
+  first_moves = if @strength.playouts <= most_narrow_playouts {
+    search<u32>(game, @strength, edit @rng).first_moves()
+  } else {
+    search<Int>(game, @strength, edit @rng).first_moves()
+  }
+
+  var moves = List<(Int, Node<Int>)>()
+  for index, pit in game.legal_moves() { moves.push((pit, first_moves[index])) }
 
   has_draw = moves.any(((_, node)) => node.verdict == :draw)
   moves.sort_by(((_, node)) => rank(node, has_draw))
@@ -63,7 +72,7 @@ pub fn Opponent.advise(edit self, game: Game) -> List<Advice> {
 
 // The best move has the lowest rank. Among moves in one tier, total points favor one that's both
 // good and well tried, even in a very short search.
-fn rank(node: Node, has_draw: Bool) -> (Int, Int, Int) {
+fn rank(node: Node<Int>, has_draw: Bool) -> (Int, Int, Int) {
   tier = match node.verdict {
     some(:win) => 0
     none => if has_draw and not node.beats_a_draw() { 3 } else { 1 }
@@ -82,8 +91,8 @@ fn playouts_per_leaf(strength: Strength) -> Int { (strength.playouts / 500).clam
 type Booking { walk: Walk, from: Int, to: Int }
 
 // Searches until the playouts are used up, or the position is solved.
-simd fn search(game: Game, strength: Strength, edit rng: random.Rng) -> Tree {
-  var tree = Tree(game, strength.exploration, strength.max_positions)
+simd fn search<C: Count>(game: Game, strength: Strength, edit rng: random.Rng) -> Tree<C> {
+  var tree = Tree<C>.new(game, strength.exploration, strength.max_positions)
   var batch = Batch.for_winners(game), bookings = List<Booking>(), seeds = [u32(0); lane_count]
   var left = strength.playouts
   per_leaf = playouts_per_leaf(strength)

@@ -94,9 +94,15 @@ test "with one playout it plays at random" {
 
 test "a full tree stops growing, and the playouts go on" {
   var rng = random.new(1)
-  tree = search(Game(Rules { pits_per_side: 4 }), Strength { ..brief, max_positions: 20 }, edit rng)
+  tree =
+    search<u32>(Game(Rules { pits_per_side: 4 }), Strength { ..brief, max_positions: 20 }, edit rng)
   expect 20 <= tree.size() < 24
   expect tree.first_moves().sum(child => child.visits) == brief.playouts
+}
+
+test "a search with more playouts than 32 bits can count is the plain one too" {
+  game = Game(Rules { pits_per_side: 3, seeds: :each(1), ending: each(Ending.all) })
+  check_against_plain(game, Strength { playouts: 1 << 40 }, 3)
 }
 
 test "an endless taste for exploring still gives a move" {
@@ -143,7 +149,7 @@ test "it plays a tiny game perfectly, and its verdicts are true" {
 }
 
 test "a sure draw ranks between moves that look better and worse" {
-  tried = Node { hole: 0, visits: 100 }
+  tried = Node<Int> { hole: 0, fork: 0, points: 0, visits: 100 }
   in_order = [
     Node { ..tried, verdict: :win },
     Node { ..tried, points: 101 },

@@ -21,15 +21,31 @@ fn verdict_for(player: Player, winner: Player?) -> Verdict {
   if winner is none { :draw } else if winner == player { :win } else { :loss }
 }
 
+// The type that a tree keeps its counts and indexes in. Most searches can do with a narrow one.
+pub trait Count: Plain {
+  from_int(number: Int) -> Self
+  int(self) -> Int
+}
+
+pub u32 is Count {
+  fn from_int(number: Int) -> u32 { u32(number) }
+  fn int(self) -> Int { self }
+}
+
+pub Int is Count {
+  fn from_int(number: Int) -> Int { number }
+  fn int(self) -> Int { self }
+}
+
 // A move, and how its playouts went.
-pub data Node {
+pub data Node<C: Count> {
   // Playouts count as visits when they start. Until their points come in they look like losses,
   // which spreads the lanes of one batch over different leaves.
-  visits: Int = 0,
+  visits: C,
   // The mover's points from those playouts.
-  points: Int = 0,
+  points: C,
   // The position that it leads to. No move leads to the root, so that stands for none yet.
-  fork: Int = root,
+  fork: C,
   hole: u8,
   // The mover's result with best play on both sides, once the tree has shown what that is.
   verdict: Verdict? = none,
@@ -38,14 +54,14 @@ pub data Node {
 }
 
 // A position that has been reached more than once. It has a node for each legal move, in order.
-type Fork {
-  first: Int,
-  count: u8,
-  untried: u8,
+type Fork<C: Count> {
+  first: C,
   // The node with the highest promise, and the scale that the promises were worked out for. Neither
   // means anything until every move has been tried, and till then the scale is 0.
-  best: Int = 0,
+  best: C,
   scale: u8 = 0,
+  count: u8,
+  untried: u8,
   mover: Player,
   // Whether one of the moves from here is known to draw.
   has_draw: Bool = false,
@@ -53,24 +69,28 @@ type Fork {
 
 const root = 0
 
-type Step { fork: Int, node: Int }
+type Step<C: Count> { fork: C, node: C }
+
+inline fn Step.new(fork: Int, node: Int) -> Step<C> {
+  Step { fork: C.from_int(fork), node: C.from_int(node) }
+}
 
 // The way from the root to a leaf, as a range of the tree's steps.
 pub data Walk { from: Int, to: Int }
 
-pub type Tree {
-  nodes: List<Node> = [],
+pub type Tree<C: Count> {
+  nodes: List<Node<C>> = [],
   // One for each node, and then some that `best_of` may read.
   promises: List<F64> = List.filled(widest_scan, hopeless),
-  forks: List<Fork> = [],
+  forks: List<Fork<C>> = [],
   // The used bytes of a snapshot for each fork.
   positions: List<u8> = [],
   // The position where the last walk ended.
   pub readonly leaf: Snapshot,
   // South's result there, if the game is over.
   pub readonly leaf_verdict: Verdict? = none,
-  steps: List<Step> = [],
-  stale: List<Step> = [],
+  steps: List<Step<C>> = [],
+  stale: List<Step<C>> = [],
   visits: Int = 0,
   pub readonly is_solved: Bool = false,
   // One for each scale.
@@ -80,11 +100,11 @@ pub type Tree {
   max_size: Size,
 }
 
-pub fn Tree.new(game: Game, exploration: F64, max_size: Size) -> Tree {
+pub fn Tree.new(game: Game, exploration: F64, max_size: Size) -> Tree<C> {
   var curiosities = [0.0; 64]
   for scale in 1..64 { curiosities[scale] = curiosity(exploration, scale) }
   referee = Referee(game.rules)
-  var tree = Tree {
+  var tree = Tree<C> {
     leaf: referee.snapshot(game),
     curiosities,
     referee,
@@ -99,10 +119,18 @@ pub fn Tree.new(game: Game, exploration: F64, max_size: Size) -> Tree {
 // Its positions, which are the root and one for each node.
 pub fn Tree.size(self) -> Int { 1 + @nodes.size }
 
-pub fn Tree.first_moves(self) -> [Node] { @moves_from(@forks[root]) }
+pub fn Tree.first_moves(self) -> List<Node<Int>> {
+  @moves_from(@forks[root]).map(node => Node<Int> {
+    visits: node.visits.int(),
+    points: node.points.int(),
+    fork: node.fork.int(),
+    hole: node.hole,
+    verdict: node.verdict,
+  })
+}
 
-inline fn Tree.moves_from(self, fork: Fork) -> [Node] {
-  @nodes[fork.first..fork.first + fork.count]
+inline fn Tree.moves_from(self, fork: Fork<C>) -> [Node<C>] {
+  @nodes[fork.first.int()..fork.first.int() + fork.count]
 }
 
 // Call this once every walk has been recorded.
@@ -121,16 +149,16 @@ pub inline fn Tree.descend(edit self, playouts: Int, edit rng: random.Rng) -> Wa
     }
 
     taken = @take_best(at, playouts)
-    visits = @nodes[taken].visits
-    if @nodes[taken].fork == root {
+    visits = @nodes[taken].visits.int()
+    if @nodes[taken].fork.int() == root {
       @make_move(at, taken)
       if @size() >= @max_size { return Walk { from, to: @steps.size } }
       at = @add_fork()
-      @nodes[taken].fork = at
+      @nodes[taken].fork = C.from_int(at)
       break
     }
 
-    at = @nodes[taken].fork
+    at = @nodes[taken].fork.int()
   }
 
   @make_move(at, @take_untried(at, playouts, edit rng))
@@ -142,13 +170,15 @@ pub inline fn Tree.descend(edit self, playouts: Int, edit rng: random.Rng) -> Wa
 // Books playouts on a fork's best move, and finds which is best after that.
 inline fn Tree.take_best(edit self, at: Int, playouts: Int) -> Int {
   edit fork = @forks[at]
-  taken = fork.best
-  @steps.push(Step { fork: at, node: taken })
+  taken = fork.best.int()
+  @steps.push(Step<C>.new(at, taken))
   edit node = @nodes[taken]
-  node.visits += playouts
-  promise = promise_of(node.points, node.visits, @curiosities[fork.scale])
-  change = Change { index: taken - fork.first, promise }
-  fork.best = fork.first + best_of(@promises[fork.first..], fork.count, @referee.pits, change)
+  node.visits = C.from_int(node.visits.int() + playouts)
+  promise = promise_of(node.points.int(), node.visits.int(), @curiosities[fork.scale])
+  change = Change { index: taken - fork.first.int(), promise }
+  fork.best = C.from_int(
+    fork.first.int() + best_of(@promises[fork.first.int()..], fork.count, @referee.pits, change)
+  )
   @promises[taken] = promise
   taken
 }
@@ -156,15 +186,15 @@ inline fn Tree.take_best(edit self, at: Int, playouts: Int) -> Int {
 // Each move is tried once, in a random order, before any is tried again.
 inline fn Tree.take_untried(edit self, at: Int, playouts: Int, edit rng: random.Rng) -> Int {
   to_skip = rng.below(@forks[at].untried)
-  var taken = @forks[at].first, seen = 0
+  var taken = @forks[at].first.int(), seen = 0
   for node in @moves_from(@forks[at]) {
-    seen += Int(node.visits == 0)
+    seen += Int(node.visits.int() == 0)
     taken += Int(seen <= to_skip)
   }
 
-  @steps.push(Step { fork: at, node: taken })
+  @steps.push(Step<C>.new(at, taken))
   @forks[at].untried -= 1
-  @nodes[taken].visits = playouts
+  @nodes[taken].visits = C.from_int(playouts)
   taken
 }
 
@@ -172,24 +202,25 @@ inline fn Tree.rescale(edit self, at: Int, scale: Int) {
   edit fork = @forks[at]
   fork.scale = u8(scale)
   var best = 0, top = hopeless
-  for index in fork.first..fork.first + fork.count {
+  for index in fork.first.int()..fork.first.int() + fork.count {
     promise = @nodes[index].promise(@curiosities[scale])
     @promises[index] = promise
     (best, top) = if promise > top { (index, promise) } else { (best, top) }
   }
 
-  fork.best = best
+  fork.best = C.from_int(best)
 }
 
 // Credits the playouts that a walk booked to each move on its way. `refresh` has to be called
 // before the next walk.
 pub inline fn Tree.record(edit self, walk: Walk, playouts: Int, south_points: Int) {
   var points = south_points, stale_count = @stale.size
-  @stale.grow_by(walk.to - walk.from, Step { fork: 0, node: 0 })
+  @stale.grow_by(walk.to - walk.from, Step<C>.new(0, 0))
   for step in reverse @steps[walk.from..walk.to] {
-    fork = @forks[step.fork]
-    edit node = @nodes[step.node]
-    node.points += if fork.mover == :south { points } else { 2 * playouts - points }
+    fork = @forks[step.fork.int()]
+    edit node = @nodes[step.node.int()]
+    earned = if fork.mover == :south { points } else { 2 * playouts - points }
+    node.points = C.from_int(node.points.int() + earned)
 
     // Walks share about half of their steps, so a branch here would be hard to predict.
     @stale[stale_count] = step
@@ -207,14 +238,16 @@ pub inline fn Tree.record(edit self, walk: Walk, playouts: Int, south_points: In
 // Brings the promises and the best moves up to date with the points that have been recorded.
 pub inline fn Tree.refresh(edit self) {
   for step in @stale {
-    edit node = @nodes[step.node]
+    edit node = @nodes[step.node.int()]
     node.is_stale = false
-    @promises[step.node] = node.promise(@curiosities[@forks[step.fork].scale])
+    @promises[step.node.int()] = node.promise(@curiosities[@forks[step.fork.int()].scale])
   }
 
   for step in @stale {
-    edit fork = @forks[step.fork]
-    fork.best = fork.first + best_of(@promises[fork.first..], fork.count, @referee.pits)
+    edit fork = @forks[step.fork.int()]
+    fork.best = C.from_int(
+      fork.first.int() + best_of(@promises[fork.first.int()..], fork.count, @referee.pits)
+    )
   }
 
   @stale.clear()
@@ -223,8 +256,15 @@ pub inline fn Tree.refresh(edit self) {
 // Makes a fork of the leaf's position, and returns its number.
 fn Tree.add_fork(edit self) -> Int {
   first = @nodes.size
+  zero = C.from_int(0)
   var end = first
-  @nodes.grow_by(@referee.pits, Node { hole: 0 })
+  @nodes.grow_by(@referee.pits, Node {
+    visits: zero,
+    points: zero,
+    fork: C.from_int(root),
+    hole: 0,
+  })
+
   @referee.each_pit(@leaf, (hole, is_playable) => {
     @nodes[end].hole = hole
     end += Int(is_playable)
@@ -233,7 +273,14 @@ fn Tree.add_fork(edit self) -> Int {
   @nodes.truncate(end)
   count = u8(end - first)
   @promises.grow_by(count, hopeless)
-  @forks.push(Fork { first, count, untried: count, mover: @referee.turn(@leaf) })
+  @forks.push(Fork {
+    first: C.from_int(first),
+    best: zero,
+    count,
+    untried: count,
+    mover: @referee.turn(@leaf),
+  })
+
   @positions.extend(@leaf[..@referee.size])
   @forks.size - 1
 }
@@ -251,19 +298,19 @@ fn Tree.solve(edit self, walk: Walk, for_south: Verdict) {
   var verdict = for_south, chooser = Player.south
   for step in reverse @steps[walk.from..walk.to] {
     // The two are the same player after an extra turn or a pass.
-    mover = @forks[step.fork].mover
+    mover = @forks[step.fork.int()].mover
     if mover != chooser { verdict = verdict.for_other }
-    @nodes[step.node].verdict = verdict
-    if verdict == :draw { @forks[step.fork].has_draw = true }
+    @nodes[step.node.int()].verdict = verdict
+    if verdict == :draw { @forks[step.fork.int()].has_draw = true }
     chooser = mover
-    verdict = best_verdict(@moves_from(@forks[step.fork])) else return
+    verdict = best_verdict(@moves_from(@forks[step.fork.int()])) else return
   }
 
   @is_solved = true
 }
 
 // The result for a player who has these moves to choose from, if it's known yet.
-fn best_verdict(moves: [Node]) -> Verdict? {
+fn best_verdict<C: Count>(moves: [Node<C>]) -> Verdict? {
   if moves.any(move => move.verdict == :win) { return :win }
   if moves.any(move => move.verdict is none) { return none }
   if moves.any(move => move.verdict == :draw) { :draw } else { :loss }
@@ -272,14 +319,14 @@ fn best_verdict(moves: [Node]) -> Verdict? {
 // The mover's expected result, from 0 for a loss to 1 for a win. It's none for an untried move.
 pub fn Node.score(self) -> F64? {
   if @verdict is some(verdict) { return 0.5 * F64(verdict.points) }
-  if @visits == 0 { none } else { 0.5 * F64(@points) / F64(@visits) }
+  if @visits.int() == 0 { none } else { 0.5 * F64(@points.int()) / F64(@visits.int()) }
 }
 
 pub inline fn Node.beats_a_draw(self) -> Bool {
-  if @verdict is none { @points > @visits } else { @verdict == :win }
+  if @verdict is none { @points.int() > @visits.int() } else { @verdict == :win }
 }
 
 inline fn Node.promise(self, weight: F64) -> F64 {
-  unsolved = promise_of(@points, @visits, weight)
+  unsolved = promise_of(@points.int(), @visits.int(), weight)
   if @verdict is none { unsolved } else { hopeless }
 }
