@@ -64,7 +64,7 @@ pub type Ring {
   skips_origin: Bool,
   pub readonly has_relays: Bool,
   // The seeds that it takes to go round once.
-  lap: u8,
+  pub readonly lap: u8,
   lap_reciprocal: u16,
   // How each handful below 64 divides, since looking that up is quicker than multiplying.
   small_handfuls: Division,
@@ -95,7 +95,7 @@ pub fn Ring.new(rules: Rules) -> Ring {
 
 // The whole laps in a handful, found without a division, which vectors don't have. A lap that skips
 // the origin only counts once a seed has gone past it, so the rest always leads to the last seed.
-inline fn Ring.laps_in(self, seeds: u8) -> u8 {
+pub inline fn Ring.laps_in(self, seeds: u8) -> u8 {
   u8.wrap((u32(u16(seeds) + u16(not @skips_origin)) * u32(@lap_reciprocal)) >> 16)
 }
 

@@ -1,10 +1,10 @@
 import random
 
-import ../checks/invented
+import ../checks/invented { Scale }
 
 // Plays a game at random in both versions, and compares them after every move.
-fn check_against_plain(design: u64) {
-  var game = invented.any_game(design, :small), rng = random.stream(design, 1)
+fn check_against_plain(design: u64, scale: Scale) {
+  var game = invented.any_game(design, scale), rng = random.stream(design, 1)
   referee = Referee(game.rules)
   var position = referee.snapshot(game)
   while game.turn() is some(mover) {
@@ -24,9 +24,16 @@ fn check_against_plain(design: u64) {
 }
 
 test "moves do what the plain ones do, in a fixed set of invented games" {
-  check_against_plain(u64(each(0..500)))
+  check_against_plain(u64(each(0..500)), :small)
 }
 
 test "moves do what the plain ones do, in any invented game" (design: u64) {
-  check_against_plain(design)
+  check_against_plain(design, :small)
+}
+
+test "moves do what the plain ones do, on boards of several chunks" {
+  design = u64(each(0..200))
+  if invented.any_game(design, :unbounded).rules.pits_per_side > 14 {
+    check_against_plain(design, :unbounded)
+  }
 }

@@ -8,7 +8,7 @@ import ./board { Player }
 import ./game { Game, winner }
 import ./promise { Change, best_of, curiosity, hopeless, promise_of, widest_scan }
 import ./rules { Goal }
-import ./snapshot { Referee, Snapshot }
+import ./snapshot { Referee, Snapshot, chunk }
 
 // How a game ends for one player.
 pub table Verdict | points: Int | for_other: Verdict {
@@ -83,8 +83,9 @@ pub type Tree<C: Count> {
   // One for each node, and then some that `best_of` may read.
   promises: List<F64> = List.filled(widest_scan, hopeless),
   forks: List<Fork<C>> = [],
-  // The used bytes of a snapshot for each fork.
-  positions: List<u8> = [],
+  // The used bytes of a snapshot for each fork, and then a spare chunk, so that they can be copied
+  // in whole chunks.
+  positions: List<u8> = List.filled(chunk, 0),
   // The position where the last walk ended.
   pub readonly leaf: Snapshot,
   // South's result there, if the game is over.
@@ -281,13 +282,21 @@ fn Tree.add_fork(edit self) -> Int {
     mover: @referee.turn(@leaf),
   })
 
-  @positions.extend(@leaf[..@referee.size])
+  start = @positions.size - chunk
+  @positions.grow_by(@referee.size, 0)
+  for at in 0..@referee.size by chunk {
+    @positions[start + at..start + at + chunk].copy_from(@leaf[at..at + chunk])
+  }
+
   @forks.size - 1
 }
 
-fn Tree.make_move(edit self, fork: Int, node: Int) {
-  size = @referee.size
-  @leaf[..size].copy_from(@positions[fork * size..(fork + 1) * size])
+inline fn Tree.make_move(edit self, fork: Int, node: Int) {
+  start = fork * @referee.size
+  for at in 0..@referee.size by chunk {
+    @leaf[at..at + chunk].copy_from(@positions[start + at..start + at + chunk])
+  }
+
   score = @referee.play(edit @leaf, @nodes[node].hole)
   @leaf_verdict =
     score.map(ended => verdict_for(:south, winner(@goal, u8(ended.south), u8(ended.north))))
