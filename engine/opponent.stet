@@ -40,7 +40,7 @@ pub fn Opponent.choose(edit self, game: Game) -> Int? {
   @advise(game).first()?.pit
 }
 
-// A playout adds at most 126 nodes to the tree, so up to here its counts and indexes fit in 32
+// A playout adds at most 126 moves to the tree, so up to here its counts and indexes fit in 32
 // bits.
 const most_narrow_playouts = 1 << 24
 

@@ -37,7 +37,7 @@ pub Int is Count {
   fn int(self) -> Int { self }
 }
 
-// A move, and how its playouts went.
+// A move that has been tried, and how its playouts went.
 pub data Node<C: Count> {
   // Playouts count as visits when they start. Until their points come in they look like losses,
   // which spreads the lanes of one batch over different leaves.
@@ -53,26 +53,34 @@ pub data Node<C: Count> {
   is_stale: Bool = false,
 }
 
-// A position that has been reached more than once. It has a node for each legal move, in order.
+// A position that has been reached more than once. Most have moves that are never tried, so a move
+// only gets a node when it is, and the moves only get promises when they all have been.
 type Fork<C: Count> {
-  first: C,
-  // The node with the highest promise, and the scale that the promises were worked out for. Neither
-  // means anything until every move has been tried, and till then the scale is 0.
-  best: C,
-  scale: u8 = 0,
+  // Its legal moves are the `count` in the tree's `moves` from here.
+  first_move: C,
   count: u8,
   untried: u8,
+  // The scale that its moves' promises were worked out for, which is 0 until it has any.
+  scale: u8 = 0,
+  first_promise: C,
+  // The index and the node of the move with the highest promise.
+  best: u8 = 0,
+  best_node: C,
   mover: Player,
   // Whether one of the moves from here is known to draw.
   has_draw: Bool = false,
 }
 
+// A move is kept as its hole until it's tried, and then as this much more than its node's number.
+const tried = 256
+
 const root = 0
 
-type Step<C: Count> { fork: C, node: C }
+// `index` is the move's place among its fork's.
+type Step<C: Count> { fork: C, node: C, index: u8 }
 
-inline fn Step.new(fork: Int, node: Int) -> Step<C> {
-  Step { fork: C.from_int(fork), node: C.from_int(node) }
+inline fn Step.new(fork: Int, node: Int, index: u8) -> Step<C> {
+  Step { fork: C.from_int(fork), node: C.from_int(node), index }
 }
 
 // The way from the root to a leaf, as a range of the tree's steps.
@@ -80,18 +88,20 @@ pub data Walk { from: Int, to: Int }
 
 pub type Tree<C: Count> {
   nodes: List<Node<C>> = [],
-  // One for each node, and then some that `best_of` may read.
+  moves: List<C> = [],
+  // The last few are spares that `best_of` may read.
   promises: List<F64> = List.filled(widest_scan, hopeless),
   forks: List<Fork<C>> = [],
-  // The used bytes of a snapshot for each fork, and then a spare chunk, so that they can be copied
-  // in whole chunks.
-  positions: List<u8> = List.filled(chunk, 0),
+  // The used bytes of a snapshot for each fork.
+  positions: List<u8> = [],
   // The position where the last walk ended.
   pub readonly leaf: Snapshot,
   // South's result there, if the game is over.
   pub readonly leaf_verdict: Verdict? = none,
   steps: List<Step<C>> = [],
+  // The first `stale_count` of these are the moves whose promises are out of date.
   stale: List<Step<C>> = [],
+  stale_count: Int = 0,
   visits: Int = 0,
   pub readonly is_solved: Bool = false,
   // One for each scale.
@@ -117,21 +127,23 @@ pub fn Tree.new(game: Game, exploration: F64, max_size: Size) -> Tree<C> {
   tree
 }
 
-// Its positions, which are the root and one for each node.
-pub fn Tree.size(self) -> Int { 1 + @nodes.size }
+// Its positions, which are the root and one for each move.
+pub fn Tree.size(self) -> Int { 1 + @moves.size }
 
+// The root's moves, in order. One that hasn't been tried has no visits.
 pub fn Tree.first_moves(self) -> List<Node<Int>> {
-  @moves_from(@forks[root]).map(node => Node<Int> {
-    visits: node.visits.int(),
-    points: node.points.int(),
-    fork: node.fork.int(),
-    hole: node.hole,
-    verdict: node.verdict,
+  @moves_from(@forks[root]).map(move => {
+    if move.int() < tried {
+      return Node<Int> { visits: 0, points: 0, fork: root, hole: u8(move.int()) }
+    }
+
+    Node { visits, points, fork, hole, verdict, .. } = @nodes[move.int() - tried]
+    Node<Int> { visits: visits.int(), points: points.int(), fork: fork.int(), hole, verdict }
   })
 }
 
-inline fn Tree.moves_from(self, fork: Fork<C>) -> [Node<C>] {
-  @nodes[fork.first.int()..fork.first.int() + fork.count]
+inline fn Tree.moves_from(self, fork: Fork<C>) -> [C] {
+  @moves[fork.first_move.int()..fork.first_move.int() + fork.count]
 }
 
 // Call this once every walk has been recorded.
@@ -171,52 +183,73 @@ pub inline fn Tree.descend(edit self, playouts: Int, edit rng: random.Rng) -> Wa
 // Books playouts on a fork's best move, and finds which is best after that.
 inline fn Tree.take_best(edit self, at: Int, playouts: Int) -> Int {
   edit fork = @forks[at]
-  taken = fork.best.int()
-  @steps.push(Step<C>.new(at, taken))
+  (index, first) = (fork.best, fork.first_promise.int())
+  taken = fork.best_node.int()
+  @steps.push(Step<C>.new(at, taken, index))
   edit node = @nodes[taken]
   node.visits = C.from_int(node.visits.int() + playouts)
   promise = promise_of(node.points.int(), node.visits.int(), @curiosities[fork.scale])
-  change = Change { index: taken - fork.first.int(), promise }
-  fork.best = C.from_int(
-    fork.first.int() + best_of(@promises[fork.first.int()..], fork.count, @referee.pits, change)
+  fork.prefer(
+    best_of(@promises[first..], fork.count, @referee.pits, Change { index, promise }),
+    @moves,
   )
-  @promises[taken] = promise
+  @promises[first + index] = promise
   taken
 }
 
 // Each move is tried once, in a random order, before any is tried again.
 inline fn Tree.take_untried(edit self, at: Int, playouts: Int, edit rng: random.Rng) -> Int {
   to_skip = rng.below(@forks[at].untried)
-  var taken = @forks[at].first.int(), seen = 0
-  for node in @moves_from(@forks[at]) {
-    seen += Int(node.visits.int() == 0)
-    taken += Int(seen <= to_skip)
+  var index = 0, seen = 0
+  for move in @moves_from(@forks[at]) {
+    seen += Int(move.int() < tried)
+    index += Int(seen <= to_skip)
   }
 
-  @steps.push(Step<C>.new(at, taken))
+  taken = @nodes.size
+  hole = replace(edit @moves[@forks[at].first_move.int() + index], C.from_int(tried + taken))
+  @nodes.push(Node {
+    visits: C.from_int(playouts),
+    points: C.from_int(0),
+    fork: C.from_int(root),
+    hole: u8(hole.int()),
+  })
+
+  @steps.push(Step<C>.new(at, taken, u8(index)))
   @forks[at].untried -= 1
-  @nodes[taken].visits = C.from_int(playouts)
   taken
 }
 
+// Works out all of a fork's promises for a new scale.
 inline fn Tree.rescale(edit self, at: Int, scale: Int) {
   edit fork = @forks[at]
-  fork.scale = u8(scale)
+  if fork.scale == 0 {
+    fork.first_promise = C.from_int(@promises.size - widest_scan)
+    @promises.grow_by(fork.count, hopeless)
+  }
+
   var best = 0, top = hopeless
-  for index in fork.first.int()..fork.first.int() + fork.count {
-    promise = @nodes[index].promise(@curiosities[scale])
-    @promises[index] = promise
+  for index in 0..Int(fork.count) {
+    node = @nodes[@moves[fork.first_move.int() + index].int() - tried]
+    promise = node.promise(@curiosities[scale])
+    @promises[fork.first_promise.int() + index] = promise
     (best, top) = if promise > top { (index, promise) } else { (best, top) }
   }
 
-  fork.best = C.from_int(best)
+  fork.scale = u8(scale)
+  fork.prefer(best, @moves)
+}
+
+inline fn Fork.prefer(edit self, index: Int, moves: [C]) {
+  @best = u8(index)
+  @best_node = C.from_int(moves[@first_move.int() + index].int() - tried)
 }
 
 // Credits the playouts that a walk booked to each move on its way. `refresh` has to be called
 // before the next walk.
 pub inline fn Tree.record(edit self, walk: Walk, playouts: Int, south_points: Int) {
-  var points = south_points, stale_count = @stale.size
-  @stale.grow_by(walk.to - walk.from, Step<C>.new(0, 0))
+  var points = south_points, stale_count = @stale_count
+  if @stale.size < @steps.size { @stale.grow_to(@steps.size, Step<C>.new(0, 0, 0)) }
   for step in reverse @steps[walk.from..walk.to] {
     fork = @forks[step.fork.int()]
     edit node = @nodes[step.node.int()]
@@ -225,69 +258,57 @@ pub inline fn Tree.record(edit self, walk: Walk, playouts: Int, south_points: In
 
     // Walks share about half of their steps, so a branch here would be hard to predict.
     @stale[stale_count] = step
-    stale_count += Int(not node.is_stale)
-    node.is_stale = true
+    stale_count += Int((not node.is_stale) & (fork.scale != 0))
+    node.is_stale = fork.scale != 0
 
     // A player who has a sure draw would take it over a worse move, so that's what earlier moves
     // are credited with.
     if fork.has_draw and not node.beats_a_draw() { points = playouts }
   }
 
-  @stale.truncate(stale_count)
+  @stale_count = stale_count
 }
 
 // Brings the promises and the best moves up to date with the points that have been recorded.
 pub inline fn Tree.refresh(edit self) {
-  for step in @stale {
+  for step in @stale[..@stale_count] {
     edit node = @nodes[step.node.int()]
     node.is_stale = false
-    @promises[step.node.int()] = node.promise(@curiosities[@forks[step.fork.int()].scale])
+    fork = @forks[step.fork.int()]
+    @promises[fork.first_promise.int() + step.index] = node.promise(@curiosities[fork.scale])
   }
 
-  for step in @stale {
+  for step in @stale[..@stale_count] {
     edit fork = @forks[step.fork.int()]
-    fork.best = C.from_int(
-      fork.first.int() + best_of(@promises[fork.first.int()..], fork.count, @referee.pits)
-    )
+    fork.prefer(best_of(@promises[fork.first_promise.int()..], fork.count, @referee.pits), @moves)
   }
 
-  @stale.clear()
+  @stale_count = 0
 }
 
 // Makes a fork of the leaf's position, and returns its number.
 fn Tree.add_fork(edit self) -> Int {
-  first = @nodes.size
-  zero = C.from_int(0)
+  first = @moves.size
   var end = first
-  @nodes.grow_by(@referee.pits, Node {
-    visits: zero,
-    points: zero,
-    fork: C.from_int(root),
-    hole: 0,
-  })
-
+  @moves.grow_by(@referee.pits, C.from_int(0))
   @referee.each_pit(@leaf, (hole, is_playable) => {
-    @nodes[end].hole = hole
+    @moves[end] = C.from_int(hole)
     end += Int(is_playable)
   })
 
-  @nodes.truncate(end)
-  count = u8(end - first)
-  @promises.grow_by(count, hopeless)
+  @moves.truncate(end)
   @forks.push(Fork {
-    first: C.from_int(first),
-    best: zero,
-    count,
-    untried: count,
+    first_move: C.from_int(first),
+    count: u8(end - first),
+    untried: u8(end - first),
+    first_promise: C.from_int(0),
+    best_node: C.from_int(0),
     mover: @referee.turn(@leaf),
   })
 
-  start = @positions.size - chunk
-  @positions.grow_by(@referee.size, 0)
-  for at in 0..@referee.size by chunk {
-    @positions[start + at..start + at + chunk].copy_from(@leaf[at..at + chunk])
-  }
-
+  // Copying whole chunks is quickest, so the last position is followed by the rest of its last one.
+  @positions.truncate((@forks.size - 1) * @referee.size)
+  for at in 0..@referee.size by chunk { @positions.extend(@leaf[at..at + chunk]) }
   @forks.size - 1
 }
 
@@ -312,17 +333,19 @@ fn Tree.solve(edit self, walk: Walk, for_south: Verdict) {
     @nodes[step.node.int()].verdict = verdict
     if verdict == :draw { @forks[step.fork.int()].has_draw = true }
     chooser = mover
-    verdict = best_verdict(@moves_from(@forks[step.fork.int()])) else return
+    if verdict != :win {
+      verdict = @verdict_without_a_win(@forks[step.fork.int()]) else return
+    }
   }
 
   @is_solved = true
 }
 
-// The result for a player who has these moves to choose from, if it's known yet.
-fn best_verdict<C: Count>(moves: [Node<C>]) -> Verdict? {
-  if moves.any(move => move.verdict == :win) { return :win }
-  if moves.any(move => move.verdict is none) { return none }
-  if moves.any(move => move.verdict == :draw) { :draw } else { :loss }
+// The result for the player at a fork where no move is known to win, once all of them are solved.
+fn Tree.verdict_without_a_win(self, fork: Fork<C>) -> Verdict? {
+  if fork.untried > 0 { return none }
+  if @moves_from(fork).any(move => @nodes[move.int() - tried].verdict is none) { return none }
+  if fork.has_draw { :draw } else { :loss }
 }
 
 // The mover's expected result, from 0 for a loss to 1 for a win. It's none for an untried move.
