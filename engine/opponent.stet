@@ -96,6 +96,7 @@ simd fn search<C: Count>(game: Game, strength: Strength, edit rng: random.Rng) -
   var batch = Batch.for_winners(game), bookings = List<Booking>(), seeds = [u32(0); lane_count]
   var left = strength.playouts
   per_leaf = playouts_per_leaf(strength)
+  tree.expect_walks(strength.playouts / per_leaf)
   while left > 0 and not tree.is_solved {
     batch.clear()
     bookings.clear()
