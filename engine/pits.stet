@@ -47,7 +47,10 @@ pub inline fn Pits.last_reached(
   var found = splat(0)
   for first in 0..@count() by 3 {
     var in_group = value(first)
-    for pit in first + 1..min(first + 3, @count()) {
+    for later in 1..3 {
+      // Taking the last pit again does no harm, and spares a board of any width a branch.
+      if room != any_width and first + later >= room { break }
+      pit = min(first + later, @count() - 1)
       next = value(pit)
       in_group = by_lane(lane => if has_reached(pit, lane) { next[lane] } else { in_group[lane] })
     }
