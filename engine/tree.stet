@@ -127,15 +127,17 @@ pub fn Tree.new(game: Game, exploration: F64, max_size: Size) -> Tree<C> {
   tree
 }
 
-// Makes room for what this many walks usually add. Room that isn't used takes no memory, whereas a
-// list that outgrows its room leaves the old one behind.
+// Makes room for the most that this many walks usually add. Room that isn't used takes no memory,
+// whereas a list that outgrows its room leaves the old one behind.
 pub fn Tree.expect_walks(edit self, walks: Int) {
   nodes = min(walks, min(@max_size, 1 << 18))
   @nodes.reserve(nodes + 1)
   @promises.reserve(nodes)
   @moves.reserve(4 * nodes)
-  @forks.reserve(nodes / 2)
-  @positions.reserve(nodes / 2 * @referee.size)
+  @forks.reserve(nodes + 1)
+
+  // Rounding up lets boards of different sizes use the same memory, one after another.
+  @positions.reserve((nodes + 1) * @referee.size.round_up(chunk))
 }
 
 // Its positions, which are the root and one for each move.
