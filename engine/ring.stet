@@ -3,8 +3,6 @@
 // Each lane's board is kept as its mover sees it, with each row in the order that the mover sows.
 // The holes that get seeds form a ring, whose places are numbered from the mover's first pit. So
 // one piece of code serves both players and both directions.
-import hint
-
 import ./lanes {
   Mask, Row, add, any_lane, by_lane, everywhere_if, excess, least, merge, splat, subtract, without,
 }
@@ -105,10 +103,7 @@ inline fn Ring.divide_any(self, seeds: Row) -> Division {
 }
 
 inline fn Ring.divide(self, seeds: Row) -> Division {
-  if any_lane(lane => seeds[lane] >= 64) {
-    hint.cold_path()
-    return @divide_any(seeds)
-  }
+  if any_lane(lane => seeds[lane] >= 64) { return @divide_any(seeds) }
 
   Division {
     laps: by_lane(lane => @small_handfuls.laps[seeds[lane] & 63]),
