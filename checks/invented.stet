@@ -37,6 +37,9 @@ fn any_size(edit rng: random.Rng, scale: Scale) -> (Int, Int) {
   if scale == :small { return (rng.between(1, 4), rng.between(0, 24)) }
   pits = if rng.below(16) == 0 {
     pick(edit rng, [31, 63, 64, 125, 126])
+  } else if rng.below(12) == 0 {
+    // The code for playouts, snapshots and promises each changes at one of these widths.
+    rng.between(13, 17)
   } else {
     rng.between(1, 12)
   }
