@@ -1,14 +1,16 @@
 # Notes
 
 ## Open questions
-None. SPEC.md leaves the range of rules, the interface, the strengths and the cut-off to the builder.
+- SPEC.md says that each playout ends exactly as it would in a plain version. `sowing.playouts`
+  plays every game to its end. The search needs only the winner, so it stops a playout once a store
+  has more than half of the seeds. That's taken as allowed, since no advice can differ.
 
 ## What must always hold
 1. The opponent only ever picks a legal move, and it has one for every game that isn't over.
 2. Seeds are never created or lost.
 3. Rules with more than 255 seeds are refused before any game starts.
 4. Given the same random choices, a playout that runs beside others ends exactly as it would alone,
-   in the plain one-game version.
+   in the plain one-game version. One that the search stops early has the same winner.
 5. Every move ends, and so does every game, whatever the rules.
 6. A move that's refused changes nothing.
 

@@ -83,19 +83,24 @@ NOTES.md has the finer points.
 ## Strength and speed
 `sowing.beginner`, `sowing.casual` and `sowing.strong` draw on 30, 1,000 and 100,000 playouts a
 move. `Strength { playouts: n }` sets any number, and 1 plays at random. Its `exploration` (0.5)
-trades depth for breadth, and its `max_positions` (a million, or about 100 MB) limits the tree. A
-search stops early once it has solved the position.
+trades depth for breadth, and its `max_positions` (a million, or about 30 MB) limits the tree. A
+search stops early once it has solved the position, and each of its playouts stops once a store has
+more than half of the seeds, since the winner is then certain. A strong search takes about 2 MB on
+boards of a dozen or two pits.
 
 checks/speed.stet measured these for 100,000 playouts from the opening, on one 2 GHz core with
-AVX-512. With only AVX2, the first two columns are up to half as long again.
+AVX-512. With only AVX2, the first two columns are about twice as long.
 
 | Board | A whole move | The playouts, side by side | One game at a time |
 |-|-:|-:|-:|
-| Kalah, 12 pits | 40 ms | 19 ms | 0.5 s |
-| Congkak, 14 pits | 60 ms | 43 ms | 0.8 s |
-| Oware, 12 pits | 100 ms | 72 ms | 1.3 s |
-| Kalah, 24 pits of 10 seeds | 135 ms | 117 ms | 4 s |
-| Kalah, 252 pits of 1 seed | 3 s | 2.9 s | 34 s |
+| Kalah, 12 pits | 15 ms | 8 ms | 0.5 s |
+| Congkak, 14 pits | 16 ms | 19 ms | 0.7 s |
+| Oware, 12 pits | 35 ms | 27 ms | 1.2 s |
+| Kalah, 24 pits of 10 seeds | 45 ms | 42 ms | 3.5 s |
+| Kalah, 252 pits of 1 seed | 1.7 s | 1.8 s | 29 s |
+
+Each size from 12 to 24 pits has code of its own, which adds about 2 MB to a program's file.
+checks/trial.stet has the opponent play seven designs from start to end, which takes about 16 s.
 
 Rules whose games are longer take longer, so try a new game at a low strength first.
 
@@ -114,6 +119,10 @@ nothing panics.
 - Side-by-side playouts end as the plain version does, which is also the only check that they keep
   their seeds and come to an end. Outcomes are compared in 10,000 invented games of every size, on
   builds with and without AVX-512, and every pit is compared in smaller games.
+- The search gives just the same advice as a plain one, in checks/plain_search.stet, that keeps a
+  `Game` for each position and plays each playout alone and to its end. They're compared in the same
+  10,000 games. The search's own compact positions are also compared with a `Game` after every move,
+  which is the only check that they keep their seeds. The trial's games are compared with a record.
 - Sowing, captures, feeding, turns and scoring do what the tables above say. Those have worked
   examples, and Kalah and Oware have their known numbers of openings, up to seven moves deep.
 - The opponent plays well. More playouts beat fewer in matches of four different games, and its
