@@ -4,13 +4,35 @@
 import random
 
 import ../engine/batch
+import ../engine/board { max_pits_per_side }
 import ../engine/opponent { Opponent, Strength }
+import ./compact
 import ./invented
 import ./plain_search
 
 const designs = 10_000
 
 fn main() -> u8 {
+  if every_pit_agrees() and answers_agree() { 0 } else { 1 }
+}
+
+// Tries every size of board, and most of all those that have code of their own.
+fn every_pit_agrees() -> Bool {
+  for pits in 1..=max_pits_per_side {
+    for design in 1000 * pits..1000 * pits + if pits <= 17 { 200 } else { 4 } {
+      game = invented.on_board(u64(design), pits, :unbounded)
+      var rng = random.stream(design, 1)
+      if not (compact.moves_agree(game, edit rng) and compact.lanes_agree(game, edit rng)) {
+        Log.line("the pits differ in design {design}")
+        return false
+      }
+    }
+  }
+
+  true
+}
+
+fn answers_agree() -> Bool {
   var unfinished = 0
   for design in 0..designs {
     var game = invented.any_game(u64(design), :unbounded)
@@ -18,14 +40,14 @@ fn main() -> u8 {
     seeds = List.filled_by(70, _ => u32.wrap(rng.next()))
     if batch.playouts(game, seeds) != batch.plain_playouts(game, seeds) {
       Log.line("the playouts differ in design {design}")
-      return 1
+      return false
     }
 
     strength = any_strength(edit rng)
     var adviser = Opponent(strength, design), plain_rng = random.new(design)
     if adviser.advise(game) != plain_search.advise(game, strength, edit plain_rng) {
       Log.line("the advice differs in design {design}")
-      return 1
+      return false
     }
 
     var opponent = Opponent(Strength { playouts: 200 }, design)
@@ -36,7 +58,7 @@ fn main() -> u8 {
   }
 
   Console.print("the versions agree in {designs} games, of which {unfinished} weren't over already")
-  if unfinished > designs / 2 { 0 } else { 1 }
+  unfinished > designs / 2
 }
 
 // Most searches are short, since the plain one is slow. The long ones take more playouts to a leaf.

@@ -14,6 +14,17 @@ pub type Scale = small | unbounded
 pub fn any_game(design: u64, scale: Scale) -> Game {
   var rng = random.new(design)
   (pits, total) = any_size(edit rng, scale)
+  game_of_size(edit rng, pits, total, scale)
+}
+
+// A game with this many pits on each side.
+pub fn on_board(design: u64, pits: Int, scale: Scale) -> Game {
+  var rng = random.new(design)
+  total = if scale == :small { rng.between(2 * pits, 4 * pits) } else { any_total(edit rng, pits) }
+  game_of_size(edit rng, pits, total, scale)
+}
+
+fn game_of_size(edit rng: random.Rng, pits: Int, total: Int, scale: Scale) -> Game {
   (south, north) = scatter(edit rng, pits, total)
   rules =
     any_rules(edit rng, Rules { pits_per_side: pits, seeds: :rows(south, north) }, total, scale)
@@ -44,7 +55,11 @@ fn any_size(edit rng: random.Rng, scale: Scale) -> (Int, Int) {
     rng.between(1, 12)
   }
 
-  (pits, if rng.below(6) == 0 { 255 } else { min(rng.between(0, 10 * pits), 255) })
+  (pits, any_total(edit rng, pits))
+}
+
+fn any_total(edit rng: random.Rng, pits: Int) -> Int {
+  if rng.below(6) == 0 { 255 } else { min(rng.between(0, 10 * pits), 255) }
 }
 
 // Sometimes the seeds go one at a time, and sometimes in heaps.

@@ -22,7 +22,7 @@ pub type Batch {
   pits: Int,
   // A row for each byte of a snapshot. Until they're played, games that start alike are only held
   // in the first of their lanes, and `sources` says which that is.
-  rows: List<Row>,
+  pub readonly rows: List<Row>,
   sources: Row = splat(0),
   // A lane stops, as it would at a target, once one of its stores holds more than this.
   most_stored: u8,

@@ -1,40 +1,11 @@
 import random
 
+import ../checks/compact
 import ../checks/invented
 
-// Fills a batch with different positions of one invented game, and compares every hole of every
-// lane with the plain version. The batch is used twice, so that the second run meets what the first
-// left behind.
 fn check_against_plain(design: u64) {
-  start = invented.any_game(design, :small)
-  if start.turn() is none { return }
-
-  var rng = random.stream(design, 1), batch = Batch(start.rules)
-  referee = Referee(start.rules)
-  for size in [lane_count, rng.between(1, 9)] {
-    var game = copy start, expected = List<Game>(), seeds = [u32(0); lane_count]
-    batch.clear()
-    while batch.size < size {
-      batch.add(referee.snapshot(game), min(rng.between(1, 5), size - batch.size))
-      for lane in expected.size..batch.size {
-        seeds[lane] = u32.wrap(rng.next())
-        expected.push(game)
-        _ = expected[lane].play_out(seeds[lane])
-      }
-
-      game.play(rng.choice(game.legal_moves()) else panic("the game isn't over"))
-      if game.turn() is none { game = start }
-    }
-
-    batch.play_out(seeds)
-    for lane, plain in expected {
-      expect plain.outcome() == batch.outcome(lane)
-
-      // The last byte is whose turn it is, which a finished game doesn't have.
-      compared = referee.size - 1
-      expect batch.rows[..compared].map(row => row[lane]) == referee.snapshot(plain)[..compared]
-    }
-  }
+  var rng = random.stream(design, 1)
+  expect compact.lanes_agree(invented.any_game(design, :small), edit rng)
 }
 
 test "lanes end as the plain version does, in a fixed set of invented games" {
@@ -43,6 +14,12 @@ test "lanes end as the plain version does, in a fixed set of invented games" {
 
 test "lanes end as the plain version does, in any invented game" (design: u64) {
   check_against_plain(design)
+}
+
+test "lanes end as the plain version does, on each size that has its own code, and the next" {
+  pits = each(5..=13)
+  var rng = random.new(pits)
+  expect compact.lanes_agree(invented.on_board(u64(10 * pits + each(0..4)), pits, :small), edit rng)
 }
 
 test "there's an outcome for each seed, however many there are" {

@@ -1,26 +1,11 @@
 import random
 
+import ../checks/compact
 import ../checks/invented { Scale }
 
-// Plays a game at random in both versions, and compares them after every move.
 fn check_against_plain(design: u64, scale: Scale) {
-  var game = invented.any_game(design, scale), rng = random.stream(design, 1)
-  referee = Referee(game.rules)
-  var position = referee.snapshot(game)
-  while game.turn() is some(mover) {
-    var playable = List<u8>()
-    referee.each_pit(position, (hole, is_playable) => {
-      if is_playable { playable.push(hole) }
-    })
-
-    expect playable == game.legal_moves().map(pit => referee.hole_of(mover, pit))
-
-    pit = rng.choice(game.legal_moves()) else panic("the game isn't over")
-    game.play(pit)
-    score = referee.play(edit position, referee.hole_of(mover, pit))
-    expect score == game.outcome().map(ended => Score { south: ended.south, north: ended.north })
-    if score is none { expect position == referee.snapshot(game) }
-  }
+  var rng = random.stream(design, 1)
+  expect compact.moves_agree(invented.any_game(design, scale), edit rng)
 }
 
 test "moves do what the plain ones do, in a fixed set of invented games" {
@@ -35,5 +20,13 @@ test "moves do what the plain ones do, on boards of several chunks" {
   design = u64(each(0..200))
   if invented.any_game(design, :unbounded).rules.pits_per_side > 14 {
     check_against_plain(design, :unbounded)
+  }
+}
+
+test "moves do what the plain ones do, on each size of board up to two chunks" {
+  pits = each(1..=30)
+  var rng = random.new(pits)
+  for design in 10 * pits..10 * pits + 10 {
+    expect compact.moves_agree(invented.on_board(u64(design), pits, :unbounded), edit rng)
   }
 }

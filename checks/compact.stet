@@ -1,0 +1,75 @@
+// Compares the search's compact positions and its lanes with the plain version, pit by pit. The
+// unit tests and compare.stet both use these.
+import random
+
+import ../engine/batch { Batch }
+import ../engine/game { Game }
+import ../engine/lanes { lane_count }
+import ../engine/snapshot { Referee, Score }
+
+// Plays a game at random in both versions, and compares them after every move.
+pub fn moves_agree(take game: Game, edit rng: random.Rng) -> Bool {
+  referee = Referee(game.rules)
+  var position = referee.snapshot(game)
+  while game.turn() is some(mover) {
+    var playable = List<u8>()
+    referee.each_pit(position, (hole, is_playable) => {
+      if is_playable { playable.push(hole) }
+    })
+
+    if playable != game.legal_moves().map(pit => referee.hole_of(mover, pit)) { return false }
+    score = referee.play(edit position, referee.hole_of(mover, play_any(edit game, edit rng)))
+    if score != game.outcome().map(ended => Score { south: ended.south, north: ended.north }) {
+      return false
+    }
+
+    if score is none and position != referee.snapshot(game) { return false }
+  }
+
+  true
+}
+
+// Fills a batch with different positions of one game, and compares every hole of every lane with
+// the plain version. The batch is used twice, so that the second run meets what the first left
+// behind.
+pub fn lanes_agree(start: Game, edit rng: random.Rng) -> Bool {
+  if start.turn() is none { return true }
+
+  var batch = Batch(start.rules)
+  referee = Referee(start.rules)
+  for size in [lane_count, rng.between(1, 9)] {
+    var game = copy start, expected = List<Game>(), seeds = [u32(0); lane_count]
+    batch.clear()
+    while batch.size < size {
+      batch.add(referee.snapshot(game), min(rng.between(1, 5), size - batch.size))
+      for lane in expected.size..batch.size {
+        seeds[lane] = u32.wrap(rng.next())
+        expected.push(game)
+        _ = expected[lane].play_out(seeds[lane])
+      }
+
+      _ = play_any(edit game, edit rng)
+      if game.turn() is none { game = start }
+    }
+
+    batch.play_out(seeds)
+    for lane, plain in expected {
+      if plain.outcome() != batch.outcome(lane) { return false }
+
+      // The last byte is whose turn it is, which a finished game doesn't have.
+      compared = referee.size - 1
+      if batch.rows[..compared].map(row => row[lane]) != referee.snapshot(plain)[..compared] {
+        return false
+      }
+    }
+  }
+
+  true
+}
+
+// Plays a random move, and returns its pit.
+fn play_any(edit game: Game, edit rng: random.Rng) -> Int {
+  pit = rng.choice(game.legal_moves()) else panic("the game isn't over")
+  game.play(pit) catch _ { panic("a listed move is legal") }
+  pit
+}
