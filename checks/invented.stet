@@ -7,9 +7,10 @@ import ../engine/rules {
   Capture, CaptureRow, Counts, Direction, Ending, Goal, Leftovers, Prize, Rules, SownStores,
 }
 
-// A `small` game is quick enough for vector code that hasn't been optimized. With `unbounded`, most
-// boards are of an ordinary size, and a few are as wide, as full or as slow as the limits allow.
-pub type Scale = small | unbounded
+// Every line of a `tiny` game can be tried. A `small` one is quick enough for vector code that
+// hasn't been optimized. With `unbounded`, most boards are of an ordinary size, and a few are as
+// wide, as full or as slow as the limits allow.
+pub type Scale = tiny | small | unbounded
 
 pub fn any_game(design: u64, scale: Scale) -> Game {
   var rng = random.new(design)
@@ -20,7 +21,12 @@ pub fn any_game(design: u64, scale: Scale) -> Game {
 // A game with this many pits on each side.
 pub fn on_board(design: u64, pits: Int, scale: Scale) -> Game {
   var rng = random.new(design)
-  total = if scale == :small { rng.between(2 * pits, 4 * pits) } else { any_total(edit rng, pits) }
+  total = if scale == :unbounded {
+    any_total(edit rng, pits)
+  } else {
+    rng.between(2 * pits, 4 * pits)
+  }
+
   game_of_size(edit rng, pits, total, scale)
 }
 
@@ -45,6 +51,7 @@ fn game_of_size(edit rng: random.Rng, pits: Int, total: Int, scale: Scale) -> Ga
 
 // Returns the pits on each side, and the seeds in all.
 fn any_size(edit rng: random.Rng, scale: Scale) -> (Int, Int) {
+  if scale == :tiny { return (rng.between(2, 4), rng.between(4, 10)) }
   if scale == :small { return (rng.between(1, 4), rng.between(0, 24)) }
   pits = if rng.below(16) == 0 {
     pick(edit rng, [31, 63, 64, 125, 126])
@@ -77,7 +84,7 @@ fn scatter(edit rng: random.Rng, pits: Int, total: Int) -> (List<Int>, List<Int>
 }
 
 fn any_rules(edit rng: random.Rng, board: Rules, total: Int, scale: Scale) -> Rules {
-  longest: u8 = if scale == :small { 6 } else { 255 }
+  longest: u8 = if scale == :unbounded { 255 } else { 6 }
   Rules {
     ..board,
     direction: pick(edit rng, Direction.all),

@@ -1,4 +1,5 @@
 import ../checks/invented
+import ../checks/perfect_play { Oracle }
 import ../checks/plain_search
 import ./game { Position }
 import ./rules { Ending, Goal, Rules, Seeds }
@@ -146,6 +147,12 @@ test "it plays a tiny game perfectly, and its verdicts are true" {
       }
     }
   }
+}
+
+test "its verdicts are true, in any tiny invented game" (design: u64) {
+  game = invented.any_game(design, :tiny)
+  var opponent = Opponent(brief), oracle = Oracle()
+  expect oracle.confirms(game, opponent.advise(game))
 }
 
 test "a sure draw ranks between moves that look better and worse" {

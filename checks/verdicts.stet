@@ -1,0 +1,39 @@
+// Has the opponent play small invented games, under every kind of rule, and checks each verdict
+// that it gives against a search of every line.
+import ../engine/opponent { Opponent, Strength }
+import ../engine/tree { Verdict }
+import ./invented
+import ./perfect_play { Oracle, is_settled }
+
+const designs = 10_000
+
+fn main() -> u8 {
+  var verdicts = [0; 3], unsettled = 0
+  for design in 0..designs {
+    var game = invented.any_game(u64(design), :tiny), oracle = Oracle()
+    var opponent = Opponent(Strength { playouts: [30, 300, 3000, 30_000][design % 4] }, design)
+    while game.turn() is not none {
+      advice = opponent.advise(game)
+      if not oracle.confirms(game, advice) {
+        Log.line("the advice is wrong in design {design}")
+        return 1
+      }
+
+      for move in advice {
+        if move.verdict is some(verdict) { verdicts[Int(verdict)] += 1 }
+      }
+
+      unsettled += Int(not is_settled(advice))
+      game.play(advice[0].pit)
+    }
+  }
+
+  for verdict in Verdict.all {
+    Console.print("{verdict.name}: {verdicts[Int(verdict)]} are true")
+  }
+
+  Console.print("{unsettled} positions weren't settled")
+
+  // A search that gave no verdicts would never be wrong.
+  if verdicts.all(count => count > designs / 2) { 0 } else { 1 }
+}
