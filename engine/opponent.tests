@@ -106,6 +106,25 @@ test "a search with more playouts than 32 bits can count is the plain one too" {
   check_against_plain(game, Strength { playouts: 1 << 40 }, 3)
 }
 
+fn check_wide_against_narrow(game: Game, strength: Strength) {
+  if game.turn() is none { return }
+
+  var rng = random.new(1), same_rng = random.new(1)
+  (wide, narrow) =
+    (search<Int>(game, strength, edit rng), search<u32>(game, strength, edit same_rng))
+  expect wide.size() == narrow.size() and wide.is_solved == narrow.is_solved
+  expect wide.first_moves() == narrow.first_moves()
+}
+
+test "a tree with wide counts grows as a narrow one does, in any invented game" (design: u64) {
+  check_wide_against_narrow(invented.any_game(design, :small), brief)
+}
+
+test "a tree with wide counts grows as a narrow one does, in a game that it can't solve" {
+  strength = Strength { playouts: 2003, max_positions: each(300, 1_000_000) }
+  check_wide_against_narrow(Game(Rules { pits_per_side: 4, seeds: :each(3) }), strength)
+}
+
 test "an endless taste for exploring still gives a move" {
   var opponent = Opponent(Strength { playouts: 20, exploration: each(0.0, F64.infinity()) })
   expect opponent.choose(Game(Rules { pits_per_side: 3 })) is 0..=2
