@@ -22,6 +22,8 @@ fn Oracle.points(edit self, game: Game, player: Player) -> Int {
   situation = (holes, mover, game.quiet_moves)
   if not @known.has(situation) {
     var best = 0
+
+    // allow(deep-input): it's only given tiny games.
     for pit in game.legal_moves() { best = max(best, @points(after(game, pit), mover)) }
     @known[situation] = best
   }

@@ -56,6 +56,10 @@ pub fn Board.is_row_empty(self, player: Player) -> Bool { @row(player).all(count
 
 pub fn Board.seeds(self, hole: Hole) -> u8 { @counts[@index(hole)] }
 
+pub spec fn Board.has(self, hole: Hole) -> Bool {
+  if hole is :pit(_, pit) { 0 <= pit < @pits_per_side }
+}
+
 // The seeds in both stores.
 pub fn Board.stored(self) -> Int {
   claim 0 <= result <= @total
@@ -74,6 +78,14 @@ pub fn Board.move_seeds(edit self, from: Hole, to: Hole, count: u8) {
   require count <= @seeds(from)
 
   claim if from is :pit(_, _) { @stored() >= (old self).stored() }
+  claim every hole: Hole {
+    if @has(hole) {
+      @seeds(hole)
+        == (old self).seeds(hole)
+          + (if hole == to { count } else { 0 })
+          - (if hole == from { count } else { 0 })
+    }
+  }
 
   (source, destination) = (@index(from), @index(to))
   @counts[source] -= count
