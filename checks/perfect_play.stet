@@ -12,6 +12,7 @@ pub type Oracle { known: Map<Situation, Int> = Map() }
 pub fn Oracle.new() -> Oracle { Oracle {} }
 
 // A player's points with best play on both sides: 2 for a win, 1 for a draw and 0 for a loss.
+// allow(may-not-terminate): every game ends, and it's only given tiny ones.
 fn Oracle.points(edit self, game: Game, player: Player) -> Int {
   mover = game.turn() else {
     winner = game.outcome()?.winner
@@ -22,8 +23,6 @@ fn Oracle.points(edit self, game: Game, player: Player) -> Int {
   situation = (holes, mover, game.quiet_moves)
   if not @known.has(situation) {
     var best = 0
-
-    // allow(deep-input): it's only given tiny games.
     for pit in game.legal_moves() { best = max(best, @points(after(game, pit), mover)) }
     @known[situation] = best
   }

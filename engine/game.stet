@@ -1,7 +1,12 @@
 // One game: whose turn it is, when it ends, and who has won.
+
+part proofs/game
+
 import ./board { Board, Player }
 import ./dice
-import ./move
+import ./game_model { Finish, Standing, choices, playable_before }
+import ./model
+import ./move { place_of, view_of }
 import ./rules { Goal, Rules, RulesError }
 
 // A position, with the rules that it's played by. A copy is a separate game.
@@ -18,6 +23,10 @@ pub type Game {
   // A game that isn't over always has a move.
   claim if @state is :to_move(mover) { can_move(@rules, @board, mover) }
   claim @state is :over(_) or @quiet_moves < @rules.max_quiet_moves
+  // A game stops as soon as the rules say that it's over.
+  claim if @state is :to_move(mover) {
+    standing_of(@rules, @board, mover, @quiet_moves).goes_on(@rules)
+  }
 
 type State = to_move(Player) | over(EndReason)
 
@@ -117,8 +126,19 @@ pub fn Game.legal_moves(self) -> List<Int> {
   claim every pit: Int { result.has(pit) == @is_legal(pit) }
   claim result.is_empty() == (@outcome() is not none)
 
+  // They're the model's choices, from the mover's left.
+  claim if @state is :to_move(mover) {
+    result.size == choices(@rules, view_of(@rules, @board, mover))
+      and every rank, pit in result { playable_left_of(@rules, @board, mover, pit) == rank }
+  }
+
   var pits = List<Int>()
   for pit in 0..@board.pits_per_side {
+    invariant if @state is :to_move(mover) {
+      pits.size == playable_left_of(@rules, @board, mover, pit)
+        and every rank, listed in pits { playable_left_of(@rules, @board, mover, listed) == rank }
+    }
+
     if @is_legal(pit) { pits.push(pit) }
   }
 
@@ -131,6 +151,15 @@ pub fn Game.play(edit self, pit: Int) fails MoveError {
   claim if fails { identical(self, old self) }
   claim @board.counted() == (old @board).counted()
 
+  // The board, the turn, the ending and the leftovers are just what the model says.
+  claim if succeeds and (old self).turn() is some(mover) {
+    next = (old self).standing().after(@rules, place_of(@rules, mover, pit), @rules.max_relays)
+    @shows(next, mover)
+  }
+
+  // Nobody ever loses a seed that they've stored.
+  claim every player: Player { @store(player) >= (old self).store(player) }
+
   // Every move ends, and brings the end of the game nearer.
   claim terminates
   claim if succeeds { 0 <= @most_moves_left() < (old self).most_moves_left() }
@@ -138,9 +167,12 @@ pub fn Game.play(edit self, pit: Int) fails MoveError {
   :to_move(mover) = @state else fail :game_over
   if not @is_legal(pit) { fail :illegal_pit }
 
+  spec before = @board
+  spec was_quiet = @quiet_moves
   stored = @board.stored()
   next = if move.make(@rules, edit @board, mover, pit) { mover } else { mover.other }
   @quiet_moves = if @board.stored() > stored { 0 } else { @quiet_moves + 1 }
+  proof turn_passes(@rules, before, was_quiet, mover, pit, @board, next, @quiet_moves)
   @state = settle(@rules, edit @board, mover, next, @quiet_moves)
 }
 
@@ -148,20 +180,37 @@ pub fn Game.play(edit self, pit: Int) fails MoveError {
 // This is the plain version of a playout, which the side-by-side ones have to match.
 pub fn Game.play_out(edit self, seed: u32) -> Outcome {
   claim terminates
+  claim identical(@rules, old @rules) and @outcome() == result
+  claim @finish(seed) == (old self).finish(seed)
+
+  // A store with more than half of the seeds decides the game, however it goes on.
+  claim every player: Player {
+    if 2 * (old self).store(player) > @rules.seed_count() {
+      result.winner == if @rules.goal == :most_seeds { player } else { player.other }
+    }
+  }
 
   var counter = seed
   loop {
     decreases @most_moves_left()
+    invariant identical(@rules, old @rules) and @finish(counter) == (old self).finish(seed)
 
     if @outcome() is some(outcome) { return outcome }
     pits = @legal_moves()
     counter = counter +% dice.stride
+    spec before = self
+    spec pit = pits[dice.roll(counter, u8(pits.size))]
+    proof roll_picks(self, counter, pit)
     @play(pits[dice.roll(counter, u8(pits.size))]) catch _ { panic("a listed move is legal") }
+    proof playout_goes_on(before, self, counter -% dice.stride, counter)
   }
 }
 
 // How the game ended, or none if it hasn't.
 pub fn Game.outcome(self) -> Outcome? {
+  claim (result is none) == (@turn() is not none)
+  claim if result is some(outcome) { @finish(0).has_outcome(@rules, outcome) }
+
   :over(reason) = @state else return none
   score(@rules.goal, @store(:south), @store(:north), reason)
 }
@@ -183,15 +232,43 @@ fn settle(
   next: Player,
   quiet_moves: u8,
 ) -> State {
+  proved require board.pits_per_side == rules.pits_per_side
+
+  spec standing = standing_for(rules, old board, next, quiet_moves)
+
+  claim board.total == (old board).total and board.pits_per_side == rules.pits_per_side
+  claim board.stored() >= (old board).stored()
+  claim shows(rules, board, result, quiet_moves, standing, last_mover)
+  claim if result is :to_move(mover) { can_move(rules, board, mover) }
+
+  spec before = board
   state = next_state(rules, board, next, quiet_moves)
   if state is :over(reason) and reason != :target_reached {
     share_leftovers(rules, edit board, last_mover)
+    proof leftovers_are_shared(rules, before, board, standing, last_mover, reason)
   }
+
+  proof views_turn(rules, before, :north)
 
   state
 }
 
 fn next_state(rules: Rules, board: Board, next: Player, quiet_moves: u8) -> State {
+  proved require board.pits_per_side == rules.pits_per_side
+
+  spec standing = standing_for(rules, board, next, quiet_moves)
+
+  claim result
+    == if standing.end_reason(rules) is some(reason) {
+      State.over(reason)
+    } else {
+      State.to_move(standing.mover)
+    }
+
+  claim if result is :to_move(mover) { can_move(rules, board, mover) }
+
+  proof rows_and_choices(rules, board, next)
+  proof rows_and_choices(rules, board, next.other)
   fullest_store = max(board.seeds(:store(:south)), board.seeds(:store(:north)))
   if rules.target is some(target) and fullest_store >= target { return :over(:target_reached) }
   if rules.ending == :either_row_empty
@@ -217,7 +294,20 @@ fn is_stuck(rules: Rules, board: Board, player: Player) -> Bool {
 }
 
 fn share_leftovers(rules: Rules, edit board: Board, last_mover: Player) {
-  for owner in Player.all {
+  claim board.total == (old board).total and board.pits_per_side == (old board).pits_per_side
+  claim if rules.leftovers == :uncounted {
+    identical(board, old board)
+  } else {
+    is_shared(rules, old board, board, last_mover, 2)
+  }
+
+  for done, owner in Player.all {
+    invariant if rules.leftovers == :uncounted {
+      identical(board, old board)
+    } else {
+      is_shared(rules, old board, board, last_mover, done)
+    }
+
     taker = match rules.leftovers {
       :to_owner => owner
       :to_other => owner.other
@@ -225,7 +315,12 @@ fn share_leftovers(rules: Rules, edit board: Board, last_mover: Player) {
       :uncounted => return
     }
 
-    for pit in 0..board.pits_per_side { board.move_all(:pit(owner, pit), :store(taker)) }
+    spec before = board
+    for pit in 0..board.pits_per_side {
+      invariant is_cleared(before, board, owner, taker, pit)
+
+      board.move_all(:pit(owner, pit), :store(taker))
+    }
   }
 }
 
@@ -238,4 +333,47 @@ pub spec fn Game.most_moves_left(self) -> Int {
 
 spec fn can_move(rules: Rules, board: Board, player: Player) -> Bool {
   any pit in 0..board.pits_per_side { move.is_playable(rules, board, player, pit) }
+}
+
+spec fn standing_of(rules: Rules, board: Board, mover: Player, quiet_moves: Int) -> Standing {
+  require board.pits_per_side == rules.pits_per_side
+
+  Standing { view: view_of(rules, board, mover), mover, quiet_moves }
+}
+
+// An unfinished game, in the model's terms.
+internal spec fn Game.standing(self) -> Standing {
+  claim if @turn() is some(mover) { result.goes_on(@rules) and result.mover == mover }
+  claim result.view.is_valid(@rules) and result.view.total() == @board.total
+
+  standing_of(@rules, @board, @turn() else :south, @quiet_moves)
+}
+
+// Whether the game stands as the model does, or has ended as it does.
+internal spec fn Game.shows(self, standing: Standing, last_mover: Player) -> Bool {
+  shows(@rules, @board, @state, @quiet_moves, standing, last_mover)
+}
+
+spec fn shows(
+  rules: Rules,
+  board: Board,
+  state: State,
+  quiet_moves: u8,
+  standing: Standing,
+  last_mover: Player,
+) -> Bool {
+  board.pits_per_side == rules.pits_per_side and standing.view.is_valid(rules) and match state {
+    :to_move(mover) => standing.end_reason(rules) is none
+      and standing_of(rules, board, mover, quiet_moves) == standing
+    :over(reason) => standing.end_reason(rules) == reason
+      and view_of(rules, board, :south) == standing.finish(rules, last_mover, reason).view
+  }
+}
+
+// How the game has ended, or else how the model's playout from this seed ends.
+internal spec fn Game.finish(self, seed: u32) -> Finish {
+  match @state {
+    :over(reason) => Finish { view: view_of(@rules, @board, :south), reason }
+    :to_move(_) => @standing().played_out(@rules, :south, seed +% dice.stride)
+  }
 }
