@@ -16,6 +16,8 @@ pub inline fn everywhere_if(condition: Bool) -> Mask {
 }
 
 pub inline fn by_lane(value_in: fn(Int) -> u8) -> Row {
+  claim every lane in 0..lane_count { result[lane] == value_in(lane) }
+
   var row = splat(0)
   for lane in 0..lane_count { row[lane] = value_in(lane) }
   row
@@ -26,6 +28,8 @@ pub inline fn lanes_where(holds: fn(Int) -> Bool) -> Mask {
 }
 
 pub inline fn any_lane(holds: fn(Int) -> Bool) -> Bool {
+  claim result == any lane in 0..lane_count { holds(lane) }
+
   masks.bitmask_x64(lane => holds(lane)) != 0
 }
 
