@@ -42,6 +42,13 @@ pub spec fn sows_leftward(rules: Rules, player: Player) -> Bool {
   rules.direction == :clockwise or (rules.direction == :opposed and player == :north)
 }
 
+pub proof fn holes_fit_a_byte(rules: Rules, view: View) {
+  require view.is_valid(rules)
+  claim view.own.sum() >= 0 and view.other.sum() >= 0 and view.stored() <= 255
+  claim every seeds in view.own { seeds <= view.own.sum() }
+  claim every seeds in view.other { seeds <= view.other.sum() }
+}
+
 // Sowing. The holes that get seeds form a ring, whose places are numbered from the mover's first
 // pit: their row, their store if it's sown, the other row, and the other store if it's sown.
 
