@@ -1,30 +1,51 @@
 // Captures on many boards side by side. move.stet has the plain version.
+
+part proofs/capturer
+
 import ./lanes {
-  Row, add, any_lane, by_lane, greatest, is_zero, lanes_where, only, select, splat, subtract,
-  without,
+  Row, add, any_lane, by_lane, greatest, is_zero, lane_count, lanes_where, only, select, splat,
+  subtract, without,
 }
+import ./model { Rows, View, chain_start, emptied, is_empty, is_pit }
 import ./pits { Pits, Run }
 import ./ring { Boards, Ring, Spot }
-import ./rules { Capture }
+import ./rules { Capture, Rules }
 
 // A capture rule, in a form that's quick to apply.
-pub data Capturer {
-  in_own_row: Bool = false,
-  in_other_row: Bool = false,
+pub type Capturer {
+  pub readonly in_own_row: Bool = false,
+  pub readonly in_other_row: Bool = false,
   // A count qualifies if it's one of the `width` counts from `low` up, and has none of `odd_bit`
   // once `low` is taken off it.
   low: u8 = 0,
   width: u8 = 0,
   odd_bit: u8 = 0,
-  takes_landing: Bool = false,
-  takes_facing: Bool = false,
-  needs_facing_seeds: Bool = false,
-  chains: Bool = false,
-  spares_last_seeds: Bool = false,
+  pub readonly takes_landing: Bool = false,
+  pub readonly takes_facing: Bool = false,
+  pub readonly needs_facing_seeds: Bool = false,
+  pub readonly chains: Bool = false,
+  pub readonly spares_last_seeds: Bool = false,
+  pub readonly rule: ProofOnly<Capture?>,
 }
+  claim @odd_bit <= 1
+  claim match @rule {
+    none => not @in_own_row and not @in_other_row
+    some(rule) => @in_own_row == (rule.row != :other)
+      and @in_other_row == (rule.row != :own)
+      and @takes_landing == (rule.takes != :facing)
+      and @takes_facing == (rule.takes != :landing)
+      and @needs_facing_seeds == rule.needs_facing_seeds
+      and @chains == rule.chains
+      and @spares_last_seeds == rule.spares_last_seeds
+      and every seeds: u8 {
+        is_in_range(seeds, @low, @width, @odd_bit) == model.qualifies(rule, seeds, 1)
+      }
+  }
 
 pub fn Capturer.new(capture: Capture?) -> Capturer {
-  rule = capture else return Capturer {}
+  claim result.rule == capture
+
+  rule = capture else return Capturer { rule: proof_only(none) }
   (low, high, odd_bit): (u8, u8, u8) = match rule.counts {
     :between(from, to) => (max(from, 1), to, 0)
     :even => (2, 254, 1)
@@ -42,10 +63,18 @@ pub fn Capturer.new(capture: Capture?) -> Capturer {
     needs_facing_seeds: rule.needs_facing_seeds,
     chains: rule.chains,
     spares_last_seeds: rule.spares_last_seeds,
+    rule: proof_only(capture),
   }
 }
 
 pub inline fn Capturer.qualifies(self, seeds: u8) -> Bool {
+  claim if @rule is some(rule) { result == model.qualifies(rule, seeds, 1) }
+
+  prove ((seeds -% @low) & @odd_bit == 0) == (@odd_bit == 0 or (seeds -% @low) % 2 == 0)
+  prove if @rule is some(rule) {
+    is_in_range(seeds, @low, @width, @odd_bit) == model.qualifies(rule, seeds, 1)
+  }
+
   above = seeds -% @low
   (above < @width) & (above & @odd_bit == 0)
 }
@@ -58,6 +87,22 @@ pub inline fn Capturer.apply<room>(
   edit boards: Boards<room>,
   last: Row,
 ) -> (Row, Row) {
+  claim boards.fits(ring.rules) == (old boards).fits(ring.rules)
+  claim every lane in 0..lane_count {
+    before = (old boards).view(lane)
+    if @rule == ring.rules.capture
+        and (old boards).fits(ring.rules)
+        and before.is_valid(ring.rules) {
+      boards.view(lane) == before.captured(ring.rules, last[lane])
+        and result.0[lane] == boards.own_store[lane] - before.own_store
+        and if ring.has_relays {
+          result.1[lane]
+            == if is_pit(ring.rules, last[lane]) { before.at(ring.rules, last[lane]) } else { 0 }
+        }
+    }
+  }
+
+  spec start = boards
   pits = u8.wrap(boards.own.count())
   var won = splat(0), landed = splat(0)
   if @in_own_row or ring.has_relays {
@@ -66,6 +111,35 @@ pub inline fn Capturer.apply<room>(
     if @in_own_row {
       won = @collect(edit boards.own, edit boards.other, true, spot)
     }
+  }
+
+  spec middle = boards
+  spec won_first = won
+  prove boards.own.count() == start.own.count() and boards.other.count() == start.other.count()
+  prove every lane in 0..lane_count {
+    if start.fits(ring.rules) and start.view(lane).is_valid(ring.rules) {
+      @has_collected(
+        rows_of(start.own, start.other, lane),
+        rows_of(middle.own, middle.other, lane),
+        true,
+        if @in_own_row { last[lane] } else { 255 },
+        won[lane],
+      )
+    }
+  }
+
+  prove every lane in 0..lane_count {
+    if start.fits(ring.rules) and start.view(lane).is_valid(ring.rules) {
+      is_board(rows_of(middle.other, middle.own, lane))
+    }
+  } by {
+    collecting_leaves_a_board(
+      self,
+      rows_of(start.own, start.other, lane),
+      rows_of(middle.own, middle.other, lane),
+      if @in_own_row { last[lane] } else { 255 },
+      won[lane],
+    )
   }
 
   if @in_other_row or ring.has_relays {
@@ -77,7 +151,51 @@ pub inline fn Capturer.apply<room>(
     }
   }
 
+  prove boards.own.count() == start.own.count() and boards.other.count() == start.other.count()
+  prove every lane in 0..lane_count {
+    if start.fits(ring.rules) and start.view(lane).is_valid(ring.rules) {
+      @has_collected(
+        rows_of(middle.other, middle.own, lane),
+        rows_of(boards.other, boards.own, lane),
+        false,
+        if @in_other_row { last[lane] -% ring.other_row } else { 255 },
+        won[lane] -% won_first[lane],
+      )
+    }
+  }
+
+  prove every lane in 0..lane_count {
+    if start.fits(ring.rules) and start.view(lane).is_valid(ring.rules) and ring.has_relays {
+      landed[lane]
+        == if is_pit(ring.rules, last[lane]) {
+          start.view(lane).at(ring.rules, last[lane])
+        } else {
+          0
+        }
+    }
+  }
+
   boards.own_store = add(boards.own_store, won)
+  prove every lane in 0..lane_count {
+    if @rule == ring.rules.capture
+        and start.fits(ring.rules)
+        and start.view(lane).is_valid(ring.rules) {
+      boards.view(lane) == start.view(lane).captured(ring.rules, last[lane])
+        and won[lane] == boards.own_store[lane] - start.own_store[lane]
+    }
+  } by {
+    both_rows_are_tried(
+      self,
+      ring.rules,
+      start.view(lane),
+      rows_of(middle.own, middle.other, lane),
+      boards.view(lane),
+      last[lane],
+      won_first[lane],
+      won[lane],
+    )
+  }
+
   (won, landed)
 }
 
@@ -90,15 +208,77 @@ inline fn Capturer.collect<room>(
   is_own_row: Bool,
   last: Spot,
 ) -> Row {
+  claim here.count() == (old here).count() and across.count() == (old across).count()
+  claim every lane in 0..lane_count {
+    (before, place) = (rows_of(old here, old across, lane), last.place[lane])
+    if @rule is not none
+        and is_board(before)
+        and (place >= here.count() or last.seeds[lane] == before.here[place]) {
+      @has_collected(before, rows_of(here, across, lane), is_own_row, place, result[lane])
+    }
+  }
+
+  spec start_here = here
+  spec start_across = across
   pits = u8.wrap(here.count())
   if not any_lane(lane => (last.place[lane] < pits) & @qualifies(last.seeds[lane])) {
+    prove every lane in 0..lane_count {
+      (rows, place) = (rows_of(here, across, lane), last.place[lane])
+      if @rule is not none
+          and is_board(rows)
+          and (place >= here.count() or last.seeds[lane] == rows.here[place]) {
+        @has_collected(rows, rows, is_own_row, place, 0)
+      }
+    } by {
+      nothing_qualifies(self, rows_of(here, across, lane), is_own_row, last.place[lane])
+    }
+
     return splat(0)
   }
 
   var capturing = lanes_where(lane => (last.place[lane] < pits) & @qualifies(last.seeds[lane]))
   if @chains {
     end = only(add(last.place, splat(1)), capturing)
-    return @collect_chain(edit here, edit across, is_own_row, end)
+    prove every lane in 0..lane_count {
+      end[lane]
+        == if last.place[lane] < pits and @qualifies(last.seeds[lane]) {
+          last.place[lane] + 1
+        } else {
+          0
+        }
+    }
+
+    won = @collect_chain(edit here, edit across, is_own_row, end)
+    prove every lane in 0..lane_count {
+      (rows, place) = (rows_of(start_here, start_across, lane), last.place[lane])
+      if @rule is not none
+          and is_board(rows)
+          and (place >= here.count() or last.seeds[lane] == rows.here[place]) {
+        @has_collected(rows, rows_of(here, across, lane), is_own_row, place, won[lane])
+      }
+    } by {
+      prove @has_collected(
+        rows_of(start_here, start_across, lane),
+        rows_of(here, across, lane),
+        is_own_row,
+        end[lane] -% 1,
+        won[lane],
+      )
+      if end[lane] == 0 {
+        prove rows_of(here, across, lane) == rows_of(start_here, start_across, lane)
+          and won[lane] == 0
+        nothing_qualifies(
+          self,
+          rows_of(start_here, start_across, lane),
+          is_own_row,
+          last.place[lane],
+        )
+      } else {
+        prove end[lane] -% 1 == last.place[lane]
+      }
+    }
+
+    return won
   }
 
   facing = across.seeds_facing(last.place)
@@ -115,20 +295,88 @@ inline fn Capturer.collect<room>(
     capturing = without(capturing, is_zero(left))
   }
 
-  emptied = select(capturing, last.place, splat(255))
+  chosen = select(capturing, last.place, splat(255))
+  won = only(add(taken_here, taken_across), capturing)
+  prove every lane in 0..lane_count {
+    (rows, place) = (rows_of(here, across, lane), last.place[lane])
+    if @rule is not none
+        and is_board(rows)
+        and (place >= here.count() or last.seeds[lane] == rows.here[place]) {
+      if place < rows.here.size and @wins_one_pit(rows, is_own_row, place) {
+        chosen[lane] == place and won[lane] == @one_pit_prize(rows, place) % 256
+      } else {
+        chosen[lane] == 255 and won[lane] == 0
+      }
+    }
+  } by {
+    prove capturing[lane] == 0 or capturing[lane] == 255
+  }
+
+  @empty_chosen(edit here, edit across, chosen)
+  prove every lane in 0..lane_count {
+    (rows, place) = (rows_of(start_here, start_across, lane), last.place[lane])
+    if @rule is not none
+        and is_board(rows)
+        and (place >= here.count() or last.seeds[lane] == rows.here[place]) {
+      @has_collected(rows, rows_of(here, across, lane), is_own_row, place, won[lane])
+    }
+  } by {
+    one_pit_is_won(
+      self,
+      rows_of(start_here, start_across, lane),
+      rows_of(here, across, lane),
+      is_own_row,
+      last.place[lane],
+      chosen[lane],
+      won[lane],
+    )
+  }
+
+  won
+}
+
+// Empties each lane's chosen pit, the one that faces it, or both.
+inline fn Capturer.empty_chosen<room>(
+  self,
+  edit here: Pits<room>,
+  edit across: Pits<room>,
+  chosen: Row,
+) {
+  claim here.count() == (old here).count() and across.count() == (old across).count()
+  claim if @rule is not none {
+    has_emptied(
+      old here,
+      here,
+      old across,
+      across,
+      chosen,
+      @takes_landing,
+      @takes_facing,
+      here.count(),
+    )
+  }
+
   if @takes_landing and @takes_facing {
     // One loop can use each comparison twice.
     for pit in 0..here.count() {
-      here.empty_if_chosen(pit, pit, emptied)
-      across.empty_if_chosen(across.facing(pit), pit, emptied)
+      invariant has_emptied(old here, here, old across, across, chosen, true, true, pit)
+
+      here.empty_if_chosen(pit, pit, chosen)
+      across.empty_if_chosen(across.facing(pit), pit, chosen)
     }
   } else if @takes_landing {
-    for pit in 0..here.count() { here.empty_if_chosen(pit, pit, emptied) }
-  } else {
-    for pit in 0..here.count() { across.empty_if_chosen(across.facing(pit), pit, emptied) }
-  }
+    for pit in 0..here.count() {
+      invariant has_emptied(old here, here, old across, across, chosen, true, false, pit)
 
-  only(add(taken_here, taken_across), capturing)
+      here.empty_if_chosen(pit, pit, chosen)
+    }
+  } else {
+    for pit in 0..here.count() {
+      invariant has_emptied(old here, here, old across, across, chosen, false, true, pit)
+
+      across.empty_if_chosen(across.facing(pit), pit, chosen)
+    }
+  }
 }
 
 // The same for chains, which run back from the pit before `end`.
@@ -139,6 +387,16 @@ inline fn Capturer.collect_chain<room>(
   is_own_row: Bool,
   end: Row,
 ) -> Row {
+  claim here.count() == (old here).count() and across.count() == (old across).count()
+  claim every lane in 0..lane_count {
+    before = rows_of(old here, old across, lane)
+    if @rule is not none and @chains and is_board(before) and end[lane] <= here.count() {
+      @has_collected(before, rows_of(here, across, lane), is_own_row, end[lane] -% 1, result[lane])
+    }
+  }
+
+  spec first_here = here
+  spec first_across = across
   var start = if @odd_bit == 0 {
     here.run_start(end, (pit, lane) => here.rows[pit][lane] -% @low >= @width)
   } else {
@@ -148,6 +406,13 @@ inline fn Capturer.collect_chain<room>(
   if @needs_facing_seeds {
     start =
       greatest(start, here.run_start(end, (pit, lane) => across.rows[here.facing(pit)][lane] == 0))
+  }
+
+  prove every lane in 0..lane_count {
+    rows = rows_of(here, across, lane)
+    if @rule is some(rule) and @chains and is_board(rows) and end[lane] <= here.count() {
+      is_chain(rule, rows, start[lane], end[lane])
+    }
   }
 
   var length = subtract(end, start), won = splat(0)
@@ -165,9 +430,42 @@ inline fn Capturer.collect_chain<room>(
     length = without(length, is_zero(left))
   }
 
+  prove every lane in 0..lane_count {
+    rows = rows_of(here, across, lane)
+    if @rule is not none and @chains and is_board(rows) and end[lane] <= here.count() {
+      length[lane]
+        == if @is_forfeited(rows, is_own_row, start[lane], end[lane]) {
+          0
+        } else {
+          end[lane] - start[lane]
+        }
+    }
+  } by {
+    nothing_is_emptied(here.lane(lane), start[lane])
+    nothing_is_emptied(across.lane(lane), start_across[lane])
+  }
+
   if @takes_landing { won = here.take_run(Run { start, length }) }
   if @takes_facing {
     won = add(won, across.take_run(Run { start: start_across, length }))
+  }
+
+  prove every lane in 0..lane_count {
+    rows = rows_of(first_here, first_across, lane)
+    if @rule is not none and @chains and is_board(rows) and end[lane] <= here.count() {
+      @has_collected(rows, rows_of(here, across, lane), is_own_row, end[lane] -% 1, won[lane])
+    }
+  } by {
+    chain_is_won(
+      self,
+      rows_of(first_here, first_across, lane),
+      rows_of(here, across, lane),
+      is_own_row,
+      start[lane],
+      end[lane],
+      length[lane],
+      won[lane],
+    )
   }
 
   won

@@ -174,6 +174,13 @@ pub spec fn emptied(row: [Int], from: Int, to: Int) -> List<Int> {
   row[..from] + range_list(from, to).map(_ => 0) + row[to..]
 }
 
+pub proof fn emptying_leaves(row: [Int], from: Int, to: Int) {
+  require 0 <= from <= to <= row.size, every seeds in row { seeds >= 0 }
+  claim 0 <= emptied(row, from, to).sum() <= row.sum()
+  claim is_empty(emptied(row, from, to)) == (emptied(row, from, to).sum() == 0)
+  claim is_empty(row) == (row.sum() == 0)
+}
+
 // What a capture leaves of the two rows.
 pub spec data Rows { here: List<Int>, across: List<Int> }
 
