@@ -32,7 +32,24 @@ pub type Dice {
   bits: [[u16; half]; 2],
 }
 
+// The counter that a lane's next roll stands for.
+pub spec fn Dice.counter(self, lane: Int) -> u32 {
+  require 0 <= lane < lane_count
+
+  @counters[lane % 4][lane / 4]
+}
+
+// Whether each lane's bits are those of its counter.
+pub spec fn Dice.is_drawn(self) -> Bool {
+  opaque
+
+  every lane in 0..lane_count { @bits[lane % 2][lane / 2] == hash(@counter(lane)) >> 16 }
+}
+
 pub inline fn Dice.new(seeds: [u32; lane_count]) -> Dice {
+  claim result.is_drawn()
+  claim every lane in 0..lane_count { result.counter(lane) == seeds[lane] +% stride }
+
   var dice = Dice { counters: [[0; quarter]; 4], bits: [[0; half]; 2] }
   for group in 0..4 {
     for k in 0..quarter { dice.counters[group][k] = seeds[4 * k + group] }
@@ -44,12 +61,20 @@ pub inline fn Dice.new(seeds: [u32; lane_count]) -> Dice {
 
 // Each lane's roll for its count. It stays the same until that lane advances.
 pub inline fn Dice.roll(self, counts: Row) -> Row {
+  claim if @is_drawn() {
+    every lane in 0..lane_count { result[lane] == roll(@counter(lane), counts[lane]) }
+  }
+
   var pairs = [u16(0); half]
   var even = [u16(0); half]
   var odd = [u16(0); half]
   var rolls = [u8(0); lane_count]
   for k in 0..half {
     pairs[k] = u16(counts[2 * k]) | (u16(counts[2 * k + 1]) << 8)
+  }
+
+  prove every k in 0..half {
+    pairs[k] & 0x00ff == counts[2 * k] and pairs[k] & 0xff00 == counts[2 * k + 1] * 256
   }
 
   for k in 0..half {
@@ -60,16 +85,35 @@ pub inline fn Dice.roll(self, counts: Row) -> Row {
     odd[k] = u16((u32(@bits[1][k]) * u32(pairs[k] & 0xff00)) >> 16)
   }
 
+  prove every k in 0..half {
+    even[k] == @bits[0][k] * counts[2 * k] / 0x1_0000 and even[k] < 256
+  }
+
+  prove every k in 0..half { odd[k] / 256 == @bits[1][k] * counts[2 * k + 1] / 0x1_0000 }
   for k in 0..half { pairs[k] = even[k] | (odd[k] & 0xff00) }
+  prove every k in 0..half {
+    u8.wrap(pairs[k]) == even[k] and u8.wrap(pairs[k] >> 8) == odd[k] / 256
+  }
+
   for k in 0..half {
     rolls[2 * k] = u8.wrap(pairs[k])
     rolls[2 * k + 1] = u8.wrap(pairs[k] >> 8)
   }
 
+  prove every lane in 0..lane_count {
+    rolls[lane] == @bits[lane % 2][lane / 2] * counts[lane] / 0x1_0000
+  } by {
+    cases lane % 2
+  }
+
+  proof unfold @is_drawn()
   rolls
 }
 
 pub inline fn Dice.advance(edit self) {
+  claim @is_drawn()
+  claim every lane in 0..lane_count { @counter(lane) == (old self).counter(lane) +% stride }
+
   for group in 0..4 {
     for k in 0..quarter { @counters[group][k] = @counters[group][k] +% stride }
   }
@@ -79,12 +123,24 @@ pub inline fn Dice.advance(edit self) {
 
 // Advances just the lanes in which `held` is 0.
 pub inline fn Dice.advance_unless(edit self, held: Row) {
+  claim @is_drawn()
+  claim every lane in 0..lane_count {
+    @counter(lane)
+      == if held[lane] == 0 { (old self).counter(lane) +% stride } else { (old self).counter(lane) }
+  }
+
   var words = [u32(0); quarter]
   for k in 0..quarter {
     words[k] = u32(held[4 * k])
       | (u32(held[4 * k + 1]) << 8)
       | (u32(held[4 * k + 2]) << 16)
       | (u32(held[4 * k + 3]) << 24)
+  }
+
+  prove every k in 0..quarter {
+    every group in 0..4 {
+      (words[k] & (u32(255) << (8 * group)) == 0) == (held[4 * k + group] == 0)
+    }
   }
 
   for group in 0..4 {
@@ -102,10 +158,23 @@ pub inline fn Dice.advance_unless(edit self, held: Row) {
 }
 
 inline fn Dice.draw(edit self) {
+  claim @is_drawn() and @counters == old @counters
+
   var words = [u32(0); quarter]
   for parity in 0..2 {
+    invariant every done in 0..parity {
+      every k in 0..half {
+        @bits[done][k] == hash(@counters[done + 2 * (k % 2)][k / 2]) >> 16
+      }
+    }
+
     for k in 0..quarter {
       words[k] = (hash(@counters[parity][k]) >> 16) | (hash(@counters[parity + 2][k]) & 0xffff_0000)
+    }
+
+    prove every k in 0..quarter {
+      u16.wrap(words[k]) == hash(@counters[parity][k]) >> 16
+        and u16.wrap(words[k] >> 16) == hash(@counters[parity + 2][k]) >> 16
     }
 
     for k in 0..quarter {
