@@ -13,7 +13,7 @@ pub fn moves_agree(take game: Game, edit rng: random.Rng) -> Bool {
   var position = referee.snapshot(game)
   while game.turn() is some(mover) {
     var playable = List<u8>()
-    referee.each_pit(position, (hole, is_playable) => {
+    referee.each_pit(position, (_, hole, is_playable) => {
       if is_playable { playable.push(hole) }
     })
 

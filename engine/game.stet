@@ -4,7 +4,7 @@ part proofs/game
 
 import ./board { Board, Player }
 import ./dice
-import ./game_model { Finish, Standing, choices, playable_before }
+import ./game_model { Finish, Standing, choices }
 import ./model
 import ./move { place_of, view_of }
 import ./rules { Goal, Rules, RulesError }
@@ -129,14 +129,14 @@ pub fn Game.legal_moves(self) -> List<Int> {
   // They're the model's choices, from the mover's left.
   claim if @state is :to_move(mover) {
     result.size == choices(@rules, view_of(@rules, @board, mover))
-      and every rank, pit in result { playable_left_of(@rules, @board, mover, pit) == rank }
+      and every rank, pit in result { @standing().playable_left_of(@rules, pit) == rank }
   }
 
   var pits = List<Int>()
   for pit in 0..@board.pits_per_side {
-    invariant if @state is :to_move(mover) {
-      pits.size == playable_left_of(@rules, @board, mover, pit)
-        and every rank, listed in pits { playable_left_of(@rules, @board, mover, listed) == rank }
+    invariant if @state is :to_move(_) {
+      pits.size == @standing().playable_left_of(@rules, pit)
+        and every rank, listed in pits { @standing().playable_left_of(@rules, listed) == rank }
     }
 
     if @is_legal(pit) { pits.push(pit) }

@@ -61,6 +61,12 @@ pub spec fn nth_playable(rules: Rules, view: View, rank: Int, end: Int) -> Int {
 // A game between two moves, which may have just ended.
 pub spec data Standing { view: View, mover: Player, quiet_moves: Int }
 
+// How many of the pits to the left of this one may be played.
+pub spec fn Standing.playable_left_of(self, rules: Rules, pit: Int) -> Int {
+  if not sows_leftward(rules, @mover) { return playable_before(rules, @view, pit) }
+  choices(rules, @view) - playable_before(rules, @view, rules.pits_per_side - pit)
+}
+
 pub spec fn Standing.end_reason(self, rules: Rules) -> EndReason? {
   if rules.target is some(target) and max(@view.own_store, @view.other_store) >= target {
     return :target_reached
@@ -192,6 +198,19 @@ pub spec fn Standing.played_out(self, rules: Rules, last_mover: Player, counter:
   if @end_reason(rules) is some(reason) { return @finish(rules, last_mover, reason) }
   next = @after(rules, @pick(rules, counter), rules.max_relays)
   next.played_out(rules, @mover, counter +% dice.stride)
+}
+
+pub proof fn seeds_give_choices(rules: Rules, view: View) {
+  require view.is_valid(rules)
+  claim if is_empty(view.own) {
+    choices(rules, view) == 0
+  } else if not is_empty(view.other) {
+    choices(rules, view) > 0
+  }
+
+  prove if not is_empty(view.other) {
+    every place in 0..view.own.size { view.is_playable(rules, place) == (view.own[place] != 0) }
+  }
 }
 
 pub proof fn playable_before_grows(rules: Rules, view: View, from: Int, to: Int) {

@@ -1,12 +1,23 @@
 // Positions as a few bytes each, and quick moves between them, for the search tree. game.stet and
 // move.stet have the plain version.
+
+part proofs/snapshot
+
 import masks
 
-import ./board { Player }
+import ./board { Player, max_pits_per_side }
 import ./capturer { Capturer }
 import ./game { Game }
+import ./game_model { Standing, choices }
+import ./laps as by_laps
+import ./model { Rows, View, chain_start, emptied, is_empty, is_pit, ring_size }
+import ./move { place_of }
 import ./ring { Ring }
-import ./rules { Rules }
+import ./rules { Capture, Rules }
+import ./snapshot_model {
+  first_pit, goes_backward, hole_at, is_in_row, is_move, is_open, mover_in, pit_hole, place_at,
+  row_in, standing_in, store_of, view_in,
+}
 
 // South's pits and then North's, each in the order that South sows them. Then South's store,
 // North's store, the quiet moves, and 255 if North is to move or 0 if South is. The rest is unused.
@@ -24,8 +35,11 @@ pub type Referee {
   sides: [Side; 2],
   ring: Ring,
   capturer: Capturer,
-  rules: Rules,
+  pub readonly rules: Rules,
 }
+  claim 1 <= @pits <= max_pits_per_side and @pits == @rules.pits_per_side and @size == 2 * @pits + 4
+  claim identical(@ring.rules, @rules) and @capturer.rule == @rules.capture
+  claim @sides[0].is_for(@rules, :south) and @sides[1].is_for(@rules, :north)
 
 // The place of a byte that never gets a seed.
 const unsown: u8 = 255
@@ -43,6 +57,10 @@ type Side {
 }
 
 pub fn Referee.new(rules: Rules) -> Referee {
+  require 1 <= rules.pits_per_side <= max_pits_per_side
+
+  claim identical(result.rules, rules)
+
   pits = u8(rules.pits_per_side)
   Referee {
     pits,
@@ -55,6 +73,10 @@ pub fn Referee.new(rules: Rules) -> Referee {
 }
 
 fn Side.new(rules: Rules, player: Player) -> Side {
+  require 1 <= rules.pits_per_side <= max_pits_per_side
+
+  claim result.is_for(rules, player)
+
   pits = rules.pits_per_side
   var side = Side {
     first_pit: u8(Int(player) * pits),
@@ -67,7 +89,12 @@ fn Side.new(rules: Rules, player: Player) -> Side {
 
   var size = 0
   for passed, owner in [player, player.other] {
+    invariant size == [0, model.other_row(rules), ring_size(rules)][passed]
+    invariant every place in 0..size { side.route[place] == hole_at(rules, player, place) }
+
     for pit in 0..pits {
+      invariant every place in 0..size + pit { side.route[place] == hole_at(rules, player, place) }
+
       side.route[size + pit] =
         u8(Int(owner) * pits + if side.goes_backward { pits - 1 - pit } else { pit })
     }
@@ -77,11 +104,28 @@ fn Side.new(rules: Rules, player: Player) -> Side {
   }
 
   for place in 0..size {
+    invariant every at in 0..size { side.route[at] == hole_at(rules, player, at) }
+    invariant every at in 0..place { side.route[size + at] == hole_at(rules, player, at) }
+    invariant every hole in 0..256 {
+      side.place[hole]
+        == if place_at(rules, player, hole) < place { place_at(rules, player, hole) } else { 255 }
+    }
+
+    proof snapshot_model.holes_have_places(rules, player, place)
+    prove every other in 0..256 {
+      if place_at(rules, player, other) == place { other == hole_at(rules, player, place) }
+    }
+
     hole = side.route[place]
     (side.route[size + place], side.place[hole]) = (hole, u8(place))
   }
 
   for hole in side.first_pit..side.first_pit + pits {
+    invariant every other in 0..256 {
+      has_bit(side.row_bits[other / chunk], other % chunk) == (side.first_pit <= other < hole)
+    }
+
+    proof setting_a_bit(side.row_bits[hole / chunk], hole % chunk)
     side.row_bits[hole / chunk] |= u32(1) << (hole % chunk)
   }
 
@@ -90,34 +134,82 @@ fn Side.new(rules: Rules, player: Player) -> Side {
 
 // A finished game is shown with South to move.
 pub fn Referee.snapshot(self, game: Game) -> Snapshot {
+  claim if identical(game.rules.value, @rules) and game.turn() is not none {
+    is_open(@rules, result) and standing_in(@rules, result) == game.standing()
+  }
+
   var position = [u8(0); 256]
-  for owner in Player.all {
-    for pit, count in game.row(owner) { position[@hole_of(owner, pit)] = count }
+  for done, owner in Player.all {
+    invariant if identical(game.rules.value, @rules) {
+      every player: Player {
+        if Int(player) < done { @has_side(position, game, player) }
+      }
+    }
+
+    for pit, count in game.row(owner) {
+      invariant if identical(game.rules.value, @rules) {
+        (owner == :south or @has_side(position, game, :south)) and every earlier in 0..pit {
+          position[@hole_of(owner, earlier)] == game.row(owner)[earlier]
+        }
+      }
+
+      position[@hole_of(owner, pit)] = count
+    }
+
     position[@sides[Int(owner)].store] = game.store(owner)
   }
 
   position[@size - 2] = game.quiet_moves
   position[@size - 1] = if game.turn() == :north { 255 } else { 0 }
+  proof if identical(game.rules.value, @rules) and game.turn() is not none {
+    snapshot_shows(self, game, position)
+  }
+
   position
 }
 
 pub inline fn Referee.hole_of(self, owner: Player, pit: Int) -> u8 {
+  claim if 0 <= pit < @pits {
+    result
+      == first_pit(@rules, owner)
+        + if @rules.direction == :clockwise { @pits - 1 - pit } else { pit }
+  }
+
   along = if @rules.direction == :clockwise { @pits - 1 - pit } else { pit }
   u8(@sides[Int(owner)].first_pit + along)
 }
 
 pub inline fn Referee.turn(self, position: Snapshot) -> Player {
+  claim result == mover_in(@rules, position)
+
   if position[@size - 1] == 0 { :south } else { :north }
 }
 
-// Calls `visit` with each of the mover's holes, from their left, and whether it may be played.
-pub inline fn Referee.each_pit(self, position: Snapshot, visit: fn(u8, Bool)) {
+// Calls `visit` with each of the mover's pits, its hole, and whether it may be played.
+pub inline fn Referee.each_pit(self, position: Snapshot, visit: fn(Int, u8, Bool)) {
   mover = @turn(position)
   must_feed = @rules.must_feed and not @has_seeds(position, mover.other)
   for pit in 0..Int(@pits) {
     hole = @hole_of(mover, pit)
-    visit(hole, position[hole] > if must_feed { @too_few_to_feed(mover, hole) } else { 0 })
+    visit(pit, hole, @is_playable(position, mover, hole, must_feed))
   }
+}
+
+inline fn Referee.is_playable(
+  self,
+  position: Snapshot,
+  mover: Player,
+  hole: u8,
+  must_feed: Bool,
+) -> Bool {
+  spec view = view_in(@rules, position, mover)
+
+  claim if is_in_row(@rules, mover, hole)
+      and must_feed == (@rules.must_feed and is_empty(view.other)) {
+    result == view.is_playable(@rules, place_at(@rules, mover, hole))
+  }
+
+  position[hole] > if must_feed { @too_few_to_feed(mover, hole) } else { 0 }
 }
 
 inline fn Referee.too_few_to_feed(self, mover: Player, hole: u8) -> u8 {
@@ -125,15 +217,30 @@ inline fn Referee.too_few_to_feed(self, mover: Player, hole: u8) -> u8 {
 }
 
 inline fn Referee.has_seeds(self, position: Snapshot, owner: Player) -> Bool {
-  var found: u32 = 0
-  for at in 0..@size by chunk {
-    found |= masks.bitmask_x32(k => position[at + k] != 0) & @sides[Int(owner)].row_bits[at / chunk]
+  claim every mover: Player {
+    result == not is_empty(row_in(@rules, position, mover, owner))
   }
 
+  var found: u32 = 0
+  for at in 0..@size by chunk {
+    invariant (found == 0)
+      == every hole in 0..min(at, 256) { position[hole] == 0 or not is_in_row(@rules, owner, hole) }
+
+    filled = masks.bitmask_x32(k => position[at + k] != 0)
+    proof chunk_is_scanned(self, position, owner, at, filled)
+    found |= filled & @sides[Int(owner)].row_bits[at / chunk]
+  }
+
+  prove (found == 0)
+    == every hole in 0..256 { position[hole] == 0 or not is_in_row(@rules, owner, hole) }
+  proof row_is_empty(@rules, position, :south, owner)
+  proof row_is_empty(@rules, position, :north, owner)
   found != 0
 }
 
 fn Referee.row_total(self, position: Snapshot, owner: Player) -> Int {
+  claim every mover: Player { result == row_in(@rules, position, mover, owner).sum() }
+
   first = Int(@sides[Int(owner)].first_pit)
   position[first..first + @pits].sum(count => Int(count))
 }
@@ -141,39 +248,81 @@ fn Referee.row_total(self, position: Snapshot, owner: Player) -> Int {
 // The seeds that each player ends a game with.
 pub data Score { south: Int, north: Int }
 
+pub spec fn Score.is_of(self, as_south_sees_it: View) -> Bool {
+  @south == as_south_sees_it.own_store and @north == as_south_sees_it.other_store
+}
+
 // Plays a legal move, and returns the score if that ends the game. The position is then of no use.
 pub inline fn Referee.play(self, edit position: Snapshot, hole: u8) -> Score? {
+  proved require is_open(@rules, position), is_move(@rules, position, hole)
+
+  spec before = standing_in(@rules, old position)
+  spec next = before.after(@rules, place_at(@rules, before.mover, hole), @rules.max_relays)
+
+  // It does just what the model says, so no seed is created or lost.
+  claim match next.end_reason(@rules) {
+    none => result is none and is_open(@rules, position) and standing_in(@rules, position) == next
+    some(reason) =>
+      result is some(score) and score.is_of(next.finish(@rules, before.mover, reason).view)
+  }
+
+  spec start = position
   mover = @turn(position)
   stored = @stores(position)
   again = @make(edit position, mover, hole)
+  spec made = position
   stores = @stores(position)
-  if @rules.target is some(target) and max(stores.south, stores.north) >= target { return stores }
+  if @rules.target is some(target) and max(stores.south, stores.north) >= target {
+    proof target_is_reached(@rules, start, made, hole, again)
+    return stores
+  }
 
   quiet_moves =
     (position[@size - 2] + 1) * u8((stores.south == stored.south) & (stores.north == stored.north))
   all_have_seeds = @has_seeds(position, :south) & @has_seeds(position, :north)
   position[@size - 2] = quiet_moves
   position[@size - 1] ^= if again { 0 } else { 255 }
+  spec handed = position
   if quiet_moves < @rules.max_quiet_moves and (all_have_seeds or @goes_on(edit position)) {
+    proof game_goes_on(@rules, start, made, handed, position, hole, again)
     return none
   }
 
+  proof game_ends(@rules, start, made, handed, position, hole, again)
   @share_leftovers(position, mover)
 }
 
 // Whether a game with an empty row goes on, after a pass if one is due.
 fn Referee.goes_on(self, edit position: Snapshot) -> Bool {
+  claim if @rules.ending == :either_row_empty {
+    not result and position == old position
+  } else {
+    has_passed(@rules, old position, position)
+      and result == (choices(@rules, standing_in(@rules, position).view) > 0)
+  }
+
   if @rules.ending == :either_row_empty { return false }
   if @rules.ending == :both_stuck and not @has_seeds(position, @turn(position)) {
     position[@size - 1] ^= 255
   }
 
-  var choices = 0
-  @each_pit(position, (_, is_playable) => { choices += Int(is_playable) })
-  choices > 0
+  var playable = 0
+  @each_pit(position, (pit, _, is_playable) => {
+    invariant playable == standing_in(@rules, position).playable_left_of(@rules, pit)
+
+    proof pits_are_counted(@rules, position, pit)
+    playable += Int(is_playable)
+  })
+
+  playable > 0
 }
 
 fn Referee.share_leftovers(self, position: Snapshot, last_mover: Player) -> Score {
+  spec standing = standing_in(@rules, position)
+
+  claim result.south == standing.store(:south) + standing.leftovers(@rules, last_mover, :south)
+  claim result.north == standing.store(:north) + standing.leftovers(@rules, last_mover, :north)
+
   (south, north) = (@row_total(position, :south), @row_total(position, :north))
   (to_south, to_north) = match @rules.leftovers {
     :to_owner => (south, north)
@@ -187,15 +336,40 @@ fn Referee.share_leftovers(self, position: Snapshot, last_mover: Player) -> Scor
 }
 
 inline fn Referee.stores(self, position: Snapshot) -> Score {
+  claim result.south == position[store_of(@rules, :south)]
+    and result.north == position[store_of(@rules, :north)]
+
   Score { south: position[@sides[0].store], north: position[@sides[1].store] }
 }
 
 // Sows a pit, with any relays and captures, and returns whether that earns another turn.
 inline fn Referee.make(self, edit position: Snapshot, mover: Player, first: u8) -> Bool {
+  proved require view_in(@rules, position, mover).is_valid(@rules), first < 2 * @pits
+
+  spec move = view_in(@rules, old position, mover)
+    .moved(@rules, place_at(@rules, mover, first), @rules.max_relays)
+
+  claim view_in(@rules, position, mover) == move.view and result == move.again
+  claim @keeps_the_rest(old position, position)
+
   side = @sides[Int(mover)]
   var hole = first
-  for _ in 0..=@rules.max_relays {
-    hole = @sow(edit position, side, hole)
+  for relay in 0..=@rules.max_relays {
+    invariant hole < 2 * @pits
+      and view_in(@rules, position, mover).is_valid(@rules)
+      and @keeps_the_rest(old position, position)
+    invariant view_in(@rules, position, mover)
+        .moved(@rules, place_at(@rules, mover, hole), @rules.max_relays - relay)
+      == move
+
+    proof model.move_goes(
+      @rules,
+      view_in(@rules, position, mover),
+      place_at(@rules, mover, hole),
+      @rules.max_relays - relay,
+    )
+    hole = @sow(edit position, mover, hole)
+    proof seed_has_fallen(self, position, mover, hole)
     if hole >= 2 * @pits { return @rules.extra_turn_in_store & (hole == side.store) }
     is_own_row = hole -% side.first_pit < @pits
     may_capture = if is_own_row { @capturer.in_own_row } else { @capturer.in_other_row }
@@ -211,13 +385,35 @@ inline fn Referee.make(self, edit position: Snapshot, mover: Player, first: u8) 
 }
 
 // Sows a pit as a lane does, and returns the hole where the last seed fell.
-inline fn Referee.sow(self, edit position: Snapshot, side: Side, origin: u8) -> u8 {
+inline fn Referee.sow(self, edit position: Snapshot, mover: Player, origin: u8) -> u8 {
+  proved require view_in(@rules, position, mover).is_valid(@rules), origin < 2 * @pits
+
+  spec before = view_in(@rules, old position, mover)
+  spec from = place_at(@rules, mover, origin)
+
+  claim view_in(@rules, position, mover) == before.sown(@rules, from, before.at(@rules, from))
+  claim place_at(@rules, mover, result) == model.landing(@rules, from, before.at(@rules, from))
+  claim @keeps_the_rest(old position, position)
+
+  side = @sides[Int(mover)]
+  prove side.is_for(@rules, mover)
   laps = @ring.laps_in(position[origin])
   start = side.place[origin]
   last = side.route[Int(start) + position[origin] - Int(laps) * @ring.lap]
   span = side.place[last] -% start
   refill = if @rules.skips_origin { 0 } else { laps }
+  spec rest = position[origin] - laps * @ring.lap
+  proof route_leads_on(@rules, side, mover, from, rest)
   for at in 0..@size by chunk {
+    invariant every hole in 0..256 {
+      position[hole]
+        == if hole < at {
+          byte_after((old position)[hole], side.place[hole], start, span, laps, refill)
+        } else {
+          (old position)[hole]
+        }
+    }
+
     var places = [u8(0); chunk], seeds = [u8(0); chunk]
     for k in 0..chunk {
       (places[k], seeds[k]) = (side.place[at + k], position[at + k])
@@ -228,9 +424,19 @@ inline fn Referee.sow(self, edit position: Snapshot, side: Side, origin: u8) -> 
       seeds[k] = if places[k] == start { refill } else { seeds[k] +% gain }
     }
 
+    prove every k in 0..chunk {
+      seeds[k] == byte_after(position[at + k], side.place[at + k], start, span, laps, refill)
+    }
+
     for k in 0..chunk { position[at + k] = seeds[k] }
   }
 
+  prove every hole in 0..256 {
+    position[hole]
+      == byte_after((old position)[hole], place_at(@rules, mover, hole), start, span, laps, refill)
+  }
+
+  proof bytes_are_sown(@rules, old position, position, mover, origin, span, laps, refill, rest)
   last
 }
 
@@ -242,12 +448,28 @@ inline fn Referee.capture(
   last: u8,
   is_own_row: Bool,
 ) -> Bool {
+  proved require view_in(@rules, position, mover).is_valid(@rules), last < 2 * @pits
+  proved require is_own_row == is_in_row(@rules, mover, last)
+  proved require if is_own_row { @capturer.in_own_row } else { @capturer.in_other_row }
+
+  spec before = view_in(@rules, old position, mover)
+
+  claim view_in(@rules, position, mover) == before.captured(@rules, place_at(@rules, mover, last))
+  claim result == (view_in(@rules, position, mover).own_store > before.own_store)
+  claim @keeps_the_rest(old position, position) and (result or position == old position)
+
   (side, rule) = (@sides[Int(mover)], @capturer)
+  prove side.is_for(@rules, mover)
+  spec chain = chain_at(@rules, position, mover, last)
   back = if side.goes_backward { 1 } else { -1 }
   along = Int(if last < @pits { last } else { last - @pits })
   longest = if not rule.chains { 1 } else if side.goes_backward { @pits - along } else { along + 1 }
   var length = 0, taken_here = 0, taken_across = 0
   while length < longest {
+    invariant 0 <= length <= longest and chain.has_grown(length)
+    invariant taken_here == chain.taken_here(length) and taken_across == chain.taken_across(length)
+
+    proof chain_grows(@rules, position, mover, last, length)
     hole = last + back * length
     (seeds, facing) = (position[hole], position[@facing(hole)])
     if not rule.qualifies(seeds) or (rule.needs_facing_seeds and facing == 0) { break }
@@ -256,16 +478,28 @@ inline fn Referee.capture(
     length += 1
   }
 
+  prove length == chain.length()
+  proof chain_decides(@rules, position, mover, last)
   if taken_here + taken_across == 0 { return false }
   theirs = if is_own_row { taken_across } else { taken_here }
   if rule.spares_last_seeds and theirs == @row_total(position, mover.other) { return false }
   for link in 0..length {
+    invariant every hole in 0..256 {
+      position[hole]
+        == if is_taken(@rules, chain.rule, mover, last, link, hole) {
+          0
+        } else {
+          (old position)[hole]
+        }
+    }
+
     hole = last + back * link
     if rule.takes_landing { position[hole] = 0 }
     if rule.takes_facing { position[@facing(hole)] = 0 }
   }
 
   position[side.store] += u8(taken_here + taken_across)
+  proof chain_is_taken(@rules, old position, position, mover, last)
   true
 }
 

@@ -304,7 +304,7 @@ fn Tree.add_fork(edit self) -> Int {
   first = @moves.size
   var end = first
   @moves.grow_by(@referee.pits, C.from_int(0))
-  @referee.each_pit(@leaf, (hole, is_playable) => {
+  @referee.each_pit(@leaf, (_, hole, is_playable) => {
     @moves[end] = C.from_int(hole)
     end += Int(is_playable)
   })

@@ -1,15 +1,6 @@
 // Why a Game goes as the model says.
 part of game
 
-// How many of the pits to the left of this one may be played.
-spec fn playable_left_of(rules: Rules, board: Board, mover: Player, pit: Int) -> Int {
-  require board.pits_per_side == rules.pits_per_side
-
-  view = view_of(rules, board, mover)
-  if not model.sows_leftward(rules, mover) { return playable_before(rules, view, pit) }
-  choices(rules, view) - playable_before(rules, view, rules.pits_per_side - pit)
-}
-
 // The game with `next` to move, unless that player has to pass.
 spec fn standing_for(rules: Rules, board: Board, next: Player, quiet_moves: Int) -> Standing {
   require board.pits_per_side == rules.pits_per_side
@@ -73,7 +64,7 @@ proof fn roll_picks(game: Game, counter: u32, pit: Int) {
 
   spec mover = game.standing().mover
 
-  require playable_left_of(game.rules, game.board, mover, pit)
+  require game.standing().playable_left_of(game.rules, pit)
     == dice.roll(counter, u8(choices(game.rules, game.standing().view)))
 
   claim place_of(game.rules, mover, pit) == game.standing().pick(game.rules, counter)
