@@ -57,5 +57,10 @@ pub inline fn toggle(a: Row, b: Row) -> Row { by_lane(lane => a[lane] ^ b[lane])
 
 // This goes bit by bit, which takes a third as long as a choice between whole bytes does.
 pub inline fn select(mask: Mask, if_true: Row, if_false: Row) -> Row {
+  claim every lane in 0..lane_count {
+    (if mask[lane] == 255 { result[lane] == if_true[lane] })
+      and if mask[lane] == 0 { result[lane] == if_false[lane] }
+  }
+
   by_lane(lane => (if_true[lane] & mask[lane]) | (if_false[lane] & ~mask[lane]))
 }

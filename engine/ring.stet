@@ -34,9 +34,23 @@ pub spec fn Boards.view(self, lane: Int) -> View {
   }
 }
 
+pub spec fn Boards.is_in(self, holes: [Row]) -> Bool {
+  pits = @own.count()
+  holes.size >= 2 * pits + 2
+    and holes[2 * pits] == @own_store
+    and holes[2 * pits + 1] == @other_store
+    and every pit in 0..pits {
+      holes[pit] == @own.rows[pit] and holes[pits + pit] == @other.rows[pit]
+    }
+}
+
 // `holes` has the mover's pits, the other player's, the mover's store and the other store, in that
 // order.
 pub inline fn Boards.load(holes: [Row]) -> Boards<room> {
+  spec count = holes.size / 2 - 1
+
+  claim result.own.count() == count and result.other.count() == count and result.is_in(holes)
+
   pits = holes.size / 2 - 1
   Boards {
     own: Pits<room>.load(holes[..pits]),
@@ -47,8 +61,17 @@ pub inline fn Boards.load(holes: [Row]) -> Boards<room> {
 }
 
 pub inline fn Boards.save(self, edit holes: [Row]) {
+  claim @is_in(holes)
+  claim every hole in 2 * @own.count() + 2..holes.size { holes[hole] == (old holes)[hole] }
+
   pits = @own.count()
   for pit in 0..pits {
+    invariant every at in 0..pit {
+      pits + at < holes.size and holes[at] == @own.rows[at] and holes[pits + at] == @other.rows[at]
+    }
+
+    invariant every hole in 2 * pits..holes.size { holes[hole] == (old holes)[hole] }
+
     (holes[pit], holes[pits + pit]) = (@own.rows[pit], @other.rows[pit])
   }
 
