@@ -5,6 +5,7 @@ part proofs/snapshot
 
 import masks
 
+import ./bits { has_bit }
 import ./board { Player, max_pits_per_side }
 import ./capturer { Capturer }
 import ./game { Game }
@@ -125,7 +126,7 @@ fn Side.new(rules: Rules, player: Player) -> Side {
       has_bit(side.row_bits[other / chunk], other % chunk) == (side.first_pit <= other < hole)
     }
 
-    proof setting_a_bit(side.row_bits[hole / chunk], hole % chunk)
+    proof bits.setting_a_bit(side.row_bits[hole / chunk], hole % chunk)
     side.row_bits[hole / chunk] |= u32(1) << (hole % chunk)
   }
 

@@ -1,35 +1,6 @@
 // Why a move on a snapshot is the model's.
 part of snapshot
 
-spec fn has_bit(bits: u32, bit: Int) -> Bool {
-  opaque
-
-  require 0 <= bit < 32
-  claim if bits == 0 { not result }
-
-  (bits >> bit) & 1 == 1
-}
-
-proof fn setting_a_bit(bits: u32, set: Int) {
-  require 0 <= set < 32
-  claim every bit in 0..32 {
-    has_bit(bits | (u32(1) << set), bit) == (bit == set or has_bit(bits, bit))
-  }
-
-  prove every bit in 0..32 {
-    (((bits | (u32(1) << set)) >> bit) & 1 == 1) == (bit == set or (bits >> bit) & 1 == 1)
-  } by bits
-}
-
-proof fn sharing_a_bit(a: u32, b: u32) {
-  claim (a & b == 0) == every bit in 0..32 { not has_bit(a, bit) or not has_bit(b, bit) }
-
-  prove (a & b == 0) == every bit in 0..32 { (a >> bit) & 1 == 0 or (b >> bit) & 1 == 0 } by bits
-  prove every bit in 0..32 {
-    has_bit(a, bit) == ((a >> bit) & 1 != 0) and has_bit(b, bit) == ((b >> bit) & 1 != 0)
-  }
-}
-
 spec fn Side.is_for(self, rules: Rules, player: Player) -> Bool {
   1 <= rules.pits_per_side <= 126
     and @first_pit == first_pit(rules, player)
@@ -98,7 +69,7 @@ proof fn chunk_is_scanned(
     }
 
   row = referee.sides[Int(owner)].row_bits[at / chunk]
-  sharing_a_bit(filled, row)
+  bits.sharing_a_bit(filled, row)
   prove every k in 0..chunk { has_bit(filled, k) == (position[at + k] != 0) }
   prove every k in 0..chunk { has_bit(row, k) == is_in_row(referee.rules, owner, at + k) } by {
     prove (at + k) / chunk == at / chunk and (at + k) % chunk == k
