@@ -10,15 +10,19 @@ import ../engine/snapshot { Referee, Score }
 // Plays a game at random in both versions, and compares them after every move.
 pub fn moves_agree(take game: Game, edit rng: random.Rng) -> Bool {
   referee = Referee(game.rules)
-  var position = referee.snapshot(game)
   while game.turn() is some(mover) {
-    var playable = List<u8>()
+    invariant identical(game.rules.value, referee.rules)
+
+    var position = referee.snapshot(game), playable = List<u8>()
     referee.each_pit(position, (_, hole, is_playable) => {
       if is_playable { playable.push(hole) }
     })
 
     if playable != game.legal_moves().map(pit => referee.hole_of(mover, pit)) { return false }
-    score = referee.play(edit position, referee.hole_of(mover, play_any(edit game, edit rng)))
+    pit = any_move(game, edit rng)
+    proof snapshot.moves_match(referee, game, position, pit)
+    score = referee.play(edit position, referee.hole_of(mover, pit))
+    game.play(pit)
     if score != game.outcome().map(ended => Score { south: ended.south, north: ended.north }) {
       return false
     }
@@ -41,6 +45,9 @@ pub fn lanes_agree(start: Game, edit rng: random.Rng) -> Bool {
     var game = copy start, expected = List<Game>(), seeds = [u32(0); lane_count]
     batch.clear()
     while batch.size < size {
+      invariant identical(game.rules.value, referee.rules) and game.turn() is not none
+      invariant identical(batch.rules, referee.rules) and batch.is_loaded()
+
       batch.add(referee.snapshot(game), min(rng.between(1, 5), size - batch.size))
       for lane in expected.size..batch.size {
         seeds[lane] = u32.wrap(rng.next())
@@ -48,7 +55,7 @@ pub fn lanes_agree(start: Game, edit rng: random.Rng) -> Bool {
         _ = expected[lane].play_out(seeds[lane])
       }
 
-      _ = play_any(edit game, edit rng)
+      game.play(any_move(game, edit rng))
       if game.turn() is none { game = start }
     }
 
@@ -67,9 +74,9 @@ pub fn lanes_agree(start: Game, edit rng: random.Rng) -> Bool {
   true
 }
 
-// Plays a random move, and returns its pit.
-fn play_any(edit game: Game, edit rng: random.Rng) -> Int {
-  pit = rng.choice(game.legal_moves()) else panic("the game isn't over")
-  game.play(pit) catch _ { panic("a listed move is legal") }
-  pit
+fn any_move(game: Game, edit rng: random.Rng) -> Int {
+  claim game.is_legal(result)
+
+  pits = game.legal_moves()
+  pits[rng.below(pits.size)]
 }

@@ -3,8 +3,9 @@ import random
 
 import ./batch { Batch }
 import ./game { Game }
+import ./game_model
 import ./lanes { lane_count }
-import ./tree { Count, Node, Walk, Tree, Verdict }
+import ./tree as trees { Count, Node, Walk, Tree, Verdict }
 
 pub data Strength {
   // How many playouts a move may draw on. Time goes up in proportion.
@@ -34,24 +35,24 @@ pub fn Opponent.new(strength: Strength = Strength {}, seed: i128 = 0) -> Opponen
 
 // Picks a pit for the player whose turn it is, or returns none if the game is over.
 pub fn Opponent.choose(edit self, game: Game) -> Int? {
+  claim terminates
+  claim never panics except [trees.solved_move_taken]
   claim if result is some(pit) { game.is_legal(pit) } else { game.outcome() is not none }
 
   if game.legal_moves() is [only_pit] { return only_pit }
   @advise(game).first()?.pit
 }
 
-// A playout adds at most 126 moves to the tree, so up to here its counts and indexes fit in 32
-// bits.
-const most_narrow_playouts = 1 << 24
-
 // Rates each legal move, and lists the best first.
 pub fn Opponent.advise(edit self, game: Game) -> List<Advice> {
+  claim terminates
+  claim never panics except [trees.solved_move_taken]
   claim result.size == game.legal_moves().size
   claim every advice in result { game.is_legal(advice.pit) }
 
   if game.turn() is none { return [] }
 
-  first_moves = if @strength.playouts <= most_narrow_playouts {
+  first_moves = if @strength.playouts <= u32.most_playouts() {
     search<u32>(game, @strength, edit @rng).first_moves()
   } else {
     search<Int>(game, @strength, edit @rng).first_moves()
@@ -90,19 +91,56 @@ fn playouts_per_leaf(strength: Strength) -> Int { (strength.playouts / 500).clam
 // A walk whose playouts are in the batch, in the lanes from `from` up to `to`.
 type Booking { walk: Walk, from: Int, to: Int }
 
+// Whether each booking has some of these lanes, and comes after the one before it.
+spec fn are_in_order(bookings: [Booking], lanes: Int) -> Bool {
+  (every booking in bookings { 0 <= booking.from < booking.to <= lanes })
+    and every at in 1..bookings.size {
+      bookings[at - 1].to <= bookings[at].from
+        and bookings[at - 1].walk.to <= bookings[at].walk.from
+    }
+}
+
 // Searches until the playouts are used up, or the position is solved.
 simd fn search<C: Count>(game: Game, strength: Strength, edit rng: random.Rng) -> Tree<C> {
+  proved require game.turn() is not none
+
+  claim terminates
+  claim never panics except [trees.solved_move_taken]
+  claim result.root_moves() == game_model.choices(game.rules, game.standing().view)
+
   var tree = Tree<C>.new(game, strength.exploration, strength.max_positions)
   var batch = Batch.for_winners(game), bookings = List<Booking>(), seeds = [u32(0); lane_count]
-  var left = strength.playouts
+  var left = min(strength.playouts, C.most_playouts())
   per_leaf = playouts_per_leaf(strength)
   tree.expect_walks(strength.playouts / per_leaf)
+  spec moves = tree.root_moves()
   while left > 0 and not tree.is_solved {
+    decreases left
+    invariant identical(tree.referee.rules, game.rules.value)
+      and identical(batch.rules, game.rules.value)
+    invariant tree.root_moves() == moves and tree.stale_count == 0
+    invariant 0 <= left <= C.most_playouts() - tree.visits
+
+    spec left_before = left
     batch.clear()
     bookings.clear()
     tree.forget_walks()
     for edit seed in seeds { seed = u32.wrap(rng.next()) }
     while left > 0 and batch.size < lane_count and not tree.is_solved {
+      decreases left
+      invariant identical(tree.referee.rules, game.rules.value)
+        and identical(batch.rules, game.rules.value)
+      invariant tree.root_moves() == moves and tree.stale_count == 0
+      invariant 0 <= left <= C.most_playouts() - tree.visits and batch.is_loaded()
+      invariant left < left_before
+        or (left == left_before and batch.size == 0 and not tree.is_solved)
+      invariant tree.recorded + batch.size <= tree.visits
+      invariant every booking in bookings {
+        tree.has_walk(booking.walk) and booking.walk.to <= tree.step_count()
+      }
+
+      invariant are_in_order(bookings, batch.size)
+
       playouts = min(min(per_leaf, left), lane_count - batch.size)
       left -= playouts
       walk = tree.descend(playouts, edit rng)
@@ -118,9 +156,22 @@ simd fn search<C: Count>(game: Game, strength: Strength, edit rng: random.Rng) -
 
     batch.play_out(seeds)
     south_points = batch.south_points()
-    for booking in bookings {
+    for done, booking in bookings {
+      invariant identical(tree.referee.rules, game.rules.value) and tree.root_moves() == moves
+      invariant left <= C.most_playouts() - tree.visits
+      invariant every later in bookings { tree.has_walk(later.walk) }
+      invariant if done < bookings.size {
+        tree.stale_count <= bookings[done].walk.from
+          and tree.recorded + batch.size - bookings[done].from <= tree.visits
+      }
+
       var points = 0
-      for lane in booking.from..booking.to { points += south_points[lane] }
+      for lane in booking.from..booking.to {
+        invariant 0 <= points <= 2 * (lane - booking.from)
+
+        points += south_points[lane]
+      }
+
       tree.record(booking.walk, booking.to - booking.from, points)
     }
 

@@ -133,6 +133,18 @@ fn Side.new(rules: Rules, player: Player) -> Side {
   side
 }
 
+// A snapshot has the same legal moves as its game.
+pub proof fn moves_match(referee: Referee, game: Game, position: Snapshot, pit: Int) {
+  require identical(game.rules.value, referee.rules), 0 <= pit < referee.pits
+  require game.turn() is not none, standing_in(referee.rules, position) == game.standing()
+  claim game.is_legal(pit)
+    == is_move(referee.rules, position, referee.hole_of(game.standing().mover, pit))
+
+  mover = game.standing().mover
+  prove place_at(referee.rules, mover, referee.hole_of(mover, pit))
+    == place_of(referee.rules, mover, pit)
+}
+
 // A finished game is shown with South to move.
 pub fn Referee.snapshot(self, game: Game) -> Snapshot {
   claim if identical(game.rules.value, @rules) and game.turn() is not none {
@@ -250,7 +262,10 @@ fn Referee.row_total(self, position: Snapshot, owner: Player) -> Int {
 pub data Score { south: Int, north: Int }
 
 pub spec fn Score.is_of(self, as_south_sees_it: View) -> Bool {
-  @south == as_south_sees_it.own_store and @north == as_south_sees_it.other_store
+  @south == as_south_sees_it.own_store
+    and @north == as_south_sees_it.other_store
+    and 0 <= @south <= 255
+    and 0 <= @north <= 255
 }
 
 // Plays a legal move, and returns the score if that ends the game. The position is then of no use.
@@ -259,6 +274,9 @@ pub inline fn Referee.play(self, edit position: Snapshot, hole: u8) -> Score? {
 
   spec before = standing_in(@rules, old position)
   spec next = before.after(@rules, place_at(@rules, before.mover, hole), @rules.max_relays)
+
+  claim terminates
+  claim never panics
 
   // It does just what the model says, so no seed is created or lost.
   claim match next.end_reason(@rules) {

@@ -2,13 +2,19 @@
 //
 // It keeps each move's promise, and each position's most promising move. So a walk down the tree
 // only has to follow links, and the arithmetic that prepares for the next walk doesn't hold it up.
+
+part proofs/tree
+
 import random
 
 import ./board { Player }
 import ./game { Game, winner }
+import ./game_model { choices }
+import ./model
 import ./promise { Change, best_of, curiosity, hopeless, promise_of, widest_scan }
-import ./rules { Goal }
+import ./rules { Goal, Rules }
 import ./snapshot { Referee, Snapshot, chunk }
+import ./snapshot_model { is_move, is_open, standing_in }
 
 // How a game ends for one player.
 pub table Verdict | points: Int | for_other: Verdict {
@@ -25,16 +31,25 @@ fn verdict_for(player: Player, winner: Player?) -> Verdict {
 pub trait Count: Plain {
   from_int(number: Int) -> Self
   int(self) -> Int
+
+  // The longest search whose counts and indexes all fit.
+  most_playouts() -> Int
 }
 
 pub u32 is Count {
   fn from_int(number: Int) -> u32 { u32(number) }
   fn int(self) -> Int { self }
+
+  // A playout adds at most 126 moves to the tree.
+  fn most_playouts() -> Int { 1 << 24 }
 }
 
 pub Int is Count {
   fn from_int(number: Int) -> Int { number }
   fn int(self) -> Int { self }
+
+  // A playout earns at most 2 points.
+  fn most_playouts() -> Int { 1 << 61 }
 }
 
 // A move that has been tried, and how its playouts went.
@@ -101,17 +116,79 @@ pub type Tree<C: Count> {
   steps: List<Step<C>> = [],
   // The first `stale_count` of these are the moves whose promises are out of date.
   stale: List<Step<C>> = [],
-  stale_count: Int = 0,
-  visits: Int = 0,
+  pub readonly stale_count: Int = 0,
+  pub readonly visits: Int = 0,
   pub readonly is_solved: Bool = false,
   // One for each scale.
   curiosities: [F64; 64],
-  referee: Referee,
+  pub readonly referee: Referee,
   goal: Goal,
   max_size: Size,
+  // For the proofs: each fork's position, each move's fork, each node's move, how many playouts
+  // have come in, and how many legal moves the game has.
+  games: ProofOnly<List<Snapshot>> = proof_only([]),
+  owners: ProofOnly<List<Int>> = proof_only([]),
+  slots: ProofOnly<List<Int>> = proof_only([]),
+  pub readonly recorded: ProofOnly<Int> = proof_only(0),
+}
+  // Its counts and indexes all fit in a C.
+  claim 0 <= @recorded <= @visits <= C.most_playouts()
+  claim @nodes.size <= @visits and @forks.size <= @visits + 1
+  claim @moves.size <= 126 * @forks.size
+  claim @promises.size
+    == widest_scan + @forks.sum(fork => if fork.scale == 0 { 0 } else { fork.count })
+  claim every node in @nodes {
+    1 <= node.visits.int() <= @visits and 0 <= node.points.int() <= 2 * @recorded
+  }
+  // Each of its positions is a game that isn't over, with all of its seeds.
+  claim @games.size == @forks.size and holds_games(@referee.rules, @games, @positions)
+  // Its links are sound, and only lead away from the root.
+  claim @owners.size == @moves.size and @slots.size == @nodes.size
+  claim every fork in @forks { fork.fits(@referee.pits, @moves, @promises.size) }
+  claim every at, fork in @forks {
+    every slot in fork.first_move.int()..fork.end() { @owners[slot] == at }
+  }
+  claim every slot, move in @moves {
+    0 <= @owners[slot] < @forks.size
+      and if move.int() < tried {
+        may_play(@referee.rules, @games[@owners[slot]], move.int())
+      } else {
+        move.int() - tried < @nodes.size and @slots[move.int() - tried] == slot
+      }
+  }
+  claim every number, node in @nodes {
+    0 <= @slots[number] < @moves.size
+      and @moves[@slots[number]].int() == tried + number
+      and may_play(@referee.rules, @games[@owners[@slots[number]]], node.hole)
+      and (node.fork.int() == root or @owners[@slots[number]] < node.fork.int() < @forks.size)
+  }
+  claim every step in @steps { step.fits(@forks, @slots) }
+  claim 0 <= @stale_count <= @stale.size
+  claim every at in 0..@stale_count {
+    @stale[at].fits(@forks, @slots) and @forks[@stale[at].fork.int()].scale != 0
+  }
+  // No promise is a NaN.
+  claim every weight in @curiosities { weight >= 0.0 }
+  claim every promise in @promises { promise >= hopeless }
+
+// How many moves the root has, once it has been added.
+pub spec fn Tree.root_moves(self) -> Int {
+  if @forks.size == 0 { 0 } else { @forks[root].count }
 }
 
+pub spec fn Tree.step_count(self) -> Int { @steps.size }
+
+// Whether these steps lead away from the root.
+pub spec fn Tree.has_walk(self, walk: Walk) -> Bool { is_walk(@steps, walk) }
+
 pub fn Tree.new(game: Game, exploration: F64, max_size: Size) -> Tree<C> {
+  proved require game.turn() is not none, exploration >= 0.0
+
+  claim never panics
+  claim identical(result.referee.rules, game.rules.value) and not result.is_solved
+  claim result.root_moves() == choices(game.rules, game.standing().view) > 0
+  claim result.visits == 0 and result.stale_count == 0
+
   var curiosities = [0.0; 64]
   for scale in 1..64 { curiosities[scale] = curiosity(exploration, scale) }
   referee = Referee(game.rules)
@@ -130,6 +207,11 @@ pub fn Tree.new(game: Game, exploration: F64, max_size: Size) -> Tree<C> {
 // Makes room for the most that this many walks usually add. Room that isn't used takes no memory,
 // whereas a list that outgrows its room leaves the old one behind.
 pub fn Tree.expect_walks(edit self, walks: Int) {
+  proved require walks >= 0
+
+  claim never panics
+  claim identical(self, old self)
+
   nodes = min(walks, min(@max_size, 1 << 18))
   @nodes.reserve(nodes + 1)
   @promises.reserve(nodes)
@@ -145,6 +227,12 @@ pub fn Tree.size(self) -> Int { 1 + @moves.size }
 
 // The root's moves, in order. One that hasn't been tried has no visits.
 pub fn Tree.first_moves(self) -> List<Node<Int>> {
+  proved require @root_moves() > 0
+
+  claim never panics
+  claim result.size == @root_moves()
+    and every node in result { node.points >= 0 and node.visits >= 0 }
+
   @moves_from(@forks[root]).map(move => {
     if move.int() < tried {
       return Node<Int> { visits: 0, points: 0, fork: root, hole: u8(move.int()) }
@@ -165,10 +253,30 @@ pub fn Tree.forget_walks(edit self) { @steps.clear() }
 // Follows the most promising moves down to a leaf, and books some playouts there. It never takes a
 // move that's solved, and a position that isn't solved always has another.
 pub inline fn Tree.descend(edit self, playouts: Int, edit rng: random.Rng) -> Walk {
+  proved require @root_moves() > 0, @stale_count == 0, 1 <= playouts <= C.most_playouts() - @visits
+
+  claim terminates
+  claim never panics except [solved_move_taken]
+  claim @root_moves() == (old self).root_moves() and @visits == old @visits + playouts
+  claim result.from == (old self).step_count() and result.to == @step_count() and @has_walk(result)
+  claim every walk: Walk {
+    if (old self).has_walk(walk) { @has_walk(walk) }
+  }
+
+  claim if @leaf_verdict is none { is_open(@referee.rules, @leaf) }
+
   from = @steps.size
   @visits += playouts
   var at = root, visits = @visits
   loop {
+    decreases @forks.size - at
+    invariant 0 <= at < @forks.size
+      and 1 <= visits <= @visits
+      and @forks.size == (old @forks).size
+      and @nodes.size == (old @nodes).size
+    invariant @root_moves() == (old self).root_moves()
+    invariant @is_walking(old @steps, at) and @has_room_from(at, playouts)
+
     if @forks[at].scale != visits.bit_width() {
       if @forks[at].untried > 0 { break }
       @rescale(at, visits.bit_width())
@@ -178,7 +286,12 @@ pub inline fn Tree.descend(edit self, playouts: Int, edit rng: random.Rng) -> Wa
     visits = @nodes[taken].visits.int()
     if @nodes[taken].fork.int() == root {
       @make_move(at, taken)
-      if @size() >= @max_size { return Walk { from, to: @steps.size } }
+      if @leaf_verdict is not none { solved_move_taken() }
+      if @size() >= @max_size {
+        proof walks_are_kept(old @steps, @steps)
+        return Walk { from, to: @steps.size }
+      }
+
       at = @add_fork()
       @nodes[taken].fork = C.from_int(at)
       break
@@ -187,14 +300,31 @@ pub inline fn Tree.descend(edit self, playouts: Int, edit rng: random.Rng) -> Wa
     at = @nodes[taken].fork.int()
   }
 
+  prove 0 <= at < @forks.size
+    and @forks[at].untried > 0
+    and @nodes.size < @visits
+    and @is_walking(old @steps, at)
   @make_move(at, @take_untried(at, playouts, edit rng))
+  proof walks_are_kept(old @steps, @steps)
   walk = Walk { from, to: @steps.size }
   if @leaf_verdict is some(verdict) { @solve(walk, verdict) }
   walk
 }
 
+pub fn solved_move_taken() -> never { panic("a walk never takes a move that's solved") }
+
 // Books playouts on a fork's best move, and finds which is best after that.
 inline fn Tree.take_best(edit self, at: Int, playouts: Int) -> Int {
+  proved require 0 <= at < @forks.size,
+    @forks[at].scale != 0,
+    playouts >= 1,
+    @has_room_from(at, playouts)
+
+  claim never panics
+  claim @forks.size == (old @forks).size and @root_moves() == (old self).root_moves()
+  claim @has_taken(old @steps, at, result) and @nodes.size == (old @nodes).size
+  claim @has_room_from(at + 1, playouts)
+
   edit fork = @forks[at]
   (index, first) = (fork.best, fork.first_promise.int())
   taken = fork.best_node.int()
@@ -212,9 +342,27 @@ inline fn Tree.take_best(edit self, at: Int, playouts: Int) -> Int {
 
 // Each move is tried once, in a random order, before any is tried again.
 inline fn Tree.take_untried(edit self, at: Int, playouts: Int, edit rng: random.Rng) -> Int {
+  proved require 0 <= at < @forks.size,
+    @forks[at].untried > 0,
+    1 <= playouts <= @visits,
+    @nodes.size < @visits
+
+  claim terminates
+  claim never panics
+  claim @forks.size == (old @forks).size and @root_moves() == (old self).root_moves()
+  claim @has_taken(old @steps, at, result)
+
+  spec first = @forks[at].first_move.int()
   to_skip = rng.below(@forks[at].untried)
   var index = 0, seen = 0
-  for move in @moves_from(@forks[at]) {
+  for done, move in @moves_from(@forks[at]) {
+    invariant seen == untried_in(@moves, first, first + done)
+    invariant if seen <= to_skip {
+      index == done
+    } else {
+      0 <= index < done and @moves[first + index].int() < tried
+    }
+
     seen += Int(move.int() < tried)
     index += Int(seen <= to_skip)
   }
@@ -230,11 +378,26 @@ inline fn Tree.take_untried(edit self, at: Int, playouts: Int, edit rng: random.
 
   @steps.push(Step<C>.new(at, taken, u8(index)))
   @forks[at].untried -= 1
+  @slots = proof_only(@slots + [first + index])
+  prove every fork in old @forks {
+    untried_in(@moves, fork.first_move.int(), fork.end())
+      == fork.untried - Int(fork.first_move.int() <= first + index < fork.end())
+  } by {
+    trying_a_move(old @moves, @moves, first + index, fork.first_move.int(), fork.end())
+  }
+
   taken
 }
 
 // Works out all of a fork's promises for a new scale.
 inline fn Tree.rescale(edit self, at: Int, scale: Int) {
+  proved require 0 <= at < @forks.size, @forks[at].untried == 0, 1 <= scale < 64
+
+  claim never panics
+  claim @forks.size == (old @forks).size and @root_moves() == (old self).root_moves()
+  claim @forks[at].scale == scale
+
+  proof sum_bounds(@forks, fork => if fork.scale == 0 { 0 } else { fork.count }, 0, 126)
   edit fork = @forks[at]
   if fork.scale == 0 {
     fork.first_promise = C.from_int(@promises.size - widest_scan)
@@ -243,6 +406,8 @@ inline fn Tree.rescale(edit self, at: Int, scale: Int) {
 
   var best = 0, top = hopeless
   for index in 0..Int(fork.count) {
+    invariant 0 <= best < fork.count and every promise in @promises { promise >= hopeless }
+
     node = @nodes[@moves[fork.first_move.int() + index].int() - tried]
     promise = node.promise(@curiosities[scale])
     @promises[fork.first_promise.int() + index] = promise
@@ -261,9 +426,28 @@ inline fn Fork.prefer(edit self, index: Int, moves: [C]) {
 // Credits the playouts that a walk booked to each move on its way. `refresh` has to be called
 // before the next walk.
 pub inline fn Tree.record(edit self, walk: Walk, playouts: Int, south_points: Int) {
+  proved require @has_walk(walk), @stale_count <= walk.from
+  proved require 1 <= playouts <= @visits - @recorded, 0 <= south_points <= 2 * playouts
+
+  claim never panics
+  claim @recorded == old @recorded + playouts and @stale_count <= walk.to
+
   var points = south_points, stale_count = @stale_count
   if @stale.size < @steps.size { @stale.grow_to(@steps.size, Step<C>.new(0, 0, 0)) }
-  for step in reverse @steps[walk.from..walk.to] {
+  for left, step in reverse @steps[walk.from..walk.to] {
+    invariant 0 <= points <= 2 * playouts and 0 <= stale_count <= walk.to - left
+    invariant @stale.size >= @steps.size and @nodes.size == (old @nodes).size
+    invariant every at in 0..stale_count {
+      @stale[at].fits(@forks, @slots) and @forks[@stale[at].fork.int()].scale != 0
+    }
+
+    invariant every number, node in @nodes {
+      is_credited = walk.from + left < walk.to
+        and @owners[@slots[number]] >= @steps[walk.from + left].fork.int()
+      identical(node, Node { ..(old @nodes)[number], points: node.points, is_stale: node.is_stale })
+        and 0 <= node.points.int() <= 2 * @recorded + if is_credited { 2 * playouts } else { 0 }
+    }
+
     fork = @forks[step.fork.int()]
     edit node = @nodes[step.node.int()]
     earned = if fork.mover == :south { points } else { 2 * playouts - points }
@@ -280,10 +464,14 @@ pub inline fn Tree.record(edit self, walk: Walk, playouts: Int, south_points: In
   }
 
   @stale_count = stale_count
+  @recorded = proof_only(@recorded + playouts)
 }
 
 // Brings the promises and the best moves up to date with the points that have been recorded.
 pub inline fn Tree.refresh(edit self) {
+  claim never panics
+  claim @stale_count == 0 and @root_moves() == (old self).root_moves()
+
   for step in @stale[..@stale_count] {
     edit node = @nodes[step.node.int()]
     node.is_stale = false
@@ -301,10 +489,27 @@ pub inline fn Tree.refresh(edit self) {
 
 // Makes a fork of the leaf's position, and returns its number.
 fn Tree.add_fork(edit self) -> Int {
+  proved require is_open(@referee.rules, @leaf), @forks.size <= @visits
+
+  claim never panics
+  claim result == (old @forks).size and @forks.size == result + 1 and @forks[..result] == old @forks
+  claim @forks[result].untried == @forks[result].count
+  claim @forks[result].count == choices(@referee.rules, standing_in(@referee.rules, @leaf).view)
+  claim @owners[..(old @owners).size] == old @owners
+
   first = @moves.size
   var end = first
   @moves.grow_by(@referee.pits, C.from_int(0))
-  @referee.each_pit(@leaf, (_, hole, is_playable) => {
+  @referee.each_pit(@leaf, (pit, hole, is_playable) => {
+    invariant first <= end <= first + pit
+      and end - first == standing_in(@referee.rules, @leaf).playable_left_of(@referee.rules, pit)
+    invariant @moves.size == first + @referee.pits
+      and every slot in 0..first { @moves[slot] == (old @moves)[slot] }
+    invariant every slot in first..end { may_play(@referee.rules, @leaf, @moves[slot].int()) }
+
+    proof snapshot.pits_are_counted(@referee.rules, @leaf, pit)
+    prove is_playable == is_move(@referee.rules, @leaf, hole)
+    proof unfold may_play(@referee.rules, @leaf, hole)
     @moves[end] = C.from_int(hole)
     end += Int(is_playable)
   })
@@ -319,18 +524,83 @@ fn Tree.add_fork(edit self) -> Int {
     mover: @referee.turn(@leaf),
   })
 
-  // Copying whole chunks is quickest, so the last position is followed by the rest of its last one.
-  @positions.truncate((@forks.size - 1) * @referee.size)
-  for at in 0..@referee.size by chunk { @positions.extend(@leaf[at..at + chunk]) }
+  save_position(@referee, edit @positions, @forks.size - 1, @leaf, @games)
+  @games = proof_only(@games + [@leaf])
+  @owners = proof_only(@owners + range_list(first, end).map(_ => @forks.size - 1))
+  proof none_is_tried(@moves, first, end)
+  prove every fork in old @forks {
+    untried_in(@moves, fork.first_move.int(), fork.end()) == fork.untried
+  } by {
+    trying_a_move(old @moves, @moves, -1, fork.first_move.int(), fork.end())
+  }
+
   @forks.size - 1
 }
 
-inline fn Tree.make_move(edit self, fork: Int, node: Int) {
-  start = fork * @referee.size
-  for at in 0..@referee.size by chunk {
-    @leaf[at..at + chunk].copy_from(@positions[start + at..start + at + chunk])
+// Copying whole chunks is quickest, so the last position is followed by the rest of its last one.
+inline fn save_position(
+  referee: Referee,
+  edit positions: List<u8>,
+  fork: Int,
+  position: Snapshot,
+  games: ProofOnly<List<Snapshot>>,
+) {
+  proved require fork == games.size <= 1 << 48,
+    holds_games(referee.rules, games, positions),
+    is_open(referee.rules, position)
+
+  claim never panics
+  claim holds_games(referee.rules, games + [position], positions)
+
+  proof game_is_held(referee.rules, games, positions, fork)
+  spec start = fork * referee.size
+  positions.truncate(fork * referee.size)
+  for at in 0..referee.size by chunk {
+    invariant positions.size == start + at and at <= 256
+    invariant positions[..start] == (old positions)[..start]
+      and every byte in 0..at { positions[start + byte] == position[byte] }
+
+    positions.extend(position[at..at + chunk])
   }
 
+  proof game_is_added(referee.rules, games, old positions, positions, position)
+}
+
+inline fn load_position(
+  referee: Referee,
+  positions: [u8],
+  fork: Int,
+  edit position: Snapshot,
+  games: ProofOnly<List<Snapshot>>,
+) {
+  proved require 0 <= fork < games.size <= 1 << 48, holds_games(referee.rules, games, positions)
+
+  claim never panics
+  claim is_open(referee.rules, position)
+    and standing_in(referee.rules, position) == standing_in(referee.rules, games[fork])
+
+  proof game_is_held(referee.rules, games, positions, fork)
+  start = fork * referee.size
+  for at in 0..referee.size by chunk {
+    invariant at <= 256 and every byte in 0..at {
+      start + byte < positions.size and position[byte] == positions[start + byte]
+    }
+
+    position[at..at + chunk].copy_from(positions[start + at..start + at + chunk])
+  }
+
+  proof snapshot_model.used_bytes_decide(referee.rules, position, games[fork])
+}
+
+inline fn Tree.make_move(edit self, fork: Int, node: Int) {
+  proved require 0 <= node < @nodes.size, fork == @owners[@slots[node]]
+
+  claim terminates
+  claim never panics
+  claim if @leaf_verdict is none { is_open(@referee.rules, @leaf) }
+
+  load_position(@referee, @positions, fork, edit @leaf, @games)
+  proof unfold may_play(@referee.rules, @games[fork], @nodes[node].hole)
   score = @referee.play(edit @leaf, @nodes[node].hole)
   @leaf_verdict =
     score.map(ended => verdict_for(:south, winner(@goal, u8(ended.south), u8(ended.north))))
@@ -338,8 +608,15 @@ inline fn Tree.make_move(edit self, fork: Int, node: Int) {
 
 // Gives a walk's last move its verdict, and each earlier move one that follows from that.
 fn Tree.solve(edit self, walk: Walk, for_south: Verdict) {
+  proved require @has_walk(walk)
+
+  claim never panics
+  claim @root_moves() == (old self).root_moves()
+
   var verdict = for_south, chooser = Player.south
   for step in reverse @steps[walk.from..walk.to] {
+    invariant @root_moves() == (old self).root_moves()
+
     // The two are the same player after an extra turn or a pass.
     mover = @forks[step.fork.int()].mover
     if mover != chooser { verdict = verdict.for_other }
@@ -356,6 +633,10 @@ fn Tree.solve(edit self, walk: Walk, for_south: Verdict) {
 
 // The result for the player at a fork where no move is known to win, once all of them are solved.
 fn Tree.verdict_without_a_win(self, fork: Fork<C>) -> Verdict? {
+  proved require fork.fits(@referee.pits, @moves, @promises.size)
+
+  claim never panics
+
   if fork.untried > 0 { return none }
   if @moves_from(fork).any(move => @nodes[move.int() - tried].verdict is none) { return none }
   if fork.has_draw { :draw } else { :loss }

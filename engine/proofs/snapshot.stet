@@ -652,12 +652,19 @@ proof fn game_ends(
 
   claim next.end_reason(rules) is some(reason) and {
     view = next.finish(rules, last, reason).view
-    view.own_store == shown.store(:south) + shown.leftovers(rules, last, :south)
+    view.own_store >= 0
+      and view.other_store >= 0
+      and view.stored() <= 255
+      and view.own_store == shown.store(:south) + shown.leftovers(rules, last, :south)
       and view.other_store == shown.store(:north) + shown.leftovers(rules, last, :north)
   }
 
   turn_is_settled(rules, start, made, handed, end, hole, again)
   board_is_made(rules, start, made, hole, again)
+  if next.end_reason(rules) is some(ended) {
+    model.holes_fit_a_byte(rules, next.finish(rules, last, ended).view)
+  }
+
   prove next.end_reason(rules) is some(why) and why != :target_reached
   prove every player: Player {
     next.store(player) == shown.store(player)

@@ -1,0 +1,172 @@
+// What keeps a tree's links and counts sound.
+part of tree
+
+spec fn Fork.end(self) -> Int { @first_move.int() + @count }
+
+// How many of these moves haven't been tried.
+spec fn untried_in<C: Count>(moves: [C], from: Int, to: Int) -> Int {
+  opaque
+
+  require 0 <= from <= to <= moves.size
+  decreases to
+  claim 0 <= result <= to - from
+  claim if result == 0 {
+    every slot in from..to { moves[slot].int() >= tried }
+  }
+
+  if to == from {
+    0
+  } else {
+    untried_in(moves, from, to - 1) + Int(moves[to - 1].int() < tried)
+  }
+}
+
+proof fn none_is_tried<C: Count>(moves: [C], from: Int, to: Int) {
+  require 0 <= from <= to <= moves.size, every slot in from..to { moves[slot].int() < tried }
+  decreases to
+  claim untried_in(moves, from, to) == to - from
+
+  unfold untried_in(moves, from, to)
+  if from < to { none_is_tried(moves, from, to - 1) }
+}
+
+proof fn trying_a_move<C: Count>(before: [C], after: [C], slot: Int, from: Int, to: Int) {
+  require 0 <= from <= to <= before.size <= after.size
+  require every at in from..to {
+    if at == slot {
+      before[at].int() < tried <= after[at].int()
+    } else {
+      after[at].int() == before[at].int()
+    }
+  }
+
+  decreases to
+  claim untried_in(after, from, to) == untried_in(before, from, to) - Int(from <= slot < to)
+
+  unfold untried_in(before, from, to)
+  unfold untried_in(after, from, to)
+  if from < to { trying_a_move(before, after, slot, from, to - 1) }
+}
+
+spec fn Fork.fits(self, pits: Int, moves: [C], promises: Int) -> Bool {
+  1 <= @count <= pits
+    and @first_move.int() >= 0
+    and @end() <= moves.size
+    and @untried == untried_in(moves, @first_move.int(), @end())
+    and @scale < 64
+    and if @scale != 0 {
+      @untried == 0
+        and 0 <= @first_promise.int() <= promises - widest_scan - @count
+        and @best < @count
+        and moves[@first_move.int() + @best].int() == tried + @best_node.int()
+    }
+}
+
+spec fn Step.fits(self, forks: [Fork<C>], slots: [Int]) -> Bool {
+  0 <= @fork.int() < forks.size
+    and 0 <= @node.int() < slots.size
+    and @index < forks[@fork.int()].count
+    and slots[@node.int()] == forks[@fork.int()].first_move.int() + @index
+}
+
+// Positions.
+
+spec fn may_play(rules: Rules, position: Snapshot, hole: Int) -> Bool {
+  opaque
+
+  claim if result { 0 <= hole < 252 }
+
+  is_open(rules, position) and is_move(rules, position, hole)
+}
+
+// The bytes that are copied for each position, which are whole chunks.
+spec fn copied(rules: Rules) -> Int { (snapshot_model.used(rules) + chunk - 1) / chunk * chunk }
+
+spec fn holds_game(rules: Rules, game: Snapshot, positions: [u8], start: Int) -> Bool {
+  is_open(rules, game)
+    and 0 <= start <= positions.size - copied(rules)
+    and every byte in 0..snapshot_model.used(rules) { positions[start + byte] == game[byte] }
+}
+
+spec fn holds_games(rules: Rules, games: [Snapshot], positions: [u8]) -> Bool {
+  opaque
+
+  claim if games.size == 0 { result }
+
+  every fork, game in games {
+    holds_game(rules, game, positions, fork * snapshot_model.used(rules))
+  }
+}
+
+proof fn game_is_held(rules: Rules, games: [Snapshot], positions: [u8], fork: Int) {
+  require holds_games(rules, games, positions), 0 <= fork <= games.size
+
+  spec start = fork * snapshot_model.used(rules)
+
+  claim start <= positions.size
+  claim if fork < games.size { holds_game(rules, games[fork], positions, start) }
+
+  unfold holds_games(rules, games, positions)
+  if fork > 0 {
+    prove holds_game(rules, games[fork - 1], positions, (fork - 1) * snapshot_model.used(rules))
+  }
+}
+
+proof fn game_is_added(rules: Rules, games: [Snapshot], before: [u8], after: [u8], game: Snapshot) {
+  spec size = snapshot_model.used(rules)
+  spec start = games.size * size
+
+  require holds_games(rules, games, before), holds_game(rules, game, after, start)
+  require start <= before.size, after[..start] == before[..start]
+
+  claim holds_games(rules, games + [game], after)
+
+  prove every fork in 0..games.size { holds_game(rules, games[fork], after, fork * size) } by {
+    game_is_held(rules, games, before, fork)
+    prove fork * size + size <= start
+  }
+
+  unfold holds_games(rules, games + [game], after)
+}
+
+// Walks.
+
+spec fn is_walk<C: Count>(steps: [Step<C>], walk: Walk) -> Bool {
+  0 <= walk.from <= walk.to <= steps.size
+    and every at in walk.from + 1..walk.to { steps[at - 1].fork.int() < steps[at].fork.int() }
+}
+
+spec fn begins_with<C: Count>(steps: [Step<C>], earlier: [Step<C>]) -> Bool {
+  earlier.size <= steps.size and every at in 0..earlier.size { identical(steps[at], earlier[at]) }
+}
+
+proof fn walks_are_kept<C: Count>(before: [Step<C>], after: [Step<C>]) {
+  require begins_with(after, before)
+  claim every walk: Walk {
+    if is_walk(before, walk) { is_walk(after, walk) }
+  }
+}
+
+// Whether the steps that follow the earlier ones are a walk that has come to this fork.
+spec fn Tree.is_walking(self, earlier: [Step<C>], at: Int) -> Bool {
+  begins_with(@steps, earlier)
+    and is_walk(@steps, Walk { from: earlier.size, to: @steps.size })
+    and if @steps.size > earlier.size { @steps[@steps.size - 1].fork.int() < at }
+}
+
+// Whether the one step that follows the earlier ones is from this fork to this node.
+spec fn Tree.has_taken(self, earlier: [Step<C>], at: Int, node: Int) -> Bool {
+  @steps.size == earlier.size + 1
+    and begins_with(@steps, earlier)
+    and @steps[earlier.size].fork.int() == at
+    and @steps[earlier.size].node.int() == node
+    and 0 <= node < @nodes.size
+    and @owners[@slots[node]] == at
+}
+
+// Whether these playouts have yet to be booked on any move from this fork or a later one.
+spec fn Tree.has_room_from(self, at: Int, playouts: Int) -> Bool {
+  every number, node in @nodes {
+    if @owners[@slots[number]] >= at { node.visits.int() + playouts <= @visits }
+  }
+}
