@@ -5,7 +5,7 @@ import ./batch { Batch }
 import ./game { Game }
 import ./game_model
 import ./lanes { lane_count }
-import ./tree as trees { Count, Node, Walk, Tree, Verdict }
+import ./tree { Count, Node, Walk, Tree, Verdict }
 
 pub data Strength {
   // How many playouts a move may draw on. Time goes up in proportion.
@@ -36,7 +36,7 @@ pub fn Opponent.new(strength: Strength = Strength {}, seed: i128 = 0) -> Opponen
 // Picks a pit for the player whose turn it is, or returns none if the game is over.
 pub fn Opponent.choose(edit self, game: Game) -> Int? {
   claim terminates
-  claim never panics except [trees.solved_move_taken]
+  claim never panics
   claim if result is some(pit) { game.is_legal(pit) } else { game.outcome() is not none }
 
   if game.legal_moves() is [only_pit] { return only_pit }
@@ -46,7 +46,7 @@ pub fn Opponent.choose(edit self, game: Game) -> Int? {
 // Rates each legal move, and lists the best first.
 pub fn Opponent.advise(edit self, game: Game) -> List<Advice> {
   claim terminates
-  claim never panics except [trees.solved_move_taken]
+  claim never panics
   claim result.size == game.legal_moves().size
   claim every advice in result { game.is_legal(advice.pit) }
 
@@ -105,7 +105,7 @@ simd fn search<C: Count>(game: Game, strength: Strength, edit rng: random.Rng) -
   proved require game.turn() is not none
 
   claim terminates
-  claim never panics except [trees.solved_move_taken]
+  claim never panics
   claim result.root_moves() == game_model.choices(game.rules, game.standing().view)
 
   var tree = Tree<C>.new(game, strength.exploration, strength.max_positions)
@@ -118,7 +118,7 @@ simd fn search<C: Count>(game: Game, strength: Strength, edit rng: random.Rng) -
     decreases left
     invariant identical(tree.referee.rules, game.rules.value)
       and identical(batch.rules, game.rules.value)
-    invariant tree.root_moves() == moves and tree.stale_count == 0
+    invariant tree.root_moves() == moves and tree.is_up_to_date()
     invariant 0 <= left <= C.most_playouts() - tree.visits
 
     spec left_before = left
@@ -130,7 +130,7 @@ simd fn search<C: Count>(game: Game, strength: Strength, edit rng: random.Rng) -
       decreases left
       invariant identical(tree.referee.rules, game.rules.value)
         and identical(batch.rules, game.rules.value)
-      invariant tree.root_moves() == moves and tree.stale_count == 0
+      invariant tree.root_moves() == moves and tree.is_up_to_date()
       invariant 0 <= left <= C.most_playouts() - tree.visits and batch.is_loaded()
       invariant left < left_before
         or (left == left_before and batch.size == 0 and not tree.is_solved)
@@ -158,7 +158,7 @@ simd fn search<C: Count>(game: Game, strength: Strength, edit rng: random.Rng) -
     south_points = batch.south_points()
     for done, booking in bookings {
       invariant identical(tree.referee.rules, game.rules.value) and tree.root_moves() == moves
-      invariant left <= C.most_playouts() - tree.visits
+      invariant left <= C.most_playouts() - tree.visits and tree.unrecorded is none
       invariant every later in bookings { tree.has_walk(later.walk) }
       invariant if done < bookings.size {
         tree.stale_count <= bookings[done].walk.from

@@ -124,12 +124,19 @@ pub type Tree<C: Count> {
   pub readonly referee: Referee,
   goal: Goal,
   max_size: Size,
-  // For the proofs: each fork's position, each move's fork, each node's move, how many playouts
-  // have come in, and how many legal moves the game has.
+
+  // The rest are only for the proofs. Each fork's position, and the node that leads to it.
   games: ProofOnly<List<Snapshot>> = proof_only([]),
+  entries: ProofOnly<List<Int>> = proof_only([]),
+  // Each move's fork, and each node's place in `moves`.
   owners: ProofOnly<List<Int>> = proof_only([]),
   slots: ProofOnly<List<Int>> = proof_only([]),
+  // The playouts whose points have come in.
   pub readonly recorded: ProofOnly<Int> = proof_only(0),
+  // A new node that may end the game and still lack its verdict, or else -1.
+  pub readonly unjudged: ProofOnly<Int> = proof_only(-1),
+  // A walk that has given out verdicts and hasn't been recorded yet.
+  pub readonly unrecorded: ProofOnly<Walk?> = proof_only(none),
 }
   // Its counts and indexes all fit in a C.
   claim 0 <= @recorded <= @visits <= C.most_playouts()
@@ -150,6 +157,7 @@ pub type Tree<C: Count> {
   }
   claim every slot, move in @moves {
     0 <= @owners[slot] < @forks.size
+      and @forks[@owners[slot]].first_move.int() <= slot < @forks[@owners[slot]].end()
       and if move.int() < tried {
         may_play(@referee.rules, @games[@owners[slot]], move.int())
       } else {
@@ -170,6 +178,37 @@ pub type Tree<C: Count> {
   // No promise is a NaN.
   claim every weight in @curiosities { weight >= 0.0 }
   claim every promise in @promises { promise >= hopeless }
+  // A move that ends the game has a verdict, and so does one whose replies all have.
+  claim every number, node in @nodes {
+    node.verdict is not none
+      or number == @unjudged
+      or goes_on_after(@referee.rules, @games[@owners[@slots[number]]], node.hole)
+  }
+  claim @entries.size == @forks.size
+  claim every number, node in @nodes {
+    node.fork.int() == root or @entries[node.fork.int()] == number
+  }
+  claim every at, fork in @forks {
+    fork.has_unsolved_move(@moves, @nodes) or is_closed(at, @entries, @nodes, @is_solved)
+  }
+  // Once they're up to date, the promises lead to a move that has no verdict.
+  claim every a, one in @forks {
+    every b, another in @forks { a == b or one.is_apart_from(another) }
+  }
+  claim every fork in @forks { fork.prefers_the_best(@promises) }
+  claim every number, node in @nodes {
+    node.is_stale
+      or has_promise(node, @forks[@owners[@slots[number]]], @slots[number], @promises)
+      or (@unrecorded is some(walk) and passes_through(@steps, walk.from, walk.to, number))
+  }
+  claim every number, node in @nodes {
+    if node.is_stale { passes_through(@stale, 0, @stale_count, number) }
+  }
+
+// Whether all that the walks have found is reflected in the promises.
+pub spec fn Tree.is_up_to_date(self) -> Bool {
+  @stale_count == 0 and @unjudged == -1 and @unrecorded is none
+}
 
 // How many moves the root has, once it has been added.
 pub spec fn Tree.root_moves(self) -> Int {
@@ -187,7 +226,7 @@ pub fn Tree.new(game: Game, exploration: F64, max_size: Size) -> Tree<C> {
   claim never panics
   claim identical(result.referee.rules, game.rules.value) and not result.is_solved
   claim result.root_moves() == choices(game.rules, game.standing().view) > 0
-  claim result.visits == 0 and result.stale_count == 0
+  claim result.visits == 0 and result.is_up_to_date()
 
   var curiosities = [0.0; 64]
   for scale in 1..64 { curiosities[scale] = curiosity(exploration, scale) }
@@ -233,7 +272,7 @@ pub fn Tree.first_moves(self) -> List<Node<Int>> {
   claim result.size == @root_moves()
     and every node in result { node.points >= 0 and node.visits >= 0 }
 
-  @moves_from(@forks[root]).map(move => {
+  @forks[root].moves_in(@moves).map(move => {
     if move.int() < tried {
       return Node<Int> { visits: 0, points: 0, fork: root, hole: u8(move.int()) }
     }
@@ -243,26 +282,32 @@ pub fn Tree.first_moves(self) -> List<Node<Int>> {
   })
 }
 
-inline fn Tree.moves_from(self, fork: Fork<C>) -> [C] {
-  @moves[fork.first_move.int()..fork.first_move.int() + fork.count]
+inline fn Fork.moves_in(self, moves: [C]) -> [C] {
+  moves[@first_move.int()..@first_move.int() + @count]
 }
 
 // Call this once every walk has been recorded.
-pub fn Tree.forget_walks(edit self) { @steps.clear() }
+pub fn Tree.forget_walks(edit self) {
+  proved require @unrecorded is none
+
+  @steps.clear()
+}
 
 // Follows the most promising moves down to a leaf, and books some playouts there. It never takes a
 // move that's solved, and a position that isn't solved always has another.
 pub inline fn Tree.descend(edit self, playouts: Int, edit rng: random.Rng) -> Walk {
-  proved require @root_moves() > 0, @stale_count == 0, 1 <= playouts <= C.most_playouts() - @visits
+  proved require @root_moves() > 0, @is_up_to_date(), not @is_solved
+  proved require 1 <= playouts <= C.most_playouts() - @visits
 
   claim terminates
-  claim never panics except [solved_move_taken]
+  claim never panics
   claim @root_moves() == (old self).root_moves() and @visits == old @visits + playouts
   claim result.from == (old self).step_count() and result.to == @step_count() and @has_walk(result)
   claim every walk: Walk {
     if (old self).has_walk(walk) { @has_walk(walk) }
   }
 
+  claim @unjudged == -1 and @unrecorded == if @leaf_verdict is none { none } else { result }
   claim if @leaf_verdict is none { is_open(@referee.rules, @leaf) }
 
   from = @steps.size
@@ -276,6 +321,7 @@ pub inline fn Tree.descend(edit self, playouts: Int, edit rng: random.Rng) -> Wa
       and @nodes.size == (old @nodes).size
     invariant @root_moves() == (old self).root_moves()
     invariant @is_walking(old @steps, at) and @has_room_from(at, playouts)
+    invariant @forks[at].has_unsolved_move(@moves, @nodes) and is_linked(@steps, from, @entries, at)
 
     if @forks[at].scale != visits.bit_width() {
       if @forks[at].untried > 0 { break }
@@ -286,14 +332,16 @@ pub inline fn Tree.descend(edit self, playouts: Int, edit rng: random.Rng) -> Wa
     visits = @nodes[taken].visits.int()
     if @nodes[taken].fork.int() == root {
       @make_move(at, taken)
-      if @leaf_verdict is not none { solved_move_taken() }
       if @size() >= @max_size {
         proof walks_are_kept(old @steps, @steps)
         return Walk { from, to: @steps.size }
       }
 
       at = @add_fork()
+      spec unlinked = @nodes
       @nodes[taken].fork = C.from_int(at)
+      @entries = proof_only(@entries.with_item_at(at, taken))
+      proof moves_stay_unsolved(@moves, unlinked, @moves, @nodes)
       break
     }
 
@@ -304,14 +352,14 @@ pub inline fn Tree.descend(edit self, playouts: Int, edit rng: random.Rng) -> Wa
     and @forks[at].untried > 0
     and @nodes.size < @visits
     and @is_walking(old @steps, at)
+    and is_linked(@steps, from, @entries, at)
   @make_move(at, @take_untried(at, playouts, edit rng))
   proof walks_are_kept(old @steps, @steps)
   walk = Walk { from, to: @steps.size }
   if @leaf_verdict is some(verdict) { @solve(walk, verdict) }
+  @unjudged = proof_only(-1)
   walk
 }
-
-pub fn solved_move_taken() -> never { panic("a walk never takes a move that's solved") }
 
 // Books playouts on a fork's best move, and finds which is best after that.
 inline fn Tree.take_best(edit self, at: Int, playouts: Int) -> Int {
@@ -319,12 +367,15 @@ inline fn Tree.take_best(edit self, at: Int, playouts: Int) -> Int {
     @forks[at].scale != 0,
     playouts >= 1,
     @has_room_from(at, playouts)
+  proved require @is_up_to_date(), @forks[at].has_unsolved_move(@moves, @nodes)
 
   claim never panics
+  claim @nodes[result].verdict is none
   claim @forks.size == (old @forks).size and @root_moves() == (old self).root_moves()
   claim @has_taken(old @steps, at, result) and @nodes.size == (old @nodes).size
   claim @has_room_from(at + 1, playouts)
 
+  prove @nodes[@forks[at].best_node.int()].verdict is none by { best_is_unsolved(self, at) }
   edit fork = @forks[at]
   (index, first) = (fork.best, fork.first_promise.int())
   taken = fork.best_node.int()
@@ -337,6 +388,7 @@ inline fn Tree.take_best(edit self, at: Int, playouts: Int) -> Int {
     @moves,
   )
   @promises[first + index] = promise
+  proof moves_stay_unsolved(@moves, old @nodes, @moves, @nodes)
   taken
 }
 
@@ -346,16 +398,18 @@ inline fn Tree.take_untried(edit self, at: Int, playouts: Int, edit rng: random.
     @forks[at].untried > 0,
     1 <= playouts <= @visits,
     @nodes.size < @visits
+  proved require @is_up_to_date()
 
   claim terminates
   claim never panics
+  claim @unjudged == result
   claim @forks.size == (old @forks).size and @root_moves() == (old self).root_moves()
   claim @has_taken(old @steps, at, result)
 
   spec first = @forks[at].first_move.int()
   to_skip = rng.below(@forks[at].untried)
   var index = 0, seen = 0
-  for done, move in @moves_from(@forks[at]) {
+  for done, move in @forks[at].moves_in(@moves) {
     invariant seen == untried_in(@moves, first, first + done)
     invariant if seen <= to_skip {
       index == done
@@ -379,6 +433,8 @@ inline fn Tree.take_untried(edit self, at: Int, playouts: Int, edit rng: random.
   @steps.push(Step<C>.new(at, taken, u8(index)))
   @forks[at].untried -= 1
   @slots = proof_only(@slots + [first + index])
+  @unjudged = proof_only(taken)
+  proof moves_stay_unsolved(old @moves, old @nodes, @moves, @nodes)
   prove every fork in old @forks {
     untried_in(@moves, fork.first_move.int(), fork.end())
       == fork.untried - Int(fork.first_move.int() <= first + index < fork.end())
@@ -396,6 +452,8 @@ inline fn Tree.rescale(edit self, at: Int, scale: Int) {
   claim never panics
   claim @forks.size == (old @forks).size and @root_moves() == (old self).root_moves()
   claim @forks[at].scale == scale
+  claim @forks[at].first_move.int() == (old @forks)[at].first_move.int()
+    and @forks[at].count == (old @forks)[at].count
 
   proof sum_bounds(@forks, fork => if fork.scale == 0 { 0 } else { fork.count }, 0, 126)
   edit fork = @forks[at]
@@ -404,9 +462,25 @@ inline fn Tree.rescale(edit self, at: Int, scale: Int) {
     @promises.grow_by(fork.count, hopeless)
   }
 
+  spec first = fork.first_promise.int()
   var best = 0, top = hopeless
   for index in 0..Int(fork.count) {
     invariant 0 <= best < fork.count and every promise in @promises { promise >= hopeless }
+    invariant if index == 0 {
+      best == 0 and top == hopeless
+    } else {
+      best < index and top == @promises[first + best]
+    }
+
+    invariant every done in 0..index {
+      @promises[first + done] <= top
+        and (@promises[first + done] >= 0.0)
+          == (@nodes[@moves[fork.first_move.int() + done].int() - tried].verdict is none)
+    }
+
+    invariant every other in 0..(old @promises).size {
+      first <= other < first + fork.count or identical(@promises[other], (old @promises)[other])
+    }
 
     node = @nodes[@moves[fork.first_move.int() + index].int() - tried]
     promise = node.promise(@curiosities[scale])
@@ -428,12 +502,15 @@ inline fn Fork.prefer(edit self, index: Int, moves: [C]) {
 pub inline fn Tree.record(edit self, walk: Walk, playouts: Int, south_points: Int) {
   proved require @has_walk(walk), @stale_count <= walk.from
   proved require 1 <= playouts <= @visits - @recorded, 0 <= south_points <= 2 * playouts
+  proved require @unrecorded is none or @unrecorded == walk
 
   claim never panics
+  claim @unrecorded is none
   claim @recorded == old @recorded + playouts and @stale_count <= walk.to
 
   var points = south_points, stale_count = @stale_count
   if @stale.size < @steps.size { @stale.grow_to(@steps.size, Step<C>.new(0, 0, 0)) }
+  proof list_grows(old @stale, stale_count, @stale, stale_count)
   for left, step in reverse @steps[walk.from..walk.to] {
     invariant 0 <= points <= 2 * playouts and 0 <= stale_count <= walk.to - left
     invariant @stale.size >= @steps.size and @nodes.size == (old @nodes).size
@@ -448,6 +525,20 @@ pub inline fn Tree.record(edit self, walk: Walk, playouts: Int, south_points: In
         and 0 <= node.points.int() <= 2 * @recorded + if is_credited { 2 * playouts } else { 0 }
     }
 
+    invariant every number, node in @nodes {
+      if node.is_stale {
+        passes_through(@stale, 0, stale_count, number)
+      } else {
+        not (old @nodes)[number].is_stale
+      }
+    }
+
+    invariant every at in walk.from + left..walk.to {
+      @forks[@steps[at].fork.int()].scale == 0 or @nodes[@steps[at].node.int()].is_stale
+    }
+
+    spec listed = @stale
+    spec listed_count = stale_count
     fork = @forks[step.fork.int()]
     edit node = @nodes[step.node.int()]
     earned = if fork.mover == :south { points } else { 2 * playouts - points }
@@ -457,6 +548,7 @@ pub inline fn Tree.record(edit self, walk: Walk, playouts: Int, south_points: In
     @stale[stale_count] = step
     stale_count += Int((not node.is_stale) & (fork.scale != 0))
     node.is_stale = fork.scale != 0
+    proof list_grows(listed, listed_count, @stale, stale_count)
 
     // A player who has a sure draw would take it over a worse move, so that's what earlier moves
     // are credited with.
@@ -465,21 +557,59 @@ pub inline fn Tree.record(edit self, walk: Walk, playouts: Int, south_points: In
 
   @stale_count = stale_count
   @recorded = proof_only(@recorded + playouts)
+  @unrecorded = proof_only(none)
+  proof moves_stay_unsolved(@moves, old @nodes, @moves, @nodes)
 }
 
 // Brings the promises and the best moves up to date with the points that have been recorded.
 pub inline fn Tree.refresh(edit self) {
+  proved require @unrecorded is none
+
   claim never panics
   claim @stale_count == 0 and @root_moves() == (old self).root_moves()
 
-  for step in @stale[..@stale_count] {
+  for done, step in @stale[..@stale_count] {
+    invariant @nodes.size == (old @nodes).size and @promises.size == (old @promises).size
+    invariant every promise in @promises { promise >= hopeless }
+    invariant every number, node in @nodes {
+      identical(node, Node { ..(old @nodes)[number], is_stale: node.is_stale })
+    }
+
+    invariant every number, node in @nodes {
+      if node.is_stale {
+        passes_through(@stale, done, @stale_count, number)
+      } else {
+        has_promise(node, @forks[@owners[@slots[number]]], @slots[number], @promises)
+      }
+    }
+
+    invariant every at, fork in @forks {
+      fork.prefers_the_best(@promises) or leaves_from(@stale, 0, done, at)
+    }
+
+    spec before = @promises
     edit node = @nodes[step.node.int()]
     node.is_stale = false
     fork = @forks[step.fork.int()]
     @promises[fork.first_promise.int() + step.index] = node.promise(@curiosities[fork.scale])
+    prove every at, other in @forks {
+      at == step.fork.int() or other.prefers_the_best(@promises) == other.prefers_the_best(before)
+    } by {
+      promises_are_kept(other, before, @promises)
+    }
   }
 
-  for step in @stale[..@stale_count] {
+  proof moves_stay_unsolved(@moves, old @nodes, @moves, @nodes)
+  for done, step in @stale[..@stale_count] {
+    invariant @forks.size == (old @forks).size
+    invariant @forks.sum(fork => if fork.scale == 0 { 0 } else { fork.count })
+      == @promises.size - widest_scan
+    invariant every at, fork in @forks {
+      identical(fork, Fork { ..(old @forks)[at], best: fork.best, best_node: fork.best_node })
+        and fork.fits(@referee.pits, @moves, @promises.size)
+        and (fork.prefers_the_best(@promises) or leaves_from(@stale, done, @stale_count, at))
+    }
+
     edit fork = @forks[step.fork.int()]
     fork.prefer(best_of(@promises[fork.first_promise.int()..], fork.count, @referee.pits), @moves)
   }
@@ -495,7 +625,7 @@ fn Tree.add_fork(edit self) -> Int {
   claim result == (old @forks).size and @forks.size == result + 1 and @forks[..result] == old @forks
   claim @forks[result].untried == @forks[result].count
   claim @forks[result].count == choices(@referee.rules, standing_in(@referee.rules, @leaf).view)
-  claim @owners[..(old @owners).size] == old @owners
+  claim @owners[..(old @owners).size] == old @owners and @entries == old @entries + [-1]
 
   first = @moves.size
   var end = first
@@ -526,6 +656,9 @@ fn Tree.add_fork(edit self) -> Int {
 
   save_position(@referee, edit @positions, @forks.size - 1, @leaf, @games)
   @games = proof_only(@games + [@leaf])
+  @entries = proof_only(@entries + [-1])
+  proof moves_stay_unsolved(old @moves, @nodes, @moves, @nodes)
+  prove is_unsolved(@moves[first], @nodes)
   @owners = proof_only(@owners + range_list(first, end).map(_ => @forks.size - 1))
   proof none_is_tried(@moves, first, end)
   prove every fork in old @forks {
@@ -597,8 +730,10 @@ inline fn Tree.make_move(edit self, fork: Int, node: Int) {
 
   claim terminates
   claim never panics
+  claim (@leaf_verdict is none) == goes_on_after(@referee.rules, @games[fork], @nodes[node].hole)
   claim if @leaf_verdict is none { is_open(@referee.rules, @leaf) }
 
+  proof unfold goes_on_after(@referee.rules, @games[fork], @nodes[node].hole)
   load_position(@referee, @positions, fork, edit @leaf, @games)
   proof unfold may_play(@referee.rules, @games[fork], @nodes[node].hole)
   score = @referee.play(edit @leaf, @nodes[node].hole)
@@ -608,23 +743,61 @@ inline fn Tree.make_move(edit self, fork: Int, node: Int) {
 
 // Gives a walk's last move its verdict, and each earlier move one that follows from that.
 fn Tree.solve(edit self, walk: Walk, for_south: Verdict) {
-  proved require @has_walk(walk)
+  proved require @has_walk(walk), walk.from < walk.to == @steps.size, @unrecorded is none
+  proved require is_linked(
+    @steps[..walk.to - 1],
+    walk.from,
+    @entries,
+    @steps[walk.to - 1].fork.int(),
+  )
 
   claim never panics
+  claim @unrecorded == walk and @nodes[@steps[walk.to - 1].node.int()].verdict is not none
   claim @root_moves() == (old self).root_moves()
 
   var verdict = for_south, chooser = Player.south
-  for step in reverse @steps[walk.from..walk.to] {
-    invariant @root_moves() == (old self).root_moves()
+  @unrecorded = proof_only(walk)
+  for left, step in reverse @steps[walk.from..walk.to] {
+    invariant @forks.size == (old @forks).size and @nodes.size == (old @nodes).size
+    invariant @forks.sum(fork => if fork.scale == 0 { 0 } else { fork.count })
+      == @promises.size - widest_scan
+    invariant every at, fork in @forks {
+      identical(fork, Fork { ..(old @forks)[at], has_draw: fork.has_draw })
+    }
+
+    invariant every number, node in @nodes {
+      identical(node, (old @nodes)[number])
+        or (node.verdict is not none
+          and identical(node, Node { ..(old @nodes)[number], verdict: node.verdict })
+          and passes_through(@steps, walk.from, walk.to, number))
+    }
+
+    invariant walk.from + left == walk.to
+      or @nodes[@steps[walk.to - 1].node.int()].verdict is not none
+    invariant every at, fork in @forks {
+      fork.has_unsolved_move(@moves, @nodes)
+        or is_closed(at, @entries, @nodes, @is_solved)
+        or (walk.from + left < walk.to and at == @steps[walk.from + left].fork.int())
+    }
+
+    spec before = @nodes
 
     // The two are the same player after an extra turn or a pass.
     mover = @forks[step.fork.int()].mover
     if mover != chooser { verdict = verdict.for_other }
     @nodes[step.node.int()].verdict = verdict
+    prove every at, fork in @forks {
+      if at != step.fork.int() and fork.has_unsolved_move(@moves, before) {
+        fork.has_unsolved_move(@moves, @nodes)
+      }
+    } by {
+      other_moves_stay_unsolved(fork, @moves, before, @nodes)
+    }
+
     if verdict == :draw { @forks[step.fork.int()].has_draw = true }
     chooser = mover
     if verdict != :win {
-      verdict = @verdict_without_a_win(@forks[step.fork.int()]) else return
+      verdict = @forks[step.fork.int()].verdict_without_a_win(@moves, @nodes) else return
     }
   }
 
@@ -632,14 +805,19 @@ fn Tree.solve(edit self, walk: Walk, for_south: Verdict) {
 }
 
 // The result for the player at a fork where no move is known to win, once all of them are solved.
-fn Tree.verdict_without_a_win(self, fork: Fork<C>) -> Verdict? {
-  proved require fork.fits(@referee.pits, @moves, @promises.size)
+fn Fork.verdict_without_a_win(self, moves: [C], nodes: [Node<C>]) -> Verdict? {
+  proved require 0 <= @first_move.int(),
+    @end() <= moves.size,
+    @untried == untried_in(moves, @first_move.int(), @end())
+  proved require every move in moves { move.int() - tried < nodes.size }
 
   claim never panics
+  claim if result is none { @has_unsolved_move(moves, nodes) }
 
-  if fork.untried > 0 { return none }
-  if @moves_from(fork).any(move => @nodes[move.int() - tried].verdict is none) { return none }
-  if fork.has_draw { :draw } else { :loss }
+  proof unfold has_unsolved(moves, nodes, @first_move.int(), @end())
+  if @untried > 0 { return none }
+  if @moves_in(moves).any(move => nodes[move.int() - tried].verdict is none) { return none }
+  if @has_draw { :draw } else { :loss }
 }
 
 // The mover's expected result, from 0 for a loss to 1 for a win. It's none for an untried move.
@@ -653,6 +831,10 @@ pub inline fn Node.beats_a_draw(self) -> Bool {
 }
 
 inline fn Node.promise(self, weight: F64) -> F64 {
+  claim if @points.int() >= 0 and @visits.int() >= 1 and weight >= 0.0 {
+    result >= hopeless and (result >= 0.0) == (@verdict is none)
+  }
+
   unsolved = promise_of(@points.int(), @visits.int(), weight)
   if @verdict is none { unsolved } else { hopeless }
 }

@@ -10,9 +10,7 @@ spec fn untried_in<C: Count>(moves: [C], from: Int, to: Int) -> Int {
   require 0 <= from <= to <= moves.size
   decreases to
   claim 0 <= result <= to - from
-  claim if result == 0 {
-    every slot in from..to { moves[slot].int() >= tried }
-  }
+  claim (result == 0) == every slot in from..to { moves[slot].int() >= tried }
 
   if to == from {
     0
@@ -169,4 +167,162 @@ spec fn Tree.has_room_from(self, at: Int, playouts: Int) -> Bool {
   every number, node in @nodes {
     if @owners[@slots[number]] >= at { node.visits.int() + playouts <= @visits }
   }
+}
+
+// Why a walk never takes a move that's solved.
+
+spec fn goes_on_after(rules: Rules, position: Snapshot, hole: Int) -> Bool {
+  opaque
+
+  if not (is_open(rules, position) and is_move(rules, position, hole)) { return false }
+  standing = standing_in(rules, position)
+  place = snapshot_model.place_at(rules, standing.mover, hole)
+  standing.after(rules, place, rules.max_relays).end_reason(rules) is none
+}
+
+spec fn is_unsolved<C: Count>(move: C, nodes: [Node<C>]) -> Bool {
+  move.int() < tried
+    or (move.int() - tried < nodes.size and nodes[move.int() - tried].verdict is none)
+}
+
+spec fn has_unsolved<C: Count>(moves: [C], nodes: [Node<C>], from: Int, to: Int) -> Bool {
+  opaque
+
+  any slot in from..to { 0 <= slot < moves.size and is_unsolved(moves[slot], nodes) }
+}
+
+spec fn Fork.has_unsolved_move(self, moves: [C], nodes: [Node<C>]) -> Bool {
+  has_unsolved(moves, nodes, @first_move.int(), @end())
+}
+
+proof fn moves_stay_unsolved<C: Count>(
+  moves: [C],
+  nodes: [Node<C>],
+  new_moves: [C],
+  new_nodes: [Node<C>],
+) {
+  require moves.size <= new_moves.size
+  require every slot, move in moves {
+    if is_unsolved(move, nodes) { is_unsolved(new_moves[slot], new_nodes) }
+  }
+
+  claim every fork: Fork<C> {
+    if fork.has_unsolved_move(moves, nodes) { fork.has_unsolved_move(new_moves, new_nodes) }
+  }
+}
+
+proof fn other_moves_stay_unsolved<C: Count>(
+  fork: Fork<C>,
+  moves: [C],
+  nodes: [Node<C>],
+  new_nodes: [Node<C>],
+) {
+  require 0 <= fork.first_move.int(), fork.end() <= moves.size, fork.has_unsolved_move(moves, nodes)
+  require every slot in fork.first_move.int()..fork.end() {
+    if is_unsolved(moves[slot], nodes) { is_unsolved(moves[slot], new_nodes) }
+  }
+
+  claim fork.has_unsolved_move(moves, new_nodes)
+}
+
+// Whether the move that leads to this fork has a verdict, so that no walk comes here again.
+spec fn is_closed<C: Count>(at: Int, entries: [Int], nodes: [Node<C>], is_solved: Bool) -> Bool {
+  if at == root { return is_solved }
+  0 <= at < entries.size
+    and 0 <= entries[at] < nodes.size
+    and nodes[entries[at]].verdict is not none
+}
+
+// Whether these steps lead from the root to this fork.
+spec fn is_linked<C: Count>(steps: [Step<C>], from: Int, entries: [Int], at: Int) -> Bool {
+  if from < 0 or from >= steps.size { return at == root }
+  steps[from].fork.int() == root
+    and 0 < at < entries.size
+    and entries[at] == steps[steps.size - 1].node.int()
+    and every later in from + 1..steps.size {
+      0 < steps[later].fork.int() < entries.size
+        and entries[steps[later].fork.int()] == steps[later - 1].node.int()
+    }
+}
+
+spec fn passes_through<C: Count>(steps: [Step<C>], from: Int, to: Int, node: Int) -> Bool {
+  any at in from..to { 0 <= at < steps.size and steps[at].node.int() == node }
+}
+
+spec fn leaves_from<C: Count>(steps: [Step<C>], from: Int, to: Int, fork: Int) -> Bool {
+  any at in from..to { 0 <= at < steps.size and steps[at].fork.int() == fork }
+}
+
+proof fn list_grows<C: Count>(before: [Step<C>], count: Int, after: [Step<C>], new_count: Int) {
+  require 0 <= count <= before.size, count <= new_count <= after.size
+  require every at in 0..count { after[at].node.int() == before[at].node.int() }
+  claim every node: Int {
+    if passes_through(before, 0, count, node) { passes_through(after, 0, new_count, node) }
+  }
+
+  claim new_count == count or passes_through(after, 0, new_count, after[count].node.int())
+}
+
+// Whether two forks keep their promises in different places.
+spec fn Fork.is_apart_from(self, other: Fork<C>) -> Bool {
+  @scale == 0
+    or other.scale == 0
+    or @first_promise.int() + @count <= other.first_promise.int()
+    or other.first_promise.int() + other.count <= @first_promise.int()
+}
+
+spec fn Fork.prefers_the_best(self, promises: [F64]) -> Bool {
+  first = @first_promise.int()
+  if @scale != 0 {
+    0 <= first <= promises.size - @count
+      and @best < @count
+      and every at in first..first + @count { promises[at] <= promises[first + @best] }
+  }
+}
+
+proof fn promises_are_kept<C: Count>(fork: Fork<C>, before: [F64], after: [F64]) {
+  spec first = fork.first_promise.int()
+
+  require before.size == after.size
+  require if fork.scale != 0 {
+    every at in 0..before.size {
+      if first <= at < first + fork.count { identical(before[at], after[at]) }
+    }
+  }
+
+  claim fork.prefers_the_best(after) == fork.prefers_the_best(before)
+}
+
+// Whether a node's promise is hopeless just if it has a verdict.
+spec fn has_promise<C: Count>(node: Node<C>, fork: Fork<C>, slot: Int, promises: [F64]) -> Bool {
+  at = fork.first_promise.int() + slot - fork.first_move.int()
+  if fork.scale != 0 {
+    0 <= at < promises.size and (promises[at] >= 0.0) == (node.verdict is none)
+  }
+}
+
+proof fn best_is_unsolved<C: Count>(tree: Tree<C>, at: Int) {
+  require 0 <= at < tree.forks.size, tree.is_up_to_date()
+
+  spec fork = tree.forks[at]
+
+  require fork.scale != 0, fork.has_unsolved_move(tree.moves, tree.nodes)
+
+  claim 0 <= fork.best_node.int() < tree.nodes.size
+    and tree.nodes[fork.best_node.int()].verdict is none
+
+  first = fork.first_move.int()
+  prove every slot in first..fork.end() {
+    is_unsolved(tree.moves[slot], tree.nodes)
+      == (tree.promises[fork.first_promise.int() + slot - first] >= 0.0)
+  } by {
+    number = tree.moves[slot].int() - tried
+    prove 0 <= number < tree.nodes.size
+      and tree.slots[number] == slot
+      and not tree.nodes[number].is_stale
+  }
+
+  unfold has_unsolved(tree.moves, tree.nodes, first, fork.end())
+  prove tree.promises[fork.first_promise.int() + fork.best] >= 0.0
+  prove is_unsolved(tree.moves[first + fork.best], tree.nodes)
 }
