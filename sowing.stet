@@ -42,7 +42,13 @@ pub const strong: Strength = Strength {}
 
 // Plays a random game from this position for each seed, side by side, and returns how each ended.
 // That's just what `Game.play_out` would return for its seed.
-pub fn playouts(position: Game, seeds: [u32]) -> List<Outcome> { batch.playouts(position, seeds) }
+pub fn playouts(position: Game, seeds: [u32]) -> List<Outcome> {
+  claim never panics
+  claim terminates
+  claim result == batch.plain_playouts(position, seeds)
+
+  batch.playouts(position, seeds)
+}
 
 // Three known games, to start an invention from.
 

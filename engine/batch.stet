@@ -862,6 +862,8 @@ pub fn playouts(game: Game, seeds: [u32]) -> List<Outcome> {
 
 // The same, one game at a time.
 pub fn plain_playouts(game: Game, seeds: [u32]) -> List<Outcome> {
+  claim never panics
+  claim terminates
   claim result.size == seeds.size
   claim every at, outcome in result { game.finish(seeds[at]).has_outcome(game.rules, outcome) }
 

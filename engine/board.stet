@@ -54,10 +54,16 @@ pub fn Board.row(self, player: Player) -> [u8] {
 
 pub fn Board.is_row_empty(self, player: Player) -> Bool { @row(player).all(count => count == 0) }
 
-pub fn Board.seeds(self, hole: Hole) -> u8 { @counts[@index(hole)] }
+pub fn Board.seeds(self, hole: Hole) -> u8 {
+  require @has(hole)
 
-pub spec fn Board.has(self, hole: Hole) -> Bool {
-  if hole is :pit(_, pit) { 0 <= pit < @pits_per_side }
+  claim never panics
+
+  @counts[@index(hole)]
+}
+
+pub fn Board.has(self, hole: Hole) -> Bool {
+  if hole is :pit(_, pit) { 0 <= pit < @pits_per_side } else { true }
 }
 
 // The seeds in both stores.
@@ -75,7 +81,7 @@ pub spec fn Board.counted(self) -> Int {
 }
 
 pub fn Board.move_seeds(edit self, from: Hole, to: Hole, count: u8) {
-  require count <= @seeds(from)
+  require @has(from), count <= @seeds(from)
 
   claim if from is :pit(_, _) { @stored() >= (old self).stored() }
   claim every hole: Hole {
@@ -95,7 +101,7 @@ pub fn Board.move_seeds(edit self, from: Hole, to: Hole, count: u8) {
 pub fn Board.move_all(edit self, from: Hole, to: Hole) { @move_seeds(from, to, @seeds(from)) }
 
 fn Board.index(self, hole: Hole) -> Int {
-  require if hole is :pit(_, pit) { 0 <= pit < @pits_per_side }
+  require @has(hole)
 
   match hole {
     :pit(player, pit) => Int(player) * @pits_per_side + pit

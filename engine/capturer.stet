@@ -387,6 +387,8 @@ inline fn Capturer.collect_chain<room>(
   is_own_row: Bool,
   end: Row,
 ) -> Row {
+  claim terminates
+  claim never panics
   claim here.count() == (old here).count() and across.count() == (old across).count()
   claim every lane in 0..lane_count {
     before = rows_of(old here, old across, lane)
@@ -415,34 +417,36 @@ inline fn Capturer.collect_chain<room>(
     }
   }
 
-  var length = subtract(end, start), won = splat(0)
   start_across = subtract(splat(u8.wrap(here.count())), end)
+  var length = subtract(end, start), won = splat(0)
   if @spares_last_seeds {
     left = if is_own_row {
-      across.any_seeds_outside(Run {
-        start: start_across,
-        length: if @takes_facing { length } else { splat(0) },
-      })
+      left_after(across, Run { start: start_across, length }, @takes_facing)
     } else {
-      here.any_seeds_outside(Run { start, length: if @takes_landing { length } else { splat(0) } })
+      left_after(here, Run { start, length }, @takes_landing)
     }
 
     length = without(length, is_zero(left))
+    prove every lane in 0..lane_count {
+      if start[lane] <= end[lane] <= here.count() and across.count() == here.count() {
+        length[lane] == (if left[lane] == 0 { 0 } else { end[lane] - start[lane] })
+          and (left[lane] == 0)
+            == @is_forfeited(rows_of(here, across, lane), is_own_row, start[lane], end[lane])
+      }
+    } by {
+      prove start_across[lane] == here.count() - end[lane]
+    }
   }
 
   prove every lane in 0..lane_count {
-    rows = rows_of(here, across, lane)
-    if @rule is not none and @chains and is_board(rows) and end[lane] <= here.count() {
+    if start[lane] <= end[lane] <= here.count() and across.count() == here.count() {
       length[lane]
-        == if @is_forfeited(rows, is_own_row, start[lane], end[lane]) {
+        == if @is_forfeited(rows_of(here, across, lane), is_own_row, start[lane], end[lane]) {
           0
         } else {
           end[lane] - start[lane]
         }
     }
-  } by {
-    nothing_is_emptied(here.lane(lane), start[lane])
-    nothing_is_emptied(across.lane(lane), start_across[lane])
   }
 
   if @takes_landing { won = here.take_run(Run { start, length }) }
@@ -469,4 +473,32 @@ inline fn Capturer.collect_chain<room>(
   }
 
   won
+}
+
+// This is 0 just in the lanes where a row has no seeds left once a chain has passed over this run.
+inline fn left_after<room>(row: Pits<room>, run: Run, is_taken: Bool) -> Row {
+  claim every lane in 0..lane_count {
+    if run.end(lane) <= row.count() {
+      (result[lane] == 0) == is_empty(
+        if is_taken {
+          emptied(row.lane(lane), run.start[lane], run.end(lane))
+        } else {
+          row.lane(lane)
+        }
+      )
+    }
+  }
+
+  prove every lane in 0..lane_count {
+    if run.start[lane] <= row.count() {
+      emptied(row.lane(lane), run.start[lane], run.start[lane]) == row.lane(lane)
+    }
+  } by {
+    nothing_is_emptied(row.lane(lane), run.start[lane])
+  }
+
+  row.any_seeds_outside(Run {
+    start: run.start,
+    length: if is_taken { run.length } else { splat(0) },
+  })
 }

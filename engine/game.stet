@@ -48,6 +48,7 @@ pub MoveError is Shown {
 
 // Starts a game, with South to move.
 pub fn Game.new(rules: Rules) -> Game fails RulesError {
+  claim never panics
   claim succeeds == (rules.is_well_formed() and rules.seed_count() <= 255)
   claim if succeeds { identical(result.rules.value, rules) }
 
@@ -79,6 +80,7 @@ pub PositionError is Shown {
 
 // Sets up a game as if the other player had just moved, so it may be over already.
 pub fn Game.at(rules: Rules, position: Position) -> Game fails RulesError | PositionError {
+  claim never panics
   claim if rules.seed_count() > 255 { fails }
 
   start = rules.starting_board()
@@ -123,6 +125,7 @@ pub fn Game.is_legal(self, pit: Int) -> Bool {
 
 // The pits that can be played now, in order.
 pub fn Game.legal_moves(self) -> List<Int> {
+  claim never panics
   claim every pit: Int { result.has(pit) == @is_legal(pit) }
   claim result.is_empty() == (@outcome() is not none)
 
@@ -147,6 +150,7 @@ pub fn Game.legal_moves(self) -> List<Int> {
 
 // Plays a pit in the row of the player whose turn it is.
 pub fn Game.play(edit self, pit: Int) fails MoveError {
+  claim never panics
   claim succeeds == (old self).is_legal(pit)
   claim if fails { identical(self, old self) }
   claim @board.counted() == (old @board).counted()
@@ -179,6 +183,7 @@ pub fn Game.play(edit self, pit: Int) fails MoveError {
 // Plays random moves to the end of the game, and returns how it ended. The seed decides the moves.
 // This is the plain version of a playout, which the side-by-side ones have to match.
 pub fn Game.play_out(edit self, seed: u32) -> Outcome {
+  claim never panics
   claim terminates
   claim identical(@rules, old @rules) and @outcome() == result
   claim @finish(seed) == (old self).finish(seed)

@@ -59,7 +59,14 @@ pub fn Opponent.advise(edit self, game: Game) -> List<Advice> {
   }
 
   var moves = List<(Int, Node<Int>)>()
-  for index, pit in game.legal_moves() { moves.push((pit, first_moves[index])) }
+  for index, pit in game.legal_moves() {
+    invariant moves.size == index
+    invariant every (listed, node) in moves {
+      game.is_legal(listed) and node.points >= 0 and node.visits >= 0
+    }
+
+    moves.push((pit, first_moves[index]))
+  }
 
   has_draw = moves.any(((_, node)) => node.verdict == :draw)
   moves.sort_by(((_, node)) => rank(node, has_draw))

@@ -147,6 +147,9 @@ pub proof fn moves_match(referee: Referee, game: Game, position: Snapshot, pit: 
 
 // A finished game is shown with South to move.
 pub fn Referee.snapshot(self, game: Game) -> Snapshot {
+  require game.rules.pits_per_side == @pits
+
+  claim never panics
   claim if identical(game.rules.value, @rules) and game.turn() is not none {
     is_open(@rules, result) and standing_in(@rules, result) == game.standing()
   }
@@ -182,12 +185,13 @@ pub fn Referee.snapshot(self, game: Game) -> Snapshot {
 }
 
 pub inline fn Referee.hole_of(self, owner: Player, pit: Int) -> u8 {
-  claim if 0 <= pit < @pits {
-    result
-      == first_pit(@rules, owner)
-        + if @rules.direction == :clockwise { @pits - 1 - pit } else { pit }
-  }
+  require 0 <= pit < @pits
 
+  claim never panics
+  claim result
+    == first_pit(@rules, owner) + if @rules.direction == :clockwise { @pits - 1 - pit } else { pit }
+
+  prove @sides[Int(owner)].first_pit == first_pit(@rules, owner) by { cases owner }
   along = if @rules.direction == :clockwise { @pits - 1 - pit } else { pit }
   u8(@sides[Int(owner)].first_pit + along)
 }
@@ -215,10 +219,12 @@ inline fn Referee.is_playable(
   hole: u8,
   must_feed: Bool,
 ) -> Bool {
+  proved require is_in_row(@rules, mover, hole)
+
   spec view = view_in(@rules, position, mover)
 
-  claim if is_in_row(@rules, mover, hole)
-      and must_feed == (@rules.must_feed and is_empty(view.other)) {
+  claim never panics
+  claim if must_feed == (@rules.must_feed and is_empty(view.other)) {
     result == view.is_playable(@rules, place_at(@rules, mover, hole))
   }
 
@@ -226,6 +232,12 @@ inline fn Referee.is_playable(
 }
 
 inline fn Referee.too_few_to_feed(self, mover: Player, hole: u8) -> u8 {
+  proved require is_in_row(@rules, mover, hole)
+
+  claim never panics
+  claim result == model.other_row(@rules) - 1 - place_at(@rules, mover, hole)
+
+  prove @sides[Int(mover)].place[hole] == place_at(@rules, mover, hole) by { cases mover }
   @pits - 1 - @sides[Int(mover)].place[hole] + u8(@rules.sown_stores != :neither)
 }
 
