@@ -284,3 +284,40 @@ pub spec fn View.is_playable(self, rules: Rules, place: Int) -> Bool {
     and @own[place] > 0
     and if rules.must_feed and is_empty(@other) { place + @own[place] >= other_row(rules) }
 }
+
+// What the rules for feeding and sparing are meant to ensure, whatever their arithmetic.
+
+// A player who has to feed may play just the pits whose seeds do reach the empty row.
+pub proof fn feeding_feeds(rules: Rules, view: View, place: Int) {
+  require view.is_valid(rules), in_own_row(rules, place), rules.must_feed, is_empty(view.other)
+  claim view.is_playable(rules, place)
+    == not is_empty(view.sown(rules, place, view.own[place]).other)
+
+  seeds_reach(rules, view, place, view.own[place])
+}
+
+proof fn seeds_reach(rules: Rules, view: View, place: Int, seeds: Int) {
+  require view.is_valid(rules),
+    in_own_row(rules, place),
+    is_empty(view.other),
+    0 <= seeds <= view.own[place]
+  decreases seeds
+
+  spec other = view.sown(rules, place, seeds).other
+
+  claim if place + seeds < other_row(rules) {
+    is_empty(other) and landing(rules, place, seeds) == place + seeds
+  } else {
+    other[0] > 0
+  }
+
+  if seeds > 0 { seeds_reach(rules, view, place, seeds - 1) }
+}
+
+// With `spares_last_seeds`, no capture leaves the other player with nothing to play.
+pub proof fn sparing_spares(rules: Rules, view: View, last: Int) {
+  require view.is_valid(rules), rules.capture is some(capture) and capture.spares_last_seeds
+  claim is_empty(view.captured(rules, last).other) == is_empty(view.other)
+
+  unfold view.captured(rules, last)
+}
