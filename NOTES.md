@@ -13,6 +13,8 @@
    in the plain one-game version. One that the search stops early has the same winner.
 5. Every move ends, and so does every game, whatever the rules.
 6. A move that's refused changes nothing.
+7. A seed never leaves a store. Stopping a playout early, and the cut-off, both rely on that.
+8. A verdict is the result with best play on both sides.
 
 ## Other rules
 - A player's store comes after their row, whichever way the seeds are going.
@@ -32,3 +34,4 @@
 - A new or set-up game is treated as if the other player had just moved, so it may be over already,
   or begin with a pass.
 - The opponent plays to win, and not for the widest margin. With one legal move, it doesn't search.
+- A search draws on at most 2^61 playouts, however many its strength allows.

@@ -105,25 +105,46 @@ checks/trial.stet has the opponent play seven designs from start to end, which t
 Rules whose games are longer take longer, so try a new game at a low strength first.
 
 ## What's proved
-These hold for all rules and positions. They're about calls that return, since it isn't proved that
-nothing panics.
-- The opponent only picks a legal move, and has one whenever the game isn't over. A legal move is a
-  pit with seeds in the mover's row, and only `must_feed` ever rules one of those out.
-- A `Game`'s pits and stores always hold just as many seeds as its rules start with.
+These hold for all rules and positions, on every size of board, as long as memory doesn't run out.
+- The opponent always answers. `choose` and `advise` end and never panic, at any strength, and the
+  tree's counts always fit. `choose` only picks a legal move, and has one whenever the game isn't
+  over. A legal move is a pit with seeds in the mover's row, and only `must_feed` ever rules one of
+  those out.
+- Seeds are never created or lost: not in a `Game`, a side-by-side playout, or any position that
+  the search keeps or plays out from.
 - Rules with more than 255 seeds are refused. Any others are accepted, if they give a count of 0 or
   more for each of 1 to 126 pits a side.
-- `play` accepts exactly the legal moves, and one that it refuses changes nothing.
-- Every move ends, and no `Game` can go on forever.
+- `play` accepts exactly the legal moves, and one that it refuses changes nothing. Starting, setting
+  up and playing a `Game` never panic.
+- Every move ends, and no game can go on forever, alone or side by side.
+- `sowing.playouts` returns just what `Game.play_out` would for each seed. The lanes end with the
+  same seeds in every pit, too.
+- A store never loses a seed, so one with more than half of them decides the game. A playout that
+  the search stops early has the winner that it would have had at its end.
+- Legal moves, sowing, relays, captures, turns, passes, endings, leftovers and winners follow one
+  model of the rules, in a `Game`, in the lanes and in the search's compact positions.
+- In that model, a player who has to feed may play just the pits whose seeds reach the empty row,
+  and with `spares_last_seeds` no capture empties the other player's row.
+
+The model is engine/model.stet for a move and engine/game_model.stet for a game. To change a rule,
+change it there first, and `stet prove` then names each version that disagrees. The longer proofs
+are in engine/proofs/. Proving everything from scratch takes about five minutes on four cores.
 
 ## What's only tested
-- Side-by-side playouts end as the plain version does, which is also the only check that they keep
-  their seeds and come to an end. Outcomes are compared in 10,000 invented games of every size, on
-  builds with and without AVX-512, and every pit is compared in smaller games.
-- The search gives just the same advice as a plain one, in checks/plain_search.stet, that keeps a
-  `Game` for each position and plays each playout alone and to its end. They're compared in the same
-  10,000 games. The search's own compact positions are also compared with a `Game` after every move,
-  which is the only check that they keep their seeds. The trial's games are compared with a record.
-- Sowing, captures, feeding, turns and scoring do what the tables above say. Those have worked
-  examples, and Kalah and Oware have their known numbers of openings, up to seven moves deep.
-- The opponent plays well. More playouts beat fewer in matches of four different games, and its
-  verdicts on tiny games agree with a search of every line.
+- The model says what the tables above say. Each rule has worked examples, and Kalah and Oware have
+  their known numbers of openings, up to seven moves deep.
+- A new or set-up game has each seed in the pit that you gave, and starts with the right player.
+  Only its total is proved.
+- The advice is right. The proofs stop at its being legal, and don't follow a playout's points or a
+  verdict up the tree.
+  - The search gives just the same advice as a plain one, in checks/plain_search.stet, that keeps a
+    `Game` for each position and plays each playout alone and to its end. They're compared in 10,000
+    invented games, and the trial's games are compared with a record.
+  - Its verdicts agree with a search of every line, at each move of 10,000 tiny games that draw on
+    every kind of rule. Where the verdicts settle a game, its move is a best one.
+  - More playouts beat fewer, in matches of four different games.
+  - A search of more than 2^24 playouts keeps wider counts, and is compared with a narrow one.
+- The dice are fair.
+- The vector instructions do what the source says, since the proofs are about the source. Builds
+  with and without AVX-512 compare every pit of the lanes and the compact positions with a `Game`,
+  on each size of board from 1 to 126 pits a side.
