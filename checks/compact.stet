@@ -11,8 +11,6 @@ import ../engine/snapshot { Referee, Score }
 pub fn moves_agree(take game: Game, edit rng: random.Rng) -> Bool {
   referee = Referee(game.rules)
   while game.turn() is some(mover) {
-    invariant identical(game.rules.value, referee.rules)
-
     var position = referee.snapshot(game), playable = List<u8>()
     referee.each_pit(position, (_, hole, is_playable) => {
       if is_playable { playable.push(hole) }
@@ -46,7 +44,6 @@ pub fn lanes_agree(start: Game, edit rng: random.Rng) -> Bool {
     batch.clear()
     while batch.size < size {
       invariant identical(game.rules.value, referee.rules) and game.turn() is not none
-      invariant identical(batch.rules, referee.rules) and batch.is_loaded()
 
       batch.add(referee.snapshot(game), min(rng.between(1, 5), size - batch.size))
       for lane in expected.size..batch.size {

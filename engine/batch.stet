@@ -140,12 +140,6 @@ pub inline fn Batch.add(edit self, position: Snapshot, lanes: Int) {
 
   first = u8(@size)
   for byte, edit row in @rows { row[first] = position[byte] }
-  prove @rows.size == (old @rows).size
-  prove every byte in 0..@rows.size {
-    every lane in 0..lane_count {
-      @rows[byte][lane] == if lane == first { position[byte] } else { (old @rows)[byte][lane] }
-    }
-  }
 
   @sources = by_lane(lane => if u8.wrap(lane) >= first { first } else { @sources[lane] })
   @size += lanes
@@ -282,7 +276,6 @@ inline fn Games.new(batch: Batch, seeds: [u32; lane_count]) -> Games<room> {
   }
 
   spec loaded = games.boards
-  prove loaded.is_in(batch.rows)
   games.boards.turn_round(lane => games.north_to_move[lane] != 0, batch.rules.direction == :opposed)
   prove every lane in 0..batch.size {
     games.boards.view(lane) == standing_in(batch.rules, batch.column(lane)).view
@@ -313,7 +306,6 @@ inline fn Games.play_out(edit self, batch: Batch, expected: ProofOnly<List<Finis
   spec var budget = most_steps
   loop {
     decreases budget
-    invariant @fits(batch) and budget >= 0
     invariant every lane in batch.size..lane_count { @idle[lane] == 255 }
     invariant every lane in 0..batch.size {
       @lane(lane).is_bound_for(batch, expected[lane])
@@ -371,7 +363,6 @@ inline fn Games.settle(edit self, batch: Batch) -> Row {
         == before.finish(batch)
     }
   } by {
-    prove ended.lane(lane) == (old self).lane(lane)
     lane_is_settled(batch, ended.lane(lane), shared.view(lane), @boards.view(lane), reasons[lane])
   }
 
@@ -605,15 +596,8 @@ inline fn Games.choose_origins(edit self, rules: Rules) -> Spot {
 
   @dice.advance_unless(@relay.seeds)
   choosing = is_zero(@relay.seeds)
-  prove every lane in 0..lane_count {
-    choosing[lane] == if @relay.seeds[lane] == 0 { 255 } else { 0 }
-  }
 
   @relays_left = select(choosing, splat(rules.max_relays), subtract(@relays_left, splat(1)))
-  prove every lane in 0..lane_count {
-    @relays_left[lane]
-      == if @relay.seeds[lane] == 0 { rules.max_relays } else { (old @relays_left)[lane] -% 1 }
-  }
 
   Spot {
     place: select(choosing, chosen.place, @relay.place),
@@ -659,8 +643,6 @@ inline fn Games.roll_for_pits(self, rules: Rules) -> Spot {
     if @lane(lane).can_pick(rules) and @is_counted(rules, lane) {
       roll[lane] == playable_before(rules, @boards.view(lane), @lane(lane).pick(rules))
     }
-  } by {
-    roll_is_the_rank(rules, @lane(lane), @choices[lane])
   }
 
   prove every lane in 0..lane_count {
@@ -734,8 +716,6 @@ inline fn Games.hand_over(edit self, batch: Batch, unmoved: Row, last: Row, won:
     if stays[lane] == 0 {
       @boards.view(lane) == turned(rules, (old @boards).view(lane))
     }
-  } by {
-    turning_agrees(rules, (old @boards).view(lane), @boards.view(lane))
   }
 
   @north_to_move = by_lane(lane => if stays[lane] == 0 {

@@ -70,11 +70,6 @@ pub fn Capturer.new(capture: Capture?) -> Capturer {
 pub inline fn Capturer.qualifies(self, seeds: u8) -> Bool {
   claim if @rule is some(rule) { result == model.qualifies(rule, seeds, 1) }
 
-  prove ((seeds -% @low) & @odd_bit == 0) == (@odd_bit == 0 or (seeds -% @low) % 2 == 0)
-  prove if @rule is some(rule) {
-    is_in_range(seeds, @low, @width, @odd_bit) == model.qualifies(rule, seeds, 1)
-  }
-
   above = seeds -% @low
   (above < @width) & (above & @odd_bit == 0)
 }
@@ -438,17 +433,6 @@ inline fn Capturer.collect_chain<room>(
     }
   }
 
-  prove every lane in 0..lane_count {
-    if start[lane] <= end[lane] <= here.count() and across.count() == here.count() {
-      length[lane]
-        == if @is_forfeited(rows_of(here, across, lane), is_own_row, start[lane], end[lane]) {
-          0
-        } else {
-          end[lane] - start[lane]
-        }
-    }
-  }
-
   if @takes_landing { won = here.take_run(Run { start, length }) }
   if @takes_facing {
     won = add(won, across.take_run(Run { start: start_across, length }))
@@ -487,14 +471,6 @@ inline fn left_after<room>(row: Pits<room>, run: Run, is_taken: Bool) -> Row {
         }
       )
     }
-  }
-
-  prove every lane in 0..lane_count {
-    if run.start[lane] <= row.count() {
-      emptied(row.lane(lane), run.start[lane], run.start[lane]) == row.lane(lane)
-    }
-  } by {
-    nothing_is_emptied(row.lane(lane), run.start[lane])
   }
 
   row.any_seeds_outside(Run {

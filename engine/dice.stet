@@ -73,10 +73,6 @@ pub inline fn Dice.roll(self, counts: Row) -> Row {
     pairs[k] = u16(counts[2 * k]) | (u16(counts[2 * k + 1]) << 8)
   }
 
-  prove every k in 0..half {
-    pairs[k] & 0x00ff == counts[2 * k] and pairs[k] & 0xff00 == counts[2 * k + 1] * 256
-  }
-
   for k in 0..half {
     even[k] = u16((u32(@bits[0][k]) * u32(pairs[k] & 0x00ff)) >> 16)
   }
@@ -89,7 +85,6 @@ pub inline fn Dice.roll(self, counts: Row) -> Row {
     even[k] == @bits[0][k] * counts[2 * k] / 0x1_0000 and even[k] < 256
   }
 
-  prove every k in 0..half { odd[k] / 256 == @bits[1][k] * counts[2 * k + 1] / 0x1_0000 }
   for k in 0..half { pairs[k] = even[k] | (odd[k] & 0xff00) }
   prove every k in 0..half {
     u8.wrap(pairs[k]) == even[k] and u8.wrap(pairs[k] >> 8) == odd[k] / 256
@@ -102,11 +97,8 @@ pub inline fn Dice.roll(self, counts: Row) -> Row {
 
   prove every lane in 0..lane_count {
     rolls[lane] == @bits[lane % 2][lane / 2] * counts[lane] / 0x1_0000
-  } by {
-    cases lane % 2
   }
 
-  proof unfold @is_drawn()
   rolls
 }
 

@@ -207,10 +207,6 @@ pub proof fn seeds_give_choices(rules: Rules, view: View) {
   } else if not is_empty(view.other) {
     choices(rules, view) > 0
   }
-
-  prove if not is_empty(view.other) {
-    every place in 0..view.own.size { view.is_playable(rules, place) == (view.own[place] != 0) }
-  }
 }
 
 pub proof fn playable_before_grows(rules: Rules, view: View, from: Int, to: Int) {
@@ -226,6 +222,4 @@ pub proof fn rank_decides(rules: Rules, view: View, a: Int, b: Int) {
   require view.is_playable(rules, a), view.is_playable(rules, b)
   require playable_before(rules, view, a) == playable_before(rules, view, b)
   claim a == b
-
-  if a != b { playable_before_grows(rules, view, min(a, b) + 1, max(a, b)) }
 }

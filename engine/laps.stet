@@ -77,10 +77,7 @@ pub proof fn sowing_goes_by_laps(
   claim landing(rules, origin, seeds) == place_past(rules, origin, rest)
   claim is_sown(rules, view, view.sown(rules, origin, seeds), origin, seeds, laps, rest)
 
-  if seeds == 0 {
-    prove laps == 0 and rest == 0
-    return
-  }
+  if seeds == 0 { return }
 
   begins_a_lap = laps > 0 and rest == Int(rules.skips_origin)
   (laps_before, rest_before) = if begins_a_lap {
@@ -90,11 +87,12 @@ pub proof fn sowing_goes_by_laps(
   }
 
   sowing_goes_by_laps(rules, view, origin, seeds - 1, laps_before, rest_before)
-  last = place_past(rules, origin, rest)
-  prove landing(rules, origin, seeds) == last
+
+  // The last seed is the only difference from the sowing before.
   prove every place in 0..ring_size(rules) {
     gain(rules, origin, laps, rest, place)
-      == gain(rules, origin, laps_before, rest_before, place) + Int(place == last)
+      == gain(rules, origin, laps_before, rest_before, place)
+        + Int(place == place_past(rules, origin, rest))
   }
 
   unfold view.sown(rules, origin, seeds)
@@ -119,10 +117,4 @@ proof fn scaled_quotient(count: Int, size: Int, reciprocal: Int, laps: Int) {
   } else {
     0 <= laps < count and laps * size < count <= laps * size + size
   }
-
-  prove laps * size * 0x1_0000 <= count * reciprocal * size
-  prove count * reciprocal * size <= count * 0xffff
-  prove count * reciprocal * size < (laps * size + size) * 0x1_0000
-  prove count * reciprocal * size >= count * (0x1_0000 - size)
-  prove count * size <= 256 * 254
 }

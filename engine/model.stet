@@ -273,9 +273,6 @@ pub proof fn move_goes(rules: Rules, view: View, origin: Int, relays: Int) {
   } else {
     move == sown.moved(rules, last, relays - 1)
   }
-
-  unfold view.moved(rules, origin, relays)
-  unfold sown.captured(rules, last)
 }
 
 // A player who has to feed the other needs enough seeds to reach the other row.
@@ -318,6 +315,4 @@ proof fn seeds_reach(rules: Rules, view: View, place: Int, seeds: Int) {
 pub proof fn sparing_spares(rules: Rules, view: View, last: Int) {
   require view.is_valid(rules), rules.capture is some(capture) and capture.spares_last_seeds
   claim is_empty(view.captured(rules, last).other) == is_empty(view.other)
-
-  unfold view.captured(rules, last)
 }

@@ -39,7 +39,6 @@ pub fn make(rules: Rules, edit board: Board, mover: Player, pit: Int) -> Bool {
   route = Route { rules, mover, pits: board.pits_per_side }
   var hole = Hole.pit(mover, pit)
   for relay in 0..=rules.max_relays {
-    invariant hole is :pit(_, _) and route.visits(hole)
     invariant route.view(board).moved(rules, route.place(hole), rules.max_relays - relay) == move
 
     proof view_shows(route, board, hole)

@@ -135,12 +135,11 @@ simd fn search<C: Count>(game: Game, strength: Strength, edit rng: random.Rng) -
     for edit seed in seeds { seed = u32.wrap(rng.next()) }
     while left > 0 and batch.size < lane_count and not tree.is_solved {
       decreases left
-      invariant identical(tree.referee.rules, game.rules.value)
-        and identical(batch.rules, game.rules.value)
-      invariant tree.root_moves() == moves and tree.is_up_to_date()
-      invariant 0 <= left <= C.most_playouts() - tree.visits and batch.is_loaded()
+
+      // Each batch takes at least one walk, which is why the search ends.
       invariant left < left_before
         or (left == left_before and batch.size == 0 and not tree.is_solved)
+      invariant 0 <= left <= C.most_playouts() - tree.visits and batch.is_loaded()
       invariant tree.recorded + batch.size <= tree.visits
       invariant every booking in bookings {
         tree.has_walk(booking.walk) and booking.walk.to <= tree.step_count()
@@ -164,9 +163,7 @@ simd fn search<C: Count>(game: Game, strength: Strength, edit rng: random.Rng) -
     batch.play_out(seeds)
     south_points = batch.south_points()
     for done, booking in bookings {
-      invariant identical(tree.referee.rules, game.rules.value) and tree.root_moves() == moves
       invariant left <= C.most_playouts() - tree.visits and tree.unrecorded is none
-      invariant every later in bookings { tree.has_walk(later.walk) }
       invariant if done < bookings.size {
         tree.stale_count <= bookings[done].walk.from
           and tree.recorded + batch.size - bookings[done].from <= tree.visits

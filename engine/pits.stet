@@ -208,7 +208,6 @@ pub inline fn Pits.take_run(edit self, run: Run) -> Row {
 
   var taken = splat(0)
   for pit in 0..@count() {
-    invariant @count() == (old self).count()
     invariant every lane in 0..lane_count {
       every other in 0..@count() {
         @rows[other][lane]

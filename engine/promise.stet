@@ -55,10 +55,8 @@ pub inline fn best_of(promises: [F64], count: Int, most: Int, change: Change? = 
 
   var best = 0, top = hopeless
   for index, kept in promises[..count] {
-    invariant 0 <= best < count and top >= hopeless
     invariant (index == 0 and best == 0 and top == hopeless)
       or top == changed(promises, change, best)
-    invariant every seen in 0..index { changed(promises, change, seen) <= top }
 
     promise = if change is some(new) and new.index == index { new.promise } else { kept }
     if promise > top { (best, top) = (index, promise) }
@@ -156,8 +154,6 @@ inline fn first_equal<width>(values: [F64; width], wanted: [F64; 8]) -> Int {
   for k in 0..width {
     invariant every bit in 0..32 { has_bit(found, bit) == (bit < k and matches[bit]) }
 
-    proof bits.setting_a_bit(found, k)
-    prove matches[k] == (values[k] == wanted[k & 7])
     found |= if values[k] == wanted[k & 7] { u32(1) << k } else { 0 }
   }
 
@@ -183,12 +179,8 @@ proof fn highest_spreads(eight: [F64; 8], four: [F64; 8], two: [F64; 8], top: [F
       and four[k] >= eight[k]
       and four[k] >= eight[k + 4]
       and (four[k] == eight[k] or four[k] == eight[k + 4])
-  } by {
-    cases k
   }
 
-  prove every k in 0..8 { two[k] == two[k % 2] and two[k] >= four[k] } by { cases k }
-  prove (two[0] == four[0] or two[0] == four[2]) and (two[1] == four[1] or two[1] == four[3])
-  prove every k in 0..8 { top[k] == top[0] and top[0] >= two[k] } by { cases k }
-  prove top[0] == two[0] or top[0] == two[1]
+  prove every k in 0..8 { two[k] == two[k % 2] and two[k] >= four[k] }
+  prove every k in 0..8 { top[k] == top[0] and top[0] >= two[k] }
 }

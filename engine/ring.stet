@@ -66,12 +66,6 @@ pub inline fn Boards.save(self, edit holes: [Row]) {
 
   pits = @own.count()
   for pit in 0..pits {
-    invariant every at in 0..pit {
-      pits + at < holes.size and holes[at] == @own.rows[at] and holes[pits + at] == @other.rows[at]
-    }
-
-    invariant every hole in 2 * pits..holes.size { holes[hole] == (old holes)[hole] }
-
     (holes[pit], holes[pits + pit]) = (@own.rows[pit], @other.rows[pit])
   }
 
@@ -107,7 +101,6 @@ pub inline fn Boards.turn_round(edit self, turning: fn(Int) -> Bool, is_opposed:
 
   if is_opposed {
     for pit in 0..@own.count() {
-      invariant @own.count() == (old @own).count() and @other.count() == (old @other).count()
       invariant if @own.count() == @other.count() {
         every lane in 0..lane_count {
           every at in 0..@own.count() {
@@ -131,7 +124,6 @@ pub inline fn Boards.turn_round(edit self, turning: fn(Int) -> Bool, is_opposed:
     }
   } else {
     for pit in 0..@own.count() {
-      invariant @own.count() == (old @own).count() and @other.count() == (old @other).count()
       invariant every lane in 0..lane_count {
         every at in 0..@own.count() {
           (own, other) = ((old @own).rows[at][lane], (old @other).rows[at][lane])
@@ -354,7 +346,6 @@ inline fn Ring.drop_rest<room>(
     reach = excess(unwrapped, splat(@other_row -% 1))
     spec other = boards.other
     for pit in 0..pits {
-      invariant boards.other.count() == other.count()
       invariant every lane in 0..lane_count {
         every at in 0..pits {
           boards.other.rows[at][lane] == other.rows[at][lane] +% u8(at < pit and at < reach[lane])
@@ -379,8 +370,6 @@ inline fn Ring.add_laps<room>(self, edit boards: Boards<room>, laps: Row) {
   claim has_laps(@rules, old boards, boards, laps)
 
   for pit in 0..boards.own.count() {
-    invariant boards.own.count() == (old boards).own.count()
-      and boards.other.count() == (old boards).other.count()
     invariant every lane in 0..lane_count {
       every at in 0..boards.own.count() {
         added = if at < pit { laps[lane] } else { u8(0) }
@@ -427,14 +416,6 @@ inline fn Sowing.visit_row<room>(self, edit row: Pits<room>, origin: Row) {
   }
 
   for pit in 0..row.count() {
-    invariant row.count() == (old row).count()
-    invariant every at in pit..row.count() { row.rows[at] == (old row).rows[at] }
-    invariant every lane in 0..lane_count {
-      every at in 0..pit {
-        row.rows[at][lane] == @pit_after((old row).rows[at][lane], at, origin[lane], lane)
-      }
-    }
-
     sown = @visit(row.rows[pit], pit, origin)
     row.rows[pit] =
       by_lane(lane => if origin[lane] == u8.wrap(pit) { @refill[lane] } else { sown[lane] })

@@ -94,8 +94,6 @@ fn Side.new(rules: Rules, player: Player) -> Side {
     invariant every place in 0..size { side.route[place] == hole_at(rules, player, place) }
 
     for pit in 0..pits {
-      invariant every place in 0..size + pit { side.route[place] == hole_at(rules, player, place) }
-
       side.route[size + pit] =
         u8(Int(owner) * pits + if side.goes_backward { pits - 1 - pit } else { pit })
     }
@@ -105,16 +103,9 @@ fn Side.new(rules: Rules, player: Player) -> Side {
   }
 
   for place in 0..size {
-    invariant every at in 0..size { side.route[at] == hole_at(rules, player, at) }
-    invariant every at in 0..place { side.route[size + at] == hole_at(rules, player, at) }
     invariant every hole in 0..256 {
       side.place[hole]
         == if place_at(rules, player, hole) < place { place_at(rules, player, hole) } else { 255 }
-    }
-
-    proof snapshot_model.holes_have_places(rules, player, place)
-    prove every other in 0..256 {
-      if place_at(rules, player, other) == place { other == hole_at(rules, player, place) }
     }
 
     hole = side.route[place]
@@ -126,7 +117,6 @@ fn Side.new(rules: Rules, player: Player) -> Side {
       has_bit(side.row_bits[other / chunk], other % chunk) == (side.first_pit <= other < hole)
     }
 
-    proof bits.setting_a_bit(side.row_bits[hole / chunk], hole % chunk)
     side.row_bits[hole / chunk] |= u32(1) << (hole % chunk)
   }
 
@@ -139,10 +129,6 @@ pub proof fn moves_match(referee: Referee, game: Game, position: Snapshot, pit: 
   require game.turn() is not none, standing_in(referee.rules, position) == game.standing()
   claim game.is_legal(pit)
     == is_move(referee.rules, position, referee.hole_of(game.standing().mover, pit))
-
-  mover = game.standing().mover
-  prove place_at(referee.rules, mover, referee.hole_of(mover, pit))
-    == place_of(referee.rules, mover, pit)
 }
 
 // A finished game is shown with South to move.
@@ -191,7 +177,7 @@ pub inline fn Referee.hole_of(self, owner: Player, pit: Int) -> u8 {
   claim result
     == first_pit(@rules, owner) + if @rules.direction == :clockwise { @pits - 1 - pit } else { pit }
 
-  prove @sides[Int(owner)].first_pit == first_pit(@rules, owner) by { cases owner }
+  prove @sides[Int(owner)].first_pit == first_pit(@rules, owner)
   along = if @rules.direction == :clockwise { @pits - 1 - pit } else { pit }
   u8(@sides[Int(owner)].first_pit + along)
 }
@@ -237,7 +223,6 @@ inline fn Referee.too_few_to_feed(self, mover: Player, hole: u8) -> u8 {
   claim never panics
   claim result == model.other_row(@rules) - 1 - place_at(@rules, mover, hole)
 
-  prove @sides[Int(mover)].place[hole] == place_at(@rules, mover, hole) by { cases mover }
   @pits - 1 - @sides[Int(mover)].place[hole] + u8(@rules.sown_stores != :neither)
 }
 
@@ -258,8 +243,6 @@ inline fn Referee.has_seeds(self, position: Snapshot, owner: Player) -> Bool {
 
   prove (found == 0)
     == every hole in 0..256 { position[hole] == 0 or not is_in_row(@rules, owner, hole) }
-  proof row_is_empty(@rules, position, :south, owner)
-  proof row_is_empty(@rules, position, :north, owner)
   found != 0
 }
 
@@ -341,7 +324,6 @@ fn Referee.goes_on(self, edit position: Snapshot) -> Bool {
   @each_pit(position, (pit, _, is_playable) => {
     invariant playable == standing_in(@rules, position).playable_left_of(@rules, pit)
 
-    proof pits_are_counted(@rules, position, pit)
     playable += Int(is_playable)
   })
 
@@ -386,9 +368,6 @@ inline fn Referee.make(self, edit position: Snapshot, mover: Player, first: u8) 
   side = @sides[Int(mover)]
   var hole = first
   for relay in 0..=@rules.max_relays {
-    invariant hole < 2 * @pits
-      and view_in(@rules, position, mover).is_valid(@rules)
-      and @keeps_the_rest(old position, position)
     invariant view_in(@rules, position, mover)
         .moved(@rules, place_at(@rules, mover, hole), @rules.max_relays - relay)
       == move

@@ -112,12 +112,6 @@ pub spec fn is_move(rules: Rules, bytes: [u8], hole: Int) -> Bool {
   standing.view.is_playable(rules, place_at(rules, standing.mover, hole))
 }
 
-pub proof fn holes_have_places(rules: Rules, mover: Player, place: Int) {
-  require 1 <= rules.pits_per_side <= 126, 0 <= place < ring_size(rules)
-  claim 0 <= hole_at(rules, mover, place) < used(rules) - 2
-  claim place_at(rules, mover, hole_at(rules, mover, place)) == place
-}
-
 pub proof fn places_have_holes(rules: Rules, mover: Player, hole: Int) {
   require 1 <= rules.pits_per_side <= 126, place_at(rules, mover, hole) != 255
   claim 0 <= place_at(rules, mover, hole) < ring_size(rules)

@@ -315,11 +315,6 @@ pub inline fn Tree.descend(edit self, playouts: Int, edit rng: random.Rng) -> Wa
   var at = root, visits = @visits
   loop {
     decreases @forks.size - at
-    invariant 0 <= at < @forks.size
-      and 1 <= visits <= @visits
-      and @forks.size == (old @forks).size
-      and @nodes.size == (old @nodes).size
-    invariant @root_moves() == (old self).root_moves()
     invariant @is_walking(old @steps, at) and @has_room_from(at, playouts)
     invariant @forks[at].has_unsolved_move(@moves, @nodes) and is_linked(@steps, from, @entries, at)
 
@@ -332,10 +327,7 @@ pub inline fn Tree.descend(edit self, playouts: Int, edit rng: random.Rng) -> Wa
     visits = @nodes[taken].visits.int()
     if @nodes[taken].fork.int() == root {
       @make_move(at, taken)
-      if @size() >= @max_size {
-        proof walks_are_kept(old @steps, @steps)
-        return Walk { from, to: @steps.size }
-      }
+      if @size() >= @max_size { return Walk { from, to: @steps.size } }
 
       at = @add_fork()
       spec unlinked = @nodes
@@ -354,7 +346,6 @@ pub inline fn Tree.descend(edit self, playouts: Int, edit rng: random.Rng) -> Wa
     and @is_walking(old @steps, at)
     and is_linked(@steps, from, @entries, at)
   @make_move(at, @take_untried(at, playouts, edit rng))
-  proof walks_are_kept(old @steps, @steps)
   walk = Walk { from, to: @steps.size }
   if @leaf_verdict is some(verdict) { @solve(walk, verdict) }
   @unjudged = proof_only(-1)
@@ -510,7 +501,6 @@ pub inline fn Tree.record(edit self, walk: Walk, playouts: Int, south_points: In
 
   var points = south_points, stale_count = @stale_count
   if @stale.size < @steps.size { @stale.grow_to(@steps.size, Step<C>.new(0, 0, 0)) }
-  proof list_grows(old @stale, stale_count, @stale, stale_count)
   for left, step in reverse @steps[walk.from..walk.to] {
     invariant 0 <= points <= 2 * playouts and 0 <= stale_count <= walk.to - left
     invariant @stale.size >= @steps.size and @nodes.size == (old @nodes).size
@@ -537,8 +527,6 @@ pub inline fn Tree.record(edit self, walk: Walk, playouts: Int, south_points: In
       @forks[@steps[at].fork.int()].scale == 0 or @nodes[@steps[at].node.int()].is_stale
     }
 
-    spec listed = @stale
-    spec listed_count = stale_count
     fork = @forks[step.fork.int()]
     edit node = @nodes[step.node.int()]
     earned = if fork.mover == :south { points } else { 2 * playouts - points }
@@ -548,7 +536,6 @@ pub inline fn Tree.record(edit self, walk: Walk, playouts: Int, south_points: In
     @stale[stale_count] = step
     stale_count += Int((not node.is_stale) & (fork.scale != 0))
     node.is_stale = fork.scale != 0
-    proof list_grows(listed, listed_count, @stale, stale_count)
 
     // A player who has a sure draw would take it over a worse move, so that's what earlier moves
     // are credited with.
@@ -568,24 +555,8 @@ pub inline fn Tree.refresh(edit self) {
   claim never panics
   claim @stale_count == 0 and @root_moves() == (old self).root_moves()
 
-  for done, step in @stale[..@stale_count] {
-    invariant @nodes.size == (old @nodes).size and @promises.size == (old @promises).size
+  for step in @stale[..@stale_count] {
     invariant every promise in @promises { promise >= hopeless }
-    invariant every number, node in @nodes {
-      identical(node, Node { ..(old @nodes)[number], is_stale: node.is_stale })
-    }
-
-    invariant every number, node in @nodes {
-      if node.is_stale {
-        passes_through(@stale, done, @stale_count, number)
-      } else {
-        has_promise(node, @forks[@owners[@slots[number]]], @slots[number], @promises)
-      }
-    }
-
-    invariant every at, fork in @forks {
-      fork.prefers_the_best(@promises) or leaves_from(@stale, 0, done, at)
-    }
 
     spec before = @promises
     edit node = @nodes[step.node.int()]
@@ -715,10 +686,6 @@ inline fn load_position(
   proof game_is_held(referee.rules, games, positions, fork)
   start = fork * referee.size
   for at in 0..referee.size by chunk {
-    invariant at <= 256 and every byte in 0..at {
-      start + byte < positions.size and position[byte] == positions[start + byte]
-    }
-
     position[at..at + chunk].copy_from(positions[start + at..start + at + chunk])
   }
 
@@ -733,9 +700,7 @@ inline fn Tree.make_move(edit self, fork: Int, node: Int) {
   claim (@leaf_verdict is none) == goes_on_after(@referee.rules, @games[fork], @nodes[node].hole)
   claim if @leaf_verdict is none { is_open(@referee.rules, @leaf) }
 
-  proof unfold goes_on_after(@referee.rules, @games[fork], @nodes[node].hole)
   load_position(@referee, @positions, fork, edit @leaf, @games)
-  proof unfold may_play(@referee.rules, @games[fork], @nodes[node].hole)
   score = @referee.play(edit @leaf, @nodes[node].hole)
   @leaf_verdict =
     score.map(ended => verdict_for(:south, winner(@goal, u8(ended.south), u8(ended.north))))
@@ -814,7 +779,6 @@ fn Fork.verdict_without_a_win(self, moves: [C], nodes: [Node<C>]) -> Verdict? {
   claim never panics
   claim if result is none { @has_unsolved_move(moves, nodes) }
 
-  proof unfold has_unsolved(moves, nodes, @first_move.int(), @end())
   if @untried > 0 { return none }
   if @moves_in(moves).any(move => nodes[move.int() - tried].verdict is none) { return none }
   if @has_draw { :draw } else { :loss }

@@ -175,8 +175,6 @@ proof fn lane_begins(batch: Batch, lane: Lane, start: Standing, seed: u32) {
     start.goes_on(batch.rules),
     start.view.total() == batch.rules.seed_count()
   claim lane.is_bound_for(batch, start.played_out(batch.rules, :south, seed +% dice.stride))
-
-  unfold lane.is_bound_for(batch, start.played_out(batch.rules, :south, seed +% dice.stride))
 }
 
 // Stopping early leaves the winner as it is, since the other store can never catch up.
@@ -186,11 +184,7 @@ proof fn lane_ends(batch: Batch, lane: Lane, end: Finish, expected: Finish) {
   claim end.winner(batch.rules) == expected.winner(batch.rules)
   claim if batch.plays_to_the_end() { end == expected }
 
-  unfold lane.is_bound_for(batch, expected)
-  unfold leads_to(batch.rules, lane.standing(), lane.last_mover(), expected)
   model.holes_fit_a_byte(batch.rules, expected.view)
-  model.holes_fit_a_byte(batch.rules, lane.view)
-  cases lane.standing().end_reason(batch.rules) == lane.reason(batch)
 }
 
 // The board once its rows have been shared out.
@@ -220,9 +214,6 @@ proof fn lane_is_settled(batch: Batch, lane: Lane, shared: View, end: View, reas
   claim Finish { view: end, reason: EndReason.all[reason] } == lane.finish(batch)
 
   if lane.north_to_move != 0 { turning_agrees(rules, shared, end) }
-  prove EndReason.all[reason] == lane.reason(batch)
-  prove end.own == lane.finish(batch).view.own
-  prove end.other == lane.finish(batch).view.other
 }
 
 // Counting the choices.
@@ -258,13 +249,6 @@ proof fn survey_keeps_course(batch: Batch, before: Lane, after: Lane, end: Finis
 
   claim after.is_bound_for(batch, end)
   claim after.idle == 255 or (after == before and (after.in_relay() or after.can_pick(batch.rules)))
-
-  unfold before.is_bound_for(batch, end)
-  unfold after.is_bound_for(batch, end)
-  if before.idle == 0 and after.idle == 255 {
-    unfold before.standing().played_out(batch.rules, before.last_mover(), before.counter)
-    unfold leads_to(batch.rules, after.standing(), after.last_mover(), end)
-  }
 }
 
 // A step, stage by stage.
@@ -285,30 +269,10 @@ spec fn Games.is_ready(self, rules: Rules, lane: Int) -> Bool {
   @lane(lane).in_relay() or (@lane(lane).can_pick(rules) and @is_counted(rules, lane))
 }
 
-proof fn roll_is_the_rank(rules: Rules, lane: Lane, count: u8) {
-  require lane.can_pick(rules), count == choices(rules, lane.view)
-
-  spec roll = dice.roll(lane.counter, count)
-
-  claim roll < count
-  claim playable_before(rules, lane.view, lane.pick(rules))
-    == if model.sows_leftward(rules, lane.mover()) { count - 1 - roll } else { roll }
-}
-
 proof fn rank_is_reached(rules: Rules, view: View, place: Int) {
   require view.is_playable(rules, place)
   claim every pit in 0..127 {
     (playable_before(rules, view, pit) <= playable_before(rules, view, place)) == (pit <= place)
-  }
-
-  prove every pit in 0..127 {
-    (playable_before(rules, view, pit) <= playable_before(rules, view, place)) == (pit <= place)
-  } by {
-    if pit <= place {
-      game_model.playable_before_grows(rules, view, pit, place)
-    } else {
-      game_model.playable_before_grows(rules, view, place + 1, pit)
-    }
   }
 }
 
@@ -451,12 +415,7 @@ proof fn standing_goes(rules: Rules, standing: Standing, place: Int, relays: Int
       )
     }
 
-  model.move_goes(rules, standing.view, place, relays)
-  unfold standing.after(rules, place, relays)
-  if is_pit(rules, last) {
-    prove sown.at(rules, last) >= 1 by { unfold standing.view.sown(rules, place, seeds) }
-    unfold Standing { view, mover: standing.mover, quiet_moves }.after(rules, last, relays - 1)
-  }
+  if is_pit(rules, last) { prove sown.at(rules, last) >= 1 }
 }
 
 proof fn stages_make_a_step(
@@ -492,19 +451,12 @@ proof fn stages_make_a_step(
   model.holes_fit_a_byte(rules, before.view)
   model.holes_fit_a_byte(rules, captured.view)
   if before.idle == 255 {
-    prove captured.view == before.view by { unfold sown.captured(rules, last) }
     prove after.is_sound(rules) and after.standing() == before.standing()
   } else {
     relays = if before.in_relay() { before.relays_left - 1 } else { Int(rules.max_relays) }
     standing_goes(rules, before.standing(), place, relays)
-    prove -1 <= before.standing().quiet_moves < 255
     prove after.is_sound(rules)
-    prove after.between_moves(rules) == before.standing().after(rules, place, relays) by {
-      cases unmoved == 0
-    }
   }
-
-  unfold has_stepped(rules, before, after)
 }
 
 proof fn step_keeps_course(batch: Batch, before: Lane, after: Lane, end: Finish) {
@@ -512,12 +464,5 @@ proof fn step_keeps_course(batch: Batch, before: Lane, after: Lane, end: Finish)
   claim after.is_bound_for(batch, end)
   claim after.idle == 255 or after.steps_left(batch.rules) < before.steps_left(batch.rules)
 
-  unfold has_stepped(batch.rules, before, after)
   unfold before.is_bound_for(batch, end)
-  unfold after.is_bound_for(batch, end)
-  unfold before.steps_left(batch.rules)
-  unfold after.steps_left(batch.rules)
-  if before.idle == 0 and not before.in_relay() {
-    unfold before.standing().played_out(batch.rules, before.last_mover(), before.counter)
-  }
 }

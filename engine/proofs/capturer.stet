@@ -60,11 +60,6 @@ proof fn nothing_qualifies(capturer: Capturer, rows: Rows, is_own_row: Bool, pla
   require capturer.rule is some(rule)
     and (place >= rows.here.size or not model.qualifies(rule, rows.here[place], 1))
   claim capturer.has_collected(rows, rows, is_own_row, place, 0)
-
-  if place < rows.here.size {
-    nothing_is_emptied(rows.here, place + 1)
-    nothing_is_emptied(rows.across, rows.here.size - place - 1)
-  }
 }
 
 spec fn Capturer.one_pit_prize(self, rows: Rows, place: Int) -> Int {
@@ -239,8 +234,6 @@ proof fn chain_is_won(
 
   claim capturer.has_collected(before, after, is_own_row, (end + 255) % 256, won)
 
-  nothing_is_emptied(before.here, start)
-  nothing_is_emptied(before.across, size - end)
   if capturer.rule is some(rule) { chain_starts(rule, before, start, end) }
 }
 
@@ -277,5 +270,4 @@ proof fn both_rows_are_tried(
   claim after == before.captured(rules, last) and won == after.own_store - before.own_store
 
   model.holes_fit_a_byte(rules, before.captured(rules, last))
-  unfold before.captured(rules, last)
 }

@@ -90,7 +90,6 @@ proof fn playout_goes_on(before: Game, after: Game, seed: u32, counter: u32) {
 
   claim after.finish(counter) == before.finish(seed)
 
-  unfold standing.played_out(rules, :south, counter)
   unfold next.played_out(rules, standing.mover, counter +% dice.stride)
   unfold next.played_out(rules, :south, counter +% dice.stride)
 }

@@ -47,18 +47,12 @@ proof fn one_seed_moves(route: Route, before: Board, after: Board, from: Hole, t
     hole = Hole.pit(route.mover, route.along(place))
     same_place(route, hole, from)
     same_place(route, hole, to)
-    prove after.seeds(hole) == before.seeds(hole) + Int(hole == to) - Int(hole == from)
   }
 
   prove every place in 0..route.pits { route.view(after).other[place] == dropped.other[place] } by {
     hole = Hole.pit(route.mover.other, route.along(place))
-    same_place(route, hole, from)
-    same_place(route, hole, to)
     prove after.seeds(hole) == before.seeds(hole) + Int(hole == to) - Int(hole == from)
   }
-
-  prove route.view(after).own_store == dropped.own_store
-  prove route.view(after).other_store == dropped.other_store
 }
 
 proof fn same_place(route: Route, a: Hole, b: Hole) {
@@ -164,14 +158,6 @@ proof fn prizes_are_captured(
 
   nothing_is_left(route, board, route.mover.other, prizes)
   unfold route.view(board).captured(route.rules, route.place(:pit(owner, last)))
-  prove route.view(board).captured(route.rules, route.place(:pit(owner, last)))
-      == if capture.spares_last_seeds and leaves_nothing {
-        route.view(board)
-      } else {
-        route.view_without(board, prizes)
-      } by {
-    cases owner == route.mover
-  }
 }
 
 spec fn takes_all(board: Board, player: Player, taken: [Hole]) -> Bool {
@@ -186,7 +172,6 @@ proof fn nothing_is_left(route: Route, board: Board, owner: Player, taken: [Hole
   require route.fits(board)
   claim takes_all(board, owner, taken) == model.is_empty(route.row_without(board, owner, taken))
 
-  unfold takes_all(board, owner, taken)
   row = route.row_without(board, owner, taken)
   if takes_all(board, owner, taken) {
     prove every place in 0..route.pits { row[place] == 0 } by {

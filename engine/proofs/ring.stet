@@ -126,8 +126,6 @@ proof fn span_decides(
   require sowing.span[lane] == (place_past(rules, origin, rest) - origin + 256) % 256
   claim sowing.hole_after((seeds + laps) % 256, place - shift, (origin - shift + 256) % 256, lane)
     == (seeds + gain(rules, origin, laps, rest, place)) % 256
-
-  unfold sowing.hole_after((seeds + laps) % 256, place - shift, (origin - shift + 256) % 256, lane)
 }
 
 proof fn lane_is_sown<room>(

@@ -69,28 +69,7 @@ proof fn chunk_is_scanned(
     }
 
   row = referee.sides[Int(owner)].row_bits[at / chunk]
-  bits.sharing_a_bit(filled, row)
-  prove every k in 0..chunk { has_bit(filled, k) == (position[at + k] != 0) }
-  prove every k in 0..chunk { has_bit(row, k) == is_in_row(referee.rules, owner, at + k) } by {
-    prove (at + k) / chunk == at / chunk and (at + k) % chunk == k
-  }
-
-  prove every hole in at..at + chunk {
-    has_bit(filled, hole - at) == (position[hole] != 0)
-      and has_bit(row, hole - at) == is_in_row(referee.rules, owner, hole)
-  }
-}
-
-proof fn row_is_empty(rules: Rules, position: Snapshot, mover: Player, owner: Player) {
-  require 1 <= rules.pits_per_side <= 126
-  claim is_empty(row_in(rules, position, mover, owner))
-    == every hole in 0..256 { position[hole] == 0 or not is_in_row(rules, owner, hole) }
-
-  first = first_pit(rules, owner)
-  prove every hole in first..first + rules.pits_per_side {
-    position[hole]
-      == row_in(rules, position, mover, owner)[pit_hole(rules, mover, :south, hole - first)]
-  }
+  prove every k in 0..chunk { has_bit(row, k) == is_in_row(referee.rules, owner, at + k) }
 }
 
 pub proof fn pits_are_counted(rules: Rules, position: Snapshot, pit: Int) {
@@ -131,14 +110,6 @@ proof fn route_leads_on(rules: Rules, side: Side, mover: Player, from: Int, rest
 
   claim side.place[side.route[from + rest]] == last
     and place_at(rules, mover, side.route[from + rest]) == last
-
-  prove side.route[from + rest] == hole_at(rules, mover, last) by {
-    if from + rest >= ring_size(rules) {
-      prove side.route[ring_size(rules) + last] == hole_at(rules, mover, last)
-    }
-  }
-
-  snapshot_model.holes_have_places(rules, mover, last)
 }
 
 proof fn byte_gains(
@@ -159,8 +130,6 @@ proof fn byte_gains(
   claim byte_after(seeds, place, start, span, laps, refill)
     == ((if place == start { 0 } else { seeds }) + by_laps.gain(rules, start, laps, rest, place))
       % 256
-
-  unfold byte_after(seeds, place, start, span, laps, refill)
 }
 
 proof fn bytes_are_sown(
@@ -199,13 +168,10 @@ proof fn bytes_are_sown(
   model.holes_fit_a_byte(rules, sown)
   prove every hole in 0..256 {
     if place_at(rules, mover, hole) == 255 { after[hole] == before[hole] }
-  } by {
-    unfold byte_after(before[hole], 255, start, span, laps, refill)
   }
 
   prove every pit in 0..pits { row_in(rules, after, mover, mover)[pit] == sown.own[pit] } by {
     hole = pit_hole(rules, mover, mover, pit)
-    prove place_at(rules, mover, hole) == pit
     byte_gains(rules, before[hole], pit, start, span, laps, refill, rest)
   }
 
@@ -214,29 +180,11 @@ proof fn bytes_are_sown(
   } by {
     hole = pit_hole(rules, mover, mover.other, pit)
     prove place_at(rules, mover, hole) == model.other_row(rules) + pit
-    byte_gains(rules, before[hole], model.other_row(rules) + pit, start, span, laps, refill, rest)
   }
 
-  prove after[store_of(rules, mover)] == sown.own_store by {
-    if rules.sown_stores != :neither {
-      byte_gains(rules, before[store_of(rules, mover)], pits, start, span, laps, refill, rest)
-    }
-  }
+  prove after[store_of(rules, mover)] == sown.own_store
 
-  prove after[store_of(rules, mover.other)] == sown.other_store by {
-    if rules.sown_stores == :both {
-      byte_gains(
-        rules,
-        before[store_of(rules, mover.other)],
-        2 * pits + 1,
-        start,
-        span,
-        laps,
-        refill,
-        rest,
-      )
-    }
-  }
+  prove after[store_of(rules, mover.other)] == sown.other_store
 }
 
 // What `make` needs to know about the hole where a last seed has fallen.
@@ -259,13 +207,9 @@ proof fn seed_has_fallen(referee: Referee, position: Snapshot, mover: Player, ho
     view.captured(rules, place) == view
   }
 
-  snapshot_model.places_have_holes(rules, mover, hole)
-  snapshot_model.view_shows(rules, position, mover, place)
   if hole < 2 * referee.pits and may_capture {
     chain_decides(rules, position, mover, hole)
     chain_grows(rules, position, mover, hole, 0)
-  } else {
-    unfold view.captured(rules, place)
   }
 }
 
@@ -343,8 +287,6 @@ proof fn chain_grows(rules: Rules, position: Snapshot, mover: Player, last: Int,
           + if chain.rule.takes == :landing { 0 } else { position[facing] }
   }
 
-  prove chain.here[chain.end - length - 1] == position[hole]
-  prove chain.across[rules.pits_per_side - chain.end + length] == position[facing]
   if chain.rule.chains {
     chain_resumes(chain.rule, chain.here, chain.across, chain.end, chain.end - length)
   }
@@ -465,7 +407,6 @@ proof fn chain_is_taken(rules: Rules, before: Snapshot, after: Snapshot, mover: 
 
   claim left.here == chain.rest_here() and left.across == chain.rest_across()
 
-  prove every pit in 0..rules.pits_per_side { left.here[pit] == chain.rest_here()[pit] }
   prove every pit in 0..rules.pits_per_side { left.across[pit] == chain.rest_across()[pit] }
 }
 
@@ -548,7 +489,6 @@ proof fn board_is_made(rules: Rules, start: Snapshot, made: Snapshot, hole: Int,
     }
 
   snapshot_model.views_turn(rules, made, mover)
-  unfold standing_in(rules, start).after(rules, place_at(rules, mover, hole), rules.max_relays)
 }
 
 proof fn target_is_reached(rules: Rules, start: Snapshot, made: Snapshot, hole: Int, again: Bool) {
@@ -560,8 +500,6 @@ proof fn target_is_reached(rules: Rules, start: Snapshot, made: Snapshot, hole: 
   claim next.end_reason(rules) == :target_reached
   claim end.own_store == made[store_of(rules, :south)]
     and end.other_store == made[store_of(rules, :north)]
-
-  board_is_made(rules, start, made, hole, again)
 }
 
 proof fn turn_is_settled(
@@ -666,8 +604,4 @@ proof fn game_ends(
   }
 
   prove next.end_reason(rules) is some(why) and why != :target_reached
-  prove every player: Player {
-    next.store(player) == shown.store(player)
-      and next.leftovers(rules, last, player) == shown.leftovers(rules, last, player)
-  }
 }

@@ -24,7 +24,6 @@ proof fn none_is_tried<C: Count>(moves: [C], from: Int, to: Int) {
   decreases to
   claim untried_in(moves, from, to) == to - from
 
-  unfold untried_in(moves, from, to)
   if from < to { none_is_tried(moves, from, to - 1) }
 }
 
@@ -41,8 +40,6 @@ proof fn trying_a_move<C: Count>(before: [C], after: [C], slot: Int, from: Int, 
   decreases to
   claim untried_in(after, from, to) == untried_in(before, from, to) - Int(from <= slot < to)
 
-  unfold untried_in(before, from, to)
-  unfold untried_in(after, from, to)
   if from < to { trying_a_move(before, after, slot, from, to - 1) }
 }
 
@@ -103,11 +100,6 @@ proof fn game_is_held(rules: Rules, games: [Snapshot], positions: [u8], fork: In
 
   claim start <= positions.size
   claim if fork < games.size { holds_game(rules, games[fork], positions, start) }
-
-  unfold holds_games(rules, games, positions)
-  if fork > 0 {
-    prove holds_game(rules, games[fork - 1], positions, (fork - 1) * snapshot_model.used(rules))
-  }
 }
 
 proof fn game_is_added(rules: Rules, games: [Snapshot], before: [u8], after: [u8], game: Snapshot) {
@@ -119,12 +111,7 @@ proof fn game_is_added(rules: Rules, games: [Snapshot], before: [u8], after: [u8
 
   claim holds_games(rules, games + [game], after)
 
-  prove every fork in 0..games.size { holds_game(rules, games[fork], after, fork * size) } by {
-    game_is_held(rules, games, before, fork)
-    prove fork * size + size <= start
-  }
-
-  unfold holds_games(rules, games + [game], after)
+  prove every fork in 0..games.size { holds_game(rules, games[fork], after, fork * size) }
 }
 
 // Walks.
@@ -136,13 +123,6 @@ spec fn is_walk<C: Count>(steps: [Step<C>], walk: Walk) -> Bool {
 
 spec fn begins_with<C: Count>(steps: [Step<C>], earlier: [Step<C>]) -> Bool {
   earlier.size <= steps.size and every at in 0..earlier.size { identical(steps[at], earlier[at]) }
-}
-
-proof fn walks_are_kept<C: Count>(before: [Step<C>], after: [Step<C>]) {
-  require begins_with(after, before)
-  claim every walk: Walk {
-    if is_walk(before, walk) { is_walk(after, walk) }
-  }
 }
 
 // Whether the steps that follow the earlier ones are a walk that has come to this fork.
@@ -253,16 +233,6 @@ spec fn leaves_from<C: Count>(steps: [Step<C>], from: Int, to: Int, fork: Int) -
   any at in from..to { 0 <= at < steps.size and steps[at].fork.int() == fork }
 }
 
-proof fn list_grows<C: Count>(before: [Step<C>], count: Int, after: [Step<C>], new_count: Int) {
-  require 0 <= count <= before.size, count <= new_count <= after.size
-  require every at in 0..count { after[at].node.int() == before[at].node.int() }
-  claim every node: Int {
-    if passes_through(before, 0, count, node) { passes_through(after, 0, new_count, node) }
-  }
-
-  claim new_count == count or passes_through(after, 0, new_count, after[count].node.int())
-}
-
 // Whether two forks keep their promises in different places.
 spec fn Fork.is_apart_from(self, other: Fork<C>) -> Bool {
   @scale == 0
@@ -311,18 +281,6 @@ proof fn best_is_unsolved<C: Count>(tree: Tree<C>, at: Int) {
   claim 0 <= fork.best_node.int() < tree.nodes.size
     and tree.nodes[fork.best_node.int()].verdict is none
 
-  first = fork.first_move.int()
-  prove every slot in first..fork.end() {
-    is_unsolved(tree.moves[slot], tree.nodes)
-      == (tree.promises[fork.first_promise.int() + slot - first] >= 0.0)
-  } by {
-    number = tree.moves[slot].int() - tried
-    prove 0 <= number < tree.nodes.size
-      and tree.slots[number] == slot
-      and not tree.nodes[number].is_stale
-  }
-
-  unfold has_unsolved(tree.moves, tree.nodes, first, fork.end())
+  // Some move is unsolved, so its promise isn't hopeless, and the best one's is at least as high.
   prove tree.promises[fork.first_promise.int() + fork.best] >= 0.0
-  prove is_unsolved(tree.moves[first + fork.best], tree.nodes)
 }
