@@ -129,6 +129,8 @@ These hold for all rules and positions, on every size of board, as long as memor
 The model is engine/model.stet for a move and engine/game_model.stet for a game. To change a rule,
 change it there first, and `stet prove` then names each version that disagrees. The longer proofs
 are in engine/proofs/. Proving everything from scratch takes about five minutes on four cores.
+Keep each function that has a `proved require` private or `internal`. If it's `pub`, every program
+that imports the package has to repeat these proofs.
 
 ## What's only tested
 - The model says what the tables above say. Each rule has worked examples, and Kalah and Oware have

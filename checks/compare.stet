@@ -6,7 +6,7 @@ import random
 import ../engine/batch
 import ../engine/board { max_pits_per_side }
 import ../engine/opponent { Opponent, Strength }
-import ./compact
+import ../engine/compact
 import ./invented
 import ./plain_search
 

@@ -128,7 +128,7 @@ pub fn Batch.clear(edit self) {
 }
 
 // Gives the next few lanes a position by the batch's rules, in a game that isn't over.
-pub inline fn Batch.add(edit self, position: Snapshot, lanes: Int) {
+internal inline fn Batch.add(edit self, position: Snapshot, lanes: Int) {
   require lanes >= 1, @size + lanes <= lane_count
   proved require @is_loaded(), is_open(@rules, position)
 
@@ -174,7 +174,7 @@ pub inline fn Batch.south_points(self) -> Row {
 
 // Plays each lane's game to its end, by that lane's seed. Boards of a dozen or two pits get code of
 // their own size.
-pub fn Batch.play_out(edit self, seeds: [u32; lane_count]) {
+internal fn Batch.play_out(edit self, seeds: [u32; lane_count]) {
   proved require @is_loaded()
 
   claim terminates

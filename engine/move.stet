@@ -26,7 +26,7 @@ pub fn is_playable(rules: Rules, board: Board, mover: Player, pit: Int) -> Bool 
 }
 
 // Plays the seeds in one of the mover's pits, and returns whether that earns another turn.
-pub fn make(rules: Rules, edit board: Board, mover: Player, pit: Int) -> Bool {
+internal fn make(rules: Rules, edit board: Board, mover: Player, pit: Int) -> Bool {
   proved require board.pits_per_side == rules.pits_per_side, 0 <= pit < rules.pits_per_side
 
   spec move =

@@ -38,7 +38,7 @@ pub spec fn changed(promises: [F64], change: Change?, index: Int) -> F64 {
 
 // The index of the first of the highest, among the first `count` promises. No position has more
 // than `most` moves, and choosing the code by that makes the choice predictable.
-pub inline fn best_of(promises: [F64], count: Int, most: Int, change: Change? = none) -> Int {
+internal inline fn best_of(promises: [F64], count: Int, most: Int, change: Change? = none) -> Int {
   proved require 1 <= count <= most, promises.size >= max(count, widest_scan)
   proved require every promise in promises { promise >= hopeless }
   proved require if change is some(new) { 0 <= new.index < count and new.promise >= hopeless }

@@ -264,7 +264,7 @@ pub spec fn Score.is_of(self, as_south_sees_it: View) -> Bool {
 }
 
 // Plays a legal move, and returns the score if that ends the game. The position is then of no use.
-pub inline fn Referee.play(self, edit position: Snapshot, hole: u8) -> Score? {
+internal inline fn Referee.play(self, edit position: Snapshot, hole: u8) -> Score? {
   proved require is_open(@rules, position), is_move(@rules, position, hole)
 
   spec before = standing_in(@rules, old position)

@@ -1,6 +1,6 @@
 import random
 
-import ../checks/compact
+import ./compact
 import ../checks/invented { Scale }
 
 fn check_against_plain(design: u64, scale: Scale) {

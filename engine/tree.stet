@@ -220,7 +220,7 @@ pub spec fn Tree.step_count(self) -> Int { @steps.size }
 // Whether these steps lead away from the root.
 pub spec fn Tree.has_walk(self, walk: Walk) -> Bool { is_walk(@steps, walk) }
 
-pub fn Tree.new(game: Game, exploration: F64, max_size: Size) -> Tree<C> {
+internal fn Tree.new(game: Game, exploration: F64, max_size: Size) -> Tree<C> {
   proved require game.turn() is not none, exploration >= 0.0
 
   claim never panics
@@ -245,7 +245,7 @@ pub fn Tree.new(game: Game, exploration: F64, max_size: Size) -> Tree<C> {
 
 // Makes room for the most that this many walks usually add. Room that isn't used takes no memory,
 // whereas a list that outgrows its room leaves the old one behind.
-pub fn Tree.expect_walks(edit self, walks: Int) {
+internal fn Tree.expect_walks(edit self, walks: Int) {
   proved require walks >= 0
 
   claim never panics
@@ -265,7 +265,7 @@ pub fn Tree.expect_walks(edit self, walks: Int) {
 pub fn Tree.size(self) -> Int { 1 + @moves.size }
 
 // The root's moves, in order. One that hasn't been tried has no visits.
-pub fn Tree.first_moves(self) -> List<Node<Int>> {
+internal fn Tree.first_moves(self) -> List<Node<Int>> {
   proved require @root_moves() > 0
 
   claim never panics
@@ -287,7 +287,7 @@ inline fn Fork.moves_in(self, moves: [C]) -> [C] {
 }
 
 // Call this once every walk has been recorded.
-pub fn Tree.forget_walks(edit self) {
+internal fn Tree.forget_walks(edit self) {
   proved require @unrecorded is none
 
   @steps.clear()
@@ -295,7 +295,7 @@ pub fn Tree.forget_walks(edit self) {
 
 // Follows the most promising moves down to a leaf, and books some playouts there. It never takes a
 // move that's solved, and a position that isn't solved always has another.
-pub inline fn Tree.descend(edit self, playouts: Int, edit rng: random.Rng) -> Walk {
+internal inline fn Tree.descend(edit self, playouts: Int, edit rng: random.Rng) -> Walk {
   proved require @root_moves() > 0, @is_up_to_date(), not @is_solved
   proved require 1 <= playouts <= C.most_playouts() - @visits
 
@@ -490,7 +490,7 @@ inline fn Fork.prefer(edit self, index: Int, moves: [C]) {
 
 // Credits the playouts that a walk booked to each move on its way. `refresh` has to be called
 // before the next walk.
-pub inline fn Tree.record(edit self, walk: Walk, playouts: Int, south_points: Int) {
+internal inline fn Tree.record(edit self, walk: Walk, playouts: Int, south_points: Int) {
   proved require @has_walk(walk), @stale_count <= walk.from
   proved require 1 <= playouts <= @visits - @recorded, 0 <= south_points <= 2 * playouts
   proved require @unrecorded is none or @unrecorded == walk
@@ -549,7 +549,7 @@ pub inline fn Tree.record(edit self, walk: Walk, playouts: Int, south_points: In
 }
 
 // Brings the promises and the best moves up to date with the points that have been recorded.
-pub inline fn Tree.refresh(edit self) {
+internal inline fn Tree.refresh(edit self) {
   proved require @unrecorded is none
 
   claim never panics

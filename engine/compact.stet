@@ -1,11 +1,12 @@
 // Compares the search's compact positions and its lanes with the plain version, pit by pit. The
-// unit tests and compare.stet both use these.
+// unit tests and checks/compare.stet both use these. It's in this folder because it calls functions
+// that are internal to it.
 import random
 
-import ../engine/batch { Batch }
-import ../engine/game { Game }
-import ../engine/lanes { lane_count }
-import ../engine/snapshot { Referee, Score }
+import ./batch { Batch }
+import ./game { Game }
+import ./lanes { lane_count }
+import ./snapshot { Referee, Score }
 
 // Plays a game at random in both versions, and compares them after every move.
 pub fn moves_agree(take game: Game, edit rng: random.Rng) -> Bool {
