@@ -121,7 +121,7 @@ These hold for all rules and positions, on every size of board, as long as memor
   same seeds in every pit, too.
 - A store never loses a seed, so one with more than half of them decides the game. A playout that
   the search stops early has the winner that it would have had at its end.
-- Legal moves, sowing, relays, captures, turns, passes, endings, leftovers and winners follow one
+- Legal moves, sowing, relays, captures, turns, passes, endings, leftovers and scores follow one
   model of the rules, in a `Game`, in the lanes and in the search's compact positions.
 - In that model, a player who has to feed may play just the pits whose seeds reach the empty row,
   and with `spares_last_seeds` no capture empties the other player's row.
