@@ -130,6 +130,13 @@ test "an endless taste for exploring still gives a move" {
   expect opponent.choose(Game(Rules { pits_per_side: 3 })) is 0..=2
 }
 
+test "it finds a large capture with no exploration, and with endless exploration" {
+  rules = Rules { pits_per_side: 4, seeds: :each(3), extra_turn_in_store: false }
+  game = Game.at(rules, Position { south: [1, 1, 0, 3], north: [1, 14, 2, 2] })
+  var opponent = Opponent(Strength { playouts: 30, exploration: each(0.0, F64.infinity()) })
+  expect opponent.choose(game) == 1
+}
+
 // South's result with best play, as 1, 0 or -1, found by trying every line.
 fn minimax(game: Game) -> Int {
   if game.outcome() is some(outcome) {
