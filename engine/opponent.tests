@@ -137,6 +137,22 @@ test "it finds a large capture with no exploration, and with endless exploration
   expect opponent.choose(game) == 1
 }
 
+// These playouts fit in one batch and reach no end of the game, so each is booked before any result
+// is known.
+fn check_shared_evenly(exploration: F64, playouts: Int) {
+  var opponent = Opponent(Strength { playouts, exploration })
+  shares = opponent.advise(Game(Rules { pits_per_side: 4 })).map(move => move.playouts)
+  expect shares.all(share => playouts / 4 <= share <= playouts.ceil_div(4))
+}
+
+test "moves share the first playouts evenly, at any exploration" (exploration: F64, playouts: u8) {
+  if not exploration.is_nan() { check_shared_evenly(exploration.abs(), 1 + playouts % 64) }
+}
+
+test "moves share the first playouts evenly, where exploration would underflow or overflow" {
+  check_shared_evenly(each(0.0, F64.from_bits(1), F64.max_value(), F64.infinity()), 64)
+}
+
 // South's result with best play, as 1, 0 or -1, found by trying every line.
 fn minimax(game: Game) -> Int {
   if game.outcome() is some(outcome) {
