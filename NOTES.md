@@ -35,3 +35,4 @@
   or begin with a pass.
 - The opponent plays to win, and not for the widest margin. With one legal move, it doesn't search.
 - A search draws on at most 2^61 playouts, however many its strength allows.
+- An `exploration` below 1e-9 counts as 1e-9, and one above 1e9 as 1e9.

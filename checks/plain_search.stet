@@ -201,7 +201,7 @@ fn Tree.most_promising_child(self, at: Int, edit rng: random.Rng) -> Int {
   children = @children(at)
   untried = children.count(child => child.visits == 0)
   var to_skip = if untried > 0 { rng.below(untried) } else { 0 }
-  curiosity = @strength.exploration * rough_ln(@nodes[at].visits).sqrt()
+  curiosity = @strength.exploration.clamp(1e-9, 1e9) * rough_ln(@nodes[at].visits).sqrt()
   var best = 0, best_promise = -1.0
   for index, child in children {
     score = child.score() else {

@@ -9,7 +9,9 @@ pub const hopeless = -1.0
 pub fn curiosity(exploration: F64, scale: Int) -> F64 {
   claim if exploration >= 0.0 and 1 <= scale < 64 { result >= 0.0 }
 
-  exploration * (0.693 * (F64(scale) - 0.5)).sqrt()
+  // A weight of 0 or infinity would give moves the same promise however often each had been tried,
+  // and the first of them would get every playout.
+  exploration.clamp(1e-9, 1e9) * (0.693 * (F64(scale) - 0.5)).sqrt()
 }
 
 pub inline fn promise_of(points: Int, visits: Int, curiosity: F64) -> F64 {
