@@ -209,3 +209,8 @@ test "a sure draw ranks between moves that look better and worse" {
 
   expect in_order.map(node => rank(node, true)).is_sorted()
 }
+
+test "a beginner puts a move that won all of its playouts above one that won as many and lost one" {
+  var opponent = Opponent(Strength { playouts: 30 })
+  expect opponent.advise(Game(Rules { pits_per_side: 12 }))[0].score == 1.0
+}
