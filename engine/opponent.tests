@@ -214,3 +214,24 @@ test "a beginner puts a move that won all of its playouts above one that won as 
   var opponent = Opponent(Strength { playouts: 30 })
   expect opponent.advise(Game(Rules { pits_per_side: 12 }))[0].score == 1.0
 }
+
+// Whether a move earned as many points as another from fewer playouts, where neither is solved.
+fn outdoes(move: Advice, other: Advice) -> Bool {
+  (some(score), some(other_score)) = (move.score, other.score) else return false
+  move.verdict is none
+    and other.verdict is none
+    and score > other_score
+    and (2.0 * score * F64(move.playouts)).round()
+      >= (2.0 * other_score * F64(other.playouts)).round()
+}
+
+test "no move is listed above one that outdid it, in any invented game" (
+  design: u64,
+  playouts: u8,
+) {
+  var opponent = Opponent(Strength { playouts: 1 + playouts % 64 }, design)
+  advice = opponent.advise(invented.on_board(design, 2 + Int(design % 11), :small))
+  for place, move in advice {
+    expect not advice[place..].any(later => outdoes(later, move))
+  }
+}
