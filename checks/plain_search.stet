@@ -23,7 +23,7 @@ pub fn advise(game: Game, strength: Strength, edit rng: random.Rng) -> List<Advi
   })
 }
 
-fn rank(node: Node, has_draw: Bool) -> (Int, Int, Int) {
+fn rank(node: Node, has_draw: Bool) -> (Int, Int, F64, Int) {
   tier = match node.verdict {
     some(:win) => 0
     none => if has_draw and not node.beats_a_draw() { 3 } else { 1 }
@@ -31,7 +31,7 @@ fn rank(node: Node, has_draw: Bool) -> (Int, Int, Int) {
     some(:loss) => 4
   }
 
-  (tier, -node.points, -node.visits)
+  (tier, -node.points, -(node.score() else 0.0), -node.visits)
 }
 
 // Leaves are chosen for this many playouts before any of their results come in.

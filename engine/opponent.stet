@@ -79,8 +79,9 @@ pub fn Opponent.advise(edit self, game: Game) -> List<Advice> {
 }
 
 // The best move has the lowest rank. Among moves in one tier, total points favor one that's both
-// good and well tried, even in a very short search.
-fn rank(node: Node<Int>, has_draw: Bool) -> (Int, Int, Int) {
+// good and well tried, even in a very short search. Equal points go to the higher score, and only
+// then to the move that was tried more.
+fn rank(node: Node<Int>, has_draw: Bool) -> (Int, Int, F64, Int) {
   tier = match node.verdict {
     some(:win) => 0
     none => if has_draw and not node.beats_a_draw() { 3 } else { 1 }
@@ -88,7 +89,7 @@ fn rank(node: Node<Int>, has_draw: Bool) -> (Int, Int, Int) {
     some(:loss) => 4
   }
 
-  (tier, -node.points, -node.visits)
+  (tier, -node.points, -(node.score() else 0.0), -node.visits)
 }
 
 // Finding a leaf costs about as much as a few playouts. In matches of Kalah and Oware at equal
