@@ -114,6 +114,9 @@ These hold for all rules and positions, on every size of board, as long as memor
   the search keeps or plays out from.
 - Rules with more than 255 seeds are refused. Any others are accepted, if they give a count of 0 or
   more for each of 1 to 126 pits a side.
+- `Game.at` accepts exactly the positions that fit the board and hold the rules' number of seeds.
+  Unless it's over already, a new or set-up game has each seed where you put it, and starts with
+  the right player.
 - `play` accepts exactly the legal moves, and one that it refuses changes nothing. Starting, setting
   up and playing a `Game` never panic.
 - Every move ends, and no game can go on forever, alone or side by side.
@@ -135,8 +138,8 @@ that imports the package has to repeat these proofs.
 ## What's only tested
 - The model says what the tables above say. Each rule has worked examples, and Kalah and Oware have
   their known numbers of openings, up to seven moves deep.
-- A new or set-up game has each seed in the pit that you gave, and starts with the right player.
-  Only its total is proved.
+- A game that's over as soon as it's started or set up has the right outcome, and no other game is
+  taken to be over then.
 - The advice is right. The proofs stop at its being legal, and don't follow a playout's points or a
   verdict up the tree.
   - The search gives just the same advice as a plain one, in checks/plain_search.stet, that keeps a

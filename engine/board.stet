@@ -34,10 +34,13 @@ pub fn Board.of(south: [Int], north: [Int], south_store: Int, north_store: Int) 
       and board.total == south.sum() + north.sum() + south_store + north_store
   }
 
+  claim if result is some(board) { board.holds(south, north, south_store, north_store) }
+
   wanted = south + north + [south_store, north_store]
   var counts = List<u8>(), total: u8 = 0
   for at, count in wanted {
     invariant counts.size == at and total == counts.sum() and total == wanted[..at].sum()
+    invariant every done in 0..at { counts[done] == wanted[done] }
 
     if count < 0 or count > max_seeds - total { return none }
     counts.push(u8(count))
@@ -78,6 +81,23 @@ pub spec fn Board.counted(self) -> Int {
   claim result == @total
 
   @row(:south).sum() + @row(:north).sum() + @seeds(:store(:south)) + @seeds(:store(:north))
+}
+
+// Whether each pit and store has just these seeds.
+pub spec fn Board.holds(
+  self,
+  south: [Int],
+  north: [Int],
+  south_store: Int,
+  north_store: Int,
+) -> Bool {
+  south.size == @pits_per_side
+    and north.size == @pits_per_side
+    and (every pit in 0..@pits_per_side {
+      @row(:south)[pit] == south[pit] and @row(:north)[pit] == north[pit]
+    })
+    and @seeds(:store(:south)) == south_store
+    and @seeds(:store(:north)) == north_store
 }
 
 pub fn Board.move_seeds(edit self, from: Hole, to: Hole, count: u8) {

@@ -52,6 +52,11 @@ pub fn Game.new(rules: Rules) -> Game fails RulesError {
   claim succeeds == (rules.is_well_formed() and rules.seed_count() <= 255)
   claim if succeeds { identical(result.rules.value, rules) }
 
+  // Unless it's over already, the seeds are where the rules put them, and South starts or passes.
+  claim if succeeds and result.turn() is not none {
+    rules.starts_with(result.board) and result.quiet_moves == 0 and result.begins_with(:south)
+  }
+
   var board = rules.starting_board()
   state = settle(rules, edit board, :north, :south, 0)
   Game { rules: Frozen.of(rules), board, state, quiet_moves: 0 }
@@ -82,6 +87,15 @@ pub PositionError is Shown {
 pub fn Game.at(rules: Rules, position: Position) -> Game fails RulesError | PositionError {
   claim never panics
   claim if rules.seed_count() > 255 { fails }
+  claim succeeds == (rules.is_well_formed() and rules.seed_count() <= 255 and position.fits(rules))
+  claim if succeeds { identical(result.rules.value, rules) }
+
+  // Unless it's over already, it stands just as it was given, apart from a pass.
+  claim if succeeds and result.turn() is not none {
+    result.board.holds(position.south, position.north, position.south_store, position.north_store)
+      and result.quiet_moves == position.quiet_moves
+      and result.begins_with(position.turn)
+  }
 
   start = rules.starting_board()
   Position { south, north, south_store, north_store, turn, quiet_moves } = position
@@ -245,6 +259,9 @@ fn settle(
   claim board.stored() >= (old board).stored()
   claim shows(rules, board, result, quiet_moves, standing, last_mover)
   claim if result is :to_move(mover) { can_move(rules, board, mover) }
+  claim if result is :to_move(mover) {
+    identical(board, old board) and (mover == next) == can_move(rules, board, next)
+  }
 
   spec before = board
   state = next_state(rules, board, next, quiet_moves)
@@ -338,6 +355,20 @@ pub spec fn Game.most_moves_left(self) -> Int {
 
 spec fn can_move(rules: Rules, board: Board, player: Player) -> Bool {
   any pit in 0..board.pits_per_side { move.is_playable(rules, board, player, pit) }
+}
+
+// Whether it's this player's turn, or the other's because this one has no move.
+pub spec fn Game.begins_with(self, player: Player) -> Bool {
+  @turn() == if can_move(@rules, @board, player) { player } else { player.other }
+}
+
+// Whether a position has a count of 0 or more for each hole, and just the seeds that the rules do.
+pub spec fn Position.fits(self, rules: Rules) -> Bool {
+  counts = @south + @north + [@south_store, @north_store]
+  @south.size == rules.pits_per_side
+    and @north.size == rules.pits_per_side
+    and (every count in counts { count >= 0 })
+    and counts.sum() == rules.seed_count()
 }
 
 spec fn standing_of(rules: Rules, board: Board, mover: Player, quiet_moves: Int) -> Standing {

@@ -108,6 +108,8 @@ internal fn Rules.starting_board(self) -> Board fails RulesError {
     result.total == @seed_count() and result.pits_per_side == @pits_per_side
   }
 
+  claim if succeeds { @starts_with(result) }
+
   if not (1 <= @pits_per_side <= max_pits_per_side) { fail :pits_out_of_range }
   (south, north) = match @seeds {
     :each(count) => (List.filled(@pits_per_side, count), List.filled(@pits_per_side, count))
@@ -126,6 +128,16 @@ pub spec fn Rules.seed_count(self) -> Int {
   match @seeds {
     :each(count) => 2 * @pits_per_side * count
     :rows(south, north) => south.sum() + north.sum()
+  }
+}
+
+// Whether a board has the seeds where the rules first put them.
+internal spec fn Rules.starts_with(self, board: Board) -> Bool {
+  match @seeds {
+    :each(count) => board.stored() == 0 and every pit in 0..board.pits_per_side {
+      board.row(:south)[pit] == count and board.row(:north)[pit] == count
+    }
+    :rows(south, north) => board.holds(south, north, 0, 0)
   }
 }
 
