@@ -4,6 +4,13 @@
 - SPEC.md says that each playout ends exactly as it would in a plain version. `sowing.playouts`
   plays every game to its end. The search needs only the winner, so it stops a playout once a store
   has more than half of the seeds. That's taken as allowed, since no advice can differ.
+- Should ties be broken at random? The leftmost pit gets them, and any spare playouts, so a weak
+  opponent leans to its left. On 12 pits a side, a beginner opens with its first pit about seven
+  times as often as its last. Random ties would change the games that each seed gives.
+- Should a rule that can never apply be refused, such as `:between(3, 2)` or a `target` above the
+  number of seeds? It's accepted and does nothing, so an inventor's slip goes unreported.
+- Should the default cut-off grow with the board? It's 100 quiet moves, which ends about 1 in 7
+  random games of Kalah on 126 pits a side, though they would have finished. The outcome says so.
 
 ## What must always hold
 1. The opponent only ever picks a legal move, and it has one for every game that isn't over.
@@ -34,5 +41,8 @@
 - A new or set-up game is treated as if the other player had just moved, so it may be over already,
   or begin with a pass.
 - The opponent plays to win, and not for the widest margin. With one legal move, it doesn't search.
+- Advice puts a sure win first, a sure loss last, and a sure draw below the moves that score more
+  than 0.5. Otherwise it goes by total points (2 for a won playout, 1 for a draw), then score, then
+  playouts. So a well-tried move can come before one with a higher score.
 - A search draws on at most 2^61 playouts, however many its strength allows.
 - An `exploration` below 1e-9 counts as 1e-9, and one above 1e9 as 1e9.

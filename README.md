@@ -36,12 +36,12 @@ To play against it yourself, run `stet build demo/main.stet -o tmp/demo && tmp/d
 
 | Call | What it does |
 |-|-|
-| `Game(rules)`, `Game.at(rules, position)` | Starts a game with South to move, or sets one up. |
+| `Game(rules)`, `Game.at(rules, position)` | Starts a game with South to move, or sets one up. A `Position` can also give the `turn` and the `quiet_moves` so far. |
 | `game.row(player)`, `store(player)`, `turn()`, `outcome()` | Show how it stands. |
 | `game.legal_moves()`, `is_legal(pit)`, `play(pit)` | A move is a pit in the mover's own row, counted from 0 at their left. |
 | `Opponent(strength, seed)` | Makes an opponent. The same strength and seed give the same play. |
 | `opponent.choose(game)` | Returns a pit, or none if the game is over. |
-| `opponent.advise(game)` | Rates each legal move, best first, with its exact result if that was found. |
+| `opponent.advise(game)` | Lists each legal move, best first, with a score if it was tried, and its exact result if that was found. It stops at the first sure win. |
 | `sowing.playouts(game, seeds)` | Plays a random game for each random seed, as a quick test of balance. |
 | `game.play_out(seed)` | Plays one of those the plain way, leaving the game at its end. |
 
@@ -82,11 +82,13 @@ NOTES.md has the finer points.
 
 ## Strength and speed
 `sowing.beginner`, `sowing.casual` and `sowing.strong` draw on 30, 1,000 and 100,000 playouts a
-move. `Strength { playouts: n }` sets any number, and 1 plays at random. Its `exploration` (0.5)
-trades depth for breadth, and its `max_positions` (a million, or about 30 MB) limits the tree. A
-search stops early once it has solved the position, and each of its playouts stops once a store has
-more than half of the seeds, since the winner is then certain. A strong search takes about 2 MB on
-boards of a dozen or two pits.
+move. `Strength { playouts: n }` sets any number from 1 up. With 1 it picks a move at random, but
+takes the leftmost other one if that would lose at once. Its `exploration` (0.5) trades depth for
+breadth, and its `max_positions` (a million) limits the tree.
+
+A search stops early once it has solved the position, and each of its playouts stops once a store
+has more than half of the seeds, since the winner is then certain. On boards of a dozen or two pits,
+a strong search takes about 2 MB, and a full tree about 30 MB. On the widest, it can pass 150 MB.
 
 checks/speed.stet measured these for 100,000 playouts from the opening, on one 2 GHz core with
 AVX-512. With only AVX2, the first two columns are about twice as long.
@@ -131,7 +133,7 @@ These hold for all rules and positions, on every size of board, as long as memor
 
 The model is engine/model.stet for a move and engine/game_model.stet for a game. To change a rule,
 change it there first, and `stet prove` then names each version that disagrees. The longer proofs
-are in engine/proofs/. Proving everything from scratch takes about five minutes on four cores.
+are in engine/proofs/. Proving everything from scratch takes 5 to 10 minutes on four cores.
 Keep each function that has a `proved require` private or `internal`. If it's `pub`, every program
 that imports the package has to repeat these proofs.
 
@@ -147,6 +149,8 @@ that imports the package has to repeat these proofs.
     invented games, and the trial's games are compared with a record.
   - Its verdicts agree with a search of every line, at each move of 10,000 tiny games that draw on
     every kind of rule. Where the verdicts settle a game, its move is a best one.
+  - The first playouts are shared evenly at any `exploration`. Among unsolved moves, none is listed
+    above one that earned as many points with a higher score.
   - More playouts beat fewer, in matches of four different games.
   - A search of more than 2^24 playouts keeps wider counts, and is compared with a narrow one.
 - The dice are fair.
