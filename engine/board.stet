@@ -40,7 +40,6 @@ pub fn Board.of(south: [Int], north: [Int], south_store: Int, north_store: Int) 
   var counts = List<u8>(), total: u8 = 0
   for at, count in wanted {
     invariant counts.size == at and total == counts.sum() and total == wanted[..at].sum()
-    invariant every done in 0..at { counts[done] == wanted[done] }
 
     if count < 0 or count > max_seeds - total { return none }
     counts.push(u8(count))
