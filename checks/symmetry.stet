@@ -1,0 +1,153 @@
+// Counts how the opponent treats each pit over many seeds, in invented games and at many strengths.
+// It judges only what a caller sees. The seeds are fixed, so the counts never vary.
+import random
+
+import ../engine/board { Player }
+import ../engine/game { Game, Position }
+import ../engine/opponent { Opponent, Strength }
+import ../engine/rules { Direction, Goal, Rules }
+import ./invented
+
+const designs = 200
+const seeds = 300
+
+fn main() -> u8 {
+  results = [mirrors_agree(), equal_moves_fare_alike()]
+  if results.has(false) { 1 } else { 0 }
+}
+
+// A move fares in a game as the mirrored move does in that game's mirror.
+fn mirrors_agree() -> Bool {
+  var unfair = 0, from_left = 0, from_right = 0
+  for design in 0..designs {
+    var rng = random.stream(design, 1)
+    pits = rng.between(2, 18)
+    game = invented.on_board(u64(design), pits, :small)
+    mover = game.turn() else continue
+    strength = any_strength(edit rng, pits)
+    (tallies, mirrored) = (tally(game, strength), tally(mirror(game, mover), strength))
+    unfair += Int(game.legal_moves().any(pit => not tallies[pit].is_like(mirrored[pits - 1 - pit])))
+    for row in [tallies, mirrored] {
+      from_left += row[..pits / 2].sum(pit => pit.played)
+      from_right += row[pits - pits / 2..].sum(pit => pit.played)
+    }
+  }
+
+  // A lean that's too slight to show in one game adds up over them all.
+  Console.print("{unfair} of {designs} games differ from their mirrors")
+  Console.print("{from_left} moves were from the left half, and {from_right} from the right")
+  unfair == 0 and are_close(from_left, from_right) and from_left > designs * seeds / 2
+}
+
+// A search that favored the first pits to be sown would match its mirror, but would fail this.
+fn equal_moves_fare_alike() -> Bool {
+  var unfair = 0
+  for design in 0..designs {
+    var rng = random.stream(design, 2)
+    pits = if design % 50 == 0 { 126 } else { rng.between(2, 18) }
+    game = decided_game(edit rng, pits)
+    tallies = tally(game, any_strength(edit rng, pits))
+    moves = game.legal_moves().map(pit => tallies[pit])
+    unfair += Int(moves.any(move => moves.any(other => not move.is_like(other))))
+  }
+
+  Console.print("{unfair} of {designs} games favor one of their equal moves")
+  unfair == 0
+}
+
+// The same game in a mirror. With opposed sowing, the players have to change places too.
+fn mirror(game: Game, mover: Player) -> Game {
+  (direction, south, north, turn) = match game.rules.direction {
+    :counterclockwise => (Direction.clockwise, Player.south, Player.north, mover)
+    :clockwise => (Direction.counterclockwise, Player.south, Player.north, mover)
+    :opposed => (Direction.opposed, Player.north, Player.south, mover.other)
+  }
+
+  Game.at(
+    Rules { ..game.rules.value, direction },
+    Position {
+      south: game.row(south).reversed().map(count => Int(count)),
+      north: game.row(north).reversed().map(count => Int(count)),
+      south_store: game.store(south),
+      north_store: game.store(north),
+      turn,
+      quiet_moves: game.quiet_moves,
+    },
+  )
+}
+
+// No seed can be stored, so every line has the same result, and its end is too far off to be seen.
+fn decided_game(edit rng: random.Rng, pits: Int) -> Game {
+  var south = List.filled_by(pits, _ => rng.below(2))
+  var north = List.filled_by(pits, _ => rng.below(2))
+  (south[rng.below(pits)], north[rng.below(pits)]) = (1, 1)
+  (south_store, north_store) = (rng.below(2), rng.below(2))
+  total = south.sum() + north.sum() + south_store + north_store
+  rules = Rules {
+    pits_per_side: pits,
+    seeds: :rows([total] + List.filled(pits - 1, 0), List.filled(pits, 0)),
+    direction: Direction.all[rng.below(3)],
+    sown_stores: :neither,
+    capture: none,
+    ending: :both_stuck,
+    max_quiet_moves: 255,
+    leftovers: :uncounted,
+    goal: Goal.all[rng.below(2)],
+  }
+
+  Game.at(rules, Position {
+    south,
+    north,
+    south_store,
+    north_store,
+    turn: Player.all[rng.below(2)],
+  })
+}
+
+// Some searches can't try every move, some have a few playouts to spare, and some grow a tree.
+fn any_strength(edit rng: random.Rng, pits: Int) -> Strength {
+  Strength {
+    playouts: rng.between(1, [1, pits, 3 * pits, 200][rng.below(4)]),
+    exploration: [0.5, 0.5, 0.0, F64.infinity()][rng.below(4)],
+    max_positions: if rng.below(4) == 0 { rng.below(100) } else { 1_000_000 },
+  }
+}
+
+// How many seeds gave each of these to one pit.
+type Tally {
+  tried: Int = 0,
+  spare_playout: Int = 0,
+  first: Int = 0,
+  last: Int = 0,
+  played: Int = 0,
+}
+
+fn tally(game: Game, strength: Strength) -> List<Tally> {
+  var tallies = List.filled(game.rules.pits_per_side, Tally {})
+  for seed in 0..seeds {
+    var opponent = Opponent(strength, seed)
+    advice = opponent.advise(game)
+    for place, move in advice {
+      edit pit = tallies[move.pit]
+      pit.tried += Int(move.playouts > 0)
+      pit.spare_playout += Int(advice.any(other => other.playouts < move.playouts))
+      pit.first += Int(place == 0)
+      pit.last += Int(place == advice.size - 1)
+    }
+
+    tallies[opponent.choose(game) else panic("the game isn't over")].played += 1
+  }
+
+  tallies
+}
+
+fn Tally.is_like(self, other: Tally) -> Bool {
+  are_close(@tried, other.tried)
+    and are_close(@spare_playout, other.spare_playout)
+    and are_close(@first, other.first)
+    and are_close(@last, other.last)
+    and are_close(@played, other.played)
+}
+
+// Whether two counts of equally likely events are within five standard deviations of each other.
+fn are_close(count: Int, other: Int) -> Bool { (count - other).pow(2) <= 25 * (count + other) }
