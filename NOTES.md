@@ -4,9 +4,6 @@
 - SPEC.md says that each playout ends exactly as it would in a plain version. `sowing.playouts`
   plays every game to its end. The search needs only the winner, so it stops a playout once a store
   has more than half of the seeds. That's taken as allowed, since no advice can differ.
-- Should ties be broken at random? The leftmost pit gets them, and any spare playouts, so a weak
-  opponent leans to its left. On 12 pits a side, a beginner opens with its first pit about seven
-  times as often as its last. Random ties would change the games that each seed gives.
 - Should a rule that can never apply be refused, such as `:between(3, 2)` or a `target` above the
   number of seeds? It's accepted and does nothing, so an inventor's slip goes unreported.
 - Should the default cut-off grow with the board? It's 100 quiet moves, which ends about 1 in 7
@@ -22,6 +19,10 @@
 6. A move that's refused changes nothing.
 7. A seed never leaves a store. Stopping a playout early, and the cut-off, both rely on that.
 8. A verdict is the result with best play on both sides.
+9. The opponent never passes over a sure win that it has found.
+10. A pit's place in the row gives it no advantage, at any strength, for either player. The opponent
+    is as likely to make a move in a game as to make the mirrored move in that game's mirror.
+11. The same strength and seed give the same play, on every run and every machine.
 
 ## Other rules
 - A player's store comes after their row, whichever way the seeds are going.
@@ -44,5 +45,7 @@
 - Advice puts a sure win first, a sure loss last, and a sure draw below the moves that score more
   than 0.5. Otherwise it goes by total points (2 for a won playout, 1 for a draw), then score, then
   playouts. So a well-tried move can come before one with a higher score.
+- Where the search can't tell moves apart, each is equally likely to be tried, to get a spare
+  playout, to be listed first and to be played. The opponent's seed decides which.
 - A search draws on at most 2^61 playouts, however many its strength allows.
 - An `exploration` below 1e-9 counts as 1e-9, and one above 1e9 as 1e9.

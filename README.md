@@ -82,9 +82,10 @@ NOTES.md has the finer points.
 
 ## Strength and speed
 `sowing.beginner`, `sowing.casual` and `sowing.strong` draw on 30, 1,000 and 100,000 playouts a
-move. `Strength { playouts: n }` sets any number from 1 up. With 1 it picks a move at random, but
-takes the leftmost other one if that would lose at once. Its `exploration` (0.5) trades depth for
-breadth, and its `max_positions` (a million) limits the tree.
+move. `Strength { playouts: n }` sets any number from 1 up. With 1 it picks a move at random, and
+another at random if the first would lose at once. Its `exploration` (0.5) trades depth for breadth,
+and its `max_positions` (a million) limits the tree. At any strength, the opponent's seed decides
+among moves that look equally good, so a game and its mirror image measure alike.
 
 A search stops early once it has solved the position, and each of its playouts stops once a store
 has more than half of the seeds, since the winner is then certain. On boards of a dozen or two pits,
@@ -153,6 +154,8 @@ that imports the package has to repeat these proofs.
     above one that earned as many points with a higher score.
   - More playouts beat fewer, in matches of four different games.
   - A search of more than 2^24 playouts keeps wider counts, and is compared with a narrow one.
+- No pit is favored for its place in the row. Over hundreds of seeds, in 200 invented games at many
+  strengths, each move fares as its mirror image does. In 200 more, equal moves fare alike.
 - The dice are fair.
 - The vector instructions do what the source says, since the proofs are about the source. Builds
   with and without AVX-512 compare every pit of the lanes and the compact positions with a `Game`,

@@ -12,8 +12,9 @@ import ../engine/tree { Verdict }
 pub fn advise(game: Game, strength: Strength, edit rng: random.Rng) -> List<Advice> {
   if game.turn() is none { return [] }
 
-  var moves = copy search(game, strength, edit rng).children(root)
+  var moves = search(game, strength, edit rng).children(root).sorted_by(node => node.pit)
   has_draw = moves.any(node => node.verdict == :draw)
+  rng.shuffle(edit moves)
   moves.sort_by(node => rank(node, has_draw))
   moves.map(node => Advice {
     pit: node.pit,
@@ -98,7 +99,7 @@ const root = 0
 
 type Tree { nodes: List<Node>, games: List<Game>, strength: Strength }
 
-// A node's children are in the order of its game's legal moves.
+// A node's children are in the order that they were first tried, and the untried ones come last.
 fn Tree.children(self, at: Int) -> [Node] {
   node = @nodes[at]
   @nodes[node.first_child..node.first_child + node.child_count]
@@ -125,7 +126,7 @@ fn Tree.descend(edit self, playouts: Int, edit rng: random.Rng) -> Int {
       @expand(at)
     }
 
-    at = @most_promising_child(at, edit rng)
+    at = @next_child(at, edit rng)
     if @nodes[at].visits == 0 { @make_move(at) }
   }
 }
@@ -195,22 +196,22 @@ fn Node.score(self) -> F64? {
 
 fn Node.beats_a_draw(self) -> Bool { @score() is some(score) and score > 0.5 }
 
-// Tries each move once, in a random order, and from then on goes by the UCB1 formula. A move that's
-// solved has nothing more to show, and a node that isn't solved always has another.
-fn Tree.most_promising_child(self, at: Int, edit rng: random.Rng) -> Int {
-  children = @children(at)
-  untried = children.count(child => child.visits == 0)
-  var to_skip = if untried > 0 { rng.below(untried) } else { 0 }
+// Tries each move once, in a random order, and from then on goes by the UCB1 formula. Of equal
+// moves, it takes the one that it tried first. A move that's solved has nothing more to show, and a
+// node that isn't solved always has another.
+fn Tree.next_child(edit self, at: Int, edit rng: random.Rng) -> Int {
+  untried = @children(at).count(child => child.visits == 0)
+  if untried > 0 {
+    next = @nodes[at].first_child + @nodes[at].child_count - untried
+    @nodes.swap(next, next + rng.below(untried))
+    return next
+  }
+
   curiosity = @strength.exploration.clamp(1e-9, 1e9) * rough_ln(@nodes[at].visits).sqrt()
   var best = 0, best_promise = -1.0
-  for index, child in children {
-    score = child.score() else {
-      if to_skip == 0 { return @nodes[at].first_child + index }
-      to_skip -= 1
-      continue
-    }
-
+  for index, child in @children(at) {
     if child.verdict is not none { continue }
+    score = child.score() else panic("every move has been tried")
     promise = score + curiosity / F64(child.visits).sqrt()
     if promise > best_promise { (best, best_promise) = (index, promise) }
   }

@@ -43,7 +43,7 @@ pub fn Opponent.choose(edit self, game: Game) -> Int? {
   @advise(game).first()?.pit
 }
 
-// Rates each legal move, and lists the best first.
+// Rates each legal move, and lists the best first. Equal moves come in a random order.
 pub fn Opponent.advise(edit self, game: Game) -> List<Advice> {
   claim terminates
   claim never panics
@@ -69,6 +69,9 @@ pub fn Opponent.advise(edit self, game: Game) -> List<Advice> {
   }
 
   has_draw = moves.any(((_, node)) => node.verdict == :draw)
+
+  // The sort leaves moves of equal rank as it finds them.
+  @rng.shuffle(edit moves)
   moves.sort_by(((_, node)) => rank(node, has_draw))
   moves.map(((pit, node)) => Advice {
     pit,

@@ -211,8 +211,10 @@ test "a sure draw ranks between moves that look better and worse" {
 }
 
 test "a beginner puts a move that won all of its playouts above one that won as many and lost one" {
-  var opponent = Opponent(Strength { playouts: 30 })
-  expect opponent.advise(Game(Rules { pits_per_side: 12 }))[0].score == 1.0
+  var opponent = Opponent(Strength { playouts: 30 }, 2)
+  advice = opponent.advise(Game(Rules { pits_per_side: 12 }))
+  expect advice[0].score == 1.0 and advice[0].playouts == 2
+  expect advice[1].score == 2.0 / 3.0 and advice[1].playouts == 3
 }
 
 // Whether a move earned as many points as another from fewer playouts, where neither is solved.

@@ -71,7 +71,8 @@ pub data Node<C: Count> {
 // A position that has been reached more than once. Most have moves that are never tried, so a move
 // only gets a node when it is, and the moves only get promises when they all have been.
 type Fork<C: Count> {
-  // Its legal moves are the `count` in the tree's `moves` from here.
+  // Its legal moves are the `count` in the tree's `moves` from here. They're in the order that they
+  // were first tried, and the `untried` ones come last.
   first_move: C,
   count: u8,
   untried: u8,
@@ -264,7 +265,7 @@ internal fn Tree.expect_walks(edit self, walks: Int) {
 // Its positions, which are the root and one for each move.
 pub fn Tree.size(self) -> Int { 1 + @moves.size }
 
-// The root's moves, in order. One that hasn't been tried has no visits.
+// The root's moves, from the mover's left. One that hasn't been tried has no visits.
 internal fn Tree.first_moves(self) -> List<Node<Int>> {
   proved require @root_moves() > 0
 
@@ -272,7 +273,7 @@ internal fn Tree.first_moves(self) -> List<Node<Int>> {
   claim result.size == @root_moves()
     and every node in result { node.points >= 0 and node.visits >= 0 }
 
-  @forks[root].moves_in(@moves).map(move => {
+  var nodes = @forks[root].moves_in(@moves).map(move => {
     if move.int() < tried {
       return Node<Int> { visits: 0, points: 0, fork: root, hole: u8(move.int()) }
     }
@@ -280,6 +281,11 @@ internal fn Tree.first_moves(self) -> List<Node<Int>> {
     Node { visits, points, fork, hole, verdict, .. } = @nodes[move.int() - tried]
     Node<Int> { visits: visits.int(), points: points.int(), fork: fork.int(), hole, verdict }
   })
+
+  // Holes are numbered in the order that South sows them.
+  rightward = if @referee.rules.direction == :clockwise { -1 } else { 1 }
+  nodes.sort_by(node => rightward * Int(node.hole))
+  nodes
 }
 
 inline fn Fork.moves_in(self, moves: [C]) -> [C] {
@@ -383,7 +389,8 @@ inline fn Tree.take_best(edit self, at: Int, playouts: Int) -> Int {
   taken
 }
 
-// Each move is tried once, in a random order, before any is tried again.
+// Each move is tried once, in a random order, before any is tried again. The moves are kept in that
+// order, so when equal promises go to the first of them, no place in the row is favored.
 inline fn Tree.take_untried(edit self, at: Int, playouts: Int, edit rng: random.Rng) -> Int {
   proved require 0 <= at < @forks.size,
     @forks[at].untried > 0,
@@ -397,23 +404,12 @@ inline fn Tree.take_untried(edit self, at: Int, playouts: Int, edit rng: random.
   claim @forks.size == (old @forks).size and @root_moves() == (old self).root_moves()
   claim @has_taken(old @steps, at, result)
 
-  spec first = @forks[at].first_move.int()
-  to_skip = rng.below(@forks[at].untried)
-  var index = 0, seen = 0
-  for done, move in @forks[at].moves_in(@moves) {
-    invariant seen == untried_in(@moves, first, first + done)
-    invariant if seen <= to_skip {
-      index == done
-    } else {
-      0 <= index < done and @moves[first + index].int() < tried
-    }
-
-    seen += Int(move.int() < tried)
-    index += Int(seen <= to_skip)
-  }
-
-  taken = @nodes.size
-  hole = replace(edit @moves[@forks[at].first_move.int() + index], C.from_int(tried + taken))
+  (first, untried) = (@forks[at].first_move.int(), @forks[at].untried)
+  index = @forks[at].count - untried
+  drawn = first + index + rng.below(untried)
+  (taken, hole) = (@nodes.size, @moves[drawn])
+  @moves[drawn] = @moves[first + index]
+  @moves[first + index] = C.from_int(tried + taken)
   @nodes.push(Node {
     visits: C.from_int(playouts),
     points: C.from_int(0),
@@ -421,7 +417,7 @@ inline fn Tree.take_untried(edit self, at: Int, playouts: Int, edit rng: random.
     hole: u8(hole.int()),
   })
 
-  @steps.push(Step<C>.new(at, taken, u8(index)))
+  @steps.push(Step<C>.new(at, taken, index))
   @forks[at].untried -= 1
   @slots = proof_only(@slots + [first + index])
   @unjudged = proof_only(taken)
