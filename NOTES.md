@@ -49,3 +49,5 @@
   playout, to be listed first and to be played. The opponent's seed decides which.
 - A search draws on at most 2^61 playouts, however many its strength allows.
 - An `exploration` below 1e-9 counts as 1e-9, and one above 1e9 as 1e9.
+- The demo takes a line of over 1,000 bytes, not counting its ending, as one wrong answer. It plays
+  nothing from it, and asks again.

@@ -30,11 +30,22 @@ fn main() {
   }
 }
 
+// A longer line is a wrong answer, whatever it holds.
+const max_line_bytes = 1000
+
 // Returns none at the end of the input. People count pits from 1, and the package from 0.
 fn ask(game: Game) -> Int? {
   loop {
     Console.print("Your move, from {game.legal_moves().map(pit => pit + 1)}:")
-    line = try io.read_stdin_line(1000)
+
+    // The reader's limit also counts a byte-order mark and the line's ending, which take up to 5
+    // bytes. It reads to the end of a line that's too long.
+    input = io.read_stdin_line(max_line_bytes + 5) catch io.Error { reason: :too_large, .. } {
+      continue
+    }
+
+    line = try input
+    if line.size > max_line_bytes { continue }
     if line.trim().to_int() is some(number) and number >= 1 and game.is_legal(number - 1) {
       return number - 1
     }
