@@ -1,20 +1,13 @@
 # Notes
 
-## Open questions
-- SPEC.md says that each playout ends exactly as it would in a plain version. `sowing.playouts`
-  plays every game to its end. The search needs only the winner, so it stops a playout once a store
-  has more than half of the seeds. That's taken as allowed, since no advice can differ.
-- Should a rule that can never apply be refused, such as `:between(3, 2)` or a `target` above the
-  number of seeds? It's accepted and does nothing, so an inventor's slip goes unreported.
-- Should the default cut-off grow with the board? It's 100 quiet moves, which ends about 1 in 7
-  random games of Kalah on 126 pits a side, though they would have finished. The outcome says so.
-
 ## What must always hold
 1. The opponent only ever picks a legal move, and it has one for every game that isn't over.
 2. Seeds are never created or lost.
 3. Rules with more than 255 seeds are refused before any game starts.
 4. Given the same random choices, a playout that runs beside others ends exactly as it would alone,
-   in the plain one-game version. One that the search stops early has the same winner.
+   in the plain one-game version. The search may stop one once its winner is certain, so long as the
+   advice is just what whole playouts would give. Those that a caller asks for always run to the
+   end.
 5. Every move ends, and so does every game, whatever the rules.
 6. A move that's refused changes nothing.
 7. A seed never leaves a store. Stopping a playout early, and the cut-off, both rely on that.
@@ -26,6 +19,8 @@
 
 ## Other rules
 - A player's store comes after their row, whichever way the seeds are going.
+- A capture's `:between(low, high)` is refused if low is above high, or high is 0. Rules that also
+  have another fault get its error, and `Game.at` reports the rules before the position.
 - Captured seeds go to the mover's store. A capture that would take no seeds isn't one.
 - A chain of captures stops at the end of the row that it began in, and at an empty pit.
 - With `spares_last_seeds`, the move is still legal. Nothing is captured while the other row is empty.
@@ -34,6 +29,8 @@
   reach it is stuck.
 - A pass isn't a move, so it doesn't count toward `max_quiet_moves`, and a whole relay counts once.
 - A game that's cut off is scored like any other, leftovers included.
+- The default cut-off is 100 quiet moves on every board.
+- A `target` above the number of seeds is accepted, and is never reached.
 - When a store reaches `target`, the seeds in the pits don't count. `goal` still decides who has won.
 - If a game ends for several reasons at once, its outcome gives the first of: the target, an empty
   row, being stuck, the cut-off.
@@ -47,6 +44,7 @@
   playouts. So a well-tried move can come before one with a higher score.
 - Where the search can't tell moves apart, each is equally likely to be tried, to get a spare
   playout, to be listed first and to be played. The opponent's seed decides which.
+- One search stays on one core.
 - A search draws on at most 2^61 playouts, however many its strength allows.
 - An `exploration` below 1e-9 counts as 1e-9, and one above 1e9 as 1e9.
 - The demo takes a line of over 1,000 bytes, not counting its ending, as one wrong answer. It plays

@@ -78,6 +78,12 @@ mover's pits, and drops its seeds one by one into the holes that follow. `sowing
 | `chains` | `false`, or `true` to go on backward along the row while each pit qualifies |
 | `spares_last_seeds` | `false`, or `true` to forfeit a capture that would leave the other player's row empty |
 
+A `target` above the number of seeds is accepted, but it's never reached, so the game ends in one of
+the other ways. Oware with 2 seeds in each pit is such a game.
+
+The default `max_quiet_moves` is the same on every board, so raise it on a very wide one. On 126
+pits a side, it cuts off about 1 in 7 random games of Kalah that would have finished.
+
 NOTES.md has the finer points.
 
 ## Strength and speed
@@ -87,9 +93,10 @@ another at random if the first would lose at once. Its `exploration` (0.5) trade
 and its `max_positions` (a million) limits the tree. At any strength, the opponent's seed decides
 among moves that look equally good, so a game and its mirror image measure alike.
 
-A search stops early once it has solved the position, and each of its playouts stops once a store
-has more than half of the seeds, since the winner is then certain. On boards of a dozen or two pits,
-a strong search takes about 2 MB, and a full tree about 30 MB. On the widest, it can pass 150 MB.
+A search runs on one core. It stops early once it has solved the position, and each of its playouts
+stops once a store has more than half of the seeds, since the winner is then certain. On boards of a
+dozen or two pits, a strong search takes about 2 MB, and a full tree about 30 MB. On the widest, it
+can pass 150 MB.
 
 checks/speed.stet measured these for 100,000 playouts from the opening, on one 2 GHz core with
 AVX-512. With only AVX2, the first two columns are about twice as long.

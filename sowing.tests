@@ -28,3 +28,8 @@ test "the known games end the same way side by side as alone" {
     expect alone.play_out(seeds[lane]) == outcome
   }
 }
+
+test "a target above the number of seeds is accepted, and is never reached" (seed: u32) {
+  var game = Game(Rules { ..oware, seeds: :each(2) })
+  expect game.turn() == :south and game.play_out(seed).reason != :target_reached
+}
