@@ -78,6 +78,9 @@ mover's pits, and drops its seeds one by one into the holes that follow. `sowing
 | `chains` | `false`, or `true` to go on backward along the row while each pit qualifies |
 | `spares_last_seeds` | `false`, or `true` to forfeit a capture that would leave the other player's row empty |
 
+A `:between(low, high)` whose `low` is above its `high`, or whose `high` is 0, could never capture,
+so `Game` and `Game.at` refuse it with `:empty_capture_range`.
+
 A `target` above the number of seeds is accepted, but it's never reached, so the game ends in one of
 the other ways. Oware with 2 seeds in each pit is such a game.
 
@@ -122,8 +125,9 @@ These hold for all rules and positions, on every size of board, as long as memor
   those out.
 - Seeds are never created or lost: not in a `Game`, a side-by-side playout, or any position that
   the search keeps or plays out from.
-- Rules with more than 255 seeds are refused. Any others are accepted, if they give a count of 0 or
-  more for each of 1 to 126 pits a side.
+- Rules with more than 255 seeds are refused, and so are those whose capture range has no count
+  above 0. Any others are accepted, if they give a count of 0 or more for each of 1 to 126 pits a
+  side. The error is `:empty_capture_range` just when that range is the rules' only fault.
 - `Game.at` accepts exactly the positions that fit the board and hold the rules' number of seeds.
   Unless it's over already, a new or set-up game has each seed where you put it, and starts with
   the right player.

@@ -112,7 +112,7 @@ fn any_capture(edit rng: random.Rng) -> Capture {
       Counts.even,
       :odd,
       :between(1, 1),
-      :between(low, high),
+      :between(low, max(high, max(low, 1))),
       :between(low, 255),
     ]),
     takes: pick(edit rng, Prize.all),

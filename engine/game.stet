@@ -49,7 +49,12 @@ pub MoveError is Shown {
 // Starts a game, with South to move.
 pub fn Game.new(rules: Rules) -> Game fails RulesError {
   claim never panics
-  claim succeeds == (rules.is_well_formed() and rules.seed_count() <= 255)
+  claim succeeds
+    == (rules.is_well_formed()
+      and rules.seed_count() <= 255
+      and not rules.has_empty_capture_range())
+  claim (fails :empty_capture_range)
+    == (rules.is_well_formed() and rules.seed_count() <= 255 and rules.has_empty_capture_range())
   claim if succeeds { identical(result.rules.value, rules) }
 
   // Unless it's over already, the seeds are where the rules put them, and South starts or passes.
@@ -87,7 +92,13 @@ pub PositionError is Shown {
 pub fn Game.at(rules: Rules, position: Position) -> Game fails RulesError | PositionError {
   claim never panics
   claim if rules.seed_count() > 255 { fails }
-  claim succeeds == (rules.is_well_formed() and rules.seed_count() <= 255 and position.fits(rules))
+  claim succeeds
+    == (rules.is_well_formed()
+      and rules.seed_count() <= 255
+      and not rules.has_empty_capture_range()
+      and position.fits(rules))
+  claim (fails RulesError.empty_capture_range)
+    == (rules.is_well_formed() and rules.seed_count() <= 255 and rules.has_empty_capture_range())
   claim if succeeds { identical(result.rules.value, rules) }
 
   // Unless it's over already, it stands just as it was given, apart from a pass.

@@ -1,5 +1,5 @@
 import ../checks/invented
-import ./rules { Ending }
+import ./rules { Capture, Counts, Ending }
 
 fn played(rules: Rules, south: [Int], north: [Int], pits: [Int]) -> Game {
   var game = Game(Rules { ..rules, pits_per_side: south.size, seeds: :rows(south, north) })
@@ -116,6 +116,31 @@ test "a position has to fit the board" {
     south: [8, 0],
     north: [],
   }) fails PositionError.wrong_row_size
+}
+
+fn capturing(counts: Counts) -> Rules { Rules { capture: Capture { counts } } }
+
+const opening = Position { south: List.filled(6, 4), north: List.filled(6, 4) }
+
+test "a capture range with no count above 0 is refused" {
+  rules = capturing(each(Counts.between(3, 2), Counts.between(0, 0), Counts.between(1, 0)))
+  expect Game(rules) fails :empty_capture_range
+  expect Game.at(rules, opening) fails RulesError.empty_capture_range
+  expect Game.at(rules, Position { ..opening, south: [] }) fails RulesError.empty_capture_range
+}
+
+test "any other capture range is accepted, even one that no pit can reach" {
+  rules = capturing(each(Counts.between(0, 1), Counts.between(3, 3), Counts.between(200, 255)))
+  expect Game(rules).turn() == :south and Game.at(rules, opening).turn() == :south
+}
+
+test "another fault in the rules is reported before an empty capture range" {
+  rules = capturing(:between(3, 2))
+  expect Game(Rules { ..rules, seeds: :each(22) }) fails :too_many_seeds
+  expect Game.at(Rules { ..rules, seeds: :each(22) }, opening) fails RulesError.too_many_seeds
+  expect Game(Rules { ..rules, seeds: :each(-1) }) fails :negative_seeds
+  expect Game(Rules { ..rules, seeds: :rows([1], [1]) }) fails :wrong_row_size
+  expect Game(Rules { ..rules, pits_per_side: 0 }) fails :pits_out_of_range
 }
 
 fn all_seeds(game: Game) -> Int {

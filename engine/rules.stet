@@ -61,7 +61,8 @@ pub data Capture {
 
 pub type CaptureRow = own | other | either
 
-// `between` includes both of its ends. An empty pit never qualifies.
+// `between` includes both of its ends, and has to include a count above 0, since an empty pit never
+// qualifies.
 pub type Counts = between(u8, u8) | even | odd
 
 // The pit that qualified, the one across the board from it, or both.
@@ -88,7 +89,12 @@ internal table SownStores.count(self) -> u8 {
   :both    => 2
 }
 
-pub type RulesError = pits_out_of_range | wrong_row_size | negative_seeds | too_many_seeds
+pub type RulesError =
+  | pits_out_of_range
+  | wrong_row_size
+  | negative_seeds
+  | too_many_seeds
+  | empty_capture_range
 
 pub RulesError is Shown {
   fn text(self) -> Text {
@@ -97,13 +103,17 @@ pub RulesError is Shown {
       :wrong_row_size => "each row of seeds needs one count for each of its pits"
       :negative_seeds => "a pit can't start with fewer than 0 seeds"
       :too_many_seeds => "a game can have at most {max_seeds} seeds"
+      :empty_capture_range =>
+        "a capture's :between(low, high) needs high to be at least low, and at least 1"
     }
   }
 }
 
 internal fn Rules.starting_board(self) -> Board fails RulesError {
-  claim succeeds == (@is_well_formed() and @seed_count() <= 255)
+  claim succeeds == (@is_well_formed() and @seed_count() <= 255 and not @has_empty_capture_range())
   claim if @is_well_formed() and @seed_count() > 255 { fails :too_many_seeds }
+  claim (fails :empty_capture_range)
+    == (@is_well_formed() and @seed_count() <= 255 and @has_empty_capture_range())
   claim if succeeds {
     result.total == @seed_count() and result.pits_per_side == @pits_per_side
   }
@@ -119,7 +129,12 @@ internal fn Rules.starting_board(self) -> Board fails RulesError {
   if south.size != @pits_per_side or north.size != @pits_per_side { fail :wrong_row_size }
   if south.any(count => count < 0) or north.any(count => count < 0) { fail :negative_seeds }
   prove south.sum() + north.sum() == @seed_count()
-  Board.of(south, north, 0, 0) else fail :too_many_seeds
+  board = Board.of(south, north, 0, 0) else fail :too_many_seeds
+  if @capture?.counts is some(:between(low, high)) and (low > high or high == 0) {
+    fail :empty_capture_range
+  }
+
+  board
 }
 
 // The claims are written in terms of these definitions, which are never compiled.
@@ -150,4 +165,10 @@ pub spec fn Rules.is_well_formed(self) -> Bool {
       and (every count in south { count >= 0 })
       and every count in north { count >= 0 }
   }
+}
+
+// Whether the capture's range leaves out every count that a pit with seeds could have.
+pub spec fn Rules.has_empty_capture_range(self) -> Bool {
+  @capture?.counts is some(:between(low, high))
+    and not any seeds in 1..=255 { low <= seeds <= high }
 }
