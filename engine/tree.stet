@@ -422,13 +422,6 @@ inline fn Tree.take_untried(edit self, at: Int, playouts: Int, edit rng: random.
   @slots = proof_only(@slots + [first + index])
   @unjudged = proof_only(taken)
   proof moves_stay_unsolved(old @moves, old @nodes, @moves, @nodes)
-  prove every fork in old @forks {
-    untried_in(@moves, fork.first_move.int(), fork.end())
-      == fork.untried - Int(fork.first_move.int() <= first + index < fork.end())
-  } by {
-    trying_a_move(old @moves, @moves, first + index, fork.first_move.int(), fork.end())
-  }
-
   taken
 }
 
@@ -627,13 +620,6 @@ fn Tree.add_fork(edit self) -> Int {
   proof moves_stay_unsolved(old @moves, @nodes, @moves, @nodes)
   prove is_unsolved(@moves[first], @nodes)
   @owners = proof_only(@owners + range_list(first, end).map(_ => @forks.size - 1))
-  proof none_is_tried(@moves, first, end)
-  prove every fork in old @forks {
-    untried_in(@moves, fork.first_move.int(), fork.end()) == fork.untried
-  } by {
-    trying_a_move(old @moves, @moves, -1, fork.first_move.int(), fork.end())
-  }
-
   @forks.size - 1
 }
 
@@ -767,9 +753,7 @@ fn Tree.solve(edit self, walk: Walk, for_south: Verdict) {
 
 // The result for the player at a fork where no move is known to win, once all of them are solved.
 fn Fork.verdict_without_a_win(self, moves: [C], nodes: [Node<C>]) -> Verdict? {
-  proved require 0 <= @first_move.int(),
-    @end() <= moves.size,
-    @untried == untried_in(moves, @first_move.int(), @end())
+  proved require 0 <= @first_move.int(), @end() <= moves.size, @has_untried_last(moves)
   proved require every move in moves { move.int() - tried < nodes.size }
 
   claim never panics

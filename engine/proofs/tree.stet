@@ -3,51 +3,20 @@ part of tree
 
 spec fn Fork.end(self) -> Int { @first_move.int() + @count }
 
-// How many of these moves haven't been tried.
-spec fn untried_in<C: Count>(moves: [C], from: Int, to: Int) -> Int {
-  opaque
+// Whether the last `untried` of its moves are just those that haven't been tried.
+spec fn Fork.has_untried_last(self, moves: [C]) -> Bool {
+  require 0 <= @first_move.int(), @end() <= moves.size
 
-  require 0 <= from <= to <= moves.size
-  decreases to
-  claim 0 <= result <= to - from
-  claim (result == 0) == every slot in from..to { moves[slot].int() >= tried }
-
-  if to == from {
-    0
-  } else {
-    untried_in(moves, from, to - 1) + Int(moves[to - 1].int() < tried)
+  @untried <= @count and every slot in @first_move.int()..@end() {
+    (moves[slot].int() < tried) == (slot >= @end() - @untried)
   }
-}
-
-proof fn none_is_tried<C: Count>(moves: [C], from: Int, to: Int) {
-  require 0 <= from <= to <= moves.size, every slot in from..to { moves[slot].int() < tried }
-  decreases to
-  claim untried_in(moves, from, to) == to - from
-
-  if from < to { none_is_tried(moves, from, to - 1) }
-}
-
-proof fn trying_a_move<C: Count>(before: [C], after: [C], slot: Int, from: Int, to: Int) {
-  require 0 <= from <= to <= before.size <= after.size
-  require every at in from..to {
-    if at == slot {
-      before[at].int() < tried <= after[at].int()
-    } else {
-      after[at].int() == before[at].int()
-    }
-  }
-
-  decreases to
-  claim untried_in(after, from, to) == untried_in(before, from, to) - Int(from <= slot < to)
-
-  if from < to { trying_a_move(before, after, slot, from, to - 1) }
 }
 
 spec fn Fork.fits(self, pits: Int, moves: [C], promises: Int) -> Bool {
   1 <= @count <= pits
     and @first_move.int() >= 0
     and @end() <= moves.size
-    and @untried == untried_in(moves, @first_move.int(), @end())
+    and @has_untried_last(moves)
     and @scale < 64
     and if @scale != 0 {
       @untried == 0
