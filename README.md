@@ -123,6 +123,7 @@ These hold for all rules and positions, on every size of board, as long as memor
   tree's counts always fit. `choose` only picks a legal move, and has one whenever the game isn't
   over. A legal move is a pit with seeds in the mover's row, and only `must_feed` ever rules one of
   those out.
+- If `advise` calls any move a sure win, it lists a sure win first.
 - Seeds are never created or lost: not in a `Game`, a side-by-side playout, or any position that
   the search keeps or plays out from.
 - Rules with more than 255 seeds are refused, and so are those whose capture range has no count
@@ -154,8 +155,8 @@ that imports the package has to repeat these proofs.
   their known numbers of openings, up to seven moves deep.
 - A game that's over as soon as it's started or set up has the right outcome, and no other game is
   taken to be over then.
-- The advice is right. The proofs stop at its being legal, and don't follow a playout's points or a
-  verdict up the tree.
+- The advice is right, and `choose` plays its first move. The proofs don't follow a playout's points
+  or a verdict up the tree, or check that each rating is given to its own pit.
   - The search gives just the same advice as a plain one, in checks/plain_search.stet, that keeps a
     `Game` for each position and plays each playout alone and to its end. They're compared in 10,000
     invented games, and the trial's games are compared with a record.

@@ -50,6 +50,11 @@ pub fn Opponent.advise(edit self, game: Game) -> List<Advice> {
   claim result.size == game.legal_moves().size
   claim every advice in result { game.is_legal(advice.pit) }
 
+  // It never passes over a sure win that it has found.
+  claim every advice in result {
+    if advice.verdict == :win { result[0].verdict == :win }
+  }
+
   if game.turn() is none { return [] }
 
   first_moves = if @strength.playouts <= u32.most_playouts() {
@@ -73,6 +78,10 @@ pub fn Opponent.advise(edit self, game: Game) -> List<Advice> {
   // The sort leaves moves of equal rank as it finds them.
   @rng.shuffle(edit moves)
   moves.sort_by(((_, node)) => rank(node, has_draw))
+  prove every at in 0..moves.size {
+    rank(moves[0].1, has_draw).0 <= rank(moves[at].1, has_draw).0
+  }
+
   moves.map(((pit, node)) => Advice {
     pit,
     playouts: node.visits,
@@ -85,6 +94,9 @@ pub fn Opponent.advise(edit self, game: Game) -> List<Advice> {
 // good and well tried, even in a very short search. Equal points go to the higher score, and only
 // then to the move that was tried more.
 fn rank(node: Node<Int>, has_draw: Bool) -> (Int, Int, F64, Int) {
+  claim result.0 >= 0 and (result.0 == 0) == (node.verdict == :win)
+  claim not result.2.is_nan()
+
   tier = match node.verdict {
     some(:win) => 0
     none => if has_draw and not node.beats_a_draw() { 3 } else { 1 }

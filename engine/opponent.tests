@@ -16,6 +16,16 @@ test "it picks a legal move in any game that isn't over" (design: u64, playouts:
   }
 }
 
+test "it plays the move that it would list first, in any invented game" (
+  design: u64,
+  playouts: u8,
+) {
+  game = invented.any_game(design, :small)
+  strength = Strength { playouts: 1 + playouts % 80 }
+  var opponent = Opponent(strength, design), twin = Opponent(strength, design)
+  expect opponent.choose(game) == twin.advise(game).first()?.pit
+}
+
 // Asks for two moves running, since the first search decides the second one's random choices.
 fn check_against_plain(take game: Game, strength: Strength, seed: Int) {
   var opponent = Opponent(strength, seed), rng = random.new(seed)
