@@ -141,6 +141,8 @@ simd fn search<C: Count>(game: Game, strength: Strength, edit rng: random.Rng) -
     decreases left
     invariant identical(tree.referee.rules, game.rules.value)
       and identical(batch.rules, game.rules.value)
+
+    // Each batch leaves the tree ready for the next walk.
     invariant tree.root_moves() == moves and tree.is_up_to_date()
     invariant 0 <= left <= C.most_playouts() - tree.visits
 

@@ -233,6 +233,7 @@ inline fn Referee.has_seeds(self, position: Snapshot, owner: Player) -> Bool {
 
   var found: u32 = 0
   for at in 0..@size by chunk {
+    // No bit is set until a chunk has seeds in the owner's row.
     invariant (found == 0)
       == every hole in 0..min(at, 256) { position[hole] == 0 or not is_in_row(@rules, owner, hole) }
 

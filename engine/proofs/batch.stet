@@ -450,9 +450,7 @@ proof fn stages_make_a_step(
 
   model.holes_fit_a_byte(rules, before.view)
   model.holes_fit_a_byte(rules, captured.view)
-  if before.idle == 255 {
-    prove after.is_sound(rules) and after.standing() == before.standing()
-  } else {
+  if before.idle != 255 {
     relays = if before.in_relay() { before.relays_left - 1 } else { Int(rules.max_relays) }
     standing_goes(rules, before.standing(), place, relays)
     prove after.is_sound(rules)
@@ -463,6 +461,4 @@ proof fn step_keeps_course(batch: Batch, before: Lane, after: Lane, end: Finish)
   require before.is_bound_for(batch, end), has_stepped(batch.rules, before, after)
   claim after.is_bound_for(batch, end)
   claim after.idle == 255 or after.steps_left(batch.rules) < before.steps_left(batch.rules)
-
-  unfold before.is_bound_for(batch, end)
 }

@@ -91,7 +91,6 @@ proof fn playout_goes_on(before: Game, after: Game, seed: u32, counter: u32) {
   claim after.finish(counter) == before.finish(seed)
 
   unfold next.played_out(rules, standing.mover, counter +% dice.stride)
-  unfold next.played_out(rules, :south, counter +% dice.stride)
 }
 
 // Whether the first pits of a row have gone to a store, and nothing else has changed.
