@@ -1,5 +1,10 @@
 # Notes
 
+## Open questions
+- Is it right to refuse a study of more than 2^31 games? The ticket gives no upper limit, but says
+  that no opponent's seed is ever used twice. Only 64 bits of that seed count, so each of the 2^32
+  studies has enough for 2^31 games. For now a longer one is refused, with `:too_many_games`.
+
 ## What must always hold
 1. The opponent only ever picks a legal move, and it has one for every game that isn't over.
 2. Seeds are never created or lost.
@@ -16,6 +21,15 @@
 10. A pit's place in the row gives it no advantage, at any strength, for either player. The opponent
     is as likely to make a move in a game as to make the mirrored move in that game's mirror.
 11. The same strength and seed give the same play, on every run and every machine.
+12. Each record of a study is exactly what two new opponents with its strengths and seeds would play
+    alone, after any imposed move. Every figure agrees with the records, and counts each game once.
+13. The same study gives the same report on every run, with any number of cores. A longer study
+    begins with exactly the games of a shorter one.
+14. No opponent's seed is used twice in a study, or by a study with another seed.
+15. In a study, a game and its mirror measure alike, with either option. They match in their odds,
+    and not seed for seed.
+16. A finding is about the game. There's none at all if the strengths differ in any setting, and no
+    overall one if openings were imposed.
 
 ## Other rules
 - A player's store comes after their row, whichever way the seeds are going.
@@ -47,5 +61,13 @@
 - One search stays on one core.
 - A search draws on at most 2^61 playouts, however many its strength allows.
 - An `exploration` below 1e-9 counts as 1e-9, and one above 1e9 as 1e9.
+- A study is refused for fewer than 1 game, or else for a game that's over, or else for too many.
+- Each round of openings has an order of its own, and a study may stop partway through a round.
+- An imposed move counts as a move, and may be late. Neither opponent is asked about it. It's
+  imposed even if it's the only legal one, so there's no overall finding then either.
+- An opening's counts, share and finding are about South, even if North moves first.
+- A finding goes by the interval before it's rounded for the page. One that ends at exactly 0.45 or
+  0.55 can be even, and one that ends at exactly 0.5 favors nobody.
+- A move is late by the seeds in the stores, whatever the `goal` or the `target`.
 - The demo takes a line of over 1,000 bytes, not counting its ending, as one wrong answer. It plays
   nothing from it, and asks again.
