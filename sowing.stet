@@ -6,7 +6,9 @@ import ./engine/batch
 import ./engine/board
 import ./engine/game
 import ./engine/opponent
+import ./engine/report
 import ./engine/rules
+import ./engine/series
 import ./engine/tree
 
 pub type Rules = rules.Rules
@@ -36,6 +38,12 @@ pub type Strength = opponent.Strength
 pub type Advice = opponent.Advice
 pub type Verdict = tree.Verdict
 
+pub type StudyPlan = series.StudyPlan
+pub type StudyError = series.StudyError
+pub type Entrant = series.Entrant
+pub type Record = series.Record
+pub type Report = report.Report
+
 pub const beginner: Strength = Strength { playouts: 30 }
 pub const casual: Strength = Strength { playouts: 1000 }
 pub const strong: Strength = Strength {}
@@ -48,6 +56,11 @@ pub fn playouts(position: Game, seeds: [u32]) -> List<Outcome> {
   claim result == batch.plain_playouts(position, seeds)
 
   batch.playouts(position, seeds)
+}
+
+// Has new opponents play the plan's games from this position, on all cores, and reports on them.
+pub fn study(position: Game, plan: StudyPlan) -> Report fails StudyError {
+  report.summarize(plan, series.play_all(position, plan))
 }
 
 // Three known games, to start an invention from.

@@ -1,0 +1,89 @@
+// The games of a study: who plays each one, with which seeds, and what happened in it.
+import parallel
+
+import ./board { Player }
+import ./game { Game, Outcome }
+import ./opponent { Opponent, Strength }
+
+pub data StudyPlan {
+  first: Strength,
+  second: Strength,
+  games: Int,
+  seed: u32,
+  // Whether the first strength plays North in every other game. Otherwise it's always South.
+  changes_sides: Bool = false,
+}
+
+// One of a plan's two strengths.
+pub table Entrant | other: Entrant {
+  first           | :second
+  second          | :first
+}
+
+// One game of a study.
+pub data Record {
+  south: Entrant,
+  south_seed: u64,
+  north_seed: u64,
+  moves: List<Int>,
+  outcome: Outcome,
+}
+
+// Only 64 bits of an opponent's seed count. The study's seed takes 32, which leaves enough for two
+// opponents in each of this many games.
+const max_games = 1 << 31
+
+// Games count from 0.
+type GameNumber = Int where 0 <= it < max_games
+
+pub type StudyError = too_few_games | game_over | too_many_games
+
+pub StudyError is Shown {
+  fn text(self) -> Text {
+    match self {
+      :too_few_games => "a study needs at least 1 game"
+      :game_over => "a game that's over can't be studied"
+      :too_many_games => "a study has seeds for at most {max_games.with_commas()} games"
+    }
+  }
+}
+
+// Plays the plan's games on all cores, and returns them in order.
+pub fn play_all(start: Game, plan: StudyPlan) -> List<Record> fails StudyError {
+  if plan.games < 1 { fail :too_few_games }
+  if start.turn() is none { fail :game_over }
+  if plan.games > max_games { fail :too_many_games }
+  parallel.filled_by(plan.games, number => play(start, plan, number))
+}
+
+// A game mustn't depend on any other, or on how many there are.
+fn play(start: Game, plan: StudyPlan, number: GameNumber) -> Record {
+  south: Entrant = if plan.changes_sides and number % 2 == 1 { :second } else { :first }
+  south_seed = opponent_seed(plan.seed, number, :south)
+  north_seed = opponent_seed(plan.seed, number, :north)
+  var opponents = [
+    Opponent(plan.strength(south), south_seed),
+    Opponent(plan.strength(south.other), north_seed),
+  ]
+
+  var game = copy start, moves = List<Int>()
+  while game.turn() is some(mover) {
+    pit = opponents[Int(mover)].choose(game) else panic("an unfinished game has a move")
+    game.play(pit) catch _ { panic("the move is legal") }
+    moves.push(pit)
+  }
+
+  outcome = game.outcome() else panic("a game with nobody to move is over")
+  Record { south, south_seed, north_seed, moves, outcome }
+}
+
+fn opponent_seed(study_seed: u32, number: GameNumber, player: Player) -> u64 {
+  2 * (u64(study_seed) * max_games + u64(number)) + u64(Int(player))
+}
+
+fn StudyPlan.strength(self, entrant: Entrant) -> Strength {
+  match entrant {
+    :first => @first
+    :second => @second
+  }
+}
