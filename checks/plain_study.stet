@@ -19,13 +19,29 @@ fn replays(start: Game, plan: StudyPlan, record: Record) -> Bool {
   var south = Opponent(if is_first { plan.first } else { plan.second }, record.south_seed)
   var north = Opponent(if is_first { plan.second } else { plan.first }, record.north_seed)
   var game = copy start
-  for pit in record.moves {
-    choice = if game.turn() == :south { south.choose(game) } else { north.choose(game) }
-    if choice != pit { return false }
+  for index, pit in record.moves {
+    if index > 0 or not plan.tries_every_opening {
+      choice = if game.turn() == :south { south.choose(game) } else { north.choose(game) }
+      if choice != pit { return false }
+    }
+
     game.play(pit) catch _ { return false }
   }
 
   game.outcome() == record.outcome
+}
+
+// Whether no opening comes twice in a round, or if sides change, whether each comes twice running.
+pub fn opens_in_rounds(start: Game, report: Report) -> Bool {
+  var untried = List<Int>()
+  for games in report.records.chunks(if report.plan.changes_sides { 2 } else { 1 }) {
+    if untried.is_empty() { untried = start.legal_moves() }
+    pit = games[0].moves[0]
+    if games.any(record => record.moves[0] != pit) or not untried.has(pit) { return false }
+    untried.retain(other => other != pit)
+  }
+
+  true
 }
 
 // The seeds of all of these studies' opponents, without repeats.

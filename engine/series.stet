@@ -1,5 +1,6 @@
 // The games of a study: who plays each one, with which seeds, and what happened in it.
 import parallel
+import random
 
 import ./board { Player }
 import ./game { Game, Outcome }
@@ -12,6 +13,8 @@ pub data StudyPlan {
   seed: u32,
   // Whether the first strength plays North in every other game. Otherwise it's always South.
   changes_sides: Bool = false,
+  // Whether each game's first move is imposed, so that the legal ones are tried equally often.
+  tries_every_opening: Bool = false,
 }
 
 // One of a plan's two strengths.
@@ -68,13 +71,29 @@ fn play(start: Game, plan: StudyPlan, number: GameNumber) -> Record {
 
   var game = copy start, moves = List<Int>()
   while game.turn() is some(mover) {
-    pit = opponents[Int(mover)].choose(game) else panic("an unfinished game has a move")
+    pit = if plan.tries_every_opening and moves.is_empty() {
+      imposed_opening(start, plan, number)
+    } else {
+      opponents[Int(mover)].choose(game) else panic("an unfinished game has a move")
+    }
+
     game.play(pit) catch _ { panic("the move is legal") }
     moves.push(pit)
   }
 
   outcome = game.outcome() else panic("a game with nobody to move is over")
   Record { south, south_seed, north_seed, moves, outcome }
+}
+
+// Each round is shuffled, or one that's left unfinished would favor the pits on the left.
+fn imposed_opening(start: Game, plan: StudyPlan, number: GameNumber) -> Int {
+  var pits = start.legal_moves()
+  trial = if plan.changes_sides { number / 2 } else { number }
+
+  // Stream 0 is left out, since it would repeat the choices of an opponent with the same seed.
+  var rng = random.stream(plan.seed, 1 + trial / pits.size)
+  rng.shuffle(edit pits)
+  pits[trial % pits.size]
 }
 
 fn opponent_seed(study_seed: u32, number: GameNumber, player: Player) -> u64 {

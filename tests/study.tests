@@ -3,12 +3,24 @@ import sowing { Game, Rules, Strength, StudyPlan, casual, study }
 import ../checks/invented
 import ../checks/plain_study
 
+// Whoever plays pit 2 wins.
+const first_to_store = Rules { pits_per_side: 3, seeds: :each(1), capture: none, target: 1 }
+
+const hasty = Strength { playouts: 1 }
+
 fn casual_games(games: Int) -> StudyPlan {
   StudyPlan { first: casual, second: casual, games, seed: 0 }
 }
 
 // A study that's quick enough for code that hasn't been optimized.
-data ShortStudy { design: u64, playouts: (Few, Few), games: Few, seed: u32, changes_sides: Bool }
+data ShortStudy {
+  design: u64,
+  playouts: (Few, Few),
+  games: Few,
+  seed: u32,
+  changes_sides: Bool,
+  tries_every_opening: Bool,
+}
 
 type Few = Int where 1 <= it <= 9
 
@@ -29,6 +41,7 @@ fn ShortStudy.plan(self) -> StudyPlan {
     games: @games,
     seed: @seed,
     changes_sides: @changes_sides,
+    tries_every_opening: @tries_every_opening,
   }
 }
 
@@ -41,6 +54,29 @@ test "each record is what two new opponents would play" (short: ShortStudy) {
 test "a longer study begins with the games of a shorter one" (short: ShortStudy, more: Few) {
   longer = study(short.start(), StudyPlan { ..short.plan(), games: short.games + more })
   expect longer.records[..short.games] == study(short.start(), short.plan()).records
+}
+
+test "each round tries every opening once, or once each way round" (short: ShortStudy) {
+  plan = StudyPlan { ..short.plan(), games: 2 * short.games + 1, tries_every_opening: true }
+  expect plain_study.opens_in_rounds(short.start(), study(short.start(), plan))
+}
+
+test "the order of the openings is drawn from the seed, for each round" {
+  game = Game(first_to_store)
+  var orders = Set<List<Int>>()
+  for seed in 0..300 {
+    plan = StudyPlan {
+      first: hasty,
+      second: hasty,
+      games: 6,
+      seed: u32(seed),
+      tries_every_opening: true,
+    }
+
+    orders.add(study(game, plan).records.map(record => record.moves[0]))
+  }
+
+  expect orders.size == 6 * 6
 }
 
 test "no opponent's seed is used twice, in one study or in several" {
