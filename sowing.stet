@@ -9,6 +9,7 @@ import ./engine/opponent
 import ./engine/report
 import ./engine/rules
 import ./engine/series
+import ./engine/share
 import ./engine/tree
 
 pub type Rules = rules.Rules
@@ -43,6 +44,10 @@ pub type StudyError = series.StudyError
 pub type Entrant = series.Entrant
 pub type Record = series.Record
 pub type Report = report.Report
+pub type Tally = report.Tally
+pub type Opening = report.Opening
+pub type Share = share.Share
+pub type Finding = share.Finding
 
 pub const beginner: Strength = Strength { playouts: 30 }
 pub const casual: Strength = Strength { playouts: 1000 }
@@ -60,7 +65,7 @@ pub fn playouts(position: Game, seeds: [u32]) -> List<Outcome> {
 
 // Has new opponents play the plan's games from this position, on all cores, and reports on them.
 pub fn study(position: Game, plan: StudyPlan) -> Report fails StudyError {
-  report.summarize(plan, series.play_all(position, plan))
+  report.summarize(position, plan, series.play_all(position, plan))
 }
 
 // Three known games, to start an invention from.

@@ -1,5 +1,5 @@
 // Checks a study against the rules for one, in the plainest way. It uses only what a caller can.
-import sowing { Game, Opponent, Record, Report, StudyPlan }
+import sowing { Game, Opponent, Record, Report, Share, StudyPlan, Tally }
 
 // Whether the report has a record for each game, with the right sides, that can be played again.
 pub fn has_true_records(start: Game, report: Report) -> Bool {
@@ -42,6 +42,45 @@ pub fn opens_in_rounds(start: Game, report: Report) -> Bool {
   }
 
   true
+}
+
+// Whether the counts and shares are those of the records, overall and for each opening.
+pub fn has_true_tallies(start: Game, report: Report) -> Bool {
+  nothing = Tally { south_wins: 0, north_wins: 0, draws: 0 }
+  var overall = copy nothing, by_pit = List.filled(start.rules.pits_per_side, nothing)
+  for record in report.records {
+    count_in(edit overall, record)
+    count_in(edit by_pit[record.moves[0]], record)
+  }
+
+  report.tally == overall
+    and is_share(report.south_share, overall.south_wins, overall.draws, overall.north_wins)
+    and report.openings.map(opening => opening.pit) == start.legal_moves()
+    and report.openings.all(opening => {
+      tally = by_pit[opening.pit]
+      opening.tally == tally and match opening.south_share {
+        some(share) => is_share(share, tally.south_wins, tally.draws, tally.north_wins)
+        none => tally == nothing
+      }
+    })
+}
+
+fn count_in(edit tally: Tally, record: Record) {
+  match record.outcome.winner {
+    some(:south) => tally.south_wins += 1
+    some(:north) => tally.north_wins += 1
+    none => tally.draws += 1
+  }
+}
+
+// Each end of a Wilson interval is 1.96 of its own standard errors from the share.
+fn is_share(share: Share, wins: Int, draws: Int, losses: Int) -> Bool {
+  games = F64(wins + draws + losses)
+  share.value == F64(2 * wins + draws) / (2.0 * games)
+    and share.low < share.high
+    and [share.low, share.high].all(end => {
+      (games * (end - share.value).powi(2) - 1.96 * 1.96 * end * (1.0 - end)).abs() < 1e-9
+    })
 }
 
 // The seeds of all of these studies' opponents, without repeats.

@@ -1,7 +1,19 @@
-import sowing { Game, Rules, Strength, StudyPlan, casual, study }
+import sowing { Game, Position, Rules, Share, Strength, StudyPlan, Tally, casual, study }
 
 import ../checks/invented
 import ../checks/plain_study
+
+// Every game is drawn in one move.
+const one_seed_each = Rules { pits_per_side: 1, seeds: :each(1) }
+
+// Every game has the same five moves, and ends at 4 to 2.
+const forced = Rules {
+  pits_per_side: 1,
+  seeds: :rows([4], [2]),
+  capture: none,
+  max_relays: 255,
+  ending: :both_stuck,
+}
 
 // Whoever plays pit 2 wins.
 const first_to_store = Rules { pits_per_side: 3, seeds: :each(1), capture: none, target: 1 }
@@ -10,6 +22,18 @@ const hasty = Strength { playouts: 1 }
 
 fn casual_games(games: Int) -> StudyPlan {
   StudyPlan { first: casual, second: casual, games, seed: 0 }
+}
+
+fn tally(south_wins: Int, north_wins: Int, draws: Int) -> Tally {
+  Tally { south_wins, north_wins, draws }
+}
+
+fn interval(share: Share?) -> Text {
+  if share is some(Share { low, high, .. }) {
+    "{low.to_fixed(5)} to {high.to_fixed(5)}"
+  } else {
+    "none"
+  }
 }
 
 // A study that's quick enough for code that hasn't been optimized.
@@ -51,6 +75,11 @@ test "each record is what two new opponents would play" (short: ShortStudy) {
   expect plain_study.has_true_records(short.start(), report)
 }
 
+test "every figure agrees with the records" (short: ShortStudy) {
+  report = study(short.start(), short.plan())
+  expect plain_study.has_true_tallies(short.start(), report)
+}
+
 test "a longer study begins with the games of a shorter one" (short: ShortStudy, more: Few) {
   longer = study(short.start(), StudyPlan { ..short.plan(), games: short.games + more })
   expect longer.records[..short.games] == study(short.start(), short.plan()).records
@@ -80,7 +109,7 @@ test "the order of the openings is drawn from the seed, for each round" {
 }
 
 test "no opponent's seed is used twice, in one study or in several" {
-  game = Game(Rules { pits_per_side: 1, seeds: :each(1) })
+  game = Game(one_seed_each)
   seeds: List<u32> = [0, 1, 2, 0x7fff_ffff, 0x8000_0000, 0xffff_ffff]
   reports = seeds.map(seed => study(game, StudyPlan { ..casual_games(50), seed }))
   expect plain_study.seeds_of(reports).size == 600
@@ -98,4 +127,76 @@ test "a study is refused if there aren't enough seeds for its opponents" {
   plan = casual_games(each((1 << 31) + 1, Int.max_value()))
   expect study(Game(sowing.kalah), plan) fails :too_many_games
   expect study(Game(Rules { seeds: :each(0) }), plan) fails :game_over
+}
+
+test "it takes 381 draws to find a game even" {
+  unclear = study(Game(one_seed_each), casual_games(380))
+  expect unclear.tally == tally(0, 0, 380) and unclear.south_share.value == 0.5
+  expect interval(unclear.south_share) == "0.44998 to 0.55002" and unclear.finding == :unclear
+
+  even = study(Game(one_seed_each), casual_games(381))
+  expect interval(even.south_share) == "0.45004 to 0.54996" and even.finding == :even
+}
+
+test "it takes 4 straight wins to find that a game favors a side" {
+  three = study(Game(forced), casual_games(3))
+  expect interval(three.south_share) == "0.43849 to 1.00000" and three.finding == :unclear
+
+  four = study(Game(forced), casual_games(4))
+  expect interval(four.south_share) == "0.51010 to 1.00000" and four.finding == :favors_south
+
+  losing = study(Game(Rules { ..forced, goal: :fewest_seeds }), casual_games(4))
+  expect interval(losing.south_share) == "0.00000 to 0.48990" and losing.finding == :favors_north
+}
+
+test "an opening that's never played has counts of 0 and nothing else" (seed: u32) {
+  report = study(Game(first_to_store), StudyPlan { ..casual_games(30), seed })
+  expect report.tally == tally(30, 0, 0) and report.finding == :favors_south
+  expect report.openings.map(opening => opening.tally)
+    == [tally(0, 0, 0), tally(0, 0, 0), tally(30, 0, 0)]
+  expect report.openings[..2].all(
+    opening => opening.south_share is none and opening.finding is none
+  )
+  expect report.openings[2].finding == :favors_south
+}
+
+test "imposed openings each have a finding, and the whole has none" (seed: u32) {
+  game = Game(first_to_store)
+  report = study(game, StudyPlan { ..casual_games(30), seed, tries_every_opening: true })
+  expect plain_study.opens_in_rounds(game, report)
+  for opening in report.openings[..2] {
+    expect opening.tally == tally(0, 10, 0) and opening.finding == :favors_north
+    expect interval(opening.south_share) == "0.00000 to 0.27754"
+  }
+
+  expect report.openings[2].tally == tally(10, 0, 0) and report.openings[2].finding == :favors_south
+  expect interval(report.openings[2].south_share) == "0.72246 to 1.00000"
+  expect report.south_share.value == 1.0 / 3.0 and report.finding is none
+  expect interval(report.south_share) == "0.19230 to 0.51220"
+}
+
+test "an opening is judged from South's side, even if North plays it" {
+  game = Game.at(first_to_store, Position { south: [1, 1, 1], north: [2, 0, 1], turn: :north })
+  report = study(game, StudyPlan { ..casual_games(8), tries_every_opening: true })
+  expect report.openings.map(opening => opening.pit) == [0, 2]
+  expect report.openings[0].finding == :favors_south and report.openings[1].finding == :favors_north
+}
+
+test "there's no finding if the strengths differ in any setting" {
+  second = each(
+    Strength { ..casual, playouts: 1001 },
+    Strength { ..casual, exploration: 0.6 },
+    Strength { ..casual, max_positions: 999_999 },
+  )
+
+  plan = StudyPlan {
+    ..casual_games(4),
+    second,
+    changes_sides: each(false, true),
+    tries_every_opening: each(false, true),
+  }
+
+  report = study(Game(forced), plan)
+  expect report.finding is none and report.openings[0].finding is none
+  expect interval(report.openings[0].south_share) == "0.51010 to 1.00000"
 }
