@@ -46,6 +46,8 @@ pub type Record = series.Record
 pub type Report = report.Report
 pub type Tally = report.Tally
 pub type Opening = report.Opening
+pub type Endings = report.Endings
+pub type Lengths = report.Lengths
 pub type Share = share.Share
 pub type Finding = share.Finding
 

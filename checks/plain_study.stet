@@ -1,5 +1,5 @@
 // Checks a study against the rules for one, in the plainest way. It uses only what a caller can.
-import sowing { Game, Opponent, Record, Report, Share, StudyPlan, Tally }
+import sowing { Endings, Game, Opponent, Record, Report, Share, StudyPlan, Tally }
 
 // Whether the report has a record for each game, with the right sides, that can be played again.
 pub fn has_true_records(start: Game, report: Report) -> Bool {
@@ -44,8 +44,16 @@ pub fn opens_in_rounds(start: Game, report: Report) -> Bool {
   true
 }
 
-// Whether the counts and shares are those of the records, overall and for each opening.
-pub fn has_true_tallies(start: Game, report: Report) -> Bool {
+// Whether every count, share and length is that of the records.
+pub fn has_true_figures(start: Game, report: Report) -> Bool {
+  has_true_tallies(start, report)
+    and has_true_wins(report)
+    and has_true_endings(report)
+    and has_true_lengths(report)
+    and has_true_moves(start, report)
+}
+
+fn has_true_tallies(start: Game, report: Report) -> Bool {
   nothing = Tally { south_wins: 0, north_wins: 0, draws: 0 }
   var overall = copy nothing, by_pit = List.filled(start.rules.pits_per_side, nothing)
   for record in report.records {
@@ -71,6 +79,66 @@ fn count_in(edit tally: Tally, record: Record) {
     some(:north) => tally.north_wins += 1
     none => tally.draws += 1
   }
+}
+
+fn has_true_wins(report: Report) -> Bool {
+  var first = 0, second = 0, draws = 0
+  for record in report.records {
+    match (record.south, record.outcome.winner) {
+      (:first, some(:south)) | (:second, some(:north)) => first += 1
+      (:first, some(:north)) | (:second, some(:south)) => second += 1
+      (_, none) => draws += 1
+    }
+  }
+
+  (report.first_wins, report.second_wins) == (first, second)
+    and is_share(report.first_share, first, draws, second)
+}
+
+fn has_true_endings(report: Report) -> Bool {
+  var endings = Endings { target_reached: 0, row_empty: 0, stuck: 0, cut_off: 0 }
+  for record in report.records {
+    match record.outcome.reason {
+      :target_reached => endings.target_reached += 1
+      :row_empty => endings.row_empty += 1
+      :stuck => endings.stuck += 1
+      :cut_off => endings.cut_off += 1
+    }
+  }
+
+  report.endings == endings
+}
+
+// The median is the least length that half of the games don't exceed.
+fn has_true_lengths(report: Report) -> Bool {
+  sizes = report.records.map(record => record.moves.size)
+  median = report.lengths.median
+  sizes.min() == report.lengths.shortest
+    and sizes.max() == report.lengths.longest
+    and 2 * sizes.count(size => size < median)
+      < sizes.size
+      <= 2 * sizes.count(size => size <= median)
+}
+
+fn has_true_moves(start: Game, report: Report) -> Bool {
+  var different = 0, total = 0, late = 0
+  for number, record in report.records {
+    if report.records[..number].all(earlier => earlier.moves != record.moves) { different += 1 }
+    var game = copy start, late_here = 0
+    for pit in record.moves {
+      (south, north) = (Int(game.store(:south)), Int(game.store(:north)))
+      in_pits =
+        game.row(:south).sum(seeds => Int(seeds)) + game.row(:north).sum(seeds => Int(seeds))
+      if south > north + in_pits or north > south + in_pits { late_here += 1 }
+      game.play(pit) catch _ { return false }
+      total += 1
+    }
+
+    if record.late_moves != late_here { return false }
+    late += late_here
+  }
+
+  (report.different_games, report.total_moves, report.late_moves) == (different, total, late)
 }
 
 // Each end of a Wilson interval is 1.96 of its own standard errors from the share.

@@ -13,6 +13,18 @@ pub data Report {
   finding: Finding?,
   // There's one for each legal first move, from the mover's left.
   openings: List<Opening>,
+
+  // How the two strengths did, on whichever side they played.
+  first_wins: Int,
+  second_wins: Int,
+  first_share: Share,
+
+  endings: Endings,
+  lengths: Lengths,
+  different_games: Int,
+  total_moves: Int,
+  // The moves that were made when a store already held more than half of the seeds.
+  late_moves: Int,
 }
 
 pub data Tally { south_wins: Int, north_wins: Int, draws: Int }
@@ -26,17 +38,33 @@ pub data Opening {
   finding: Finding?,
 }
 
+// How many games ended for each reason.
+pub data Endings { target_reached: Int, row_empty: Int, stuck: Int, cut_off: Int }
+
+// These are in moves. With an even number of games, the median is the lower of the middle two.
+pub data Lengths { shortest: Int, median: Int, longest: Int }
+
 pub fn Tally.games(self) -> Int { @south_wins + @north_wins + @draws }
 
 pub fn summarize(start: Game, plan: StudyPlan, take records: List<Record>) -> Report {
   tally = tally_of(records, _ => true)
   south_share = tally.south_share()
+  first_wins = records.count(record => record.winner() == :first)
+  second_wins = records.count(record => record.winner() == :second)
   Report {
     plan,
     tally,
     south_share,
     finding: if plan.tries_every_opening { none } else { finding_for(plan, south_share) },
     openings: start.legal_moves().map(pit => opening(plan, records, pit)),
+    first_wins,
+    second_wins,
+    first_share: Share.of(first_wins, tally.draws, second_wins),
+    endings: endings_of(records),
+    lengths: lengths_of(records),
+    different_games: Set.of(records.map(record => record.moves)).size,
+    total_moves: records.sum(record => record.moves.size),
+    late_moves: records.sum(record => record.late_moves),
     records,
   }
 }
@@ -65,3 +93,18 @@ fn tally_of(records: [Record], includes: fn(Record) -> Bool) -> Tally {
 }
 
 fn Tally.south_share(self) -> Share { Share.of(@south_wins, @draws, @north_wins) }
+
+fn endings_of(records: [Record]) -> Endings {
+  Endings {
+    target_reached: records.count(record => record.outcome.reason == :target_reached),
+    row_empty: records.count(record => record.outcome.reason == :row_empty),
+    stuck: records.count(record => record.outcome.reason == :stuck),
+    cut_off: records.count(record => record.outcome.reason == :cut_off),
+  }
+}
+
+fn lengths_of(records: [Record]) -> Lengths {
+  sizes = records.map(record => record.moves.size).sorted()
+  last = sizes.size - 1
+  Lengths { shortest: sizes[0], median: sizes[last / 2], longest: sizes[last] }
+}

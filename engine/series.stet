@@ -29,7 +29,14 @@ pub data Record {
   south_seed: u64,
   north_seed: u64,
   moves: List<Int>,
+  // How many of those were made when a store already held more than half of the seeds.
+  late_moves: Int,
   outcome: Outcome,
+}
+
+// The strength that won, or none for a draw.
+pub fn Record.winner(self) -> Entrant? {
+  if (try @outcome.winner) == :south { @south } else { @south.other }
 }
 
 // Only 64 bits of an opponent's seed count. The study's seed takes 32, which leaves enough for two
@@ -69,7 +76,7 @@ fn play(start: Game, plan: StudyPlan, number: GameNumber) -> Record {
     Opponent(plan.strength(south.other), north_seed),
   ]
 
-  var game = copy start, moves = List<Int>()
+  var game = copy start, moves = List<Int>(), late_moves = 0
   while game.turn() is some(mover) {
     pit = if plan.tries_every_opening and moves.is_empty() {
       imposed_opening(start, plan, number)
@@ -77,12 +84,13 @@ fn play(start: Game, plan: StudyPlan, number: GameNumber) -> Record {
       opponents[Int(mover)].choose(game) else panic("an unfinished game has a move")
     }
 
+    if is_decided(game) { late_moves += 1 }
     game.play(pit) catch _ { panic("the move is legal") }
     moves.push(pit)
   }
 
   outcome = game.outcome() else panic("a game with nobody to move is over")
-  Record { south, south_seed, north_seed, moves, outcome }
+  Record { south, south_seed, north_seed, moves, late_moves, outcome }
 }
 
 // Each round is shuffled, or one that's left unfinished would favor the pits on the left.
@@ -94,6 +102,10 @@ fn imposed_opening(start: Game, plan: StudyPlan, number: GameNumber) -> Int {
   var rng = random.stream(plan.seed, 1 + trial / pits.size)
   rng.shuffle(edit pits)
   pits[trial % pits.size]
+}
+
+fn is_decided(game: Game) -> Bool {
+  2 * Int(max(game.store(:south), game.store(:north))) > game.board.total
 }
 
 fn opponent_seed(study_seed: u32, number: GameNumber, player: Player) -> u64 {

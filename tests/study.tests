@@ -1,4 +1,7 @@
-import sowing { Game, Position, Rules, Share, Strength, StudyPlan, Tally, casual, study }
+import sowing {
+  Endings, Game, Lengths, Outcome, Position, Rules, Share, Strength, StudyPlan, Tally, casual,
+  study,
+}
 
 import ../checks/invented
 import ../checks/plain_study
@@ -77,7 +80,7 @@ test "each record is what two new opponents would play" (short: ShortStudy) {
 
 test "every figure agrees with the records" (short: ShortStudy) {
   report = study(short.start(), short.plan())
-  expect plain_study.has_true_tallies(short.start(), report)
+  expect plain_study.has_true_figures(short.start(), report)
 }
 
 test "a longer study begins with the games of a shorter one" (short: ShortStudy, more: Few) {
@@ -136,6 +139,9 @@ test "it takes 381 draws to find a game even" {
 
   even = study(Game(one_seed_each), casual_games(381))
   expect interval(even.south_share) == "0.45004 to 0.54996" and even.finding == :even
+  expect even.endings == Endings { target_reached: 0, row_empty: 381, stuck: 0, cut_off: 0 }
+  expect even.lengths == Lengths { shortest: 1, median: 1, longest: 1 }
+  expect even.different_games == 1 and even.total_moves == 381 and even.late_moves == 0
 }
 
 test "it takes 4 straight wins to find that a game favors a side" {
@@ -144,9 +150,15 @@ test "it takes 4 straight wins to find that a game favors a side" {
 
   four = study(Game(forced), casual_games(4))
   expect interval(four.south_share) == "0.51010 to 1.00000" and four.finding == :favors_south
+  expect four.late_moves == 4 and four.total_moves == 20
+  for record in four.records {
+    expect record.moves.size == 5 and record.late_moves == 1
+    expect record.outcome == Outcome { winner: :south, south: 4, north: 2, reason: :stuck }
+  }
 
   losing = study(Game(Rules { ..forced, goal: :fewest_seeds }), casual_games(4))
   expect interval(losing.south_share) == "0.00000 to 0.48990" and losing.finding == :favors_north
+  expect losing.late_moves == 4
 }
 
 test "an opening that's never played has counts of 0 and nothing else" (seed: u32) {
@@ -173,6 +185,36 @@ test "imposed openings each have a finding, and the whole has none" (seed: u32) 
   expect interval(report.openings[2].south_share) == "0.72246 to 1.00000"
   expect report.south_share.value == 1.0 / 3.0 and report.finding is none
   expect interval(report.south_share) == "0.19230 to 0.51220"
+  expect report.endings == Endings { target_reached: 30, row_empty: 0, stuck: 0, cut_off: 0 }
+  expect report.different_games == 3
+  expect report.lengths == Lengths { shortest: 1, median: 2, longest: 2 }
+}
+
+test "with both options, each strength plays both sides of each opening" (seed: u32) {
+  game = Game(first_to_store)
+  report = study(game, StudyPlan {
+    ..casual_games(12),
+    seed,
+    changes_sides: true,
+    tries_every_opening: true,
+  })
+
+  expect plain_study.opens_in_rounds(game, report) and plain_study.has_true_records(game, report)
+  expect report.first_wins == 6 and report.second_wins == 6 and report.first_share.value == 0.5
+}
+
+test "the median of an even number of games is the lower of the middle two" {
+  game = Game.at(first_to_store, Position { south: [2, 0, 1], north: [1, 1, 1] })
+  report = study(game, StudyPlan { ..casual_games(2), tries_every_opening: true })
+  expect report.lengths == Lengths { shortest: 1, median: 1, longest: 2 }
+}
+
+test "a move is late once a store has more than half of the seeds, even if it's imposed" {
+  rules = Rules { pits_per_side: 1, seeds: :each(3) }
+  plan = StudyPlan { ..casual_games(1), tries_every_opening: each(false, true) }
+  half = Game.at(rules, Position { south: [1], north: [1], south_store: 1, north_store: 3 })
+  more = Game.at(rules, Position { south: [1], north: [1], north_store: 4 })
+  expect study(half, plan).late_moves == 0 and study(more, plan).late_moves == 1
 }
 
 test "an opening is judged from South's side, even if North plays it" {
