@@ -1,5 +1,12 @@
 // What a study found. Every figure is worked out from the records.
+
+part report_page
+
+import unicode
+
+import ./board { Player }
 import ./game { Game }
+import ./opponent { Strength }
 import ./series { Record, StudyPlan }
 import ./share { Finding, Share }
 
@@ -11,7 +18,9 @@ pub data Report {
   south_share: Share,
   // This is none if the strengths differ, or if openings were imposed.
   finding: Finding?,
-  // There's one for each legal first move, from the mover's left.
+
+  // Who made the first move, and each legal one from their left.
+  opener: Player,
   openings: List<Opening>,
 
   // How the two strengths did, on whichever side they played.
@@ -56,6 +65,7 @@ pub fn summarize(start: Game, plan: StudyPlan, take records: List<Record>) -> Re
     tally,
     south_share,
     finding: if plan.tries_every_opening { none } else { finding_for(plan, south_share) },
+    opener: start.turn() else panic("a game that's over isn't studied"),
     openings: start.legal_moves().map(pit => opening(plan, records, pit)),
     first_wins,
     second_wins,

@@ -220,7 +220,7 @@ test "a move is late once a store has more than half of the seeds, even if it's 
 test "an opening is judged from South's side, even if North plays it" {
   game = Game.at(first_to_store, Position { south: [1, 1, 1], north: [2, 0, 1], turn: :north })
   report = study(game, StudyPlan { ..casual_games(8), tries_every_opening: true })
-  expect report.openings.map(opening => opening.pit) == [0, 2]
+  expect report.opener == :north and report.openings.map(opening => opening.pit) == [0, 2]
   expect report.openings[0].finding == :favors_south and report.openings[1].finding == :favors_north
 }
 
@@ -241,4 +241,27 @@ test "there's no finding if the strengths differ in any setting" {
   report = study(Game(forced), plan)
   expect report.finding is none and report.openings[0].finding is none
   expect interval(report.openings[0].south_share) == "0.51010 to 1.00000"
+}
+
+test "the page gives each finding in words" {
+  (rules, games, words) = each(
+    (one_seed_each, 381, "even"),
+    (one_seed_each, 380, "unclear"),
+    (forced, 4, "favors South"),
+    (Rules { ..forced, goal: :fewest_seeds }, 4, "favors North"),
+  )
+
+  page = "{study(Game(rules), casual_games(games))}"
+  expect page.contains("\nFinding: {words}\n") and page.contains("%)  {words}\n")
+  expect page.contains("The first strength played South in every game.")
+}
+
+test "the page gives each reason why there's no overall finding, and no other" {
+  (second, imposed) = (each(casual, hasty), each(false, true))
+  page =
+    "{study(Game(forced), StudyPlan { ..casual_games(4), second, tries_every_opening: imposed })}"
+  expect page.contains("No finding at all: the strengths differ") == (second == hasty)
+  expect page.contains("No overall finding: the first moves were imposed") == imposed
+  expect page.contains("Each first move was imposed") == imposed
+  expect page.contains("Finding: ") == (second == casual and not imposed)
 }
