@@ -1,6 +1,7 @@
 // Counts how the opponent treats each pit over many seeds, in invented games and at many strengths.
 // It judges only what a caller sees. The seeds are fixed, so the counts never vary.
 import random
+import sowing { StudyPlan }
 
 import ../engine/board { Player }
 import ../engine/game { Game, Position }
@@ -12,7 +13,7 @@ const designs = 200
 const seeds = 300
 
 fn main() -> u8 {
-  results = [mirrors_agree(), equal_moves_fare_alike()]
+  results = [mirrors_agree(), equal_moves_fare_alike(), studies_of_mirrors_agree()]
   if results.has(false) { 1 } else { 0 }
 }
 
@@ -53,6 +54,52 @@ fn equal_moves_fare_alike() -> Bool {
 
   Console.print("{unfair} of {designs} games favor one of their equal moves")
   unfair == 0
+}
+
+// Only the last game of each study is counted. It's the one that an unfinished round could bias,
+// and those of different studies are independent.
+fn studies_of_mirrors_agree() -> Bool {
+  var unfair = 0, studied = 0
+  for design in 0..designs / 2 {
+    var rng = random.stream(design, 3)
+    pits = rng.between(2, 5)
+    game = invented.on_board(u64(design), pits, :small)
+    mover = game.turn() else continue
+    is_opposed = game.rules.direction == :opposed
+    first = Strength { playouts: rng.between(1, 8) }
+    plan = StudyPlan {
+      first,
+      // Where the players change places in the mirror, different strengths would have to as well.
+      second: if is_opposed { first } else { Strength { playouts: rng.between(1, 8) } },
+      games: rng.between(1, 2 * pits),
+      seed: 0,
+      changes_sides: design % 2 == 1,
+      tries_every_opening: design % 4 >= 2,
+    }
+
+    results = last_results(game, plan, :south)
+    mirrored = last_results(mirror(game, mover), plan, if is_opposed { :north } else { :south })
+    studied += 1
+    unfair += Int(game.legal_moves().any(pit => {
+      [0, 1, 2].any(points => not are_close(results[pit][points], mirrored[pits - 1 - pit][points]))
+    }))
+  }
+
+  Console.print("{unfair} of {studied} games are studied differently from their mirrors")
+  unfair == 0 and studied > designs / 4
+}
+
+// For each opening, how many seeds gave this player a loss, a draw and a win in the last game.
+fn last_results(game: Game, plan: StudyPlan, player: Player) -> List<[Int; 3]> {
+  var results = List.filled(game.rules.pits_per_side, [0; 3])
+  for seed in 0..seeds {
+    record = sowing.study(game, StudyPlan { ..plan, seed: u32(seed) }).records[plan.games - 1]
+    winner = record.outcome.winner
+    points = if winner is none { 1 } else if winner == player { 2 } else { 0 }
+    results[record.moves[0]][points] += 1
+  }
+
+  results
 }
 
 // The same game in a mirror. With opposed sowing, the players have to change places too.
