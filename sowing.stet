@@ -67,6 +67,34 @@ pub fn playouts(position: Game, seeds: [u32]) -> List<Outcome> {
 
 // Has new opponents play the plan's games from this position, on all cores, and reports on them.
 pub fn study(position: Game, plan: StudyPlan) -> Report fails StudyError {
+  claim never panics
+  claim terminates
+  claim (fails :too_few_games) == (plan.games < 1)
+  claim (fails :game_over) == (plan.games >= 1 and position.outcome() is not none)
+  claim succeeds == (1 <= plan.games <= 1 << 31 and position.outcome() is none)
+  claim if succeeds {
+    result.records.size == plan.games
+      and every number, record in result.records { record.is_game_of(position, plan, number) }
+  }
+
+  // No seed is used twice in a study, and none could be another study's.
+  claim if succeeds {
+    every number, record in result.records {
+      record.south_seed != record.north_seed
+        and record.south_seed / (1 << 32) == plan.seed
+        and record.north_seed / (1 << 32) == plan.seed
+        and every earlier in result.records[..number] {
+          max(earlier.south_seed, earlier.north_seed) < min(record.south_seed, record.north_seed)
+        }
+    }
+  }
+
+  claim if succeeds {
+    result.counts_its_records(position) and result.counts_each_game_once()
+  }
+
+  claim if succeeds { result.has_findings_for(plan) }
+
   report.summarize(position, plan, series.play_all(position, plan))
 }
 

@@ -56,6 +56,15 @@ pub data Lengths { shortest: Int, median: Int, longest: Int }
 pub fn Tally.games(self) -> Int { @south_wins + @north_wins + @draws }
 
 pub fn summarize(start: Game, plan: StudyPlan, take records: List<Record>) -> Report {
+  require start.turn() is not none, 1 <= records.size <= 1 << 31
+  require every record in records { 0 <= record.late_moves <= record.moves.size < 1 << 16 }
+
+  claim never panics
+  claim terminates
+  claim identical(result.records, old records)
+  claim result.counts_its_records(start) and result.counts_each_game_once()
+  claim result.has_findings_for(plan)
+
   tally = tally_of(records, _ => true)
   south_share = tally.south_share()
   first_wins = records.count(record => record.winner() == :first)
@@ -117,4 +126,57 @@ fn lengths_of(records: [Record]) -> Lengths {
   sizes = records.map(record => record.moves.size).sorted()
   last = sizes.size - 1
   Lengths { shortest: sizes[0], median: sizes[last / 2], longest: sizes[last] }
+}
+
+// The claims are written in terms of these definitions, which are never compiled.
+
+pub spec fn Report.counts_its_records(self, start: Game) -> Bool {
+  @tally.south_wins == @records.count(record => record.outcome.winner == :south)
+    and @tally.north_wins == @records.count(record => record.outcome.winner == :north)
+    and @tally.draws == @records.count(record => record.outcome.winner is none)
+    and @first_wins == @records.count(
+      record => record.outcome.winner
+        == if record.south == :first { Player.south } else { Player.north }
+    )
+    and @second_wins == @records.count(
+      record => record.outcome.winner
+        == if record.south == :first { Player.north } else { Player.south }
+    )
+    and @endings.target_reached
+      == @records.count(record => record.outcome.reason == :target_reached)
+    and @endings.row_empty == @records.count(record => record.outcome.reason == :row_empty)
+    and @endings.stuck == @records.count(record => record.outcome.reason == :stuck)
+    and @endings.cut_off == @records.count(record => record.outcome.reason == :cut_off)
+    and @total_moves == @records.sum(record => record.moves.size)
+    and @openings.map(opening => opening.pit) == start.legal_moves()
+    and every opening in @openings { opening.counts(@records) }
+}
+
+spec fn Opening.counts(self, records: [Record]) -> Bool {
+  @tally.south_wins
+      == records.count(record => record.moves.first() == @pit and record.outcome.winner == :south)
+    and @tally.north_wins
+      == records.count(record => record.moves.first() == @pit and record.outcome.winner == :north)
+    and @tally.draws
+      == records.count(record => record.moves.first() == @pit and record.outcome.winner is none)
+}
+
+pub spec fn Report.counts_each_game_once(self) -> Bool {
+  Endings { target_reached, row_empty, stuck, cut_off } = @endings
+  @tally.south_wins + @tally.north_wins + @tally.draws == @records.size
+    and @first_wins + @second_wins + @tally.draws == @records.size
+    and target_reached + row_empty + stuck + cut_off == @records.size
+}
+
+// Whether it has a finding just where one would be about the game.
+pub spec fn Report.has_findings_for(self, plan: StudyPlan) -> Bool {
+  are_alike = plan.first.playouts == plan.second.playouts
+    and plan.first.exploration == plan.second.exploration
+    and plan.first.max_positions == plan.second.max_positions
+  (@finding is not none) == (are_alike and not plan.tries_every_opening)
+    and every opening in @openings {
+      was_played = opening.tally.south_wins + opening.tally.north_wins + opening.tally.draws > 0
+      (opening.south_share is not none) == was_played
+        and (opening.finding is not none) == (are_alike and was_played)
+    }
 }

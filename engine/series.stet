@@ -60,6 +60,16 @@ pub StudyError is Shown {
 
 // Plays the plan's games on all cores, and returns them in order.
 pub fn play_all(start: Game, plan: StudyPlan) -> List<Record> fails StudyError {
+  claim never panics
+  claim terminates
+  claim (fails :too_few_games) == (plan.games < 1)
+  claim (fails :game_over) == (plan.games >= 1 and start.outcome() is not none)
+  claim succeeds == (1 <= plan.games <= 1 << 31 and start.outcome() is none)
+  claim if succeeds {
+    result.size == plan.games
+      and every number, record in result { record.is_game_of(start, plan, number) }
+  }
+
   if plan.games < 1 { fail :too_few_games }
   if start.turn() is none { fail :game_over }
   if plan.games > max_games { fail :too_many_games }
@@ -68,6 +78,12 @@ pub fn play_all(start: Game, plan: StudyPlan) -> List<Record> fails StudyError {
 
 // A game mustn't depend on any other, or on how many there are.
 fn play(start: Game, plan: StudyPlan, number: GameNumber) -> Record {
+  require start.turn() is not none
+
+  claim never panics
+  claim terminates
+  claim result.is_game_of(start, plan, number)
+
   south: Entrant = if plan.changes_sides and number % 2 == 1 { :second } else { :first }
   south_seed = opponent_seed(plan.seed, number, :south)
   north_seed = opponent_seed(plan.seed, number, :north)
@@ -78,6 +94,10 @@ fn play(start: Game, plan: StudyPlan, number: GameNumber) -> Record {
 
   var game = copy start, moves = List<Int>(), late_moves = 0
   while game.turn() is some(mover) {
+    decreases game.most_moves_left()
+    invariant 0 <= late_moves <= moves.size and moves.size + game.most_moves_left() < 1 << 16
+    invariant if moves.is_empty() { identical(game, start) } else { start.is_legal(moves[0]) }
+
     pit = if plan.tries_every_opening and moves.is_empty() {
       imposed_opening(start, plan, number)
     } else {
@@ -95,6 +115,10 @@ fn play(start: Game, plan: StudyPlan, number: GameNumber) -> Record {
 
 // Each round is shuffled, or one that's left unfinished would favor the pits on the left.
 fn imposed_opening(start: Game, plan: StudyPlan, number: GameNumber) -> Int {
+  require start.turn() is not none
+
+  claim start.is_legal(result)
+
   var pits = start.legal_moves()
   trial = if plan.changes_sides { number / 2 } else { number }
 
@@ -117,4 +141,14 @@ fn StudyPlan.strength(self, entrant: Entrant) -> Strength {
     :first => @first
     :second => @second
   }
+}
+
+// Whether a record has the sides and seeds of this game of a study, and begins with a legal move.
+pub spec fn Record.is_game_of(self, start: Game, plan: StudyPlan, number: Int) -> Bool {
+  (@south == :second) == (plan.changes_sides and number % 2 == 1)
+    and @south_seed == plan.seed * (1 << 32) + 2 * number
+    and @north_seed == @south_seed + 1
+    and 1 <= @moves.size < 1 << 16
+    and start.is_legal(@moves[0])
+    and 0 <= @late_moves <= @moves.size
 }
