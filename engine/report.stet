@@ -81,7 +81,7 @@ pub fn summarize(start: Game, plan: StudyPlan, take records: List<Record>) -> Re
     first_share: Share.of(first_wins, tally.draws, second_wins),
     endings: endings_of(records),
     lengths: lengths_of(records),
-    different_games: Set.of(records.map(record => record.moves)).size,
+    different_games: Set.of(records.map(record => record.moves[..])).size,
     total_moves: records.sum(record => record.moves.size),
     late_moves: records.sum(record => record.late_moves),
     records,
