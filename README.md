@@ -2,7 +2,8 @@
 
 A computer opponent for seed-sowing games that you invent. Describe the rules, and ask for a move in
 any position. Monte Carlo tree search chooses it, from random playouts that run 64 at a time in
-SIMD lanes, with one byte for each pit of each game.
+SIMD lanes, with one byte for each pit of each game. A study has it play many games against itself,
+and reports whether yours is fair.
 
 ## Using it
 Add this folder to your program with `stet add FOLDER games/sowing`. This one plays itself:
@@ -42,8 +43,69 @@ To play against it yourself, run `stet build demo/main.stet -o tmp/demo && tmp/d
 | `Opponent(strength, seed)` | Makes an opponent. The same strength and seed give the same play. |
 | `opponent.choose(game)` | Returns a pit, or none if the game is over. |
 | `opponent.advise(game)` | Lists each legal move, best first, with a score if it was tried, and its exact result if that was found. It stops at the first sure win. |
-| `sowing.playouts(game, seeds)` | Plays a random game for each random seed, as a quick test of balance. |
+| `sowing.study(game, plan)` | Plays many games between opponents, and returns a `Report`. |
+| `sowing.playouts(game, seeds)` | Plays a random game for each random seed. Random play can't tell you whether a game is fair, so use a study for that. |
 | `game.play_out(seed)` | Plays one of those the plain way, leaving the game at its end. |
+
+## Is it fair?
+A study plays a game to its end many times, from any position, on all cores. Each game has two new
+opponents. This one studies the demo's game, and takes about half a second:
+
+```stet
+import games/sowing { Capture, Game, Rules, StudyPlan, casual }
+
+fn main() {
+  game = Game(Rules {
+    pits_per_side: 5,
+    seeds: :rows([2, 3, 4, 5, 6], [2, 3, 4, 5, 6]),
+    capture: Capture { row: :other, counts: :even, takes: :landing, needs_facing_seeds: false },
+    ending: :both_stuck,
+  })
+
+  report = sowing.study(game, StudyPlan { first: casual, second: casual, games: 300, seed: 1 })
+  Console.print("{report}")
+}
+```
+
+Its page has every figure of the report, and says how to read them. This is part of it:
+
+```text
+Finding: favors North
+South had 2 wins, and North had 296 wins, with 2 draws.
+South's share: 1.0% (0.3% to 2.9%)
+
+By South's first move, with pits counted from 0 at South's left:
+Pit  South won  North won  Drawn         South's share  Finding
+  0          0         83      1   0.6% (0.1% to 5.4%)  favors North
+  1          0          0      0                        none: never played
+  2          0          1      0  0.0% (0.0% to 79.3%)  unclear
+  3          0         16      0  0.0% (0.0% to 19.4%)  favors North
+  4          2        196      1   1.3% (0.4% to 4.0%)  favors North
+```
+
+| Field of `StudyPlan` | What it sets |
+|-|-|
+| `first`, `second` | The two strengths. The first plays South. If they differ in any setting, the study shows whether skill tells, and gives no finding at all |
+| `games` | How many to play. A longer study begins with the games of a shorter one |
+| `seed` | Any `u32`. The same plan gives the same report, and another seed gives other opponents |
+| `changes_sides` | `false`, or `true` for the first strength to play North in the second game, the fourth and so on |
+| `tries_every_opening` | `false`, or `true` to impose each legal first move once a round, in an order drawn from the seed. With `changes_sides`, each is played twice running. There's then no overall finding |
+
+| Field of `Report` | What it holds |
+|-|-|
+| `plan`, `records` | What was asked, and each game in order: which strength played `south`, the `south_seed` and `north_seed`, the `moves`, the number of `late_moves` and the `outcome` |
+| `tally` | `south_wins`, `north_wins` and `draws` |
+| `south_share` | Its `value` is South's wins plus half the draws, over the games. `low` to `high` is its 95% Wilson interval |
+| `finding` | `:even` if that interval is within 0.45 to 0.55. Otherwise `:favors_south` or `:favors_north` if it's wholly above or below 0.5, and else `:unclear` |
+| `opener`, `openings` | Who moved first, and those three for each legal first `pit`. One that was never played has no share or finding |
+| `first_wins`, `second_wins`, `first_share` | How the strengths did, on whichever side |
+| `endings` | How many games ended as `target_reached`, `row_empty`, `stuck` and `cut_off` |
+| `lengths` | The `shortest`, `median` and `longest` game, in moves from the given position. Of two middle games, the median is the shorter |
+| `different_games` | How many there were, going by their moves |
+| `total_moves`, `late_moves` | A late move is made when a store already holds more than half of the seeds |
+
+A study fails with `:too_few_games` for fewer than 1, or else with `:game_over`. It has seeds for
+the opponents of 2^31 games, and fails with `:too_many_games` beyond that.
 
 ## The rules on offer
 Two players, `:south` and `:north`, each have a row of pits and a store. A move empties one of the
@@ -115,6 +177,9 @@ AVX-512. With only AVX2, the first two columns are about twice as long.
 Each size from 12 to 24 pits has code of its own, which adds about 2 MB to a program's file.
 checks/trial.stet has the opponent play seven designs from start to end, which takes about 16 s.
 
+A study gives each core a game at a time. On four cores, 1,000 casual games of Kalah take about 1 s.
+It keeps every record, which for Kalah comes to about 600 bytes a game.
+
 Rules whose games are longer take longer, so try a new game at a low strength first.
 
 ## What's proved
@@ -143,6 +208,15 @@ These hold for all rules and positions, on every size of board, as long as memor
   model of the rules, in a `Game`, in the lanes and in the search's compact positions.
 - In that model, a player who has to feed may play just the pits whose seeds reach the empty row,
   and with `spares_last_seeds` no capture empties the other player's row.
+- A study ends and never panics. It's refused just for too few games, a game that's over or too
+  many games, in that order. Otherwise it has a record for each game, which names the right strength
+  as South and begins with a legal move.
+- No opponent's seed is recorded twice in a study, or by studies with different seeds.
+- A report's wins, draws and endings, and its total of moves, are those of its records. Each game is
+  counted once by side, once by strength and once by ending. It lists each legal opening, with the
+  wins and draws of the games that began with it.
+- A report has an overall finding just when the strengths are the same in every setting and no
+  opening was imposed. An opening has one just when they're the same and it was played.
 
 The model is engine/model.stet for a move and engine/game_model.stet for a game. To change a rule,
 change it there first, and `stet prove` then names each version that disagrees. The longer proofs
@@ -168,6 +242,14 @@ that imports the package has to repeat these proofs.
   - A search of more than 2^24 playouts keeps wider counts, and is compared with a narrow one.
 - No pit is favored for its place in the row. Over hundreds of seeds, in 200 invented games at many
   strengths, each move fares as its mirror image does. In 200 more, equal moves fare alike.
+- A study keeps its other promises. checks/plain_study.stet holds the plain rules, which are tried
+  on hundreds of studies of invented games.
+  - Two new opponents play each record again, move for move, and imposed openings come in rounds.
+  - The shares, intervals, lengths, late moves and different games agree with the records.
+  - The finding is the one that exact arithmetic gives, for every share of up to 700 games.
+  - A longer study begins with a shorter one, and the reports are the same on one core and on four.
+  - A game and its mirror measure alike, over hundreds of seeds, with either option or both.
+  - The page shows each figure, and says why a finding is missing.
 - The dice are fair.
 - The vector instructions do what the source says, since the proofs are about the source. Builds
   with and without AVX-512 compare every pit of the lanes and the compact positions with a `Game`,
