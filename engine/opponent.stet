@@ -139,11 +139,15 @@ simd fn search<C: Count>(game: Game, strength: Strength, edit rng: random.Rng) -
   spec moves = tree.root_moves()
   while left > 0 and not tree.is_solved {
     decreases left
+
+    // The tree and the batch go on playing by the game's rules.
     invariant identical(tree.referee.rules, game.rules.value)
       and identical(batch.rules, game.rules.value)
 
     // Each batch leaves the tree ready for the next walk.
     invariant tree.root_moves() == moves and tree.is_up_to_date()
+
+    // The tree's counts have room for every playout that's left.
     invariant 0 <= left <= C.most_playouts() - tree.visits
 
     spec left_before = left
