@@ -1,9 +1,7 @@
 # Notes
 
 ## Open questions
-- Is it right to refuse a study of more than 2^31 games? The ticket gives no upper limit, but says
-  that no opponent's seed is ever used twice. Only 64 bits of that seed count, so each of the 2^32
-  studies has enough for 2^31 games. For now a longer one is refused, with `:too_many_games`.
+None.
 
 ## What must always hold
 1. The opponent only ever picks a legal move, and it has one for every game that isn't over.
@@ -30,6 +28,10 @@
     and not seed for seed.
 16. A finding is about the game. There's none at all if the strengths differ in any setting, and no
     overall one if openings were imposed.
+17. Every outcome's winner is the player with the better score, and it's a draw just when the scores
+    are equal, however the game ended. That goes for games, playouts, the opponent and studies.
+18. A bonus always helps its player. It never changes which moves are legal, or when a game ends.
+19. A bonus of 0 is the same as none: every answer is the same, seed for seed, and comes as fast.
 
 ## Other rules
 - A player's store comes after their row, whichever way the seeds are going.
@@ -45,10 +47,13 @@
 - A game that's cut off is scored like any other, leftovers included.
 - The default cut-off is 100 quiet moves on every board.
 - A `target` above the number of seeds is accepted, and is never reached.
-- When a store reaches `target`, the seeds in the pits don't count. `goal` still decides who has won.
+- When a store reaches `target`, the seeds in the pits don't count. The scores still decide who has
+  won, so the player who reached it may lose.
 - If a game ends for several reasons at once, its outcome gives the first of: the target, an empty
   row, being stuck, the cut-off.
-- Equal stores are a draw.
+- A bonus stays with its side, whoever moves first and whichever strength plays there. With opposed
+  sowing, the players change places in a game's mirror, and so does the bonus.
+- A bonus above the number of seeds is accepted, and its player wins every game.
 - A position has to hold exactly the seeds that its rules start with.
 - A new or set-up game is treated as if the other player had just moved, so it may be over already,
   or begin with a pass.
@@ -61,13 +66,14 @@
 - One search stays on one core.
 - A search draws on at most 2^61 playouts, however many its strength allows.
 - An `exploration` below 1e-9 counts as 1e-9, and one above 1e9 as 1e9.
-- A study is refused for fewer than 1 game, or else for a game that's over, or else for too many.
+- A study is refused for fewer than 1 game, or else for a game that's over, or else for more than
+  2^31 games, since its opponents would run out of seeds.
 - Each round of openings has an order of its own, and a study may stop partway through a round.
 - An imposed move counts as a move, and may be late. Neither opponent is asked about it. It's
   imposed even if it's the only legal one, so there's no overall finding then either.
 - An opening's counts, share and finding are about South, even if North moves first.
 - A finding goes by the interval before it's rounded for the page. One that ends at exactly 0.45 or
   0.55 can be even, and one that ends at exactly 0.5 favors nobody.
-- A move is late by the seeds in the stores, whatever the `goal` or the `target`.
+- A move is late by the seeds in the stores, whatever the `goal`, the `target` or the `bonus`.
 - The demo takes a line of over 1,000 bytes, not counting its ending, as one wrong answer. It plays
   nothing from it, and asks again.
