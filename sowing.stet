@@ -23,6 +23,7 @@ pub type Prize = rules.Prize
 pub type Ending = rules.Ending
 pub type Leftovers = rules.Leftovers
 pub type Goal = rules.Goal
+pub type Bonus = rules.Bonus
 pub type Limit = rules.Limit
 pub type RulesError = rules.RulesError
 

@@ -18,7 +18,7 @@ import ./lanes {
 import ./model { View, is_empty, is_pit }
 import ./pits { Run, any_width }
 import ./ring { Boards, Ring, Spot }
-import ./rules { Rules }
+import ./rules { Rules, Scoring }
 import ./snapshot { Referee, Snapshot }
 import ./snapshot_model { is_open, standing_in, view_in }
 
@@ -26,6 +26,7 @@ pub type Batch {
   pub readonly rules: Rules,
   capturer: Capturer,
   ring: Ring,
+  scoring: Scoring,
   pits: Int,
   // A row for each byte of a snapshot. Until they're played, games that start alike are only held
   // in the first of their lanes, and `sources` says which that is.
@@ -41,9 +42,11 @@ pub type Batch {
   claim 1 <= @pits <= max_pits_per_side and @pits == @rules.pits_per_side
   claim @rows.size == 2 * @pits + 4 and @size <= lane_count
   claim identical(@ring.rules, @rules) and @capturer.rule == @rules.capture
+  claim @scoring == @rules.scoring()
   claim every reason in @reasons { reason < 4 }
-  // A lane only stops before the rules would when a store has more than half of the seeds.
-  claim @most_stored == min(below_target(@rules), @rules.seed_count() / 2)
+  // A lane only stops before the rules would when a store's lead is sure to exceed any bonus.
+  claim @most_stored
+      == min(below_target(@rules), (@rules.seed_count() + (@rules.bonus?.points else 0)) / 2)
     or @most_stored == below_target(@rules)
 
 spec fn below_target(rules: Rules) -> Int {
@@ -104,6 +107,7 @@ pub fn Batch.new(rules: Rules) -> Batch {
   Batch {
     capturer: Capturer(rules.capture),
     ring: Ring(rules),
+    scoring: rules.scoring(),
     pits: rules.pits_per_side,
     rows: List.filled(2 * rules.pits_per_side + 4, splat(0)),
     most_stored: if rules.target is some(target) { target - 1 } else { 255 },
@@ -112,12 +116,13 @@ pub fn Batch.new(rules: Rules) -> Batch {
 }
 
 // A batch whose outcomes have only the right winner. Seeds never leave a store, so a lane can stop
-// as soon as one holds more than half of them.
+// as soon as one holds more than all the other seeds and any bonus put together.
 pub fn Batch.for_winners(game: Game) -> Batch {
   claim identical(result.rules, game.rules.value)
 
   var batch = Batch(game.rules)
-  batch.most_stored = min(batch.most_stored, game.board.total / 2)
+  bonus: Int = game.rules.bonus?.points else 0
+  batch.most_stored = min(batch.most_stored, u8((game.board.total + bonus) / 2))
   batch
 }
 
@@ -154,7 +159,7 @@ pub fn Batch.outcome(self, lane: Int) -> Outcome {
   claim @finish(lane).has_outcome(@rules, result)
 
   (south, north) = (@rows[2 * @pits][lane], @rows[2 * @pits + 1][lane])
-  score(@rules.goal, south, north, EndReason.all[@reasons[lane]])
+  score(@scoring, south, north, EndReason.all[@reasons[lane]])
 }
 
 // South's points in each lane after `play_out`, which are 2 for a win and 1 for a draw.
@@ -168,7 +173,14 @@ pub inline fn Batch.south_points(self) -> Row {
   }
 
   (south, north) = (@rows[2 * @pits], @rows[2 * @pits + 1])
-  for_most = by_lane(lane => u8(south[lane] >= north[lane]) + u8(south[lane] > north[lane]))
+
+  // The scores are equal when South's store leads by this much.
+  even = @scoring.north_offset - @scoring.south_offset
+  for_most = by_lane(lane => {
+    lead = i16(south[lane]) - i16(north[lane])
+    u8(lead >= even) + u8(lead > even)
+  })
+
   if @rules.goal == :most_seeds { for_most } else { subtract(splat(2), for_most) }
 }
 

@@ -4,10 +4,10 @@ part proofs/game
 
 import ./board { Board, Player }
 import ./dice
-import ./game_model { Finish, Standing, choices }
+import ./game_model { Finish, Standing, choices, score_of }
 import ./model
 import ./move { place_of, view_of }
-import ./rules { Goal, Rules, RulesError }
+import ./rules { Rules, RulesError, Scoring }
 
 // A position, with the rules that it's played by. A copy is a separate game.
 pub type Game {
@@ -32,8 +32,17 @@ type State = to_move(Player) | over(EndReason)
 
 pub type EndReason = target_reached | row_empty | stuck | cut_off
 
-// `south` and `north` are the seeds in each store. A draw has no winner.
-pub data Outcome { winner: Player?, south: Int, north: Int, reason: EndReason }
+pub data Outcome {
+  // The player with the better score, or none if the scores are equal.
+  winner: Player?,
+  // The seeds in each store.
+  south: Int,
+  north: Int,
+  // Those seeds with any bonus added, or taken off if the fewest seeds win.
+  south_score: i16,
+  north_score: i16,
+  reason: EndReason,
+}
 
 pub type MoveError = game_over | illegal_pit
 
@@ -213,9 +222,12 @@ pub fn Game.play_out(edit self, seed: u32) -> Outcome {
   claim identical(@rules, old @rules) and @outcome() == result
   claim @finish(seed) == (old self).finish(seed)
 
-  // A store with more than half of the seeds decides the game, however it goes on.
+  // A store decides the game, however it goes on, once it would give the higher score even if the
+  // other store got every other seed. With no bonus, that's when it has more than half of them.
   claim every player: Player {
-    if 2 * (old self).store(player) > @rules.seed_count() {
+    stored = (old self).store(player)
+    if score_of(@rules, player, stored)
+        > score_of(@rules, player.other, @rules.seed_count() - stored) {
       result.winner == if @rules.goal == :most_seeds { player } else { player.other }
     }
   }
@@ -242,16 +254,23 @@ pub fn Game.outcome(self) -> Outcome? {
   claim if result is some(outcome) { @finish(0).has_outcome(@rules, outcome) }
 
   :over(reason) = @state else return none
-  score(@rules.goal, @store(:south), @store(:north), reason)
+  score(@rules.scoring(), @store(:south), @store(:north), reason)
 }
 
-pub fn score(goal: Goal, south: u8, north: u8, reason: EndReason) -> Outcome {
-  Outcome { winner: winner(goal, south, north), south, north, reason }
+internal fn score(scoring: Scoring, south: u8, north: u8, reason: EndReason) -> Outcome {
+  (south_score, north_score) = scores(scoring, south, north)
+  Outcome { winner: winner(scoring, south, north), south, north, south_score, north_score, reason }
 }
 
-pub fn winner(goal: Goal, south: u8, north: u8) -> Player? {
-  if south == north { return none }
-  if (south > north) == (goal == :most_seeds) { :south } else { :north }
+// Who has won a game that ends with these seeds in the stores.
+internal fn winner(scoring: Scoring, south: u8, north: u8) -> Player? {
+  (south_score, north_score) = scores(scoring, south, north)
+  if south_score == north_score { return none }
+  if (south_score > north_score) == (scoring.goal == :most_seeds) { :south } else { :north }
+}
+
+fn scores(scoring: Scoring, south: u8, north: u8) -> (i16, i16) {
+  (south + scoring.south_offset, north + scoring.north_offset)
 }
 
 // Decides what follows a move, and shares out the leftovers if the game has ended.

@@ -152,8 +152,18 @@ pub spec fn Standing.finish(self, rules: Rules, last_mover: Player, reason: EndR
   Finish { view, reason }
 }
 
+// The score of a player who ends with this many seeds in their store.
+pub spec fn score_of(rules: Rules, player: Player, stored: Int) -> Int {
+  bonus = rules.bonus else return stored
+  if bonus.player != player { return stored }
+  match rules.goal {
+    :most_seeds => stored + bonus.points
+    :fewest_seeds => stored - bonus.points
+  }
+}
+
 pub spec fn Finish.winner(self, rules: Rules) -> Player? {
-  lead = @view.own_store - @view.other_store
+  lead = score_of(rules, :south, @view.own_store) - score_of(rules, :north, @view.other_store)
   if lead == 0 { return none }
   match rules.goal {
     :most_seeds => if lead > 0 { :south } else { :north }
@@ -164,6 +174,8 @@ pub spec fn Finish.winner(self, rules: Rules) -> Player? {
 pub spec fn Finish.has_outcome(self, rules: Rules, outcome: Outcome) -> Bool {
   outcome.south == @view.own_store
     and outcome.north == @view.other_store
+    and outcome.south_score == score_of(rules, :south, @view.own_store)
+    and outcome.north_score == score_of(rules, :north, @view.other_store)
     and outcome.winner == @winner(rules)
     and outcome.reason == @reason
 }

@@ -29,6 +29,7 @@ pub data Rules {
   max_quiet_moves: Limit = 100,
   leftovers: Leftovers = :to_owner,
   goal: Goal = :most_seeds,
+  bonus: Bonus? = none,
 }
 
 pub type Limit = u8 where it >= 1
@@ -76,6 +77,25 @@ pub type Ending = either_row_empty | mover_stuck | both_stuck
 pub type Leftovers = to_owner | to_other | to_last_mover | uncounted
 
 pub type Goal = most_seeds | fewest_seeds
+
+// Points for one player, to even out a game. They only count in the final score.
+pub data Bonus { player: Player, points: u8 }
+
+// How the stores decide a game. An offset is what's added to a player's store to give their score.
+internal data Scoring { goal: Goal, south_offset: Offset, north_offset: Offset }
+
+internal type Offset = i16 where -255 <= it <= 255
+
+// A bonus always helps, so it's taken off where the fewest seeds win.
+internal fn Rules.scoring(self) -> Scoring {
+  points: i16 = @bonus?.points else 0
+  offset = if @goal == :most_seeds { points } else { -points }
+  Scoring {
+    goal: @goal,
+    south_offset: if @bonus?.player == :south { offset } else { 0 },
+    north_offset: if @bonus?.player == :north { offset } else { 0 },
+  }
+}
 
 pub table Direction.is_clockwise_for(self, player: Player) -> Bool {
   :clockwise | _      => true

@@ -104,7 +104,7 @@ fn play(start: Game, plan: StudyPlan, number: GameNumber) -> Record {
       opponents[Int(mover)].choose(game) else panic("an unfinished game has a move")
     }
 
-    if is_decided(game) { late_moves += 1 }
+    if is_late(game) { late_moves += 1 }
     game.play(pit) catch _ { panic("the move is legal") }
     moves.push(pit)
   }
@@ -128,7 +128,8 @@ fn imposed_opening(start: Game, plan: StudyPlan, number: GameNumber) -> Int {
   pits[trial % pits.size]
 }
 
-fn is_decided(game: Game) -> Bool {
+// This goes by the seeds alone, so with a bonus the winner may still be in doubt.
+fn is_late(game: Game) -> Bool {
   2 * Int(max(game.store(:south), game.store(:north))) > game.board.total
 }
 

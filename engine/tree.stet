@@ -12,7 +12,7 @@ import ./game { Game, winner }
 import ./game_model { choices }
 import ./model
 import ./promise { Change, best_of, curiosity, hopeless, promise_of, widest_scan }
-import ./rules { Goal, Rules }
+import ./rules { Rules, Scoring }
 import ./snapshot { Referee, Snapshot, chunk }
 import ./snapshot_model { is_move, is_open, standing_in }
 
@@ -123,7 +123,7 @@ pub type Tree<C: Count> {
   // One for each scale.
   curiosities: [F64; 64],
   pub readonly referee: Referee,
-  goal: Goal,
+  scoring: Scoring,
   max_size: Size,
 
   // The rest are only for the proofs. Each fork's position, and the node that leads to it.
@@ -236,7 +236,7 @@ internal fn Tree.new(game: Game, exploration: F64, max_size: Size) -> Tree<C> {
     leaf: referee.snapshot(game),
     curiosities,
     referee,
-    goal: game.rules.goal,
+    scoring: game.rules.scoring(),
     max_size,
   }
 
@@ -685,7 +685,7 @@ inline fn Tree.make_move(edit self, fork: Int, node: Int) {
   load_position(@referee, @positions, fork, edit @leaf, @games)
   score = @referee.play(edit @leaf, @nodes[node].hole)
   @leaf_verdict =
-    score.map(ended => verdict_for(:south, winner(@goal, u8(ended.south), u8(ended.north))))
+    score.map(ended => verdict_for(:south, winner(@scoring, u8(ended.south), u8(ended.north))))
 }
 
 // Gives a walk's last move its verdict, and each earlier move one that follows from that.

@@ -153,7 +153,14 @@ test "it takes 4 straight wins to find that a game favors a side" {
   expect four.late_moves == 4 and four.total_moves == 20
   for record in four.records {
     expect record.moves.size == 5 and record.late_moves == 1
-    expect record.outcome == Outcome { winner: :south, south: 4, north: 2, reason: :stuck }
+    expect record.outcome == Outcome {
+      winner: :south,
+      south: 4,
+      north: 2,
+      south_score: 4,
+      north_score: 2,
+      reason: :stuck,
+    }
   }
 
   losing = study(Game(Rules { ..forced, goal: :fewest_seeds }), casual_games(4))

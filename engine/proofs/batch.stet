@@ -177,7 +177,7 @@ proof fn lane_begins(batch: Batch, lane: Lane, start: Standing, seed: u32) {
   claim lane.is_bound_for(batch, start.played_out(batch.rules, :south, seed +% dice.stride))
 }
 
-// Stopping early leaves the winner as it is, since the other store can never catch up.
+// Stopping early leaves the winner as it is, since the other score can never catch up.
 proof fn lane_ends(batch: Batch, lane: Lane, end: Finish, expected: Finish) {
   require lane.idle == 255, lane.is_bound_for(batch, expected), end == lane.finish(batch)
   claim end.view.total() == batch.rules.seed_count()
