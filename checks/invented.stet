@@ -4,7 +4,7 @@ import random
 import ../engine/board { Player }
 import ../engine/game { Game, Position }
 import ../engine/rules {
-  Capture, CaptureRow, Counts, Direction, Ending, Goal, Leftovers, Prize, Rules, SownStores,
+  Bonus, Capture, CaptureRow, Counts, Direction, Ending, Goal, Leftovers, Prize, Rules, SownStores,
 }
 
 // Every line of a `tiny` game can be tried. A `small` one is quick enough for vector code that
@@ -100,6 +100,16 @@ fn any_rules(edit rng: random.Rng, board: Rules, total: Int, scale: Scale) -> Ru
     max_quiet_moves: pick(edit rng, [u8(1), 3, 8, 12, 12, 12, longest]),
     leftovers: pick(edit rng, Leftovers.all),
     goal: pick(edit rng, Goal.all),
+    bonus: if rng.chance(0.4) { any_bonus(edit rng, total) } else { none },
+  }
+}
+
+// Most are small enough to leave the game in doubt.
+fn any_bonus(edit rng: random.Rng, total: Int) -> Bonus {
+  most = pick(edit rng, [2, 2, total / 4, total / 4, total / 2, total])
+  Bonus {
+    player: pick(edit rng, Player.all),
+    points: if rng.below(20) == 0 { 255 } else { u8(rng.between(0, most)) },
   }
 }
 

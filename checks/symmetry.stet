@@ -6,7 +6,7 @@ import sowing { StudyPlan }
 import ../engine/board { Player }
 import ../engine/game { Game, Position }
 import ../engine/opponent { Opponent, Strength }
-import ../engine/rules { Direction, Goal, Rules }
+import ../engine/rules { Bonus, Direction, Goal, Rules }
 import ./invented
 
 const designs = 200
@@ -110,8 +110,13 @@ fn mirror(game: Game, mover: Player) -> Game {
     :opposed => (Direction.opposed, Player.north, Player.south, mover.other)
   }
 
+  bonus = game.rules.bonus.map(given => Bonus {
+    ..given,
+    player: if given.player == :south { south } else { north },
+  })
+
   Game.at(
-    Rules { ..game.rules.value, direction },
+    Rules { ..game.rules.value, direction, bonus },
     Position {
       south: game.row(south).reversed().map(count => Int(count)),
       north: game.row(north).reversed().map(count => Int(count)),

@@ -1,6 +1,8 @@
 import random
 
 import ./compact
+import ./game { Position }
+import ./rules { Bonus, Goal }
 import ../checks/invented
 
 fn check_against_plain(design: u64) {
@@ -38,8 +40,7 @@ test "playouts match the plain ones on each size of board that has its own code,
   expect playouts(game, [1, 2, 3]) == plain_playouts(game, [1, 2, 3])
 }
 
-test "a lane that stops early has the plain version's winner" (design: u64) {
-  game = invented.any_game(design, :small)
+fn check_winners(game: Game) {
   if game.turn() is none { return }
 
   var batch = Batch.for_winners(game), seeds = [u32(0); lane_count]
@@ -51,4 +52,32 @@ test "a lane that stops early has the plain version's winner" (design: u64) {
     expect batch.south_points()[lane]
       == 1 + Int(plain.winner == :south) - Int(plain.winner == :north)
   }
+}
+
+test "a lane that stops early has the plain version's winner" (design: u64) {
+  check_winners(invented.any_game(design, :small))
+}
+
+test "a lane goes on past half of the seeds while a bonus leaves the winner in doubt" {
+  rules = Rules {
+    pits_per_side: 2,
+    seeds: :each(3),
+    goal: each(Goal.all),
+    bonus: Bonus { player: each(Player.all), points: u8(each(0..=13)) },
+  }
+
+  check_winners(Game.at(rules, Position { south: [2, 1], north: [1, 1], south_store: 7 }))
+}
+
+test "a lane has the right winner with the most seeds and the largest bonuses" {
+  rules = Rules {
+    pits_per_side: 1,
+    seeds: :rows([254], [1]),
+    leftovers: :to_last_mover,
+    goal: each(Goal.all),
+    bonus: Bonus { player: each(Player.all), points: each(254, 255) },
+  }
+
+  check_winners(Game.at(rules, Position { south: [1], north: [1], south_store: 253 }))
+  check_winners(Game.at(rules, Position { south: [1], north: [1], north_store: 253, turn: :north }))
 }

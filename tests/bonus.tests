@@ -1,4 +1,6 @@
-import sowing { Bonus, Game, Opponent, Outcome, Player, Position, Rules, casual }
+import sowing { Bonus, Game, Goal, Opponent, Outcome, Player, Position, Rules, Strength, casual }
+
+import ../checks/invented
 
 fn for_south(points: u8) -> Bonus { Bonus { player: :south, points } }
 fn for_north(points: u8) -> Bonus { Bonus { player: :north, points } }
@@ -84,4 +86,46 @@ test "the opponent plays for the margin that it needs" (seed: u64) {
 
   var opponent = Opponent(casual, seed)
   expect opponent.choose(game) == 0
+}
+
+// It's over at once, with stores of 255 and 0.
+fn swept(goal: Goal, bonus: Bonus) -> Outcome? {
+  Game(Rules { pits_per_side: 1, seeds: :rows([255], [0]), goal, bonus }).outcome()
+}
+
+test "the largest bonus counts in full, beside the most seeds" {
+  expect figures(swept(:most_seeds, for_south(255))) == ((255, 0), (510, 0), :south)
+  expect figures(swept(:most_seeds, for_north(255))) == ((255, 0), (255, 255), none)
+  expect figures(swept(:fewest_seeds, for_south(255))) == ((255, 0), (0, 0), none)
+  expect figures(swept(:fewest_seeds, for_north(255))) == ((255, 0), (255, -255), :north)
+}
+
+// The start of an invented game, with this bonus in place of any that it had.
+fn invented_with(design: u64, bonus: Bonus?) -> Game {
+  Game(Rules { ..invented.any_game(design, :small).rules.value, bonus })
+}
+
+test "a bonus changes no move and no ending, in any invented game" (design: u64, bonus: Bonus) {
+  var game = invented_with(design, bonus), without = invented_with(design, none)
+  var opponent = Opponent(Strength { playouts: 1 }, design)
+  while opponent.choose(game) is some(pit) {
+    expect game.turn() == without.turn() and game.legal_moves() == without.legal_moves()
+    game.play(pit)
+    without.play(pit)
+  }
+
+  expect game.outcome()?.reason == without.outcome()?.reason
+  expect figures(game.outcome()).0 == figures(without.outcome()).0
+}
+
+test "a bonus of 0 changes no playout and no advice, in any invented game" (
+  design: u64,
+  player: Player,
+) {
+  (game, without) =
+    (invented_with(design, Bonus { player, points: 0 }), invented_with(design, none))
+  expect sowing.playouts(game, [1, 2, 3]) == sowing.playouts(without, [1, 2, 3])
+
+  var opponent = Opponent(sowing.beginner, design), twin = Opponent(sowing.beginner, design)
+  expect opponent.advise(game) == twin.advise(without)
 }
