@@ -7,11 +7,14 @@ import unicode
 import ./board { Player }
 import ./game { Game }
 import ./opponent { Strength }
+import ./rules { Bonus }
 import ./series { Record, StudyPlan }
 import ./share { Finding, Share }
 
 pub data Report {
   plan: StudyPlan,
+  // The game's bonus, if it's above 0.
+  bonus: Bonus? = none,
   records: List<Record>,
 
   tally: Tally,
@@ -71,6 +74,7 @@ pub fn summarize(start: Game, plan: StudyPlan, take records: List<Record>) -> Re
   second_wins = records.count(record => record.winner() == :second)
   Report {
     plan,
+    bonus: if start.rules.bonus?.points == 0 { none } else { start.rules.bonus },
     tally,
     south_share,
     finding: if plan.tries_every_opening { none } else { finding_for(plan, south_share) },

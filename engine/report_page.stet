@@ -36,13 +36,20 @@ fn Report.setup_text(self) -> Text {
     "The players chose their own first moves."
   }
 
-  """
+  setup = """
     A study of {@plan.games.with_noun("game")} between computer players, with seed {@plan.seed}
     First strength: {strength_text(@plan.first)}
     Second strength: {strength_text(@plan.second)}
     The first strength played South {sides}.
     {openings}
     """
+  Bonus { player, points } = @bonus else return setup
+  "{setup}\n{player_text(player)} has a bonus of {Int(points).with_noun("point")}."
+}
+
+table player_text(player: Player) -> Str {
+  :south => "South"
+  :north => "North"
 }
 
 fn strength_text(strength: Strength) -> Text {
@@ -69,7 +76,7 @@ fn Report.balance_text(self) -> Text {
 }
 
 fn Report.openings_text(self) -> Text {
-  mover = if @opener == :south { "South" } else { "North" }
+  mover = player_text(@opener)
   var rows: List<List<Text>> = [
     ["Pit", "South won", "North won", "Drawn", "South's share", "Finding"],
   ]

@@ -1,4 +1,7 @@
-import sowing { Bonus, Game, Goal, Opponent, Outcome, Player, Position, Rules, Strength, casual }
+import sowing {
+  Bonus, Game, Goal, Opponent, Outcome, Player, Position, Rules, Strength, StudyPlan, Tally, casual,
+  study,
+}
 
 import ../checks/invented
 
@@ -128,4 +131,43 @@ test "a bonus of 0 changes no playout and no advice, in any invented game" (
 
   var opponent = Opponent(sowing.beginner, design), twin = Opponent(sowing.beginner, design)
   expect opponent.advise(game) == twin.advise(without)
+}
+
+fn casual_games(games: Int, seed: u32) -> StudyPlan {
+  StudyPlan { first: casual, second: casual, games, seed }
+}
+
+test "a study goes by the scores, and its page says who has the bonus" (seed: u32) {
+  report = study(one_seed_each(for_north(1)), casual_games(4, seed))
+  expect report.finding == :favors_north and report.bonus == for_north(1)
+  expect "{report}".contains("\nNorth has a bonus of 1 point.\n\nFinding: favors North\n")
+}
+
+test "the page gives a bonus as it was set, whatever the goal" {
+  game =
+    Game(Rules { pits_per_side: 1, seeds: :each(1), goal: each(Goal.all), bonus: for_south(255) })
+  page = "{study(game, casual_games(4, 0))}"
+  expect page.contains("\nSouth has a bonus of 255 points.\n\nFinding: favors South\n")
+}
+
+test "a bonus of 0 changes no report and no page" {
+  plan = casual_games(4, 0)
+  report = study(one_seed_each(Bonus { player: each(Player.all), points: 0 }), plan)
+  expect report == study(one_seed_each(none), plan) and not "{report}".contains("bonus")
+}
+
+test "a bonus makes no move late" (seed: u32) {
+  plan = StudyPlan { ..casual_games(30, seed), tries_every_opening: true }
+  report = study(first_to_store(for_south(1)), plan)
+  drawn = Tally { south_wins: 0, north_wins: 0, draws: 10 }
+  won = Tally { south_wins: 10, north_wins: 0, draws: 0 }
+  expect report.openings.map(opening => opening.tally) == [drawn, drawn, won]
+  expect report.late_moves == 0
+}
+
+test "a move is late by the seeds, even if the bonus wins for the other player" {
+  rules = Rules { pits_per_side: 1, seeds: :each(3), bonus: for_north(5) }
+  game = Game.at(rules, Position { south: [1], north: [1], south_store: 4 })
+  report = study(game, casual_games(1, 0))
+  expect report.late_moves == 1 and report.tally.north_wins == 1
 }
