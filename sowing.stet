@@ -62,6 +62,7 @@ pub fn playouts(position: Game, seeds: [u32]) -> List<Outcome> {
   claim never panics
   claim terminates
   claim result == batch.plain_playouts(position, seeds)
+  claim every outcome in result { outcome.is_scored_by(position.rules) }
 
   batch.playouts(position, seeds)
 }

@@ -7,7 +7,7 @@ import ./dice
 import ./game_model { Finish, Standing, choices, score_of }
 import ./model
 import ./move { place_of, view_of }
-import ./rules { Rules, RulesError, Scoring }
+import ./rules { Bonus, Rules, RulesError, Scoring }
 
 // A position, with the rules that it's played by. A copy is a separate game.
 pub type Game {
@@ -252,6 +252,11 @@ pub fn Game.play_out(edit self, seed: u32) -> Outcome {
 pub fn Game.outcome(self) -> Outcome? {
   claim (result is none) == (@turn() is not none)
   claim if result is some(outcome) { @finish(0).has_outcome(@rules, outcome) }
+  claim if result is some(outcome) {
+    outcome.south == @store(:south)
+      and outcome.north == @store(:north)
+      and outcome.is_scored_by(@rules)
+  }
 
   :over(reason) = @state else return none
   score(@rules.scoring(), @store(:south), @store(:north), reason)
@@ -271,6 +276,21 @@ internal fn winner(scoring: Scoring, south: u8, north: u8) -> Player? {
 
 fn scores(scoring: Scoring, south: u8, north: u8) -> (i16, i16) {
   (south + scoring.south_offset, north + scoring.north_offset)
+}
+
+// From the same stores, a bonus never takes a win or a draw from its player, and nor does raising
+// it.
+pub proof fn bonus_never_hurts(rules: Rules, bonus: Bonus, south: u8, north: u8) {
+  require if rules.bonus is some(less) {
+    less.player == bonus.player and less.points <= bonus.points
+  }
+
+  spec before = winner(rules.scoring(), south, north)
+  spec after = winner(Rules { ..rules, bonus }.scoring(), south, north)
+
+  claim if before == bonus.player { after == bonus.player }
+  claim if before is none { after != bonus.player.other }
+  claim if bonus.points == 0 { after == before }
 }
 
 // Decides what follows a move, and shares out the leftovers if the game has ended.
@@ -377,6 +397,15 @@ fn share_leftovers(rules: Rules, edit board: Board, last_mover: Player) {
 }
 
 // The claims are written in terms of these definitions, which are never compiled.
+
+// Whether its scores follow from its stores, and the better one has won.
+pub spec fn Outcome.is_scored_by(self, rules: Rules) -> Bool {
+  (south, north) = (@south_score, @north_score)
+  south == score_of(rules, :south, @south)
+    and north == score_of(rules, :north, @north)
+    and (@winner is none) == (south == north)
+    and (@winner == :south) == if rules.goal == :most_seeds { south > north } else { south < north }
+}
 
 // Seeds never leave a store, and each that's still in a pit can put off the cut-off only once.
 pub spec fn Game.most_moves_left(self) -> Int {

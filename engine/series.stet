@@ -144,7 +144,8 @@ fn StudyPlan.strength(self, entrant: Entrant) -> Strength {
   }
 }
 
-// Whether a record has the sides and seeds of this game of a study, and begins with a legal move.
+// Whether a record has the sides and seeds of this game of a study, begins with a legal move, and
+// is scored by the study's rules.
 pub spec fn Record.is_game_of(self, start: Game, plan: StudyPlan, number: Int) -> Bool {
   (@south == :second) == (plan.changes_sides and number % 2 == 1)
     and @south_seed == plan.seed * (1 << 32) + 2 * number
@@ -152,4 +153,5 @@ pub spec fn Record.is_game_of(self, start: Game, plan: StudyPlan, number: Int) -
     and 1 <= @moves.size < 1 << 16
     and start.is_legal(@moves[0])
     and 0 <= @late_moves <= @moves.size
+    and @outcome.is_scored_by(start.rules)
 }
