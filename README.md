@@ -38,7 +38,8 @@ To play against it yourself, run `stet build demo/main.stet -o tmp/demo && tmp/d
 | Call | What it does |
 |-|-|
 | `Game(rules)`, `Game.at(rules, position)` | Starts a game with South to move, or sets one up. A `Position` can also give the `turn` and the `quiet_moves` so far. |
-| `game.row(player)`, `store(player)`, `turn()`, `outcome()` | Show how it stands. |
+| `game.row(player)`, `store(player)`, `turn()` | Show how it stands. |
+| `game.outcome()` | Once it's over, gives the seeds in the `south` and `north` stores, the `south_score` and `north_score`, the `winner` and the `reason` why it ended. |
 | `game.legal_moves()`, `is_legal(pit)`, `play(pit)` | A move is a pit in the mover's own row, counted from 0 at their left. |
 | `Opponent(strength, seed)` | Makes an opponent. The same strength and seed give the same play. |
 | `opponent.choose(game)` | Returns a pit, or none if the game is over. |
@@ -94,6 +95,7 @@ Pit  South won  North won  Drawn         South's share  Finding
 | Field of `Report` | What it holds |
 |-|-|
 | `plan`, `records` | What was asked, and each game in order: which strength played `south`, the `south_seed` and `north_seed`, the `moves`, the number of `late_moves` and the `outcome` |
+| `bonus` | The game's bonus, if it's above 0. The page then says who has it, and how many points it is |
 | `tally` | `south_wins`, `north_wins` and `draws` |
 | `south_share` | Its `value` is South's wins plus half the draws, over the games. `low` to `high` is its 95% Wilson interval |
 | `finding` | `:even` if that interval is within 0.45 to 0.55. Otherwise `:favors_south` or `:favors_north` if it's wholly above or below 0.5, and else `:unclear` |
@@ -102,10 +104,39 @@ Pit  South won  North won  Drawn         South's share  Finding
 | `endings` | How many games ended as `target_reached`, `row_empty`, `stuck` and `cut_off` |
 | `lengths` | The `shortest`, `median` and `longest` game, in moves from the given position. Of two middle games, the median is the shorter |
 | `different_games` | How many there were, going by their moves |
-| `total_moves`, `late_moves` | A late move is made when a store already holds more than half of the seeds |
+| `total_moves`, `late_moves` | A late move is made when a store already holds more than half of the seeds, whatever the bonus |
 
 A study fails with `:too_few_games` for fewer than 1, or else with `:game_over`. It has seeds for
 the opponents of 2^31 games, and fails with `:too_many_games` beyond that.
+
+### Finding a fair bonus
+If a study favors one side, give the other a `bonus` and study the game again. Don't add the points
+to the old results, since those opponents weren't playing for that margin. South takes about 80% of
+Congkak between casual opponents, so this tries some bonuses for North, in about half a minute:
+
+```stet
+import games/sowing { Bonus, Game, Rules, StudyPlan, casual, congkak }
+
+fn main() {
+  plan = StudyPlan { first: casual, second: casual, games: 4000, seed: 2 }
+  for points in 20..=24 {
+    game = Game(Rules { ..congkak, bonus: Bonus { player: :north, points: u8(points) } })
+    report = sowing.study(game, plan)
+    Console.print("{points}: {report.south_share.value.to_fixed(2)}")
+  }
+}
+```
+
+South's share falls from 0.65 at 20 points to 0.37 at 24. At 22 it's 0.50, and the finding is
+`:even`. Adding the points afterward would have suggested about 15.
+
+1. Use the same strength for both players, and impose no openings, or there's no overall finding.
+2. Start with large steps and a few hundred games. Raise the bonus while the same side is favored,
+   and lower it once the other is.
+3. Try each bonus near the change with a few thousand games, and take the one whose share is nearest
+   to 0.5. One point can move the share a long way, so there may be none that's `:even`.
+4. Check it with another seed, and at the strength that you expect of your players. Between
+   beginners, the same 22 points give North about 75% of Congkak.
 
 ## The rules on offer
 Two players, `:south` and `:north`, each have a row of pits and a store. A move empties one of the
@@ -130,6 +161,7 @@ mover's pits, and drops its seeds one by one into the holes that follow. `sowing
 | `max_quiet_moves` | 100, or from 1 to 255. A game is cut off after this many moves in a row that store no seed |
 | `leftovers` | Seeds left in a row go `:to_owner`, `:to_other` or `:to_last_mover`, or are `:uncounted` |
 | `goal` | `:most_seeds` or `:fewest_seeds` in your store |
+| `bonus` | `none`, or a `Bonus { player, points }` of 0 to 255 points for `:south` or `:north` |
 
 | Field of `Capture` | Choices |
 |-|-|
@@ -139,6 +171,12 @@ mover's pits, and drops its seeds one by one into the holes that follow. `sowing
 | `needs_facing_seeds` | `true`, if the facing pit has to hold seeds, or `false` |
 | `chains` | `false`, or `true` to go on backward along the row while each pit qualifies |
 | `spares_last_seeds` | `false`, or `true` to forfeit a capture that would leave the other player's row empty |
+
+A player's score is the seeds in their store at the end, after any leftovers, plus their bonus.
+Where the fewest seeds win, the bonus is taken off instead, and the score may go below 0. The better
+score wins and equal scores draw, however the game ended. A bonus doesn't change which moves are
+legal or when a game ends, so it doesn't count toward a `target`. Its `points` is a `u8`, so use
+`u8.of` to check a number that someone has typed.
 
 A `:between(low, high)` whose `low` is above its `high`, or whose `high` is 0, could never capture,
 so `Game` and `Game.at` refuse it with `:empty_capture_range`.
@@ -159,9 +197,9 @@ and its `max_positions` (a million) limits the tree. At any strength, the oppone
 among moves that look equally good, so a game and its mirror image measure alike.
 
 A search runs on one core. It stops early once it has solved the position, and each of its playouts
-stops once a store has more than half of the seeds, since the winner is then certain. On boards of a
-dozen or two pits, a strong search takes about 2 MB, and a full tree about 30 MB. On the widest, it
-can pass 150 MB.
+stops once a store has more than all the other seeds and any bonus put together, since the winner is
+then certain. On boards of a dozen or two pits, a strong search takes about 2 MB, and a full tree
+about 30 MB. On the widest, it can pass 150 MB.
 
 checks/speed.stet measured these for 100,000 playouts from the opening, on one 2 GHz core with
 AVX-512. With only AVX2, the first two columns are about twice as long.
@@ -202,10 +240,16 @@ These hold for all rules and positions, on every size of board, as long as memor
 - Every move ends, and no game can go on forever, alone or side by side.
 - `sowing.playouts` returns just what `Game.play_out` would for each seed. The lanes end with the
   same seeds in every pit, too.
-- A store never loses a seed, so one with more than half of them decides the game. A playout that
-  the search stops early has the winner that it would have had at its end.
-- Legal moves, sowing, relays, captures, turns, passes, endings, leftovers and scores follow one
-  model of the rules, in a `Game`, in the lanes and in the search's compact positions.
+- In the outcome of a `Game`, a playout or a study's record, each score is that player's store with
+  their bonus added, or taken off if the fewest seeds win. The better score wins, and it's a draw
+  just when they're equal.
+- From the same final stores, giving a player a bonus or raising theirs never makes their result
+  worse, and a bonus of 0 gives the same winner as none.
+- A store never loses a seed, so one with more than all the other seeds and any bonus put together
+  decides the game. A playout that the search stops early has the winner that it would have had at
+  its end.
+- Legal moves, sowing, relays, captures, turns, passes, endings, leftovers and final stores follow
+  one model of the rules, in a `Game`, in the lanes and in the search's compact positions.
 - In that model, a player who has to feed may play just the pits whose seeds reach the empty row,
   and with `spares_last_seeds` no capture empties the other player's row.
 - A study ends and never panics. It's refused just for too few games, a game that's over or too
@@ -229,8 +273,11 @@ that imports the package has to repeat these proofs.
   their known numbers of openings, up to seven moves deep.
 - A game that's over as soon as it's started or set up has the right outcome, and no other game is
   taken to be over then.
+- A bonus changes no legal move and no ending, and one of 0 changes no playout, advice or report.
+  Many of the invented games in the tests below have a bonus.
 - The advice is right, and `choose` plays its first move. The proofs don't follow a playout's points
-  or a verdict up the tree, or check that each rating is given to its own pit.
+  or a verdict up the tree, or check that a line's verdict goes by its final scores, or that each
+  rating is given to its own pit.
   - The search gives just the same advice as a plain one, in checks/plain_search.stet, that keeps a
     `Game` for each position and plays each playout alone and to its end. They're compared in 10,000
     invented games, and the trial's games are compared with a record.
@@ -249,7 +296,7 @@ that imports the package has to repeat these proofs.
   - The finding is the one that exact arithmetic gives, for every share of up to 700 games.
   - A longer study begins with a shorter one, and the reports are the same on one core and on four.
   - A game and its mirror measure alike, over hundreds of seeds, with either option or both.
-  - The page shows each figure, and says why a finding is missing.
+  - The page shows each figure and any bonus, and says why a finding is missing.
 - The dice are fair.
 - The vector instructions do what the source says, since the proofs are about the source. Builds
   with and without AVX-512 compare every pit of the lanes and the compact positions with a `Game`,

@@ -1,6 +1,6 @@
 // Studies that are too long for code that hasn't been optimized, or that need real threads. It
 // prints their reports and records, so that runs on different numbers of cores can be compared.
-import sowing { Capture, Game, Report, Rules, Strength, StudyPlan, beginner, casual, study }
+import sowing { Bonus, Capture, Game, Report, Rules, Strength, StudyPlan, beginner, casual, study }
 
 import ./invented
 import ./plain_study
@@ -20,6 +20,7 @@ fn main() -> u8 {
     ("the demo's game favors North", evens_favors_north()),
     ("each opening is as likely to be first", any_opening_comes_first()),
     ("over 40% of Congkak's moves are late", congkak_drags_on()),
+    ("22 points for North even out Congkak", bonus_evens_congkak()),
     ("studies of invented games are true", invented_studies_are_true()),
   ] {
     if not holds { Log.line("this doesn't hold: {rule}") }
@@ -82,6 +83,13 @@ fn congkak_drags_on() -> Bool {
   game = Game(sowing.congkak)
   report = study(game, StudyPlan { first: casual, second: casual, games: 300, seed: 0 })
   is_true(game, report) and 10 * report.late_moves > 4 * report.total_moves
+}
+
+// South's share is about 80% with no bonus, and 35% if the points are only added afterward.
+fn bonus_evens_congkak() -> Bool {
+  game = Game(Rules { ..sowing.congkak, bonus: Bonus { player: :north, points: 22 } })
+  report = study(game, StudyPlan { first: casual, second: casual, games: 300, seed: 2 })
+  is_true(game, report) and report.south_share.low < 0.5 < report.south_share.high
 }
 
 // The first is on the widest board. The others are smaller, since with wide boards, relays and a
