@@ -222,43 +222,53 @@ Rules whose games are longer take longer, so try a new game at a low strength fi
 
 ## What's proved
 These hold for all rules and positions, on every size of board, as long as memory doesn't run out.
-- The opponent always answers. `choose` and `advise` end and never panic, at any strength, and the
-  tree's counts always fit. `choose` only picks a legal move, and has one whenever the game isn't
-  over. A legal move is a pit with seeds in the mover's row, and only `must_feed` ever rules one of
-  those out.
-- If `advise` calls any move a sure win, it lists a sure win first.
-- Seeds are never created or lost: not in a `Game`, a side-by-side playout, or any position that
-  the search keeps or plays out from.
-- Rules with more than 255 seeds are refused, and so are those whose capture range has no count
-  above 0. Any others are accepted, if they give a count of 0 or more for each of 1 to 126 pits a
-  side. The error is `:empty_capture_range` just when that range is the rules' only fault.
+They don't cover building a value that its type rules out: a `playouts` or `max_quiet_moves` of 0,
+say, panics in your own code, so check a number that someone has typed.
+
+**Games.** The rules are written out once more, as a model for the proofs. That it says what the
+tables above say is only tested.
+- Legal moves, sowing, relays, captures, turns, passes, endings, leftovers and final stores follow
+  that model, in a `Game`, in playouts and in the opponent's search.
+- Seeds are never created or lost in any of those, and a store never loses one.
+- Every move ends, and no game or playout can go on forever.
+- Rules are accepted just when they have 1 to 126 pits a side, a count of 0 or more for each, at
+  most 255 seeds, and no capture range that could never capture. The error is
+  `:empty_capture_range` just when that range is their only fault.
 - `Game.at` accepts exactly the positions that fit the board and hold the rules' number of seeds.
   Unless it's over already, a new or set-up game has each seed where you put it, and starts with
   the right player.
 - `play` accepts exactly the legal moves, and one that it refuses changes nothing. Starting, setting
   up and playing a `Game` never panic.
-- Every move ends, and no game can go on forever, alone or side by side.
-- `sowing.playouts` returns just what `Game.play_out` would for each seed. The lanes end with the
-  same seeds in every pit, too.
+- A legal move is a pit with seeds in the mover's row. Only `must_feed` ever rules one of those out,
+  and it leaves just the pits whose first sowing reaches the empty row. The rest of that move may
+  empty the row again.
+- With `spares_last_seeds`, no capture empties the other player's row.
+- `sowing.playouts` returns just what `Game.play_out` would for each seed.
+
+**Scores**
 - In the outcome of a `Game`, a playout or a study's record, each score is that player's store with
   their bonus added, or taken off if the fewest seeds win. The better score wins, and it's a draw
   just when they're equal.
 - From the same final stores, giving a player a bonus or raising theirs never makes their result
   worse, and a bonus of 0 gives the same winner as none.
-- A store never loses a seed, so one with more than all the other seeds and any bonus put together
-  decides the game. A playout that the search stops early has the winner that it would have had at
-  its end.
-- Legal moves, sowing, relays, captures, turns, passes, endings, leftovers and final stores follow
-  one model of the rules, in a `Game`, in the lanes and in the search's compact positions.
-- In that model, a player who has to feed may play just the pits whose seeds reach the empty row,
-  and with `spares_last_seeds` no capture empties the other player's row.
+
+**The opponent.** That its moves are good, and that its sure wins, draws and losses are true, is
+only tested.
+- `choose` and `advise` end and never panic, at any strength.
+- `choose` only picks a legal move, and has one whenever the game isn't over.
+- If `advise` calls any move a sure win, it lists a sure win first.
+- A playout that the search stops early has the winner that it would have had at its end.
+
+**Studies.** That a record's moves and outcome are really what its strengths and seeds would play is
+only tested. So are a report's shares and intervals, and which finding it gives.
 - A study ends and never panics. It's refused just for too few games, a game that's over or too
-  many games, in that order. Otherwise it has a record for each game, which names the right strength
-  as South and begins with a legal move.
+  many games, in that order.
+- It has a record for each game, which names the right strength as South and begins with a legal
+  move.
 - No opponent's seed is recorded twice in a study, or by studies with different seeds.
-- A report's wins, draws and endings, and its total of moves, are those of its records. Each game is
-  counted once by side, once by strength and once by ending. It lists each legal opening, with the
-  wins and draws of the games that began with it.
+- A report's wins, draws and endings, and its total of moves, are those of its records, with each
+  game counted once. It lists each legal opening, with the wins and draws of the games that began
+  with it.
 - A report has an overall finding just when the strengths are the same in every setting and no
   opening was imposed. An opening has one just when they're the same and it was played.
 
