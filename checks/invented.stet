@@ -30,6 +30,44 @@ pub fn on_board(design: u64, pits: Int, scale: Scale) -> Game {
   game_of_size(edit rng, pits, total, scale)
 }
 
+// A game that differs from this unfinished one in at most one rule, or one part of its position.
+pub fn lookalike(game: Game, edit rng: random.Rng) -> Game {
+  var rules = game.rules.value
+  var position = Position {
+    south: game.row(:south).map(count => Int(count)),
+    north: game.row(:north).map(count => Int(count)),
+    south_store: game.store(:south),
+    north_store: game.store(:north),
+    turn: game.turn() else panic("the game isn't over"),
+    quiet_moves: game.quiet_moves,
+  }
+
+  total = position.south.sum() + position.north.sum() + position.south_store + position.north_store
+  other = any_rules(edit rng, rules, total, :tiny)
+  match rng.below(18) {
+    0 => rules.direction = other.direction
+    1 => rules.sown_stores = other.sown_stores
+    2 => rules.skips_origin = not rules.skips_origin
+    3 => rules.max_relays = other.max_relays
+    4 => rules.must_feed = not rules.must_feed
+    5 => rules.capture = other.capture
+    6 => rules.extra_turn_in_store = not rules.extra_turn_in_store
+    7 => rules.extra_turn_on_capture = not rules.extra_turn_on_capture
+    8 => rules.ending = other.ending
+    9 => rules.target = other.target
+    10 => rules.max_quiet_moves = other.max_quiet_moves
+    11 => rules.leftovers = other.leftovers
+    12 => rules.goal = other.goal
+    13 => rules.bonus = other.bonus
+    14 => position.turn = position.turn.other
+    15 => position.quiet_moves = u8(rng.below(rules.max_quiet_moves))
+    16 => swap(edit position.south_store, edit position.north_store)
+    else => swap(edit position.south, edit position.north)
+  }
+
+  Game.at(rules, position)
+}
+
 fn game_of_size(edit rng: random.Rng, pits: Int, total: Int, scale: Scale) -> Game {
   (south, north) = scatter(edit rng, pits, total)
   rules =

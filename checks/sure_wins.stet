@@ -1,9 +1,20 @@
 // Follows opponents from a sure win to the end of the game, which they then have to win.
 import parallel
-import sowing { Game, Opponent, Player, Position, casual, kalah, oware, strong }
+import random
+import sowing { Game, Opponent, Player, Position, Strength, casual, kalah, oware, strong }
+
+import ./follow_through { Habits }
+import ./invented
+
+const designs = 4000
 
 fn main() -> u8 {
-  results = [every_seed_follows_up(), long_win_is_won(), ordinary_games_are_won()]
+  results = [
+    every_seed_follows_up(),
+    long_win_is_won(),
+    ordinary_games_are_won(),
+    invented_games_are_won(),
+  ]
   if results.has(false) { 1 } else { 0 }
 }
 
@@ -82,4 +93,39 @@ fn play_oware(seed: Int) -> (Int, Int) {
   }
 
   (told.size, told.count(player => game.outcome()?.winner == player))
+}
+
+fn invented_games_are_won() -> Bool {
+  results = parallel.filled_by(designs, design => play_invented(design)).flat_map(each => each)
+  won = results.count(is_won => is_won)
+  Console.print("{won} of {results.size} sure wins are won in every line of invented games")
+
+  // An opponent that found no sure wins would never throw one away.
+  won == results.size and won > designs
+}
+
+// One opponent plays a game twice and then another, so it may have an earlier win in mind.
+fn play_invented(design: Int) -> List<Bool> {
+  var rng = random.stream(design, 1)
+  strength = Strength {
+    playouts: rng.between(1, [3, 30, 300, 3000][rng.below(4)]),
+    exploration: [0.5, 0.5, 0.0, F64.infinity()][rng.below(4)],
+    max_positions: if rng.below(4) == 0 { rng.below(300) } else { 1_000_000 },
+  }
+
+  habits = Habits {
+    chooses: rng.chance(0.5),
+    asks_twice: rng.chance(0.5),
+    asks_for_both_sides: rng.chance(0.5),
+    skips_forced_moves: rng.chance(0.5),
+  }
+
+  var opponent = Opponent(strength, design)
+  [design, design, design + 1].filter_map(number => {
+    game = invented.on_board(u64(number), 2 + number % 16, :small) catch _ {
+      panic("an invented game is valid")
+    }
+
+    follow_through.wins_as_promised(edit opponent, game, habits)
+  })
 }

@@ -1,5 +1,9 @@
 // Has the opponent play small invented games, under every kind of rule, and checks each verdict
-// that it gives against a search of every line.
+// that it gives against a search of every line. It's also asked about a lookalike of each position,
+// where a verdict that it carried over would often be wrong.
+import random
+
+import ../engine/game { Game }
 import ../engine/opponent { Opponent, Strength }
 import ../engine/tree { Verdict }
 import ./invented
@@ -12,10 +16,16 @@ fn main() -> u8 {
   for design in 0..designs {
     var game = invented.any_game(u64(design), :tiny), oracle = Oracle()
     var opponent = Opponent(Strength { playouts: [30, 300, 3000, 30_000][design % 4] }, design)
+    var rng = random.stream(design, 1)
     while game.turn() is not none {
       advice = opponent.advise(game)
       if not oracle.confirms(game, advice) {
         Log.line("the advice is wrong in design {design}")
+        return 1
+      }
+
+      if not is_right_about(opponent, invented.lookalike(game, edit rng)) {
+        Log.line("the advice is wrong in a lookalike of design {design}")
         return 1
       }
 
@@ -36,4 +46,10 @@ fn main() -> u8 {
 
   // A search that gave no verdicts would never be wrong.
   if verdicts.all(count => count > designs / 2) { 0 } else { 1 }
+}
+
+// This asks a copy, so that the opponent's own game goes on undisturbed.
+fn is_right_about(opponent: Opponent, game: Game) -> Bool {
+  var twin = copy opponent, oracle = Oracle()
+  oracle.confirms(game, twin.advise(game))
 }

@@ -1,4 +1,7 @@
-import sowing { Game, Opponent, Position, casual, kalah }
+import sowing { Bonus, Game, Opponent, Position, Rules, Strength, casual, kalah }
+
+import ../checks/follow_through { Habits }
+import ../checks/invented
 
 // North's pit 4 earns another turn, and then only pit 0 wins.
 const narrow_win: Position = Position {
@@ -20,4 +23,23 @@ test "it follows up a sure win on its extra turn" {
   game.play(4)
   expect sure_win(edit opponent, game) == 0
   expect opponent.choose(game) == 0
+}
+
+test "a sure win is won in every line, in any invented game" (
+  design: u64,
+  playouts: u8,
+  habits: Habits,
+) {
+  var opponent = Opponent(Strength { playouts: 1 + playouts % 80 }, design)
+  game = invented.any_game(design, :tiny)
+  expect follow_through.wins_as_promised(edit opponent, game, habits) != false
+}
+
+test "a sure win isn't carried over to a game with another bonus" {
+  var opponent = Opponent(casual, 7)
+  expect sure_win(edit opponent, Game.at(kalah, narrow_win)) == 4
+
+  var lost = Game.at(Rules { bonus: Bonus { player: :south, points: 60 } }, narrow_win)
+  lost.play(4)
+  expect opponent.advise(lost).all(move => move.verdict is none or move.verdict == :loss)
 }
