@@ -14,11 +14,14 @@ None.
 5. Every move ends, and so does every game, whatever the rules.
 6. A move that's refused changes nothing.
 7. A seed never leaves a store. Stopping a playout early, and the cut-off, both rely on that.
-8. A verdict is the result with best play on both sides.
-9. The opponent never passes over a sure win that it has found.
+8. A verdict is the result with best play on both sides, whatever the opponent was asked before.
+9. The opponent never passes over a sure win that it has found, on that move or a later one. A
+   player who follows its choices in that game wins, and on each of their turns its advice lists a
+   sure win first. That's promised for one game at a time, and not for a sure draw.
 10. A pit's place in the row gives it no advantage, at any strength, for either player. The opponent
     is as likely to make a move in a game as to make the mirrored move in that game's mirror.
-11. The same strength and seed give the same play, on every run and every machine.
+11. The same strength and seed, asked the same things, give the same answers, on every run and every
+    machine.
 12. Each record of a study is exactly what two new opponents with its strengths and seeds would play
     alone, after any imposed move. Every figure agrees with the records, and counts each game once.
 13. The same study gives the same report on every run, with any number of cores. A longer study
@@ -61,6 +64,8 @@ None.
 - Advice puts a sure win first, a sure loss last, and a sure draw below the moves that score more
   than 0.5. Otherwise it goes by total points (2 for a won playout, 1 for a draw), then score, then
   playouts. So a well-tried move can come before one with a higher score.
+- On the way to a sure win, the opponent doesn't search on the winner's turns. Its advice has the
+  playouts, scores and verdicts that the search which found the win gave to that position's moves.
 - Where the search can't tell moves apart, each is equally likely to be tried, to get a spare
   playout, to be listed first and to be played. The opponent's seed decides which.
 - One search stays on one core.

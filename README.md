@@ -41,12 +41,23 @@ To play against it yourself, run `stet build demo/main.stet -o tmp/demo && tmp/d
 | `game.row(player)`, `store(player)`, `turn()` | Show how it stands. |
 | `game.outcome()` | Once it's over, gives the seeds in the `south` and `north` stores, the `south_score` and `north_score`, the `winner` and the `reason` why it ended. |
 | `game.legal_moves()`, `is_legal(pit)`, `play(pit)` | A move is a pit in the mover's own row, counted from 0 at their left. |
-| `Opponent(strength, seed)` | Makes an opponent. The same strength and seed give the same play. |
+| `Opponent(strength, seed)` | Makes an opponent. The same strength and seed, asked the same things, give the same answers. |
 | `opponent.choose(game)` | Returns a pit, or none if the game is over. |
 | `opponent.advise(game)` | Lists each legal move, best first, with a score if it was tried, and its exact result if that was found. It stops at the first sure win. |
 | `sowing.study(game, plan)` | Plays many games between opponents, and returns a `Report`. |
 | `sowing.playouts(game, seeds)` | Plays a random game for each random seed. Random play can't tell you whether a game is fair, so use a study for that. |
 | `game.play_out(seed)` | Plays one of those the plain way, leaving the game at its end. |
+
+### Sure wins
+Once an opponent advises or chooses a move as a sure win, that player wins by following its choices,
+whatever the other player does. On each of their later turns, its advice lists a sure win first.
+That holds at every strength, through extra turns, passes and forced moves, and also if it plays
+both sides or is asked twice about a position.
+
+The opponent remembers how to win, so keep the same one for the whole game. **That's promised for
+one game at a time.** If it's asked about another game in between, or after a move is taken back, it
+may forget the win, though its verdicts are still true. A sure draw makes no such promise, since the
+opponent may still gamble for a win.
 
 ## Is it fair?
 A study plays a game to its end many times, from any position, on all cores. Each game has two new
@@ -252,8 +263,8 @@ tables above say is only tested.
 - From the same final stores, giving a player a bonus or raising theirs never makes their result
   worse, and a bonus of 0 gives the same winner as none.
 
-**The opponent.** That its moves are good, and that its sure wins, draws and losses are true, is
-only tested.
+**The opponent.** That its moves are good, that its sure wins, draws and losses are true, and that it
+goes on to win after a sure win, is only tested.
 - `choose` and `advise` end and never panic, at any strength.
 - `choose` only picks a legal move, and has one whenever the game isn't over.
 - If `advise` calls any move a sure win, it lists a sure win first.
@@ -290,13 +301,18 @@ that imports the package has to repeat these proofs.
   rating is given to its own pit.
   - The search gives just the same advice as a plain one, in checks/plain_search.stet, that keeps a
     `Game` for each position and plays each playout alone and to its end. They're compared in 10,000
-    invented games, and the trial's games are compared with a record.
+    invented games, with any sure win followed to the end, and the trial's games are compared with a
+    record.
   - Its verdicts agree with a search of every line, at each move of 10,000 tiny games that draw on
-    every kind of rule. Where the verdicts settle a game, its move is a best one.
+    every kind of rule. Where the verdicts settle a game, its move is a best one. They're also
+    true when it's next asked about a game that differs in one rule, or one part of the position.
   - The first playouts are shared evenly at any `exploration`. Among unsolved moves, none is listed
     above one that earned as many points with a higher score.
   - More playouts beat fewer, in matches of four different games.
   - A search of more than 2^24 playouts keeps wider counts, and is compared with a narrow one.
+- A sure win is won. Over 5,000 of them, in invented games at many strengths, are followed against
+  every line that the other player could take. The opponent is asked by `choose` or `advise`, once
+  or twice, and for one side or both. Those that come up in 2,000 games of Oware are won too.
 - No pit is favored for its place in the row. Over hundreds of seeds, in 200 invented games at many
   strengths, each move fares as its mirror image does. In 200 more, equal moves fare alike.
 - A study keeps its other promises. checks/plain_study.stet holds the plain rules, which are tried

@@ -5,10 +5,11 @@ import random
 
 import ../engine/batch
 import ../engine/board { max_pits_per_side }
+import ../engine/game { Game }
 import ../engine/opponent { Opponent, Strength }
 import ../engine/compact
 import ./invented
-import ./plain_search
+import ./plain_search { Adviser }
 
 const designs = 10_000
 
@@ -43,9 +44,7 @@ fn answers_agree() -> Bool {
       return false
     }
 
-    strength = any_strength(edit rng)
-    var adviser = Opponent(strength, design), plain_rng = random.new(design)
-    if adviser.advise(game) != plain_search.advise(game, strength, edit plain_rng) {
+    if not advice_agrees(game, design, edit rng) {
       Log.line("the advice differs in design {design}")
       return false
     }
@@ -59,6 +58,21 @@ fn answers_agree() -> Bool {
 
   Console.print("the versions agree in {designs} games, of which {unfinished} weren't over already")
   unfinished > designs / 2
+}
+
+// A sure win is followed to the end of the game, against random moves.
+fn advice_agrees(start: Game, seed: Int, edit rng: random.Rng) -> Bool {
+  strength = any_strength(edit rng)
+  var game = copy start, opponent = Opponent(strength, seed), plain = Adviser(strength, seed)
+  loop {
+    advice = opponent.advise(game)
+    if advice != plain.advise(game) { return false }
+    if advice.first()?.verdict != :win { return true }
+    game.play(advice[0].pit)
+    while game.turn() is some(mover) and mover != start.turn() {
+      game.play(rng.choice(game.legal_moves()) else panic("an unfinished game has a move"))
+    }
+  }
 }
 
 // Most searches are short, since the plain one is slow. The long ones take more playouts to a leaf.

@@ -8,13 +8,20 @@ import ../engine/game { Game }
 import ../engine/opponent { Advice, Strength }
 import ../engine/tree { Verdict }
 
-// What `Opponent(strength, seed).advise(game)` should return, if `rng` began as `random.new(seed)`.
-pub fn advise(game: Game, strength: Strength, edit rng: random.Rng) -> List<Advice> {
+// `won` is the last search that found a sure win.
+pub type Adviser { strength: Strength, rng: random.Rng, won: Tree? = none }
+
+pub fn Adviser.new(strength: Strength, seed: i128) -> Adviser {
+  Adviser { strength, rng: random.new(seed) }
+}
+
+// What `Opponent(strength, seed)` should advise, if it has been asked the same things.
+pub fn Adviser.advise(edit self, game: Game) -> List<Advice> {
   if game.turn() is none { return [] }
 
-  var moves = search(game, strength, edit rng).children(root).sorted_by(node => node.pit)
+  var moves = @rate(game).sorted_by(node => node.pit)
   has_draw = moves.any(node => node.verdict == :draw)
-  rng.shuffle(edit moves)
+  @rng.shuffle(edit moves)
   moves.sort_by(node => rank(node, has_draw))
   moves.map(node => Advice {
     pit: node.pit,
@@ -22,6 +29,15 @@ pub fn advise(game: Game, strength: Strength, edit rng: random.Rng) -> List<Advi
     score: node.score(),
     verdict: node.verdict,
   })
+}
+
+fn Adviser.rate(edit self, game: Game) -> List<Node> {
+  if @won is some(won) and won.find_on_the_way(game) is some(at) { return copy won.children(at) }
+
+  tree = search(game, @strength, edit @rng)
+  moves = copy tree.children(root)
+  if moves.any(node => node.verdict == :win) { @won = tree }
+  moves
 }
 
 fn rank(node: Node, has_draw: Bool) -> (Int, Int, F64, Int) {
@@ -106,6 +122,24 @@ fn Tree.children(self, at: Int) -> [Node] {
 }
 
 fn Tree.game(self, at: Int) -> read Game { @games[@nodes[at].game] }
+
+// The node for this game, if the winner at the root may have to move there while keeping to the
+// win. Where several lines lead to it, it's the one that was expanded last.
+fn Tree.find_on_the_way(self, game: Game) -> Int? {
+  winner = @game(root).turn()
+  var waiting: List<Int> = [root], found = List<Int>()
+  while waiting.pop() is some(at) {
+    is_winners_turn = @game(at).turn() == winner
+    if is_winners_turn and @game(at) == game { found.push(at) }
+    for index, child in @children(at) {
+      if child.verdict == :win or not is_winners_turn {
+        waiting.push(@nodes[at].first_child + index)
+      }
+    }
+  }
+
+  found.max_by(at => @nodes[at].first_child)
+}
 
 // South's result with best play from this node, if it's known.
 fn Tree.south_verdict(self, at: Int) -> Verdict? {

@@ -5,7 +5,8 @@ import ./batch { Batch }
 import ./game { Game }
 import ./game_model
 import ./lanes { lane_count }
-import ./tree { Count, Node, Walk, Tree, Verdict }
+import ./sure_win { SureWin }
+import ./tree { Count, Node, Walk, Tree, Verdict, are_counted }
 
 pub data Strength {
   // How many playouts a move may draw on. Time goes up in proportion.
@@ -26,7 +27,13 @@ pub data Advice {
   verdict: Verdict?,
 }
 
-pub type Opponent { strength: Strength, rng: random.Rng }
+pub type Opponent {
+  strength: Strength,
+  rng: random.Rng,
+  // The last one that it found. The other player can't have one while this is followed, so asking
+  // about their turns never replaces it.
+  sure_win: SureWin? = none,
+}
 
 // Two opponents with the same strength and seed play alike.
 pub fn Opponent.new(strength: Strength = Strength {}, seed: i128 = 0) -> Opponent {
@@ -43,7 +50,8 @@ pub fn Opponent.choose(edit self, game: Game) -> Int? {
   @advise(game).first()?.pit
 }
 
-// Rates each legal move, and lists the best first. Equal moves come in a random order.
+// Rates each legal move, and lists the best first. Equal moves come in a random order. On the way
+// to a sure win, the ratings are those of the search that found it.
 pub fn Opponent.advise(edit self, game: Game) -> List<Advice> {
   claim terminates
   claim never panics
@@ -57,12 +65,7 @@ pub fn Opponent.advise(edit self, game: Game) -> List<Advice> {
 
   if game.turn() is none { return [] }
 
-  first_moves = if @strength.playouts <= u32.most_playouts() {
-    search<u32>(game, @strength, edit @rng).first_moves()
-  } else {
-    search<Int>(game, @strength, edit @rng).first_moves()
-  }
-
+  first_moves = @rate(game)
   var moves = List<(Int, Node<Int>)>()
   for index, pit in game.legal_moves() {
     invariant moves.size == index
@@ -88,6 +91,32 @@ pub fn Opponent.advise(edit self, game: Game) -> List<Advice> {
     score: node.score(),
     verdict: node.verdict,
   })
+}
+
+// The legal moves, from the mover's left, with what's known of each.
+fn Opponent.rate(edit self, game: Game) -> List<Node<Int>> {
+  proved require game.turn() is not none
+
+  claim terminates
+  claim never panics
+  claim result.size == game.legal_moves().size and are_counted(result)
+
+  if @sure_win?.first_moves(game) is some(known) { return known }
+  if @strength.playouts <= u32.most_playouts() {
+    @learn_from(search<u32>(game, @strength, edit @rng))
+  } else {
+    @learn_from(search<Int>(game, @strength, edit @rng))
+  }
+}
+
+// Keeps any sure win that a search has found, and returns its first moves.
+fn Opponent.learn_from<C: Count>(edit self, tree: Tree<C>) -> List<Node<Int>> {
+  proved require tree.root_moves() > 0
+
+  claim result.size == tree.root_moves() and are_counted(result)
+
+  if SureWin.found_by(tree) is some(found) { @sure_win = found }
+  tree.first_moves()
 }
 
 // The best move has the lowest rank. Among moves in one tier, total points favor one that's both

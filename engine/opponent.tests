@@ -1,6 +1,6 @@
 import ../checks/invented
 import ../checks/perfect_play { Oracle }
-import ../checks/plain_search
+import ../checks/plain_search { Adviser }
 import ./game { Position }
 import ./rules { Ending, Goal, Rules, Seeds }
 
@@ -28,10 +28,10 @@ test "it plays the move that it would list first, in any invented game" (
 
 // Asks for two moves running, since the first search decides the second one's random choices.
 fn check_against_plain(take game: Game, strength: Strength, seed: Int) {
-  var opponent = Opponent(strength, seed), rng = random.new(seed)
+  var opponent = Opponent(strength, seed), plain = Adviser(strength, seed)
   for _ in 0..2 {
     advice = opponent.advise(game)
-    expect advice == plain_search.advise(game, strength, edit rng)
+    expect advice == plain.advise(game)
     if advice.first() is some(best) {
       game.play(best.pit) catch _ { panic("the move is legal") }
     }

@@ -206,6 +206,11 @@ pub type Tree<C: Count> {
     if node.is_stale { passes_through(@stale, 0, @stale_count, number) }
   }
 
+// Whether none of these moves has a count below 0.
+pub spec fn are_counted(nodes: [Node<Int>]) -> Bool {
+  every node in nodes { node.points >= 0 and node.visits >= 0 }
+}
+
 // Whether all that the walks have found is reflected in the promises.
 pub spec fn Tree.is_up_to_date(self) -> Bool {
   @stale_count == 0 and @unjudged == -1 and @unrecorded is none
@@ -270,22 +275,47 @@ internal fn Tree.first_moves(self) -> List<Node<Int>> {
   proved require @root_moves() > 0
 
   claim never panics
-  claim result.size == @root_moves()
-    and every node in result { node.points >= 0 and node.visits >= 0 }
+  claim result.size == @root_moves() and are_counted(result)
 
   var nodes = @forks[root].moves_in(@moves).map(move => {
-    if move.int() < tried {
-      return Node<Int> { visits: 0, points: 0, fork: root, hole: u8(move.int()) }
-    }
-
-    Node { visits, points, fork, hole, verdict, .. } = @nodes[move.int() - tried]
-    Node<Int> { visits: visits.int(), points: points.int(), fork: fork.int(), hole, verdict }
+    if move.int() < tried { return untried_move(u8(move.int())) }
+    @nodes[move.int() - tried].widened()
   })
 
   // Holes are numbered in the order that South sows them.
   rightward = if @referee.rules.direction == :clockwise { -1 } else { 1 }
   nodes.sort_by(node => rightward * Int(node.hole))
   nodes
+}
+
+// For a tree whose root has a sure win, the moves that were tried in each position where the winner
+// may have to move on the way to it. A position is given as the used bytes of its snapshot.
+internal fn Tree.winning_positions(self) -> Map<List<u8>, List<Node<Int>>> {
+  proved require @root_moves() > 0
+
+  claim never panics
+  claim every _, nodes in result { are_counted(nodes) }
+
+  // Links only lead away from the root, so one pass follows them all.
+  var found = Map<List<u8>, List<Node<Int>>>(), is_on_the_way = List.filled(@forks.size, false)
+  is_on_the_way[root] = true
+  for at, fork in @forks {
+    if not is_on_the_way[at] { continue }
+    nodes = fork.moves_in(@moves)[..fork.count - fork.untried]
+      .map(move => @nodes[move.int() - tried].widened())
+
+    // The game goes on by the winning move, or by any of the loser's, which have all been tried.
+    is_winners_turn = fork.mover == @forks[root].mover
+    for node in nodes {
+      if node.verdict == :win or not is_winners_turn { is_on_the_way[node.fork] = true }
+    }
+
+    if is_winners_turn {
+      found[@positions[at * @referee.size..(at + 1) * @referee.size]] = nodes
+    }
+  }
+
+  found
 }
 
 inline fn Fork.moves_in(self, moves: [C]) -> [C] {
@@ -762,6 +792,13 @@ fn Fork.verdict_without_a_win(self, moves: [C], nodes: [Node<C>]) -> Verdict? {
   if @untried > 0 { return none }
   if @moves_in(moves).any(move => nodes[move.int() - tried].verdict is none) { return none }
   if @has_draw { :draw } else { :loss }
+}
+
+pub fn untried_move(hole: u8) -> Node<Int> { Node { visits: 0, points: 0, fork: root, hole } }
+
+fn Node.widened(self) -> Node<Int> {
+  Node { visits, points, fork, hole, verdict, .. } = self
+  Node<Int> { visits: visits.int(), points: points.int(), fork: fork.int(), hole, verdict }
 }
 
 // The mover's expected result, from 0 for a loss to 1 for a win. It's none for an untried move.

@@ -43,3 +43,19 @@ test "a sure win isn't carried over to a game with another bonus" {
   lost.play(4)
   expect opponent.advise(lost).all(move => move.verdict is none or move.verdict == :loss)
 }
+
+test "it rates the moves as before when it's asked twice about a sure win" {
+  game = Game.at(kalah, narrow_win)
+  var opponent = Opponent(casual, 7)
+  advice = opponent.advise(game).sorted_by(move => move.pit)
+  expect opponent.advise(game).sorted_by(move => move.pit) == advice
+}
+
+test "a sure win is kept in a game that's set up again, even with a bonus of 0" {
+  var opponent = Opponent(casual, 7)
+  expect sure_win(edit opponent, Game.at(kalah, narrow_win)) == 4
+
+  var game = Game.at(Rules { bonus: each(none, Bonus { player: :south, points: 0 }) }, narrow_win)
+  game.play(4)
+  expect sure_win(edit opponent, game) == 0
+}

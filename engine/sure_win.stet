@@ -1,0 +1,38 @@
+// A sure win that a search has found, kept for the moves that it still needs. A later search might
+// not find it again.
+import ./game { Game }
+import ./rules { Rules }
+import ./snapshot { Referee }
+import ./tree { Count, Node, Tree, are_counted, untried_move }
+
+// It goes by position, so it doesn't matter which turns the opponent is asked about, or how often.
+pub type SureWin { referee: Referee, positions: Map<List<u8>, List<Node<Int>>> }
+  claim every _, nodes in @positions { are_counted(nodes) }
+
+// The win that a search has found for the player at its root, if it has found one.
+internal fn SureWin.found_by<C: Count>(tree: Tree<C>) -> SureWin? {
+  proved require tree.root_moves() > 0
+
+  if not tree.first_moves().any(node => node.verdict == :win) { return none }
+  SureWin { referee: tree.referee, positions: tree.winning_positions() }
+}
+
+// How that search rated this game's legal moves, from the mover's left, if the win passes through
+// its position.
+pub fn SureWin.first_moves(self, game: Game) -> List<Node<Int>>? {
+  claim never panics
+  claim if result is some(nodes) { nodes.size == game.legal_moves().size and are_counted(nodes) }
+
+  if not are_alike(@referee.rules, game.rules) { return none }
+  mover = try game.turn()
+  tried = try @positions.get(@referee.snapshot(game)[..@referee.size])
+  game.legal_moves().map(pit => {
+    hole = @referee.hole_of(mover, pit)
+    tried.first_where(node => node.hole == hole) else untried_move(hole)
+  })
+}
+
+// Whether they're the same rules, taking a bonus of 0 as none.
+fn are_alike(rules: Rules, other: Rules) -> Bool {
+  Rules { ..rules, bonus: other.bonus } == other and rules.scoring() == other.scoring()
+}
