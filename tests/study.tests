@@ -132,6 +132,12 @@ test "a study is refused if there aren't enough seeds for its opponents" {
   expect study(Game(Rules { seeds: :each(0) }), plan) fails :game_over
 }
 
+test "a study of a billion games is refused, and the program goes on" {
+  plan = casual_games(each(1_000_000_000, 1 << 31, 1_000_001))
+  expect study(Game(sowing.kalah), plan) fails :too_many_games
+  expect study(Game(Rules { seeds: :each(0) }), plan) fails :game_over
+}
+
 test "it takes 381 draws to find a game even" {
   unclear = study(Game(one_seed_each), casual_games(380))
   expect unclear.tally == tally(0, 0, 380) and unclear.south_share.value == 0.5
