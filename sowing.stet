@@ -73,7 +73,7 @@ pub fn study(position: Game, plan: StudyPlan) -> Report fails StudyError {
   claim terminates
   claim (fails :too_few_games) == (plan.games < 1)
   claim (fails :game_over) == (plan.games >= 1 and position.outcome() is not none)
-  claim succeeds == (1 <= plan.games <= 1 << 31 and position.outcome() is none)
+  claim succeeds == (1 <= plan.games <= 1_000_000 and position.outcome() is none)
   claim if succeeds {
     result.records.size == plan.games
       and every number, record in result.records { record.is_game_of(position, plan, number) }

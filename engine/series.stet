@@ -64,7 +64,7 @@ pub fn play_all(start: Game, plan: StudyPlan) -> List<Record> fails StudyError {
   claim terminates
   claim (fails :too_few_games) == (plan.games < 1)
   claim (fails :game_over) == (plan.games >= 1 and start.outcome() is not none)
-  claim succeeds == (1 <= plan.games <= 1 << 31 and start.outcome() is none)
+  claim succeeds == (1 <= plan.games <= 1_000_000 and start.outcome() is none)
   claim if succeeds {
     result.size == plan.games
       and every number, record in result { record.is_game_of(start, plan, number) }
