@@ -72,7 +72,7 @@ None.
 - A search draws on at most 2^61 playouts, however many its strength allows.
 - An `exploration` below 1e-9 counts as 1e-9, and one above 1e9 as 1e9.
 - A study is refused for fewer than 1 game, or else for a game that's over, or else for more than
-  2^31 games, since its opponents would run out of seeds.
+  1,000,000 games, since it keeps every record.
 - Each round of openings has an order of its own, and a study may stop partway through a round.
 - An imposed move counts as a move, and may be late. Neither opponent is asked about it. It's
   imposed even if it's the only legal one, so there's no overall finding then either.

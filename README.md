@@ -98,7 +98,7 @@ Pit  South won  North won  Drawn         South's share  Finding
 | Field of `StudyPlan` | What it sets |
 |-|-|
 | `first`, `second` | The two strengths. The first plays South. If they differ in any setting, the study shows whether skill tells, and gives no finding at all |
-| `games` | How many to play. A longer study begins with the games of a shorter one |
+| `games` | How many to play, from 1 to 1,000,000. A longer study begins with the games of a shorter one |
 | `seed` | Any `u32`. The same plan gives the same report, and another seed gives other opponents |
 | `changes_sides` | `false`, or `true` for the first strength to play North in the second game, the fourth and so on |
 | `tries_every_opening` | `false`, or `true` to impose each legal first move once a round, in an order drawn from the seed. With `changes_sides`, each is played twice running. There's then no overall finding |
@@ -117,8 +117,10 @@ Pit  South won  North won  Drawn         South's share  Finding
 | `different_games` | How many there were, going by their moves |
 | `total_moves`, `late_moves` | A late move is made when a store already holds more than half of the seeds, whatever the bonus |
 
-A study fails with `:too_few_games` for fewer than 1, or else with `:game_over`. It has seeds for
-the opponents of 2^31 games, and fails with `:too_many_games` beyond that.
+A study fails with `:too_few_games` for fewer than 1, or else with `:game_over`, or else with
+`:too_many_games` for more than 1,000,000. That many measure a share to a tenth of a percentage
+point. It keeps every record, so a million games of Kalah take about 600 MB, and longer games take
+more memory.
 
 ### Finding a fair bonus
 If a study favors one side, give the other a `bonus` and study the game again. Don't add the points
@@ -272,8 +274,8 @@ goes on to win after a sure win, is only tested.
 
 **Studies.** That a record's moves and outcome are really what its strengths and seeds would play is
 only tested. So are a report's shares and intervals, and which finding it gives.
-- A study ends and never panics. It's refused just for too few games, a game that's over or too
-  many games, in that order.
+- A study ends and never panics. It's refused just for too few games, a game that's over or more
+  than 1,000,000 games, in that order.
 - It has a record for each game, which names the right strength as South and begins with a legal
   move.
 - No opponent's seed is recorded twice in a study, or by studies with different seeds.

@@ -21,6 +21,7 @@ fn main() -> u8 {
     ("each opening is as likely to be first", any_opening_comes_first()),
     ("over 40% of Congkak's moves are late", congkak_drags_on()),
     ("22 points for North even out Congkak", bonus_evens_congkak()),
+    ("a study can have a million games", largest_study_is_played()),
     ("studies of invented games are true", invented_studies_are_true()),
   ] {
     if not holds { Log.line("this doesn't hold: {rule}") }
@@ -90,6 +91,13 @@ fn bonus_evens_congkak() -> Bool {
   game = Game(Rules { ..sowing.congkak, bonus: Bonus { player: :north, points: 22 } })
   report = study(game, StudyPlan { first: casual, second: casual, games: 300, seed: 2 })
   is_true(game, report) and report.south_share.low < 0.5 < report.south_share.high
+}
+
+// Every game is drawn in one move.
+fn largest_study_is_played() -> Bool {
+  game = Game(Rules { pits_per_side: 1, seeds: :each(1) })
+  report = study(game, StudyPlan { first: casual, second: casual, games: 1_000_000, seed: 0 })
+  report.records.size == 1_000_000 and report.tally.draws == 1_000_000
 }
 
 // The first is on the widest board. The others are smaller, since with wide boards, relays and a

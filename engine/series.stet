@@ -39,9 +39,9 @@ pub fn Record.winner(self) -> Entrant? {
   if (try @outcome.winner) == :south { @south } else { @south.other }
 }
 
-// Only 64 bits of an opponent's seed count. The study's seed takes 32, which leaves enough for two
-// opponents in each of this many games.
-const max_games = 1 << 31
+// A study keeps every record, and running out of memory would end the caller's program. This many
+// games already measure a share to a tenth of a percentage point.
+const max_games = 1_000_000
 
 // Games count from 0.
 type GameNumber = Int where 0 <= it < max_games
@@ -53,7 +53,7 @@ pub StudyError is Shown {
     match self {
       :too_few_games => "a study needs at least 1 game"
       :game_over => "a game that's over can't be studied"
-      :too_many_games => "a study has seeds for at most {max_games.with_commas()} games"
+      :too_many_games => "a study can have at most {max_games.with_commas()} games"
     }
   }
 }
@@ -133,8 +133,9 @@ fn is_late(game: Game) -> Bool {
   2 * Int(max(game.store(:south), game.store(:north))) > game.board.total
 }
 
+// Only 64 bits of an opponent's seed count. The study's seed takes the upper 32.
 fn opponent_seed(study_seed: u32, number: GameNumber, player: Player) -> u64 {
-  2 * (u64(study_seed) * max_games + u64(number)) + u64(Int(player))
+  u64(study_seed) * (1 << 32) + 2 * u64(number) + u64(Int(player))
 }
 
 fn StudyPlan.strength(self, entrant: Entrant) -> Strength {

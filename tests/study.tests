@@ -1,6 +1,6 @@
 import sowing {
-  Endings, Game, Lengths, Outcome, Position, Rules, Share, Strength, StudyPlan, Tally, casual,
-  study,
+  Endings, Game, Lengths, Outcome, Position, Rules, Share, Strength, StudyError, StudyPlan, Tally,
+  casual, study,
 }
 
 import ../checks/invented
@@ -126,16 +126,14 @@ test "a study is refused for too few games, or else for a game that's over" {
   expect study(over, casual_games(1)) fails :game_over
 }
 
-test "a study is refused if there aren't enough seeds for its opponents" {
-  plan = casual_games(each((1 << 31) + 1, Int.max_value()))
+test "a study of more than a million games is refused, unless its game is over" {
+  plan = casual_games(each(1_000_000_000, 1_000_001, 1 << 31, (1 << 31) + 1, Int.max_value()))
   expect study(Game(sowing.kalah), plan) fails :too_many_games
   expect study(Game(Rules { seeds: :each(0) }), plan) fails :game_over
 }
 
-test "a study of a billion games is refused, and the program goes on" {
-  plan = casual_games(each(1_000_000_000, 1 << 31, 1_000_001))
-  expect study(Game(sowing.kalah), plan) fails :too_many_games
-  expect study(Game(Rules { seeds: :each(0) }), plan) fails :game_over
+test "the refusal of too many games gives the limit" {
+  expect "{StudyError.too_many_games}" == "a study can have at most 1,000,000 games"
 }
 
 test "it takes 381 draws to find a game even" {
