@@ -44,12 +44,14 @@ None.
 - A chain of captures stops at the end of the row that it began in, and at an empty pit.
 - With `spares_last_seeds`, the move is still legal. Nothing is captured while the other row is empty.
 - A capture or a store ends a relay. At `max_relays`, the last seed stays where it fell.
-- With `must_feed`, it's the move's first sowing that has to reach the empty row. A player who can't
-  reach it is stuck.
+- With `must_feed`, a move feeds if its first sowing reaches the empty row, even if it then captures
+  all that it fed. A player who can't reach that row is stuck.
 - A pass isn't a move, so it doesn't count toward `max_quiet_moves`, and a whole relay counts once.
 - A game that's cut off is scored like any other, leftovers included.
 - The default cut-off is 100 quiet moves on every board.
 - A `target` above the number of seeds is accepted, and is never reached.
+- A `target` never stops a move partway. The move is finished first, with its relays and captures,
+  and then the game ends.
 - When a store reaches `target`, the seeds in the pits don't count. The scores still decide who has
   won, so the player who reached it may lose.
 - If a game ends for several reasons at once, its outcome gives the first of: the target, an empty

@@ -33,6 +33,10 @@ fn main() {
 }
 ```
 
+**The times on this page are for a built program.** To get them, build yours and run the result, as
+in `stet build main.stet -o tmp/main && tmp/main`. `stet run` doesn't optimize, and can take 40
+times as long.
+
 To play against it yourself, run `stet build demo/main.stet -o tmp/demo && tmp/demo` in this folder.
 
 | Call | What it does |
@@ -61,7 +65,7 @@ opponent may still gamble for a win.
 
 ## Is it fair?
 A study plays a game to its end many times, from any position, on all cores. Each game has two new
-opponents. This one studies the demo's game, and takes about half a second:
+opponents. This one studies the demo's game, and takes about half a second once it's built:
 
 ```stet
 import games/sowing { Capture, Game, Rules, StudyPlan, casual }
@@ -170,7 +174,7 @@ mover's pits, and drops its seeds one by one into the holes that follow. `sowing
 | `extra_turn_in_store` | `true`, for another turn after ending in your own store, or `false` |
 | `extra_turn_on_capture` | `false` or `true` |
 | `ending` | `:either_row_empty`, `:mover_stuck`, or `:both_stuck`, where a player with no move passes |
-| `target` | `none`, or the count in a store that ends the game at once |
+| `target` | `none`, or the count in a store that ends the game, once the move is finished |
 | `max_quiet_moves` | 100, or from 1 to 255. A game is cut off after this many moves in a row that store no seed |
 | `leftovers` | Seeds left in a row go `:to_owner`, `:to_other` or `:to_last_mover`, or are `:uncounted` |
 | `goal` | `:most_seeds` or `:fewest_seeds` in your store |
@@ -193,6 +197,12 @@ legal or when a game ends, so it doesn't count toward a `target`. Its `points` i
 
 A `:between(low, high)` whose `low` is above its `high`, or whose `high` is 0, could never capture,
 so `Game` and `Game.at` refuse it with `:empty_capture_range`.
+
+With `must_feed`, a move feeds the other player if its first sowing reaches their empty row, even if
+it then captures all that it fed. To prevent that capture, set `spares_last_seeds`.
+
+A `target` never stops a move partway. The move is finished first, with its relays and captures, and
+then the game ends, so a store may finish well above the target.
 
 A `target` above the number of seeds is accepted, but it's never reached, so the game ends in one of
 the other ways. Oware with 2 seeds in each pit is such a game.

@@ -93,6 +93,28 @@ test "reaching the target ends the game with the seeds where they are" {
   }
 }
 
+test "a move that captures all that it has fed still feeds, and may leave the other player stuck" {
+  capture = Capture { row: :other, takes: :landing, needs_facing_seeds: false }
+  rules = Rules { must_feed: true, ending: :mover_stuck, capture }
+  position = Position {
+    south: [0, 0, 0, 0, 5, 2],
+    north: List.filled(6, 0),
+    south_store: 20,
+    north_store: 21,
+  }
+
+  var game = Game.at(rules, position)
+  expect game.legal_moves() == [4, 5]
+  game.play(5)
+  expect stores(game) == (27, 21)
+  expect game.outcome()?.reason == :stuck and game.outcome()?.winner == :south
+
+  var spared =
+    Game.at(Rules { ..rules, capture: Capture { ..capture, spares_last_seeds: true } }, position)
+  spared.play(5)
+  expect spared.turn() == :north
+}
+
 test "a game that goes round in circles is cut off" {
   rules = Rules { sown_stores: :neither, capture: none, ending: :both_stuck, max_quiet_moves: 255 }
   var game = played(rules, [1], [1], List.filled(254, 0))

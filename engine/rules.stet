@@ -13,7 +13,8 @@ pub data Rules {
   // In a relay, a last seed that falls among others and captures nothing is picked up with them,
   // and they're sown onward. Some relays would go on forever, so a move has at most this many.
   max_relays: u8 = 0,
-  // Whether a player has to sow into the other's row when that row is empty.
+  // Whether a player has to sow into the other's row when that row is empty. The move may then
+  // capture what it has fed.
   must_feed: Bool = false,
 
   capture: Capture? = Capture {},
@@ -23,7 +24,8 @@ pub data Rules {
   extra_turn_on_capture: Bool = false,
 
   ending: Ending = :either_row_empty,
-  // The game stops as soon as a store has this many seeds, and those in the pits don't count.
+  // The game ends once a finished move leaves this many seeds in a store, and those in the pits
+  // don't count.
   target: Limit? = none,
   // Some games would go on forever, so one ends after this many moves in a row that store no seed.
   max_quiet_moves: Limit = 100,

@@ -76,6 +76,11 @@ test "a bonus doesn't count toward the target, and reaching that may only draw" 
   expect outcome?.reason == :target_reached and figures(outcome) == ((1, 0), (1, 1), none)
 }
 
+test "a move relays on past the target, far enough to beat a bonus" {
+  outcome = after(Game(Rules { ..sowing.congkak, target: 1, bonus: for_north(5) }), 0).outcome()
+  expect outcome?.reason == :target_reached and figures(outcome) == ((10, 0), (10, 5), :south)
+}
+
 test "the opponent plays for the margin that it needs" (seed: u64) {
   game = Game(Rules {
     pits_per_side: 3,
