@@ -44,8 +44,8 @@ None.
 - A chain of captures stops at the end of the row that it began in, and at an empty pit.
 - With `spares_last_seeds`, the move is still legal. Nothing is captured while the other row is empty.
 - A capture or a store ends a relay. At `max_relays`, the last seed stays where it fell.
-- With `must_feed`, a move feeds if its first sowing reaches the empty row, even if it then captures
-  all that it fed. A player who can't reach that row is stuck.
+- With `must_feed`, a move feeds if its first sowing reaches the empty row, even if it then
+  captures all that it fed. A player who can't reach that row is stuck.
 - A pass isn't a move, so it doesn't count toward `max_quiet_moves`, and a whole relay counts once.
 - A game that's cut off is scored like any other, leftovers included.
 - The default cut-off is 100 quiet moves on every board.

@@ -275,8 +275,8 @@ tables above say is only tested.
 - From the same final stores, giving a player a bonus or raising theirs never makes their result
   worse, and a bonus of 0 gives the same winner as none.
 
-**The opponent.** That its moves are good, that its sure wins, draws and losses are true, and that it
-goes on to win after a sure win, is only tested.
+**The opponent.** That its moves are good, that its sure wins, draws and losses are true, and that
+it goes on to win after a sure win, is only tested.
 - `choose` and `advise` end and never panic, at any strength.
 - `choose` only picks a legal move, and has one whenever the game isn't over.
 - If `advise` calls any move a sure win, it lists a sure win first.

@@ -296,7 +296,8 @@ internal fn Tree.winning_positions(self) -> Map<List<u8>, List<Node<Int>>> {
   claim never panics
   claim every _, nodes in result { are_counted(nodes) }
 
-  // Links only lead away from the root, so one pass follows them all.
+  // Links only lead away from the root, so one pass follows them all. A move that ends the game has
+  // the root for its fork, which is marked already.
   var found = Map<List<u8>, List<Node<Int>>>(), is_on_the_way = List.filled(@forks.size, false)
   is_on_the_way[root] = true
   for at, fork in @forks {
