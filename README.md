@@ -311,7 +311,7 @@ that imports the package has to repeat these proofs.
 - The advice is right, and `choose` plays its first move. The proofs don't follow a playout's points
   or a verdict up the tree, or check that a line's verdict goes by its final scores, or that each
   rating is given to its own pit.
-  - The search gives just the same advice as a plain one, in checks/plain_search.stet, that keeps a
+  - The search gives just the same advice as a plain one, in test/support/plain_search.stet, that keeps a
     `Game` for each position and plays each playout alone and to its end. They're compared in 10,000
     invented games, with any sure win followed to the end, and the trial's games are compared with a
     record.
@@ -327,7 +327,7 @@ that imports the package has to repeat these proofs.
   or twice, and for one side or both. Those that come up in 2,000 games of Oware are won too.
 - No pit is favored for its place in the row. Over hundreds of seeds, in 200 invented games at many
   strengths, each move fares as its mirror image does. In 200 more, equal moves fare alike.
-- A study keeps its other promises. checks/plain_study.stet holds the plain rules, which are tried
+- A study keeps its other promises. test/support/plain_study.stet holds the plain rules, which are tried
   on hundreds of studies of invented games.
   - Two new opponents play each record again, move for move, and imposed openings come in rounds.
   - The shares, intervals, lengths, late moves and different games agree with the records.

@@ -7,9 +7,9 @@ import ../engine/batch
 import ../engine/board { max_pits_per_side }
 import ../engine/game { Game }
 import ../engine/opponent { Opponent, Strength }
-import ../engine/compact
-import ./invented
-import ./plain_search { Adviser }
+import ../engine/test_support/versus_plain
+import ../test/support/invented
+import ../test/support/plain_search { Adviser }
 
 const designs = 10_000
 
@@ -23,7 +23,8 @@ fn every_pit_agrees() -> Bool {
     for design in 1000 * pits..1000 * pits + if pits <= 17 { 200 } else { 4 } {
       game = invented.on_board(u64(design), pits, :unbounded)
       var rng = random.stream(design, 1)
-      if not (compact.moves_agree(game, edit rng) and compact.lanes_agree(game, edit rng)) {
+      if not (versus_plain.moves_agree(game, edit rng)
+          and versus_plain.lanes_agree(game, edit rng)) {
         Log.line("the pits differ in design {design}")
         return false
       }

@@ -2,8 +2,8 @@
 // prints their reports and records, so that runs on different numbers of cores can be compared.
 import sowing { Bonus, Capture, Game, Report, Rules, Strength, StudyPlan, beginner, casual, study }
 
-import ./invented
-import ./plain_study
+import ../test/support/invented
+import ../test/support/plain_study
 
 // The demo's game.
 const evens: Rules = Rules {

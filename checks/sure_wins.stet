@@ -3,8 +3,8 @@ import parallel
 import random
 import sowing { Game, Opponent, Player, Position, Strength, casual, kalah, oware, strong }
 
-import ./follow_through { Habits }
-import ./invented
+import ../test/support/follow_through { Habits }
+import ../test/support/invented
 
 const designs = 4000
 

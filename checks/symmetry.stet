@@ -1,13 +1,11 @@
 // Counts how the opponent treats each pit over many seeds, in invented games and at many strengths.
 // It judges only what a caller sees. The seeds are fixed, so the counts never vary.
 import random
-import sowing { StudyPlan }
+import sowing {
+  Bonus, Direction, Game, Goal, Opponent, Player, Position, Rules, Strength, StudyPlan,
+}
 
-import ../engine/board { Player }
-import ../engine/game { Game, Position }
-import ../engine/opponent { Opponent, Strength }
-import ../engine/rules { Bonus, Direction, Goal, Rules }
-import ./invented
+import ../test/support/invented
 
 const designs = 200
 const seeds = 300

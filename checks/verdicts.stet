@@ -2,12 +2,10 @@
 // that it gives against a search of every line. It's also asked about a lookalike of each position,
 // where a verdict that it carried over would often be wrong.
 import random
+import sowing { Game, Opponent, Strength, Verdict }
 
-import ../engine/game { Game }
-import ../engine/opponent { Opponent, Strength }
-import ../engine/tree { Verdict }
-import ./invented
-import ./perfect_play { Oracle, is_settled }
+import ../test/support/invented
+import ../test/support/perfect_play { Oracle, is_settled }
 
 const designs = 10_000
 

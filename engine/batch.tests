@@ -1,13 +1,13 @@
 import random
 
-import ./compact
+import ./test_support/versus_plain
 import ./game { Position }
 import ./rules { Bonus, Goal }
-import ../checks/invented
+import ../test/support/invented
 
 fn check_against_plain(design: u64) {
   var rng = random.stream(design, 1)
-  expect compact.lanes_agree(invented.any_game(design, :small), edit rng)
+  expect versus_plain.lanes_agree(invented.any_game(design, :small), edit rng)
 }
 
 test "lanes end as the plain version does, in a fixed set of invented games" {
@@ -21,7 +21,10 @@ test "lanes end as the plain version does, in any invented game" (design: u64) {
 test "lanes end as the plain version does, on each size that has its own code, and the next" {
   pits = each(5..=13)
   var rng = random.new(pits)
-  expect compact.lanes_agree(invented.on_board(u64(10 * pits + each(0..4)), pits, :small), edit rng)
+  expect versus_plain.lanes_agree(
+    invented.on_board(u64(10 * pits + each(0..4)), pits, :small),
+    edit rng,
+  )
 }
 
 test "there's an outcome for each seed, however many there are" {

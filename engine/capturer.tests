@@ -1,8 +1,7 @@
 import ./board { Board }
 import ./lanes { lane_count }
-import ./layout { as_seen_by }
 import ./move
-import ./ring { Boards, Ring }
+import ./ring { Boards, Ring, as_seen_by }
 import ./rules { CaptureRow, Counts, Prize, Rules }
 
 const width = 3

@@ -1,4 +1,4 @@
-import ../checks/invented
+import ../test/support/invented
 import ./rules { Capture, Counts, Ending }
 
 fn played(rules: Rules, south: [Int], north: [Int], pits: [Int]) -> Game {

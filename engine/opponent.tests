@@ -1,6 +1,6 @@
-import ../checks/invented
-import ../checks/perfect_play { Oracle }
-import ../checks/plain_search { Adviser }
+import ../test/support/invented
+import ../test/support/perfect_play { Oracle }
+import ../test/support/plain_search { Adviser }
 import ./game { Position }
 import ./rules { Ending, Goal, Rules, Seeds }
 

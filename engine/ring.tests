@@ -1,9 +1,19 @@
 import ./board { Board, Player }
 import ./lanes { lane_count, lanes_where }
-import ./layout { as_seen_by }
 import ./move
 import ./pits { any_width }
 import ./rules { Direction, SownStores }
+
+// A board's counts, in the order that `Boards.load` takes.
+pub fn as_seen_by(board: Board, mover: Player, direction: Direction) -> List<u8> {
+  var counts = List<u8>()
+  for owner in [mover, mover.other] {
+    row = board.row(owner)
+    counts.append(if direction.is_clockwise_for(mover) { row.reversed() } else { copy row })
+  }
+
+  counts + [board.seeds(:store(mover)), board.seeds(:store(mover.other))]
+}
 
 test "laps are counted exactly, for every handful and every ring" {
   skips_origin = each(false, true)

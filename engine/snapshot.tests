@@ -1,11 +1,11 @@
 import random
 
-import ./compact
-import ../checks/invented { Scale }
+import ./test_support/versus_plain
+import ../test/support/invented { Scale }
 
 fn check_against_plain(design: u64, scale: Scale) {
   var rng = random.stream(design, 1)
-  expect compact.moves_agree(invented.any_game(design, scale), edit rng)
+  expect versus_plain.moves_agree(invented.any_game(design, scale), edit rng)
 }
 
 test "moves do what the plain ones do, in a fixed set of invented games" {
@@ -27,6 +27,6 @@ test "moves do what the plain ones do, on each size of board up to two chunks" {
   pits = each(1..=30)
   var rng = random.new(pits)
   for design in 10 * pits..10 * pits + 10 {
-    expect compact.moves_agree(invented.on_board(u64(design), pits, :unbounded), edit rng)
+    expect versus_plain.moves_agree(invented.on_board(u64(design), pits, :unbounded), edit rng)
   }
 }

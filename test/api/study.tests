@@ -3,8 +3,8 @@ import sowing {
   casual, study,
 }
 
-import ../checks/invented
-import ../checks/plain_study
+import ../support/invented
+import ../support/plain_study
 
 // Every game is drawn in one move.
 const one_seed_each = Rules { pits_per_side: 1, seeds: :each(1) }

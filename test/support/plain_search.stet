@@ -2,11 +2,7 @@
 // formula afresh, and plays each playout alone and to its end. The tests require the real search
 // to give just the same advice, so the two share no code but their types.
 import random
-
-import ../engine/board { Player }
-import ../engine/game { Game }
-import ../engine/opponent { Advice, Strength }
-import ../engine/tree { Verdict }
+import sowing { Advice, Game, Player, Strength, Verdict }
 
 // `won` is the last search that found a sure win.
 pub type Adviser { strength: Strength, rng: random.Rng, won: Tree? = none }

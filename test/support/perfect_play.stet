@@ -1,7 +1,5 @@
 // Finds a small game's result by trying every line. It shares nothing with either search.
-import ../engine/board { Player }
-import ../engine/game { Game }
-import ../engine/opponent { Advice }
+import sowing { Advice, Game, Player }
 
 // All that can differ between two unfinished games with the same rules.
 type Situation = (List<u8>, Player, u8)

@@ -1,10 +1,8 @@
 // Makes up valid games for the tests, drawing on every rule.
 import random
-
-import ../engine/board { Player }
-import ../engine/game { Game, Position }
-import ../engine/rules {
-  Bonus, Capture, CaptureRow, Counts, Direction, Ending, Goal, Leftovers, Prize, Rules, SownStores,
+import sowing {
+  Bonus, Capture, CaptureRow, Counts, Direction, Ending, Game, Goal, Leftovers, Player, Position,
+  Prize, Rules, SownStores,
 }
 
 // Every line of a `tiny` game can be tried. A `small` one is quick enough for vector code that

@@ -1,3 +1,5 @@
+import sowing { Game, Rules, congkak, kalah, oware, playouts }
+
 // The number of different ways to play the next `depth` moves.
 fn count_lines(position: Game, depth: Int) -> Int {
   if depth == 1 { return position.legal_moves().size }

@@ -1,12 +1,11 @@
-// Compares the search's compact positions and its lanes with the plain version, pit by pit. The
-// unit tests and checks/compare.stet both use these. It's in this folder because it calls functions
-// that are internal to it.
+// Compares the search's snapshots and its lanes with the plain version, pit by pit. It's only for
+// tests, and is under engine/ because it calls functions that are internal to that folder.
 import random
 
-import ./batch { Batch }
-import ./game { Game }
-import ./lanes { lane_count }
-import ./snapshot { Referee, Score }
+import ../batch { Batch }
+import ../game { Game }
+import ../lanes { lane_count }
+import ../snapshot { Referee, Score }
 
 // Plays a game at random in both versions, and compares them after every move.
 pub fn moves_agree(take game: Game, edit rng: random.Rng) -> Bool {

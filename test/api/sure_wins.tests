@@ -1,7 +1,7 @@
 import sowing { Bonus, Game, Opponent, Position, Rules, Strength, casual, kalah }
 
-import ../checks/follow_through { Habits }
-import ../checks/invented
+import ../support/follow_through { Habits }
+import ../support/invented
 
 // North's pit 4 earns another turn, and then only pit 0 wins.
 const narrow_win: Position = Position {

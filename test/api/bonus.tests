@@ -3,7 +3,7 @@ import sowing {
   study,
 }
 
-import ../checks/invented
+import ../support/invented
 
 fn for_south(points: u8) -> Bonus { Bonus { player: :south, points } }
 fn for_north(points: u8) -> Bonus { Bonus { player: :north, points } }
