@@ -8,47 +8,40 @@ import ../engine/board { max_pits_per_side }
 import ../engine/game { Game }
 import ../engine/opponent { Opponent, Strength }
 import ../engine/test_support/versus_plain
+import ../test/support/failure { confirm }
 import ../test/support/invented
 import ../test/support/plain_search { Adviser }
 
 const designs = 10_000
 
-fn main() -> u8 {
-  if every_pit_agrees() and answers_agree() { 0 } else { 1 }
+fn main() {
+  compare_every_pit()
+  compare_answers()
 }
 
 // Tries every size of board, and most of all those that have code of their own.
-fn every_pit_agrees() -> Bool {
+fn compare_every_pit() {
   for pits in 1..=max_pits_per_side {
     for design in 1000 * pits..1000 * pits + if pits <= 17 { 200 } else { 4 } {
       game = invented.on_board(u64(design), pits, :unbounded)
       var rng = random.stream(design, 1)
-      if not (versus_plain.moves_agree(game, edit rng)
-          and versus_plain.lanes_agree(game, edit rng)) {
-        Log.line("the pits differ in design {design}")
-        return false
-      }
+      confirm("the snapshots agree in design {design}", versus_plain.moves_agree(game, edit rng))
+      confirm("the lanes agree in design {design}", versus_plain.lanes_agree(game, edit rng))
     }
   }
-
-  true
 }
 
-fn answers_agree() -> Bool {
+fn compare_answers() {
   var unfinished = 0
   for design in 0..designs {
     var game = invented.any_game(u64(design), :unbounded)
     var rng = random.stream(design, 1)
     seeds = List.filled_by(70, _ => u32.wrap(rng.next()))
-    if batch.playouts(game, seeds) != batch.plain_playouts(game, seeds) {
-      Log.line("the playouts differ in design {design}")
-      return false
-    }
-
-    if not advice_agrees(game, design, edit rng) {
-      Log.line("the advice differs in design {design}")
-      return false
-    }
+    confirm(
+      "the playouts agree in design {design}",
+      batch.playouts(game, seeds) == batch.plain_playouts(game, seeds),
+    )
+    confirm("the advice agrees in design {design}", advice_agrees(game, design, edit rng))
 
     var opponent = Opponent(Strength { playouts: 200 }, design)
     if opponent.choose(game) is some(pit) {
@@ -58,7 +51,7 @@ fn answers_agree() -> Bool {
   }
 
   Console.print("the versions agree in {designs} games, of which {unfinished} weren't over already")
-  unfinished > designs / 2
+  confirm("most of the games aren't over already", unfinished > designs / 2)
 }
 
 // A sure win is followed to the end of the game, against random moves.

@@ -2,15 +2,16 @@
 // advantage. The seeds are fixed, so the counts never vary.
 import sowing { Game, Opponent, Position, Rules, Strength, beginner, casual, oware }
 
-fn main() -> u8 {
-  results = [
-    equal_moves_are_picked_alike(),
-    a_lost_pick_is_replaced_by_any_other(),
-    openings_are_mirrored(),
-    draws_are_mirrored(),
-  ]
+import ../test/support/failure { confirm }
 
-  if results.has(false) { 1 } else { 0 }
+fn main() {
+  confirm("equal moves are picked alike", equal_moves_are_picked_alike())
+  confirm(
+    "a pick that loses at once is replaced by any other",
+    a_lost_pick_is_replaced_by_any_other(),
+  )
+  confirm("openings are picked alike in a mirror", openings_are_mirrored())
+  confirm("Oware is drawn as often as its mirror", draws_are_mirrored())
 }
 
 // South has more than half of the seeds, and so wins every playout, whoever is to move.

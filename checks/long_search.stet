@@ -3,6 +3,8 @@
 // that.
 import sowing { Advice, Game, Opponent, Strength, kalah }
 
+import ../test/support/failure { confirm }
+
 const most_narrow_playouts = 1 << 24
 
 fn advice_by_pit(playouts: Int) -> List<Advice> {
@@ -10,13 +12,15 @@ fn advice_by_pit(playouts: Int) -> List<Advice> {
   opponent.advise(Game(kalah)).sorted_by(move => move.pit)
 }
 
-fn main() -> u8 {
+fn main() {
   (narrow, wide) = (advice_by_pit(most_narrow_playouts), advice_by_pit(most_narrow_playouts + 1))
   var changed = 0
   for index, move in wide { changed += Int(move != narrow[index]) }
   Console.print("{changed} of {wide.size} moves changed")
-  is_right = changed == 1
-    and narrow.sum(move => move.playouts) == most_narrow_playouts
-    and wide.sum(move => move.playouts) == most_narrow_playouts + 1
-  if is_right { 0 } else { 1 }
+  confirm("one more playout changes just one move", changed == 1)
+  confirm(
+    "each search draws on all of its playouts",
+    narrow.sum(move => move.playouts) == most_narrow_playouts
+      and wide.sum(move => move.playouts) == most_narrow_playouts + 1,
+  )
 }

@@ -2,6 +2,8 @@
 // seeds are fixed, so the results never vary.
 import sowing { Game, Opponent, Player, Rules, Strength, beginner, casual, kalah, oware }
 
+import ../test/support/failure { confirm }
+
 const games = 20
 
 const inventions: List<(Text, Rules)> = [
@@ -18,22 +20,18 @@ const ladder: List<Strength> = [
   Strength { playouts: 20_000 },
 ]
 
-fn main() -> u8 {
-  var all_clear = true
+fn main() {
   for (name, rules) in inventions {
     start = Game(rules)
     for rung in 1..ladder.size {
       (stronger, weaker) = (ladder[rung], ladder[rung - 1])
       var score = 0.0
       for number in 0..games { score += play(start, stronger, weaker, number) }
-      Console.print(
-        "{name}: {stronger.playouts} against {weaker.playouts} scores {score} of {games}"
-      )
-      all_clear = all_clear and score >= 0.7 * F64(games)
+      pairing = "{stronger.playouts} playouts against {weaker.playouts}, in {name}"
+      Console.print("{pairing}: {score} of {games}")
+      confirm("the stronger scores 70% with {pairing}", score >= 0.7 * F64(games))
     }
   }
-
-  if all_clear { 0 } else { 1 }
 }
 
 // Returns the stronger player's score. They change sides from one game to the next.

@@ -1,6 +1,8 @@
 // Times playouts and moves, on ordinary boards and on the largest. It fails if a move isn't legal.
 import sowing { Game, Opponent, Rules, congkak, kalah, oware }
 
+import ../test/support/failure { confirm }
+
 const playouts = 100_000
 
 // The plain version is timed on a sample, and its time is scaled up.
@@ -20,7 +22,7 @@ fn main() {
     game = Game(rules)
     var opponent = Opponent(sowing.strong), start = Clock.monotonic()
     pit = opponent.choose(game) else panic("the game has just begun")
-    if not game.is_legal(pit) { panic("the opponent chose an illegal move") }
+    confirm("the opponent's move is legal in {name}", game.is_legal(pit))
     move_ms = lap_ms(edit start)
 
     outcomes = sowing.playouts(game, seeds)
@@ -28,7 +30,7 @@ fn main() {
 
     for seed in 0..plain_sample {
       var alone = copy game
-      if alone.play_out(seeds[seed]) != outcomes[seed] { panic("the playouts differ") }
+      confirm("the playouts agree in {name}", alone.play_out(seeds[seed]) == outcomes[seed])
     }
 
     plain_ms = lap_ms(edit start) * F64(playouts / plain_sample)

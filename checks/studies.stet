@@ -2,6 +2,7 @@
 // prints their reports and records, so that runs on different numbers of cores can be compared.
 import sowing { Bonus, Capture, Game, Report, Rules, Strength, StudyPlan, beginner, casual, study }
 
+import ../test/support/failure { confirm }
 import ../test/support/invented
 import ../test/support/plain_study
 
@@ -13,22 +14,14 @@ const evens: Rules = Rules {
   ending: :both_stuck,
 }
 
-fn main() -> u8 {
-  var all_hold = true
-  for (rule, holds) in [
-    ("skill tells, and gives no finding", skill_tells()),
-    ("the demo's game favors North", evens_favors_north()),
-    ("each opening is as likely to be first", any_opening_comes_first()),
-    ("over 40% of Congkak's moves are late", congkak_drags_on()),
-    ("22 points for North even out Congkak", bonus_evens_congkak()),
-    ("a study can have a million games", largest_study_is_played()),
-    ("studies of invented games are true", invented_studies_are_true()),
-  ] {
-    if not holds { Log.line("this doesn't hold: {rule}") }
-    all_hold = all_hold and holds
-  }
-
-  if all_hold { 0 } else { 1 }
+fn main() {
+  confirm("skill tells, and gives no finding", skill_tells())
+  confirm("the demo's game favors North", evens_favors_north())
+  confirm("each opening is as likely to be first", any_opening_comes_first())
+  confirm("over 40% of Congkak's moves are late", congkak_drags_on())
+  confirm("22 points for North even out Congkak", bonus_evens_congkak())
+  confirm("a study can have a million games", largest_study_is_played())
+  confirm_invented_studies()
 }
 
 fn skill_tells() -> Bool {
@@ -102,7 +95,7 @@ fn largest_study_is_played() -> Bool {
 
 // The first is on the widest board. The others are smaller, since with wide boards, relays and a
 // late cut-off, one game can take minutes.
-fn invented_studies_are_true() -> Bool {
+fn confirm_invented_studies() {
   for design in 0..400 {
     game = if design == 0 {
       Game(Rules { pits_per_side: 126, seeds: :each(1) })
@@ -120,10 +113,8 @@ fn invented_studies_are_true() -> Bool {
       tries_every_opening: design % 4 >= 2,
     }
 
-    if not is_true(game, study(game, plan)) { return false }
+    confirm("the study of design {design} is true", is_true(game, study(game, plan)))
   }
-
-  true
 }
 
 // Prints a report in full, and checks it against the plain rules.

@@ -3,19 +3,17 @@ import parallel
 import random
 import sowing { Game, Opponent, Player, Position, Strength, casual, kalah, oware, strong }
 
+import ../test/support/failure { confirm }
 import ../test/support/follow_through { Habits }
 import ../test/support/invented
 
 const designs = 4000
 
-fn main() -> u8 {
-  results = [
-    every_seed_follows_up(),
-    long_win_is_won(),
-    ordinary_games_are_won(),
-    invented_games_are_won(),
-  ]
-  if results.has(false) { 1 } else { 0 }
+fn main() {
+  confirm("every seed that finds a win in Kalah follows it up", every_seed_follows_up())
+  confirm("a long win in Oware is won", long_win_is_won())
+  confirm("sure wins are won in ordinary games", ordinary_games_are_won())
+  confirm("sure wins are won in every line of invented games", invented_games_are_won())
 }
 
 // North's pit 4 earns another turn, and then only pit 0 wins.

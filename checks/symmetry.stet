@@ -5,14 +5,16 @@ import sowing {
   Bonus, Direction, Game, Goal, Opponent, Player, Position, Rules, Strength, StudyPlan,
 }
 
+import ../test/support/failure { confirm }
 import ../test/support/invented
 
 const designs = 200
 const seeds = 300
 
-fn main() -> u8 {
-  results = [mirrors_agree(), equal_moves_fare_alike(), studies_of_mirrors_agree()]
-  if results.has(false) { 1 } else { 0 }
+fn main() {
+  confirm("each move fares as its mirror image does", mirrors_agree())
+  confirm("equal moves fare alike", equal_moves_fare_alike())
+  confirm("a game and its mirror are studied alike", studies_of_mirrors_agree())
 }
 
 // A move fares in a game as the mirrored move does in that game's mirror.

@@ -4,12 +4,13 @@
 import random
 import sowing { Game, Opponent, Strength, Verdict }
 
+import ../test/support/failure { confirm }
 import ../test/support/invented
 import ../test/support/perfect_play { Oracle, is_settled }
 
 const designs = 10_000
 
-fn main() -> u8 {
+fn main() {
   var verdicts = [0; 3], unsettled = 0
   for design in 0..designs {
     var game = invented.any_game(u64(design), :tiny), oracle = Oracle()
@@ -17,15 +18,11 @@ fn main() -> u8 {
     var rng = random.stream(design, 1)
     while game.turn() is not none {
       advice = opponent.advise(game)
-      if not oracle.confirms(game, advice) {
-        Log.line("the advice is wrong in design {design}")
-        return 1
-      }
-
-      if not is_right_about(opponent, invented.lookalike(game, edit rng)) {
-        Log.line("the advice is wrong in a lookalike of design {design}")
-        return 1
-      }
+      confirm("the advice is right in design {design}", oracle.confirms(game, advice))
+      confirm(
+        "the advice is right in a lookalike of design {design}",
+        is_right_about(opponent, invented.lookalike(game, edit rng)),
+      )
 
       for move in advice {
         if move.verdict is some(verdict) { verdicts[Int(verdict)] += 1 }
@@ -43,7 +40,7 @@ fn main() -> u8 {
   Console.print("{unsettled} positions weren't settled")
 
   // A search that gave no verdicts would never be wrong.
-  if verdicts.all(count => count > designs / 2) { 0 } else { 1 }
+  confirm("each kind of verdict is common", verdicts.all(count => count > designs / 2))
 }
 
 // This asks a copy, so that the opponent's own game goes on undisturbed.
