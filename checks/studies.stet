@@ -5,6 +5,7 @@ import sowing { Bonus, Capture, Game, Report, Rules, Strength, StudyPlan, beginn
 import ../test/support/failure { confirm }
 import ../test/support/invented
 import ../test/support/plain_study
+import ../test/support/samples { casual_games, one_seed_each }
 
 // The demo's game.
 const evens: Rules = Rules {
@@ -45,7 +46,7 @@ fn skill_tells() -> Bool {
 
 fn evens_favors_north() -> Bool {
   game = Game(evens)
-  plan = StudyPlan { first: casual, second: casual, games: 300, seed: 1 }
+  plan = casual_games(300, seed: 1)
   report = study(game, plan)
   is_true(game, report)
     and report.finding == :favors_north
@@ -75,21 +76,19 @@ fn any_opening_comes_first() -> Bool {
 
 fn congkak_drags_on() -> Bool {
   game = Game(sowing.congkak)
-  report = study(game, StudyPlan { first: casual, second: casual, games: 300, seed: 0 })
+  report = study(game, casual_games(300, seed: 0))
   is_true(game, report) and 10 * report.late_moves > 4 * report.total_moves
 }
 
 // South's share is about 80% with no bonus, and 35% if the points are only added afterward.
 fn bonus_evens_congkak() -> Bool {
   game = Game(Rules { ..sowing.congkak, bonus: Bonus { player: :north, points: 22 } })
-  report = study(game, StudyPlan { first: casual, second: casual, games: 300, seed: 2 })
+  report = study(game, casual_games(300, seed: 2))
   is_true(game, report) and report.south_share.low < 0.5 < report.south_share.high
 }
 
-// Every game is drawn in one move.
 fn largest_study_is_played() -> Bool {
-  game = Game(Rules { pits_per_side: 1, seeds: :each(1) })
-  report = study(game, StudyPlan { first: casual, second: casual, games: 1_000_000, seed: 0 })
+  report = study(Game(one_seed_each), casual_games(1_000_000))
   report.records.size == 1_000_000 and report.tally.draws == 1_000_000
 }
 

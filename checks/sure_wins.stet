@@ -6,6 +6,7 @@ import sowing { Game, Opponent, Player, Position, Strength, casual, kalah, oware
 import ../test/support/failure { confirm }
 import ../test/support/follow_through { Habits }
 import ../test/support/invented
+import ../test/support/samples { narrow_win }
 
 const designs = 4000
 
@@ -16,19 +17,10 @@ fn main() {
   confirm("sure wins are won in every line of invented games", invented_games_are_won())
 }
 
-// North's pit 4 earns another turn, and then only pit 0 wins.
 fn every_seed_follows_up() -> Bool {
   var found = 0, followed = 0
   for seed in 0..1000 {
-    var opponent = Opponent(casual, seed)
-    var game = Game.at(kalah, Position {
-      south: [2, 0, 0, 0, 2, 0],
-      north: [4, 0, 0, 0, 2, 10],
-      south_store: 19,
-      north_store: 9,
-      turn: :north,
-    })
-
+    var game = Game.at(kalah, narrow_win), opponent = Opponent(casual, seed)
     best = opponent.advise(game)[0]
     if best.verdict != :win { continue }
     game.play(best.pit)

@@ -1,11 +1,10 @@
 // Counts how the opponent treats each pit over many seeds, in invented games and at many strengths.
 // It judges only what a caller sees. The seeds are fixed, so the counts never vary.
 import random
-import sowing {
-  Bonus, Direction, Game, Goal, Opponent, Player, Position, Rules, Strength, StudyPlan,
-}
+import sowing { Direction, Game, Goal, Opponent, Player, Position, Rules, Strength, StudyPlan }
 
 import ../test/support/failure { confirm }
+import ../test/support/games { position_of }
 import ../test/support/invented
 
 const designs = 200
@@ -24,9 +23,9 @@ fn mirrors_agree() -> Bool {
     var rng = random.stream(design, 1)
     pits = rng.between(2, 18)
     game = invented.on_board(u64(design), pits, :small)
-    mover = game.turn() else continue
+    if game.turn() is none { continue }
     strength = any_strength(edit rng, pits)
-    (tallies, mirrored) = (tally(game, strength), tally(mirror(game, mover), strength))
+    (tallies, mirrored) = (tally(game, strength), tally(mirror(game), strength))
     unfair += Int(game.legal_moves().any(pit => not tallies[pit].is_like(mirrored[pits - 1 - pit])))
     for row in [tallies, mirrored] {
       from_left += row[..pits / 2].sum(pit => pit.played)
@@ -64,7 +63,7 @@ fn studies_of_mirrors_agree() -> Bool {
     var rng = random.stream(design, 3)
     pits = rng.between(2, 5)
     game = invented.on_board(u64(design), pits, :small)
-    mover = game.turn() else continue
+    if game.turn() is none { continue }
     is_opposed = game.rules.direction == :opposed
     first = Strength { playouts: rng.between(1, 8) }
     plan = StudyPlan {
@@ -78,7 +77,7 @@ fn studies_of_mirrors_agree() -> Bool {
     }
 
     results = last_results(game, plan, :south)
-    mirrored = last_results(mirror(game, mover), plan, if is_opposed { :north } else { :south })
+    mirrored = last_results(mirror(game), plan, if is_opposed { :north } else { :south })
     studied += 1
     unfair += Int(game.legal_moves().any(pit => {
       [0, 1, 2].any(points => not are_close(results[pit][points], mirrored[pits - 1 - pit][points]))
@@ -103,29 +102,22 @@ fn last_results(game: Game, plan: StudyPlan, player: Player) -> List<[Int; 3]> {
 }
 
 // The same game in a mirror. With opposed sowing, the players have to change places too.
-fn mirror(game: Game, mover: Player) -> Game {
-  (direction, south, north, turn) = match game.rules.direction {
-    :counterclockwise => (Direction.clockwise, Player.south, Player.north, mover)
-    :clockwise => (Direction.counterclockwise, Player.south, Player.north, mover)
-    :opposed => (Direction.opposed, Player.north, Player.south, mover.other)
+fn mirror(game: Game) -> Game {
+  var rules = game.rules.value, position = position_of(game)
+  position.south.reverse()
+  position.north.reverse()
+  match rules.direction {
+    :counterclockwise => rules.direction = :clockwise
+    :clockwise => rules.direction = :counterclockwise
+    :opposed => {
+      swap(edit position.south, edit position.north)
+      swap(edit position.south_store, edit position.north_store)
+      position.turn = position.turn.other
+      if edit rules.bonus is some(bonus) { bonus.player = bonus.player.other }
+    }
   }
 
-  bonus = game.rules.bonus.map(given => Bonus {
-    ..given,
-    player: if given.player == :south { south } else { north },
-  })
-
-  Game.at(
-    Rules { ..game.rules.value, direction, bonus },
-    Position {
-      south: game.row(south).reversed().map(count => Int(count)),
-      north: game.row(north).reversed().map(count => Int(count)),
-      south_store: game.store(south),
-      north_store: game.store(north),
-      turn,
-      quiet_moves: game.quiet_moves,
-    },
-  )
+  Game.at(rules, position)
 }
 
 // No seed can be stored, so every line has the same result, and its end is too far off to be seen.

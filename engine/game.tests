@@ -1,3 +1,4 @@
+import ../test/support/games { figures }
 import ../test/support/invented
 import ./rules { Capture, Counts, Ending }
 
@@ -25,28 +26,15 @@ test "a refused move changes nothing" {
 
 test "a finished game has no moves" {
   var game = played(Rules {}, [0, 1], [2, 3], [1])
-  expect game.outcome() == Outcome {
-    winner: :north,
-    south: 1,
-    north: 5,
-    south_score: 1,
-    north_score: 5,
-    reason: :row_empty,
-  }
-
+  outcome = game.outcome()
+  expect outcome?.reason == :row_empty and figures(outcome) == ((1, 5), (1, 5), :north)
   expect game.turn() is none and game.legal_moves().is_empty()
   expect game.play(0) fails :game_over
 }
 
 test "a game with no seeds is drawn before it starts" {
-  expect played(Rules {}, [0], [0], []).outcome() == Outcome {
-    winner: none,
-    south: 0,
-    north: 0,
-    south_score: 0,
-    north_score: 0,
-    reason: :row_empty,
-  }
+  outcome = played(Rules {}, [0], [0], []).outcome()
+  expect outcome?.reason == :row_empty and figures(outcome) == ((0, 0), (0, 0), none)
 }
 
 test "an empty row can leave the game going, or make its owner pass" {
@@ -58,14 +46,8 @@ test "an empty row can leave the game going, or make its owner pass" {
 
 test "a player who can't feed the other is stuck" {
   rules = Rules { must_feed: true, ending: each(Ending.mover_stuck, Ending.both_stuck) }
-  expect played(rules, [1, 1], [0, 0], []).outcome() == Outcome {
-    winner: :south,
-    south: 2,
-    north: 0,
-    south_score: 2,
-    north_score: 0,
-    reason: :stuck,
-  }
+  outcome = played(rules, [1, 1], [0, 0], []).outcome()
+  expect outcome?.reason == :stuck and figures(outcome) == ((2, 0), (2, 0), :south)
 }
 
 fn stores(game: Game) -> (u8, u8) { (game.store(:south), game.store(:north)) }
@@ -83,14 +65,8 @@ test "the fewest seeds can win" {
 
 test "reaching the target ends the game with the seeds where they are" {
   expect played(Rules { target: 2 }, [1, 1], [2, 3], [1]).outcome() is none
-  expect played(Rules { target: 1 }, [1, 1], [2, 3], [1]).outcome() == Outcome {
-    winner: :south,
-    south: 1,
-    north: 0,
-    south_score: 1,
-    north_score: 0,
-    reason: :target_reached,
-  }
+  outcome = played(Rules { target: 1 }, [1, 1], [2, 3], [1]).outcome()
+  expect outcome?.reason == :target_reached and figures(outcome) == ((1, 0), (1, 0), :south)
 }
 
 test "a move that captures all that it has fed still feeds, and may leave the other player stuck" {
@@ -136,14 +112,8 @@ test "a game can be set up in any position" {
   expect game.turn() == :north and game.legal_moves() == [1] and stores(game) == (0, 5)
 
   stale = Position { south: [1, 0], north: [0, 7], quiet_moves: 255 }
-  expect Game.at(eight_seeds, stale).outcome() == Outcome {
-    winner: :north,
-    south: 1,
-    north: 7,
-    south_score: 1,
-    north_score: 7,
-    reason: :cut_off,
-  }
+  outcome = Game.at(eight_seeds, stale).outcome()
+  expect outcome?.reason == :cut_off and figures(outcome) == ((1, 7), (1, 7), :north)
 }
 
 test "a position can't create or lose seeds" {

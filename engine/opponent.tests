@@ -1,3 +1,4 @@
+import ../test/support/games { after }
 import ../test/support/invented
 import ../test/support/perfect_play { Oracle }
 import ../test/support/plain_search { Adviser }
@@ -171,12 +172,6 @@ fn minimax(game: Game) -> Int {
 
   results = game.legal_moves().map(pit => minimax(after(game, pit)))
   (if game.turn() == :south { results.max() } else { results.min() }) else panic("there's a move")
-}
-
-fn after(game: Game, pit: Int) -> Game {
-  var next = copy game
-  next.play(pit) catch _ { panic("the move is legal") }
-  next
 }
 
 test "it plays a tiny game perfectly, and its verdicts are true" {

@@ -3,26 +3,14 @@ import sowing {
   study,
 }
 
+import ../support/games { after, figures }
 import ../support/invented
+import ../support/samples { casual_games, first_to_store, one_seed_each }
 
 fn for_south(points: u8) -> Bonus { Bonus { player: :south, points } }
 fn for_north(points: u8) -> Bonus { Bonus { player: :north, points } }
 
-// An outcome's stores, scores and winner, with South first in each pair.
-fn figures(outcome: Outcome?) -> ((Int, Int), (Int, Int), Player?) {
-  Outcome { south, north, south_score, north_score, winner, .. } =
-    outcome else panic("the game isn't over")
-  ((south, north), (south_score, north_score), winner)
-}
-
-fn after(game: Game, pit: Int) -> Game {
-  var next = copy game
-  next.play(pit)
-  next
-}
-
-// The only move ends the game, with a seed in each store.
-fn one_seed_each(bonus: Bonus?) -> Game { Game(Rules { pits_per_side: 1, seeds: :each(1), bonus }) }
+fn with_bonus(rules: Rules, bonus: Bonus?) -> Game { Game(Rules { ..rules, bonus }) }
 
 // It's over at once, with stores of 26 and 22.
 fn finished(rules: Rules) -> Outcome? {
@@ -34,19 +22,17 @@ fn finished(rules: Rules) -> Outcome? {
   }).outcome()
 }
 
-// The first seed to be stored ends the game.
-fn first_to_store(bonus: Bonus) -> Game {
-  Game(Rules { pits_per_side: 3, seeds: :each(1), capture: none, target: 1, bonus })
-}
-
 test "there's no bonus by default, or in the known games" {
   expect each(Rules {}, sowing.kalah, sowing.oware, sowing.congkak).bonus is none
 }
 
+// Each store ends with one seed.
+fn tied(bonus: Bonus?) -> Outcome? { after(with_bonus(one_seed_each, bonus), 0).outcome() }
+
 test "a bonus of 1 breaks a tie, and one of 0 doesn't" {
-  expect figures(after(one_seed_each(none), 0).outcome()) == ((1, 1), (1, 1), none)
-  expect figures(after(one_seed_each(for_north(0)), 0).outcome()) == ((1, 1), (1, 1), none)
-  expect figures(after(one_seed_each(for_north(1)), 0).outcome()) == ((1, 1), (1, 2), :north)
+  expect figures(tied(none)) == ((1, 1), (1, 1), none)
+  expect figures(tied(for_north(0))) == ((1, 1), (1, 1), none)
+  expect figures(tied(for_north(1))) == ((1, 1), (1, 2), :north)
 }
 
 test "a bonus is added to the store after the leftovers" {
@@ -63,7 +49,7 @@ test "a bonus is taken off where the fewest seeds win, even below 0" {
 }
 
 test "a bonus doesn't count toward the target, and reaching that may only draw" (seed: u64) {
-  game = first_to_store(for_north(1))
+  game = with_bonus(first_to_store, for_north(1))
   expect game.outcome() is none
 
   var opponent = Opponent(casual, seed)
@@ -110,7 +96,7 @@ test "the largest bonus counts in full, beside the most seeds" {
 
 // The start of an invented game, with this bonus in place of any that it had.
 fn invented_with(design: u64, bonus: Bonus?) -> Game {
-  Game(Rules { ..invented.any_game(design, :small).rules.value, bonus })
+  with_bonus(invented.any_game(design, :small).rules.value, bonus)
 }
 
 test "a bonus changes no move and no ending, in any invented game" (design: u64, bonus: Bonus) {
@@ -138,32 +124,27 @@ test "a bonus of 0 changes no playout and no advice, in any invented game" (
   expect opponent.advise(game) == twin.advise(without)
 }
 
-fn casual_games(games: Int, seed: u32) -> StudyPlan {
-  StudyPlan { first: casual, second: casual, games, seed }
-}
-
 test "a study goes by the scores, and its page says who has the bonus" (seed: u32) {
-  report = study(one_seed_each(for_north(1)), casual_games(4, seed))
+  report = study(with_bonus(one_seed_each, for_north(1)), casual_games(4, seed))
   expect report.finding == :favors_north and report.bonus == for_north(1)
   expect "{report}".contains("\nNorth has a bonus of 1 point.\n\nFinding: favors North\n")
 }
 
 test "the page gives a bonus as it was set, whatever the goal" {
-  game =
-    Game(Rules { pits_per_side: 1, seeds: :each(1), goal: each(Goal.all), bonus: for_south(255) })
-  page = "{study(game, casual_games(4, 0))}"
+  game = with_bonus(Rules { ..one_seed_each, goal: each(Goal.all) }, for_south(255))
+  page = "{study(game, casual_games(4))}"
   expect page.contains("\nSouth has a bonus of 255 points.\n\nFinding: favors South\n")
 }
 
 test "a bonus of 0 changes no report and no page" {
-  plan = casual_games(4, 0)
-  report = study(one_seed_each(Bonus { player: each(Player.all), points: 0 }), plan)
-  expect report == study(one_seed_each(none), plan) and not "{report}".contains("bonus")
+  plan = casual_games(4)
+  report = study(with_bonus(one_seed_each, Bonus { player: each(Player.all), points: 0 }), plan)
+  expect report == study(with_bonus(one_seed_each, none), plan) and not "{report}".contains("bonus")
 }
 
 test "a bonus makes no move late" (seed: u32) {
   plan = StudyPlan { ..casual_games(30, seed), tries_every_opening: true }
-  report = study(first_to_store(for_south(1)), plan)
+  report = study(with_bonus(first_to_store, for_south(1)), plan)
   drawn = Tally { south_wins: 0, north_wins: 0, draws: 10 }
   won = Tally { south_wins: 10, north_wins: 0, draws: 0 }
   expect report.openings.map(opening => opening.tally) == [drawn, drawn, won]
@@ -173,6 +154,6 @@ test "a bonus makes no move late" (seed: u32) {
 test "a move is late by the seeds, even if the bonus wins for the other player" {
   rules = Rules { pits_per_side: 1, seeds: :each(3), bonus: for_north(5) }
   game = Game.at(rules, Position { south: [1], north: [1], south_store: 4 })
-  report = study(game, casual_games(1, 0))
+  report = study(game, casual_games(1))
   expect report.late_moves == 1 and report.tally.north_wins == 1
 }

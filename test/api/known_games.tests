@@ -1,16 +1,11 @@
 import sowing { Game, Rules, congkak, kalah, oware, playouts }
 
+import ../support/games { after }
+
 // The number of different ways to play the next `depth` moves.
 fn count_lines(position: Game, depth: Int) -> Int {
   if depth == 1 { return position.legal_moves().size }
-  var lines = 0
-  for pit in position.legal_moves() {
-    var next = copy position
-    next.play(pit)
-    lines += count_lines(next, depth - 1)
-  }
-
-  lines
+  position.legal_moves().sum(pit => count_lines(after(position, pit), depth - 1))
 }
 
 // These are the "perft" counts by which programs for the two games are commonly checked.

@@ -1,13 +1,12 @@
 import sowing {
-  Endings, Game, Lengths, Outcome, Position, Rules, Share, Strength, StudyError, StudyPlan, Tally,
-  casual, study,
+  Endings, Game, Lengths, Position, Rules, Share, Strength, StudyError, StudyPlan, Tally, casual,
+  study,
 }
 
+import ../support/games { figures }
 import ../support/invented
 import ../support/plain_study
-
-// Every game is drawn in one move.
-const one_seed_each = Rules { pits_per_side: 1, seeds: :each(1) }
+import ../support/samples { casual_games, first_to_store, one_seed_each }
 
 // Every game has the same five moves, and ends at 4 to 2.
 const forced = Rules {
@@ -18,14 +17,7 @@ const forced = Rules {
   ending: :both_stuck,
 }
 
-// Whoever plays pit 2 wins.
-const first_to_store = Rules { pits_per_side: 3, seeds: :each(1), capture: none, target: 1 }
-
 const hasty = Strength { playouts: 1 }
-
-fn casual_games(games: Int) -> StudyPlan {
-  StudyPlan { first: casual, second: casual, games, seed: 0 }
-}
 
 fn tally(south_wins: Int, north_wins: Int, draws: Int) -> Tally {
   Tally { south_wins, north_wins, draws }
@@ -114,7 +106,7 @@ test "the order of the openings is drawn from the seed, for each round" {
 test "no opponent's seed is used twice, in one study or in several" {
   game = Game(one_seed_each)
   seeds: List<u32> = [0, 1, 2, 0x7fff_ffff, 0x8000_0000, 0xffff_ffff]
-  reports = seeds.map(seed => study(game, StudyPlan { ..casual_games(50), seed }))
+  reports = seeds.map(seed => study(game, casual_games(50, seed)))
   expect plain_study.seeds_of(reports).size == 600
 }
 
@@ -157,14 +149,7 @@ test "it takes 4 straight wins to find that a game favors a side" {
   expect four.late_moves == 4 and four.total_moves == 20
   for record in four.records {
     expect record.moves.size == 5 and record.late_moves == 1
-    expect record.outcome == Outcome {
-      winner: :south,
-      south: 4,
-      north: 2,
-      south_score: 4,
-      north_score: 2,
-      reason: :stuck,
-    }
+    expect record.outcome.reason == :stuck and figures(record.outcome) == ((4, 2), (4, 2), :south)
   }
 
   losing = study(Game(Rules { ..forced, goal: :fewest_seeds }), casual_games(4))
@@ -173,7 +158,7 @@ test "it takes 4 straight wins to find that a game favors a side" {
 }
 
 test "an opening that's never played has counts of 0 and nothing else" (seed: u32) {
-  report = study(Game(first_to_store), StudyPlan { ..casual_games(30), seed })
+  report = study(Game(first_to_store), casual_games(30, seed))
   expect report.tally == tally(30, 0, 0) and report.finding == :favors_south
   expect report.openings.map(opening => opening.tally)
     == [tally(0, 0, 0), tally(0, 0, 0), tally(30, 0, 0)]

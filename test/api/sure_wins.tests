@@ -1,16 +1,8 @@
-import sowing { Bonus, Game, Opponent, Position, Rules, Strength, casual, kalah }
+import sowing { Bonus, Game, Opponent, Rules, Strength, casual, kalah }
 
 import ../support/follow_through { Habits }
 import ../support/invented
-
-// North's pit 4 earns another turn, and then only pit 0 wins.
-const narrow_win: Position = Position {
-  south: [2, 0, 0, 0, 2, 0],
-  north: [4, 0, 0, 0, 2, 10],
-  south_store: 19,
-  north_store: 9,
-  turn: :north,
-}
+import ../support/samples { narrow_win }
 
 fn sure_win(edit opponent: Opponent, game: Game) -> Int? {
   best = opponent.advise(game)[0]

@@ -2,6 +2,8 @@
 // only what a caller can.
 import sowing { Game, Opponent, Player }
 
+import ./games { after }
+
 // The ways in which a caller may use an opponent during one game.
 pub data Habits {
   // Whether it calls `choose`, or else takes the first move of the advice.
@@ -54,10 +56,4 @@ fn ask(edit opponent: Opponent, game: Game, habits: Habits) -> Int {
 fn would_list_a_sure_win(opponent: Opponent, game: Game) -> Bool {
   var twin = copy opponent
   twin.advise(game)[0].verdict == :win
-}
-
-fn after(game: Game, pit: Int) -> Game {
-  var next = copy game
-  next.play(pit) catch _ { panic("the move is legal") }
-  next
 }

@@ -5,6 +5,8 @@ import sowing {
   Prize, Rules, SownStores,
 }
 
+import ./games { position_of }
+
 // Every line of a `tiny` game can be tried. A `small` one is quick enough for vector code that
 // hasn't been optimized. With `unbounded`, most boards are of an ordinary size, and a few are as
 // wide, as full or as slow as the limits allow.
@@ -30,16 +32,7 @@ pub fn on_board(design: u64, pits: Int, scale: Scale) -> Game {
 
 // A game that differs from this unfinished one in at most one rule, or one part of its position.
 pub fn lookalike(game: Game, edit rng: random.Rng) -> Game {
-  var rules = game.rules.value
-  var position = Position {
-    south: game.row(:south).map(count => Int(count)),
-    north: game.row(:north).map(count => Int(count)),
-    south_store: game.store(:south),
-    north_store: game.store(:north),
-    turn: game.turn() else panic("the game isn't over"),
-    quiet_moves: game.quiet_moves,
-  }
-
+  var rules = game.rules.value, position = position_of(game)
   total = position.south.sum() + position.north.sum() + position.south_store + position.north_store
   other = any_rules(edit rng, rules, total, :tiny)
   match rng.below(18) {

@@ -1,6 +1,8 @@
 // Finds a small game's result by trying every line. It shares nothing with either search.
 import sowing { Advice, Game, Player }
 
+import ./games { after }
+
 // All that can differ between two unfinished games with the same rules.
 type Situation = (List<u8>, Player, u8)
 
@@ -42,10 +44,4 @@ pub fn Oracle.confirms(edit self, game: Game, advice: [Advice]) -> Bool {
 
 pub fn is_settled(advice: [Advice]) -> Bool {
   advice.any(move => move.verdict == :win) or advice.all(move => move.verdict is not none)
-}
-
-fn after(game: Game, pit: Int) -> Game {
-  var next = copy game
-  next.play(pit) catch _ { panic("the move is legal") }
-  next
 }
