@@ -14,6 +14,9 @@ import ../test/support/plain_search { Adviser }
 
 const designs = 10_000
 
+// Most searches are short, since the plain one is slow. The long ones take more playouts to a leaf.
+const playout_ceilings: List<Int> = List.filled(49, 100) + [4000]
+
 fn main() {
   compare_every_pit()
   compare_answers()
@@ -56,7 +59,7 @@ fn compare_answers() {
 
 // A sure win is followed to the end of the game, against random moves.
 fn advice_agrees(start: Game, seed: Int, edit rng: random.Rng) -> Bool {
-  strength = any_strength(edit rng)
+  strength = invented.any_strength(edit rng, playout_ceilings)
   var game = copy start, opponent = Opponent(strength, seed), plain = Adviser(strength, seed)
   loop {
     advice = opponent.advise(game)
@@ -66,14 +69,5 @@ fn advice_agrees(start: Game, seed: Int, edit rng: random.Rng) -> Bool {
     while game.turn() is some(mover) and mover != start.turn() {
       game.play(rng.choice(game.legal_moves()) else panic("an unfinished game has a move"))
     }
-  }
-}
-
-// Most searches are short, since the plain one is slow. The long ones take more playouts to a leaf.
-fn any_strength(edit rng: random.Rng) -> Strength {
-  Strength {
-    playouts: rng.between(1, if rng.below(50) == 0 { 4000 } else { 100 }),
-    exploration: [0.5, 0.5, 0.5, 0.0, 1e-300, 3.0, 1e18, F64.infinity()][rng.below(8)],
-    max_positions: if rng.below(8) == 0 { rng.below(300) } else { 1_000_000 },
   }
 }

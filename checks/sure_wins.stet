@@ -1,7 +1,7 @@
 // Follows opponents from a sure win to the end of the game, which they then have to win.
 import parallel
 import random
-import sowing { Game, Opponent, Player, Position, Strength, casual, kalah, oware, strong }
+import sowing { Game, Opponent, Player, Position, casual, kalah, oware, strong }
 
 import ../test/support/failure { confirm }
 import ../test/support/follow_through { Habits }
@@ -97,12 +97,7 @@ fn invented_games_are_won() -> Bool {
 // One opponent plays a game twice and then another, so it may have an earlier win in mind.
 fn play_invented(design: Int) -> List<Bool> {
   var rng = random.stream(design, 1)
-  strength = Strength {
-    playouts: rng.between(1, [3, 30, 300, 3000][rng.below(4)]),
-    exploration: [0.5, 0.5, 0.0, F64.infinity()][rng.below(4)],
-    max_positions: if rng.below(4) == 0 { rng.below(300) } else { 1_000_000 },
-  }
-
+  strength = invented.any_strength(edit rng, [3, 30, 300, 3000])
   habits = Habits {
     chooses: rng.chance(0.5),
     asks_twice: rng.chance(0.5),

@@ -24,7 +24,7 @@ fn mirrors_agree() -> Bool {
     pits = rng.between(2, 18)
     game = invented.on_board(u64(design), pits, :small)
     if game.turn() is none { continue }
-    strength = any_strength(edit rng, pits)
+    strength = invented.any_strength(edit rng, playout_ceilings(pits))
     (tallies, mirrored) = (tally(game, strength), tally(mirror(game), strength))
     unfair += Int(game.legal_moves().any(pit => not tallies[pit].is_like(mirrored[pits - 1 - pit])))
     for row in [tallies, mirrored] {
@@ -46,7 +46,7 @@ fn equal_moves_fare_alike() -> Bool {
     var rng = random.stream(design, 2)
     pits = if design % 50 == 0 { 126 } else { rng.between(2, 18) }
     game = decided_game(edit rng, pits)
-    tallies = tally(game, any_strength(edit rng, pits))
+    tallies = tally(game, invented.any_strength(edit rng, playout_ceilings(pits)))
     moves = game.legal_moves().map(pit => tallies[pit])
     unfair += Int(moves.any(move => moves.any(other => not move.is_like(other))))
   }
@@ -149,13 +149,7 @@ fn decided_game(edit rng: random.Rng, pits: Int) -> Game {
 }
 
 // Some searches can't try every move, some have a few playouts to spare, and some grow a tree.
-fn any_strength(edit rng: random.Rng, pits: Int) -> Strength {
-  Strength {
-    playouts: rng.between(1, [1, pits, 3 * pits, 200][rng.below(4)]),
-    exploration: [0.5, 0.5, 0.0, F64.infinity()][rng.below(4)],
-    max_positions: if rng.below(4) == 0 { rng.below(100) } else { 1_000_000 },
-  }
-}
+fn playout_ceilings(pits: Int) -> [Int; 4] { [1, pits, 3 * pits, 200] }
 
 // How many seeds gave each of these to one pit.
 type Tally {

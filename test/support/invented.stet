@@ -1,8 +1,8 @@
-// Makes up valid games for the tests, drawing on every rule.
+// Makes up valid games and strengths for the tests, drawing on every rule and setting.
 import random
 import sowing {
   Bonus, Capture, CaptureRow, Counts, Direction, Ending, Game, Goal, Leftovers, Player, Position,
-  Prize, Rules, SownStores,
+  Prize, Rules, SownStores, Strength,
 }
 
 import ./games { position_of }
@@ -57,6 +57,16 @@ pub fn lookalike(game: Game, edit rng: random.Rng) -> Game {
   }
 
   Game.at(rules, position)
+}
+
+// It has from 1 playout up to one of these ceilings, which are equally likely.
+pub fn any_strength(edit rng: random.Rng, ceilings: [Int]) -> Strength {
+  (most_playouts, full_tree) = (pick(edit rng, ceilings), pick(edit rng, [100, 300]))
+  Strength {
+    playouts: rng.between(1, most_playouts),
+    exploration: pick(edit rng, [0.5, 0.5, 0.5, 0.0, 1e-300, 3.0, 1e18, F64.infinity()]),
+    max_positions: if rng.below(4) == 0 { rng.below(full_tree) } else { 1_000_000 },
+  }
 }
 
 fn game_of_size(edit rng: random.Rng, pits: Int, total: Int, scale: Scale) -> Game {
