@@ -1,4 +1,4 @@
-import ../test/support/games { figures }
+import ../test/support/games { after, figures }
 import ../test/support/invented
 import ./rules { Capture, Counts, Ending }
 
@@ -114,6 +114,72 @@ test "a game can be set up in any position" {
   stale = Position { south: [1, 0], north: [0, 7], quiet_moves: 255 }
   outcome = Game.at(eight_seeds, stale).outcome()
   expect outcome?.reason == :cut_off and figures(outcome) == ((1, 7), (1, 7), :north)
+}
+
+fn played_from(rules: Rules, position: Position, pit: Int) -> Outcome? {
+  after(Game.at(rules, position), pit).outcome()
+}
+
+test "the target comes before an empty row, and that before the cut-off" {
+  position = Position { south: [0, 1], north: [2, 2], south_store: 3 }
+  by_target = played_from(Rules { ..eight_seeds, target: 4 }, position, 1)
+  expect by_target?.reason == :target_reached and figures(by_target) == ((4, 0), (4, 0), :south)
+
+  by_row = played_from(eight_seeds, position, 1)
+  expect by_row?.reason == :row_empty and figures(by_row) == ((4, 4), (4, 4), none)
+
+  quiet =
+    played_from(Rules { ..eight_seeds, sown_stores: :neither, max_quiet_moves: 1 }, position, 1)
+  expect quiet?.reason == :row_empty and figures(quiet) == ((3, 5), (3, 5), :north)
+}
+
+test "being stuck comes before the cut-off" {
+  rules = Rules { ..eight_seeds, ending: :mover_stuck, max_quiet_moves: 1 }
+  position = Position { south: [1, 1], north: [0, 0], south_store: 3, north_store: 3 }
+  outcome = played_from(rules, position, 0)
+  expect outcome?.reason == :stuck and figures(outcome) == ((5, 3), (5, 3), :south)
+}
+
+test "a game is set up as if the other player had just moved" {
+  position = Position { south: [1, 2], north: [0, 0], south_store: 2, north_store: 3, turn: :north }
+  expect Game.at(Rules { ..eight_seeds, ending: :both_stuck }, position).turn() == :south
+
+  rules = Rules { ..eight_seeds, leftovers: :to_last_mover }
+  expect figures(Game.at(rules, position).outcome()) == ((5, 3), (5, 3), :south)
+  expect figures(Game.at(rules, Position { ..position, turn: :south }).outcome())
+    == ((2, 6), (2, 6), :north)
+}
+
+test "a pass doesn't count toward the cut-off" {
+  var game = Game.at(
+    Rules {
+      pits_per_side: 4,
+      seeds: :each(1),
+      capture: none,
+      ending: :both_stuck,
+      max_quiet_moves: 3,
+    },
+    Position { south: [1, 0, 0, 0], north: [0, 0, 0, 0], south_store: 3, north_store: 4 },
+  )
+
+  for pit in [0, 1, 2] {
+    expect game.turn() == :south
+    game.play(pit)
+  }
+
+  expect game.outcome()?.reason == :cut_off and figures(game.outcome()) == ((4, 4), (4, 4), none)
+}
+
+test "where the last seeds are spared, nothing is captured while the other row is empty" {
+  (spares_last_seeds, row, store) = each((false, [u8(0), 0, 1], 3), (true, [u8(0), 1, 1], 2))
+  capture = Capture { needs_facing_seeds: false, spares_last_seeds }
+  var game = Game.at(
+    Rules { pits_per_side: 3, seeds: :each(1), capture, ending: :both_stuck },
+    Position { south: [1, 0, 1], north: [0, 0, 0], south_store: 2, north_store: 2 },
+  )
+
+  game.play(0)
+  expect game.row(:south) == row and game.store(:south) == store
 }
 
 test "a position can't create or lose seeds" {

@@ -1,3 +1,5 @@
+import sowing { casual }
+
 import ../test/support/games { after }
 import ../test/support/invented
 import ../test/support/perfect_play { Oracle }
@@ -92,6 +94,13 @@ test "the seed decides its choices" {
   var first = Opponent(brief, 7), twin = Opponent(brief, 7), other = Opponent(brief, 8)
   advice = first.advise(game)
   expect twin.advise(game) == advice and other.advise(game) != advice
+}
+
+test "it chooses an only move without a search, which would change its later advice" {
+  forced = Position { south: [0, 0, 0, 0, 0, 4], north: List.filled(6, 4), south_store: 20 }
+  var opponent = Opponent(casual, 3), unused = Opponent(casual, 3)
+  expect opponent.choose(Game.at(Rules {}, forced)) == 5
+  expect opponent.advise(Game(Rules {})) == unused.advise(Game(Rules {}))
 }
 
 test "with one playout it plays at random" {

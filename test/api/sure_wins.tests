@@ -1,4 +1,4 @@
-import sowing { Bonus, Game, Opponent, Rules, Strength, casual, kalah }
+import sowing { Bonus, Game, Opponent, Rules, Strength, casual, kalah, strong }
 
 import ../support/follow_through { Habits }
 import ../support/invented
@@ -50,4 +50,14 @@ test "a sure win is kept in a game that's set up again, even with a bonus of 0" 
   var game = Game.at(Rules { bonus: each(none, Bonus { player: :south, points: 0 }) }, narrow_win)
   game.play(4)
   expect sure_win(edit opponent, game) == 0
+}
+
+test "when a player throws a sure win away, the same opponent finds the other's, and wins it" {
+  var game = Game(Rules { pits_per_side: 3, seeds: :each(2) })
+  var opponent = Opponent(strong, each(0..100))
+  expect sure_win(edit opponent, game) == 1
+  game.play(0)
+  expect game.turn() == :north and sure_win(edit opponent, game) is not none
+  while opponent.choose(game) is some(pit) { game.play(pit) }
+  expect game.outcome()?.winner == :north
 }
