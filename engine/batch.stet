@@ -121,8 +121,8 @@ pub fn Batch.for_winners(game: Game) -> Batch {
   claim identical(result.rules, game.rules.value)
 
   var batch = Batch(game.rules)
-  bonus: Int = game.rules.bonus?.points else 0
-  batch.most_stored = min(batch.most_stored, u8((game.board.total + bonus) / 2))
+  still_in_doubt = u8((game.board.total + batch.scoring.bonus_points()) / 2)
+  batch.most_stored = min(batch.most_stored, still_in_doubt)
   batch
 }
 

@@ -74,7 +74,7 @@ pub fn summarize(start: Game, plan: StudyPlan, take records: List<Record>) -> Re
   second_wins = records.count(record => record.winner() == :second)
   Report {
     plan,
-    bonus: if start.rules.bonus?.points == 0 { none } else { start.rules.bonus },
+    bonus: start.rules.normalized().bonus,
     tally,
     south_share,
     finding: if plan.tries_every_opening { none } else { finding_for(plan, south_share) },

@@ -83,6 +83,11 @@ pub type Goal = most_seeds | fewest_seeds
 // Points for one player, to even out a game. They only count in the final score.
 pub data Bonus { player: Player, points: u8 }
 
+// A bonus of 0 is the same as none, so rules are compared and reported in this form.
+internal fn Rules.normalized(self) -> Rules {
+  Rules { ..self, bonus: if @bonus?.points == 0 { none } else { @bonus } }
+}
+
 // How the stores decide a game. An offset is what's added to a player's store to give their score.
 internal data Scoring { goal: Goal, south_offset: Offset, north_offset: Offset }
 
@@ -98,6 +103,9 @@ internal fn Rules.scoring(self) -> Scoring {
     north_offset: if @bonus?.player == :north { offset } else { 0 },
   }
 }
+
+// The points that one of the players has as a bonus, whichever of them it is.
+internal fn Scoring.bonus_points(self) -> Int { Int(@south_offset - @north_offset).abs() }
 
 pub table Direction.is_clockwise_for(self, player: Player) -> Bool {
   :clockwise | _      => true

@@ -1,7 +1,6 @@
 // A sure win that a search has found, kept for the moves that it still needs. A later search might
 // not find it again.
 import ./game { Game }
-import ./rules { Rules }
 import ./snapshot { Referee }
 import ./tree { Count, Node, Tree, are_counted, untried_move }
 
@@ -23,16 +22,11 @@ pub fn SureWin.first_moves(self, game: Game) -> List<Node<Int>>? {
   claim never panics
   claim if result is some(nodes) { nodes.size == game.legal_moves().size and are_counted(nodes) }
 
-  if not are_alike(@referee.rules, game.rules) { return none }
+  if @referee.rules.normalized() != game.rules.normalized() { return none }
   mover = try game.turn()
   tried = try @positions.get(@referee.snapshot(game)[..@referee.size])
   game.legal_moves().map(pit => {
     hole = @referee.hole_of(mover, pit)
     tried.first_where(node => node.hole == hole) else untried_move(hole)
   })
-}
-
-// Whether they're the same rules, taking a bonus of 0 as none.
-fn are_alike(rules: Rules, other: Rules) -> Bool {
-  Rules { ..rules, bonus: other.bonus } == other and rules.scoring() == other.scoring()
 }
