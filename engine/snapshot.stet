@@ -254,18 +254,19 @@ fn Referee.row_total(self, position: Snapshot, owner: Player) -> Int {
   position[first..first + @pits].sum(count => Int(count))
 }
 
-// The seeds that each player ends a game with.
-pub data Score { south: Int, north: Int }
+// The seeds in each store. A score would also have any bonus.
+pub data Stores { south: Int, north: Int }
 
-pub spec fn Score.is_of(self, as_south_sees_it: View) -> Bool {
+pub spec fn Stores.are_of(self, as_south_sees_it: View) -> Bool {
   @south == as_south_sees_it.own_store
     and @north == as_south_sees_it.other_store
     and 0 <= @south <= 255
     and 0 <= @north <= 255
 }
 
-// Plays a legal move, and returns the score if that ends the game. The position is then of no use.
-internal inline fn Referee.play(self, edit position: Snapshot, hole: u8) -> Score? {
+// Plays a legal move, and returns the final stores if that ends the game. The position is then of
+// no use.
+internal inline fn Referee.play(self, edit position: Snapshot, hole: u8) -> Stores? {
   proved require is_open(@rules, position), is_move(@rules, position, hole)
 
   spec before = standing_in(@rules, old position)
@@ -278,7 +279,7 @@ internal inline fn Referee.play(self, edit position: Snapshot, hole: u8) -> Scor
   claim match next.end_reason(@rules) {
     none => result is none and is_open(@rules, position) and standing_in(@rules, position) == next
     some(reason) =>
-      result is some(score) and score.is_of(next.finish(@rules, before.mover, reason).view)
+      result is some(stores) and stores.are_of(next.finish(@rules, before.mover, reason).view)
   }
 
   spec start = position
@@ -331,7 +332,7 @@ fn Referee.goes_on(self, edit position: Snapshot) -> Bool {
   playable > 0
 }
 
-fn Referee.share_leftovers(self, position: Snapshot, last_mover: Player) -> Score {
+fn Referee.share_leftovers(self, position: Snapshot, last_mover: Player) -> Stores {
   spec standing = standing_in(@rules, position)
 
   claim result.south == standing.store(:south) + standing.leftovers(@rules, last_mover, :south)
@@ -346,14 +347,14 @@ fn Referee.share_leftovers(self, position: Snapshot, last_mover: Player) -> Scor
   }
 
   stores = @stores(position)
-  Score { south: stores.south + to_south, north: stores.north + to_north }
+  Stores { south: stores.south + to_south, north: stores.north + to_north }
 }
 
-inline fn Referee.stores(self, position: Snapshot) -> Score {
+inline fn Referee.stores(self, position: Snapshot) -> Stores {
   claim result.south == position[store_of(@rules, :south)]
     and result.north == position[store_of(@rules, :north)]
 
-  Score { south: position[@sides[0].store], north: position[@sides[1].store] }
+  Stores { south: position[@sides[0].store], north: position[@sides[1].store] }
 }
 
 // Sows a pit, with any relays and captures, and returns whether that earns another turn.

@@ -714,9 +714,10 @@ inline fn Tree.make_move(edit self, fork: Int, node: Int) {
   claim if @leaf_verdict is none { is_open(@referee.rules, @leaf) }
 
   load_position(@referee, @positions, fork, edit @leaf, @games)
-  score = @referee.play(edit @leaf, @nodes[node].hole)
-  @leaf_verdict =
-    score.map(ended => verdict_for(:south, winner(@scoring, u8(ended.south), u8(ended.north))))
+  final_stores = @referee.play(edit @leaf, @nodes[node].hole)
+  @leaf_verdict = final_stores.map(
+    stores => verdict_for(:south, winner(@scoring, u8(stores.south), u8(stores.north)))
+  )
 }
 
 // Gives a walk's last move its verdict, and each earlier move one that follows from that.

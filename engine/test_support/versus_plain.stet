@@ -5,7 +5,7 @@ import random
 import ../batch { Batch }
 import ../game { Game }
 import ../lanes { lane_count }
-import ../snapshot { Referee, Score }
+import ../snapshot { Referee, Stores }
 
 // Plays a game at random in both versions, and compares them after every move.
 pub fn moves_agree(take game: Game, edit rng: random.Rng) -> Bool {
@@ -19,13 +19,13 @@ pub fn moves_agree(take game: Game, edit rng: random.Rng) -> Bool {
     if playable != game.legal_moves().map(pit => referee.hole_of(mover, pit)) { return false }
     pit = any_move(game, edit rng)
     proof snapshot.moves_match(referee, game, position, pit)
-    score = referee.play(edit position, referee.hole_of(mover, pit))
+    stores = referee.play(edit position, referee.hole_of(mover, pit))
     game.play(pit)
-    if score != game.outcome().map(ended => Score { south: ended.south, north: ended.north }) {
+    if stores != game.outcome().map(ended => Stores { south: ended.south, north: ended.north }) {
       return false
     }
 
-    if score is none and position != referee.snapshot(game) { return false }
+    if stores is none and position != referee.snapshot(game) { return false }
   }
 
   true
