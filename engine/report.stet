@@ -8,7 +8,7 @@ import ./board { Player }
 import ./game { Game }
 import ./opponent { Strength }
 import ./rules { Bonus }
-import ./series { Record, StudyPlan }
+import ./series { Record, StudyPlan, max_games }
 import ./share { Finding, Share }
 
 pub data Report {
@@ -59,7 +59,7 @@ pub data Lengths { shortest: Int, median: Int, longest: Int }
 pub fn Tally.games(self) -> Int { @south_wins + @north_wins + @draws }
 
 pub fn summarize(start: Game, plan: StudyPlan, take records: List<Record>) -> Report {
-  require start.turn() is not none, 1 <= records.size <= 1 << 31
+  require start.turn() is not none, 1 <= records.size <= max_games
   require every record in records { 0 <= record.late_moves <= record.moves.size < 1 << 16 }
 
   claim never panics

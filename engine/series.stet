@@ -41,7 +41,7 @@ pub fn Record.winner(self) -> Entrant? {
 
 // A study keeps every record, and running out of memory would end the caller's program. This many
 // games already measure a share to a tenth of a percentage point.
-const max_games = 1_000_000
+internal const max_games = 1_000_000
 
 // Games count from 0.
 type GameNumber = Int where 0 <= it < max_games
