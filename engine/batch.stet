@@ -15,6 +15,7 @@ import ./lanes {
   Mask, Row, add, any_lane, by_lane, equal, everywhere_if, excess, greatest, is_zero, lane_count,
   lanes_where, least, merge, only, select, splat, subtract, toggle, without,
 }
+import ./layout { Layout }
 import ./model { View, is_empty, is_pit }
 import ./pits { Run, any_width }
 import ./ring { Boards, Ring, Spot }
@@ -27,7 +28,7 @@ pub type Batch {
   capturer: Capturer,
   ring: Ring,
   scoring: Scoring,
-  pits: Int,
+  layout: Layout,
   // A row for each byte of a snapshot. Until they're played, games that start alike are only held
   // in the first of their lanes, and `sources` says which that is.
   pub readonly rows: List<Row>,
@@ -39,8 +40,8 @@ pub type Batch {
   // An EndReason's number, once the lane's game has ended.
   reasons: Row = splat(0),
 }
-  claim 1 <= @pits <= max_pits_per_side and @pits == @rules.pits_per_side
-  claim @rows.size == 2 * @pits + 4 and @size <= lane_count
+  claim @layout.pits == @rules.pits_per_side
+  claim @rows.size == snapshot_model.used(@rules) and @size <= lane_count
   claim identical(@ring.rules, @rules) and @capturer.rule == @rules.capture
   claim @scoring == @rules.scoring()
   claim every reason in @reasons { reason < 4 }
@@ -104,12 +105,13 @@ pub fn Batch.new(rules: Rules) -> Batch {
 
   claim identical(result.rules, rules) and result.plays_to_the_end() and result.size == 0
 
+  layout = Layout { pits: rules.pits_per_side }
   Batch {
     capturer: Capturer(rules.capture),
     ring: Ring(rules),
     scoring: rules.scoring(),
-    pits: rules.pits_per_side,
-    rows: List.filled(2 * rules.pits_per_side + 4, splat(0)),
+    layout,
+    rows: List.filled(layout.size(), splat(0)),
     most_stored: if rules.target is some(target) { target - 1 } else { 255 },
     rules,
   }
@@ -158,7 +160,7 @@ pub fn Batch.outcome(self, lane: Int) -> Outcome {
 
   claim @finish(lane).has_outcome(@rules, result)
 
-  (south, north) = (@rows[2 * @pits][lane], @rows[2 * @pits + 1][lane])
+  (south, north) = (@rows[@layout.store(:south)][lane], @rows[@layout.store(:north)][lane])
   score(@scoring, south, north, EndReason.all[@reasons[lane]])
 }
 
@@ -172,7 +174,7 @@ pub inline fn Batch.south_points(self) -> Row {
     }
   }
 
-  (south, north) = (@rows[2 * @pits], @rows[2 * @pits + 1])
+  (south, north) = (@rows[@layout.store(:south)], @rows[@layout.store(:north)])
 
   // The scores are equal when South's store leads by this much.
   even = @scoring.north_offset - @scoring.south_offset
@@ -194,7 +196,7 @@ internal fn Batch.play_out(edit self, seeds: [u32; lane_count]) {
   claim identical(@rules, old @rules) and @size == old @size and @most_stored == old @most_stored
   claim every lane in 0..@size { @has_played(lane, (old self).start(lane), seeds[lane]) }
 
-  match @pits {
+  match @layout.pits {
     6 => @play_out_in<6>(seeds)
     7 => @play_out_in<7>(seeds)
     8 => @play_out_in<8>(seeds)
@@ -207,7 +209,7 @@ internal fn Batch.play_out(edit self, seeds: [u32; lane_count]) {
 }
 
 simd fn Batch.play_out_in<room>(edit self, seeds: [u32; lane_count]) {
-  proved require room == @pits or room == any_width
+  proved require room == @layout.pits or room == any_width
   proved require @is_loaded()
 
   claim terminates
@@ -227,7 +229,7 @@ simd fn Batch.play_out_in<room>(edit self, seeds: [u32; lane_count]) {
   spec stopped = games
   @reasons = games.settle(self)
   games.boards.save(edit @rows)
-  @rows[2 * @pits + 2] = games.quiet_moves
+  @rows[@layout.quiet_moves()] = games.quiet_moves
   prove every lane in 0..@size { @has_played(lane, (old self).start(lane), seeds[lane]) } by {
     column_shows(self, games.boards, lane)
     lane_ends(self, stopped.lane(lane), @finish(lane), expected[lane])
@@ -266,7 +268,7 @@ type Games<room> {
 }
 
 inline fn Games.new(batch: Batch, seeds: [u32; lane_count]) -> Games<room> {
-  proved require room == batch.pits or room == any_width
+  proved require room == batch.layout.pits or room == any_width
 
   claim never panics
   claim result.fits(batch)
@@ -277,13 +279,13 @@ inline fn Games.new(batch: Batch, seeds: [u32; lane_count]) -> Games<room> {
     }
   }
 
-  (size, holes) = (u8(batch.size), 2 * batch.pits + 2)
+  (size, layout) = (u8(batch.size), batch.layout)
   var games = Games<room> {
-    boards: Boards<room>.load(batch.rows[..holes]),
+    boards: Boards<room>.load(batch.rows[..layout.holes()]),
     idle: lanes_where(lane => u8.wrap(lane) >= size),
     dice: Dice(seeds),
-    north_to_move: batch.rows[holes + 1],
-    quiet_moves: batch.rows[holes],
+    north_to_move: batch.rows[layout.turn()],
+    quiet_moves: batch.rows[layout.quiet_moves()],
     playable_before: [splat(0); room],
   }
 

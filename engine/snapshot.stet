@@ -11,17 +11,17 @@ import ./capturer { Capturer }
 import ./game { Game }
 import ./game_model { Standing, choices }
 import ./laps as by_laps
+import ./layout { Layout }
 import ./model { Rows, View, chain_start, emptied, is_empty, is_pit, ring_size }
 import ./move { place_of }
 import ./ring { Ring }
 import ./rules { Capture, Rules }
 import ./snapshot_model {
-  first_pit, goes_backward, hole_at, is_in_row, is_move, is_open, mover_in, pit_hole, place_at,
-  row_in, standing_in, store_of, view_in,
+  first_pit, goes_backward, hole_at, hole_count, is_in_row, is_move, is_open, mover_in, pit_hole,
+  place_at, quiet_byte, row_in, standing_in, store_of, turn_byte, view_in,
 }
 
-// South's pits and then North's, each in the order that South sows them. Then South's store,
-// North's store, the quiet moves, and 255 if North is to move or 0 if South is. The rest is unused.
+// A position's bytes, where its `Layout` puts them. The rest are unused.
 pub type Snapshot = [u8; 256]
 
 // A snapshot is worked on this many bytes at a time, so one vector holds a board of up to 28 pits.
@@ -30,15 +30,14 @@ pub const chunk = 32
 // Applies one set of rules to snapshots. It knows a pit or a store by its index there, its `hole`.
 pub type Referee {
   pub readonly pits: u8,
-  // The bytes of a snapshot that are used.
-  pub readonly size: Int where 6 <= it <= 256,
+  pub readonly layout: Layout,
   // One for each player.
   sides: [Side; 2],
   ring: Ring,
   capturer: Capturer,
   pub readonly rules: Rules,
 }
-  claim 1 <= @pits <= max_pits_per_side and @pits == @rules.pits_per_side and @size == 2 * @pits + 4
+  claim 1 <= @pits <= max_pits_per_side and @pits == @rules.pits_per_side and @layout.pits == @pits
   claim identical(@ring.rules, @rules) and @capturer.rule == @rules.capture
   claim @sides[0].is_for(@rules, :south) and @sides[1].is_for(@rules, :north)
 
@@ -65,7 +64,7 @@ pub fn Referee.new(rules: Rules) -> Referee {
   pits = u8(rules.pits_per_side)
   Referee {
     pits,
-    size: 2 * Int(pits) + 4,
+    layout: Layout { pits },
     sides: [Side(rules, :south), Side(rules, :north)],
     ring: Ring(rules),
     capturer: Capturer(rules.capture),
@@ -79,9 +78,10 @@ fn Side.new(rules: Rules, player: Player) -> Side {
   claim result.is_for(rules, player)
 
   pits = rules.pits_per_side
+  layout = Layout { pits }
   var side = Side {
-    first_pit: u8(Int(player) * pits),
-    store: u8(2 * pits + Int(player)),
+    first_pit: u8(layout.first_pit(player)),
+    store: u8(layout.store(player)),
     goes_backward: player == :north and rules.direction == :opposed,
     route: [0; 512],
     place: [unsown; 256],
@@ -95,10 +95,10 @@ fn Side.new(rules: Rules, player: Player) -> Side {
 
     for pit in 0..pits {
       side.route[size + pit] =
-        u8(Int(owner) * pits + if side.goes_backward { pits - 1 - pit } else { pit })
+        u8(layout.first_pit(owner) + if side.goes_backward { pits - 1 - pit } else { pit })
     }
 
-    side.route[size + pits] = u8(2 * pits + Int(owner))
+    side.route[size + pits] = u8(layout.store(owner))
     size += pits + Int(passed < rules.sown_stores.count())
   }
 
@@ -161,8 +161,8 @@ pub fn Referee.snapshot(self, game: Game) -> Snapshot {
     position[@sides[Int(owner)].store] = game.store(owner)
   }
 
-  position[@size - 2] = game.quiet_moves
-  position[@size - 1] = if game.turn() == :north { 255 } else { 0 }
+  position[@layout.quiet_moves()] = game.quiet_moves
+  position[@layout.turn()] = if game.turn() == :north { 255 } else { 0 }
   proof if identical(game.rules.value, @rules) and game.turn() is not none {
     snapshot_shows(self, game, position)
   }
@@ -185,7 +185,7 @@ pub inline fn Referee.hole_of(self, owner: Player, pit: Int) -> u8 {
 pub inline fn Referee.turn(self, position: Snapshot) -> Player {
   claim result == mover_in(@rules, position)
 
-  if position[@size - 1] == 0 { :south } else { :north }
+  if position[@layout.turn()] == 0 { :south } else { :north }
 }
 
 // Calls `visit` with each of the mover's pits, its hole, and whether it may be played.
@@ -232,7 +232,7 @@ inline fn Referee.has_seeds(self, position: Snapshot, owner: Player) -> Bool {
   }
 
   var found: u32 = 0
-  for at in 0..@size by chunk {
+  for at in 0..@layout.size() by chunk {
     // No bit is set until a chunk has seeds in the owner's row.
     invariant (found == 0)
       == every hole in 0..min(at, 256) { position[hole] == 0 or not is_in_row(@rules, owner, hole) }
@@ -293,11 +293,11 @@ internal inline fn Referee.play(self, edit position: Snapshot, hole: u8) -> Stor
     return stores
   }
 
-  quiet_moves =
-    (position[@size - 2] + 1) * u8((stores.south == stored.south) & (stores.north == stored.north))
+  quiet_moves = (position[@layout.quiet_moves()] + 1)
+    * u8((stores.south == stored.south) & (stores.north == stored.north))
   all_have_seeds = @has_seeds(position, :south) & @has_seeds(position, :north)
-  position[@size - 2] = quiet_moves
-  position[@size - 1] ^= if again { 0 } else { 255 }
+  position[@layout.quiet_moves()] = quiet_moves
+  position[@layout.turn()] ^= if again { 0 } else { 255 }
   spec handed = position
   if quiet_moves < @rules.max_quiet_moves and (all_have_seeds or @goes_on(edit position)) {
     proof game_goes_on(@rules, start, made, handed, position, hole, again)
@@ -319,7 +319,7 @@ fn Referee.goes_on(self, edit position: Snapshot) -> Bool {
 
   if @rules.ending == :either_row_empty { return false }
   if @rules.ending == :both_stuck and not @has_seeds(position, @turn(position)) {
-    position[@size - 1] ^= 255
+    position[@layout.turn()] ^= 255
   }
 
   var playable = 0
@@ -416,7 +416,7 @@ inline fn Referee.sow(self, edit position: Snapshot, mover: Player, origin: u8) 
   refill = if @rules.skips_origin { 0 } else { laps }
   spec rest = position[origin] - laps * @ring.lap
   proof route_leads_on(@rules, side, mover, from, rest)
-  for at in 0..@size by chunk {
+  for at in 0..@layout.size() by chunk {
     invariant every hole in 0..256 {
       position[hole]
         == if hole < at {

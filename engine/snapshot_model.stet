@@ -7,6 +7,12 @@ import ./rules { Rules }
 // The bytes of a snapshot that are used.
 pub spec fn used(rules: Rules) -> Int { 2 * rules.pits_per_side + 4 }
 
+pub spec fn hole_count(rules: Rules) -> Int { used(rules) - 2 }
+
+pub spec fn quiet_byte(rules: Rules) -> Int { used(rules) - 2 }
+
+pub spec fn turn_byte(rules: Rules) -> Int { used(rules) - 1 }
+
 pub spec fn has_room(rules: Rules, bytes: [u8]) -> Bool {
   1 <= rules.pits_per_side <= 126 and bytes.size >= used(rules)
 }
@@ -86,20 +92,20 @@ pub spec fn view_in(rules: Rules, bytes: [u8], mover: Player) -> View {
 pub spec fn mover_in(rules: Rules, bytes: [u8]) -> Player {
   require has_room(rules, bytes)
 
-  if bytes[used(rules) - 1] == 0 { :south } else { :north }
+  if bytes[turn_byte(rules)] == 0 { :south } else { :north }
 }
 
 pub spec fn standing_in(rules: Rules, bytes: [u8]) -> Standing {
   require has_room(rules, bytes)
 
   mover = mover_in(rules, bytes)
-  Standing { view: view_in(rules, bytes, mover), mover, quiet_moves: bytes[used(rules) - 2] }
+  Standing { view: view_in(rules, bytes, mover), mover, quiet_moves: bytes[quiet_byte(rules)] }
 }
 
 // Whether these bytes are a game that isn't over, with just the seeds that its rules start with.
 pub spec fn is_open(rules: Rules, bytes: [u8]) -> Bool {
   has_room(rules, bytes)
-    and (bytes[used(rules) - 1] == 0 or bytes[used(rules) - 1] == 255)
+    and (bytes[turn_byte(rules)] == 0 or bytes[turn_byte(rules)] == 255)
     and standing_in(rules, bytes).goes_on(rules)
     and standing_in(rules, bytes).view.total() == rules.seed_count()
 }
@@ -120,7 +126,7 @@ pub proof fn places_have_holes(rules: Rules, mover: Player, hole: Int) {
 
 pub proof fn view_shows(rules: Rules, bytes: [u8], mover: Player, place: Int) {
   require has_room(rules, bytes), 0 <= place < ring_size(rules)
-  claim 0 <= hole_at(rules, mover, place) < used(rules) - 2
+  claim 0 <= hole_at(rules, mover, place) < hole_count(rules)
   claim view_in(rules, bytes, mover).at(rules, place) == bytes[hole_at(rules, mover, place)]
 }
 
@@ -132,7 +138,7 @@ pub proof fn views_turn(rules: Rules, bytes: [u8], mover: Player) {
 pub proof fn holes_decide_the_view(rules: Rules, a: [u8], b: [u8], mover: Player) {
   require has_room(rules, a),
     has_room(rules, b),
-    every hole in 0..used(rules) - 2 { a[hole] == b[hole] }
+    every hole in 0..hole_count(rules) { a[hole] == b[hole] }
   claim view_in(rules, a, mover) == view_in(rules, b, mover)
 }
 

@@ -24,7 +24,7 @@ pub fn SureWin.first_moves(self, game: Game) -> List<Node<Int>>? {
 
   if @referee.rules.normalized() != game.rules.normalized() { return none }
   mover = try game.turn()
-  tried = try @positions.get(@referee.snapshot(game)[..@referee.size])
+  tried = try @positions.get(@referee.snapshot(game)[..@referee.layout.size()])
   game.legal_moves().map(pit => {
     hole = @referee.hole_of(mover, pit)
     tried.first_where(node => node.hole == hole) else untried_move(hole)

@@ -264,7 +264,7 @@ internal fn Tree.expect_walks(edit self, walks: Int) {
   @forks.reserve(nodes + 1)
 
   // Rounding up lets boards of different sizes use the same memory, one after another.
-  @positions.reserve((nodes + 1) * @referee.size.round_up(chunk))
+  @positions.reserve((nodes + 1) * @referee.layout.size().round_up(chunk))
 }
 
 // Its positions, which are the root and one for each move.
@@ -312,7 +312,7 @@ internal fn Tree.winning_positions(self) -> Map<List<u8>, List<Node<Int>>> {
     }
 
     if is_winners_turn {
-      found[@positions[at * @referee.size..(at + 1) * @referee.size]] = nodes
+      found[@positions[at * @referee.layout.size()..(at + 1) * @referee.layout.size()]] = nodes
     }
   }
 
@@ -670,9 +670,9 @@ inline fn save_position(
   claim holds_games(referee.rules, games + [position], positions)
 
   proof game_is_held(referee.rules, games, positions, fork)
-  spec start = fork * referee.size
-  positions.truncate(fork * referee.size)
-  for at in 0..referee.size by chunk {
+  spec start = fork * referee.layout.size()
+  positions.truncate(fork * referee.layout.size())
+  for at in 0..referee.layout.size() by chunk {
     invariant positions.size == start + at and at <= 256
     invariant positions[..start] == (old positions)[..start]
       and every byte in 0..at { positions[start + byte] == position[byte] }
@@ -697,8 +697,8 @@ inline fn load_position(
     and standing_in(referee.rules, position) == standing_in(referee.rules, games[fork])
 
   proof game_is_held(referee.rules, games, positions, fork)
-  start = fork * referee.size
-  for at in 0..referee.size by chunk {
+  start = fork * referee.layout.size()
+  for at in 0..referee.layout.size() by chunk {
     position[at..at + chunk].copy_from(positions[start + at..start + at + chunk])
   }
 

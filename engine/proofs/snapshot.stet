@@ -29,8 +29,8 @@ proof fn snapshot_shows(referee: Referee, game: Game, position: Snapshot) {
 
   require identical(game.rules.value, rules), game.turn() is not none
   require referee.has_side(position, game, :south), referee.has_side(position, game, :north)
-  require position[referee.size - 2] == game.quiet_moves
-  require position[referee.size - 1] == if game.turn() == :north { 255 } else { 0 }
+  require position[quiet_byte(rules)] == game.quiet_moves
+  require position[turn_byte(rules)] == if game.turn() == :north { 255 } else { 0 }
 
   claim is_open(rules, position) and standing_in(rules, position) == game.standing()
 
@@ -89,7 +89,8 @@ pub proof fn pits_are_counted(rules: Rules, position: Snapshot, pit: Int) {
 
 // Whether the quiet moves and the turn are as they were.
 spec fn Referee.keeps_the_rest(self, before: Snapshot, after: Snapshot) -> Bool {
-  after[@size - 2] == before[@size - 2] and after[@size - 1] == before[@size - 1]
+  after[quiet_byte(@rules)] == before[quiet_byte(@rules)]
+    and after[turn_byte(@rules)] == before[turn_byte(@rules)]
 }
 
 spec fn byte_after(seeds: u8, place: Int, start: u8, span: u8, laps: u8, refill: u8) -> Int {
@@ -158,7 +159,7 @@ proof fn bytes_are_sown(
 
   claim view_in(rules, after, mover) == view.sown(rules, from, view.at(rules, from))
   claim model.landing(rules, from, view.at(rules, from)) == by_laps.place_past(rules, from, rest)
-  claim every hole in 2 * rules.pits_per_side + 2..256 { after[hole] == before[hole] }
+  claim every hole in hole_count(rules)..256 { after[hole] == before[hole] }
 
   (pits, start) = (rules.pits_per_side, u8(from))
   snapshot_model.places_have_holes(rules, mover, origin)
@@ -429,8 +430,7 @@ spec fn is_made(rules: Rules, start: Snapshot, made: Snapshot, hole: Int, again:
 }
 
 spec fn has_holes_of(rules: Rules, a: Snapshot, b: Snapshot) -> Bool {
-  1 <= rules.pits_per_side <= 126
-    and every hole in 0..2 * rules.pits_per_side + 2 { a[hole] == b[hole] }
+  1 <= rules.pits_per_side <= 126 and every hole in 0..hole_count(rules) { a[hole] == b[hole] }
 }
 
 // Whether the quiet moves have been counted, and the turn has changed unless another was earned.
@@ -441,22 +441,23 @@ spec fn is_handed_over(
   handed: Snapshot,
   again: Bool,
 ) -> Bool {
-  stores = 2 * rules.pits_per_side
+  (south, north) = (store_of(rules, :south), store_of(rules, :north))
+  (quiet, turn) = (quiet_byte(rules), turn_byte(rules))
   has_holes_of(rules, handed, made)
-    and handed[stores + 2]
-      == (if made[stores] == start[stores] and made[stores + 1] == start[stores + 1] {
-        start[stores + 2] + 1
+    and handed[quiet]
+      == (if made[south] == start[south] and made[north] == start[north] {
+        start[quiet] + 1
       } else {
         0
       })
-    and handed[stores + 3] == if again { start[stores + 3] } else { 255 - start[stores + 3] }
+    and handed[turn] == if again { start[turn] } else { 255 - start[turn] }
 }
 
 // Whether the turn has changed just if a pass was due.
 spec fn has_passed(rules: Rules, before: Snapshot, after: Snapshot) -> Bool {
-  turn = 2 * rules.pits_per_side + 3
+  turn = turn_byte(rules)
   has_holes_of(rules, after, before)
-    and after[turn - 1] == before[turn - 1]
+    and after[quiet_byte(rules)] == before[quiet_byte(rules)]
     and after[turn]
       == if rules.ending == :both_stuck and is_empty(standing_in(rules, before).view.own) {
         255 - before[turn]
@@ -513,8 +514,7 @@ proof fn turn_is_settled(
 ) {
   require is_made(rules, start, made, hole, again),
     is_handed_over(rules, start, made, handed, again)
-  require has_holes_of(rules, end, handed),
-    end[2 * rules.pits_per_side + 2] == handed[2 * rules.pits_per_side + 2]
+  require has_holes_of(rules, end, handed), end[quiet_byte(rules)] == handed[quiet_byte(rules)]
 
   spec next = next_standing(rules, start, hole)
 
@@ -553,7 +553,7 @@ proof fn game_goes_on(
 ) {
   require is_made(rules, start, made, hole, again),
     is_handed_over(rules, start, made, handed, again)
-  require not has_target(rules, made), handed[2 * rules.pits_per_side + 2] < rules.max_quiet_moves
+  require not has_target(rules, made), handed[quiet_byte(rules)] < rules.max_quiet_moves
   require (all_have_seeds(rules, made) and end == handed)
     or (rules.ending != :either_row_empty
       and has_passed(rules, handed, end)
@@ -578,7 +578,7 @@ proof fn game_ends(
   require is_made(rules, start, made, hole, again),
     is_handed_over(rules, start, made, handed, again)
   require not has_target(rules, made)
-  require (end == handed and handed[2 * rules.pits_per_side + 2] >= rules.max_quiet_moves)
+  require (end == handed and handed[quiet_byte(rules)] >= rules.max_quiet_moves)
     or (end == handed and rules.ending == :either_row_empty and any owner: Player {
       every mover: Player { is_empty(row_in(rules, made, mover, owner)) }
     })

@@ -61,7 +61,7 @@ pub fn lanes_agree(start: Game, edit rng: random.Rng) -> Bool {
       if plain.outcome() != batch.outcome(lane) { return false }
 
       // The last byte is whose turn it is, which a finished game doesn't have.
-      compared = referee.size - 1
+      compared = referee.layout.turn()
       if batch.rows[..compared].map(row => row[lane]) != referee.snapshot(plain)[..compared] {
         return false
       }
