@@ -2,10 +2,10 @@
 
 pub module
 
-import ./engine/batch
 import ./engine/board
 import ./engine/game
 import ./engine/opponent
+import ./engine/playouts
 import ./engine/report
 import ./engine/rules
 import ./engine/series
@@ -61,10 +61,10 @@ pub const strong: Strength = Strength {}
 pub fn playouts(position: Game, seeds: [u32]) -> List<Outcome> {
   claim never panics
   claim terminates
-  claim result == batch.plain_playouts(position, seeds)
+  claim result == playouts.plain_playouts(position, seeds)
   claim every outcome in result { outcome.is_scored_by(position.rules) }
 
-  batch.playouts(position, seeds)
+  playouts.playouts(position, seeds)
 }
 
 // Has new opponents play the plan's games from this position, on all cores, and reports on them.

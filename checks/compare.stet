@@ -3,10 +3,10 @@
 // opponent's advice in each game with the plain search's.
 import random
 
-import ../engine/batch
 import ../engine/board { max_pits_per_side }
 import ../engine/game { Game }
 import ../engine/opponent { Opponent, Strength }
+import ../engine/playouts { plain_playouts, playouts }
 import ../engine/test_support/versus_plain
 import ../test/support/failure { confirm }
 import ../test/support/invented
@@ -42,7 +42,7 @@ fn compare_answers() {
     seeds = List.filled_by(70, _ => u32.wrap(rng.next()))
     confirm(
       "the playouts agree in design {design}",
-      batch.playouts(game, seeds) == batch.plain_playouts(game, seeds),
+      playouts(game, seeds) == plain_playouts(game, seeds),
     )
     confirm("the advice agrees in design {design}", advice_agrees(game, design, edit rng))
 
