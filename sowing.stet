@@ -10,7 +10,7 @@ import ./engine/report
 import ./engine/rules
 import ./engine/series
 import ./engine/share
-import ./engine/tree
+import ./engine/verdict
 
 pub type Rules = rules.Rules
 pub type Seeds = rules.Seeds
@@ -38,7 +38,7 @@ pub type EndReason = game.EndReason
 pub type Opponent = opponent.Opponent
 pub type Strength = opponent.Strength
 pub type Advice = opponent.Advice
-pub type Verdict = tree.Verdict
+pub type Verdict = verdict.Verdict
 
 pub type StudyPlan = series.StudyPlan
 pub type StudyError = series.StudyError

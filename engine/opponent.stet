@@ -2,11 +2,13 @@
 import random
 
 import ./batch { Batch }
+import ./count { Count }
 import ./game { Game }
 import ./game_model
 import ./lanes { lane_count }
 import ./sure_win { SureWin }
-import ./tree { Count, Node, Walk, Tree, Verdict, are_counted }
+import ./tree { Node, Tree, Walk, are_counted }
+import ./verdict { Verdict }
 
 pub data Strength {
   // How many playouts a move may draw on. Time goes up in proportion.

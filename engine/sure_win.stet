@@ -1,8 +1,9 @@
 // A sure win that a search has found, kept for the moves that it still needs. A later search might
 // not find it again.
+import ./count { Count }
 import ./game { Game }
 import ./snapshot { Referee }
-import ./tree { Count, Node, Tree, are_counted, untried_move }
+import ./tree { Node, Tree, are_counted, untried_move }
 
 // It goes by position, so it doesn't matter which turns the opponent is asked about, or how often.
 pub type SureWin { referee: Referee, positions: Map<List<u8>, List<Node<Int>>> }

@@ -8,6 +8,7 @@ part proofs/tree
 import random
 
 import ./board { Player }
+import ./count { Count }
 import ./game { Game, winner }
 import ./game_model { choices }
 import ./model
@@ -15,42 +16,7 @@ import ./promise { Change, best_of, curiosity, hopeless, promise_of, widest_scan
 import ./rules { Rules, Scoring }
 import ./snapshot { Referee, Snapshot, chunk }
 import ./snapshot_model { is_move, is_open, standing_in }
-
-// How a game ends for one player.
-pub table Verdict | points: Int | for_other: Verdict {
-  loss            | 0           | :win
-  draw            | 1           | :draw
-  win             | 2           | :loss
-}
-
-fn verdict_for(player: Player, winner: Player?) -> Verdict {
-  if winner is none { :draw } else if winner == player { :win } else { :loss }
-}
-
-// The type that a tree keeps its counts and indexes in. Most searches can do with a narrow one.
-pub trait Count: Plain {
-  from_int(number: Int) -> Self
-  int(self) -> Int
-
-  // The longest search whose counts and indexes all fit.
-  most_playouts() -> Int
-}
-
-pub u32 is Count {
-  fn from_int(number: Int) -> u32 { u32(number) }
-  fn int(self) -> Int { self }
-
-  // A playout adds at most 126 moves to the tree.
-  fn most_playouts() -> Int { 1 << 24 }
-}
-
-pub Int is Count {
-  fn from_int(number: Int) -> Int { number }
-  fn int(self) -> Int { self }
-
-  // A playout earns at most 2 points.
-  fn most_playouts() -> Int { 1 << 61 }
-}
+import ./verdict { Verdict, verdict_for }
 
 // A move that has been tried, and how its playouts went.
 pub data Node<C: Count> {
