@@ -12,9 +12,10 @@ import ./count { Count }
 import ./game { Game, winner }
 import ./game_model { choices }
 import ./model
+import ./positions { Positions }
 import ./promise { Change, best_of, curiosity, hopeless, promise_of, widest_scan }
 import ./rules { Rules, Scoring }
-import ./snapshot { Referee, Snapshot, chunk }
+import ./snapshot { Referee, Snapshot }
 import ./snapshot_model { is_move, is_open, standing_in }
 import ./verdict { Verdict, verdict_for }
 
@@ -74,8 +75,8 @@ pub type Tree<C: Count> {
   // The last few are spares that `best_of` may read.
   promises: List<F64> = List.filled(widest_scan, hopeless),
   forks: List<Fork<C>> = [],
-  // The used bytes of a snapshot for each fork.
-  positions: List<u8> = [],
+  // One for each fork.
+  positions: Positions,
   // The position where the last walk ended.
   pub readonly leaf: Snapshot,
   // South's result there, if the game is over.
@@ -92,8 +93,7 @@ pub type Tree<C: Count> {
   scoring: Scoring,
   max_size: Size,
 
-  // The rest are only for the proofs. Each fork's position, and the node that leads to it.
-  games: ProofOnly<List<Snapshot>> = proof_only([]),
+  // The rest are only for the proofs. The node that leads to each fork.
   entries: ProofOnly<List<Int>> = proof_only([]),
   // Each move's fork, and each node's place in `moves`.
   owners: ProofOnly<List<Int>> = proof_only([]),
@@ -114,8 +114,8 @@ pub type Tree<C: Count> {
   claim every node in @nodes {
     1 <= node.visits.int() <= @visits and 0 <= node.points.int() <= 2 * @recorded
   }
-  // Each of its positions is a game that isn't over, with all of its seeds.
-  claim @games.size == @forks.size and holds_games(@referee.rules, @games, @positions)
+  // Each fork has a position, which is by the referee's rules.
+  claim @positions.games.size == @forks.size and identical(@positions.rules, @referee.rules)
   // Its links are sound, and only lead away from the root.
   claim @owners.size == @moves.size and @slots.size == @nodes.size
   claim every fork in @forks { fork.fits(@referee.pits, @moves, @promises.size) }
@@ -126,7 +126,7 @@ pub type Tree<C: Count> {
     0 <= @owners[slot] < @forks.size
       and @forks[@owners[slot]].first_move.int() <= slot < @forks[@owners[slot]].end()
       and if move.int() < tried {
-        may_play(@referee.rules, @games[@owners[slot]], move.int())
+        may_play(@referee.rules, @positions.games[@owners[slot]], move.int())
       } else {
         move.int() - tried < @nodes.size and @slots[move.int() - tried] == slot
       }
@@ -134,7 +134,7 @@ pub type Tree<C: Count> {
   claim every number, node in @nodes {
     0 <= @slots[number] < @moves.size
       and @moves[@slots[number]].int() == tried + number
-      and may_play(@referee.rules, @games[@owners[@slots[number]]], node.hole)
+      and may_play(@referee.rules, @positions.games[@owners[@slots[number]]], node.hole)
       and (node.fork.int() == root or @owners[@slots[number]] < node.fork.int() < @forks.size)
   }
   claim every step in @steps { step.fits(@forks, @slots) }
@@ -149,7 +149,7 @@ pub type Tree<C: Count> {
   claim every number, node in @nodes {
     node.verdict is not none
       or number == @unjudged
-      or goes_on_after(@referee.rules, @games[@owners[@slots[number]]], node.hole)
+      or goes_on_after(@referee.rules, @positions.games[@owners[@slots[number]]], node.hole)
   }
   claim @entries.size == @forks.size
   claim every number, node in @nodes {
@@ -204,6 +204,7 @@ internal fn Tree.new(game: Game, exploration: F64, max_size: Size) -> Tree<C> {
   for scale in 1..64 { curiosities[scale] = curiosity(exploration, scale) }
   referee = Referee(game.rules)
   var tree = Tree<C> {
+    positions: Positions(referee),
     leaf: referee.snapshot(game),
     curiosities,
     referee,
@@ -228,9 +229,7 @@ internal fn Tree.expect_walks(edit self, walks: Int) {
   @promises.reserve(nodes)
   @moves.reserve(4 * nodes)
   @forks.reserve(nodes + 1)
-
-  // Rounding up lets boards of different sizes use the same memory, one after another.
-  @positions.reserve((nodes + 1) * @referee.layout.size().round_up(chunk))
+  @positions.reserve(nodes + 1)
 }
 
 // Its positions, which are the root and one for each move.
@@ -278,7 +277,9 @@ internal fn Tree.winning_positions(self) -> Map<List<u8>, List<Node<Int>>> {
     }
 
     if is_winners_turn {
-      found[@positions[at * @referee.layout.size()..(at + 1) * @referee.layout.size()]] = nodes
+      var position = [u8(0); 256]
+      @positions.load(at, edit position)
+      found[position[..@referee.layout.size()]] = nodes
     }
   }
 
@@ -611,8 +612,7 @@ fn Tree.add_fork(edit self) -> Int {
     mover: @referee.turn(@leaf),
   })
 
-  save_position(@referee, edit @positions, @forks.size - 1, @leaf, @games)
-  @games = proof_only(@games + [@leaf])
+  @positions.push(@leaf)
   @entries = proof_only(@entries + [-1])
   proof moves_stay_unsolved(old @moves, @nodes, @moves, @nodes)
   prove is_unsolved(@moves[first], @nodes)
@@ -620,66 +620,16 @@ fn Tree.add_fork(edit self) -> Int {
   @forks.size - 1
 }
 
-// Copying whole chunks is quickest, so the last position is followed by the rest of its last one.
-inline fn save_position(
-  referee: Referee,
-  edit positions: List<u8>,
-  fork: Int,
-  position: Snapshot,
-  games: ProofOnly<List<Snapshot>>,
-) {
-  proved require fork == games.size <= 1 << 48,
-    holds_games(referee.rules, games, positions),
-    is_open(referee.rules, position)
-
-  claim never panics
-  claim holds_games(referee.rules, games + [position], positions)
-
-  proof game_is_held(referee.rules, games, positions, fork)
-  spec start = fork * referee.layout.size()
-  positions.truncate(fork * referee.layout.size())
-  for at in 0..referee.layout.size() by chunk {
-    invariant positions.size == start + at and at <= 256
-    invariant positions[..start] == (old positions)[..start]
-      and every byte in 0..at { positions[start + byte] == position[byte] }
-
-    positions.extend(position[at..at + chunk])
-  }
-
-  proof game_is_added(referee.rules, games, old positions, positions, position)
-}
-
-inline fn load_position(
-  referee: Referee,
-  positions: [u8],
-  fork: Int,
-  edit position: Snapshot,
-  games: ProofOnly<List<Snapshot>>,
-) {
-  proved require 0 <= fork < games.size <= 1 << 48, holds_games(referee.rules, games, positions)
-
-  claim never panics
-  claim is_open(referee.rules, position)
-    and standing_in(referee.rules, position) == standing_in(referee.rules, games[fork])
-
-  proof game_is_held(referee.rules, games, positions, fork)
-  start = fork * referee.layout.size()
-  for at in 0..referee.layout.size() by chunk {
-    position[at..at + chunk].copy_from(positions[start + at..start + at + chunk])
-  }
-
-  proof snapshot_model.used_bytes_decide(referee.rules, position, games[fork])
-}
-
 inline fn Tree.make_move(edit self, fork: Int, node: Int) {
   proved require 0 <= node < @nodes.size, fork == @owners[@slots[node]]
 
   claim terminates
   claim never panics
-  claim (@leaf_verdict is none) == goes_on_after(@referee.rules, @games[fork], @nodes[node].hole)
+  claim (@leaf_verdict is none)
+    == goes_on_after(@referee.rules, @positions.games[fork], @nodes[node].hole)
   claim if @leaf_verdict is none { is_open(@referee.rules, @leaf) }
 
-  load_position(@referee, @positions, fork, edit @leaf, @games)
+  @positions.load(fork, edit @leaf)
   final_stores = @referee.play(edit @leaf, @nodes[node].hole)
   @leaf_verdict = final_stores.map(
     stores => verdict_for(:south, winner(@scoring, u8(stores.south), u8(stores.north)))
