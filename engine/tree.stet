@@ -57,7 +57,7 @@ type Fork<C: Count> {
 // A move is kept as its hole until it's tried, and then as this much more than its node's number.
 const tried = 256
 
-const root = 0
+internal const root = 0
 
 // `index` is the move's place among its fork's.
 type Step<C: Count> { fork: C, node: C, index: u8 }
@@ -253,37 +253,32 @@ internal fn Tree.first_moves(self) -> List<Node<Int>> {
   nodes
 }
 
-// For a tree whose root has a sure win, the moves that were tried in each position where the winner
-// may have to move on the way to it. A position is given as the used bytes of its snapshot.
-internal fn Tree.winning_positions(self) -> Map<List<u8>, List<Node<Int>>> {
-  proved require @root_moves() > 0
+// Forks are numbered from the root, and a move only leads to a later one.
+pub fn Tree.fork_count(self) -> Int { @forks.size }
+
+internal fn Tree.mover_at(self, at: Int) -> Player {
+  proved require 0 <= at < @fork_count()
+
+  @forks[at].mover
+}
+
+internal fn Tree.position_at(self, at: Int) -> Snapshot {
+  proved require 0 <= at < @fork_count()
+
+  var position = [u8(0); 256]
+  @positions.load(at, edit position)
+  position
+}
+
+internal fn Tree.tried_moves(self, at: Int) -> List<Node<Int>> {
+  proved require 0 <= at < @fork_count()
 
   claim never panics
-  claim every _, nodes in result { are_counted(nodes) }
+  claim are_counted(result) and every node in result { 0 <= node.fork < @fork_count() }
 
-  // Links only lead away from the root, so one pass follows them all. A move that ends the game has
-  // the root for its fork, which is marked already.
-  var found = Map<List<u8>, List<Node<Int>>>(), is_on_the_way = List.filled(@forks.size, false)
-  is_on_the_way[root] = true
-  for at, fork in @forks {
-    if not is_on_the_way[at] { continue }
-    nodes = fork.moves_in(@moves)[..fork.count - fork.untried]
-      .map(move => @nodes[move.int() - tried].widened())
-
-    // The game goes on by the winning move, or by any of the loser's, which have all been tried.
-    is_winners_turn = fork.mover == @forks[root].mover
-    for node in nodes {
-      if node.verdict == :win or not is_winners_turn { is_on_the_way[node.fork] = true }
-    }
-
-    if is_winners_turn {
-      var position = [u8(0); 256]
-      @positions.load(at, edit position)
-      found[position[..@referee.layout.size()]] = nodes
-    }
-  }
-
-  found
+  fork = @forks[at]
+  fork.moves_in(@moves)[..fork.count - fork.untried]
+    .map(move => @nodes[move.int() - tried].widened())
 }
 
 inline fn Fork.moves_in(self, moves: [C]) -> [C] {
