@@ -2,8 +2,11 @@
 //
 // It keeps each move's promise, and each position's most promising move. So a walk down the tree
 // only has to follow links, and the arithmetic that prepares for the next walk doesn't hold it up.
+//
+// This file has its shape, and how to read it. tree_walk.stet goes down it, and tree_results.stet
+// comes back up.
 
-part proofs/tree
+part tree_walk, tree_results, proofs/tree
 
 import random
 
@@ -285,426 +288,9 @@ inline fn Fork.moves_in(self, moves: [C]) -> [C] {
   moves[@first_move.int()..@first_move.int() + @count]
 }
 
-// Call this once every walk has been recorded.
-internal fn Tree.forget_walks(edit self) {
-  proved require @unrecorded is none
-
-  @steps.clear()
-}
-
-// Follows the most promising moves down to a leaf, and books some playouts there. It never takes a
-// move that's solved, and a position that isn't solved always has another.
-internal inline fn Tree.descend(edit self, playouts: Int, edit rng: random.Rng) -> Walk {
-  proved require @root_moves() > 0, @is_up_to_date(), not @is_solved
-  proved require 1 <= playouts <= C.most_playouts() - @visits
-
-  claim terminates
-  claim never panics
-  claim @root_moves() == (old self).root_moves() and @visits == old @visits + playouts
-  claim result.from == (old self).step_count() and result.to == @step_count() and @has_walk(result)
-  claim every walk: Walk {
-    if (old self).has_walk(walk) { @has_walk(walk) }
-  }
-
-  claim @unjudged == -1 and @unrecorded == if @leaf_verdict is none { none } else { result }
-  claim if @leaf_verdict is none { is_open(@referee.rules, @leaf) }
-
-  from = @steps.size
-  @visits += playouts
-  var at = root, visits = @visits
-  loop {
-    decreases @forks.size - at
-    invariant @is_walking(old @steps, at) and @has_room_from(at, playouts)
-    invariant @forks[at].has_unsolved_move(@moves, @nodes) and is_linked(@steps, from, @entries, at)
-
-    if @forks[at].scale != visits.bit_width() {
-      if @forks[at].untried > 0 { break }
-      @rescale(at, visits.bit_width())
-    }
-
-    taken = @take_best(at, playouts)
-    visits = @nodes[taken].visits.int()
-    if @nodes[taken].fork.int() == root {
-      @make_move(at, taken)
-      if @size() >= @max_size { return Walk { from, to: @steps.size } }
-
-      at = @add_fork()
-      spec unlinked = @nodes
-      @nodes[taken].fork = C.from_int(at)
-      @entries = proof_only(@entries.with_item_at(at, taken))
-      proof moves_stay_unsolved(@moves, unlinked, @moves, @nodes)
-      break
-    }
-
-    at = @nodes[taken].fork.int()
-  }
-
-  prove 0 <= at < @forks.size
-    and @forks[at].untried > 0
-    and @nodes.size < @visits
-    and @is_walking(old @steps, at)
-    and is_linked(@steps, from, @entries, at)
-  @make_move(at, @take_untried(at, playouts, edit rng))
-  walk = Walk { from, to: @steps.size }
-  if @leaf_verdict is some(verdict) { @solve(walk, verdict) }
-  @unjudged = proof_only(-1)
-  walk
-}
-
-// Books playouts on a fork's best move, and finds which is best after that.
-inline fn Tree.take_best(edit self, at: Int, playouts: Int) -> Int {
-  proved require 0 <= at < @forks.size,
-    @forks[at].scale != 0,
-    playouts >= 1,
-    @has_room_from(at, playouts)
-  proved require @is_up_to_date(), @forks[at].has_unsolved_move(@moves, @nodes)
-
-  claim never panics
-  claim @nodes[result].verdict is none
-  claim @forks.size == (old @forks).size and @root_moves() == (old self).root_moves()
-  claim @has_taken(old @steps, at, result) and @nodes.size == (old @nodes).size
-  claim @has_room_from(at + 1, playouts)
-
-  prove @nodes[@forks[at].best_node.int()].verdict is none by { best_is_unsolved(self, at) }
-  edit fork = @forks[at]
-  (index, first) = (fork.best, fork.first_promise.int())
-  taken = fork.best_node.int()
-  @steps.push(Step<C>.new(at, taken, index))
-  edit node = @nodes[taken]
-  node.visits = C.from_int(node.visits.int() + playouts)
-  promise = promise_of(node.points.int(), node.visits.int(), @curiosities[fork.scale])
-  fork.prefer(
-    best_of(@promises[first..], fork.count, @referee.pits, Change { index, promise }),
-    @moves,
-  )
-  @promises[first + index] = promise
-  proof moves_stay_unsolved(@moves, old @nodes, @moves, @nodes)
-  taken
-}
-
-// Each move is tried once, in a random order, before any is tried again. The moves are kept in that
-// order, so when equal promises go to the first of them, no place in the row is favored.
-inline fn Tree.take_untried(edit self, at: Int, playouts: Int, edit rng: random.Rng) -> Int {
-  proved require 0 <= at < @forks.size,
-    @forks[at].untried > 0,
-    1 <= playouts <= @visits,
-    @nodes.size < @visits
-  proved require @is_up_to_date()
-
-  claim terminates
-  claim never panics
-  claim @unjudged == result
-  claim @forks.size == (old @forks).size and @root_moves() == (old self).root_moves()
-  claim @has_taken(old @steps, at, result)
-
-  (first, untried) = (@forks[at].first_move.int(), @forks[at].untried)
-  index = @forks[at].count - untried
-  drawn = first + index + rng.below(untried)
-  (taken, hole) = (@nodes.size, @moves[drawn])
-  @moves[drawn] = @moves[first + index]
-  @moves[first + index] = C.from_int(tried + taken)
-  @nodes.push(Node {
-    visits: C.from_int(playouts),
-    points: C.from_int(0),
-    fork: C.from_int(root),
-    hole: u8(hole.int()),
-  })
-
-  @steps.push(Step<C>.new(at, taken, index))
-  @forks[at].untried -= 1
-  @slots = proof_only(@slots + [first + index])
-  @unjudged = proof_only(taken)
-  proof moves_stay_unsolved(old @moves, old @nodes, @moves, @nodes)
-  taken
-}
-
-// Works out all of a fork's promises for a new scale.
-inline fn Tree.rescale(edit self, at: Int, scale: Int) {
-  proved require 0 <= at < @forks.size, @forks[at].untried == 0, 1 <= scale < 64
-
-  claim never panics
-  claim @forks.size == (old @forks).size and @root_moves() == (old self).root_moves()
-  claim @forks[at].scale == scale
-  claim @forks[at].first_move.int() == (old @forks)[at].first_move.int()
-    and @forks[at].count == (old @forks)[at].count
-
-  proof sum_bounds(@forks, fork => if fork.scale == 0 { 0 } else { fork.count }, 0, 126)
-  edit fork = @forks[at]
-  if fork.scale == 0 {
-    fork.first_promise = C.from_int(@promises.size - widest_scan)
-    @promises.grow_by(fork.count, hopeless)
-  }
-
-  spec first = fork.first_promise.int()
-  var best = 0, top = hopeless
-  for index in 0..Int(fork.count) {
-    invariant 0 <= best < fork.count and every promise in @promises { promise >= hopeless }
-    invariant if index == 0 {
-      best == 0 and top == hopeless
-    } else {
-      best < index and top == @promises[first + best]
-    }
-
-    invariant every done in 0..index {
-      @promises[first + done] <= top
-        and (@promises[first + done] >= 0.0)
-          == (@nodes[@moves[fork.first_move.int() + done].int() - tried].verdict is none)
-    }
-
-    invariant every other in 0..(old @promises).size {
-      first <= other < first + fork.count or identical(@promises[other], (old @promises)[other])
-    }
-
-    node = @nodes[@moves[fork.first_move.int() + index].int() - tried]
-    promise = node.promise(@curiosities[scale])
-    @promises[fork.first_promise.int() + index] = promise
-    (best, top) = if promise > top { (index, promise) } else { (best, top) }
-  }
-
-  fork.scale = u8(scale)
-  fork.prefer(best, @moves)
-}
-
 inline fn Fork.prefer(edit self, index: Int, moves: [C]) {
   @best = u8(index)
   @best_node = C.from_int(moves[@first_move.int() + index].int() - tried)
-}
-
-// Credits the playouts that a walk booked to each move on its way. `refresh` has to be called
-// before the next walk.
-internal inline fn Tree.record(edit self, walk: Walk, playouts: Int, south_points: Int) {
-  proved require @has_walk(walk), @stale_count <= walk.from
-  proved require 1 <= playouts <= @visits - @recorded, 0 <= south_points <= 2 * playouts
-  proved require @unrecorded is none or @unrecorded == walk
-
-  claim never panics
-  claim @unrecorded is none
-  claim @recorded == old @recorded + playouts and @stale_count <= walk.to
-
-  var points = south_points, stale_count = @stale_count
-  if @stale.size < @steps.size { @stale.grow_to(@steps.size, Step<C>.new(0, 0, 0)) }
-  for left, step in reverse @steps[walk.from..walk.to] {
-    invariant 0 <= points <= 2 * playouts and 0 <= stale_count <= walk.to - left
-    invariant @stale.size >= @steps.size and @nodes.size == (old @nodes).size
-    invariant every at in 0..stale_count {
-      @stale[at].fits(@forks, @slots) and @forks[@stale[at].fork.int()].scale != 0
-    }
-
-    invariant every number, node in @nodes {
-      is_credited = walk.from + left < walk.to
-        and @owners[@slots[number]] >= @steps[walk.from + left].fork.int()
-      identical(node, Node { ..(old @nodes)[number], points: node.points, is_stale: node.is_stale })
-        and 0 <= node.points.int() <= 2 * @recorded + if is_credited { 2 * playouts } else { 0 }
-    }
-
-    invariant every number, node in @nodes {
-      if node.is_stale {
-        passes_through(@stale, 0, stale_count, number)
-      } else {
-        not (old @nodes)[number].is_stale
-      }
-    }
-
-    invariant every at in walk.from + left..walk.to {
-      @forks[@steps[at].fork.int()].scale == 0 or @nodes[@steps[at].node.int()].is_stale
-    }
-
-    fork = @forks[step.fork.int()]
-    edit node = @nodes[step.node.int()]
-    earned = if fork.mover == :south { points } else { 2 * playouts - points }
-    node.points = C.from_int(node.points.int() + earned)
-
-    // Walks share about half of their steps, so a branch here would be hard to predict.
-    @stale[stale_count] = step
-    stale_count += Int((not node.is_stale) & (fork.scale != 0))
-    node.is_stale = fork.scale != 0
-
-    // A player who has a sure draw would take it over a worse move, so that's what earlier moves
-    // are credited with.
-    if fork.has_draw and not node.beats_a_draw() { points = playouts }
-  }
-
-  @stale_count = stale_count
-  @recorded = proof_only(@recorded + playouts)
-  @unrecorded = proof_only(none)
-  proof moves_stay_unsolved(@moves, old @nodes, @moves, @nodes)
-}
-
-// Brings the promises and the best moves up to date with the points that have been recorded.
-internal inline fn Tree.refresh(edit self) {
-  proved require @unrecorded is none
-
-  claim never panics
-  claim @stale_count == 0 and @root_moves() == (old self).root_moves()
-
-  for step in @stale[..@stale_count] {
-    invariant every promise in @promises { promise >= hopeless }
-
-    spec before = @promises
-    edit node = @nodes[step.node.int()]
-    node.is_stale = false
-    fork = @forks[step.fork.int()]
-    @promises[fork.first_promise.int() + step.index] = node.promise(@curiosities[fork.scale])
-    prove every at, other in @forks {
-      at == step.fork.int() or other.prefers_the_best(@promises) == other.prefers_the_best(before)
-    } by {
-      promises_are_kept(other, before, @promises)
-    }
-  }
-
-  proof moves_stay_unsolved(@moves, old @nodes, @moves, @nodes)
-  for done, step in @stale[..@stale_count] {
-    invariant @forks.size == (old @forks).size
-    invariant @forks.sum(fork => if fork.scale == 0 { 0 } else { fork.count })
-      == @promises.size - widest_scan
-    invariant every at, fork in @forks {
-      identical(fork, Fork { ..(old @forks)[at], best: fork.best, best_node: fork.best_node })
-        and fork.fits(@referee.pits, @moves, @promises.size)
-        and (fork.prefers_the_best(@promises) or leaves_from(@stale, done, @stale_count, at))
-    }
-
-    edit fork = @forks[step.fork.int()]
-    fork.prefer(best_of(@promises[fork.first_promise.int()..], fork.count, @referee.pits), @moves)
-  }
-
-  @stale_count = 0
-}
-
-// Makes a fork of the leaf's position, and returns its number.
-fn Tree.add_fork(edit self) -> Int {
-  proved require is_open(@referee.rules, @leaf), @forks.size <= @visits
-
-  claim never panics
-  claim result == (old @forks).size and @forks.size == result + 1 and @forks[..result] == old @forks
-  claim @forks[result].untried == @forks[result].count
-  claim @forks[result].count == choices(@referee.rules, standing_in(@referee.rules, @leaf).view)
-  claim @owners[..(old @owners).size] == old @owners and @entries == old @entries + [-1]
-
-  first = @moves.size
-  var end = first
-  @moves.grow_by(@referee.pits, C.from_int(0))
-  @referee.each_pit(@leaf, (pit, hole, is_playable) => {
-    invariant first <= end <= first + pit
-      and end - first == standing_in(@referee.rules, @leaf).playable_left_of(@referee.rules, pit)
-    invariant @moves.size == first + @referee.pits
-      and every slot in 0..first { @moves[slot] == (old @moves)[slot] }
-    invariant every slot in first..end { may_play(@referee.rules, @leaf, @moves[slot].int()) }
-
-    proof snapshot.pits_are_counted(@referee.rules, @leaf, pit)
-    prove is_playable == is_move(@referee.rules, @leaf, hole)
-    proof unfold may_play(@referee.rules, @leaf, hole)
-    @moves[end] = C.from_int(hole)
-    end += Int(is_playable)
-  })
-
-  @moves.truncate(end)
-  @forks.push(Fork {
-    first_move: C.from_int(first),
-    count: u8(end - first),
-    untried: u8(end - first),
-    first_promise: C.from_int(0),
-    best_node: C.from_int(0),
-    mover: @referee.turn(@leaf),
-  })
-
-  @positions.push(@leaf)
-  @entries = proof_only(@entries + [-1])
-  proof moves_stay_unsolved(old @moves, @nodes, @moves, @nodes)
-  prove is_unsolved(@moves[first], @nodes)
-  @owners = proof_only(@owners + range_list(first, end).map(_ => @forks.size - 1))
-  @forks.size - 1
-}
-
-inline fn Tree.make_move(edit self, fork: Int, node: Int) {
-  proved require 0 <= node < @nodes.size, fork == @owners[@slots[node]]
-
-  claim terminates
-  claim never panics
-  claim (@leaf_verdict is none)
-    == goes_on_after(@referee.rules, @positions.games[fork], @nodes[node].hole)
-  claim if @leaf_verdict is none { is_open(@referee.rules, @leaf) }
-
-  @positions.load(fork, edit @leaf)
-  final_stores = @referee.play(edit @leaf, @nodes[node].hole)
-  @leaf_verdict = final_stores.map(
-    stores => verdict_for(:south, winner(@scoring, u8(stores.south), u8(stores.north)))
-  )
-}
-
-// Gives a walk's last move its verdict, and each earlier move one that follows from that.
-fn Tree.solve(edit self, walk: Walk, for_south: Verdict) {
-  proved require @has_walk(walk), walk.from < walk.to == @steps.size, @unrecorded is none
-  proved require is_linked(
-    @steps[..walk.to - 1],
-    walk.from,
-    @entries,
-    @steps[walk.to - 1].fork.int(),
-  )
-
-  claim never panics
-  claim @unrecorded == walk and @nodes[@steps[walk.to - 1].node.int()].verdict is not none
-  claim @root_moves() == (old self).root_moves()
-
-  var verdict = for_south, chooser = Player.south
-  @unrecorded = proof_only(walk)
-  for left, step in reverse @steps[walk.from..walk.to] {
-    invariant @forks.size == (old @forks).size and @nodes.size == (old @nodes).size
-    invariant @forks.sum(fork => if fork.scale == 0 { 0 } else { fork.count })
-      == @promises.size - widest_scan
-    invariant every at, fork in @forks {
-      identical(fork, Fork { ..(old @forks)[at], has_draw: fork.has_draw })
-    }
-
-    invariant every number, node in @nodes {
-      identical(node, (old @nodes)[number])
-        or (node.verdict is not none
-          and identical(node, Node { ..(old @nodes)[number], verdict: node.verdict })
-          and passes_through(@steps, walk.from, walk.to, number))
-    }
-
-    invariant walk.from + left == walk.to
-      or @nodes[@steps[walk.to - 1].node.int()].verdict is not none
-    invariant every at, fork in @forks {
-      fork.has_unsolved_move(@moves, @nodes)
-        or is_closed(at, @entries, @nodes, @is_solved)
-        or (walk.from + left < walk.to and at == @steps[walk.from + left].fork.int())
-    }
-
-    spec before = @nodes
-
-    // The two are the same player after an extra turn or a pass.
-    mover = @forks[step.fork.int()].mover
-    if mover != chooser { verdict = verdict.for_other }
-    @nodes[step.node.int()].verdict = verdict
-    prove every at, fork in @forks {
-      if at != step.fork.int() and fork.has_unsolved_move(@moves, before) {
-        fork.has_unsolved_move(@moves, @nodes)
-      }
-    } by {
-      other_moves_stay_unsolved(fork, @moves, before, @nodes)
-    }
-
-    if verdict == :draw { @forks[step.fork.int()].has_draw = true }
-    chooser = mover
-    if verdict != :win {
-      verdict = @forks[step.fork.int()].verdict_without_a_win(@moves, @nodes) else return
-    }
-  }
-
-  @is_solved = true
-}
-
-// The result for the player at a fork where no move is known to win, once all of them are solved.
-fn Fork.verdict_without_a_win(self, moves: [C], nodes: [Node<C>]) -> Verdict? {
-  proved require 0 <= @first_move.int(), @end() <= moves.size, @has_untried_last(moves)
-  proved require every move in moves { move.int() - tried < nodes.size }
-
-  claim never panics
-  claim if result is none { @has_unsolved_move(moves, nodes) }
-
-  if @untried > 0 { return none }
-  if @moves_in(moves).any(move => nodes[move.int() - tried].verdict is none) { return none }
-  if @has_draw { :draw } else { :loss }
 }
 
 pub fn untried_move(hole: u8) -> Node<Int> { Node { visits: 0, points: 0, fork: root, hole } }
