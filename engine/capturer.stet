@@ -3,8 +3,8 @@
 part proofs/capturer
 
 import ./lanes {
-  Row, add, any_lane, by_lane, greatest, is_zero, lane_count, lanes_where, only, select, splat,
-  subtract, without,
+  Mask, Row, add, any_lane, by_lane, greatest, is_zero, lane_count, lanes_where, only, select,
+  splat, subtract, without,
 }
 import ./model { Rows, View, chain_start, emptied, is_empty, is_pit }
 import ./pits { Pits, Run }
@@ -85,9 +85,7 @@ pub inline fn Capturer.apply<room>(
   claim boards.fits(ring.rules) == (old boards).fits(ring.rules)
   claim every lane in 0..lane_count {
     before = (old boards).view(lane)
-    if @rule == ring.rules.capture
-        and (old boards).fits(ring.rules)
-        and before.is_valid(ring.rules) {
+    if @rule == ring.rules.capture and is_valid_lane(ring.rules, old boards, lane) {
       boards.view(lane) == before.captured(ring.rules, last[lane])
         and result.0[lane] == boards.own_store[lane] - before.own_store
         and if ring.has_relays {
@@ -108,34 +106,9 @@ pub inline fn Capturer.apply<room>(
     }
   }
 
-  spec middle = boards
-  spec won_first = won
-  prove boards.own.count() == start.own.count() and boards.other.count() == start.other.count()
-  prove every lane in 0..lane_count {
-    if start.fits(ring.rules) and start.view(lane).is_valid(ring.rules) {
-      @has_collected(
-        rows_of(start.own, start.other, lane),
-        rows_of(middle.own, middle.other, lane),
-        true,
-        if @in_own_row { last[lane] } else { 255 },
-        won[lane],
-      )
-    }
-  }
-
-  prove every lane in 0..lane_count {
-    if start.fits(ring.rules) and start.view(lane).is_valid(ring.rules) {
-      is_board(rows_of(middle.other, middle.own, lane))
-    }
-  } by {
-    collecting_leaves_a_board(
-      self,
-      rows_of(start.own, start.other, lane),
-      rows_of(middle.own, middle.other, lane),
-      if @in_own_row { last[lane] } else { 255 },
-      won[lane],
-    )
-  }
+  // Any capture in the mover's row leaves a board that the other row can be tried on.
+  spec (middle, won_first) = (boards, won)
+  proof own_row_is_tried(self, ring.rules, start, middle, last, won_first)
 
   if @in_other_row or ring.has_relays {
     place = subtract(last, splat(ring.other_row))
@@ -146,50 +119,10 @@ pub inline fn Capturer.apply<room>(
     }
   }
 
-  prove boards.own.count() == start.own.count() and boards.other.count() == start.other.count()
-  prove every lane in 0..lane_count {
-    if start.fits(ring.rules) and start.view(lane).is_valid(ring.rules) {
-      @has_collected(
-        rows_of(middle.other, middle.own, lane),
-        rows_of(boards.other, boards.own, lane),
-        false,
-        if @in_other_row { last[lane] -% ring.other_row } else { 255 },
-        won[lane] -% won_first[lane],
-      )
-    }
-  }
-
-  prove every lane in 0..lane_count {
-    if start.fits(ring.rules) and start.view(lane).is_valid(ring.rules) and ring.has_relays {
-      landed[lane]
-        == if is_pit(ring.rules, last[lane]) {
-          start.view(lane).at(ring.rules, last[lane])
-        } else {
-          0
-        }
-    }
-  }
-
   boards.own_store = add(boards.own_store, won)
-  prove every lane in 0..lane_count {
-    if @rule == ring.rules.capture
-        and start.fits(ring.rules)
-        and start.view(lane).is_valid(ring.rules) {
-      boards.view(lane) == start.view(lane).captured(ring.rules, last[lane])
-        and won[lane] == boards.own_store[lane] - start.own_store[lane]
-    }
-  } by {
-    both_rows_are_tried(
-      self,
-      ring.rules,
-      start.view(lane),
-      rows_of(middle.own, middle.other, lane),
-      boards.view(lane),
-      last[lane],
-      won_first[lane],
-      won[lane],
-    )
-  }
+
+  // A seed falls in one row at most, so trying each in turn makes the model's capture.
+  proof both_rows_are_tried(self, ring.rules, start, middle, boards, last, won_first, won)
 
   (won, landed)
 }
@@ -204,78 +137,47 @@ inline fn Capturer.collect<room>(
   last: Spot,
 ) -> Row {
   claim here.count() == (old here).count() and across.count() == (old across).count()
-  claim every lane in 0..lane_count {
-    (before, place) = (rows_of(old here, old across, lane), last.place[lane])
-    if @rule is not none
-        and is_board(before)
-        and (place >= here.count() or last.seeds[lane] == before.here[place]) {
-      @has_collected(before, rows_of(here, across, lane), is_own_row, place, result[lane])
-    }
-  }
+  claim @has_collected_lanes(old here, old across, here, across, is_own_row, last, result)
 
-  spec start_here = here
-  spec start_across = across
   pits = u8.wrap(here.count())
   if not any_lane(lane => (last.place[lane] < pits) & @qualifies(last.seeds[lane])) {
-    prove every lane in 0..lane_count {
-      (rows, place) = (rows_of(here, across, lane), last.place[lane])
-      if @rule is not none
-          and is_board(rows)
-          and (place >= here.count() or last.seeds[lane] == rows.here[place]) {
-        @has_collected(rows, rows, is_own_row, place, 0)
-      }
-    } by {
-      nothing_qualifies(self, rows_of(here, across, lane), is_own_row, last.place[lane])
-    }
-
+    // The model captures nothing either, where no last seed qualifies.
+    proof no_lane_qualifies(self, here, across, is_own_row, last)
     return splat(0)
   }
 
-  var capturing = lanes_where(lane => (last.place[lane] < pits) & @qualifies(last.seeds[lane]))
-  if @chains {
-    end = only(add(last.place, splat(1)), capturing)
-    prove every lane in 0..lane_count {
-      end[lane]
-        == if last.place[lane] < pits and @qualifies(last.seeds[lane]) {
-          last.place[lane] + 1
-        } else {
-          0
-        }
-    }
-
-    won = @collect_chain(edit here, edit across, is_own_row, end)
-    prove every lane in 0..lane_count {
-      (rows, place) = (rows_of(start_here, start_across, lane), last.place[lane])
-      if @rule is not none
-          and is_board(rows)
-          and (place >= here.count() or last.seeds[lane] == rows.here[place]) {
-        @has_collected(rows, rows_of(here, across, lane), is_own_row, place, won[lane])
-      }
-    } by {
-      prove @has_collected(
-        rows_of(start_here, start_across, lane),
-        rows_of(here, across, lane),
-        is_own_row,
-        end[lane] -% 1,
-        won[lane],
-      )
-      if end[lane] == 0 {
-        prove rows_of(here, across, lane) == rows_of(start_here, start_across, lane)
-          and won[lane] == 0
-        nothing_qualifies(
-          self,
-          rows_of(start_here, start_across, lane),
-          is_own_row,
-          last.place[lane],
-        )
-      } else {
-        prove end[lane] -% 1 == last.place[lane]
-      }
-    }
-
-    return won
+  qualifying = lanes_where(lane => (last.place[lane] < pits) & @qualifies(last.seeds[lane]))
+  if not @chains {
+    return @collect_pit(edit here, edit across, is_own_row, last, qualifying)
   }
 
+  end = only(add(last.place, splat(1)), qualifying)
+  won = @collect_chain(edit here, edit across, is_own_row, end)
+
+  // A lane that doesn't qualify has an `end` of 0, and so an empty chain.
+  proof chains_are_collected(self, old here, old across, here, across, is_own_row, last, end, won)
+  won
+}
+
+// `collect` for a rule with no chains. A last seed then wins its own pit, the one that faces it, or
+// both.
+inline fn Capturer.collect_pit<room>(
+  self,
+  edit here: Pits<room>,
+  edit across: Pits<room>,
+  is_own_row: Bool,
+  last: Spot,
+  qualifying: Mask,
+) -> Row {
+  proved require not @chains,
+    every lane in 0..lane_count {
+      qualifying[lane] == if @is_qualifying(here, last, lane) { 255 } else { 0 }
+    }
+
+  claim here.count() == (old here).count() and across.count() == (old across).count()
+  claim @has_collected_lanes(old here, old across, here, across, is_own_row, last, result)
+
+  var capturing = qualifying
   facing = across.seeds_facing(last.place)
   if @needs_facing_seeds { capturing = without(capturing, is_zero(facing)) }
   taken_here = if @takes_landing { last.seeds } else { splat(0) }
@@ -292,41 +194,15 @@ inline fn Capturer.collect<room>(
 
   chosen = select(capturing, last.place, splat(255))
   won = only(add(taken_here, taken_across), capturing)
-  prove every lane in 0..lane_count {
-    (rows, place) = (rows_of(here, across, lane), last.place[lane])
-    if @rule is not none
-        and is_board(rows)
-        and (place >= here.count() or last.seeds[lane] == rows.here[place]) {
-      if place < rows.here.size and @wins_one_pit(rows, is_own_row, place) {
-        chosen[lane] == place and won[lane] == @one_pit_prize(rows, place) % 256
-      } else {
-        chosen[lane] == 255 and won[lane] == 0
-      }
-    }
-  } by {
-    prove capturing[lane] == 0 or capturing[lane] == 255
-  }
+
+  // The mask has picked out just the lanes that the rule lets capture, and their prizes.
+  prove every lane in 0..lane_count { capturing[lane] == 0 or capturing[lane] == 255 }
+  prove @has_chosen(here, across, is_own_row, last, chosen, won)
 
   @empty_chosen(edit here, edit across, chosen)
-  prove every lane in 0..lane_count {
-    (rows, place) = (rows_of(start_here, start_across, lane), last.place[lane])
-    if @rule is not none
-        and is_board(rows)
-        and (place >= here.count() or last.seeds[lane] == rows.here[place]) {
-      @has_collected(rows, rows_of(here, across, lane), is_own_row, place, won[lane])
-    }
-  } by {
-    one_pit_is_won(
-      self,
-      rows_of(start_here, start_across, lane),
-      rows_of(here, across, lane),
-      is_own_row,
-      last.place[lane],
-      chosen[lane],
-      won[lane],
-    )
-  }
 
+  // Emptying those pits leaves the rows that the model does.
+  proof pits_are_won(self, old here, old across, here, across, is_own_row, last, chosen, won)
   won
 }
 
@@ -374,7 +250,7 @@ inline fn Capturer.empty_chosen<room>(
   }
 }
 
-// The same for chains, which run back from the pit before `end`.
+// Empties the chain that runs back from the pit before each lane's `end`, and returns its seeds.
 inline fn Capturer.collect_chain<room>(
   self,
   edit here: Pits<room>,
@@ -387,13 +263,11 @@ inline fn Capturer.collect_chain<room>(
   claim here.count() == (old here).count() and across.count() == (old across).count()
   claim every lane in 0..lane_count {
     before = rows_of(old here, old across, lane)
-    if @rule is not none and @chains and is_board(before) and end[lane] <= here.count() {
+    if @can_collect_chain(before, end[lane]) {
       @has_collected(before, rows_of(here, across, lane), is_own_row, end[lane] -% 1, result[lane])
     }
   }
 
-  spec first_here = here
-  spec first_across = across
   var start = if @odd_bit == 0 {
     here.run_start(end, (pit, lane) => here.rows[pit][lane] -% @low >= @width)
   } else {
@@ -405,12 +279,8 @@ inline fn Capturer.collect_chain<room>(
       greatest(start, here.run_start(end, (pit, lane) => across.rows[here.facing(pit)][lane] == 0))
   }
 
-  prove every lane in 0..lane_count {
-    rows = rows_of(here, across, lane)
-    if @rule is some(rule) and @chains and is_board(rows) and end[lane] <= here.count() {
-      is_chain(rule, rows, start[lane], end[lane])
-    }
-  }
+  // Each pit from `start` on qualifies, and the one before it doesn't.
+  prove @has_found_chains(here, across, start, end)
 
   start_across = subtract(splat(u8.wrap(here.count())), end)
   var length = subtract(end, start), won = splat(0)
@@ -422,6 +292,8 @@ inline fn Capturer.collect_chain<room>(
     }
 
     length = without(length, is_zero(left))
+
+    // A chain is dropped just if it would take the other player's last seeds.
     prove every lane in 0..lane_count {
       if start[lane] <= end[lane] <= here.count() and across.count() == here.count() {
         length[lane] == (if left[lane] == 0 { 0 } else { end[lane] - start[lane] })
@@ -438,22 +310,15 @@ inline fn Capturer.collect_chain<room>(
     won = add(won, across.take_run(Run { start: start_across, length }))
   }
 
+  // Emptying those runs leaves the rows that the model does.
   prove every lane in 0..lane_count {
-    rows = rows_of(first_here, first_across, lane)
-    if @rule is not none and @chains and is_board(rows) and end[lane] <= here.count() {
-      @has_collected(rows, rows_of(here, across, lane), is_own_row, end[lane] -% 1, won[lane])
+    (before, after) = (rows_of(old here, old across, lane), rows_of(here, across, lane))
+    if @can_collect_chain(before, end[lane]) {
+      @has_collected(before, after, is_own_row, end[lane] -% 1, won[lane])
     }
   } by {
-    chain_is_won(
-      self,
-      rows_of(first_here, first_across, lane),
-      rows_of(here, across, lane),
-      is_own_row,
-      start[lane],
-      end[lane],
-      length[lane],
-      won[lane],
-    )
+    (before, after) = (rows_of(old here, old across, lane), rows_of(here, across, lane))
+    chain_is_won(self, before, after, is_own_row, start[lane], end[lane], length[lane], won[lane])
   }
 
   won

@@ -39,6 +39,280 @@ spec fn Capturer.has_collected(
     and won == (seeds_in(before) - seeds_in(after)) % 256
 }
 
+// What each stage does in all the lanes at once.
+
+spec fn is_valid_lane<room>(rules: Rules, boards: Boards<room>, lane: Int) -> Bool {
+  require 0 <= lane < lane_count
+
+  boards.fits(rules) and boards.view(lane).is_valid(rules)
+}
+
+// Whether `collect` has to get a lane right: there's a capture rule, the rows are a board, and if
+// the last seed fell in the row `here`, then `last` has that pit's seeds.
+spec fn Capturer.can_collect(self, rows: Rows, last: Spot, lane: Int) -> Bool {
+  require 0 <= lane < lane_count
+
+  @rule is not none
+    and is_board(rows)
+    and (last.place[lane] >= rows.here.size or last.seeds[lane] == rows.here[last.place[lane]])
+}
+
+spec fn Capturer.is_qualifying<room>(self, here: Pits<room>, last: Spot, lane: Int) -> Bool {
+  require 0 <= lane < lane_count
+
+  last.place[lane] < here.count() and @qualifies(last.seeds[lane])
+}
+
+spec fn Capturer.has_collected_lanes<room>(
+  self,
+  was_here: Pits<room>,
+  was_across: Pits<room>,
+  here: Pits<room>,
+  across: Pits<room>,
+  is_own_row: Bool,
+  last: Spot,
+  won: Row,
+) -> Bool {
+  every lane in 0..lane_count {
+    before = rows_of(was_here, was_across, lane)
+    if @can_collect(before, last, lane) {
+      @has_collected(before, rows_of(here, across, lane), is_own_row, last.place[lane], won[lane])
+    }
+  }
+}
+
+// Whether each lane has chosen its last seed's pit if that captures, and 255 if it doesn't.
+spec fn Capturer.has_chosen<room>(
+  self,
+  here: Pits<room>,
+  across: Pits<room>,
+  is_own_row: Bool,
+  last: Spot,
+  chosen: Row,
+  won: Row,
+) -> Bool {
+  every lane in 0..lane_count {
+    (rows, place) = (rows_of(here, across, lane), last.place[lane])
+    if @can_collect(rows, last, lane) {
+      if place < rows.here.size and @wins_one_pit(rows, is_own_row, place) {
+        chosen[lane] == place and won[lane] == @one_pit_prize(rows, place) % 256
+      } else {
+        chosen[lane] == 255 and won[lane] == 0
+      }
+    }
+  }
+}
+
+spec fn Capturer.can_collect_chain(self, rows: Rows, end: Int) -> Bool {
+  @rule is not none and @chains and is_board(rows) and end <= rows.here.size
+}
+
+spec fn Capturer.has_found_chains<room>(
+  self,
+  here: Pits<room>,
+  across: Pits<room>,
+  start: Row,
+  end: Row,
+) -> Bool {
+  every lane in 0..lane_count {
+    rows = rows_of(here, across, lane)
+    if @rule is some(rule) and @can_collect_chain(rows, end[lane]) {
+      is_chain(rule, rows, start[lane], end[lane])
+    }
+  }
+}
+
+spec fn Capturer.has_tried_own_row<room>(
+  self,
+  rules: Rules,
+  start: Boards<room>,
+  middle: Boards<room>,
+  last: Row,
+  won: Row,
+) -> Bool {
+  every lane in 0..lane_count {
+    if is_valid_lane(rules, start, lane) {
+      @has_collected(
+        rows_of(start.own, start.other, lane),
+        rows_of(middle.own, middle.other, lane),
+        true,
+        if @in_own_row { last[lane] } else { 255 },
+        won[lane],
+      )
+    }
+  }
+}
+
+proof fn own_row_is_tried<room>(
+  capturer: Capturer,
+  rules: Rules,
+  start: Boards<room>,
+  middle: Boards<room>,
+  last: Row,
+  won: Row,
+) {
+  require capturer.has_tried_own_row(rules, start, middle, last, won)
+  claim every lane in 0..lane_count {
+    if is_valid_lane(rules, start, lane) { is_board(rows_of(middle.other, middle.own, lane)) }
+  } by {
+    collecting_leaves_a_board(
+      capturer,
+      rows_of(start.own, start.other, lane),
+      rows_of(middle.own, middle.other, lane),
+      if capturer.in_own_row { last[lane] } else { 255 },
+      won[lane],
+    )
+  }
+}
+
+proof fn both_rows_are_tried<room>(
+  capturer: Capturer,
+  rules: Rules,
+  start: Boards<room>,
+  middle: Boards<room>,
+  end: Boards<room>,
+  last: Row,
+  won_first: Row,
+  won: Row,
+) {
+  require capturer.has_tried_own_row(rules, start, middle, last, won_first)
+  require every lane in 0..lane_count {
+    if is_valid_lane(rules, start, lane) {
+      capturer.has_collected(
+        rows_of(middle.other, middle.own, lane),
+        rows_of(end.other, end.own, lane),
+        false,
+        if capturer.in_other_row { (last[lane] - model.other_row(rules) + 256) % 256 } else { 255 },
+        won[lane] -% won_first[lane],
+      )
+    }
+  }
+
+  require end.other_store == start.other_store
+  require every lane in 0..lane_count { end.own_store[lane] == start.own_store[lane] +% won[lane] }
+
+  claim every lane in 0..lane_count {
+    if capturer.rule == rules.capture and is_valid_lane(rules, start, lane) {
+      end.view(lane) == start.view(lane).captured(rules, last[lane])
+        and won[lane] == end.own_store[lane] - start.own_store[lane]
+    }
+  } by {
+    rows_make_a_capture(
+      capturer,
+      rules,
+      start.view(lane),
+      rows_of(middle.own, middle.other, lane),
+      end.view(lane),
+      last[lane],
+      won_first[lane],
+      won[lane],
+    )
+  }
+}
+
+proof fn no_lane_qualifies<room>(
+  capturer: Capturer,
+  here: Pits<room>,
+  across: Pits<room>,
+  is_own_row: Bool,
+  last: Spot,
+) {
+  require every lane in 0..lane_count { not capturer.is_qualifying(here, last, lane) }
+  claim capturer.has_collected_lanes(here, across, here, across, is_own_row, last, splat(0))
+
+  prove every lane in 0..lane_count {
+    rows = rows_of(here, across, lane)
+    if capturer.can_collect(rows, last, lane) {
+      capturer.has_collected(rows, rows, is_own_row, last.place[lane], 0)
+    }
+  } by {
+    nothing_qualifies(capturer, rows_of(here, across, lane), is_own_row, last.place[lane])
+  }
+}
+
+proof fn pits_are_won<room>(
+  capturer: Capturer,
+  was_here: Pits<room>,
+  was_across: Pits<room>,
+  here: Pits<room>,
+  across: Pits<room>,
+  is_own_row: Bool,
+  last: Spot,
+  chosen: Row,
+  won: Row,
+) {
+  spec (takes_landing, takes_facing) = (capturer.takes_landing, capturer.takes_facing)
+
+  require not capturer.chains,
+    capturer.has_chosen(was_here, was_across, is_own_row, last, chosen, won)
+  require if capturer.rule is not none {
+    has_emptied(
+      was_here,
+      here,
+      was_across,
+      across,
+      chosen,
+      takes_landing,
+      takes_facing,
+      here.count(),
+    )
+  }
+
+  claim capturer.has_collected_lanes(was_here, was_across, here, across, is_own_row, last, won)
+
+  prove every lane in 0..lane_count {
+    (before, after) = (rows_of(was_here, was_across, lane), rows_of(here, across, lane))
+    if capturer.can_collect(before, last, lane) {
+      capturer.has_collected(before, after, is_own_row, last.place[lane], won[lane])
+    }
+  } by {
+    (before, after) = (rows_of(was_here, was_across, lane), rows_of(here, across, lane))
+    one_pit_is_won(capturer, before, after, is_own_row, last.place[lane], chosen[lane], won[lane])
+  }
+}
+
+proof fn chains_are_collected<room>(
+  capturer: Capturer,
+  was_here: Pits<room>,
+  was_across: Pits<room>,
+  here: Pits<room>,
+  across: Pits<room>,
+  is_own_row: Bool,
+  last: Spot,
+  end: Row,
+  won: Row,
+) {
+  require every lane in 0..lane_count {
+    end[lane] == if capturer.is_qualifying(was_here, last, lane) { last.place[lane] + 1 } else { 0 }
+  }
+
+  require every lane in 0..lane_count {
+    (before, after) = (rows_of(was_here, was_across, lane), rows_of(here, across, lane))
+    if capturer.can_collect(before, last, lane) {
+      capturer.has_collected(before, after, is_own_row, end[lane] -% 1, won[lane])
+    }
+  }
+
+  claim capturer.has_collected_lanes(was_here, was_across, here, across, is_own_row, last, won)
+
+  prove every lane in 0..lane_count {
+    (before, after) = (rows_of(was_here, was_across, lane), rows_of(here, across, lane))
+    if capturer.can_collect(before, last, lane) {
+      capturer.has_collected(before, after, is_own_row, last.place[lane], won[lane])
+    }
+  } by {
+    (before, after) = (rows_of(was_here, was_across, lane), rows_of(here, across, lane))
+    if end[lane] == 0 {
+      prove after == before and won[lane] == 0
+      nothing_qualifies(capturer, before, is_own_row, last.place[lane])
+    } else {
+      prove end[lane] -% 1 == last.place[lane]
+    }
+  }
+}
+
+// The same, in one lane.
+
 proof fn collecting_leaves_a_board(
   capturer: Capturer,
   before: Rows,
@@ -237,7 +511,7 @@ proof fn chain_is_won(
   if capturer.rule is some(rule) { chain_starts(rule, before, start, end) }
 }
 
-proof fn both_rows_are_tried(
+proof fn rows_make_a_capture(
   capturer: Capturer,
   rules: Rules,
   before: View,
