@@ -9,10 +9,8 @@ inline fn Games.step(edit self, batch: Batch) {
   claim never panics
   claim @fits(batch) and @idle == old @idle
   claim every lane in 0..lane_count {
-    before = (old self).lane(lane)
-    if before.is_sound(batch.rules)
-        and (before.idle == 255 or (old self).is_ready(batch.rules, lane)) {
-      has_stepped(batch.rules, before, @lane(lane))
+    if (old self).can_step(batch.rules, lane) {
+      has_stepped(batch.rules, (old self).lane(lane), @lane(lane))
     }
   }
 
@@ -26,37 +24,10 @@ inline fn Games.step(edit self, batch: Batch) {
   unmoved = @go_on(batch, last, won, landed, stored_before)
   spec counted = self
   @hand_over(batch, unmoved, last, won)
-  prove every lane in 0..lane_count {
-    before = (old self).lane(lane)
-    if before.is_sound(batch.rules)
-        and (before.idle == 255 or (old self).is_ready(batch.rules, lane)) {
-      has_stepped(batch.rules, before, @lane(lane))
-    }
-  } by {
-    (before, place) = ((old self).lane(lane), origin.place[lane])
-    prove has_chosen(batch.rules, before, chosen.lane(lane), place, origin.seeds[lane])
-    prove batch.ring.can_sow(before.view, place) and chosen.boards.view(lane) == before.view
-    prove has_sown(batch.rules, before, place, sown.view(lane), last[lane])
-    prove sown.view(lane).is_valid(batch.rules)
-    prove captured.lane(lane)
-      == Lane { ..chosen.lane(lane), view: sown.view(lane).captured(batch.rules, last[lane]) }
-    stages_make_a_step(
-      batch.rules,
-      before,
-      chosen.lane(lane),
-      sown.view(lane),
-      captured.lane(lane),
-      counted.lane(lane),
-      @lane(lane),
-      place,
-      origin.seeds[lane],
-      last[lane],
-      won[lane],
-      landed[lane],
-      stored_before[lane],
-      unmoved[lane],
-    )
-  }
+
+  // Each stage has claimed its own part, and together they make one sowing of the model's move.
+  spec stages = Stages { before: old self, chosen, sown, captured, counted, after: self }
+  proof lanes_have_stepped(batch, stages, origin, last, won, landed, stored_before, unmoved)
 }
 
 // Finds the playable pit that each lane's roll stands for, unless the lane is in a relay.
@@ -67,9 +38,8 @@ inline fn Games.choose_origins(edit self, rules: Rules) -> Spot {
   claim @dice.is_drawn()
     and identical(self, Games { ..old self, dice: @dice, relays_left: @relays_left })
   claim every lane in 0..lane_count {
-    before = (old self).lane(lane)
-    if before.is_sound(rules) and (before.idle == 255 or (old self).is_ready(rules, lane)) {
-      has_chosen(rules, before, @lane(lane), result.place[lane], result.seeds[lane])
+    if (old self).can_step(rules, lane) {
+      has_chosen(rules, (old self).lane(lane), @lane(lane), result.place[lane], result.seeds[lane])
     }
   }
 
@@ -90,56 +60,25 @@ inline fn Games.choose_origins(edit self, rules: Rules) -> Spot {
   }
 }
 
+// The pit that each lane's roll stands for, and the seeds in it.
 inline fn Games.roll_for_pits(self, rules: Rules) -> Spot {
   proved require @boards.fits(rules), @dice.is_drawn()
 
   claim never panics
   claim every lane in 0..lane_count {
     result.place[lane] < rules.pits_per_side
-      and if @lane(lane).can_pick(rules) and @is_counted(rules, lane) {
+      and if @can_roll(rules, lane) {
         result.place[lane] == @lane(lane).pick(rules)
           and result.seeds[lane] == @boards.own.lane(lane)[result.place[lane]]
       }
   }
 
-  var roll = @dice.roll(@choices)
+  roll = @roll_for_ranks(rules)
 
-  // A roll counts pits from the mover's left, which is the far end for one who sows clockwise.
-  if rules.direction != :counterclockwise {
-    is_clockwise = merge(@north_to_move, everywhere_if(rules.direction == :clockwise))
-    spec rolled = roll
-    prove every lane in 0..lane_count {
-      if is_mask(@north_to_move[lane]) {
-        is_clockwise[lane] == if model.sows_leftward(rules, @lane(lane).mover()) { 255 } else { 0 }
-      }
-    }
-
-    roll = add(toggle(roll, is_clockwise), only(@choices, is_clockwise))
-    prove every lane in 0..lane_count {
-      (if is_clockwise[lane] == 0 { roll[lane] == rolled[lane] })
-        and if is_clockwise[lane] == 255 and rolled[lane] < @choices[lane] {
-          roll[lane] == @choices[lane] - 1 - rolled[lane]
-        }
-    }
-  }
+  // So a lane's roll reaches just the pits up to the one that the model picks.
+  proof rolls_reach_the_picks(self, rules, roll)
 
   own = @boards.own
-  prove every lane in 0..lane_count {
-    if @lane(lane).can_pick(rules) and @is_counted(rules, lane) {
-      roll[lane] == playable_before(rules, @boards.view(lane), @lane(lane).pick(rules))
-    }
-  }
-
-  prove every lane in 0..lane_count {
-    if @lane(lane).can_pick(rules) and @is_counted(rules, lane) {
-      every pit in 0..own.count() {
-        (@playable_before[pit][lane] <= roll[lane]) == (pit <= @lane(lane).pick(rules))
-      }
-    }
-  } by {
-    rank_is_reached(rules, @boards.view(lane), @lane(lane).pick(rules))
-  }
-
   Spot {
     place: own.last_reached(
       (pit, lane) => @playable_before[pit][lane] <= roll[lane],
@@ -150,6 +89,41 @@ inline fn Games.roll_for_pits(self, rules: Rules) -> Spot {
       pit => own.rows[pit],
     ),
   }
+}
+
+// Rolls for a move in each lane, and returns how many playable pits are sown before its pit.
+inline fn Games.roll_for_ranks(self, rules: Rules) -> Row {
+  proved require @boards.fits(rules), @dice.is_drawn()
+
+  claim never panics
+  claim @has_rolled(rules, result)
+
+  // A roll counts pits from the mover's left, which is the far end for one who sows clockwise.
+  roll = @dice.roll(@choices)
+  if rules.direction == :counterclockwise { return roll }
+  count_backward(roll, @choices, @clockwise_lanes(rules))
+}
+
+inline fn Games.clockwise_lanes(self, rules: Rules) -> Mask {
+  claim every lane in 0..lane_count {
+    if rules.direction != :counterclockwise and is_mask(@north_to_move[lane]) {
+      result[lane] == if model.sows_leftward(rules, @lane(lane).mover()) { 255 } else { 0 }
+    }
+  }
+
+  merge(@north_to_move, everywhere_if(rules.direction == :clockwise))
+}
+
+// Counts each rank from the other end of its `count`, in the lanes of the mask.
+inline fn count_backward(rank: Row, count: Row, mask: Mask) -> Row {
+  claim every lane in 0..lane_count {
+    (if mask[lane] == 0 { result[lane] == rank[lane] })
+      and if mask[lane] == 255 and rank[lane] < count[lane] {
+        result[lane] == count[lane] - 1 - rank[lane]
+      }
+  }
+
+  add(toggle(rank, mask), only(count, mask))
 }
 
 // Starts the relays that are due, counts the quiet moves, and returns a row that's 0 in the lanes
@@ -245,12 +219,15 @@ inline fn Games.hand_over(edit self, batch: Batch, unmoved: Row, last: Row, won:
     }))
   }
 
+  // The model changes the turn in the same lanes.
   prove every lane in 0..lane_count {
     (stays[lane] == 0)
       == (unmoved[lane] == 0 and turn_changes(rules, @boards.view(lane), last[lane], won[lane]))
   }
 
   @boards.turn_round(lane => stays[lane] == 0, rules.direction == :opposed)
+
+  // Those lanes now show their boards as the model's next mover sees them.
   prove every lane in 0..lane_count {
     if stays[lane] == 0 {
       @boards.view(lane) == turned(rules, (old @boards).view(lane))

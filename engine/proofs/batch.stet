@@ -263,10 +263,44 @@ spec fn Lane.pick(self, rules: Rules) -> Int {
   @standing().pick(rules, @counter)
 }
 
+spec fn Games.can_roll(self, rules: Rules, lane: Int) -> Bool {
+  require 0 <= lane < lane_count
+
+  @lane(lane).can_pick(rules) and @is_counted(rules, lane)
+}
+
 spec fn Games.is_ready(self, rules: Rules, lane: Int) -> Bool {
   require 0 <= lane < lane_count
 
-  @lane(lane).in_relay() or (@lane(lane).can_pick(rules) and @is_counted(rules, lane))
+  @lane(lane).in_relay() or @can_roll(rules, lane)
+}
+
+spec fn Games.can_step(self, rules: Rules, lane: Int) -> Bool {
+  require 0 <= lane < lane_count
+
+  @lane(lane).is_sound(rules) and (@lane(lane).idle == 255 or @is_ready(rules, lane))
+}
+
+// Whether each lane's roll is the number of playable pits before the one that the model picks.
+spec fn Games.has_rolled(self, rules: Rules, roll: Row) -> Bool {
+  every lane in 0..lane_count {
+    if @can_roll(rules, lane) {
+      roll[lane] == playable_before(rules, @boards.view(lane), @lane(lane).pick(rules))
+    }
+  }
+}
+
+proof fn rolls_reach_the_picks<room>(games: Games<room>, rules: Rules, roll: Row) {
+  require games.boards.fits(rules), games.has_rolled(rules, roll)
+  claim every lane in 0..lane_count {
+    if games.can_roll(rules, lane) {
+      every pit in 0..games.boards.own.count() {
+        (games.playable_before[pit][lane] <= roll[lane]) == (pit <= games.lane(lane).pick(rules))
+      }
+    }
+  } by {
+    rank_is_reached(rules, games.boards.view(lane), games.lane(lane).pick(rules))
+  }
 }
 
 proof fn rank_is_reached(rules: Rules, view: View, place: Int) {
@@ -454,6 +488,95 @@ proof fn stages_make_a_step(
     relays = if before.in_relay() { before.relays_left - 1 } else { Int(rules.max_relays) }
     standing_goes(rules, before.standing(), place, relays)
     prove after.is_sound(rules)
+  }
+}
+
+// The games at the start of a step, and after each of its stages.
+spec data Stages<room> {
+  before: Games<room>,
+  chosen: Games<room>,
+  sown: Boards<room>,
+  captured: Games<room>,
+  counted: Games<room>,
+  after: Games<room>,
+}
+
+proof fn lanes_have_stepped<room>(
+  batch: Batch,
+  stages: Stages<room>,
+  origin: Spot,
+  last: Row,
+  won: Row,
+  landed: Row,
+  stored_before: Row,
+  unmoved: Row,
+) {
+  spec rules = batch.rules
+  spec (before, chosen, sown) = (stages.before, stages.chosen, stages.sown)
+  spec (captured, counted, after) = (stages.captured, stages.counted, stages.after)
+
+  require every lane in 0..lane_count {
+    if before.can_step(rules, lane) {
+      has_chosen(
+        rules,
+        before.lane(lane),
+        chosen.lane(lane),
+        origin.place[lane],
+        origin.seeds[lane],
+      )
+        and has_sown(rules, before.lane(lane), origin.place[lane], sown.view(lane), last[lane])
+        and sown.view(lane).is_valid(rules)
+        and captured.lane(lane)
+          == Lane { ..chosen.lane(lane), view: sown.view(lane).captured(rules, last[lane]) }
+        and won[lane] == captured.lane(lane).view.own_store - sown.view(lane).own_store
+        and stored_before[lane] == before.lane(lane).view.stored() % 256
+        and if rules.max_relays > 0 {
+          landed[lane]
+            == if is_pit(rules, last[lane]) { sown.view(lane).at(rules, last[lane]) } else { 0 }
+        }
+    }
+  }
+
+  require every lane in 0..lane_count {
+    has_gone_on(
+      rules,
+      captured.lane(lane),
+      counted.lane(lane),
+      last[lane],
+      won[lane],
+      landed[lane],
+      stored_before[lane],
+      unmoved[lane],
+    )
+      and has_handed_over(
+        rules,
+        counted.lane(lane),
+        after.lane(lane),
+        unmoved[lane],
+        last[lane],
+        won[lane],
+      )
+  }
+
+  claim every lane in 0..lane_count {
+    if before.can_step(rules, lane) { has_stepped(rules, before.lane(lane), after.lane(lane)) }
+  } by {
+    stages_make_a_step(
+      rules,
+      before.lane(lane),
+      chosen.lane(lane),
+      sown.view(lane),
+      captured.lane(lane),
+      counted.lane(lane),
+      after.lane(lane),
+      origin.place[lane],
+      origin.seeds[lane],
+      last[lane],
+      won[lane],
+      landed[lane],
+      stored_before[lane],
+      unmoved[lane],
+    )
   }
 }
 
