@@ -17,7 +17,7 @@ import ./lanes {
 }
 import ./layout { Layout }
 import ./model { View, is_empty, is_pit }
-import ./pits { Run, any_width }
+import ./pits { Pits, Run, any_width }
 import ./ring { Boards, Ring, Spot }
 import ./rules { Rules, Scoring }
 import ./snapshot { Snapshot }

@@ -20,6 +20,8 @@ inline fn Games.settle(edit self, batch: Batch) -> Row {
   @share_leftovers(batch.rules, equal(reasons, numbered(:target_reached)))
   spec shared = @boards
   @boards.turn_round(lane => @north_to_move[lane] != 0, batch.rules.direction == :opposed)
+
+  // Seen from South's side, each lane has now finished as the model does.
   prove every lane in 0..lane_count {
     before = (old self).lane(lane)
     if before.is_sound(batch.rules) and before.has_stopped(batch) {
@@ -58,6 +60,7 @@ inline fn Games.end_reasons(edit self, batch: Batch) -> Row {
 
 inline fn numbered(reason: EndReason) -> Row { splat(u8(Int(reason))) }
 
+// Moves the seeds that are left in the rows to the stores, except in the lanes of `left_alone`.
 inline fn Games.share_leftovers(edit self, rules: Rules, left_alone: Mask) {
   proved require @boards.fits(rules)
 
@@ -84,28 +87,27 @@ inline fn Games.share_leftovers(edit self, rules: Rules, left_alone: Mask) {
     :uncounted => return
   }
 
-  shared = Run { start: splat(0), length: without(splat(255), left_alone) }
-  (own, other) = (@boards.own.take_run(shared), @boards.other.take_run(shared))
+  own = take_leftovers(edit @boards.own, left_alone)
+  other = take_leftovers(edit @boards.other, left_alone)
   gain = add(only(own, gets_own), only(other, gets_other))
   @boards.own_store = add(@boards.own_store, gain)
   @boards.other_store = add(@boards.other_store, subtract(add(own, other), gain))
-  prove every lane in 0..lane_count {
-    before = (old self).lane(lane)
-    if before.is_sound(rules) and is_mask(left_alone[lane]) {
-      @boards.view(lane)
-        == if left_alone[lane] == 255 { before.view } else { before.shared_out(rules) }
-    }
-  } by {
-    before = (old self).lane(lane)
-    model.holes_fit_a_byte(rules, before.view)
-    prove shared.start[lane] == 0 and shared.length[lane] == 255 - left_alone[lane]
-    if left_alone[lane] == 255 {
-      prove @boards.own.lane(lane) == before.view.own
-        and @boards.other.lane(lane) == before.view.other
-      prove own[lane] == 0 and other[lane] == 0
-    } else {
-      prove own[lane] == before.view.own.sum() and other[lane] == before.view.other.sum()
-      prove gain[lane] == before.standing().leftovers(rules, before.last_mover(), before.mover())
-    }
+
+  // No board has more than 255 seeds, so none of those sums has wrapped.
+  proof leftovers_fit_a_byte(old self, rules)
+}
+
+// Empties a row in the lanes that aren't left alone, and returns its seeds.
+inline fn take_leftovers<room>(edit row: Pits<room>, left_alone: Mask) -> Row {
+  claim row.count() == (old row).count()
+  claim every lane in 0..lane_count {
+    before = (old row).lane(lane)
+    (if left_alone[lane] == 255 { row.lane(lane) == before and result[lane] == 0 })
+      and if left_alone[lane] == 0 {
+        row.lane(lane) == model.emptied(before, 0, before.size)
+          and result[lane] == before.sum() % 256
+      }
   }
+
+  row.take_run(Run { start: splat(0), length: without(splat(255), left_alone) })
 }

@@ -199,6 +199,15 @@ spec fn Lane.shared_out(self, rules: Rules) -> View {
   }
 }
 
+proof fn leftovers_fit_a_byte<room>(games: Games<room>, rules: Rules) {
+  claim every lane in 0..lane_count {
+    view = games.lane(lane).view
+    if games.lane(lane).is_sound(rules) {
+      view.own.sum() >= 0 and view.other.sum() >= 0 and view.total() <= 255
+    }
+  }
+}
+
 proof fn lane_is_settled(batch: Batch, lane: Lane, shared: View, end: View, reason: Int) {
   spec rules = batch.rules
 
