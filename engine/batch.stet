@@ -221,6 +221,8 @@ simd fn Batch.play_out_in<room>(edit self, seeds: [u32; lane_count]) {
     .map(lane => @start(lane).played_out(@rules, :south, seeds[lane] +% dice.stride))
   @spread()
   var games = Games<room>.new(self, seeds)
+
+  // Each lane sets out for the end that the model's playout comes to.
   prove every lane in 0..@size { games.lane(lane).is_bound_for(self, expected[lane]) } by {
     lane_begins(self, games.lane(lane), (old self).start(lane), seeds[lane])
   }
@@ -230,6 +232,8 @@ simd fn Batch.play_out_in<room>(edit self, seeds: [u32; lane_count]) {
   @reasons = games.settle(self)
   games.boards.save(edit @rows)
   @rows[@layout.quiet_moves()] = games.quiet_moves
+
+  // The rows show that end, or one with the same winner.
   prove every lane in 0..@size { @has_played(lane, (old self).start(lane), seeds[lane]) } by {
     column_shows(self, games.boards, lane)
     lane_ends(self, stopped.lane(lane), @finish(lane), expected[lane])

@@ -42,6 +42,8 @@ inline fn Games.new(batch: Batch, seeds: [u32; lane_count]) -> Games<room> {
 
   spec loaded = games.boards
   games.boards.turn_round(lane => games.north_to_move[lane] != 0, batch.rules.direction == :opposed)
+
+  // Each lane now shows its position as its mover sees it.
   prove every lane in 0..batch.size {
     games.boards.view(lane) == standing_in(batch.rules, batch.column(lane)).view
   } by {
@@ -79,6 +81,8 @@ inline fn Games.play_out(edit self, batch: Batch, expected: ProofOnly<List<Finis
 
     spec before = self
     @survey(batch)
+
+    // The survey only idles the lanes that have stopped, and leaves the others ready for a step.
     prove every lane in 0..batch.size {
       @lane(lane).is_bound_for(batch, expected[lane])
         and (@idle[lane] == 255
@@ -91,6 +95,8 @@ inline fn Games.play_out(edit self, batch: Batch, expected: ProofOnly<List<Finis
     if not any_lane(lane => @idle[lane] == 0) { break }
     spec surveyed = self
     @step(batch)
+
+    // The step keeps each lane on the model's course, and brings its end nearer.
     prove every lane in 0..batch.size {
       @lane(lane).is_bound_for(batch, expected[lane])
         and (@idle[lane] == 255 or @lane(lane).steps_left(batch.rules) < budget)
@@ -134,6 +140,8 @@ inline fn Games.survey(edit self, batch: Batch) {
   if rules.ending == :either_row_empty { scarcest = least(scarcest, other_seeds) }
   fullest = @fullest_store()
   scarcest = by_lane(lane => if fullest[lane] > batch.most_stored { 0 } else { scarcest[lane] })
+
+  // Between moves, it's 0 in just the lanes that the model would stop.
   prove every lane in 0..lane_count {
     if @idle[lane] == 0 and @lane(lane).is_sound(rules) {
       @is_counted(rules, lane)
