@@ -105,13 +105,13 @@ pub fn Batch.new(rules: Rules) -> Batch {
 
   claim identical(result.rules, rules) and result.plays_to_the_end() and result.size == 0
 
-  layout = Layout { pits: rules.pits_per_side }
+  layout = Layout(rules.pits_per_side)
   Batch {
     capturer: Capturer(rules.capture),
     ring: Ring(rules),
     scoring: rules.scoring(),
     layout,
-    rows: List.filled(layout.size(), splat(0)),
+    rows: List.filled(layout.size, splat(0)),
     most_stored: if rules.target is some(target) { target - 1 } else { 255 },
     rules,
   }

@@ -31,7 +31,7 @@ pub fn Positions.reserve(edit self, count: Size) {
   claim identical(self, old self)
 
   // Rounding up lets boards of different sizes use the same memory, one after another.
-  @bytes.reserve(count * @layout.size().round_up(chunk))
+  @bytes.reserve(count * @layout.size.round_up(chunk))
 }
 
 internal inline fn Positions.push(edit self, position: Snapshot) {
@@ -41,9 +41,9 @@ internal inline fn Positions.push(edit self, position: Snapshot) {
   claim @games == old @games + [position] and identical(@rules, old @rules)
 
   proof game_is_held(@rules, @games, @bytes, @count)
-  start = @count * @layout.size()
+  start = @count * @layout.size
   @bytes.truncate(start)
-  for at in 0..@layout.size() by chunk {
+  for at in 0..@layout.size by chunk {
     invariant @bytes.size == start + at and at <= 256
     invariant @bytes[..start] == (old @bytes)[..start]
       and every byte in 0..at { @bytes[start + byte] == position[byte] }
@@ -65,8 +65,8 @@ internal inline fn Positions.load(self, number: Int, edit position: Snapshot) {
     and standing_in(@rules, position) == standing_in(@rules, @games[number])
 
   proof game_is_held(@rules, @games, @bytes, number)
-  start = number * @layout.size()
-  for at in 0..@layout.size() by chunk {
+  start = number * @layout.size
+  for at in 0..@layout.size by chunk {
     position[at..at + chunk].copy_from(@bytes[start + at..start + at + chunk])
   }
 

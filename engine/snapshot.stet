@@ -64,7 +64,7 @@ pub fn Referee.new(rules: Rules) -> Referee {
   pits = u8(rules.pits_per_side)
   Referee {
     pits,
-    layout: Layout { pits },
+    layout: Layout(pits),
     sides: [Side(rules, :south), Side(rules, :north)],
     ring: Ring(rules),
     capturer: Capturer(rules.capture),
@@ -78,7 +78,7 @@ fn Side.new(rules: Rules, player: Player) -> Side {
   claim result.is_for(rules, player)
 
   pits = rules.pits_per_side
-  layout = Layout { pits }
+  layout = Layout(pits)
   var side = Side {
     first_pit: u8(layout.first_pit(player)),
     store: u8(layout.store(player)),
@@ -232,7 +232,7 @@ inline fn Referee.has_seeds(self, position: Snapshot, owner: Player) -> Bool {
   }
 
   var found: u32 = 0
-  for at in 0..@layout.size() by chunk {
+  for at in 0..@layout.size by chunk {
     // No bit is set until a chunk has seeds in the owner's row.
     invariant (found == 0)
       == every hole in 0..min(at, 256) { position[hole] == 0 or not is_in_row(@rules, owner, hole) }
@@ -416,7 +416,7 @@ inline fn Referee.sow(self, edit position: Snapshot, mover: Player, origin: u8) 
   refill = if @rules.skips_origin { 0 } else { laps }
   spec rest = position[origin] - laps * @ring.lap
   proof route_leads_on(@rules, side, mover, from, rest)
-  for at in 0..@layout.size() by chunk {
+  for at in 0..@layout.size by chunk {
     invariant every hole in 0..256 {
       position[hole]
         == if hole < at {

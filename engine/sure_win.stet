@@ -50,7 +50,7 @@ fn winning_positions<C: Count>(tree: Tree<C>) -> Map<List<u8>, List<Node<Int>>> 
 }
 
 // What a position is remembered by. It leaves out the unused bytes, which may hold anything.
-fn key_of(position: Snapshot, layout: Layout) -> [u8] { position[..layout.size()] }
+fn key_of(position: Snapshot, layout: Layout) -> [u8] { position[..layout.size] }
 
 // How that search rated this game's legal moves, from the mover's left, if the win passes through
 // its position.
