@@ -1,15 +1,17 @@
 # sowing
 
-A computer opponent for seed-sowing games that you invent. Describe the rules, and ask for a move in
-any position. Monte Carlo tree search chooses it, from random playouts that run 64 at a time in
-SIMD lanes, with one byte for each pit of each game. A study has it play many games against itself,
-and reports whether yours is fair.
+This package is a computer opponent for seed-sowing games that you invent, in the family of Kalah
+and Oware. You describe the rules, and it picks a move in any position, so you have someone to play
+against before anyone knows the strategy. It can also play many games against itself, and report
+whether your game is fair. It uses Monte Carlo tree search, with 64 random playouts running side by
+side.
 
-## Using it
-Add this folder to your program with `stet add FOLDER games/sowing`. This one plays itself:
+## Getting started
+This program invents a game, and has the opponent play both sides. Save it as main.stet in a new
+folder.
 
 ```stet
-import games/sowing { Capture, Game, Opponent, Position, Rules }
+import games/sowing { Capture, Game, Opponent, Rules }
 
 fn main() {
   // Anything that you leave out is as in Kalah.
@@ -20,28 +22,42 @@ fn main() {
     capture: Capture { row: :other, counts: :between(2, 3), chains: true },
   }
 
-  var game = Game(rules)  // This fails if the rules have more than 255 seeds.
-  var opponent = Opponent(sowing.strong)
-  while opponent.choose(game) is some(pit) { game.play(pit) }
-  if game.outcome() is some(outcome) { Console.print("{outcome.south} to {outcome.north}") }
+  var game = Game(rules), opponent = Opponent(sowing.strong, seed: 1), moves = List<Int>()
+  while opponent.choose(game) is some(pit) {
+    game.play(pit)
+    moves.push(pit)
+  }
 
-  // It can also rate the moves in a position of your own.
-  position = Position { south: [1, 0, 2, 1], north: [3, 0, 1, 2], south_store: 16, north_store: 14 }
-  for advice in opponent.advise(Game.at(rules, position)) {
-    Console.print("pit {advice.pit}: {advice.verdict?.name else "unclear"}")
+  Console.print("The pits played were {moves}.")
+  if game.outcome() is some(outcome) {
+    Console.print("South stored {outcome.south} seeds, and North stored {outcome.north}.")
   }
 }
 ```
 
-**The times on this page are for a built program.** To get them, build yours and run the result, as
-in `stet build main.stet -o tmp/main && tmp/main`. `stet run` doesn't optimize, and can take 40
-times as long.
+Run these commands in that folder, with the path of this package in place of `FOLDER`.
 
-To play against it yourself, run `stet build demo/main.stet -o tmp/demo && tmp/demo` in this folder.
+```sh
+echo 'stet 55' > package.stet
+stet add FOLDER games/sowing
+stet build main.stet -o tmp/main
+tmp/main
+```
+
+The program takes about half a second, and prints the same game every time:
+
+```text
+The pits played were [1, 0, 0, 0, 2, 3, 2, 1, 3, 3, 1, 1, 1, 1, 3, 0, 0, 2, 2, 2, 1, 0, 2, 0, 3, 2, 2, 1, 1, 1, 0].
+South stored 29 seeds, and North stored 11.
+```
+
+The times on this page are all for a built program. `stet run` doesn't optimize, and can take 40
+times as long. To play against the opponent yourself, run
+`stet build demo/main.stet -o tmp/demo && tmp/demo` in this package's folder.
 
 | Call | What it does |
 |-|-|
-| `Game(rules)`, `Game.at(rules, position)` | Starts a game with South to move, or sets one up. A `Position` can also give the `turn` and the `quiet_moves` so far. |
+| `Game(rules)`, `Game.at(rules, position)` | Starts a game with South to move, or sets one up. A `Position` has the `south` and `north` rows, and may give the `south_store`, `north_store`, `turn` and `quiet_moves` so far. It has to hold exactly the seeds that the rules start with. |
 | `game.row(player)`, `store(player)`, `turn()` | Show how it stands. |
 | `game.outcome()` | Once it's over, gives the seeds in the `south` and `north` stores, the `south_score` and `north_score`, the `winner` and the `reason` why it ended. |
 | `game.legal_moves()`, `is_legal(pit)`, `play(pit)` | A move is a pit in the mover's own row, counted from 0 at their left. |
@@ -52,20 +68,89 @@ To play against it yourself, run `stet build demo/main.stet -o tmp/demo && tmp/d
 | `sowing.playouts(game, seeds)` | Plays a random game for each random seed. Random play can't tell you whether a game is fair, so use a study for that. |
 | `game.play_out(seed)` | Plays one of those the plain way, leaving the game at its end. |
 
-### Sure wins
+## The rules on offer
+Two players, `:south` and `:north`, each have a row of pits and a store. A move empties one of the
+mover's pits, and drops its seeds one by one into the holes that follow. You can start from
+`sowing.kalah`, `sowing.oware` or `sowing.congkak`, as in
+`Rules { ..sowing.oware, direction: :opposed }`. The default comes first in each line.
+
+| Field of `Rules` | Choices |
+|-|-|
+| `pits_per_side` | 6, or any number from 1 to 126 |
+| `seeds` | `:each(4)`, or `:rows(south, north)` with a count for each pit. At most 255 in all |
+| `direction` | `:counterclockwise` (to the mover's right), `:clockwise`, or `:opposed`, where only North sows clockwise |
+| `sown_stores` | `:own`, `:neither` or `:both` |
+| `skips_origin` | `false`, or `true` to leave out the emptied pit when a sowing goes all the way round |
+| `max_relays` | 0, or up to 255 times in a move that a last seed which falls among others is sown on with them |
+| `must_feed` | `false`, or `true` if a player has to sow into the other's row when it's empty |
+| `capture` | A `Capture`, or `none` |
+| `extra_turn_in_store` | `true`, for another turn after ending in your own store, or `false` |
+| `extra_turn_on_capture` | `false` or `true` |
+| `ending` | `:either_row_empty`, `:mover_stuck`, or `:both_stuck`, where a player with no move passes |
+| `target` | `none`, or the count in a store that ends the game, once the move is finished |
+| `max_quiet_moves` | 100, or from 1 to 255. A game is cut off after this many moves in a row that store no seed |
+| `leftovers` | Seeds left in a row go `:to_owner`, `:to_other` or `:to_last_mover`, or are `:uncounted` |
+| `goal` | `:most_seeds` or `:fewest_seeds` in your store |
+| `bonus` | `none`, or a `Bonus { player, points }` of 0 to 255 points for `:south` or `:north` |
+
+| Field of `Capture` | Choices |
+|-|-|
+| `row` | The last seed has to fall in the mover's `:own` row, the `:other` or `:either` |
+| `counts` | It has to leave that pit with `:between(1, 1)` seeds, or another range, or an `:even` or `:odd` number |
+| `takes` | `:both`, the `:landing` pit, or the one `:facing` it |
+| `needs_facing_seeds` | `true`, if the facing pit has to hold seeds, or `false` |
+| `chains` | `false`, or `true` to go on backward along the row while each pit qualifies |
+| `spares_last_seeds` | `false`, or `true` to forfeit a capture that would leave the other player's row empty |
+
+- A player's score is the seeds in their store at the end, after any leftovers, plus their bonus.
+  Where the fewest seeds win, the bonus is taken off instead, and the score may go below 0. The
+  better score wins and equal scores draw, however the game ended.
+- A bonus doesn't change which moves are legal or when a game ends, so it doesn't count toward a
+  `target`.
+- A `target` never stops a move partway. The move is finished first, with its relays and captures,
+  so a store may end well above the target. One above the number of seeds is accepted, but it's
+  never reached.
+- With `must_feed`, a move feeds the other player if its first sowing reaches their empty row, even
+  if it then captures all that it fed. To prevent that capture, set `spares_last_seeds`.
+- A `:between(low, high)` whose `low` is above its `high`, or whose `high` is 0, could never
+  capture, so `Game` and `Game.at` refuse it with `:empty_capture_range`.
+- The default `max_quiet_moves` is the same on every board, so raise it on a very wide one. On 126
+  pits a side, it cuts off about 1 in 7 random games of Kalah that would have finished.
+
+NOTES.md has the finer points.
+
+## The opponent
+`sowing.beginner`, `sowing.casual` and `sowing.strong` draw on 30, 1,000 and 100,000 playouts a
+move, and `Strength { playouts: n }` sets any number from 1 up. With 1 it picks a move at random,
+and another at random if the first would lose at once. A strength's `exploration` (0.5) trades depth
+for breadth, and its `max_positions` (a million) limits the tree. The opponent's seed decides among
+moves that look equally good.
+
 Once an opponent advises or chooses a move as a sure win, that player wins by following its choices,
-whatever the other player does. On each of their later turns, its advice lists a sure win first.
-That holds at every strength, through extra turns, passes and forced moves, and also if it plays
-both sides or is asked twice about a position.
+whatever the other player does. That holds at every strength, through extra turns, passes and forced
+moves, and also if it plays both sides or is asked twice about a position. It remembers how to win,
+so keep the same opponent for the whole game. If it's asked about another game in between, or after
+a move is taken back, it may forget the win, though its verdicts are still true. A sure draw makes
+no such promise, since the opponent may still gamble for a win.
 
-The opponent remembers how to win, so keep the same one for the whole game. **That's promised for
-one game at a time.** If it's asked about another game in between, or after a move is taken back, it
-may forget the win, though its verdicts are still true. A sure draw makes no such promise, since the
-opponent may still gamble for a win.
+A search runs on one core, and stops early once it has solved the position. These are its times for
+100,000 playouts from the opening, on a 2 GHz core with AVX-512. With only AVX2, the first two
+columns are about twice as long. Longer games take longer, so try a new one at a low strength first.
 
-## Is it fair?
+| Board | A whole move | The playouts, side by side | One game at a time |
+|-|-:|-:|-:|
+| Kalah, 12 pits | 15 ms | 8 ms | 0.5 s |
+| Congkak, 14 pits | 16 ms | 19 ms | 0.7 s |
+| Oware, 12 pits | 35 ms | 27 ms | 1.2 s |
+| Kalah, 24 pits of 10 seeds | 45 ms | 42 ms | 3.5 s |
+| Kalah, 252 pits of 1 seed | 1.7 s | 1.8 s | 29 s |
+
+On boards of a dozen or two pits, a strong search takes about 2 MB, and a full tree about 30 MB. On
+the widest, it can pass 150 MB. The package adds about 2 MB to a program's file.
+
+## Is your game fair?
 A study plays a game to its end many times, from any position, on all cores. Each game has two new
-opponents. This one studies the demo's game, and takes about half a second once it's built:
+opponents. This one studies the demo's game, in about half a second:
 
 ```stet
 import games/sowing { Capture, Game, Rules, StudyPlan, casual }
@@ -122,136 +207,32 @@ Pit  South won  North won  Drawn         South's share  Finding
 | `total_moves`, `late_moves` | A late move is made when a store already holds more than half of the seeds, whatever the bonus |
 
 A study fails with `:too_few_games` for fewer than 1, or else with `:game_over`, or else with
-`:too_many_games` for more than 1,000,000. That many measure a share to a tenth of a percentage
-point. It keeps every record, so a million games of Kalah take about 600 MB, and longer games take
-more memory.
+`:too_many_games` for more than 1,000,000. It keeps every record, so a million games of Kalah take
+about 600 MB, and longer games take more. On four cores, 1,000 casual games of Kalah take about 1 s.
 
-### Finding a fair bonus
 If a study favors one side, give the other a `bonus` and study the game again. Don't add the points
-to the old results, since those opponents weren't playing for that margin. South takes about 80% of
-Congkak between casual opponents, so this tries some bonuses for North, in about half a minute:
-
-```stet
-import games/sowing { Bonus, Game, Rules, StudyPlan, casual, congkak }
-
-fn main() {
-  plan = StudyPlan { first: casual, second: casual, games: 4000, seed: 2 }
-  for points in 20..=24 {
-    game = Game(Rules { ..congkak, bonus: Bonus { player: :north, points: u8(points) } })
-    report = sowing.study(game, plan)
-    Console.print("{points}: {report.south_share.value.to_fixed(2)}")
-  }
-}
-```
-
-South's share falls from 0.65 at 20 points to 0.37 at 24. At 22 it's 0.50, and the finding is
-`:even`. Adding the points afterward would have suggested about 15.
+to the old results, since those opponents weren't playing for that margin.
 
 1. Use the same strength for both players, and impose no openings, or there's no overall finding.
 2. Start with large steps and a few hundred games. Raise the bonus while the same side is favored,
    and lower it once the other is.
 3. Try each bonus near the change with a few thousand games, and take the one whose share is nearest
    to 0.5. One point can move the share a long way, so there may be none that's `:even`.
-4. Check it with another seed, and at the strength that you expect of your players. Between
-   beginners, the same 22 points give North about 75% of Congkak.
+4. Check it with another seed, and at the strength that you expect of your players.
 
-## The rules on offer
-Two players, `:south` and `:north`, each have a row of pits and a store. A move empties one of the
-mover's pits, and drops its seeds one by one into the holes that follow. `sowing.kalah`,
-`sowing.oware` and `sowing.congkak` are there to start from, as in
-`Rules { ..sowing.oware, direction: :opposed }`. The default comes first in each line.
-
-| Field of `Rules` | Choices |
-|-|-|
-| `pits_per_side` | 6, or any number from 1 to 126 |
-| `seeds` | `:each(4)`, or `:rows(south, north)` with a count for each pit. At most 255 in all |
-| `direction` | `:counterclockwise` (to the mover's right), `:clockwise`, or `:opposed`, where only North sows clockwise |
-| `sown_stores` | `:own`, `:neither` or `:both` |
-| `skips_origin` | `false`, or `true` to leave out the emptied pit when a sowing goes all the way round |
-| `max_relays` | 0, or up to 255 times in a move that a last seed which falls among others is sown on with them |
-| `must_feed` | `false`, or `true` if a player has to sow into the other's row when it's empty |
-| `capture` | A `Capture`, or `none` |
-| `extra_turn_in_store` | `true`, for another turn after ending in your own store, or `false` |
-| `extra_turn_on_capture` | `false` or `true` |
-| `ending` | `:either_row_empty`, `:mover_stuck`, or `:both_stuck`, where a player with no move passes |
-| `target` | `none`, or the count in a store that ends the game, once the move is finished |
-| `max_quiet_moves` | 100, or from 1 to 255. A game is cut off after this many moves in a row that store no seed |
-| `leftovers` | Seeds left in a row go `:to_owner`, `:to_other` or `:to_last_mover`, or are `:uncounted` |
-| `goal` | `:most_seeds` or `:fewest_seeds` in your store |
-| `bonus` | `none`, or a `Bonus { player, points }` of 0 to 255 points for `:south` or `:north` |
-
-| Field of `Capture` | Choices |
-|-|-|
-| `row` | The last seed has to fall in the mover's `:own` row, the `:other` or `:either` |
-| `counts` | It has to leave that pit with `:between(1, 1)` seeds, or another range, or an `:even` or `:odd` number |
-| `takes` | `:both`, the `:landing` pit, or the one `:facing` it |
-| `needs_facing_seeds` | `true`, if the facing pit has to hold seeds, or `false` |
-| `chains` | `false`, or `true` to go on backward along the row while each pit qualifies |
-| `spares_last_seeds` | `false`, or `true` to forfeit a capture that would leave the other player's row empty |
-
-A player's score is the seeds in their store at the end, after any leftovers, plus their bonus.
-Where the fewest seeds win, the bonus is taken off instead, and the score may go below 0. The better
-score wins and equal scores draw, however the game ended. A bonus doesn't change which moves are
-legal or when a game ends, so it doesn't count toward a `target`. Its `points` is a `u8`, so use
-`u8.of` to check a number that someone has typed.
-
-A `:between(low, high)` whose `low` is above its `high`, or whose `high` is 0, could never capture,
-so `Game` and `Game.at` refuse it with `:empty_capture_range`.
-
-With `must_feed`, a move feeds the other player if its first sowing reaches their empty row, even if
-it then captures all that it fed. To prevent that capture, set `spares_last_seeds`.
-
-A `target` never stops a move partway. The move is finished first, with its relays and captures, and
-then the game ends, so a store may finish well above the target.
-
-A `target` above the number of seeds is accepted, but it's never reached, so the game ends in one of
-the other ways. Oware with 2 seeds in each pit is such a game.
-
-The default `max_quiet_moves` is the same on every board, so raise it on a very wide one. On 126
-pits a side, it cuts off about 1 in 7 random games of Kalah that would have finished.
-
-NOTES.md has the finer points.
-
-## Strength and speed
-`sowing.beginner`, `sowing.casual` and `sowing.strong` draw on 30, 1,000 and 100,000 playouts a
-move. `Strength { playouts: n }` sets any number from 1 up. With 1 it picks a move at random, and
-another at random if the first would lose at once. Its `exploration` (0.5) trades depth for breadth,
-and its `max_positions` (a million) limits the tree. At any strength, the opponent's seed decides
-among moves that look equally good, so a game and its mirror image measure alike.
-
-A search runs on one core. It stops early once it has solved the position, and each of its playouts
-stops once a store has more than all the other seeds and any bonus put together, since the winner is
-then certain. On boards of a dozen or two pits, a strong search takes about 2 MB, and a full tree
-about 30 MB. On the widest, it can pass 150 MB.
-
-checks/speed.stet measured these for 100,000 playouts from the opening, on one 2 GHz core with
-AVX-512. With only AVX2, the first two columns are about twice as long.
-
-| Board | A whole move | The playouts, side by side | One game at a time |
-|-|-:|-:|-:|
-| Kalah, 12 pits | 15 ms | 8 ms | 0.5 s |
-| Congkak, 14 pits | 16 ms | 19 ms | 0.7 s |
-| Oware, 12 pits | 35 ms | 27 ms | 1.2 s |
-| Kalah, 24 pits of 10 seeds | 45 ms | 42 ms | 3.5 s |
-| Kalah, 252 pits of 1 seed | 1.7 s | 1.8 s | 29 s |
-
-Each size from 12 to 24 pits has code of its own, which adds about 2 MB to a program's file.
-checks/trial.stet has the opponent play seven designs from start to end, which takes about 16 s.
-
-A study gives each core a game at a time. On four cores, 1,000 casual games of Kalah take about 1 s.
-It keeps every record, which for Kalah comes to about 600 bytes a game.
-
-Rules whose games are longer take longer, so try a new game at a low strength first.
+For example, South takes about 80% of Congkak between casual opponents. With
+`Rules { ..sowing.congkak, bonus: Bonus { player: :north, points: 22 } }`, a study of 4,000 games
+with seed 2 finds it even. Between beginners, the same 22 points give North about 75%.
 
 ## What's proved
 These hold for all rules and positions, on every size of board, as long as memory doesn't run out.
-They don't cover building a value that its type rules out: a `playouts` or `max_quiet_moves` of 0,
-say, panics in your own code, so check a number that someone has typed.
+They don't cover building a value that its type rules out. A `playouts` or `max_quiet_moves` of 0
+panics in your own code, and so does converting 300 to a bonus's `u8`, so check a number that
+someone has typed.
 
-**Games.** The rules are written out once more, as a model for the proofs. That it says what the
-tables above say is only tested.
+**Games**
 - Legal moves, sowing, relays, captures, turns, passes, endings, leftovers and final stores follow
-  that model, in a `Game`, in playouts and in the opponent's search.
+  one written model of the rules, in a `Game`, in playouts and in the opponent's search.
 - Seeds are never created or lost in any of those, and a store never loses one.
 - Every move ends, and no game or playout can go on forever.
 - Rules are accepted just when they have 1 to 126 pits a side, a count of 0 or more for each, at
@@ -275,15 +256,13 @@ tables above say is only tested.
 - From the same final stores, giving a player a bonus or raising theirs never makes their result
   worse, and a bonus of 0 gives the same winner as none.
 
-**The opponent.** That its moves are good, that its sure wins, draws and losses are true, and that
-it goes on to win after a sure win, is only tested.
+**The opponent**
 - `choose` and `advise` end and never panic, at any strength.
 - `choose` only picks a legal move, and has one whenever the game isn't over.
 - If `advise` calls any move a sure win, it lists a sure win first.
 - A playout that the search stops early has the winner that it would have had at its end.
 
-**Studies.** That a record's moves and outcome are really what its strengths and seeds would play is
-only tested. So are a report's shares and intervals, and which finding it gives.
+**Studies**
 - A study ends and never panics. It's refused just for too few games, a game that's over or more
   than 1,000,000 games, in that order.
 - It has a record for each game, which names the right strength as South and begins with a legal
@@ -295,47 +274,23 @@ only tested. So are a report's shares and intervals, and which finding it gives.
 - A report has an overall finding just when the strengths are the same in every setting and no
   opening was imposed. An opening has one just when they're the same and it was played.
 
-The model is engine/model.stet for a move and engine/game_model.stet for a game. To change a rule,
-change it there first, and `stet prove` then names each version that disagrees. The longer proofs
-are in engine/proofs/. Proving everything from scratch takes 5 to 10 minutes on four cores.
-Keep each function that has a `proved require` private or `internal`. If it's `pub`, every program
-that imports the package has to repeat these proofs.
-
 ## What's only tested
-- The model says what the tables above say. Each rule has worked examples, and Kalah and Oware have
-  their known numbers of openings, up to seven moves deep.
+- The model of the rules says what the tables above say.
 - A game that's over as soon as it's started or set up has the right outcome, and no other game is
   taken to be over then.
 - A bonus changes no legal move and no ending, and one of 0 changes no playout, advice or report.
-  Many of the invented games in the tests below have a bonus.
-- The advice is right, and `choose` plays its first move. The proofs don't follow a playout's points
-  or a verdict up the tree, or check that a line's verdict goes by its final scores, or that each
-  rating is given to its own pit.
-  - The search gives just the same advice as a plain one, in test/support/plain_search.stet, that keeps a
-    `Game` for each position and plays each playout alone and to its end. They're compared in 10,000
-    invented games, with any sure win followed to the end, and the trial's games are compared with a
-    record.
-  - Its verdicts agree with a search of every line, at each move of 10,000 tiny games that draw on
-    every kind of rule. Where the verdicts settle a game, its move is a best one. They're also
-    true when it's next asked about a game that differs in one rule, or one part of the position.
-  - The first playouts are shared evenly at any `exploration`. Among unsolved moves, none is listed
-    above one that earned as many points with a higher score.
-  - More playouts beat fewer, in matches of four different games.
-  - A search of more than 2^24 playouts keeps wider counts, and is compared with a narrow one.
-- A sure win is won. Over 5,000 of them, in invented games at many strengths, are followed against
-  every line that the other player could take. The opponent is asked by `choose` or `advise`, once
-  or twice, and for one side or both. Those that come up in 2,000 games of Oware are won too.
-- No pit is favored for its place in the row. Over hundreds of seeds, in 200 invented games at many
-  strengths, each move fares as its mirror image does. In 200 more, equal moves fare alike.
-- A study keeps its other promises. test/support/plain_study.stet holds the plain rules, which are tried
-  on hundreds of studies of invented games.
-  - Two new opponents play each record again, move for move, and imposed openings come in rounds.
-  - The shares, intervals, lengths, late moves and different games agree with the records.
-  - The finding is the one that exact arithmetic gives, for every share of up to 700 games.
-  - A longer study begins with a shorter one, and the reports are the same on one core and on four.
-  - A game and its mirror measure alike, over hundreds of seeds, with either option or both.
-  - The page shows each figure and any bonus, and says why a finding is missing.
-- The dice are fair.
-- The vector instructions do what the source says, since the proofs are about the source. Builds
-  with and without AVX-512 compare every pit of the lanes and the compact positions with a `Game`,
-  on each size of board from 1 to 126 pits a side.
+- The opponent's advice is what a plain search would give, `choose` plays the first move in it, and
+  more playouts beat fewer.
+- Its sure wins, draws and losses are true, and it goes on to win after a sure win.
+- No pit is favored for its place in the row, by the opponent or by a study, and the random moves of
+  a playout are evenly spread.
+- Each record of a study is the game that its strengths and seeds would play, and imposed openings
+  come in rounds.
+- A report's shares, intervals, lengths, late moves and different games agree with its records. It
+  gives the right finding, and its page shows each figure.
+- A longer study begins with a shorter one, and a report is the same on one core and on four.
+- The processor's vector instructions, with and without AVX-512, do what the source says. The proofs
+  are about the source.
+
+## Working on the package
+AGENTS.md says where each part of the code is, where a test goes, and what a change has to pass.
