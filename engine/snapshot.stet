@@ -322,6 +322,9 @@ fn Referee.goes_on(self, edit position: Snapshot) -> Bool {
     position[@layout.turn()] ^= 255
   }
 
+  // Any pass has changed only the turn, so all that's left is to count the mover's choices.
+  prove has_passed(@rules, old position, position)
+
   var playable = 0
   @each_pit(position, (pit, _, is_playable) => {
     invariant playable == standing_in(@rules, position).playable_left_of(@rules, pit)
