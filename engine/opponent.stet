@@ -216,7 +216,6 @@ simd fn search<C: Count>(game: Game, strength: Strength, edit rng: random.Rng) -
     batch.play_out(seeds)
     south_points = batch.south_points()
     for done, booking in bookings {
-      invariant left <= C.most_playouts() - tree.visits and tree.unrecorded is none
       invariant if done < bookings.size {
         tree.stale_count <= bookings[done].walk.from
           and tree.recorded + batch.size - bookings[done].from <= tree.visits

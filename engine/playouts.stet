@@ -19,6 +19,8 @@ pub fn playouts(game: Game, seeds: [u32]) -> List<Outcome> {
   for first in 0..seeds.size by lane_count {
     invariant identical(batch.rules, game.rules.value) and batch.plays_to_the_end()
     invariant outcomes.size == min(first, seeds.size)
+
+    // Each outcome so far is the one that the model gives for its seed.
     invariant every at, outcome in outcomes {
       game.finish(seeds[at]).has_outcome(game.rules, outcome)
     }

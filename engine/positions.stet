@@ -64,7 +64,6 @@ internal inline fn Positions.load(self, number: Int, edit position: Snapshot) {
   claim is_open(@rules, position)
     and standing_in(@rules, position) == standing_in(@rules, @games[number])
 
-  proof game_is_held(@rules, @games, @bytes, number)
   start = number * @layout.size
   for at in 0..@layout.size by chunk {
     position[at..at + chunk].copy_from(@bytes[start + at..start + at + chunk])

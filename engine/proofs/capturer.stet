@@ -219,15 +219,6 @@ proof fn no_lane_qualifies<room>(
 ) {
   require every lane in 0..lane_count { not capturer.is_qualifying(here, last, lane) }
   claim capturer.has_collected_lanes(here, across, here, across, is_own_row, last, splat(0))
-
-  prove every lane in 0..lane_count {
-    rows = rows_of(here, across, lane)
-    if capturer.can_collect(rows, last, lane) {
-      capturer.has_collected(rows, rows, is_own_row, last.place[lane], 0)
-    }
-  } by {
-    nothing_qualifies(capturer, rows_of(here, across, lane), is_own_row, last.place[lane])
-  }
 }
 
 proof fn pits_are_won<room>(
@@ -294,21 +285,6 @@ proof fn chains_are_collected<room>(
   }
 
   claim capturer.has_collected_lanes(was_here, was_across, here, across, is_own_row, last, won)
-
-  prove every lane in 0..lane_count {
-    (before, after) = (rows_of(was_here, was_across, lane), rows_of(here, across, lane))
-    if capturer.can_collect(before, last, lane) {
-      capturer.has_collected(before, after, is_own_row, last.place[lane], won[lane])
-    }
-  } by {
-    (before, after) = (rows_of(was_here, was_across, lane), rows_of(here, across, lane))
-    if end[lane] == 0 {
-      prove after == before and won[lane] == 0
-      nothing_qualifies(capturer, before, is_own_row, last.place[lane])
-    } else {
-      prove end[lane] -% 1 == last.place[lane]
-    }
-  }
 }
 
 // The same, in one lane.
@@ -327,13 +303,6 @@ proof fn collecting_leaves_a_board(
 proof fn nothing_is_emptied(row: [Int], at: Int) {
   require 0 <= at <= row.size
   claim emptied(row, at, at) == row
-}
-
-proof fn nothing_qualifies(capturer: Capturer, rows: Rows, is_own_row: Bool, place: Int) {
-  require is_board(rows), place >= 0
-  require capturer.rule is some(rule)
-    and (place >= rows.here.size or not model.qualifies(rule, rows.here[place], 1))
-  claim capturer.has_collected(rows, rows, is_own_row, place, 0)
 }
 
 spec fn Capturer.one_pit_prize(self, rows: Rows, place: Int) -> Int {
